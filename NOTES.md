@@ -1,0 +1,41 @@
+# Notes
+
+## Open questions about the spec
+Each has the answer that the app gives today.
+
+- **Is a resident with no regulars in a gap?** Yes, since nobody is there to look in. Otherwise someone whose only visitor went away for six weeks would drop off the board after a month, when they most need to be on it.
+- **Do the days before the regulars leave count toward a gap?** No. The spec says that they must be *away* for longer than the interval. So someone last seen five days before a six-day trip isn't in a gap at an interval of seven. They show as *overdue* once the seven days have passed.
+- **Does a stand-in become a regular?** Yes, as the spec says of anyone who visited. So one kept pledge ends the rest of a gap, for as long as that volunteer is at home.
+- **Does a knock that nobody answers count as a visit?** No. It's logged, and the coordinator is shown it.
+- **What about residents who don't use a computer?** A coordinator adds them and speaks for them. Such an entry can't be handed over to an account later.
+
+## Rules that must always hold
+
+### Who may see and do what
+- Someone who isn't signed in sees nothing about anyone.
+- Anyone may join, and starts as a **resident**. Residents see only their own details, visits and pledged visits.
+- Only a coordinator makes someone a **volunteer**. Volunteers see each resident's details, and who called there and when. They log their own calls, enter their own time away, and make and answer their own pledges.
+- **Coordinators** are volunteers too. Only they see the gaps, ask others to pledge, and manage accounts.
+- Only a volunteer and the coordinators see when that volunteer is away.
+- Only its writer and the coordinators see the note on a call.
+
+### Residents
+- Nobody else changes a resident's interval or details, or pauses or resumes their visits. A coordinator does so only for a resident who has no account.
+- A resident can pause at any time. While they're paused, no gap is flagged for them, and nobody is asked or pledged to visit.
+- Only the resident or a coordinator takes a resident off the board. Their calls and pledges go with them.
+
+### Visits
+- Nobody logs a call in someone else's name, or for a day that hasn't come.
+- A regular is anyone who visited in the past 30 days.
+- A pledge never counts as a visit. It makes nobody a regular, and doesn't change when a resident was last seen.
+
+### Gaps and pledges
+- A gap is flagged only when all of a resident's regulars are away for more days in a row than the resident's interval, with no visit or pledge among those days.
+- Every such stretch that isn't over is flagged. One that has begun is counted from its first day, and not from today.
+- Only the volunteer can make their pledge. Being asked isn't a pledge, and breaks up no gap.
+- A pledge whose day has passed breaks up no gap.
+- Nobody is asked or pledged for a day that has passed, or on which they're away.
+
+## Other rules that a user would notice
+- An interval is 1 to 30 days. At 7, seven days in a row without a visit are fine, and eight are too many.
+- Time away includes its first and its last day.
