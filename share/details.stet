@@ -22,3 +22,5 @@ pub data Details {
   note: Note = "",
   interval: Interval = 7,
 }
+
+pub data Contact { name: Name, phone: Phone = "" }

@@ -13,6 +13,8 @@
 :root:has(.large-print) { --font-size: 19px; --spacing: 4.5px }
 
 .pair { display: grid; gap: 1rem; grid-template-columns: repeat(auto-fit, minmax(9rem, 1fr)) }
+.form-dialog { width: 34rem; white-space: normal; text-align: start }
+.form-dialog > h2 { margin-bottom: 1rem }
 input.short { width: 6rem }
 a:has(> .avatar) { text-decoration: none }
 

@@ -2,7 +2,13 @@
 // test the user themselves. Only the `read_` functions can look inside a private row.
 import server/backend { User }
 import server/private_rows { Private }
-import ./state { Resident, State }
+import ./state { Profile, Resident, State }
+
+// ## Accounts
+
+pub fn own_profile(db: State, user: User) -> Profile {
+  db.profiles.get(user.id) else panic("every account is made with a profile")
+}
 
 // ## Residents
 

@@ -1,18 +1,33 @@
 // Joining, signing in, and a user's own account.
-import calls
+import calls { Edit }
 import server/backend { Password, Session, User }
-import ../share/details { Name }
+import ../share/details { Contact, Name }
 import ../share/joining { anyone_may_join }
+import ./access
 import ./account_mail
 import ./roles { Role }
-import ./state { database, State }
+import ./state { database, Profile, State }
 
-pub fn name_of(db: State, user_id: Str) -> Text { db.names.get(user_id) else "" }
+pub data Me { contact: Contact, role: Role, has_offered: Bool }
 
-export query my_name(user: User, db: State) -> Text { name_of(db, user.id) }
+export query me(user: User, db: State) -> Me {
+  Profile { contact, has_offered, .. } = access.own_profile(db, user)
+  Me { contact, role: roles.with_rank(user.role), has_offered }
+}
 
-export query is_staff(user: User) -> Bool { user.role >= Role.staff.rank() }
-export query is_admin(user: User) -> Bool { user.role >= Role.admin.rank() }
+export mutation change_contact(user: User, edit db: State, change: Edit<Contact>) -> Contact {
+  profile = access.own_profile(db, user)
+  contact = change.over(profile.contact)
+  db.profiles.put(user.id, Profile { ..profile, contact })
+  contact
+}
+
+// This gives them nothing until a coordinator approves it.
+export mutation offer_to_volunteer(user: User, edit db: State) {
+  profile = access.own_profile(db, user)
+  if profile.service is :active { fail calls.invalid("You're already a volunteer.") }
+  db.profiles.put(user.id, Profile { ..profile, has_offered: true })
+}
 
 // The page calls this twice: the first call mails a code, and the second brings it. Without that, a
 // stranger could take someone's address, and be given their records by staff who go by it. The
@@ -30,7 +45,7 @@ export mutation join(
   if not anyone_may_join { fail calls.forbidden("You need an invitation to join.") }
   account_mail.check_can_send()
   backend.sign_up_with_code(edit session, email, password, code, database, (draft, user) => {
-    draft.state.names.insert(user.id, name)
+    draft.state.profiles.insert(user.id, Profile { contact: Contact { name } })
   })
 }
 

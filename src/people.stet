@@ -1,28 +1,32 @@
-// What staff and admins do to other people's accounts. Each can change those of a lower rank, and
-// admins can also demote or disable each other. Nobody can change their own, so an admin is always
-// left.
+// What coordinators do to other people's accounts, including each other's. Nobody can change their
+// own role, so a coordinator is always left.
 //
-// Nothing here sets a password or an address, since whoever can do that can sign in as anyone, and
-// read what's private to them. People choose their own passwords, by a link that's mailed to them.
+// Nothing here sets a password or an address, since whoever can do that can sign in as anyone.
+// People choose their own passwords, by a link that's mailed to them.
+import calls
+import fields
 import server/backend { After, Staff, Tx }
 import server/members
 import server/password_reset
-import ../share/details { Name }
-import ./account
+import ../share/details { Contact, Name }
 import ./account_mail
-import ./roles
 import ./roles { Role }
-import ./state { database, State }
+import ./state { database, Profile, State }
 
-// If the role went to whoever joined first, a stranger could take over a new server. If no admin
-// can sign in, a new ADMIN_EMAIL adds another, who can then disable the old ones.
-pub fn add_first_admin() {
+// If the role went to whoever joined first, a stranger could take over a new server. If no
+// coordinator can sign in, a new ADMIN_EMAIL adds another, who can then disable the old ones.
+pub fn add_first_coordinator() {
   members.add_admin_from_env_with(
     "ADMIN_EMAIL",
     "ADMIN_PASSWORD",
     database,
-    Role.admin.rank(),
-    (draft, admin) => { draft.state.names.insert(admin.id, "Admin") },
+    Role.coordinator.rank,
+    (draft, first) => {
+      draft.state.profiles.insert(first.id, Profile {
+        contact: Contact { name: "Coordinator" },
+        service: :active,
+      })
+    },
   )
 }
 
@@ -30,28 +34,36 @@ pub data Person {
   key id: Text,
   name: Text,
   email: Text,
+  phone: Text,
   role: Role,
+  has_offered: Bool,
   is_invited: Bool,
   is_disabled: Bool,
   may_change: Bool,
 }
 
+pub Person is fields.Fields
+
 export query list(staff: Staff) -> List<Person> {
-  database.members().list().items.map(member => Person {
-    id: member.id,
-    name: account.name_of(database.state(), member.id),
-    email: member.name,
-    role: roles.with_rank(member.role),
-    is_invited: member.invited,
-    is_disabled: member.disabled,
-    may_change: member.role < staff.role
-      or (member.role == staff.role and staff.role >= Role.admin.rank() and member.id != staff.id),
+  database.members().list().items.filter_map(member => {
+    profile = try database.state().profiles.get(member.id)
+    some(Person {
+      id: member.id,
+      name: profile.contact.name,
+      email: member.name,
+      phone: profile.contact.phone,
+      role: roles.with_rank(member.role),
+      has_offered: profile.has_offered,
+      is_invited: member.invited,
+      is_disabled: member.disabled,
+      may_change: member.id != staff.id,
+    })
   })
 }
 
-// Adds a member, and mails them a link. Until they've used it, inviting them again sends a new one.
-// Checking the mail settings needs a port, which a transaction can't use. So this returns `After`,
-// and Invitation's `save` is the transaction.
+// Adds an account, and mails them a link. Until they've used it, inviting them again sends a new
+// one. Checking the mail settings needs a port, which a transaction can't use. So this returns
+// `After`, and Invitation's `save` is the transaction.
 export mutation invite(_: Staff, name: Name, email: Text, role: Role) -> After<Invitation, ()> {
   account_mail.check_can_send()
   After(Invitation { name, email, role })
@@ -61,28 +73,35 @@ data Invitation { name: Name, email: Text, role: Role }
 
 Invitation is backend.Change {
   fn save(self, staff: Staff, edit db: State, edit tx: Tx) {
-    if @role is not :member { roles.check_at_least(staff.role, :admin) }
     member = password_reset.invite(edit tx, @email, members.as_staff(staff), database)
-    members.set_role(edit tx, member.id, @role.rank(), members.as_staff(staff), database)
-    db.names.put(member.id, @name)
+    members.set_role(edit tx, member.id, @role.rank, members.as_staff(staff), database)
+    db.profiles.put(member.id, Profile { contact: Contact { name: @name } })
+    update_service(edit db, tx, member.id)
   }
 }
 
 // Removes someone who hasn't accepted, which ends their link and frees their address.
 export mutation withdraw(staff: Staff, edit db: State, edit tx: Tx, id: Text) {
   members.withdraw_invitation(edit tx, id, members.as_staff(staff), database)
-  db.names.remove(id)
+  update_service(edit db, tx, id)
+  db.profiles.remove(id)
 }
 
-export mutation set_role(staff: Staff, edit _db: State, edit tx: Tx, id: Text, role: Role) {
-  roles.check_at_least(staff.role, :admin)
-  members.set_role(edit tx, id, role.rank(), members.as_staff(staff), database)
+export mutation set_role(staff: Staff, edit db: State, edit tx: Tx, id: Text, role: Role) {
+  members.set_role(edit tx, id, role.rank, members.as_staff(staff), database)
+  update_service(edit db, tx, id)
 }
 
-// For someone who has left. They're signed out and can't sign in, and their rows stay.
+export mutation decline_offer(_: Staff, edit db: State, id: Text) {
+  if not db.profiles.update(id, profile => { profile.has_offered = false }) {
+    fail calls.not_found()
+  }
+}
+
+// For someone who has left. They're signed out and can't sign in, and the calls they logged stay.
 export mutation set_disabled(
   staff: Staff,
-  edit _db: State,
+  edit db: State,
   edit tx: Tx,
   id: Text,
   is_disabled: Bool,
@@ -92,4 +111,22 @@ export mutation set_disabled(
   } else {
     members.enable(edit tx, id, members.as_staff(staff), database)
   }
+
+  update_service(edit db, tx, id)
+}
+
+// Brings a profile into line with its account, so that the board never counts on someone who can no
+// longer visit. A change to their account also answers any offer to volunteer.
+fn update_service(edit db: State, tx: Tx, id: Str) {
+  var profile = db.profiles.get(id) else return
+  profile.has_offered = false
+  if tx.members.get(id) is some(member)
+      and roles.is_volunteer(member.role)
+      and not member.disabled {
+    profile.service = :active
+  } else if profile.service is :active {
+    profile.service = :ended(db.today(tx.now))
+  }
+
+  db.profiles.put(id, profile)
 }

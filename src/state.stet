@@ -8,14 +8,20 @@ import server/private_rows { Private }
 import server/saved_state { Tx }
 import server/store
 import ../share/days { Day }
-import ../share/details { Details, Name }
+import ../share/details { Contact, Details }
 import ./roles { Role }
+
+// Whether someone is a volunteer, or else the day on which they stopped being one.
+pub type Service = not_begun | active | ended(Day)
+
+// What's kept about an account. `has_offered` means that their offer to volunteer is waiting.
+pub data Profile { contact: Contact, service: Service = :not_begun, has_offered: Bool = false }
 
 // Someone who has asked for visits, on the day `since`.
 pub data Resident { details: Details, since: Day }
 
 pub type State {
-  pub names: store.Table<Text, Name> = store.Table(),  // by account id
+  pub profiles: store.Table<Text, Profile> = store.Table(),  // by account id
 
   // Each row's key and owner are the resident's id, which is their account's if they have one.
   pub residents: store.Table<Text, Private<Resident>> = store.Table(),
@@ -32,23 +38,22 @@ pub const store_options: saved_state.Options = saved_state.Options {
   members: members.Options {
     token_transport: :cookie,
     names: :confirmed_emails,
-    top_role: Role.admin.rank(),  // so that one who leaves can be removed by another
+    top_role: Role.coordinator.rank,  // so that one who leaves can be removed by another
   },
 }
 
 pub State is saved_state.Stored {
   keeps_members = true
   keeps_jobs = true
-  staff_role = Role.staff.rank()  // The lowest rank for an export that takes `Staff`.
+  staff_role = Role.coordinator.rank  // The lowest rank for an export that takes `Staff`.
 
   // These run after every change, and are proved for every mutation, including any added later.
   fn rules(before: State, after: State, edit tx: Tx) {
-    only_own_name =
-      after.names.all_changes(before.names, (member_id, _, _) => member_id == tx.user_id)
-    tx.guard_rule(
-      "only staff can set someone else's name",
-      only_own_name or tx.role >= Role.staff.rank(),
+    kept_profiles = tx.keeps_rule(
+      "only a coordinator makes a volunteer, or changes another's profile",
+      profiles_are_guarded(before, after, tx),
     )
+    proved require kept_profiles
 
     kept_wishes =
       tx.keeps_rule("nobody overrides a resident's wishes", wishes_are_respected(before, after, tx))

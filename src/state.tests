@@ -20,20 +20,25 @@ fn sample_state() -> State {
 fn is_allowed(user_id: Str, role: Role, make_edit: fn(edit State)) -> Bool {
   before = sample_state()
   var after = copy before
-  var tx = saved_state.fake_tx(user_id, days.date_of(today).start_of_day(), role.rank())
+  var tx = saved_state.fake_tx(user_id, days.date_of(today).start_of_day(), role.rank)
   make_edit(edit after)
   saved_state.run_rules(before, after, edit tx)
   tx.broken_rule is none
 }
 
-test "only staff can set someone else's name" {
-  expect is_allowed("ann", :member, db => db.names.put("ann", "Ann"))
-  expect not is_allowed("bo", :member, db => db.names.put("ann", "Ann"))
-  expect is_allowed("bo", :staff, db => db.names.put("ann", "Ann"))
+fn profile(service: Service) -> Profile {
+  Profile { contact: Contact { name: "Someone" }, service }
+}
+
+test "only a coordinator makes a volunteer, or changes another's profile" {
+  expect is_allowed("ann", :resident, db => db.profiles.put("ann", profile(:not_begun)))
+  expect not is_allowed("ann", :resident, db => db.profiles.put("ann", profile(:active)))
+  expect not is_allowed("tom", :volunteer, db => db.profiles.put("ann", profile(:not_begun)))
+  expect is_allowed("grace", :coordinator, db => db.profiles.put("ann", profile(:active)))
 }
 
 test "nobody overrides a resident's wishes" {
   changed = resident("edith", interval: 3)
-  expect is_allowed("edith", :member, db => db.residents.put("edith", changed))
+  expect is_allowed("edith", :resident, db => db.residents.put("edith", changed))
   expect not is_allowed("tom", each(Role.all), db => db.residents.put("edith", changed))
 }

@@ -1,6 +1,7 @@
 // The frame that goes around the screens.
 import avatar { Avatar }
 import icons { Icon }
+import router
 import widgets/dialog
 import widgets/toasts
 import ../../src/account
@@ -24,15 +25,22 @@ pub view Layout(children: view()) {
 
 // Goes around the screens that need an account.
 pub view Shell(children: view()) in Layout {
-  live name = await Server.account.my_name()
+  live me = await Server.account.me()
 
   task live { await Server.follow_changes() }
 
   <div class="shell">
     <header>
       <a class="brand" href="/"><Icon name={icons.door_open}/>"Looking In Next Door"</a>
+      if @me.role is :coordinator {
+        <nav>
+          <a href="/people" aria-current={if is_at("people") { "page" }}>
+            <Icon name={icons.key_round}/>"Accounts"
+          </a>
+        </nav>
+      }
       <div class="row end">
-        <a href="/account" aria-label="Your account"><Avatar name={@name}/></a>
+        <a href="/account" aria-label="Your account"><Avatar name={@me.contact.name}/></a>
         <button class="ghost small" on.click={Server.sign_out("/")}>"Sign out"</button>
       </div>
     </header>
@@ -40,6 +48,23 @@ pub view Shell(children: view()) in Layout {
   </div>
 }
 
+fn is_at(section: Str) -> Bool { router.segments().first() == section }
+
 // An input and its label. If what's typed is refused, Stet puts the reason after the label, inside
 // the div.
 pub view Field(label: Str, ...input) {<div><label>{label} <input .../></label></div>}
+
+// A dialog for a form, which ends with DialogButtons.
+pub view FormDialog(title: Str, on.close, children: view()) {
+  <dialog.Dialog aria-label={title} class="form-dialog" on.close={on.close()}>
+    <h2>{title}</h2>
+    children()
+  </dialog.Dialog>
+}
+
+pub view DialogButtons(submit: Str, on.close) {
+  <footer>
+    <button type="button" on.click={on.close()}>"Cancel"</button>
+    <button class="primary">{submit}</button>
+  </footer>
+}

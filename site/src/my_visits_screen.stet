@@ -7,7 +7,7 @@ import ./details_forms { DetailsFields }
 import ./layout { Shell }
 
 view MyVisitsScreen() at "/" in Shell {
-  live name = await Server.account.my_name()
+  live me = await Server.account.me()
   live mine = await Server.residents.mine()
 
   <title>"Your visits"</title>
@@ -16,8 +16,9 @@ view MyVisitsScreen() at "/" in Shell {
       <h1>"Your visits"</h1>
       <p>"You're happy to go {mine.interval.with_noun("day", "days")} between visits."</p>
     } else {
-      <AskForVisits name={@name}/>
+      <AskForVisits name={@me.contact.name}/>
     }
+    if @me.role is :resident { <OfferToVolunteer has_offered={@me.has_offered}/> }
   </main>
 }
 
@@ -37,4 +38,17 @@ view AskForVisits(name: Name) {
     <DetailsFields draft={edit @draft}/>
     <footer><button class="primary">"Ask for visits"</button></footer>
   </form>
+}
+
+view OfferToVolunteer(has_offered: Bool) {
+  <section>
+    <h2>"Could you visit a neighbor?"</h2>
+    if has_offered {
+      <p role="status">"Thank you. Your offer is waiting for a coordinator."</p>
+    } else {
+      <p>
+        <button on.click={await Server.account.offer_to_volunteer()}>"Offer to volunteer"</button>
+      </p>
+    }
+  </section>
 }
