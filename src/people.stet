@@ -22,6 +22,8 @@ pub fn add_first_coordinator() {
     database,
     Role.coordinator.rank,
     (draft, first) => {
+      // The proof of `State.rules` isn't told which role was asked for above.
+      if not roles.is_coordinator(draft.tx.role) { panic("they were added as a coordinator") }
       draft.state.profiles.insert(first.id, Profile {
         contact: Contact { name: "Coordinator" },
         service: :active,
