@@ -5,3 +5,12 @@ import time
 pub type Day = time.DayNumber
 
 pub fn date_of(day: Day) -> time.Date { time.Date.from_day_number(day) }
+
+// How far ahead a pledge or time away can be.
+pub const max_days_ahead = 365
+
+// Days in a row, including the first and the last.
+pub data Span { first: Day, last: Day } where first <= last
+
+pub fn Span.length(self) -> Int { @last - @first + 1 }
+pub fn Span.has(self, day: Int) -> Bool { @first <= day <= @last }

@@ -1,0 +1,121 @@
+// Works out who a resident's regulars are, and when the resident would go unseen.
+import ../share/days { Day, Span, max_days_ahead }
+import ../share/details { Interval, max_interval }
+
+// "The past month", in which a visit makes someone a regular.
+pub const regular_days = 30
+
+// What's known of one volunteer, at one resident's door.
+pub data Visitor {
+  id: Text,
+  visited: List<Day> = [],
+  pledged: List<Day> = [],
+  away: List<Span> = [],
+}
+
+pub fn Visitor.is_regular(self, today: Day) -> Bool {
+  claim result == any day in @visited { today - day <= 30 }
+
+  @visited.any(day => day >= today - regular_days)
+}
+
+pub fn Visitor.is_away(self, day: Int) -> Bool {
+  claim result == any span in @away { span.first <= day <= span.last }
+
+  @away.any(span => span.has(day))
+}
+
+// All that one resident's gaps depend on. `since` is the day that they asked for visits.
+pub data Outlook {
+  today: Day,
+  since: Day,
+  interval: Interval,
+  is_paused: Bool = false,
+  visitors: List<Visitor>,
+}
+
+pub fn Outlook.last_seen(self) -> Day? {
+  claim every visitor in @visitors {
+    every day in visitor.visited { result is some(last) and day <= last }
+  }
+
+  claim if result is some(last) {
+    any visitor in @visitors { visitor.visited.has(last) }
+  }
+
+  @visitors.flat_map(visitor => visitor.visited).max()
+}
+
+// The days in which a gap can lie. They begin after the last visit, so that a gap doesn't seem to
+// shrink as it goes by, and run far enough past any pledge to show the gap that follows it.
+fn Outlook.first_day(self) -> Day { @last_seen().map(day => day + 1) else @since }
+fn Outlook.horizon(self) -> Day { @today + max_days_ahead + max_interval + 1 }
+
+// Whether anyone can be counted on that day. Once a pledge's day has passed, only a visit counts.
+fn Outlook.is_covered(self, day: Day) -> Bool {
+  @visitors.any(visitor => {
+    has_pledged = day >= @today and visitor.pledged.has(day)
+    (has_pledged or visitor.is_regular(@today)) and not visitor.is_away(day)
+  })
+}
+
+// The gaps that aren't over yet, earliest first.
+pub fn Outlook.gaps(self) -> List<Span> {
+  claim if @is_paused { result.is_empty() }
+
+  // No false alarms.
+  claim every gap in result { @deserves_flag(gap) }
+
+  // Nobody is left unseen for too long in the coming year without a flag on all of that time.
+  claim every span: Span {
+    if not @is_paused and span.last <= @today + 365 and @deserves_flag(span) {
+      includes(result, span)
+    }
+  }
+
+  var gaps = List<Span>()
+  if @is_paused { return gaps }
+
+  (first_day, horizon) = (@first_day(), @horizon())
+  var start: Int = first_day
+  for day in first_day..=horizon + 1 {
+    // The days from `start` up to this one are uncovered, and every earlier gap has been found.
+    invariant first_day <= start <= day and every earlier in start..day { not @is_covered(earlier) }
+    invariant every gap in gaps { @deserves_flag(gap) }
+    invariant start == first_day or start > horizon or @is_covered(start - 1)
+    invariant every span: Span {
+      if span.first < start and span.last <= horizon and @deserves_flag(span) {
+        includes(gaps, span)
+      }
+    }
+
+    if day <= horizon and not @is_covered(day) { continue }
+    if day - start > @interval and day > @today { gaps.push(Span { first: start, last: day - 1 }) }
+    start = day + 1
+  }
+
+  gaps
+}
+
+// ## The rule, in the spec's words
+
+spec fn Outlook.deserves_flag(self, span: Span) -> Bool {
+  span.last - span.first + 1 > @interval
+    and span.last >= @today
+    and (if @last_seen() is some(seen) { span.first > seen } else { span.first >= @since })
+    and every day in span.first..=span.last { @is_left_alone(day) }
+}
+
+// All the regulars are away, and there's no pledge for that day which could still be kept.
+spec fn Outlook.is_left_alone(self, day: Day) -> Bool {
+  (every visitor in @visitors {
+    if visitor.is_regular(@today) { visitor.is_away(day) }
+  })
+    and (every visitor in @visitors {
+      if visitor.pledged.has(day) { day < @today or visitor.is_away(day) }
+    })
+}
+
+spec fn includes(gaps: [Span], span: Span) -> Bool {
+  any gap in gaps { gap.first <= span.first and span.last <= gap.last }
+}

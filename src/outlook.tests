@@ -1,0 +1,70 @@
+// In these tests today is day 100, and the resident is happy to go 7 days.
+
+fn span(first: Day, last: Day) -> Span { Span { first, last } }
+
+fn outlook_with(visitors: List<Visitor>) -> Outlook {
+  Outlook { today: 100, since: 50, interval: 7, visitors }
+}
+
+fn tom_away(away: List<Span>) -> Visitor { Visitor { id: "tom", visited: [90], away } }
+
+test "a gap takes more days away than the interval" {
+  expect outlook_with([tom_away([span(110, 116)])]).gaps().is_empty()
+  expect outlook_with([tom_away([span(110, 117)])]).gaps() == [span(110, 117)]
+}
+
+test "trips that touch or overlap make one gap, in whatever order they were entered" {
+  tom = tom_away([span(116, 118), span(110, 113), span(112, 115)])
+  expect outlook_with([tom]).gaps() == [span(110, 118)]
+}
+
+test "a gap is only where every regular is away at once" {
+  priya = Visitor { id: "priya", visited: [99], away: [span(115, 140)] }
+  expect outlook_with([tom_away([span(105, 125)]), priya]).gaps() == [span(115, 125)]
+}
+
+test "a visit 30 days ago makes a regular, and one 31 days ago doesn't" {
+  tom = tom_away([span(110, 120)])
+  expect outlook_with([tom, Visitor { id: "priya", visited: [70] }]).gaps().is_empty()
+  expect outlook_with([tom, Visitor { id: "priya", visited: [69] }]).gaps() == [span(110, 120)]
+}
+
+fn gaps_with_pledges(away: Span, pledged: List<Day>) -> List<Span> {
+  outlook_with([tom_away([away]), Visitor { id: "priya", pledged }]).gaps()
+}
+
+test "pledges close a gap only if they break it up enough" {
+  expect gaps_with_pledges(span(110, 124), [117]).is_empty()
+  expect gaps_with_pledges(span(110, 124), [116]) == [span(117, 124)]
+  expect gaps_with_pledges(span(110, 124), [118]) == [span(110, 117)]
+  expect gaps_with_pledges(span(110, 130), [120]) == [span(110, 119), span(121, 130)]
+  expect gaps_with_pledges(span(110, 130), [123, 116]).is_empty()
+}
+
+test "a gap that has begun keeps its first day, until it's over" {
+  expect outlook_with([tom_away([span(93, 100)])]).gaps() == [span(93, 100)]
+  expect outlook_with([tom_away([span(91, 99)])]).gaps().is_empty()
+}
+
+test "a pledge counts on its day, and not afterward" {
+  expect gaps_with_pledges(span(95, 105), [100]).is_empty()
+  expect gaps_with_pledges(span(95, 105), [99]) == [span(95, 105)]
+}
+
+test "a visit counts even if it was made while away" {
+  tom = Visitor { id: "tom", visited: [98, 90], away: [span(95, 106)] }
+  expect outlook_with([tom]).gaps() == [span(99, 106)]
+}
+
+test "someone with no regulars is in a gap, from their last visit or from when they asked" {
+  expect outlook_with([]).gaps() == [span(50, 496)]
+  expect outlook_with([Visitor { id: "tom", visited: [60] }]).gaps() == [span(61, 496)]
+}
+
+test "a gap a year from now is found" {
+  expect outlook_with([tom_away([span(458, 465)])]).gaps() == [span(458, 465)]
+}
+
+test "someone who has paused has no gaps" {
+  expect Outlook { ..outlook_with([]), is_paused: true }.gaps().is_empty()
+}
