@@ -1,7 +1,9 @@
 // Who may see and do what. Queries and mutations get their rows from these functions, and don't
 // test the user themselves. Only the `read_` functions can look inside a private row.
+import calls
 import server/backend { User }
 import server/private_rows { Private }
+import ./roles { is_coordinator, is_volunteer }
 import ./state { Profile, Resident, State }
 
 // ## Accounts
@@ -13,11 +15,33 @@ pub fn own_profile(db: State, user: User) -> Profile {
 // ## Residents
 
 pub fn read_resident(user: User, row: Private<Resident>) -> Resident? {
-  claim (result is not none) == (row.owner == user.id)
+  claim (result is not none) == (row.owner == user.id or is_volunteer(user.role))
 
-  row.read(private_rows.read_as(user.id))
+  row.read(private_rows.read_as(if is_volunteer(user.role) { row.owner } else { user.id }))
 }
 
 pub fn find_resident(db: State, user: User, id: Str) -> Resident? {
   read_resident(user, try db.residents.get(id))
+}
+
+// A resident gets the same answer for a neighbor as for someone who doesn't exist.
+pub fn resident(db: State, user: User, id: Str) -> Resident {
+  find_resident(db, user, id) else fail calls.not_found("That resident isn't on the board.")
+}
+
+pub fn speaks_for(user: User, id: Str, saved: Resident) -> Bool {
+  id == user.id or (is_coordinator(user.role) and not saved.has_account)
+}
+
+pub fn resident_to_change(db: State, user: User, id: Str) -> Resident {
+  saved = resident(db, user, id)
+  if not speaks_for(user, id, saved) { fail calls.forbidden("That's for the resident to decide.") }
+  saved
+}
+
+pub fn check_may_remove_resident(db: State, user: User, id: Str) {
+  _ = resident(db, user, id)
+  if id != user.id and not is_coordinator(user.role) {
+    fail calls.forbidden("Only a coordinator can take someone else off the board.")
+  }
 }

@@ -1,9 +1,12 @@
+import calls { Edit }
 import server/access_test { Customer }
 import server/scenarios { anonymous }
 import server/two_worlds
 import ./account { joined, signed_in }
+import ./helpers { details_of }
 import ./main { play }
 import ./people { invited }
+import ./residents
 
 // This fails if a user can see or change what's another's, or use what's only for staff. It finds
 // each export by itself, so keep it when you replace the example. If the app is meant to share
@@ -35,13 +38,15 @@ test "only a coordinator can tell what someone's email address is" with scenario
 // This is called for each of two users, on one server. If the test can't make an export work, it
 // prints a line to add here, and a release waits for that.
 fn set_up_users(name: Str) -> Customer {
-  (user, signed_out, admin) = (joined(name), joined("old-{name}"), signed_in("admin"))
+  (user, id) = helpers.resident(name)
+  _ = user.send(Server.residents.change_details(id, Edit.of(details_of(name), details_of(name, 3))))
+  (signed_out, admin) = (joined("old-{name}"), signed_in("admin"))
   expect signed_out.post("/_calls/sign_out", "").status() == 204
   (leaver, leaver_id) = invited("left-{name}", :coordinator)
   Customer {
     people: [user],
     staff: [copy admin],  // They may see every user's data.
-    staff_only: ["/_calls/people/*"],
+    staff_only: ["/_calls/people/*", "/_calls/residents/add"],
     refused: [(signed_out, "/_calls/account/me")],
     leavers: [(leaver, admin.new_call(Server.people.set_disabled(leaver_id, true)))],
   }

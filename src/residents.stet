@@ -1,16 +1,49 @@
 // Joining the board as a resident, and what can be changed afterward.
-import calls
-import server/backend { Now, User }
+import calls { Edit }
+import server/backend { Now, Staff, Tx, User }
 import server/private_rows { Private }
 import ../share/details { Details }
 import ./access
 import ./state { Resident, State }
 
-export query mine(user: User, db: State) -> Details? {
-  access.find_resident(db, user, user.id)?.details
-}
-
 export mutation ask_for_visits(user: User, now: Now, edit db: State, details: Details) {
   if db.residents.has(user.id) { fail calls.invalid("You've already asked for visits.") }
-  db.residents.insert(user.id, Private(user.id, Resident { details, since: db.today(now) }))
+  resident = Resident { details, has_account: true, since: db.today(now) }
+  db.residents.insert(user.id, Private(user.id, resident))
+}
+
+// Adds someone who has no account, and returns their id.
+export mutation add(_: Staff, edit db: State, edit tx: Tx, details: Details) -> Text {
+  id = tx.new_id()
+  resident = Resident { details, has_account: false, since: db.today(tx.now) }
+  db.residents.insert(id, Private(id, resident))
+  id
+}
+
+export mutation change_details(
+  user: User,
+  edit db: State,
+  id: Text,
+  change: Edit<Details>,
+) -> Details {
+  resident = access.resident_to_change(db, user, id)
+  details = change.over(resident.details)
+  db.residents.put(id, Private(id, Resident { ..resident, details }))
+  details
+}
+
+export mutation pause(user: User, now: Now, edit db: State, id: Text) {
+  resident = access.resident_to_change(db, user, id)
+  if resident.is_paused() { return }
+  db.residents.put(id, Private(id, Resident { ..resident, paused_on: db.today(now) }))
+}
+
+export mutation resume(user: User, edit db: State, id: Text) {
+  resident = access.resident_to_change(db, user, id)
+  db.residents.put(id, Private(id, Resident { ..resident, paused_on: none }))
+}
+
+export mutation remove(user: User, edit db: State, id: Text) {
+  access.check_may_remove_resident(db, user, id)
+  db.residents.remove(id)
 }

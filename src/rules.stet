@@ -1,6 +1,13 @@
 // What each of `State.rules` means. Each compares the State before a change with the one after it.
 part of state
 
+// A rule looks inside every row, whoever owns it. main.stet keeps other code from calling this.
+fn opened<T>(row: Private<T>) -> read T {
+  from row
+
+  row.read(private_rows.read_as(row.owner)) else panic("a row's owner can read it")
+}
+
 // ## Accounts
 
 fn profiles_are_guarded(before: State, after: State, tx: Tx) -> Bool {
@@ -11,6 +18,12 @@ fn profiles_are_guarded(before: State, after: State, tx: Tx) -> Bool {
 
 // ## Residents
 
+// A coordinator may take anyone off the board, but speaks only for those who have no account.
 fn wishes_are_respected(before: State, after: State, tx: Tx) -> Bool {
-  after.residents.all_changes(before.residents, (id, _, _) => id == tx.user_id)
+  after.residents.all_changes(before.residents, (id, was, now) => {
+    if id == tx.user_id { return true }
+    if not roles.is_coordinator(tx.role) { return false }
+    saved = now else return true
+    not opened(saved).has_account and not (was is some(earlier) and opened(earlier).has_account)
+  })
 }

@@ -18,7 +18,9 @@ pub type Service = not_begun | active | ended(Day)
 pub data Profile { contact: Contact, service: Service = :not_begun, has_offered: Bool = false }
 
 // Someone who has asked for visits, on the day `since`.
-pub data Resident { details: Details, since: Day }
+pub data Resident { details: Details, has_account: Bool, since: Day, paused_on: Day? = none }
+
+pub fn Resident.is_paused(self) -> Bool { @paused_on is not none }
 
 pub type State {
   pub profiles: store.Table<Text, Profile> = store.Table(),  // by account id

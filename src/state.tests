@@ -3,16 +3,16 @@
 
 const today: Day = 100
 
-fn resident(id: Str, interval: Int = 7) -> Private<Resident> {
-  Private(id, Resident {
-    details: Details { name: "Someone", address: "Here", interval },
-    since: 0,
-  })
+fn resident(id: Str, has_account: Bool = true, paused_on: Day? = none) -> Private<Resident> {
+  details = Details { name: "Someone", address: "Here" }
+  Private(id, Resident { details, has_account, since: 0, paused_on })
 }
 
+// Edith has an account. Walter has none, and has been paused since day 95.
 fn sample_state() -> State {
   var sample = State {}
   sample.residents.insert("edith", resident("edith"))
+  sample.residents.insert("walter", resident("walter", has_account: false, paused_on: 95))
   sample
 }
 
@@ -38,7 +38,12 @@ test "only a coordinator makes a volunteer, or changes another's profile" {
 }
 
 test "nobody overrides a resident's wishes" {
-  changed = resident("edith", interval: 3)
-  expect is_allowed("edith", :resident, db => db.residents.put("edith", changed))
-  expect not is_allowed("tom", each(Role.all), db => db.residents.put("edith", changed))
+  paused = resident("edith", has_account: each(true, false), paused_on: today)
+  expect is_allowed("edith", :resident, db => db.residents.put("edith", paused))
+  expect not is_allowed("tom", each(Role.all), db => db.residents.put("edith", paused))
+
+  resumed = resident("walter", has_account: false)
+  expect is_allowed("grace", :coordinator, db => db.residents.put("walter", resumed))
+  expect not is_allowed("tom", :volunteer, db => db.residents.put("walter", resumed))
+  expect not is_allowed("tom", :volunteer, db => db.residents.remove("walter"))
 }

@@ -2,24 +2,53 @@
 import editing { Draft }
 import ../../share/details { Details, Name }
 import ../../src/account
+import ../../src/my_visits { MyVisits }
 import ../../src/residents
-import ./details_forms { DetailsFields }
+import ./details_fields { DetailsFields }
 import ./layout { Shell }
+import ./resident_buttons { ChangeDetailsButton, PauseButton, RemoveButton }
+import ./words
 
 view MyVisitsScreen() at "/" in Shell {
   live me = await Server.account.me()
-  live mine = await Server.residents.mine()
+  live mine = await Server.my_visits.get()
 
   <title>"Your visits"</title>
   <main class="flow narrow large-print">
     if @mine is some(mine) {
-      <h1>"Your visits"</h1>
-      <p>"You're happy to go {mine.interval.with_noun("day", "days")} between visits."</p>
+      <Visits mine={mine}/>
     } else {
       <AskForVisits name={@me.contact.name}/>
     }
     if @me.role is :resident { <OfferToVolunteer has_offered={@me.has_offered}/> }
   </main>
+}
+
+view Visits(mine: MyVisits) {
+  <header>
+    <hgroup>
+      <h1>"Your visits"</h1>
+      <p>"You're happy to go {words.days(mine.details.interval)} between visits."</p>
+    </hgroup>
+    <PauseButton id={mine.id} is_paused={mine.is_paused}/>
+  </header>
+  if mine.is_paused {
+    <p class="alert warning" role="status">
+      "Your visits are paused. Volunteers are asked not to call until you resume them."
+    </p>
+  }
+  <section>
+    <h2>"What your visitors are told"</h2>
+    <div>
+      <p>"{mine.details.name}, {mine.details.address}"</p>
+      <p>{mine.details.phone}</p>
+      <p class="muted">{mine.details.note}</p>
+    </div>
+    <div class="row">
+      <ChangeDetailsButton id={mine.id} details={mine.details}/>
+      <RemoveButton id={mine.id} label="Leave the board"/>
+    </div>
+  </section>
 }
 
 view AskForVisits(name: Name) {

@@ -1,4 +1,4 @@
-// The forms for a resident's details.
+// The fields for a resident's details.
 import editing { Draft }
 import ../../share/details { Details }
 import ./layout { Field }
