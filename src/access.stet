@@ -4,12 +4,16 @@ import calls
 import server/backend { User }
 import server/private_rows { Private }
 import ./roles { is_coordinator, is_volunteer }
-import ./state { Profile, Resident, State }
+import ./state { Call, Profile, Resident, State }
 
 // ## Accounts
 
 pub fn own_profile(db: State, user: User) -> Profile {
   db.profiles.get(user.id) else panic("every account is made with a profile")
+}
+
+pub fn check_is_volunteer(user: User) {
+  if not is_volunteer(user.role) { fail calls.forbidden("That's only for volunteers.") }
 }
 
 // ## Residents
@@ -43,5 +47,30 @@ pub fn check_may_remove_resident(db: State, user: User, id: Str) {
   _ = resident(db, user, id)
   if id != user.id and not is_coordinator(user.role) {
     fail calls.forbidden("Only a coordinator can take someone else off the board.")
+  }
+}
+
+// ## Calls
+
+pub fn read_call(user: User, row: Private<Call>) -> Call? {
+  claim (result is not none) == (row.owner == user.id or is_volunteer(user.role))
+  claim if result is some(shown) and not shown.note.is_empty() {
+    shown.volunteer_id == user.id or is_coordinator(user.role)
+  }
+
+  reader = private_rows.read_as(if is_volunteer(user.role) { row.owner } else { user.id })
+  call = try row.read(reader)
+  if call.volunteer_id == user.id or is_coordinator(user.role) {
+    call
+  } else {
+    Call { ..call, note: "" }
+  }
+}
+
+pub fn check_is_own_call(db: State, user: User, id: Str) {
+  check_is_volunteer(user)
+  row = db.calls.get(id) else fail calls.not_found("That call has already been removed.")
+  if read_call(user, row)?.volunteer_id != user.id {
+    fail calls.forbidden("Only the volunteer who logged a call can remove it.")
   }
 }

@@ -3,10 +3,11 @@ import server/access_test { Customer }
 import server/scenarios { anonymous }
 import server/two_worlds
 import ./account { joined, signed_in }
-import ./helpers { details_of }
+import ./helpers { details_of, march, volunteer }
 import ./main { play }
 import ./people { invited }
 import ./residents
+import ./door_calls
 
 // This fails if a user can see or change what's another's, or use what's only for staff. It finds
 // each export by itself, so keep it when you replace the example. If the app is meant to share
@@ -35,19 +36,27 @@ test "only a coordinator can tell what someone's email address is" with scenario
   })
 }
 
+const only_for_coordinators = "/_calls/people/* /_calls/residents/add"
+
 // This is called for each of two users, on one server. If the test can't make an export work, it
 // prints a line to add here, and a release waits for that.
 fn set_up_users(name: Str) -> Customer {
   (user, id) = helpers.resident(name)
   _ = user.send(Server.residents.change_details(id, Edit.of(details_of(name), details_of(name, 3))))
+  (visitor, _) = volunteer("visitor-{name}")
+  visitor.send(Server.door_calls.log(id, march(1), :visited, "Had tea with {name}"))
+
   (signed_out, admin) = (joined("old-{name}"), signed_in("admin"))
   expect signed_out.post("/_calls/sign_out", "").status() == 204
   (leaver, leaver_id) = invited("left-{name}", :coordinator)
   Customer {
     people: [user],
-    staff: [copy admin],  // They may see every user's data.
-    staff_only: ["/_calls/people/*", "/_calls/residents/add"],
-    refused: [(signed_out, "/_calls/account/me")],
+    staff: [copy admin, copy visitor],  // They may see every user's data.
+    staff_only: [
+      "/_calls/people/*", "/_calls/residents/add", "/_calls/door_calls/log",
+      "/_calls/door_calls/remove",
+    ],
+    refused: [(signed_out, "/_calls/account/me"), (visitor, only_for_coordinators)],
     leavers: [(leaver, admin.new_call(Server.people.set_disabled(leaver_id, true)))],
   }
 }

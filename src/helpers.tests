@@ -1,6 +1,9 @@
 // The people whom the scenes are about. A scene starts on Monday, March 1, 2027.
-import server/scenarios { TestClient }
+import calls { ExportCall }
+import time
+import server/scenarios { TestClient, move_clock }
 import ../share/details { Details }
+import ./door_calls
 import ./people { invited }
 import ./residents
 
@@ -16,3 +19,12 @@ pub fn resident(name: Str, interval: Int = 7) -> (TestClient, Text) {
 }
 
 pub fn volunteer(name: Str) -> (TestClient, Text) { invited(name, :volunteer) }
+
+pub fn february(day: Int) -> time.Date { time.Date.of(2027, 2, day) else panic("no such day") }
+pub fn march(day: Int) -> time.Date { time.Date.of(2027, 3, day) else panic("no such day") }
+
+pub fn pass_days(count: Int) { move_clock(24h * count) }
+
+pub fn visit(resident_id: Str, date: time.Date) -> ExportCall<()> {
+  Server.door_calls.log(resident_id, date, :visited, "")
+}

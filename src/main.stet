@@ -18,7 +18,11 @@ import ./routes
 import ./state { database }
 
 // Only these can look inside a private row, and each in access.stet claims whom it does that for.
-claim never uses private_rows.read_as except [access.read_resident, state.State.rules]
+claim never uses private_rows.read_as except [
+  access.read_resident,
+  access.read_call,
+  state.State.rules,
+]
 
 fn main() {
   system.private_file_modes()  // so that this machine's other users can't read what it saves

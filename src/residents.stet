@@ -46,4 +46,5 @@ export mutation resume(user: User, edit db: State, id: Text) {
 export mutation remove(user: User, edit db: State, id: Text) {
   access.check_may_remove_resident(db, user, id)
   db.residents.remove(id)
+  for key in db.calls.all_by(it => it.door).under(id).keys() { db.calls.remove(key) }
 }

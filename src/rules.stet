@@ -27,3 +27,20 @@ fn wishes_are_respected(before: State, after: State, tx: Tx) -> Bool {
     not opened(saved).has_account and not (was is some(earlier) and opened(earlier).has_account)
   })
 }
+
+// ## Calls
+
+fn calls_are_honest(before: State, after: State, tx: Tx) -> Bool {
+  after.calls.all_changes(before.calls, (_, _, now) => {
+    call = opened(now else return true)
+    roles.is_volunteer(tx.role)
+      and call.volunteer_id == tx.user_id
+      and call.day <= before.today(tx.now)
+  })
+}
+
+fn calls_are_kept(before: State, after: State, tx: Tx) -> Bool {
+  after.calls.all_old_rows(before.calls, row => {
+    opened(row).volunteer_id == tx.user_id or not after.residents.has(row.owner)
+  })
+}

@@ -8,7 +8,7 @@ import server/private_rows { Private }
 import server/saved_state { Tx }
 import server/store
 import ../share/days { Day }
-import ../share/details { Contact, Details }
+import ../share/details { Contact, Details, Note }
 import ./roles { Role }
 
 // Whether someone is a volunteer, or else the day on which they stopped being one.
@@ -22,16 +22,37 @@ pub data Resident { details: Details, has_account: Bool, since: Day, paused_on: 
 
 pub fn Resident.is_paused(self) -> Bool { @paused_on is not none }
 
+// Only a call at which the resident was seen is a visit.
+pub type Outcome = visited | no_answer
+
+pub data Call { day: Day, volunteer_id: Text, outcome: Outcome, note: Note }
+
+pub data CallIndexes { door: store.Index<(Text, Day)> }
+
+pub CallIndexes is store.Indexes<Text, Private<Call>> {
+  fn add_keys(edit self, _id: Text, row: Private<Call>) {
+    day = row.read_for_index(@door).day
+    @door.add((row.owner, day))
+  }
+}
+
 pub type State {
   pub profiles: store.Table<Text, Profile> = store.Table(),  // by account id
 
   // Each row's key and owner are the resident's id, which is their account's if they have one.
   pub residents: store.Table<Text, Private<Resident>> = store.Table(),
+
+  // A call's owner is the resident.
+  pub calls: store.Table<Text, Private<Call>, store.InMemory, CallIndexes> = store.Table(),
 }
 
 pub State is store.Tables
 
 pub fn State.today(self, now: Moment) -> Day { time.date(now).day_number() }
+
+pub fn State.name_of(self, account_id: Str) -> Text {
+  @profiles.get(account_id)?.contact.name else "A former volunteer"
+}
 
 pub const database = saved_state.Database<State>.new()
 
@@ -60,5 +81,17 @@ pub State is saved_state.Stored {
     kept_wishes =
       tx.keeps_rule("nobody overrides a resident's wishes", wishes_are_respected(before, after, tx))
     proved require kept_wishes
+
+    kept_calls = tx.keeps_rule(
+      "a volunteer logs only their own calls, for days that have come",
+      calls_are_honest(before, after, tx),
+    )
+    proved require kept_calls
+
+    kept_record = tx.keeps_rule(
+      "only its writer removes a call, unless its resident leaves",
+      calls_are_kept(before, after, tx),
+    )
+    proved require kept_record
   }
 }

@@ -8,11 +8,16 @@ fn resident(id: Str, has_account: Bool = true, paused_on: Day? = none) -> Privat
   Private(id, Resident { details, has_account, since: 0, paused_on })
 }
 
-// Edith has an account. Walter has none, and has been paused since day 95.
+fn call_on_edith(volunteer_id: Str, day: Day) -> Private<Call> {
+  Private("edith", Call { day, volunteer_id, outcome: :visited, note: "" })
+}
+
+// Edith has an account, and Tom has visited her. Walter has none, and has been paused since day 95.
 fn sample_state() -> State {
   var sample = State {}
   sample.residents.insert("edith", resident("edith"))
   sample.residents.insert("walter", resident("walter", has_account: false, paused_on: 95))
+  sample.calls.insert("old", call_on_edith("tom", 90))
   sample
 }
 
@@ -46,4 +51,17 @@ test "nobody overrides a resident's wishes" {
   expect is_allowed("grace", :coordinator, db => db.residents.put("walter", resumed))
   expect not is_allowed("tom", :volunteer, db => db.residents.put("walter", resumed))
   expect not is_allowed("tom", :volunteer, db => db.residents.remove("walter"))
+}
+
+test "a volunteer logs only their own calls, for days that have come" {
+  expect is_allowed("tom", :volunteer, db => db.calls.put("new", call_on_edith("tom", today)))
+  expect not is_allowed("tom", :resident, db => db.calls.put("new", call_on_edith("tom", today)))
+  expect not is_allowed("grace", :coordinator, db => db.calls.put("new", call_on_edith("tom", 99)))
+  expect not is_allowed("tom", :volunteer, db => db.calls.put("new", call_on_edith("tom", 101)))
+}
+
+test "only its writer removes a call, unless its resident leaves" {
+  expect is_allowed("tom", :volunteer, db => db.calls.remove("old"))
+  expect not is_allowed("grace", :coordinator, db => db.calls.remove("old"))
+  expect not is_allowed("priya", :volunteer, db => db.calls.put("old", call_on_edith("priya", 90)))
 }

@@ -1,0 +1,87 @@
+// The calls that volunteers log at a resident's door.
+import calls
+import time
+import server/backend { Tx, User }
+import server/private_rows { Private }
+import ../share/days { Day }
+import ../share/details { Note }
+import ./access
+import ./outlook { regular_days }
+import ./state { Call, State }
+
+pub type Outcome = state.Outcome
+
+pub data LoggedCall {
+  key id: Text,
+  day: Day,
+  by: Text,
+  outcome: Outcome,
+  note: Text,
+  is_mine: Bool,
+}
+
+const most_listed = 60
+
+// The latest calls at one door, newest first.
+export query at_door(user: User, db: State, resident_id: Text) -> List<LoggedCall> {
+  _ = access.resident(db, user, resident_id)
+  var listed = List<LoggedCall>()
+  for row in db.calls.all_by(it => it.door).under(resident_id).reversed().limit(most_listed) {
+    Call { day, volunteer_id, outcome, note } = access.read_call(user, row.value()) else continue
+    by = db.name_of(volunteer_id)
+    listed.push(LoggedCall {
+      id: row.key(),
+      day,
+      by,
+      outcome,
+      note,
+      is_mine: volunteer_id == user.id,
+    })
+  }
+
+  listed
+}
+
+export mutation log(
+  user: User,
+  edit db: State,
+  edit tx: Tx,
+  resident_id: Text,
+  date: time.Date,
+  outcome: Outcome,
+  note: Note,
+) {
+  access.check_is_volunteer(user)
+  resident = access.resident(db, user, resident_id)
+  (day, today) = (date.day_number(), db.today(tx.now))
+  if day > today {
+    fail calls.invalid("That day hasn't come yet. Pledge a visit instead.", field: "date")
+  }
+
+  if day < today - regular_days {
+    fail calls.invalid("Choose a day in the past 30 days.", field: "date")
+  }
+
+  if resident.paused_on is some(paused_on) and day > paused_on {
+    fail calls.invalid("This resident had paused their visits by then.", field: "date")
+  }
+
+  is_repeat = db.calls.all_with_key(it => it.door, (resident_id, day)).values().any(row => {
+    access.read_call(user, row) is some(call)
+      and call.volunteer_id == user.id
+      and call.outcome == outcome
+  })
+
+  if is_repeat { fail calls.invalid("You've already logged that call.") }
+
+  db.calls.insert(
+    tx.new_id(),
+    Private(resident_id, Call { day, volunteer_id: user.id, outcome, note }),
+  )
+}
+
+// For a call that was logged by mistake.
+export mutation remove(user: User, edit db: State, id: Text) {
+  access.check_is_own_call(db, user, id)
+  db.calls.remove(id)
+}

@@ -1,0 +1,74 @@
+import server/scenarios { kill, start }
+import ./account { signed_in }
+import ./helpers { february, march, pass_days, resident, visit, volunteer }
+import ./main { play }
+import ./residents
+
+with scenarios
+
+test "a call is logged for today or the past 30 days, and only once" {
+  play(() => {
+    ((_, edith), (tom, _)) = (resident("Edith"), volunteer("Tom"))
+    expect tom.send(visit(edith, march(2))) fails e and e.message.contains("hasn't come yet")
+    tom.send(visit(edith, march(1)))
+    expect tom.send(visit(edith, march(1))) fails e and e.message.contains("already logged")
+
+    pass_days(3)
+    tom.send(visit(edith, february(2)))
+    expect tom.send(visit(edith, february(1))) fails e and e.message.contains("past 30 days")
+  })
+}
+
+test "a call is saved once, even if it's sent again after a restart" {
+  play(() => {
+    ((_, edith), (tom, _)) = (resident("Edith"), volunteer("Tom"))
+    same_call = tom.with_header("idempotency-key", "k1")
+    same_call.send(visit(edith, march(1)))
+    kill()
+    start([])
+    same_call.send(visit(edith, march(1)))
+    expect tom.send(Server.door_calls.at_door(edith)).size == 1
+  })
+}
+
+test "once a resident has paused, only earlier calls can be logged" {
+  play(() => {
+    ((edith, id), (tom, _)) = (resident("Edith"), volunteer("Tom"))
+    edith.send(Server.residents.pause(id))
+    pass_days(1)
+    expect tom.send(visit(id, march(2))) fails e and e.message.contains("had paused")
+    tom.send(visit(id, march(1)))
+  })
+}
+
+test "a note is only shown to its writer and the coordinators" {
+  play(() => {
+    ((edith, id), (tom, _)) = (resident("Edith"), volunteer("Tom"))
+    tom.send(Server.door_calls.log(id, march(1), :visited, "Seemed low"))
+    readers = [tom, signed_in("admin"), volunteer("Priya").0, edith]
+    notes = readers.map(reader => copy reader.send(Server.door_calls.at_door(id))[0].note)
+    expect notes == ["Seemed low", "Seemed low", "", ""]
+  })
+}
+
+test "a resident can't log a call, or list a neighbor's" {
+  play(() => {
+    ((_, edith), (walter, walter_id)) = (resident("Edith"), resident("Walter"))
+    expect walter.send(visit(walter_id, march(1))) fails e and e.kind is :forbidden
+    expect walter.send(Server.door_calls.at_door(edith)) fails e and e.kind is :not_found
+  })
+}
+
+test "only the volunteer who logged a call can remove it" {
+  play(() => {
+    ((edith, id), (tom, _)) = (resident("Edith"), volunteer("Tom"))
+    tom.send(visit(id, march(1)))
+    removing = Server.door_calls.remove(tom.send(Server.door_calls.at_door(id))[0].id)
+    for other in [signed_in("admin"), volunteer("Priya").0, edith] {
+      expect other.send(removing) fails e and e.kind is :forbidden
+    }
+
+    tom.send(removing)
+    expect tom.send(Server.door_calls.at_door(id)).is_empty()
+  })
+}
