@@ -26,7 +26,11 @@ const most_listed = 60
 export query at_door(user: User, db: State, resident_id: Text) -> List<LoggedCall> {
   _ = access.resident(db, user, resident_id)
   var listed = List<LoggedCall>()
-  for row in db.calls.all_by(it => it.door).under(resident_id).reversed().limit(most_listed) {
+  for row in db.calls
+      .all_by(it => it.resident_and_day)
+      .under(resident_id)
+      .reversed()
+      .limit(most_listed) {
     Call { day, volunteer_id, outcome, note } = access.read_call(user, row.value()) else continue
     by = db.name_of(volunteer_id)
     listed.push(LoggedCall {
@@ -66,11 +70,14 @@ export mutation log(
     fail calls.invalid("This resident had paused their visits by then.", field: "date")
   }
 
-  is_repeat = db.calls.all_with_key(it => it.door, (resident_id, day)).values().any(row => {
-    access.read_call(user, row) is some(call)
-      and call.volunteer_id == user.id
-      and call.outcome == outcome
-  })
+  is_repeat = db.calls
+    .all_with_key(it => it.resident_and_day, (resident_id, day))
+    .values()
+    .any(row => {
+      access.read_call(user, row) is some(call)
+        and call.volunteer_id == user.id
+        and call.outcome == outcome
+    })
 
   if is_repeat { fail calls.invalid("You've already logged that call.") }
 

@@ -4,7 +4,7 @@ import server/backend { Now, Staff, Tx, User }
 import server/private_rows { Private }
 import ../share/details { Details }
 import ./access
-import ./state { Resident, State }
+import ./state { Calls, Resident, State }
 
 export mutation ask_for_visits(user: User, now: Now, edit db: State, details: Details) {
   if db.residents.has(user.id) { fail calls.invalid("You've already asked for visits.") }
@@ -46,5 +46,22 @@ export mutation resume(user: User, edit db: State, id: Text) {
 export mutation remove(user: User, edit db: State, id: Text) {
   access.check_may_remove_resident(db, user, id)
   db.residents.remove(id)
-  for key in db.calls.all_by(it => it.door).under(id).keys() { db.calls.remove(key) }
+  remove_calls(edit db.calls, id)
+}
+
+fn remove_calls(edit rows: Calls, resident_id: Str) {
+  claim only_lost_rows_of(resident_id, old rows, rows)
+
+  for key in rows.all_with_key(it => it.resident, resident_id).keys() {
+    invariant only_lost_rows_of(resident_id, old rows, rows)
+
+    rows.remove(key)
+  }
+}
+
+spec fn only_lost_rows_of(owner: Str, before: Calls, after: Calls) -> Bool {
+  every id: Text {
+    identical(after.row(id), before.row(id))
+      or (after.row(id) is none and before.row(id)?.owner == owner)
+  }
 }

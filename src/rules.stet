@@ -31,11 +31,10 @@ fn wishes_are_respected(before: State, after: State, tx: Tx) -> Bool {
 // ## Calls
 
 fn calls_are_honest(before: State, after: State, tx: Tx) -> Bool {
+  today = before.today(tx.now)
   after.calls.all_changes(before.calls, (_, _, now) => {
     call = opened(now else return true)
-    roles.is_volunteer(tx.role)
-      and call.volunteer_id == tx.user_id
-      and call.day <= before.today(tx.now)
+    roles.is_volunteer(tx.role) and call.volunteer_id == tx.user_id and call.day <= today
   })
 }
 

@@ -27,12 +27,14 @@ pub type Outcome = visited | no_answer
 
 pub data Call { day: Day, volunteer_id: Text, outcome: Outcome, note: Note }
 
-pub data CallIndexes { door: store.Index<(Text, Day)> }
+pub type Calls = store.Table<Text, Private<Call>, store.InMemory, CallIndexes>
+pub data CallIndexes { resident: store.Index<Text>, resident_and_day: store.Index<(Text, Day)> }
 
 pub CallIndexes is store.Indexes<Text, Private<Call>> {
   fn add_keys(edit self, _id: Text, row: Private<Call>) {
-    day = row.read_for_index(@door).day
-    @door.add((row.owner, day))
+    day = row.read_for_index(@resident_and_day).day
+    @resident.add(row.owner)
+    @resident_and_day.add((row.owner, day))
   }
 }
 
@@ -43,7 +45,7 @@ pub type State {
   pub residents: store.Table<Text, Private<Resident>> = store.Table(),
 
   // A call's owner is the resident.
-  pub calls: store.Table<Text, Private<Call>, store.InMemory, CallIndexes> = store.Table(),
+  pub calls: Calls = store.Table(),
 }
 
 pub State is store.Tables
