@@ -18,6 +18,27 @@
 input.short { width: 6rem }
 a:has(> .avatar) { text-decoration: none }
 
+main { overflow-wrap: anywhere }
+.list:empty { display: none }
+.badges { display: inline-flex; flex-wrap: wrap; gap: 0.25rem; vertical-align: middle }
+
+.facts { display: grid; gap: 0.6rem; padding: 0; list-style: none }
+.facts li { display: flex; gap: 0.6rem }
+.facts svg { flex: none; margin-top: 0.2em; color: var(--muted-foreground) }
+
+/* Radio buttons that are easy to hit on a doorstep. */
+.choices { display: grid; gap: 0.4rem; padding: 0; border: 0 }
+.choices label {
+  display: flex;
+  align-items: center;
+  gap: 0.7rem;
+  width: auto;
+  padding: 0.55rem 0.8rem;
+  border: 1px solid var(--border);
+  border-radius: var(--radius);
+}
+.choices label:has(:checked) { border-color: var(--primary); background: var(--accent) }
+
 /* Signing in */
 .welcome {
   display: grid;

@@ -33,6 +33,11 @@ pub fn resident(db: State, user: User, id: Str) -> Resident {
   find_resident(db, user, id) else fail calls.not_found("That resident isn't on the board.")
 }
 
+pub fn resident_ids(db: State, user: User) -> List<Text> {
+  check_is_volunteer(user)
+  db.residents.all().keys()
+}
+
 pub fn speaks_for(user: User, id: Str, saved: Resident) -> Bool {
   id == user.id or (is_coordinator(user.role) and not saved.has_account)
 }

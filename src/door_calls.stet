@@ -20,17 +20,18 @@ pub data LoggedCall {
   is_mine: Bool,
 }
 
-const most_listed = 60
+const most_listed = 30
 
-// The latest calls at one door, newest first.
 export query at_door(user: User, db: State, resident_id: Text) -> List<LoggedCall> {
   _ = access.resident(db, user, resident_id)
+  latest(db, user, resident_id)
+}
+
+// The latest calls at one door, newest first.
+pub fn latest(db: State, user: User, resident_id: Str) -> List<LoggedCall> {
+  newest_first = db.calls.all_by(it => it.resident_and_day).under(resident_id).reversed()
   var listed = List<LoggedCall>()
-  for row in db.calls
-      .all_by(it => it.resident_and_day)
-      .under(resident_id)
-      .reversed()
-      .limit(most_listed) {
+  for row in newest_first.limit(most_listed) {
     Call { day, volunteer_id, outcome, note } = access.read_call(user, row.value()) else continue
     by = db.name_of(volunteer_id)
     listed.push(LoggedCall {

@@ -1,13 +1,27 @@
 // All that a resident is shown.
-import server/backend { User }
+import server/backend { Now, User }
+import ../share/days { Day }
 import ../share/details { Details }
 import ./access
+import ./door_calls { LoggedCall }
 import ./state { State }
 
-pub data MyVisits { id: Text, details: Details, is_paused: Bool }
+pub data MyVisits {
+  id: Text,
+  today: Day,
+  details: Details,
+  is_paused: Bool,
+  visits: List<LoggedCall>,
+}
 
 // Gives none if they haven't asked for visits.
-export query get(user: User, db: State) -> MyVisits? {
+export query get(user: User, now: Now, db: State) -> MyVisits? {
   resident = try access.find_resident(db, user, user.id)
-  MyVisits { id: user.id, details: resident.details, is_paused: resident.is_paused() }
+  MyVisits {
+    id: user.id,
+    today: db.today(now),
+    details: resident.details,
+    is_paused: resident.is_paused(),
+    visits: door_calls.latest(db, user, user.id).filter(call => call.outcome is :visited),
+  }
 }

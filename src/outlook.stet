@@ -34,6 +34,17 @@ pub data Outlook {
   visitors: List<Visitor>,
 }
 
+// Finds a visitor, after adding them if they're new.
+pub fn Outlook.visitor(edit self, id: Str) -> edit Visitor {
+  at = @visitors.find_where(visitor => visitor.id == id) else @visitors.size
+  if at == @visitors.size { @visitors.push(Visitor { id }) }
+  @visitors[at]
+}
+
+pub fn Outlook.regulars(self) -> List<Visitor> {
+  @visitors.filter(visitor => visitor.is_regular(@today))
+}
+
 pub fn Outlook.last_seen(self) -> Day? {
   claim every visitor in @visitors {
     every day in visitor.visited { result is some(last) and day <= last }
@@ -50,6 +61,9 @@ pub fn Outlook.last_seen(self) -> Day? {
 // shrink as it goes by, and run far enough past any pledge to show the gap that follows it.
 fn Outlook.first_day(self) -> Day { @last_seen().map(day => day + 1) else @since }
 fn Outlook.horizon(self) -> Day { @today + max_days_ahead + max_interval + 1 }
+
+// Whether the resident has already gone too long without a visit, whoever is or isn't away.
+pub fn Outlook.is_overdue(self) -> Bool { not @is_paused and @today - @first_day() + 1 > @interval }
 
 // Whether anyone can be counted on that day. Once a pledge's day has passed, only a visit counts.
 fn Outlook.is_covered(self, day: Day) -> Bool {

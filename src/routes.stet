@@ -4,6 +4,7 @@ import server/http
 import ./account
 import ./account_mail
 import ./door_calls
+import ./doors
 import ./my_visits
 import ./people
 import ./reset
@@ -21,6 +22,7 @@ pub fn config() -> http.Config {
 pub fn add(edit router: backend.Router) {
   account.add_routes(edit router)
   door_calls.add_routes(edit router)
+  doors.add_routes(edit router)
   my_visits.add_routes(edit router)
   people.add_routes(edit router)
   reset.add_routes(edit router)

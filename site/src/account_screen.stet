@@ -12,6 +12,7 @@ view AccountScreen() at "/account" in Shell {
   <main class="flow narrow">
     <header>
       <hgroup><h1>"Your account"</h1><p>{@me.role.title}</p></hgroup>
+      <a href="/visits">"Visits to your own door"</a>
     </header>
     <ContactForm contact={@me.contact}/>
     <PasswordForm/>

@@ -5,6 +5,9 @@ import site
 import ./layout { Layout }
 import ./account_screen
 import ./my_visits_screen
+import ./navigation
+import ./resident_screen
+import ./residents_screen
 import ./people_screen
 import ./reset_screens
 import ./sign_in { Welcome }

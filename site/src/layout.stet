@@ -1,10 +1,10 @@
 // The frame that goes around the screens.
 import avatar { Avatar }
 import icons { Icon }
-import router
 import widgets/dialog
 import widgets/toasts
 import ../../src/account
+import ./navigation { Navigation }
 import ./sign_in { SignInAgain }
 
 // Goes around every screen, including the sign-in form.
@@ -32,13 +32,7 @@ pub view Shell(children: view()) in Layout {
   <div class="shell">
     <header>
       <a class="brand" href="/"><Icon name={icons.door_open}/>"Looking In Next Door"</a>
-      if @me.role is :coordinator {
-        <nav>
-          <a href="/people" aria-current={if is_at("people") { "page" }}>
-            <Icon name={icons.key_round}/>"Accounts"
-          </a>
-        </nav>
-      }
+      if @me.role is not :resident { <Navigation me={@me}/> }
       <div class="row end">
         <a href="/account" aria-label="Your account"><Avatar name={@me.contact.name}/></a>
         <button class="ghost small" on.click={Server.sign_out("/")}>"Sign out"</button>
@@ -47,8 +41,6 @@ pub view Shell(children: view()) in Layout {
     children()
   </div>
 }
-
-fn is_at(section: Str) -> Bool { router.segments().first() == section }
 
 // An input and its label. If what's typed is refused, Stet puts the reason after the label, inside
 // the div.

@@ -1,5 +1,7 @@
 // A resident's own screen.
+import avatar { Avatar }
 import editing { Draft }
+import ../../share/days { Day }
 import ../../share/details { Details, Name }
 import ../../src/account
 import ../../src/my_visits { MyVisits }
@@ -9,7 +11,7 @@ import ./layout { Shell }
 import ./resident_buttons { ChangeDetailsButton, PauseButton, RemoveButton }
 import ./words
 
-view MyVisitsScreen() at "/" in Shell {
+view MyVisitsScreen() at "/visits" in Shell {
   live me = await Server.account.me()
   live mine = await Server.my_visits.get()
 
@@ -28,7 +30,7 @@ view Visits(mine: MyVisits) {
   <header>
     <hgroup>
       <h1>"Your visits"</h1>
-      <p>"You're happy to go {words.days(mine.details.interval)} between visits."</p>
+      <p>"You're happy to go {words.day_count(mine.details.interval)} between visits."</p>
     </hgroup>
     <PauseButton id={mine.id} is_paused={mine.is_paused}/>
   </header>
@@ -37,6 +39,15 @@ view Visits(mine: MyVisits) {
       "Your visits are paused. Volunteers are asked not to call until you resume them."
     </p>
   }
+  <section>
+    <h2>"Who has been by"</h2>
+    if mine.visits.is_empty() { <p class="empty">"Your visits will be listed here."</p> }
+    <ul class="list visits">
+      for visit in mine.visits {
+        <VisitRow name={visit.by} day={visit.day} today={mine.today}/>
+      }
+    </ul>
+  </section>
   <section>
     <h2>"What your visitors are told"</h2>
     <div>
@@ -49,6 +60,13 @@ view Visits(mine: MyVisits) {
       <RemoveButton id={mine.id} label="Leave the board"/>
     </div>
   </section>
+}
+
+view VisitRow(name: Text, day: Day, today: Day) {
+  <li>
+    <Avatar name={name}/>
+    <div>{name}<small>"{words.date(day)} · {words.from_today(day, today)}"</small></div>
+  </li>
 }
 
 view AskForVisits(name: Name) {

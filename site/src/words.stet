@@ -1,3 +1,27 @@
 // How the page words days and dates.
+import locale
+import ../../share/days { Day, date_of }
 
-pub fn days(count: Int) -> Text { count.with_noun("day", "days") }
+pub fn day_count(count: Int) -> Text { count.with_noun("day", "days") }
+
+// Such as "Mar 4".
+pub fn short_date(day: Day) -> Text { locale.date(date_of(day), :month_and_day) }
+
+// Such as "Thu, Mar 4".
+pub fn date(day: Day) -> Text {
+  "{locale.date(date_of(day), :short_weekday)}, {short_date(day)}"
+}
+
+// This never rounds to weeks, since people compare it with an interval in days.
+pub fn from_today(day: Day, today: Day) -> Text {
+  match day - today {
+    0 => "today"
+    1 => "tomorrow"
+    -1 => "yesterday"
+    else => if day > today { "in {day - today} days" } else { "{today - day} days ago" }
+  }
+}
+
+pub fn last_seen(day: Day?, today: Day) -> Text {
+  if day is some(seen) { "Last seen {from_today(seen, today)}" } else { "Not visited yet" }
+}

@@ -1,0 +1,82 @@
+// Logging a call, and the list of those that have been logged.
+import widgets/dialog
+import widgets/toasts
+import ../../share/days { Day, date_of }
+import ../../src/door_calls { LoggedCall }
+import ./layout { DialogButtons, Field, FormDialog }
+import ./words
+
+// `day` is the one that the form starts with.
+pub view LogCallButton(resident_id: Text, name: Text, day: Day, ...button) {
+  var is_open = false
+
+  <button aria-label="Log a call on {name}" on.click={@is_open = true} ...>"Log a call"</button>
+  if @is_open {
+    <LogCallDialog resident_id={resident_id} name={name} day={day} on.close={@is_open = false}/>
+  }
+}
+
+view LogCallDialog(resident_id: Text, name: Text, day: Day, on.close) {
+  <FormDialog title="Your call on {name}" on.close={on.close()}>
+    <form
+      on.submit={
+        await Server.door_calls.log(resident_id, form)
+        toasts.show("Your call is logged. Thank you.", kind: :success)
+        on.close()
+      }
+    >
+      <fieldset class="choices" name="outcome">
+        <legend>"What happened?"</legend>
+        <label><input type="radio" name="outcome" value="visited" checked/>"I saw them"</label>
+        <label><input type="radio" name="outcome" value="no_answer"/>"There was no answer"</label>
+      </fieldset>
+      <Field label="Day" name="date" type="date" value={date_of(day)} required/>
+      <div>
+        <label>"Note for the coordinators (optional)" <textarea name="note"></textarea></label>
+      </div>
+      <DialogButtons submit="Log it" on.close={on.close()}/>
+    </form>
+  </FormDialog>
+}
+
+pub view CallLog(logged: List<LoggedCall>) {
+  <section>
+    <h2>"Latest calls"</h2>
+    if logged.is_empty() { <p class="empty">"Nobody has logged a call yet."</p> }
+    <ul class="list calls">
+      for call in logged { <CallRow call={call}/> }
+    </ul>
+  </section>
+}
+
+view CallRow(call: LoggedCall) {
+  <li>
+    <div>
+      if call.outcome is :visited {
+        "{call.by} visited"
+      } else {
+        <span class="danger">"{call.by} got no answer"</span>
+      }
+      <small>
+        {words.date(call.day)}
+        if not call.note.is_blank() { " · “{call.note}”" }
+      </small>
+    </div>
+    if call.is_mine {
+      <button
+        class="ghost small"
+        on.click={
+          if await dialog.confirm(
+            "Remove your call of {words.date(call.day)}?",
+            accept: "Remove it",
+            is_destructive: true,
+          ) {
+            await Server.door_calls.remove(call.id)
+          }
+        }
+      >
+        "Remove"
+      </button>
+    }
+  </li>
+}

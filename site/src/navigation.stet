@@ -1,0 +1,31 @@
+// Which screens each role is offered. The server decides what they may really see.
+import icons { Icon }
+import router
+import ../../src/account { Me }
+import ./layout { Shell }
+
+view Home() at "/" in Shell {
+  live me = await Server.account.me()
+
+  task go_on {
+    router.replace(if @me.role is :resident { "/visits" } else { "/residents" })
+  }
+
+  <main></main>
+}
+
+// A resident has only one screen, so they get none of this.
+pub view Navigation(me: Me) {
+  <nav aria-label="Main">
+    <Link to="residents"><Icon name={icons.house}/>"Residents"</Link>
+    if me.role is :coordinator {
+      <Link to="people"><Icon name={icons.key_round}/>"Accounts"</Link>
+    }
+  </nav>
+}
+
+view Link(to: Text, children: view()) {
+  <a href="/{to}" aria-current={if router.segments().first() == to { "page" }}>
+    children()
+  </a>
+}

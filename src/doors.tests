@@ -1,0 +1,82 @@
+import test_tabs { css }
+import server/scenarios
+import ./account { signed_in }
+import ./door_calls
+import ./helpers { details_of, february, march, pass_days, resident, visit, volunteer }
+import ./main { play }
+import ./residents
+
+with scenarios
+
+test "the list shows each resident's regulars, last visit and what needs noticing" with test_tabs {
+  play(() => {
+    (grace, (tom, _), (priya, _)) = (signed_in("admin"), volunteer("Tom"), volunteer("Priya"))
+    [ada, bea, cal, _] = ["Ada", "Bea", "Cal", "Dot"].map(
+      name => grace.send(Server.residents.add(details_of(name)))
+    ) else panic("there are four")
+
+    // It will be March 4, which is 30 days after February 2, and 7 after February 25.
+    tom.send(visit(ada, february(25)))
+    priya.send(visit(ada, february(2)))
+    tom.send(visit(bea, february(24)))
+    priya.send(visit(bea, february(1)))
+    priya.send(Server.door_calls.log(bea, march(1), :no_answer, ""))
+    tom.send(visit(cal, february(1)))
+    pass_days(3)
+
+    expect tom.open_tab("/residents").texts(css("tbody tr")) == [
+      "Ada Ada's house Tom, Priya 7 days 7 days ago",
+      "Bea Bea's house Tom 7 days 8 days ago Overdue No answer Mar 1 One visitor",
+      "Cal Cal's house 7 days 31 days ago Overdue No regular",
+      "Dot Dot's house 7 days not yet No regular",
+    ]
+  })
+}
+
+test "a volunteer logs calls, and the resident is shown only the visits" with test_tabs {
+  play(() => {
+    ((edith, id), (_, walter), (tom, _)) = (resident("Edith"), resident("Walter"), volunteer("Tom"))
+    tom.send(visit(walter, february(20)))
+    tab = tom.open_tab("/residents/{id}")
+    tab.click("Log a call on Edith")
+    tab.click("There was no answer")
+    tab.type("Day", "2027-02-27")
+    tab.click("Log it")
+    expect tab.texts(css("hgroup p")) == ["Not visited yet No answer Feb 27 No regular"]
+
+    tab.click("Log a call on Edith")
+    tab.type("Note for the coordinators (optional)", "Had tea")
+    tab.set_network(:lost_reply(1))
+    tab.click("Log it")
+    scenarios.wait(45s)
+    expect tab.texts(css("hgroup p")) == ["Last seen today One visitor"]
+    expect tab.texts(css(".calls li > div"))
+      == ["Tom visited Mon, Mar 1 · “Had tea”", "Tom got no answer Sat, Feb 27"]
+    expect edith.open_tab("/").texts(css(".visits li > div")) == ["Tom Mon, Mar 1 · today"]
+  })
+}
+
+test "a coordinator adds a resident, pauses their visits, and takes them off" with test_tabs {
+  play(() => {
+    tab = signed_in("admin").open_tab("/residents")
+    tab.click("Add a resident")
+    tab.type(test_tabs.role(:field, "Name"), "Walter")
+    tab.type(test_tabs.role(:field, "Address"), "9 Elm Row")
+    tab.click("Add")
+    tab.click("Pause visits")
+    expect tab.is_visible("Walter has paused their visits. Please don't call for now.")
+    tab.click("Take off the board")
+    tab.click("Delete")
+    expect tab.is_visible("Nobody has asked for visits yet.")
+  })
+}
+
+test "a resident who leaves and comes back has no old calls" {
+  play(() => {
+    ((edith, id), (tom, _)) = (resident("Edith"), volunteer("Tom"))
+    tom.send(visit(id, march(1)))
+    edith.send(Server.residents.remove(id))
+    edith.send(Server.residents.ask_for_visits(details_of("Edith")))
+    expect tom.send(Server.door_calls.at_door(id)).is_empty()
+  })
+}
