@@ -3,6 +3,7 @@
 import calls
 import server/backend { User }
 import server/private_rows { Private }
+import ../share/days { Span }
 import ./roles { is_coordinator, is_volunteer }
 import ./state { Call, Profile, Resident, State }
 
@@ -78,4 +79,28 @@ pub fn check_is_own_call(db: State, user: User, id: Str) {
   if read_call(user, row)?.volunteer_id != user.id {
     fail calls.forbidden("Only the volunteer who logged a call can remove it.")
   }
+}
+
+// ## Time away
+
+pub fn read_time_away(user: User, row: Private<Span>) -> Span? {
+  claim (result is not none) == (row.owner == user.id or is_coordinator(user.role))
+
+  row.read(private_rows.read_as(if is_coordinator(user.role) { row.owner } else { user.id }))
+}
+
+// One volunteer's time away, by id. It's empty if the user may not see it.
+pub fn time_away_of(db: State, user: User, volunteer_id: Str) -> Map<Text, Span> {
+  var spans = Map<Text, Span>()
+  for row in db.time_away.all_with_key(it => it.volunteer, volunteer_id) {
+    if read_time_away(user, row.value()) is some(span) { spans[row.key()] = span }
+  }
+
+  spans
+}
+
+pub fn own_time_away(db: State, user: User, id: Str) -> Span {
+  check_is_volunteer(user)
+  time_away_of(db, user, user.id).get(id)
+    else fail calls.not_found("Those dates have been removed.")
 }

@@ -3,7 +3,7 @@ import server/access_test { Customer }
 import server/scenarios { anonymous }
 import server/two_worlds
 import ./account { joined, signed_in }
-import ./helpers { details_of, march, volunteer }
+import ./helpers { away, details_of, march, volunteer }
 import ./main { play }
 import ./people { invited }
 import ./residents
@@ -45,6 +45,7 @@ fn set_up_users(name: Str) -> Customer {
   _ = user.send(Server.residents.change_details(id, Edit.of(details_of(name), details_of(name, 3))))
   (visitor, _) = volunteer("visitor-{name}")
   visitor.send(Server.door_calls.log(id, march(1), :visited, "Had tea with {name}"))
+  visitor.send(away(march(10), march(20)))
 
   (signed_out, admin) = (joined("old-{name}"), signed_in("admin"))
   expect signed_out.post("/_calls/sign_out", "").status() == 204
@@ -53,8 +54,8 @@ fn set_up_users(name: Str) -> Customer {
     people: [user],
     staff: [copy admin, copy visitor],  // They may see every user's data.
     staff_only: [
-      "/_calls/people/*", "/_calls/residents/add", "/_calls/doors/*", "/_calls/door_calls/log",
-      "/_calls/door_calls/remove",
+      "/_calls/people/*", "/_calls/residents/add", "/_calls/doors/*", "/_calls/time_away/*",
+      "/_calls/door_calls/log", "/_calls/door_calls/remove",
     ],
     refused: [(signed_out, "/_calls/account/me"), (visitor, only_for_coordinators)],
     leavers: [(leaver, admin.new_call(Server.people.set_disabled(leaver_id, true)))],

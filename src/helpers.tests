@@ -6,6 +6,7 @@ import ../share/details { Details }
 import ./door_calls
 import ./people { invited }
 import ./residents
+import ./time_away { Dates }
 
 pub fn details_of(name: Str, interval: Int = 7) -> Details {
   Details { name, address: "{name}'s house", interval }
@@ -27,4 +28,8 @@ pub fn pass_days(count: Int) { move_clock(24h * count) }
 
 pub fn visit(resident_id: Str, date: time.Date) -> ExportCall<()> {
   Server.door_calls.log(resident_id, date, :visited, "")
+}
+
+pub fn away(first: time.Date, last: time.Date) -> ExportCall<()> {
+  Server.time_away.add(Dates { first, last })
 }

@@ -21,6 +21,7 @@ import ./state { database }
 claim never uses private_rows.read_as except [
   access.read_resident,
   access.read_call,
+  access.read_time_away,
   state.State.rules,
 ]
 

@@ -43,3 +43,10 @@ fn calls_are_kept(before: State, after: State, tx: Tx) -> Bool {
     opened(row).volunteer_id == tx.user_id or not after.residents.has(row.owner)
   })
 }
+
+// ## Time away
+
+fn time_away_is_own(before: State, after: State, tx: Tx) -> Bool {
+  after.time_away.all_old_rows(before.time_away, row => row.owner == tx.user_id)
+    and after.time_away.all_new_values(before.time_away, row => row.owner, id => id == tx.user_id)
+}

@@ -7,7 +7,7 @@ import server/members
 import server/private_rows { Private }
 import server/saved_state { Tx }
 import server/store
-import ../share/days { Day }
+import ../share/days { Day, Span }
 import ../share/details { Contact, Details, Note }
 import ./roles { Role }
 
@@ -38,6 +38,12 @@ pub CallIndexes is store.Indexes<Text, Private<Call>> {
   }
 }
 
+pub data AwayIndexes { volunteer: store.Index<Text> }
+
+pub AwayIndexes is store.Indexes<Text, Private<Span>> {
+  fn add_keys(edit self, _id: Text, row: Private<Span>) { @volunteer.add(row.owner) }
+}
+
 pub type State {
   pub profiles: store.Table<Text, Profile> = store.Table(),  // by account id
 
@@ -46,6 +52,9 @@ pub type State {
 
   // A call's owner is the resident.
   pub calls: Calls = store.Table(),
+
+  // Each row's owner is the volunteer. These say when a home is empty.
+  pub time_away: store.Table<Text, Private<Span>, store.InMemory, AwayIndexes> = store.Table(),
 }
 
 pub State is store.Tables
@@ -95,5 +104,9 @@ pub State is saved_state.Stored {
       calls_are_kept(before, after, tx),
     )
     proved require kept_record
+
+    kept_time_away =
+      tx.keeps_rule("only a volunteer says when they are away", time_away_is_own(before, after, tx))
+    proved require kept_time_away
   }
 }

@@ -8,6 +8,7 @@ import ./my_visits_screen
 import ./navigation
 import ./resident_screen
 import ./residents_screen
+import ./away_screen
 import ./people_screen
 import ./reset_screens
 import ./sign_in { Welcome }

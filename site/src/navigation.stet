@@ -18,6 +18,7 @@ view Home() at "/" in Shell {
 pub view Navigation(me: Me) {
   <nav aria-label="Main">
     <Link to="residents"><Icon name={icons.house}/>"Residents"</Link>
+    <Link to="away"><Icon name={icons.luggage}/>"Time away"</Link>
     if me.role is :coordinator {
       <Link to="people"><Icon name={icons.key_round}/>"Accounts"</Link>
     }

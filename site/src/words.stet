@@ -1,6 +1,6 @@
 // How the page words days and dates.
 import locale
-import ../../share/days { Day, date_of }
+import ../../share/days { Day, Span, date_of }
 
 pub fn day_count(count: Int) -> Text { count.with_noun("day", "days") }
 
@@ -10,6 +10,12 @@ pub fn short_date(day: Day) -> Text { locale.date(date_of(day), :month_and_day) 
 // Such as "Thu, Mar 4".
 pub fn date(day: Day) -> Text {
   "{locale.date(date_of(day), :short_weekday)}, {short_date(day)}"
+}
+
+// Such as "Mar 4 – Mar 12".
+pub fn dates(span: Span) -> Text {
+  if span.first == span.last { return short_date(span.first) }
+  "{short_date(span.first)} – {short_date(span.last)}"
 }
 
 // This never rounds to weeks, since people compare it with an interval in days.

@@ -1,0 +1,68 @@
+// The dates on which a volunteer is away.
+import calls { Edit, Seen }
+import time
+import server/backend { Now, Tx, User }
+import server/private_rows { Private }
+import ../share/days { Day, Span, date_of, max_days_ahead }
+import ./access
+import ./state { State }
+
+pub data Dates { first: time.Date, last: time.Date }
+pub data Trip { key id: Text, dates: Dates }
+
+fn dates_of(span: Span) -> Dates {
+  Dates { first: date_of(span.first), last: date_of(span.last) }
+}
+
+fn checked_span(dates: Dates, today: Day) -> Span {
+  (first, last) = (dates.first.day_number(), dates.last.day_number())
+  if last < first {
+    fail calls.invalid("The last day can't be before the first.")
+  }
+
+  if first < today - max_days_ahead or last > today + max_days_ahead {
+    fail calls.invalid("Choose dates within a year of today.")
+  }
+
+  Span { first, last }
+}
+
+// The user's own trips that aren't over, earliest first.
+export query mine(user: User, now: Now, db: State) -> List<Trip> {
+  access.check_is_volunteer(user)
+  today = db.today(now)
+  var trips = List<Trip>()
+  for id, span in access.time_away_of(db, user, user.id) {
+    if span.last >= today { trips.push(Trip { id, dates: dates_of(span) }) }
+  }
+
+  trips.sorted_by(trip => trip.dates.first)
+}
+
+export mutation add(user: User, edit db: State, edit tx: Tx, dates: Dates) {
+  access.check_is_volunteer(user)
+  today = db.today(tx.now)
+  span = checked_span(dates, today)
+  if span.last < today { fail calls.invalid("Those days have already passed.") }
+  db.time_away.insert(tx.new_id(), Private(user.id, span))
+}
+
+// This may move a trip into the past, for someone who came home early.
+export mutation change(
+  user: User,
+  now: Now,
+  edit db: State,
+  id: Text,
+  change: Edit<Dates>,
+) -> Dates {
+  dates = change.over(dates_of(access.own_time_away(db, user, id)))
+  span = checked_span(dates, db.today(now))
+  db.time_away.put(id, Private(user.id, span))
+  dates
+}
+
+export mutation remove(user: User, edit db: State, seen: Seen<Trip>) {
+  id = seen.value.id
+  seen.check_unchanged(Trip { id, dates: dates_of(access.own_time_away(db, user, id)) })
+  db.time_away.remove(id)
+}
