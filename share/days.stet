@@ -14,3 +14,8 @@ pub data Span { first: Day, last: Day } where first <= last
 
 pub fn Span.length(self) -> Int { @last - @first + 1 }
 pub fn Span.has(self, day: Int) -> Bool { @first <= day <= @last }
+
+// The last day that a date can have.
+const end_of_time: Day = 2_932_896
+
+pub fn onward_from(first: Day) -> Span { Span { first, last: end_of_time } }

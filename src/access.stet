@@ -5,7 +5,7 @@ import server/backend { User }
 import server/private_rows { Private }
 import ../share/days { Span }
 import ./roles { is_coordinator, is_volunteer }
-import ./state { Call, Profile, Resident, State }
+import ./state { Call, Pledge, Profile, Resident, State }
 
 // ## Accounts
 
@@ -103,4 +103,18 @@ pub fn own_time_away(db: State, user: User, id: Str) -> Span {
   check_is_volunteer(user)
   time_away_of(db, user, user.id).get(id)
     else fail calls.not_found("Those dates have been removed.")
+}
+
+// ## Pledges
+
+pub fn find_pledge(db: State, user: User, id: Str) -> Pledge? {
+  pledge = try db.pledges.get(id)
+  is_theirs = pledge.resident_id == user.id or pledge.volunteer_id == user.id
+  if is_theirs or is_coordinator(user.role) { pledge } else { none }
+}
+
+pub fn own_pledge(db: State, user: User, id: Str) -> Pledge {
+  check_is_volunteer(user)
+  if db.pledges.get(id) is some(pledge) and pledge.volunteer_id == user.id { return pledge }
+  fail calls.not_found("That visit is no longer needed.")
 }

@@ -8,6 +8,7 @@ import ./main { play }
 import ./people { invited }
 import ./residents
 import ./door_calls
+import ./pledges
 
 // This fails if a user can see or change what's another's, or use what's only for staff. It finds
 // each export by itself, so keep it when you replace the example. If the app is meant to share
@@ -36,7 +37,13 @@ test "only a coordinator can tell what someone's email address is" with scenario
   })
 }
 
-const only_for_coordinators = "/_calls/people/* /_calls/residents/add"
+// What a volunteer may use comes after `except`, so that a route that's added later is refused too.
+const only_for_coordinators = """
+  /_calls/* except /_calls/session /_calls/sign_out /_calls/account/* /_calls/reset/*
+  /_calls/my_visits/* /_calls/doors/* /_calls/door_calls/* /_calls/time_away/* /_calls/plans/*
+  /_calls/pledges/make /_calls/pledges/accept /_calls/pledges/back_out
+  /_calls/residents/ask_for_visits
+  """
 
 // This is called for each of two users, on one server. If the test can't make an export work, it
 // prints a line to add here, and a release waits for that.
@@ -46,6 +53,7 @@ fn set_up_users(name: Str) -> Customer {
   (visitor, _) = volunteer("visitor-{name}")
   visitor.send(Server.door_calls.log(id, march(1), :visited, "Had tea with {name}"))
   visitor.send(away(march(10), march(20)))
+  visitor.send(Server.pledges.make(id, march(3)))
 
   (signed_out, admin) = (joined("old-{name}"), signed_in("admin"))
   expect signed_out.post("/_calls/sign_out", "").status() == 204
@@ -54,8 +62,9 @@ fn set_up_users(name: Str) -> Customer {
     people: [user],
     staff: [copy admin, copy visitor],  // They may see every user's data.
     staff_only: [
-      "/_calls/people/*", "/_calls/residents/add", "/_calls/doors/*", "/_calls/time_away/*",
-      "/_calls/door_calls/log", "/_calls/door_calls/remove",
+      "/_calls/people/*", "/_calls/residents/add", "/_calls/doors/*", "/_calls/plans/*",
+      "/_calls/pledges/*", "/_calls/time_away/*", "/_calls/door_calls/log",
+      "/_calls/door_calls/remove",
     ],
     refused: [(signed_out, "/_calls/account/me"), (visitor, only_for_coordinators)],
     leavers: [(leaver, admin.new_call(Server.people.set_disabled(leaver_id, true)))],

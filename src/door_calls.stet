@@ -47,6 +47,19 @@ pub fn latest(db: State, user: User, resident_id: Str) -> List<LoggedCall> {
   listed
 }
 
+// What came of one volunteer's calls at a door on one day.
+pub fn outcomes_of(
+  db: State,
+  user: User,
+  resident_id: Str,
+  volunteer_id: Str,
+  day: Day,
+) -> List<Outcome> {
+  rows = db.calls.all_with_key(it => it.resident_and_day, (resident_id, day)).values()
+  that_day = rows.filter_map(row => access.read_call(user, row))
+  that_day.filter(call => call.volunteer_id == volunteer_id).map(call => call.outcome)
+}
+
 export mutation log(
   user: User,
   edit db: State,
@@ -71,16 +84,9 @@ export mutation log(
     fail calls.invalid("This resident had paused their visits by then.", field: "date")
   }
 
-  is_repeat = db.calls
-    .all_with_key(it => it.resident_and_day, (resident_id, day))
-    .values()
-    .any(row => {
-      access.read_call(user, row) is some(call)
-        and call.volunteer_id == user.id
-        and call.outcome == outcome
-    })
-
-  if is_repeat { fail calls.invalid("You've already logged that call.") }
+  if outcomes_of(db, user, resident_id, user.id, day).has(outcome) {
+    fail calls.invalid("You've already logged that call.")
+  }
 
   db.calls.insert(
     tx.new_id(),

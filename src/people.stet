@@ -8,8 +8,10 @@ import fields
 import server/backend { After, Staff, Tx }
 import server/members
 import server/password_reset
+import ../share/days
 import ../share/details { Contact, Name }
 import ./account_mail
+import ./broken_plans
 import ./roles { Role }
 import ./state { database, Profile, State }
 
@@ -127,7 +129,9 @@ fn update_service(edit db: State, tx: Tx, id: Str) {
       and not member.disabled {
     profile.service = :active
   } else if profile.service is :active {
-    profile.service = :ended(db.today(tx.now))
+    today = db.today(tx.now)
+    profile.service = :ended(today)
+    broken_plans.excuse(edit db, id, days.onward_from(today), today)
   }
 
   db.profiles.put(id, profile)

@@ -4,7 +4,8 @@ import server/backend { Now, Staff, Tx, User }
 import server/private_rows { Private }
 import ../share/details { Details }
 import ./access
-import ./state { Calls, Resident, State }
+import ./broken_plans
+import ./state { Calls, Pledges, Resident, State }
 
 export mutation ask_for_visits(user: User, now: Now, edit db: State, details: Details) {
   if db.residents.has(user.id) { fail calls.invalid("You've already asked for visits.") }
@@ -35,7 +36,9 @@ export mutation change_details(
 export mutation pause(user: User, now: Now, edit db: State, id: Text) {
   resident = access.resident_to_change(db, user, id)
   if resident.is_paused() { return }
-  db.residents.put(id, Private(id, Resident { ..resident, paused_on: db.today(now) }))
+  today = db.today(now)
+  db.residents.put(id, Private(id, Resident { ..resident, paused_on: today }))
+  broken_plans.call_off_visits_to(edit db, id, today)
 }
 
 export mutation resume(user: User, edit db: State, id: Text) {
@@ -47,21 +50,39 @@ export mutation remove(user: User, edit db: State, id: Text) {
   access.check_may_remove_resident(db, user, id)
   db.residents.remove(id)
   remove_calls(edit db.calls, id)
+  remove_pledges(edit db.pledges, id)
 }
 
 fn remove_calls(edit rows: Calls, resident_id: Str) {
-  claim only_lost_rows_of(resident_id, old rows, rows)
+  claim only_lost_calls_on(resident_id, old rows, rows)
 
   for key in rows.all_with_key(it => it.resident, resident_id).keys() {
-    invariant only_lost_rows_of(resident_id, old rows, rows)
+    invariant only_lost_calls_on(resident_id, old rows, rows)
 
     rows.remove(key)
   }
 }
 
-spec fn only_lost_rows_of(owner: Str, before: Calls, after: Calls) -> Bool {
+spec fn only_lost_calls_on(owner: Str, before: Calls, after: Calls) -> Bool {
   every id: Text {
     identical(after.row(id), before.row(id))
       or (after.row(id) is none and before.row(id)?.owner == owner)
+  }
+}
+
+fn remove_pledges(edit rows: Pledges, resident_id: Str) {
+  claim only_lost_pledges_to(resident_id, old rows, rows)
+
+  for key in rows.all_with_key(it => it.resident, resident_id).keys() {
+    invariant only_lost_pledges_to(resident_id, old rows, rows)
+
+    rows.remove(key)
+  }
+}
+
+spec fn only_lost_pledges_to(resident_id: Str, before: Pledges, after: Pledges) -> Bool {
+  every id: Text {
+    identical(after.row(id), before.row(id))
+      or (after.row(id) is none and before.row(id)?.resident_id == resident_id)
   }
 }

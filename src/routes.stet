@@ -7,6 +7,8 @@ import ./door_calls
 import ./doors
 import ./my_visits
 import ./people
+import ./plans
+import ./pledges
 import ./reset
 import ./residents
 import ./state { database }
@@ -26,6 +28,8 @@ pub fn add(edit router: backend.Router) {
   doors.add_routes(edit router)
   my_visits.add_routes(edit router)
   people.add_routes(edit router)
+  plans.add_routes(edit router)
+  pledges.add_routes(edit router)
   reset.add_routes(edit router)
   residents.add_routes(edit router)
   time_away.add_routes(edit router)

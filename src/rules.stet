@@ -50,3 +50,59 @@ fn time_away_is_own(before: State, after: State, tx: Tx) -> Bool {
   after.time_away.all_old_rows(before.time_away, row => row.owner == tx.user_id)
     and after.time_away.all_new_values(before.time_away, row => row.owner, id => id == tx.user_id)
 }
+
+// ## Pledges
+
+fn pledges_are_voluntary(before: State, after: State, tx: Tx) -> Bool {
+  after.pledges.all_changes(before.pledges, (_, _, now) => {
+    pledge = now else return true
+    match pledge.status {
+      :asked => roles.is_coordinator(tx.role)
+      :pledged => roles.is_volunteer(tx.role) and pledge.volunteer_id == tx.user_id
+      :declined | :called_off => true
+    }
+  })
+}
+
+fn pledges_are_kept(before: State, after: State, tx: Tx) -> Bool {
+  roles.is_coordinator(tx.role) or after.pledges.all_old_rows(before.pledges, pledge => {
+    pledge.volunteer_id == tx.user_id or pledge.resident_id == tx.user_id
+  })
+}
+
+fn pledges_are_wanted(before: State, after: State, tx: Tx) -> Bool {
+  today = before.today(tx.now)
+  after.pledges.all_changes(before.pledges, (_, _, now) => {
+    pledge = now else return true
+    if not pledge.is_open() { return true }
+    row = after.residents.get(pledge.resident_id) else return false
+    pledge.day >= today and not opened(row).is_paused()
+  })
+}
+
+fn pauses_call_off(before: State, after: State, tx: Tx) -> Bool {
+  today = before.today(tx.now)
+  after.residents.all_changes(before.residents, (id, _, now) => {
+    if now is some(row) and not opened(row).is_paused() { return true }
+    planned = after.pledges.all_with_key(it => it.resident, id).values()
+    not planned.any(pledge => pledge.is_open() and pledge.day >= today)
+  })
+}
+
+// A change to either table can bring about a clash.
+fn nobody_is_pledged_while_away(before: State, after: State, tx: Tx) -> Bool {
+  today = before.today(tx.now)
+  after.pledges.all_changes(before.pledges, (_, _, now) => {
+    not (now is some(pledge) and has_clash(after, pledge.volunteer_id, today))
+  })
+    and after.time_away.all_changes(before.time_away, (_, _, now) => {
+      not (now is some(row) and has_clash(after, row.owner, today))
+    })
+}
+
+fn has_clash(db: State, volunteer_id: Str, today: Day) -> Bool {
+  away = db.time_away.all_with_key(it => it.volunteer, volunteer_id).values()
+  db.pledges.all_with_key(it => it.volunteer, volunteer_id).values().any(pledge => {
+    pledge.is_open() and pledge.day >= today and away.any(row => opened(row).has(pledge.day))
+  })
+}

@@ -44,6 +44,24 @@ pub AwayIndexes is store.Indexes<Text, Private<Span>> {
   fn add_keys(edit self, _id: Text, row: Private<Span>) { @volunteer.add(row.owner) }
 }
 
+// A volunteer declines, before or after pledging. A coordinator or a pause calls a visit off.
+pub type Status = asked | pledged | declined | called_off
+
+// A visit that has been asked for or promised. No status says that it happened, as only a Call can.
+pub data Pledge { resident_id: Text, volunteer_id: Text, day: Day, status: Status }
+
+pub fn Pledge.is_open(self) -> Bool { @status is :asked | :pledged }
+
+pub type Pledges = store.Table<Text, Pledge, store.InMemory, PledgeIndexes>
+pub data PledgeIndexes { resident: store.Index<Text>, volunteer: store.Index<Text> }
+
+pub PledgeIndexes is store.Indexes<Text, Pledge> {
+  fn add_keys(edit self, _id: Text, pledge: Pledge) {
+    @resident.add(pledge.resident_id)
+    @volunteer.add(pledge.volunteer_id)
+  }
+}
+
 pub type State {
   pub profiles: store.Table<Text, Profile> = store.Table(),  // by account id
 
@@ -55,6 +73,8 @@ pub type State {
 
   // Each row's owner is the volunteer. These say when a home is empty.
   pub time_away: store.Table<Text, Private<Span>, store.InMemory, AwayIndexes> = store.Table(),
+
+  pub pledges: Pledges = store.Table(),
 }
 
 pub State is store.Tables
@@ -81,7 +101,7 @@ pub State is saved_state.Stored {
   keeps_jobs = true
   staff_role = Role.coordinator.rank  // The lowest rank for an export that takes `Staff`.
 
-  // These run after every change, and are proved for every mutation, including any added later.
+  // These run after every change. Each `proved require` shows that no mutation can break its rule.
   fn rules(before: State, after: State, edit tx: Tx) {
     kept_profiles = tx.keeps_rule(
       "only a coordinator makes a volunteer, or changes another's profile",
@@ -108,5 +128,28 @@ pub State is saved_state.Stored {
     kept_time_away =
       tx.keeps_rule("only a volunteer says when they are away", time_away_is_own(before, after, tx))
     proved require kept_time_away
+
+    kept_consent = tx.keeps_rule(
+      "only a coordinator asks, and only the volunteer pledges",
+      pledges_are_voluntary(before, after, tx),
+    )
+    proved require kept_consent
+
+    kept_pledges =
+      tx.keeps_rule("only the people it concerns end a pledge", pledges_are_kept(before, after, tx))
+    proved require kept_pledges
+
+    kept_timing = tx.keeps_rule(
+      "nothing is planned for a day gone by, or a resident who has paused",
+      pledges_are_wanted(before, after, tx),
+    )
+    proved require kept_timing
+
+    // These two are checked at every change, but aren't proved.
+    tx.guard_rule("a pause calls off what was planned", pauses_call_off(before, after, tx))
+    tx.guard_rule(
+      "nobody is pledged for a day when they're away",
+      nobody_is_pledged_while_away(before, after, tx),
+    )
   }
 }

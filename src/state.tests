@@ -12,12 +12,22 @@ fn call_on_edith(volunteer_id: Str, day: Day) -> Private<Call> {
   Private("edith", Call { day, volunteer_id, outcome: :visited, note: "" })
 }
 
+fn pledge(day: Day, status: Status = :pledged, to: Str = "edith") -> Pledge {
+  Pledge { resident_id: to, volunteer_id: "tom", day, status }
+}
+
+fn trip(volunteer_id: Str, first: Day, last: Day) -> Private<Span> {
+  Private(volunteer_id, Span { first, last })
+}
+
 // Edith has an account, and Tom has visited her. Walter has none, and has been paused since day 95.
 fn sample_state() -> State {
   var sample = State {}
   sample.residents.insert("edith", resident("edith"))
   sample.residents.insert("walter", resident("walter", has_account: false, paused_on: 95))
   sample.calls.insert("old", call_on_edith("tom", 90))
+  sample.pledges.insert("old", pledge(105))
+  sample.time_away.insert("old", trip("tom", 110, 120))
   sample
 }
 
@@ -44,8 +54,14 @@ test "only a coordinator makes a volunteer, or changes another's profile" {
 
 test "nobody overrides a resident's wishes" {
   paused = resident("edith", has_account: each(true, false), paused_on: today)
-  expect is_allowed("edith", :resident, db => db.residents.put("edith", paused))
-  expect not is_allowed("tom", each(Role.all), db => db.residents.put("edith", paused))
+  (user_id, role) =
+    each(("edith", Role.resident), ("tom", Role.volunteer), ("hal", Role.coordinator))
+  is_paused = is_allowed(user_id, role, db => {
+    db.residents.put("edith", paused)
+    db.pledges.remove("old")
+  })
+
+  expect is_paused == (user_id == "edith")
 
   resumed = resident("walter", has_account: false)
   expect is_allowed("grace", :coordinator, db => db.residents.put("walter", resumed))
@@ -64,4 +80,38 @@ test "only its writer removes a call, unless its resident leaves" {
   expect is_allowed("tom", :volunteer, db => db.calls.remove("old"))
   expect not is_allowed("grace", :coordinator, db => db.calls.remove("old"))
   expect not is_allowed("priya", :volunteer, db => db.calls.put("old", call_on_edith("priya", 90)))
+}
+
+test "only a volunteer says when they are away" {
+  expect is_allowed("tom", :volunteer, db => db.time_away.put("new", trip("tom", 130, 131)))
+  expect not is_allowed("hal", :coordinator, db => db.time_away.put("new", trip("tom", 130, 131)))
+  expect not is_allowed("hal", :coordinator, db => db.time_away.remove("old"))
+}
+
+test "only a coordinator asks, and only the volunteer pledges" {
+  expect is_allowed("grace", :coordinator, db => db.pledges.put("new", pledge(101, :asked)))
+  expect not is_allowed("priya", :volunteer, db => db.pledges.put("new", pledge(101, :asked)))
+  expect not is_allowed("grace", :coordinator, db => db.pledges.put("new", pledge(101)))
+}
+
+test "only the people it concerns end a pledge" {
+  ended = pledge(105, :called_off)
+  expect is_allowed("edith", :resident, db => db.pledges.put("old", ended))
+  expect not is_allowed("priya", :volunteer, db => db.pledges.put("old", ended))
+}
+
+test "nothing is planned for a day gone by, or a resident who has paused" {
+  expect is_allowed("tom", :volunteer, db => db.pledges.put("new", pledge(today)))
+  expect not is_allowed("tom", :volunteer, db => db.pledges.put("new", pledge(today - 1)))
+  expect not is_allowed("tom", :volunteer, db => db.pledges.put("new", pledge(101, to: "walter")))
+}
+
+test "a pause calls off what was planned" {
+  paused = resident("edith", paused_on: today)
+  expect not is_allowed("edith", :resident, db => db.residents.put("edith", paused))
+}
+
+test "nobody is pledged for a day when they're away" {
+  expect not is_allowed("tom", :volunteer, db => db.pledges.put("new", pledge(each(110, 120))))
+  expect not is_allowed("tom", :volunteer, db => db.time_away.put("new", trip("tom", 105, 105)))
 }

@@ -1,0 +1,90 @@
+// Asking a volunteer to visit, and their answer. Nothing here logs a visit.
+import calls
+import time
+import server/backend { Now, Staff, Tx, User }
+import ../share/days { Day, max_days_ahead }
+import ./access
+import ./state { Pledge, State }
+
+export mutation ask(
+  staff: Staff,
+  edit db: State,
+  edit tx: Tx,
+  resident_id: Text,
+  volunteer_id: Text,
+  date: time.Date,
+) {
+  asked = Pledge { resident_id, volunteer_id, day: date.day_number(), status: :asked }
+  if db.profiles.get(volunteer_id)?.service != :active {
+    fail calls.invalid("They're no longer a volunteer.")
+  }
+
+  check_can_be_kept(db, User.of_staff(staff), asked, db.today(tx.now))
+  if open_one_like(db, asked) is not none {
+    fail calls.invalid("They've already been asked for that day, or have pledged it.")
+  }
+
+  db.pledges.insert(tx.new_id(), asked)
+}
+
+// A pledge on a day of the volunteer's own choosing. If they were asked for it, this answers that.
+export mutation make(user: User, edit db: State, edit tx: Tx, resident_id: Text, date: time.Date) {
+  access.check_is_volunteer(user)
+  pledge = Pledge { resident_id, volunteer_id: user.id, day: date.day_number(), status: :pledged }
+  check_can_be_kept(db, user, pledge, db.today(tx.now))
+  id = open_one_like(db, pledge) else tx.new_id()
+  db.pledges.put(id, pledge)
+}
+
+export mutation accept(user: User, now: Now, edit db: State, id: Text) {
+  asked = access.own_pledge(db, user, id)
+  check_is_open(asked)
+  check_can_be_kept(db, user, asked, db.today(now))
+  db.pledges.put(id, Pledge { ..asked, status: :pledged })
+}
+
+// Turns down a request, or takes back a pledge.
+export mutation back_out(user: User, edit db: State, id: Text) {
+  pledge = access.own_pledge(db, user, id)
+  check_is_open(pledge)
+  db.pledges.put(id, Pledge { ..pledge, status: :declined })
+}
+
+export mutation call_off(_: Staff, edit db: State, id: Text) {
+  pledge = db.pledges.get(id) else fail calls.not_found("That visit is no longer needed.")
+  check_is_open(pledge)
+  db.pledges.put(id, Pledge { ..pledge, status: :called_off })
+}
+
+fn check_is_open(pledge: Pledge) {
+  match pledge.status {
+    :asked | :pledged => {}
+    :declined => fail calls.invalid("That visit has already been turned down.")
+    :called_off => fail calls.invalid("That visit has been called off.")
+  }
+}
+
+fn check_can_be_kept(db: State, user: User, pledge: Pledge, today: Day) {
+  if access.resident(db, user, pledge.resident_id).is_paused() {
+    fail calls.invalid("This resident has paused their visits.")
+  }
+
+  if pledge.day < today { fail calls.invalid("That day has already passed.") }
+  if pledge.day > today + max_days_ahead { fail calls.invalid("Choose a day within a year.") }
+  if access.time_away_of(db, user, pledge.volunteer_id).any((_, span) => span.has(pledge.day)) {
+    is_own = pledge.volunteer_id == user.id
+    fail calls.invalid(if is_own { "You're away that day." } else { "They're away that day." })
+  }
+}
+
+// The id of an open pledge for the same volunteer, resident and day.
+fn open_one_like(db: State, wanted: Pledge) -> Text? {
+  for row in db.pledges.all_with_key(it => it.resident, wanted.resident_id) {
+    other = row.value()
+    if other.is_open() and other.day == wanted.day and other.volunteer_id == wanted.volunteer_id {
+      return row.key()
+    }
+  }
+
+  none
+}
