@@ -101,8 +101,13 @@ pub fn time_away_of(db: State, user: User, volunteer_id: Str) -> Map<Text, Span>
 
 pub fn own_time_away(db: State, user: User, id: Str) -> Span {
   check_is_volunteer(user)
-  time_away_of(db, user, user.id).get(id)
-    else fail calls.not_found("Those dates have been removed.")
+  if db.time_away.get(id) is some(row)
+      and row.owner == user.id
+      and read_time_away(user, row) is some(span) {
+    return span
+  }
+
+  fail calls.not_found("Those dates have been removed.")
 }
 
 // ## Pledges

@@ -49,7 +49,6 @@ const only_for_coordinators = """
 // prints a line to add here, and a release waits for that.
 fn set_up_users(name: Str) -> Customer {
   (user, id) = helpers.resident(name)
-  _ = user.send(Server.residents.change_details(id, Edit.of(details_of(name), details_of(name, 3))))
   (visitor, _) = volunteer("visitor-{name}")
   visitor.send(Server.door_calls.log(id, march(1), :visited, "Had tea with {name}"))
   visitor.send(away(march(10), march(20)))
@@ -58,6 +57,7 @@ fn set_up_users(name: Str) -> Customer {
   (signed_out, admin) = (joined("old-{name}"), signed_in("admin"))
   expect signed_out.post("/_calls/sign_out", "").status() == 204
   (leaver, leaver_id) = invited("left-{name}", :coordinator)
+  _ = user.send(Server.residents.change_details(id, Edit.of(details_of(name), details_of(name, 3))))
   Customer {
     people: [user],
     staff: [copy admin, copy visitor],  // They may see every user's data.

@@ -32,8 +32,10 @@ export mutation make(user: User, edit db: State, edit tx: Tx, resident_id: Text,
   access.check_is_volunteer(user)
   pledge = Pledge { resident_id, volunteer_id: user.id, day: date.day_number(), status: :pledged }
   check_can_be_kept(db, user, pledge, db.today(tx.now))
-  id = open_one_like(db, pledge) else tx.new_id()
-  db.pledges.put(id, pledge)
+  match open_one_like(db, pledge) {
+    some(id) => db.pledges.put(id, pledge)
+    none => db.pledges.insert(tx.new_id(), pledge)
+  }
 }
 
 export mutation accept(user: User, now: Now, edit db: State, id: Text) {

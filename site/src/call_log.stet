@@ -20,6 +20,7 @@ view LogCallDialog(resident_id: Text, name: Text, day: Day, on.close) {
   <FormDialog title="Your call on {name}" on.close={on.close()}>
     <form
       on.submit={
+        // allow(unchecked-edit): this adds a call, and only suggests its day.
         await Server.door_calls.log(resident_id, form)
         toasts.show("Your call is logged. Thank you.", kind: :success)
         on.close()
