@@ -7,6 +7,7 @@
   --font-size: 16px;
   --font-heading: "Iowan Old Style", "Palatino Linotype", Charter, Georgia, serif;
   --radius: 10px;
+  --pledge: light-dark(#1d5ba6, #8dbbf2);
 }
 
 /* Residents' screens are for reading without glasses. */
@@ -21,6 +22,19 @@ a:has(> .avatar) { text-decoration: none }
 main { overflow-wrap: anywhere }
 .list:empty { display: none }
 .badges { display: inline-flex; flex-wrap: wrap; gap: 0.25rem; vertical-align: middle }
+
+.badges:empty { display: none }
+.badge.pledged { background: color-mix(in srgb, var(--pledge) 14%, transparent); color: var(--pledge) }
+
+a.name { color: inherit; font-weight: 600; text-decoration: none }
+a.name:hover { text-decoration: underline }
+.person { display: flex; align-items: center; gap: 0.75rem }
+.person h3 { font-size: 1.15rem }
+
+.cards { display: grid; gap: 1rem; grid-template-columns: repeat(auto-fill, minmax(min(19rem, 100%), 1fr)) }
+.cards > .card { display: flex; flex-direction: column; gap: 0.6rem }
+.cards > .card > button { margin-top: auto }
+.request { border-color: var(--primary); background: color-mix(in srgb, var(--primary) 7%, var(--card)) }
 
 .facts { display: grid; gap: 0.6rem; padding: 0; list-style: none }
 .facts li { display: flex; gap: 0.6rem }

@@ -8,11 +8,11 @@ import ./account_mail
 import ./roles { Role }
 import ./state { database, Profile, State }
 
-pub data Me { contact: Contact, role: Role, has_offered: Bool }
+pub data Me { id: Text, contact: Contact, role: Role, has_offered: Bool }
 
 export query me(user: User, db: State) -> Me {
   Profile { contact, has_offered, .. } = access.own_profile(db, user)
-  Me { contact, role: roles.with_rank(user.role), has_offered }
+  Me { id: user.id, contact, role: roles.with_rank(user.role), has_offered }
 }
 
 export mutation change_contact(user: User, edit db: State, change: Edit<Contact>) -> Contact {

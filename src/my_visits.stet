@@ -4,6 +4,7 @@ import ../share/days { Day }
 import ../share/details { Details }
 import ./access
 import ./door_calls { LoggedCall }
+import ./plans { Plan }
 import ./state { State }
 
 pub data MyVisits {
@@ -11,17 +12,20 @@ pub data MyVisits {
   today: Day,
   details: Details,
   is_paused: Bool,
+  pledged: List<Plan>,
   visits: List<LoggedCall>,
 }
 
 // Gives none if they haven't asked for visits.
 export query get(user: User, now: Now, db: State) -> MyVisits? {
   resident = try access.find_resident(db, user, user.id)
+  today = db.today(now)
   MyVisits {
     id: user.id,
-    today: db.today(now),
+    today,
     details: resident.details,
     is_paused: resident.is_paused(),
+    pledged: plans.for_resident(db, user, user.id, today).filter(plan => plan.standing is :pledged),
     visits: door_calls.latest(db, user, user.id).filter(call => call.outcome is :visited),
   }
 }

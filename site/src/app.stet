@@ -9,6 +9,7 @@ import ./navigation
 import ./resident_screen
 import ./residents_screen
 import ./away_screen
+import ./rounds_screen
 import ./people_screen
 import ./reset_screens
 import ./sign_in { Welcome }

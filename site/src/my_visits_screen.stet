@@ -39,6 +39,16 @@ view Visits(mine: MyVisits) {
       "Your visits are paused. Volunteers are asked not to call until you resume them."
     </p>
   }
+  if not mine.pledged.is_empty() {
+    <section>
+      <h2>"Who has promised to come"</h2>
+      <ul class="list coming">
+        for plan in mine.pledged {
+          <VisitRow name={plan.volunteer} day={plan.day} today={mine.today}/>
+        }
+      </ul>
+    </section>
+  }
   <section>
     <h2>"Who has been by"</h2>
     if mine.visits.is_empty() { <p class="empty">"Your visits will be listed here."</p> }

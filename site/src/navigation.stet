@@ -8,7 +8,7 @@ view Home() at "/" in Shell {
   live me = await Server.account.me()
 
   task go_on {
-    router.replace(if @me.role is :resident { "/visits" } else { "/residents" })
+    router.replace(if @me.role is :resident { "/visits" } else { "/rounds" })
   }
 
   <main></main>
@@ -17,6 +17,7 @@ view Home() at "/" in Shell {
 // A resident has only one screen, so they get none of this.
 pub view Navigation(me: Me) {
   <nav aria-label="Main">
+    <Link to="rounds"><Icon name={icons.footprints}/>"Rounds"</Link>
     <Link to="residents"><Icon name={icons.house}/>"Residents"</Link>
     <Link to="away"><Icon name={icons.luggage}/>"Time away"</Link>
     if me.role is :coordinator {

@@ -7,6 +7,7 @@ import ../../src/doors { DoorPage }
 import ./call_log { CallLog, LogCallButton }
 import ./door_badges { DoorBadges }
 import ./layout { Shell }
+import ./pledge_parts { PledgeButton }
 import ./resident_buttons { ChangeDetailsButton, PauseButton, RemoveButton }
 import ./words
 
@@ -25,7 +26,15 @@ view ResidentScreen(id: Text) at "/residents/{id}" in Shell {
           "{words.last_seen(@page.door.last_seen, @page.today)} " <DoorBadges door={@page.door}/>
         </p>
       </hgroup>
-      <LogCallButton class="primary" resident_id={id} name={@name} day={@page.today}/>
+      <div class="row">
+        if not @page.door.is_paused { <PledgeButton resident_id={id} name={@name}/> }
+        <LogCallButton
+          class.primary={not @page.door.is_paused}
+          resident_id={id}
+          name={@name}
+          day={@page.today}
+        />
+      </div>
     </header>
     if @page.door.is_paused {
       <p class="alert warning">"{@name} has paused their visits. Please don't call for now."</p>

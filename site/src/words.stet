@@ -12,6 +12,8 @@ pub fn date(day: Day) -> Text {
   "{locale.date(date_of(day), :short_weekday)}, {short_date(day)}"
 }
 
+pub fn full_date(day: Day) -> Text { locale.date(date_of(day), :full) }
+
 // Such as "Mar 4 – Mar 12".
 pub fn dates(span: Span) -> Text {
   if span.first == span.last { return short_date(span.first) }

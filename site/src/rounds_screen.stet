@@ -1,0 +1,128 @@
+// A volunteer's first screen: what they've been asked, what they've pledged, and whom they visit.
+import avatar { Avatar }
+import widgets/dialog
+import ../../share/days { Day }
+import ../../src/account
+import ../../src/doors { Door }
+import ../../src/plans { Plan }
+import ../../src/pledges
+import ./call_log { LogCallButton }
+import ./door_badges { DoorBadges }
+import ./layout { Shell }
+import ./pledge_parts { StandingBadge }
+import ./words
+
+view RoundsScreen() at "/rounds" in Shell {
+  live me = await Server.account.me()
+  live list = await Server.doors.list()
+  live my_plans = await Server.plans.mine()
+  live answered = @my_plans.filter(plan => plan.standing is not :asked)
+  live my_doors = @list.doors
+    .filter(door => door.regulars.any(regular => regular.id == @me.id))
+    .sorted_by(door => (door.is_paused, next_due(door)))
+
+  <title>"Your rounds"</title>
+  <main class="flow">
+    <header>
+      <hgroup><h1>"Your rounds"</h1><p>{words.full_date(@list.today)}</p></hgroup>
+      <a class="button" href="/residents">"Call on someone else"</a>
+    </header>
+    for plan in @my_plans if plan.standing is :asked {
+      door = @list.doors.first_where(it => it.id == plan.resident_id) else continue
+      <Request plan={plan} door={door}/>
+    }
+    if not @answered.is_empty() {
+      <section>
+        <h2>"Your pledges"</h2>
+        <ul class="list pledges">
+          for plan in @answered {
+            door = @list.doors.first_where(it => it.id == plan.resident_id) else continue
+            <PledgeRow plan={plan} door={door} today={@list.today}/>
+          }
+        </ul>
+      </section>
+    }
+    <section>
+      <h2>"Where you're a regular"</h2>
+      if @my_doors.is_empty() {
+        <p class="empty">"Once you've visited someone, they'll be here for a month."</p>
+      }
+      <div class="cards">
+        for door in @my_doors { <DoorCard door={door} today={@list.today}/> }
+      </div>
+    </section>
+  </main>
+}
+
+fn next_due(door: Door) -> Int { (door.last_seen else 0) + door.details.interval }
+
+view Request(plan: Plan, door: Door) {
+  <article class="card row request">
+    <div>
+      <h2>"Could you visit {door.details.name} on {words.date(plan.day)}?"</h2>
+      <p class="muted">
+        "{door.details.address} · "
+        <a href="/residents/{door.id}">"See more, or pledge another day"</a>
+      </p>
+    </div>
+    <div class="row end">
+      <button on.click={await Server.pledges.back_out(plan.id)}>"I can't"</button>
+      <button class="primary" on.click={await Server.pledges.accept(plan.id)}>
+        "Yes, I'll visit"
+      </button>
+    </div>
+  </article>
+}
+
+view PledgeRow(plan: Plan, door: Door, today: Day) {
+  live name = door.details.name
+
+  <li>
+    <div>
+      <span>
+        <a class="name" href="/residents/{door.id}">{@name}</a>" "
+        <StandingBadge standing={plan.standing}/>
+      </span>
+      <small>"{words.date(plan.day)} · {door.details.address}"</small>
+    </div>
+    if plan.standing is :pledged {
+      <button
+        class="ghost small"
+        on.click={
+          if await dialog.confirm("Take back your pledge to {@name}?", accept: "Take it back") {
+            await Server.pledges.back_out(plan.id)
+          }
+        }
+      >
+        "Take back"
+      </button>
+    }
+    if plan.standing is :pledged | :missed and plan.day <= today {
+      <LogCallButton class="small" resident_id={door.id} name={@name} day={plan.day}/>
+    }
+  </li>
+}
+
+view DoorCard(door: Door, today: Day) {
+  live details = door.details
+
+  <article class="card stack door">
+    <div class="person">
+      <Avatar name={@details.name}/>
+      <div>
+        <h3><a class="name" href="/residents/{door.id}">{@details.name}</a></h3>
+        <small class="muted">{@details.address}</small>
+      </div>
+    </div>
+    <DoorBadges door={door}/>
+    <p>
+      "{words.last_seen(door.last_seen, today)}. Happy to go {words.day_count(@details.interval)}."
+    </p>
+    if not @details.note.is_blank() { <p class="muted">"“{@details.note}”"</p> }
+    if door.is_paused {
+      <p class="muted">"Please don't call for now."</p>
+    } else {
+      <LogCallButton resident_id={door.id} name={@details.name} day={today}/>
+    }
+  </article>
+}

@@ -1,0 +1,64 @@
+import test_tabs { css, in_row }
+import server/scenarios { becomes_true }
+import ./account { signed_in }
+import ./helpers { february, march, pass_days, resident, visit, volunteer }
+import ./main { play }
+import ./pledges
+import ./residents
+
+with scenarios
+
+test "a resident is told of a visit once it's pledged, and until it's taken back" with test_tabs {
+  play(() => {
+    ((edith, id), (tom, tom_id)) = (resident("Edith"), volunteer("Tom"))
+    signed_in("admin").send(Server.pledges.ask(id, tom_id, march(9)))
+    (hers, his) = (edith.open_tab("/"), tom.open_tab("/"))
+    coming = css(".coming li > div")
+    expect his.is_visible("Could you visit Edith on Tue, Mar 9?") and hers.count(coming) == 0
+
+    his.click("Yes, I'll visit")
+    expect his.texts(css(".pledges li > div")) == ["Edith Pledged Tue, Mar 9 · Edith's house"]
+    expect becomes_true(5s, () => hers.texts(coming) == ["Tom Tue, Mar 9 · in 8 days"])
+    expect hers.is_visible("Your visits will be listed here.")
+
+    his.click("Take back")
+    his.click("Take it back")
+    expect becomes_true(5s, () => hers.count(coming) == 0)
+  })
+}
+
+test "a volunteer who accepts just after a pause is told that it's off" with test_tabs {
+  play(() => {
+    ((edith, id), (tom, tom_id)) = (resident("Edith"), volunteer("Tom"))
+    signed_in("admin").send(Server.pledges.ask(id, tom_id, march(9)))
+    tab = tom.open_tab("/")
+    tab.set_network(:late_request(2s))
+    tab.click("Yes, I'll visit")
+    edith.send(Server.residents.pause(id))
+    expect becomes_true(10s, () => tab.has_text(css("body"), "That visit has been called off."))
+  })
+}
+
+test "a pledge whose day has passed waits for its call to be logged" with test_tabs {
+  play(() => {
+    ((_, id), (tom, _)) = (resident("Edith"), volunteer("Tom"))
+    tom.send(Server.pledges.make(id, march(2)))
+    pass_days(3)
+    tab = tom.open_tab("/")
+    expect tab.is_visible("No visit logged") and tab.count(css(".door")) == 0
+    tab.click("Log a call on Edith")
+    tab.click("Log it")
+    expect tab.is_visible("Visited") and tab.is_visible("Last seen 2 days ago. Happy to go 7 days.")
+  })
+}
+
+test "a volunteer's rounds have only their own doors, soonest due first" with test_tabs {
+  play(() => {
+    ((_, ada), (_, bea), (_, cal)) = (resident("Ada", 14), resident("Bea", 3), resident("Cal"))
+    ((tom, _), (priya, _)) = (volunteer("Tom"), volunteer("Priya"))
+    tom.send(visit(ada, february(20)))
+    tom.send(visit(bea, february(28)))
+    priya.send(visit(cal, february(28)))
+    expect tom.open_tab("/").texts(css(".door h3")) == ["Bea", "Ada"]
+  })
+}
