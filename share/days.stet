@@ -15,6 +15,9 @@ pub data Span { first: Day, last: Day } where first <= last
 pub fn Span.length(self) -> Int { @last - @first + 1 }
 pub fn Span.has(self, day: Int) -> Bool { @first <= day <= @last }
 
+// Whether it runs on past any date that someone could have entered.
+pub fn Span.is_endless(self, today: Day) -> Bool { @last > today + max_days_ahead }
+
 // The last day that a date can have.
 const end_of_time: Day = 2_932_896
 

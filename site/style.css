@@ -7,6 +7,7 @@
   --font-size: 16px;
   --font-heading: "Iowan Old Style", "Palatino Linotype", Charter, Georgia, serif;
   --radius: 10px;
+  --unseen: light-dark(#b5401d, #f79a78);
   --pledge: light-dark(#1d5ba6, #8dbbf2);
 }
 
@@ -35,6 +36,11 @@ a.name:hover { text-decoration: underline }
 .cards > .card { display: flex; flex-direction: column; gap: 0.6rem }
 .cards > .card > button { margin-top: auto }
 .request { border-color: var(--primary); background: color-mix(in srgb, var(--primary) 7%, var(--card)) }
+
+.gap { border-top: 3px solid var(--unseen) }
+.gap.begun { background: color-mix(in srgb, var(--unseen) 6%, var(--card)) }
+.gap .when { color: var(--unseen); font-weight: 600 }
+.gap .end { flex: none }
 
 .facts { display: grid; gap: 0.6rem; padding: 0; list-style: none }
 .facts li { display: flex; gap: 0.6rem }

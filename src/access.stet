@@ -5,7 +5,7 @@ import server/backend { User }
 import server/private_rows { Private }
 import ../share/days { Span }
 import ./roles { is_coordinator, is_volunteer }
-import ./state { Call, Pledge, Profile, Resident, State }
+import ./state { Absence, Call, Pledge, Profile, Resident, State }
 
 // ## Accounts
 
@@ -83,10 +83,10 @@ pub fn check_is_own_call(db: State, user: User, id: Str) {
 
 // ## Time away
 
-pub fn read_time_away(user: User, row: Private<Span>) -> Span? {
+pub fn read_time_away(user: User, row: Private<Absence>) -> Span? {
   claim (result is not none) == (row.owner == user.id or is_coordinator(user.role))
 
-  row.read(private_rows.read_as(if is_coordinator(user.role) { row.owner } else { user.id }))
+  row.read(private_rows.read_as(if is_coordinator(user.role) { row.owner } else { user.id }))?.span
 }
 
 // One volunteer's time away, by id. It's empty if the user may not see it.

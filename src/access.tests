@@ -62,8 +62,8 @@ fn set_up_users(name: Str) -> Customer {
     people: [user],
     staff: [copy admin, copy visitor],  // They may see every user's data.
     staff_only: [
-      "/_calls/people/*", "/_calls/residents/add", "/_calls/doors/*", "/_calls/plans/*",
-      "/_calls/pledges/*", "/_calls/time_away/*", "/_calls/door_calls/log",
+      "/_calls/people/*", "/_calls/residents/add", "/_calls/board/*", "/_calls/doors/*",
+      "/_calls/plans/*", "/_calls/pledges/*", "/_calls/time_away/*", "/_calls/door_calls/log",
       "/_calls/door_calls/remove",
     ],
     refused: [(signed_out, "/_calls/account/me"), (visitor, only_for_coordinators)],

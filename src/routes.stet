@@ -3,6 +3,7 @@ import server/backend
 import server/http
 import ./account
 import ./account_mail
+import ./board
 import ./door_calls
 import ./doors
 import ./my_visits
@@ -24,6 +25,7 @@ pub fn config() -> http.Config {
 // A file's add_routes serves its queries and mutations.
 pub fn add(edit router: backend.Router) {
   account.add_routes(edit router)
+  board.add_routes(edit router)
   door_calls.add_routes(edit router)
   doors.add_routes(edit router)
   my_visits.add_routes(edit router)

@@ -103,6 +103,6 @@ fn nobody_is_pledged_while_away(before: State, after: State, tx: Tx) -> Bool {
 fn has_clash(db: State, volunteer_id: Str, today: Day) -> Bool {
   away = db.time_away.all_with_key(it => it.volunteer, volunteer_id).values()
   db.pledges.all_with_key(it => it.volunteer, volunteer_id).values().any(pledge => {
-    pledge.is_open() and pledge.day >= today and away.any(row => opened(row).has(pledge.day))
+    pledge.is_open() and pledge.day >= today and away.any(row => opened(row).span.has(pledge.day))
   })
 }

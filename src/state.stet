@@ -38,10 +38,12 @@ pub CallIndexes is store.Indexes<Text, Private<Call>> {
   }
 }
 
+pub data Absence { span: Span }
+
 pub data AwayIndexes { volunteer: store.Index<Text> }
 
-pub AwayIndexes is store.Indexes<Text, Private<Span>> {
-  fn add_keys(edit self, _id: Text, row: Private<Span>) { @volunteer.add(row.owner) }
+pub AwayIndexes is store.Indexes<Text, Private<Absence>> {
+  fn add_keys(edit self, _id: Text, row: Private<Absence>) { @volunteer.add(row.owner) }
 }
 
 // A volunteer declines, before or after pledging. A coordinator or a pause calls a visit off.
@@ -72,7 +74,7 @@ pub type State {
   pub calls: Calls = store.Table(),
 
   // Each row's owner is the volunteer. These say when a home is empty.
-  pub time_away: store.Table<Text, Private<Span>, store.InMemory, AwayIndexes> = store.Table(),
+  pub time_away: store.Table<Text, Private<Absence>, store.InMemory, AwayIndexes> = store.Table(),
 
   pub pledges: Pledges = store.Table(),
 }

@@ -16,8 +16,8 @@ fn pledge(day: Day, status: Status = :pledged, to: Str = "edith") -> Pledge {
   Pledge { resident_id: to, volunteer_id: "tom", day, status }
 }
 
-fn trip(volunteer_id: Str, first: Day, last: Day) -> Private<Span> {
-  Private(volunteer_id, Span { first, last })
+fn trip(volunteer_id: Str, first: Day, last: Day) -> Private<Absence> {
+  Private(volunteer_id, Absence { span: Span { first, last } })
 }
 
 // Edith has an account, and Tom has visited her. Walter has none, and has been paused since day 95.

@@ -6,7 +6,7 @@ import server/private_rows { Private }
 import ../share/days { Day, Span, date_of, max_days_ahead }
 import ./access
 import ./broken_plans
-import ./state { State }
+import ./state { Absence, State }
 
 pub data Dates { first: time.Date, last: time.Date }
 pub data Trip { key id: Text, dates: Dates }
@@ -45,7 +45,7 @@ export mutation add(user: User, edit db: State, edit tx: Tx, dates: Dates) {
   today = db.today(tx.now)
   span = checked_span(dates, today)
   if span.last < today { fail calls.invalid("Those days have already passed.") }
-  db.time_away.insert(tx.new_id(), Private(user.id, span))
+  db.time_away.insert(tx.new_id(), Private(user.id, Absence { span }))
   broken_plans.excuse(edit db, user.id, span, today)
 }
 
@@ -60,7 +60,7 @@ export mutation change(
   dates = change.over(dates_of(access.own_time_away(db, user, id)))
   today = db.today(now)
   span = checked_span(dates, today)
-  db.time_away.put(id, Private(user.id, span))
+  db.time_away.put(id, Private(user.id, Absence { span }))
   broken_plans.excuse(edit db, user.id, span, today)
   dates
 }

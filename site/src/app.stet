@@ -10,6 +10,7 @@ import ./resident_screen
 import ./residents_screen
 import ./away_screen
 import ./rounds_screen
+import ./board_screen
 import ./people_screen
 import ./reset_screens
 import ./sign_in { Welcome }

@@ -8,7 +8,11 @@ view Home() at "/" in Shell {
   live me = await Server.account.me()
 
   task go_on {
-    router.replace(if @me.role is :resident { "/visits" } else { "/rounds" })
+    match @me.role {
+      :resident => router.replace("/visits")
+      :volunteer => router.replace("/rounds")
+      :coordinator => router.replace("/board")
+    }
   }
 
   <main></main>
@@ -17,6 +21,9 @@ view Home() at "/" in Shell {
 // A resident has only one screen, so they get none of this.
 pub view Navigation(me: Me) {
   <nav aria-label="Main">
+    if me.role is :coordinator {
+      <Link to="board"><Icon name={icons.calendar_range}/>"Board"</Link>
+    }
     <Link to="rounds"><Icon name={icons.footprints}/>"Rounds"</Link>
     <Link to="residents"><Icon name={icons.house}/>"Residents"</Link>
     <Link to="away"><Icon name={icons.luggage}/>"Time away"</Link>

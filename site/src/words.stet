@@ -20,6 +20,11 @@ pub fn dates(span: Span) -> Text {
   "{short_date(span.first)} – {short_date(span.last)}"
 }
 
+// The same for a span that may have no end.
+pub fn stretch(span: Span, today: Day) -> Text {
+  if span.is_endless(today) { "From {short_date(span.first)} onward" } else { dates(span) }
+}
+
 // This never rounds to weeks, since people compare it with an interval in days.
 pub fn from_today(day: Day, today: Day) -> Text {
   match day - today {

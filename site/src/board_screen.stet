@@ -1,0 +1,101 @@
+// The coordinators' first screen: who would go unseen, and when.
+import icons { Icon }
+import ../../share/days { Span }
+import ../../src/board { Board, Forecast }
+import ../../src/doors { Door }
+import ../../src/people
+import ./door_badges { DoorBadges }
+import ./gap_card { GapCard }
+import ./layout { Shell }
+import ./words
+
+data Flag { forecast: Forecast, gap: Span }
+
+view BoardScreen() at "/board" in Shell {
+  live whole = await Server.board.get()
+  live accounts = await Server.people.list()
+  live offers = @accounts.count(person => person.has_offered)
+  live flags = @whole.forecasts
+    .flat_map(forecast => forecast.gaps.map(gap => Flag { forecast, gap }))
+    .sorted_by(flag => flag.gap.first)
+
+  <title>"Board"</title>
+  <main class="flow">
+    <header>
+      <hgroup><h1>"Who could go unseen?"</h1><p>{words.full_date(@whole.today)}</p></hgroup>
+      if @offers > 0 {
+        <a class="button" href="/people">
+          <Icon name={icons.hand_heart}/>"{@offers.with_noun("offer", "offers")} to volunteer"
+        </a>
+      }
+    </header>
+    if @whole.forecasts.is_empty() {
+      <div class="empty">
+        <p>
+          "Nobody is on the board yet. Residents can join at this address, or you can add them."
+        </p>
+        <a class="button" href="/residents">"Go to Residents"</a>
+      </div>
+      return
+    }
+    <Totals whole={@whole} gap_count={@flags.size}/>
+    <section>
+      <h2>"Gaps to cover"</h2>
+      if @flags.is_empty() { <p class="empty">"There are no gaps ahead."</p> }
+      <div class="cards">
+        for flag in @flags key (flag.forecast.door.id, flag.gap.first) {
+          <GapCard forecast={flag.forecast} gap={flag.gap} today={@whole.today}/>
+        }
+      </div>
+    </section>
+    <WorthChecking whole={@whole}/>
+  </main>
+}
+
+fn active_doors(whole: Board) -> List<Door> {
+  whole.forecasts.map(forecast => copy forecast.door).filter(door => not door.is_paused)
+}
+
+view Totals(whole: Board, gap_count: Int) {
+  live active = active_doors(whole)
+  live planned = whole.forecasts.flat_map(forecast => copy forecast.plans)
+
+  <dl class="stats">
+    <div><dt>"Gaps"</dt><dd>"{gap_count}"</dd></div>
+    <div>
+      <dt>"Rely on one visitor"</dt>
+      <dd>"{@active.count(door => door.regulars.size == 1)} of {@active.size}"</dd>
+    </div>
+    <div>
+      <dt>"Awaiting an answer"</dt><dd>"{@planned.count(plan => plan.standing is :asked)}"</dd>
+    </div>
+    <div>
+      <dt>"Visits pledged"</dt><dd>"{@planned.count(plan => plan.standing is :pledged)}"</dd>
+    </div>
+  </dl>
+}
+
+// These may not be gaps, since a regular can be at home and still not have been.
+view WorthChecking(whole: Board) {
+  live worrying = active_doors(whole)
+    .filter(door => door.is_overdue or door.unanswered_on is not none)
+    .sorted_by(door => door.last_seen else 0)
+
+  if @worrying.is_empty() { return }
+  <section>
+    <h2>"Worth checking on today"</h2>
+    <ul class="list worrying">
+      for door in @worrying {
+        <li>
+          <div>
+            <a class="name" href="/residents/{door.id}">{door.details.name}</a>
+            <small>
+              "{words.last_seen(door.last_seen, whole.today)}. Happy to go {words.day_count(door.details.interval)}."
+            </small>
+          </div>
+          <DoorBadges door={door}/>
+        </li>
+      }
+    </ul>
+  </section>
+}

@@ -1,0 +1,48 @@
+// What coordinators see: each resident's gaps, and the time away and the pledges behind them.
+import server/backend { Now, Staff, User }
+import ../share/days { Day, Span }
+import ./access
+import ./doors { Door }
+import ./plans { Plan }
+import ./state { State }
+
+pub data Regular { key id: Text, name: Text, has_left: Bool, visited: List<Day>, away: List<Span> }
+
+pub data Forecast { door: Door, regulars: List<Regular>, plans: List<Plan>, gaps: List<Span> }
+
+pub data Board { today: Day, forecasts: List<Forecast> }
+
+export query get(staff: Staff, now: Now, db: State) -> Board {
+  (user, today) = (User.of_staff(staff), db.today(now))
+  Board { today, forecasts: access.resident_ids(db, user).map(id => forecast(db, user, id, today)) }
+}
+
+fn forecast(db: State, user: User, id: Str, today: Day) -> Forecast {
+  planned = plans.for_resident(db, user, id, today)
+  var outlook = doors.visits_so_far(db, user, id, today)
+  for plan in planned {
+    if plan.standing is :pledged { outlook.visitor(plan.volunteer_id).pledged.push(plan.day) }
+  }
+
+  for edit visitor in outlook.visitors { visitor.away = days_away(db, user, visitor.id) }
+
+  regulars = outlook.regulars().map(visitor => Regular {
+    id: visitor.id,
+    name: db.name_of(visitor.id),
+    has_left: db.profiles.get(visitor.id)?.service != :active,
+    visited: visitor.visited,
+    away: visitor.away,
+  })
+
+  Forecast { door: doors.door(db, user, id, today), regulars, plans: planned, gaps: outlook.gaps() }
+}
+
+// Someone who has stopped volunteering is away for good.
+fn days_away(db: State, user: User, volunteer_id: Str) -> List<Span> {
+  var away = access.time_away_of(db, user, volunteer_id).values()
+  if db.profiles.get(volunteer_id)?.service is some(:ended(day)) {
+    away.push(days.onward_from(day))
+  }
+
+  away
+}

@@ -1,0 +1,149 @@
+import test_tabs { BrowserTab, css }
+import server/scenarios { TestClient, becomes_true, kill, start }
+import ./account { signed_in }
+import ./door_calls
+import ./helpers { away, february, march, pass_days, resident, visit, volunteer }
+import ./main { play }
+import ./people
+import ./pledges
+import ./residents
+
+with scenarios
+
+data Street {
+  grace: TestClient,
+  edith: TestClient,
+  edith_id: Text,
+  tom: TestClient,
+  tom_id: Text,
+  priya: TestClient,
+  priya_id: Text,
+}
+
+// Edith is happy to go 7 days. Her only regular is Tom, who's away from March 10 to 21.
+fn street() -> Street {
+  ((edith, edith_id), (tom, tom_id), (priya, priya_id)) =
+    (resident("Edith"), volunteer("Tom"), volunteer("Priya"))
+  tom.send(visit(edith_id, february(27)))
+  tom.send(away(march(10), march(21)))
+  Street { grace: signed_in("admin"), edith, edith_id, tom, tom_id, priya, priya_id }
+}
+
+fn gaps_in(tab: BrowserTab) -> List<Text> { tab.texts(css(".gap .when")) }
+
+// The gaps as a coordinator reads them on the board.
+fn shown_gaps() -> List<Text> {
+  tab = signed_in("admin").open_tab("/")
+  gaps = gaps_in(tab)
+  expect gaps.is_empty() == tab.is_visible("There are no gaps ahead.")
+  tab.close()
+  gaps
+}
+
+const whole_trip = "Mar 10 – Mar 21 · 12 days unseen"
+
+test "a gap stays until a pledge breaks it up enough, and returns if that's taken back"
+    with test_tabs {
+  play(() => {
+    Street { grace, edith_id, priya, priya_id, .. } = street()
+    grace.send(Server.pledges.ask(edith_id, priya_id, march(16)))
+    expect shown_gaps() == [whole_trip]
+
+    priya.send(Server.pledges.make(edith_id, march(13)))
+    expect shown_gaps() == ["Mar 14 – Mar 21 · 8 days unseen"]
+
+    asked = copy priya.send(Server.plans.mine())[1].id
+    priya.send(Server.pledges.accept(asked))
+    kill()
+    start([])
+    expect shown_gaps().is_empty()
+
+    priya.send(Server.pledges.back_out(asked))
+    priya.send(away(march(13), march(13)))
+    expect shown_gaps() == [whole_trip]
+  })
+}
+
+test "a pledge that isn't kept opens the whole gap again, until a visit is logged" with test_tabs {
+  play(() => {
+    Street { edith_id, priya, .. } = street()
+    priya.send(Server.pledges.make(edith_id, march(15)))
+    pass_days(14)
+    expect shown_gaps().is_empty()
+    pass_days(1)
+    expect shown_gaps() == [whole_trip]
+    priya.send(Server.door_calls.log(edith_id, march(16), :no_answer, ""))
+    expect shown_gaps() == [whole_trip]
+    priya.send(visit(edith_id, march(16)))
+    expect shown_gaps().is_empty()
+  })
+}
+
+test "a resident stays flagged once their only regular has been gone for a month" with test_tabs {
+  play(() => {
+    street().tom.send(away(march(22), march(31)))
+    pass_days(28)
+    expect shown_gaps() == ["Mar 10 – Mar 31 · 22 days unseen"]
+    pass_days(1)
+    expect shown_gaps() == ["From Feb 28 onward"]
+  })
+}
+
+test "nobody counts on a volunteer who has left, or on their pledges" with test_tabs {
+  play(() => {
+    Street { grace, edith_id, tom, tom_id, .. } = street()
+    tom.send(Server.pledges.make(edith_id, march(5)))
+    grace.send(
+      each(Server.people.set_disabled(tom_id, true), Server.people.set_role(tom_id, :resident))
+    )
+    tab = grace.open_tab("/")
+    expect tab.texts(css(".gap :is(p, small)")) == [
+      "From Mar 1 onward",
+      "Tom, the only regular, has stopped volunteering. Happy to go 7 days.",
+      "Can't make it Tom, Mar 5",
+    ]
+  })
+}
+
+test "an open board follows a resident's pause" with test_tabs {
+  play(() => {
+    Street { grace, edith, edith_id, .. } = street()
+    tab = grace.open_tab("/")
+    edith.send(Server.residents.pause(edith_id))
+    expect becomes_true(5s, () => gaps_in(tab).is_empty())
+    edith.send(Server.residents.resume(edith_id))
+    expect becomes_true(5s, () => gaps_in(tab) == [whole_trip])
+  })
+}
+
+test "the board's totals and lists add up" with test_tabs {
+  play(() => {
+    Street { grace, edith_id, tom, priya, priya_id, .. } = street()
+    ((_, ada), (bea, bea_id), (_, cal)) = (resident("Ada", 2), resident("Bea"), resident("Cal", 30))
+    for id in [copy ada, copy bea_id, cal] { tom.send(visit(id, february(20))) }
+    priya.send(visit(ada, february(26)))
+    priya.send(away(march(19), march(25)))
+    bea.send(Server.residents.pause(bea_id))
+    _ = resident("Dot")
+    for day in [2, 3] { priya.send(Server.pledges.make(ada, march(day))) }
+    grace.send(Server.pledges.ask(edith_id, priya_id, march(15)))
+
+    tab = grace.open_tab("/")
+    expect tab.texts(css(".stats dd")) == ["3", "2 of 4", "1", "2"]
+    expect tab.texts(css(".gap h3")) == ["Dot", "Edith", "Ada"]
+    expect tab.texts(css(".gap .end")) == ["Under way", "in 9 days", "in 18 days"]
+    expect gaps_in(tab) == ["From Mar 1 onward", whole_trip, "Mar 19 – Mar 21 · 3 days unseen"]
+    expect tab.is_visible("Priya and Tom are away at once. Happy to go 2 days.")
+    expect tab.texts(css(".worrying li"))
+      == ["Ada Last seen 3 days ago. Happy to go 2 days. Overdue"]
+  })
+}
+
+test "only a coordinator sees the board" {
+  play(() => {
+    Street { edith, tom, .. } = street()
+    for other in [edith, tom] {
+      expect other.send(Server.board.get()) fails e and e.kind is :forbidden
+    }
+  })
+}
