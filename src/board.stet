@@ -1,6 +1,7 @@
 // What coordinators see: each resident's gaps, and the time away and the pledges behind them.
 import server/backend { Now, Staff, User }
 import ../share/days { Day, Span }
+import ../share/details { Contact }
 import ./access
 import ./doors { Door }
 import ./plans { Plan }
@@ -15,6 +16,28 @@ pub data Board { today: Day, forecasts: List<Forecast> }
 export query get(staff: Staff, now: Now, db: State) -> Board {
   (user, today) = (User.of_staff(staff), db.today(now))
   Board { today, forecasts: access.resident_ids(db, user).map(id => forecast(db, user, id, today)) }
+}
+
+pub data Volunteer { key id: Text, contact: Contact, away: List<Span>, pledge_count: Int }
+
+// Everyone who can be asked to visit.
+export query volunteers(staff: Staff, now: Now, db: State) -> List<Volunteer> {
+  user = User.of_staff(staff)
+  var found = List<Volunteer>()
+  for row in db.profiles.all() {
+    (id, profile) = (row.key(), row.value())
+    if profile.service is not :active { continue }
+    planned = plans.for_volunteer(db, user, id, db.today(now))
+    pledge_count = planned.count(plan => plan.standing is :pledged)
+    found.push(Volunteer {
+      id,
+      contact: profile.contact,
+      away: days_away(db, user, id),
+      pledge_count,
+    })
+  }
+
+  found
 }
 
 fn forecast(db: State, user: User, id: Str, today: Day) -> Forecast {

@@ -147,3 +147,27 @@ test "only a coordinator sees the board" {
     }
   })
 }
+
+test "a coordinator asks for the suggested day, and the gap closes when it's pledged"
+    with test_tabs {
+  play(() => {
+    Street { grace, edith_id, priya, .. } = street()
+    grace.send(Server.pledges.make(edith_id, march(2)))
+    tab = grace.open_tab("/")
+    tab.click("Ask a volunteer")
+    expect tab.value("Day") == "2027-03-15"
+    expect tab.texts(css(".choices label"))
+      == ["Priya 0 pledges", "Coordinator 1 pledge", "Tom Away that day"]
+    tab.type("Day", "2027-03-18")
+    expect tab.is_visible("A pledge on Thu, Mar 18 would still leave a gap.")
+    tab.type("Day", "2027-03-17")
+    expect tab.is_visible("A pledge on Wed, Mar 17 would close the gap.")
+    tab.click(css(".choices label", showing: "Priya"))
+    tab.click("Ask")
+    expect gaps_in(tab) == [whole_trip]
+      and tab.texts(css(".gap > small")) == ["Asked Priya, Mar 17"]
+
+    priya.open_tab("/").click("Yes, I'll visit")
+    expect becomes_true(5s, () => gaps_in(tab).is_empty())
+  })
+}

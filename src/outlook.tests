@@ -1,3 +1,5 @@
+import ../share/cover
+
 // In these tests today is day 100, and the resident is happy to go 7 days.
 
 fn span(first: Day, last: Day) -> Span { Span { first, last } }
@@ -67,4 +69,11 @@ test "a gap a year from now is found" {
 
 test "someone who has paused has no gaps" {
   expect Outlook { ..outlook_with([]), is_paused: true }.gaps().is_empty()
+}
+
+test "the page's forecast of whether a pledge closes a gap is what then happens" {
+  gap = each(span(91, 105), span(96, 108), span(110, 117), span(110, 124), span(110, 125))
+  for day in 90..=130 {
+    expect cover.closes(gap, 7, 100, day) == gaps_with_pledges(gap, [day]).is_empty()
+  }
 }

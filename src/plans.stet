@@ -32,7 +32,11 @@ const days_shown_after = 7
 
 export query mine(user: User, now: Now, db: State) -> List<Plan> {
   access.check_is_volunteer(user)
-  described(db, user, db.pledges.all_with_key(it => it.volunteer, user.id).keys(), db.today(now))
+  for_volunteer(db, user, user.id, db.today(now))
+}
+
+pub fn for_volunteer(db: State, user: User, volunteer_id: Str, today: Day) -> List<Plan> {
+  described(db, user, db.pledges.all_with_key(it => it.volunteer, volunteer_id).keys(), today)
 }
 
 pub fn for_resident(db: State, user: User, resident_id: Str, today: Day) -> List<Plan> {

@@ -3,12 +3,14 @@ import avatar { Avatar }
 import locale
 import ../../share/days { Day, Span }
 import ../../src/board { Forecast, Regular }
+import ./ask_dialog { AskDialog }
 import ./pledge_parts { StandingBadge }
 import ./words
 
 pub view GapCard(forecast: Forecast, gap: Span, today: Day) {
   live details = forecast.door.details
   live has_begun = gap.first <= today
+  var is_asking = false
 
   <article class="card gap" class.begun={@has_begun}>
     <div class="person">
@@ -31,6 +33,10 @@ pub view GapCard(forecast: Forecast, gap: Span, today: Day) {
       <small>
         <StandingBadge standing={plan.standing}/>" {plan.volunteer}, {words.short_date(plan.day)}"
       </small>
+    }
+    <button on.click={@is_asking = true}>"Ask a volunteer"</button>
+    if @is_asking {
+      <AskDialog forecast={forecast} gap={gap} today={today} on.close={@is_asking = false}/>
     }
   </article>
 }
