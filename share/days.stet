@@ -15,6 +15,11 @@ pub data Span { first: Day, last: Day } where first <= last
 pub fn Span.length(self) -> Int { @last - @first + 1 }
 pub fn Span.has(self, day: Int) -> Bool { @first <= day <= @last }
 
+pub fn Span.overlap(self, other: Span) -> Span? {
+  (first, last) = (max(@first, other.first), min(@last, other.last))
+  if first <= last { Span { first, last } } else { none }
+}
+
 // Whether it runs on past any date that someone could have entered.
 pub fn Span.is_endless(self, today: Day) -> Bool { @last > today + max_days_ahead }
 

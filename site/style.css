@@ -21,7 +21,7 @@ input.short { width: 6rem }
 a:has(> .avatar) { text-decoration: none }
 
 main { overflow-wrap: anywhere }
-.list:empty { display: none }
+.list:empty, .cards:empty { display: none }
 .badges { display: inline-flex; flex-wrap: wrap; gap: 0.25rem; vertical-align: middle }
 
 .badges:empty { display: none }

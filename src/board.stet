@@ -18,6 +18,10 @@ export query get(staff: Staff, now: Now, db: State) -> Board {
   Board { today, forecasts: access.resident_ids(db, user).map(id => forecast(db, user, id, today)) }
 }
 
+export query one(staff: Staff, now: Now, db: State, id: Text) -> Forecast {
+  forecast(db, User.of_staff(staff), id, db.today(now))
+}
+
 pub data Volunteer { key id: Text, contact: Contact, away: List<Span>, pledge_count: Int }
 
 // Everyone who can be asked to visit.
@@ -37,7 +41,7 @@ export query volunteers(staff: Staff, now: Now, db: State) -> List<Volunteer> {
     })
   }
 
-  found
+  found.sorted_by(volunteer => volunteer.contact.name[..])
 }
 
 fn forecast(db: State, user: User, id: Str, today: Day) -> Forecast {

@@ -171,3 +171,69 @@ test "a coordinator asks for the suggested day, and the gap closes when it's ple
     expect becomes_true(5s, () => gaps_in(tab).is_empty())
   })
 }
+
+// ## The timeline
+// Its first column is Monday, February 22, so March N is in column N + 7.
+
+// The columns of the mark in this lane that has this tip.
+fn columns(tab: BrowserTab, lane: Str, tip: Str) -> Text {
+  style = tab.attribute(css(".lane[aria-label='{lane}'] [data-tip='{tip}']"), "style") else ""
+  style.replace("grid-column:", "").replace(";", "").trim()
+}
+
+test "the timeline puts visits, time away, pledges and gaps on their days" with test_tabs {
+  play(() => {
+    Street { grace, edith_id, priya, priya_id, .. } = street()
+    priya.send(Server.pledges.make(edith_id, march(11)))
+    grace.send(Server.pledges.ask(edith_id, priya_id, march(17)))
+    tab = grace.open_tab("/")
+    expect tab.texts(css(".day.today")) == ["Mon, Mar 1 1"]
+    expect tab.texts(css(".who small")) == ["Only Tom · 7 days"]
+    expect tab.count(css(".lane .mark")) == 5 and tab.texts(css(".lane .is-gap")) == ["10 days"]
+    expect columns(tab, "Edith", "Tom visited: Feb 27") == "6 / span 1"
+    expect columns(tab, "Edith", "Every regular is away: Mar 10 – Mar 21") == "17 / span 12"
+    expect columns(tab, "Edith", "Priya has pledged: Mar 11") == "18 / span 1"
+    expect columns(tab, "Edith", "Gap: Mar 12 – Mar 21") == "19 / span 10"
+    expect columns(tab, "Edith", "Priya was asked: Mar 17") == "24 / span 1"
+
+    tab.click("By volunteer")
+    expect tab.texts(css(".lane[aria-label] .who")) == [
+      "Coordinator Nobody's only visitor",
+      "Priya Nobody's only visitor",
+      "Tom Only visitor to Edith",
+    ]
+    expect columns(tab, "Tom", "Tom is away: Mar 10 – Mar 21") == "17 / span 12"
+  })
+}
+
+test "a resident's timeline shows where their regulars' trips overlap" with test_tabs {
+  play(() => {
+    Street { grace, edith_id, priya, .. } = street()
+    priya.send(visit(edith_id, march(1)))
+    priya.send(away(march(19), march(25)))
+    tab = grace.open_tab("/residents/{edith_id}")
+    expect columns(tab, "Edith", "Every regular is away: Mar 19 – Mar 21") == "26 / span 3"
+    expect gaps_in(tab).is_empty()
+
+    tab.click("Later weeks")  // The first column is now March 22.
+    expect columns(tab, "Priya", "Priya is away: Mar 19 – Mar 25") == "1 / span 4"
+    expect tab.count(css(".lane .mark")) == 1
+  })
+}
+
+test "a coordinator calls off a pledge, and its gap returns" with test_tabs {
+  play(() => {
+    Street { grace, edith_id, priya, .. } = street()
+    hers = priya.open_tab("/residents/{edith_id}")
+    hers.click("Pledge a visit")
+    hers.type("Day", "2027-03-15")
+    hers.click("Pledge")
+
+    tab = grace.open_tab("/residents/{edith_id}")
+    expect gaps_in(tab).is_empty()
+    tab.click("Call off")
+    tab.click("Call it off")
+    expect gaps_in(tab) == [whole_trip]
+    expect tab.texts(css(".pledges li")) == ["Priya Called off Mon, Mar 15"]
+  })
+}

@@ -7,6 +7,7 @@ import ../../src/people
 import ./door_badges { DoorBadges }
 import ./gap_card { GapCard }
 import ./layout { Shell }
+import ./looking_ahead { EveryoneAhead }
 import ./words
 
 data Flag { forecast: Forecast, gap: Span }
@@ -49,6 +50,7 @@ view BoardScreen() at "/board" in Shell {
       </div>
     </section>
     <WorthChecking whole={@whole}/>
+    <EveryoneAhead whole={@whole}/>
   </main>
 }
 

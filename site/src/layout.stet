@@ -3,6 +3,7 @@ import avatar { Avatar }
 import icons { Icon }
 import widgets/dialog
 import widgets/toasts
+import widgets/tooltips
 import ../../src/account
 import ./navigation { Navigation }
 import ./sign_in { SignInAgain }
@@ -17,6 +18,7 @@ pub view Layout(children: view()) {
     children()
     <dialog.ConfirmDialog/>
     <toasts.ToastList/>
+    <tooltips.Tooltips/>
   </div>
 
   // The last title wins, and the screen's may be private.

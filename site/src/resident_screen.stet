@@ -7,6 +7,7 @@ import ../../src/doors { DoorPage }
 import ./call_log { CallLog, LogCallButton }
 import ./door_badges { DoorBadges }
 import ./layout { Shell }
+import ./looking_ahead { ResidentAhead }
 import ./pledge_parts { PledgeButton }
 import ./resident_buttons { ChangeDetailsButton, PauseButton, RemoveButton }
 import ./words
@@ -39,6 +40,7 @@ view ResidentScreen(id: Text) at "/residents/{id}" in Shell {
     if @page.door.is_paused {
       <p class="alert warning">"{@name} has paused their visits. Please don't call for now."</p>
     }
+    if @me.role is :coordinator { <ResidentAhead id={id} today={@page.today}/> }
     <div class="columns">
       <About page={@page} may_remove={@me.role is :coordinator}/>
       <CallLog logged={@logged}/>

@@ -1,0 +1,78 @@
+// Turns what the server knows into lanes for the timeline.
+import locale
+import ../../share/days { Day, Span }
+import ../../src/board { Forecast, Regular, Volunteer }
+import ./timeline { Kind, Lane, Mark }
+import ./words
+
+pub fn of_resident(forecast: Forecast, today: Day) -> Lane {
+  door = forecast.door
+  marks = days_all_away(forecast.regulars).map(span => away_mark("Every regular", span, today))
+    + forecast.gaps.map(gap => gap_mark(gap, today))
+    + plan_marks(forecast)
+    + forecast.regulars.flat_map(visit_marks)
+
+  visitors: Text = match forecast.regulars {
+    [] => "No regular"
+    [only] => "Only {only.name}"
+    else => "{forecast.regulars.size} regulars"
+  }
+
+  detail = "{visitors} · {words.day_count(door.details.interval)}"
+  Lane { id: "resident {door.id}", name: door.details.name, detail, marks, resident_id: door.id }
+}
+
+pub fn of_regular(regular: Regular, today: Day) -> Lane {
+  Lane {
+    id: regular.id,
+    name: regular.name,
+    detail: if regular.has_left { "Has stopped volunteering" } else { "Regular" },
+    marks: regular.away.map(span => away_mark(regular.name, span, today)) + visit_marks(regular),
+  }
+}
+
+pub fn of_volunteer(volunteer: Volunteer, forecasts: [Forecast], today: Day) -> Lane {
+  name = volunteer.contact.name
+  relying = forecasts.filter(it => it.regulars is [only] and only.id == volunteer.id)
+  names = locale.list(relying.map(it => copy it.door.details.name).sorted())
+  Lane {
+    id: volunteer.id,
+    name,
+    detail: if relying.is_empty() { "Nobody's only visitor" } else { "Only visitor to {names}" },
+    marks: volunteer.away.map(span => away_mark(name, span, today)),
+  }
+}
+
+fn days_all_away(regulars: [Regular]) -> List<Span> {
+  var common = regulars.first()?.away else return []
+  for regular in regulars[1..] {
+    common = common.flat_map(span => regular.away.filter_map(other => span.overlap(other)))
+  }
+
+  common
+}
+
+fn away_mark(who: Str, span: Span, today: Day) -> Mark {
+  Mark { kind: :away, span, tip: "{who} is away: {words.stretch(span, today)}" }
+}
+
+fn gap_mark(gap: Span, today: Day) -> Mark {
+  caption: Text = if gap.is_endless(today) { "No end yet" } else { words.day_count(gap.length()) }
+  Mark { kind: :gap, span: gap, tip: "Gap: {words.stretch(gap, today)}", caption }
+}
+
+fn plan_marks(forecast: Forecast) -> List<Mark> {
+  forecast.plans.filter_map(plan => match plan.standing {
+    :asked => some(day_mark(:asked, plan.day, "{plan.volunteer} was asked"))
+    :pledged => some(day_mark(:pledged, plan.day, "{plan.volunteer} has pledged"))
+    else => none
+  })
+}
+
+fn visit_marks(regular: Regular) -> List<Mark> {
+  regular.visited.map(day => day_mark(:visited, day, "{regular.name} visited"))
+}
+
+fn day_mark(kind: Kind, day: Day, event: Str) -> Mark {
+  Mark { kind, span: Span { first: day, last: day }, tip: "{event}: {words.short_date(day)}" }
+}

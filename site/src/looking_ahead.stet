@@ -1,0 +1,101 @@
+// The parts of the coordinators' screens that have a timeline.
+import widgets/dialog
+import widgets/tabs
+import ../../share/days { Day }
+import ../../src/board { Board, Forecast }
+import ../../src/plans { Plan }
+import ../../src/pledges
+import ./gap_card { GapCard }
+import ./lanes
+import ./pledge_parts { StandingBadge }
+import ./timeline { Timeline }
+import ./words
+
+table Side   | label: Str {
+  residents  | "By resident"
+  volunteers | "By volunteer"
+}
+
+pub view EveryoneAhead(whole: Board) {
+  var side = Side.residents
+  live volunteers = Server.board.volunteers()
+
+  // Those with a gap come first, and then those with the fewest regulars.
+  live active = whole.forecasts
+    .filter(it => not it.door.is_paused)
+    .sorted_by(
+      it => (
+        it.gaps.first()?.first else Int.max_value(),
+        it.regulars.size,
+        it.door.details.name[..],
+      )
+    )
+
+  live shown = match @side {
+    :residents => @active.map(forecast => lanes.of_resident(forecast, whole.today))
+    :volunteers => (@volunteers else []).map(it => lanes.of_volunteer(it, @active, whole.today))
+  }
+
+  <section>
+    <h2>"The weeks ahead"</h2>
+    <tabs.Tabs
+      id="sides"
+      aria-label="Timelines"
+      items={Side.all}
+      selected={@side}
+      on.select={@side = value}
+    >
+      view label(tab) { {tab.label} }
+    </tabs.Tabs>
+    <tabs.Panel id="sides" class="stack"><Timeline lanes={@shown} today={whole.today}/></tabs.Panel>
+  </section>
+}
+
+pub view ResidentAhead(id: Text, today: Day) {
+  live found = Server.board.one(id)
+
+  forecast = @found else return
+
+  <section>
+    <h2>"The weeks ahead"</h2>
+    <Timeline
+      lanes={
+        [lanes.of_resident(forecast, today)]
+          + forecast.regulars.map(it => lanes.of_regular(it, today))
+      }
+      today={today}
+    />
+    <div class="cards">
+      for gap in forecast.gaps key gap.first {
+        <GapCard forecast={forecast} gap={gap} today={today}/>
+      }
+    </div>
+    <ul class="list pledges">
+      for plan in forecast.plans { <PlanRow plan={plan}/> }
+    </ul>
+  </section>
+}
+
+view PlanRow(plan: Plan) {
+  <li>
+    <div>
+      <span>"{plan.volunteer} "<StandingBadge standing={plan.standing}/></span>
+      <small>{words.date(plan.day)}</small>
+    </div>
+    if plan.standing is :asked | :pledged {
+      <button
+        class="ghost small"
+        on.click={
+          if await dialog.confirm(
+            "Call off {plan.volunteer}'s visit on {words.date(plan.day)}?",
+            accept: "Call it off",
+          ) {
+            await Server.pledges.call_off(plan.id)
+          }
+        }
+      >
+        "Call off"
+      </button>
+    }
+  </li>
+}
