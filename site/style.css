@@ -13,6 +13,8 @@
 
 /* Residents' screens are for reading without glasses. */
 :root:has(.large-print) { --font-size: 19px; --spacing: 4.5px }
+.shell .brand { font-size: 1.05rem; white-space: nowrap }
+.shell > header button { padding-inline: 0.4rem; font-size: 0.95rem }
 
 .pair { display: grid; gap: 1rem; grid-template-columns: repeat(auto-fit, minmax(9rem, 1fr)) }
 .form-dialog { width: 34rem; white-space: normal; text-align: start }
@@ -21,6 +23,10 @@ input.short { width: 6rem }
 a:has(> .avatar) { text-decoration: none }
 
 main { overflow-wrap: anywhere }
+main.flow section { border-top: 1px solid var(--border) }
+main.flow section > h2 { color: var(--primary-text); font: 700 1.35rem var(--font-heading) }
+main.narrow > form { max-width: none }
+.list small { white-space: normal }
 .list:empty, .cards:empty { display: none }
 .badges { display: inline-flex; flex-wrap: wrap; gap: 0.25rem; vertical-align: middle }
 
@@ -34,10 +40,11 @@ a.name:hover { text-decoration: underline }
 
 .cards { display: grid; gap: 1rem; grid-template-columns: repeat(auto-fill, minmax(min(19rem, 100%), 1fr)) }
 .cards > .card { display: flex; flex-direction: column; gap: 0.6rem }
-.cards > .card > button { margin-top: auto }
+.cards > .card > :not(dialog), .person h3 { margin: 0 }
+.cards > .card > button:last-of-type { width: 100%; margin-top: auto }
 .request { border-color: var(--primary); background: color-mix(in srgb, var(--primary) 7%, var(--card)) }
 
-.gap { border-top: 3px solid var(--unseen) }
+.gap { border-color: color-mix(in srgb, var(--unseen) 40%, var(--border)) }
 .gap.begun { background: color-mix(in srgb, var(--unseen) 6%, var(--card)) }
 .gap .when { color: var(--unseen); font-weight: 600 }
 .gap .end { flex: none }

@@ -1,6 +1,7 @@
 // Scenes run the real main on a simulated network, disk and clock.
+import test_tabs { css }
 import server/scenarios
-import ./account { joined }  // so that stet eval has it
+import ./sample
 
 // Starts the server and runs a scene. Put any settings that the server needs here, as in "LIMIT=5".
 pub fn play(scene: fn()) {
@@ -13,4 +14,29 @@ pub fn play(scene: fn()) {
   ]
 
   scenarios.run(main, settings: settings, scene)
+}
+
+test "every screen fits a phone" with scenarios, test_tabs {
+  set_time_limit(2m)
+  play(() => {
+    sample.Neighborhood { grace, priya, edith, edith_id } = sample.neighborhood()
+    for client in [grace, priya, edith] {
+      tab = client.open_tab("/")
+      tab.resize(360, 740)
+      paths: List<Text> = [
+        "/board",
+        "/rounds",
+        "/residents",
+        "/residents/{edith_id}",
+        "/away",
+        "/people",
+        "/visits",
+        "/account",
+      ]
+      for path in paths {
+        tab.visit(path)
+        expect not tab.overflows_horizontally(css("html"))
+      }
+    }
+  })
 }

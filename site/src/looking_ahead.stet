@@ -65,15 +65,27 @@ pub view ResidentAhead(id: Text, today: Day) {
       }
       today={today}
     />
-    <div class="cards">
-      for gap in forecast.gaps key gap.first {
-        <GapCard forecast={forecast} gap={gap} today={today}/>
-      }
-    </div>
-    <ul class="list pledges">
-      for plan in forecast.plans { <PlanRow plan={plan}/> }
-    </ul>
   </section>
+  <div class="columns">
+    <section>
+      <h2>"Gaps to cover"</h2>
+      if forecast.gaps.is_empty() { <p class="muted">"There are no gaps ahead."</p> }
+      <div class="cards">
+        for gap in forecast.gaps key gap.first {
+          <GapCard forecast={forecast} gap={gap} today={today}/>
+        }
+      </div>
+    </section>
+    <section>
+      <h2>"Requests and pledges"</h2>
+      if forecast.plans.is_empty() {
+        <p class="muted">"Nobody has been asked, or has pledged."</p>
+      }
+      <ul class="list pledges">
+        for plan in forecast.plans { <PlanRow plan={plan}/> }
+      </ul>
+    </section>
+  </div>
 }
 
 view PlanRow(plan: Plan) {

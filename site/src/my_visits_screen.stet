@@ -6,7 +6,7 @@ import ../../share/details { Details, Name }
 import ../../src/account
 import ../../src/my_visits { MyVisits }
 import ../../src/residents
-import ./details_fields { DetailsFields }
+import ./details_views { DetailsFields, DetailsList }
 import ./layout { Shell }
 import ./resident_buttons { ChangeDetailsButton, PauseButton, RemoveButton }
 import ./words
@@ -50,6 +50,14 @@ view Visits(mine: MyVisits) {
     </section>
   }
   <section>
+    <h2>"What your visitors are told"</h2>
+    <DetailsList details={mine.details}/>
+    <div class="row">
+      <ChangeDetailsButton id={mine.id} details={mine.details}/>
+      <RemoveButton id={mine.id} label="Leave the board"/>
+    </div>
+  </section>
+  <section>
     <h2>"Who has been by"</h2>
     if mine.visits.is_empty() { <p class="empty">"Your visits will be listed here."</p> }
     <ul class="list visits">
@@ -57,18 +65,6 @@ view Visits(mine: MyVisits) {
         <VisitRow name={visit.by} day={visit.day} today={mine.today}/>
       }
     </ul>
-  </section>
-  <section>
-    <h2>"What your visitors are told"</h2>
-    <div>
-      <p>"{mine.details.name}, {mine.details.address}"</p>
-      <p>{mine.details.phone}</p>
-      <p class="muted">{mine.details.note}</p>
-    </div>
-    <div class="row">
-      <ChangeDetailsButton id={mine.id} details={mine.details}/>
-      <RemoveButton id={mine.id} label="Leave the board"/>
-    </div>
   </section>
 }
 

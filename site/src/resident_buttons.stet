@@ -5,7 +5,7 @@ import icons { Icon }
 import widgets/dialog
 import ../../share/details { Details }
 import ../../src/residents
-import ./details_fields { DetailsFields }
+import ./details_views { DetailsFields }
 import ./layout { DialogButtons, FormDialog }
 
 pub view PauseButton(id: Text, is_paused: Bool) {

@@ -1,10 +1,10 @@
 // One resident, as volunteers and coordinators see them.
-import icons { Icon }
 import router
 import ../../src/account
 import ../../src/door_calls
 import ../../src/doors { DoorPage }
 import ./call_log { CallLog, LogCallButton }
+import ./details_views { DetailsList }
 import ./door_badges { DoorBadges }
 import ./layout { Shell }
 import ./looking_ahead { ResidentAhead }
@@ -53,18 +53,10 @@ view About(page: DoorPage, may_remove: Bool) {
 
   <section>
     <h2>"At the door"</h2>
-    <ul class="facts">
-      <li><Icon name={icons.map_pin}/>{@details.address}</li>
-      if not @details.phone.is_blank() { <li><Icon name={icons.phone}/>{@details.phone}</li> }
-      <li>
-        <Icon name={icons.calendar_heart}/>
-        "Happy to go {words.day_count(@details.interval)} between visits"
-      </li>
-      if not @details.note.is_blank() { <li><Icon name={icons.sticky_note}/>{@details.note}</li> }
-      if not page.has_account {
-        <li><Icon name={icons.wifi_off}/>"Has no account, so a coordinator speaks for them"</li>
-      }
-    </ul>
+    <DetailsList details={@details}/>
+    if not page.has_account {
+      <p class="muted">"They have no account, so a coordinator speaks for them."</p>
+    }
     <div class="row">
       if page.may_change {
         <PauseButton id={page.door.id} is_paused={page.door.is_paused}/>

@@ -7,7 +7,7 @@ import ../../share/details { Details }
 import ../../src/account
 import ../../src/doors { Door, DoorList }
 import ../../src/residents
-import ./details_fields { DetailsFields }
+import ./details_views { DetailsFields }
 import ./door_badges { DoorBadges }
 import ./layout { DialogButtons, FormDialog, Shell }
 import ./words

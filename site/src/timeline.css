@@ -46,7 +46,8 @@
 .is-visited, .is-pledged, .is-asked { justify-self: center; width: 0.9rem; height: 0.9rem; border-radius: 50% }
 .is-visited { background: var(--primary-text) }
 .is-pledged { border: 3px solid var(--pledge); background: var(--card) }
-.is-asked { border: 2px dotted var(--foreground); background: var(--card) }
+.is-asked { background: #f6cf57; color: #2b2105; font-size: 0.7rem; font-weight: 700; line-height: 0.95rem; text-align: center }
+.is-asked::before { content: "?" }
 
 .legend { display: flex; flex-wrap: wrap; gap: 0.25rem 1rem; color: var(--muted-foreground); font-size: 0.85rem }
 .legend > span { display: flex; align-items: center; gap: 0.35rem }

@@ -1,7 +1,9 @@
-// The fields for a resident's details.
+// A resident's details, to read and to fill in.
 import editing { Draft }
+import icons { Icon }
 import ../../share/details { Details }
 import ./layout { Field }
+import ./words
 
 pub view DetailsFields(edit draft: Draft<Details>) {
   <div class="pair">
@@ -19,7 +21,7 @@ pub view DetailsFields(edit draft: Draft<Details>) {
       required
     />
     <small id="interval-hint" class="muted">
-      "The most days in a row that are fine without a visit. 7 is a week."
+      "The most days in a row that are fine without a visit."
     </small>
   </div>
   <div>
@@ -28,4 +30,16 @@ pub view DetailsFields(edit draft: Draft<Details>) {
       <textarea placeholder="Afternoons are best. Ring twice." value={edit @draft.note}></textarea>
     </label>
   </div>
+}
+
+pub view DetailsList(details: Details) {
+  <ul class="facts">
+    <li><Icon name={icons.map_pin}/>{details.address}</li>
+    if not details.phone.is_blank() { <li><Icon name={icons.phone}/>{details.phone}</li> }
+    <li>
+      <Icon name={icons.calendar_heart}/>
+      "Happy to go {words.day_count(details.interval)} between visits"
+    </li>
+    if not details.note.is_blank() { <li><Icon name={icons.sticky_note}/>{details.note}</li> }
+  </ul>
 }
