@@ -56,7 +56,7 @@ fn forecast(db: State, user: User, id: Str, today: Day) -> Forecast {
   regulars = outlook.regulars().map(visitor => Regular {
     id: visitor.id,
     name: db.name_of(visitor.id),
-    has_left: db.profiles.get(visitor.id)?.service != :active,
+    has_left: not db.is_volunteering(visitor.id),
     visited: visitor.visited,
     away: visitor.away,
   })

@@ -12,7 +12,7 @@ pub data Door {
   key id: Text,
   details: Details,
   is_paused: Bool,
-  regulars: List<Named>,
+  regulars: List<Named>,  // those who are still volunteers
   last_seen: Day?,
   is_overdue: Bool,
   unanswered_on: Day?,  // the latest call that got no answer, if there's been no visit since
@@ -36,13 +36,13 @@ export query one(user: User, now: Now, db: State, id: Text) -> DoorPage {
 
 pub fn door(db: State, user: User, id: Str, today: Day) -> Door {
   visits = visits_so_far(db, user, id, today)
+  regulars = visits.regulars().filter(visitor => db.is_volunteering(visitor.id))
   latest = recent_calls(db, user, id, today).first()
   Door {
     id,
     details: access.resident(db, user, id).details,
     is_paused: visits.is_paused,
-    regulars: visits.regulars()
-      .map(visitor => Named { id: visitor.id, name: db.name_of(visitor.id) }),
+    regulars: regulars.map(visitor => Named { id: visitor.id, name: db.name_of(visitor.id) }),
     last_seen: visits.last_seen(),
     is_overdue: visits.is_overdue(),
     unanswered_on: if latest is some(call) and call.outcome is :no_answer {

@@ -5,6 +5,7 @@ import ./door_calls
 import ./helpers { details_of, february, march, pass_days, resident, visit, volunteer }
 import ./main { play }
 import ./residents
+import ./people
 
 with scenarios
 
@@ -78,5 +79,16 @@ test "a resident who leaves and comes back has no old calls" {
     edith.send(Server.residents.remove(id))
     edith.send(Server.residents.ask_for_visits(details_of("Edith")))
     expect tom.send(Server.door_calls.at_door(id)).is_empty()
+  })
+}
+
+test "a resident relies on one visitor as soon as their other one leaves" with test_tabs {
+  play(() => {
+    ((_, id), (tom, tom_id), (priya, _)) = (resident("Edith"), volunteer("Tom"), volunteer("Priya"))
+    for visitor in [tom, priya] { visitor.send(visit(id, march(1))) }
+    grace = signed_in("admin")
+    grace.send(Server.people.set_disabled(tom_id, true))
+    tab = grace.open_tab("/")
+    expect tab.is_visible("1 of 1") and tab.is_visible("Only Priya · 7 days")
   })
 }

@@ -15,9 +15,7 @@ export mutation ask(
   date: time.Date,
 ) {
   asked = Pledge { resident_id, volunteer_id, day: date.day_number(), status: :asked }
-  if db.profiles.get(volunteer_id)?.service != :active {
-    fail calls.invalid("They're no longer a volunteer.")
-  }
+  if not db.is_volunteering(volunteer_id) { fail calls.invalid("They're no longer a volunteer.") }
 
   check_can_be_kept(db, User.of_staff(staff), asked, db.today(tx.now))
   if open_one_like(db, asked) is not none {

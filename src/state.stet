@@ -87,6 +87,10 @@ pub fn State.name_of(self, account_id: Str) -> Text {
   @profiles.get(account_id)?.contact.name else "A former volunteer"
 }
 
+pub fn State.is_volunteering(self, account_id: Str) -> Bool {
+  @profiles.get(account_id)?.service == :active
+}
+
 pub const database = saved_state.Database<State>.new()
 
 // Users sign in with an email address that they've shown is theirs. Their session is in a cookie.

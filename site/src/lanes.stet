@@ -12,10 +12,10 @@ pub fn of_resident(forecast: Forecast, today: Day) -> Lane {
     + plan_marks(forecast)
     + forecast.regulars.flat_map(visit_marks)
 
-  visitors: Text = match forecast.regulars {
+  visitors: Text = match door.regulars {
     [] => "No regular"
     [only] => "Only {only.name}"
-    else => "{forecast.regulars.size} regulars"
+    else => "{door.regulars.size} regulars"
   }
 
   detail = "{visitors} · {words.day_count(door.details.interval)}"
@@ -33,7 +33,7 @@ pub fn of_regular(regular: Regular, today: Day) -> Lane {
 
 pub fn of_volunteer(volunteer: Volunteer, forecasts: [Forecast], today: Day) -> Lane {
   name = volunteer.contact.name
-  relying = forecasts.filter(it => it.regulars is [only] and only.id == volunteer.id)
+  relying = forecasts.filter(it => it.door.regulars is [only] and only.id == volunteer.id)
   names = locale.list(relying.map(it => copy it.door.details.name).sorted())
   Lane {
     id: volunteer.id,

@@ -26,7 +26,7 @@ pub view EveryoneAhead(whole: Board) {
     .sorted_by(
       it => (
         it.gaps.first()?.first else Int.max_value(),
-        it.regulars.size,
+        it.door.regulars.size,
         it.door.details.name[..],
       )
     )
