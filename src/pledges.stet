@@ -4,6 +4,7 @@ import time
 import server/backend { Now, Staff, Tx, User }
 import ../share/days { Day, max_days_ahead }
 import ./access
+import ./notices
 import ./state { Pledge, State }
 
 export mutation ask(
@@ -22,6 +23,7 @@ export mutation ask(
     fail calls.invalid("They've already been asked for that day, or have pledged it.")
   }
 
+  notices.tell(edit tx, :asked, volunteer_id, asked.day)
   db.pledges.insert(tx.new_id(), asked)
 }
 
@@ -50,9 +52,10 @@ export mutation back_out(user: User, edit db: State, id: Text) {
   db.pledges.put(id, Pledge { ..pledge, status: :declined })
 }
 
-export mutation call_off(_: Staff, edit db: State, id: Text) {
+export mutation call_off(_: Staff, edit db: State, edit tx: Tx, id: Text) {
   pledge = db.pledges.get(id) else fail calls.not_found("That visit is no longer needed.")
   check_is_open(pledge)
+  notices.tell(edit tx, :called_off, pledge.volunteer_id, pledge.day)
   db.pledges.put(id, Pledge { ..pledge, status: :called_off })
 }
 

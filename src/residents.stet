@@ -5,6 +5,8 @@ import server/private_rows { Private }
 import ../share/details { Details }
 import ./access
 import ./broken_plans
+import ./notices
+import ./plans
 import ./state { Calls, Pledges, Resident, State }
 
 export mutation ask_for_visits(user: User, now: Now, edit db: State, details: Details) {
@@ -33,10 +35,11 @@ export mutation change_details(
   details
 }
 
-export mutation pause(user: User, now: Now, edit db: State, id: Text) {
+export mutation pause(user: User, edit db: State, edit tx: Tx, id: Text) {
   resident = access.resident_to_change(db, user, id)
   if resident.is_paused() { return }
-  today = db.today(now)
+  today = db.today(tx.now)
+  tell_those_expected(db, edit tx, user, id)
   db.residents.put(id, Private(id, Resident { ..resident, paused_on: today }))
   broken_plans.call_off_visits_to(edit db, id, today)
 }
@@ -46,12 +49,25 @@ export mutation resume(user: User, edit db: State, id: Text) {
   db.residents.put(id, Private(id, Resident { ..resident, paused_on: none }))
 }
 
-export mutation remove(user: User, edit db: State, id: Text) {
+export mutation remove(user: User, edit db: State, edit tx: Tx, id: Text) {
   access.check_may_remove_resident(db, user, id)
+  tell_those_expected(db, edit tx, user, id)
   db.residents.remove(id)
   remove_calls(edit db.calls, id)
   remove_pledges(edit db.pledges, id)
 }
+
+// So that nobody turns up at a door where they're no longer wanted.
+fn tell_those_expected(db: State, edit tx: Tx, user: User, resident_id: Str) {
+  for plan in plans.for_resident(db, user, resident_id, db.today(tx.now)) {
+    if plan.standing is :asked | :pledged {
+      notices.tell(edit tx, :called_off, plan.volunteer_id, plan.day)
+    }
+  }
+}
+
+// ## What goes with a resident
+// The claims here let `State.rules` be proved for `remove`.
 
 fn remove_calls(edit rows: Calls, resident_id: Str) {
   claim only_lost_calls_on(resident_id, old rows, rows)

@@ -7,6 +7,7 @@ import ./board
 import ./door_calls
 import ./doors
 import ./my_visits
+import ./notices
 import ./people
 import ./plans
 import ./pledges
@@ -38,6 +39,7 @@ pub fn add(edit router: backend.Router) {
   backend.add_sign_out(edit router, database)
   router.background(() => account_mail.send_codes(database))
   router.background(() => account_mail.send_links(database))
+  router.background(() => notices.send_all())
 }
 
 // Says who sent each request.

@@ -1,0 +1,60 @@
+// Mail to a volunteer who has been asked to visit, or who needn't go after all. It never says who
+// the resident is or where they live, since mail gets forwarded and kept.
+import error
+import json { Json }
+import smtp
+import zone
+import server/jobs
+import server/mail
+import server/saved_state { Tx }
+import ../share/days { Day, date_of }
+import ./mail_settings { Mailer }
+import ./state { database }
+
+pub table Kind | subject: Str                  | opening: Str {
+  asked        | "Could you visit a neighbor?" | "A coordinator asks if you could visit a neighbor on"
+  called_off   | "A visit has been called off" | "You're no longer needed for a visit on"
+}
+
+pub Kind is Json
+
+data Notice { kind: Kind, volunteer_id: Text, day: Day }
+
+Notice is Json { is_saved = true }
+
+data Notices {}
+
+Notices is jobs.Queue {
+  name = "notices"
+  Value = Notice
+}
+
+// The mail goes once this change has been saved.
+pub fn tell(edit tx: Tx, kind: Kind, volunteer_id: Str, day: Day) {
+  Notices {}.add(edit tx, volunteer_id, Notice { kind, volunteer_id, day })
+}
+
+// Sends the mail until the server stops. account_mail logs what's wrong with the settings.
+pub fn send_all() {
+  (mailer, site_url) = (mail_settings.mailer(), mail_settings.site_url()) catch _ { return }
+  Notices {}.run_calls(database, :one_peer, job => send(mailer, site_url, job))
+}
+
+fn send(mailer: Mailer, site_url: Href, job: jobs.Job<Notice>) {
+  Notice { kind, volunteer_id, day } = job.value
+  member = database.members().get(volunteer_id) else return
+  if member.disabled { return }
+
+  address =
+    smtp.Address.parse_international(member.name) else fail jobs.give_up(error.other("bad address"))
+  date = zone.format("%A, %B %-d", date_of(day).start_of_day())
+  link: Href = "{site_url}/rounds"
+  message = smtp.Mail {
+    sender: smtp.Mailbox { name: "Looking In Next Door", address: mailer.sender },
+    to: [smtp.Mailbox { name: "", address }],
+    subject: kind.subject,
+    text: "{kind.opening} {date}.\n\nYour rounds have the rest: {link}\n",
+  }
+
+  jobs.require_sent(mail.try_send_smtp(mailer.relay, job.idempotency_key, message))
+}
