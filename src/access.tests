@@ -9,6 +9,7 @@ import ./people { invited }
 import ./residents
 import ./door_calls
 import ./pledges
+import ./time_zone
 
 // This fails if a user can see or change what's another's, or use what's only for staff. It finds
 // each export by itself, so keep it when you replace the example. If the app is meant to share
@@ -56,15 +57,16 @@ fn set_up_users(name: Str) -> Customer {
 
   (signed_out, admin) = (joined("old-{name}"), signed_in("admin"))
   expect signed_out.post("/_calls/sign_out", "").status() == 204
+  admin.send(Server.time_zone.set("Europe/London"))
   (leaver, leaver_id) = invited("left-{name}", :coordinator)
   _ = user.send(Server.residents.change_details(id, Edit.of(details_of(name), details_of(name, 3))))
   Customer {
     people: [user],
     staff: [copy admin, copy visitor],  // They may see every user's data.
     staff_only: [
-      "/_calls/people/*", "/_calls/residents/add", "/_calls/board/*", "/_calls/doors/*",
-      "/_calls/plans/*", "/_calls/pledges/*", "/_calls/time_away/*", "/_calls/door_calls/log",
-      "/_calls/door_calls/remove",
+      "/_calls/people/*", "/_calls/residents/add", "/_calls/board/*", "/_calls/time_zone/*",
+      "/_calls/doors/*", "/_calls/plans/*", "/_calls/pledges/*", "/_calls/time_away/*",
+      "/_calls/door_calls/log", "/_calls/door_calls/remove",
     ],
     refused: [(signed_out, "/_calls/account/me"), (visitor, only_for_coordinators)],
     leavers: [(leaver, admin.new_call(Server.people.set_disabled(leaver_id, true)))],

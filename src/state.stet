@@ -3,6 +3,7 @@
 part rules
 
 import time
+import tzdata
 import server/members
 import server/private_rows { Private }
 import server/saved_state { Tx }
@@ -77,11 +78,16 @@ pub type State {
   pub time_away: store.Table<Text, Private<Absence>, store.InMemory, AwayIndexes> = store.Table(),
 
   pub pledges: Pledges = store.Table(),
+
+  pub time_zone: Text? = none,  // Until a coordinator chooses one, it's UTC.
 }
 
 pub State is store.Tables
 
-pub fn State.today(self, now: Moment) -> Day { time.date(now).day_number() }
+pub fn State.today(self, now: Moment) -> Day {
+  zone = tzdata.load(@time_zone else "UTC")
+  (zone?.to_local(now).date else time.date(now)).day_number()
+}
 
 pub fn State.name_of(self, account_id: Str) -> Text {
   @profiles.get(account_id)?.contact.name else "A former volunteer"
@@ -150,6 +156,12 @@ pub State is saved_state.Stored {
       pledges_are_wanted(before, after, tx),
     )
     proved require kept_timing
+
+    kept_zone = tx.keeps_rule(
+      "only a coordinator sets the time zone",
+      after.time_zone == before.time_zone or roles.is_coordinator(tx.role),
+    )
+    proved require kept_zone
 
     // These two are checked at every change, but aren't proved.
     tx.guard_rule("a pause calls off what was planned", pauses_call_off(before, after, tx))

@@ -23,6 +23,7 @@ pub view AskDialog(forecast: Forecast, gap: Span, today: Day, on.close) {
   <FormDialog title="Who could visit {@details.name}?" on.close={on.close()}>
     <form
       on.submit={
+        // allow(unchecked-edit): this adds a request, and only suggests its day.
         await Server.pledges.ask(forecast.door.id, form)
         toasts.show("Asked. The gap stays flagged until they pledge.", kind: :success)
         on.close()

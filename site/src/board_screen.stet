@@ -4,10 +4,12 @@ import ../../share/days { Span }
 import ../../src/board { Board, Forecast }
 import ../../src/doors { Door }
 import ../../src/people
+import ../../src/time_zone
 import ./door_badges { DoorBadges }
 import ./gap_card { GapCard }
 import ./layout { Shell }
 import ./looking_ahead { EveryoneAhead }
+import ./time_zone_notice { TimeZoneNotice }
 import ./words
 
 data Flag { forecast: Forecast, gap: Span }
@@ -15,6 +17,7 @@ data Flag { forecast: Forecast, gap: Span }
 view BoardScreen() at "/board" in Shell {
   live whole = await Server.board.get()
   live accounts = await Server.people.list()
+  live zone = await Server.time_zone.get()
   live offers = @accounts.count(person => person.has_offered)
   live flags = @whole.forecasts
     .flat_map(forecast => forecast.gaps.map(gap => Flag { forecast, gap }))
@@ -30,6 +33,7 @@ view BoardScreen() at "/board" in Shell {
         </a>
       }
     </header>
+    if @zone is none { <TimeZoneNotice chosen={none}/> }
     if @whole.forecasts.is_empty() {
       <div class="empty">
         <p>

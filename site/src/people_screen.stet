@@ -5,10 +5,13 @@ import widgets/menus
 import widgets/toasts
 import ../../src/people { Person }
 import ../../src/roles { Role }
+import ../../src/time_zone
 import ./layout { DialogButtons, Field, FormDialog, Shell }
+import ./time_zone_notice { TimeZoneNotice }
 
 view PeopleScreen() at "/people" in Shell {
   live everyone = await Server.people.list()
+  live zone = await Server.time_zone.get()
   var is_inviting = false
 
   <title>"Accounts"</title>
@@ -22,6 +25,7 @@ view PeopleScreen() at "/people" in Shell {
     </header>
     for person in @everyone if person.has_offered { <Offer person={person}/> }
     <PeopleTable everyone={@everyone}/>
+    <TimeZoneNotice chosen={@zone}/>
     if @is_inviting { <InviteDialog on.close={@is_inviting = false}/> }
   </main>
 }

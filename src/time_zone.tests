@@ -1,0 +1,27 @@
+import test_tabs
+import server/scenarios
+import ./account { sign_in_by_form, signed_in }
+import ./helpers { february, march, resident, visit }
+import ./main { play }
+import ./pledges
+
+with scenarios
+
+// A scene starts at 09:00 UTC, which is 23:00 the evening before in Honolulu.
+test "the board's day is the neighborhood's, once a coordinator has chosen its zone"
+    with test_tabs {
+  play(() => {
+    (grace, (_, id)) = (signed_in("admin"), resident("Edith"))
+    tab = test_tabs.open_blank_tab()
+    tab.set_time_zone("Pacific/Honolulu")
+    tab.visit("/")
+    sign_in_by_form(tab, "admin", "a-password")
+    expect tab.is_visible("Monday, March 1, 2027")
+    tab.click("Use Pacific/Honolulu")
+    expect tab.is_visible("Sunday, February 28, 2027")
+
+    expect grace.send(visit(id, march(1))) fails e and e.message.contains("hasn't come yet")
+    grace.send(Server.pledges.make(id, february(28)))
+    expect grace.send(Server.time_zone.set("Nowhere/Much")) fails e and e.kind is :invalid
+  })
+}
