@@ -82,7 +82,8 @@ fn pledges_are_wanted(before: State, after: State, tx: Tx) -> Bool {
 
 fn pauses_call_off(before: State, after: State, tx: Tx) -> Bool {
   today = before.today(tx.now)
-  after.residents.all_changes(before.residents, (id, _, now) => {
+  after.residents.all_changes(before.residents, (id, was, now) => {
+    if was is some(earlier) and opened(earlier).is_paused() { return true }
     if now is some(row) and not opened(row).is_paused() { return true }
     planned = after.pledges.all_with_key(it => it.resident, id).values()
     not planned.any(pledge => pledge.is_open() and pledge.day >= today)
@@ -92,17 +93,21 @@ fn pauses_call_off(before: State, after: State, tx: Tx) -> Bool {
 // A change to either table can bring about a clash.
 fn nobody_is_pledged_while_away(before: State, after: State, tx: Tx) -> Bool {
   today = before.today(tx.now)
-  after.pledges.all_changes(before.pledges, (_, _, now) => {
-    not (now is some(pledge) and has_clash(after, pledge.volunteer_id, today))
+  pledges_fit = after.pledges.all_changes(before.pledges, (_, _, now) => {
+    pledge = now else return true
+    trips = after.time_away.all_with_key(it => it.volunteer, pledge.volunteer_id).values()
+    not trips.any(trip => clashes(pledge, trip, today))
   })
-    and after.time_away.all_changes(before.time_away, (_, _, now) => {
-      not (now is some(row) and has_clash(after, row.owner, today))
-    })
+
+  trips_fit = after.time_away.all_changes(before.time_away, (_, _, now) => {
+    trip = now else return true
+    planned = after.pledges.all_with_key(it => it.volunteer, trip.owner).values()
+    not planned.any(pledge => clashes(pledge, trip, today))
+  })
+
+  pledges_fit and trips_fit
 }
 
-fn has_clash(db: State, volunteer_id: Str, today: Day) -> Bool {
-  away = db.time_away.all_with_key(it => it.volunteer, volunteer_id).values()
-  db.pledges.all_with_key(it => it.volunteer, volunteer_id).values().any(pledge => {
-    pledge.is_open() and pledge.day >= today and away.any(row => opened(row).span.has(pledge.day))
-  })
+fn clashes(pledge: Pledge, trip: Private<Absence>, today: Day) -> Bool {
+  pledge.is_open() and pledge.day >= today and opened(trip).span.has(pledge.day)
 }

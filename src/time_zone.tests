@@ -1,9 +1,10 @@
 import test_tabs
 import server/scenarios
 import ./account { sign_in_by_form, signed_in }
-import ./helpers { february, march, resident, visit }
+import ./helpers { away, february, march, resident, visit }
 import ./main { play }
 import ./pledges
+import ./residents
 
 with scenarios
 
@@ -23,5 +24,20 @@ test "the board's day is the neighborhood's, once a coordinator has chosen its z
     expect grace.send(visit(id, march(1))) fails e and e.message.contains("hasn't come yet")
     grace.send(Server.pledges.make(id, february(28)))
     expect grace.send(Server.time_zone.set("Nowhere/Much")) fails e and e.kind is :invalid
+  })
+}
+
+test "changes still work after a new zone has turned the date back" {
+  play(() => {
+    (grace, (edith, id)) = (signed_in("admin"), resident("Edith"))
+    grace.send(Server.pledges.make(id, march(1)))
+    helpers.pass_days(1)
+    grace.send(away(march(1), march(2)))
+    edith.send(Server.residents.pause(id))
+
+    grace.send(Server.time_zone.set("Pacific/Honolulu"))
+    grace.send(away(march(8), march(9)))
+    change = calls.Edit.of(helpers.details_of("Edith"), helpers.details_of("Edie"))
+    _ = edith.send(Server.residents.change_details(id, change))
   })
 }
