@@ -1,5 +1,6 @@
 import calls { Edit }
 import server/access_test { Customer }
+import server/request_search
 import server/scenarios { anonymous }
 import server/two_worlds
 import ./account { joined, signed_in }
@@ -11,9 +12,8 @@ import ./door_calls
 import ./pledges
 import ./time_zone
 
-// This fails if a user can see or change what's another's, or use what's only for staff. It finds
-// each export by itself, so keep it when you replace the example. If the app is meant to share
-// something, list that here.
+// This fails if a resident can see or change what's another's, or if anyone can use what's only for
+// a higher role. It finds each export by itself.
 test "each route keeps users apart" with scenarios {
   set_time_limit(5m)
   access_test.run(play, set_up_users, [
@@ -22,9 +22,52 @@ test "each route keeps users apart" with scenarios {
   ])
 }
 
-// The test above lets a `:shared` route send anything. This one plays a scene twice, changing only
-// a secret, and fails if any route then sends an outsider something different. Copy it for each
-// thing that your app hides, such as a private title or a bid.
+test "no generated request breaks a rule or makes the server fail" (seed: request_search.Seed)
+    with scenarios {
+  set_time_limit(10m)
+  request_search.run(play, seed, set_up_users)
+}
+
+// ## Secrets
+// Each of these plays a scene twice, changing only a secret, and fails if any route then sends an
+// outsider something different.
+
+test "a resident can't tell whether a neighbor is visited, or even on the board" with scenarios {
+  set_time_limit(5m)
+  two_worlds.run(play, worlds => {
+    ((edith, id), (walter, _), (tom, _)) =
+      (invited("Edith"), helpers.resident("Walter"), volunteer("Tom"))
+    _ = worlds.secretly(owner: tom, outsiders: [walter, anonymous()], () => {
+      edith.send(Server.residents.ask_for_visits(details_of("Edith")))
+      tom.send(Server.pledges.make(id, march(5)))
+      tom.post_call(helpers.visit(id, march(1)))
+    })
+
+    change = Edit.of(details_of("Edith"), details_of("Edie"))
+    _ = walter.post_call(Server.residents.change_details(id, change))
+  })
+}
+
+test "only a coordinator can tell when a volunteer is away, or what they noted" with scenarios {
+  set_time_limit(5m)
+  two_worlds.run(play, worlds => {
+    ((edith, id), (tom, _), (priya, _)) =
+      (helpers.resident("Edith"), volunteer("Tom"), volunteer("Priya"))
+    _ = worlds.secretly_either(
+      owner: tom,
+      outsiders: [edith, priya, anonymous()],
+      () => {
+        tom.send(away(march(3), march(20)))
+        tom.post_call(Server.door_calls.log(id, march(1), :visited, "Seemed low"))
+      },
+      () => {
+        tom.send(away(march(25), march(26)))
+        tom.post_call(Server.door_calls.log(id, march(1), :visited, "In good spirits"))
+      },
+    )
+  })
+}
+
 test "only a coordinator can tell what someone's email address is" with scenarios {
   set_time_limit(5m)
   two_worlds.run(play, worlds => {
@@ -50,7 +93,7 @@ const only_for_coordinators = """
 // prints a line to add here, and a release waits for that.
 fn set_up_users(name: Str) -> Customer {
   (user, id) = helpers.resident(name)
-  (visitor, _) = volunteer("visitor-{name}")
+  (visitor, visitor_id) = volunteer("visitor-{name}")
   visitor.send(Server.door_calls.log(id, march(1), :visited, "Had tea with {name}"))
   visitor.send(away(march(10), march(20)))
   visitor.send(Server.pledges.make(id, march(3)))
@@ -58,6 +101,7 @@ fn set_up_users(name: Str) -> Customer {
   (signed_out, admin) = (joined("old-{name}"), signed_in("admin"))
   expect signed_out.post("/_calls/sign_out", "").status() == 204
   admin.send(Server.time_zone.set("Europe/London"))
+  admin.send(Server.pledges.ask(id, visitor_id, march(4)))
   (leaver, leaver_id) = invited("left-{name}", :coordinator)
   _ = user.send(Server.residents.change_details(id, Edit.of(details_of(name), details_of(name, 3))))
   Customer {
