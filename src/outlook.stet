@@ -87,6 +87,11 @@ pub fn Outlook.gaps(self) -> List<Span> {
     }
   }
 
+  // The worst that could happen is that someone whom nobody visits is missing from the board.
+  claim if not @is_paused and @is_forgotten() {
+    any gap in result { gap.has(@today) }
+  }
+
   var gaps = List<Span>()
   if @is_paused { return gaps }
 
@@ -108,6 +113,7 @@ pub fn Outlook.gaps(self) -> List<Span> {
     start = day + 1
   }
 
+  prove if @is_forgotten() { @deserves_flag(Span { first: @today, last: @today + 30 }) }
   gaps
 }
 
@@ -127,6 +133,16 @@ spec fn Outlook.is_left_alone(self, day: Day) -> Bool {
   })
     and (every visitor in @visitors {
       if visitor.pledged.has(day) { day < @today or visitor.is_away(day) }
+    })
+}
+
+spec fn Outlook.is_forgotten(self) -> Bool {
+  @since <= @today
+    and (every visitor in @visitors {
+      every day in visitor.visited { day < @today - 30 }
+    })
+    and (every visitor in @visitors {
+      every day in visitor.pledged { day < @today }
     })
 }
 

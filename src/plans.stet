@@ -18,6 +18,10 @@ table standing_of(status: Status, is_past: Bool, was_visited: Bool) -> Standing 
   :called_off | _     | false => :called_off
 }
 
+claim every status: Status {
+  every is_past: Bool { standing_of(status, is_past, false) is not :kept }
+}
+
 pub data Plan {
   key id: Text,
   resident_id: Text,
