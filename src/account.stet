@@ -8,11 +8,11 @@ import ./account_mail
 import ./roles { Role }
 import ./state { database, Profile, State }
 
-pub data Me { id: Text, contact: Contact, role: Role, has_offered: Bool }
+pub data Me { id: Text, contact: Contact, role: Role, has_offered: Bool, has_own_door: Bool }
 
 export query me(user: User, db: State) -> Me {
   Profile { contact, has_offered, .. } = access.own_profile(db, user)
-  Me { id: user.id, contact, role: roles.with_rank(user.role), has_offered }
+  Me { id: user.id, contact, role: roles.with_rank(user.role), has_offered, has_own_door: db.residents.has(user.id) }
 }
 
 export mutation change_contact(user: User, edit db: State, change: Edit<Contact>) -> Contact {

@@ -4,6 +4,7 @@ import ./account { join_by_form, joined, signed_in }
 import ./helpers { details_of, resident, volunteer }
 import ./main { play }
 import ./my_visits
+import ./people
 
 with scenarios
 
@@ -85,5 +86,16 @@ test "a form that's out of date doesn't undo a newer interval" {
     expect edith.send(
       Server.residents.change_details(id, Edit.of(first, details_of("Edie")))
     ) fails e and e.code == "changed_elsewhere"
+  })
+}
+
+test "a resident who becomes a volunteer can still pause their own visits" with test_tabs {
+  play(() => {
+    (edith, id) = resident("Edith")
+    signed_in("admin").send(Server.people.set_role(id, :volunteer))
+    tab = edith.open_tab("/")
+    tab.click("My door")
+    tab.click("Pause visits")
+    expect edith.send(Server.my_visits.get())?.is_paused == true
   })
 }

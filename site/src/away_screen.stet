@@ -29,6 +29,7 @@ view AwayScreen() at "/away" in Shell {
       }
     >
       <DatesFields draft={edit @draft}/>
+      <small class="muted">"Any pledges you've made for these days will be taken back."</small>
       <footer><button class="primary">"Add time away"</button></footer>
     </form>
     if @trips.is_empty() { <p class="empty">"You have no time away coming up."</p> }
