@@ -13,8 +13,15 @@
 
 /* Residents' screens are for reading without glasses. */
 :root:has(.large-print) { --font-size: 19px; --spacing: 4.5px }
+
 .shell .brand { font-size: 1.05rem; white-space: nowrap }
 .shell > header button { padding-inline: 0.4rem; font-size: 0.95rem }
+
+/* On a tablet, the links need the room that the app's name takes. */
+@media (40rem <= width < 72rem) {
+  .shell > header:has(nav) .brand span { display: none }
+  .shell > header nav a { padding-inline: 0.45rem; font-size: 0.9rem }
+}
 
 .pair { display: grid; gap: 1rem; grid-template-columns: repeat(auto-fit, minmax(9rem, 1fr)) }
 .form-dialog { width: 34rem; white-space: normal; text-align: start }
@@ -26,6 +33,9 @@ main { overflow-wrap: anywhere }
 main.flow section { border-top: 1px solid var(--border) }
 main.flow section > h2 { color: var(--primary-text); font: 700 1.35rem var(--font-heading) }
 main.narrow > form { max-width: none }
+.card.row > p { margin: 0 }
+:is(.worrying, .pledges) li { flex-wrap: wrap }
+:is(.worrying, .pledges) li > div { flex: 1 1 14rem }
 .list small { white-space: normal }
 .list:empty, .cards:empty { display: none }
 .badges { display: inline-flex; flex-wrap: wrap; gap: 0.25rem; vertical-align: middle }

@@ -12,7 +12,13 @@ pub data Me { id: Text, contact: Contact, role: Role, has_offered: Bool, has_own
 
 export query me(user: User, db: State) -> Me {
   Profile { contact, has_offered, .. } = access.own_profile(db, user)
-  Me { id: user.id, contact, role: roles.with_rank(user.role), has_offered, has_own_door: db.residents.has(user.id) }
+  Me {
+    id: user.id,
+    contact,
+    role: roles.with_rank(user.role),
+    has_offered,
+    has_own_door: db.residents.has(user.id),
+  }
 }
 
 export mutation change_contact(user: User, edit db: State, change: Edit<Contact>) -> Contact {

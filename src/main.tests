@@ -16,13 +16,13 @@ pub fn play(scene: fn()) {
   scenarios.run(main, settings: settings, scene)
 }
 
-test "every screen fits a phone" with scenarios, test_tabs {
+test "every screen fits a phone and a tablet" with scenarios, test_tabs {
   set_time_limit(2m)
   play(() => {
     sample.Neighborhood { grace, priya, edith, edith_id } = sample.neighborhood()
     for client in [grace, priya, edith] {
       tab = client.open_tab("/")
-      tab.resize(360, 740)
+      tab.resize(each(360, 820), 740)
       paths: List<Text> = [
         "/board",
         "/rounds",

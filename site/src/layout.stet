@@ -33,7 +33,9 @@ pub view Shell(children: view()) in Layout {
 
   <div class="shell">
     <header>
-      <a class="brand" href="/"><Icon name={icons.door_open}/>"Looking In Next Door"</a>
+      <a class="brand" href="/" aria-label="Looking In Next Door">
+        <Icon name={icons.door_open}/><span>"Looking In Next Door"</span>
+      </a>
       if @me.role is not :resident { <Navigation me={@me}/> }
       <div class="row end">
         <a href="/account" aria-label="Your account"><Avatar name={@me.contact.name}/></a>

@@ -30,7 +30,9 @@ pub view Navigation(me: Me) {
     if me.role is :coordinator {
       <Link to="people"><Icon name={icons.key_round}/>"Accounts"</Link>
     }
-    if me.has_own_door { <Link to="visits"><Icon name={icons.door_open}/>"My door"</Link> }
+    if me.has_own_door {
+      <Link to="visits"><Icon name={icons.door_open}/>"My door"</Link>
+    }
   </nav>
 }
 

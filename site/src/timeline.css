@@ -53,3 +53,11 @@
 .legend > span { display: flex; align-items: center; gap: 0.35rem }
 .legend .mark { height: 0.9rem }
 .paging { --gap: 0.25rem }
+
+/* A phone shows more weeks at once, and labels only the Mondays. */
+@media (width < 40rem) {
+  .lane { min-width: 36rem; font-size: 0.85rem }
+  .who small { font-size: 0.75rem }
+  .day { font-size: 0 }
+  .day b { bottom: 0; font-size: 0.7rem }
+}
