@@ -1,7 +1,7 @@
-import calls { Edit }
+import calls { Edit, Seen }
 import server/access_test { Customer }
 import server/request_search
-import server/scenarios { anonymous }
+import server/scenarios { TestClient, anonymous }
 import server/two_worlds
 import ./account { joined, signed_in }
 import ./helpers { away, details_of, march, volunteer }
@@ -11,6 +11,8 @@ import ./residents
 import ./door_calls
 import ./pledges
 import ./time_zone
+import ./plans
+import ./time_away
 
 // This fails if a resident can see or change what's another's, or if anyone can use what's only for
 // a higher role. It finds each export by itself.
@@ -93,15 +95,11 @@ const only_for_coordinators = """
 // prints a line to add here, and a release waits for that.
 fn set_up_users(name: Str) -> Customer {
   (user, id) = helpers.resident(name)
-  (visitor, visitor_id) = volunteer("visitor-{name}")
-  visitor.send(Server.door_calls.log(id, march(1), :visited, "Had tea with {name}"))
-  visitor.send(away(march(10), march(20)))
-  visitor.send(Server.pledges.make(id, march(3)))
-
-  (signed_out, admin) = (joined("old-{name}"), signed_in("admin"))
-  expect signed_out.post("/_calls/sign_out", "").status() == 204
+  (visitor, admin) = (busy_volunteer(name, id), signed_in("admin"))
   admin.send(Server.time_zone.set("Europe/London"))
-  admin.send(Server.pledges.ask(id, visitor_id, march(4)))
+
+  signed_out = joined("old-{name}")
+  expect signed_out.post("/_calls/sign_out", "").status() == 204
   (leaver, leaver_id) = invited("left-{name}", :coordinator)
   _ = user.send(Server.residents.change_details(id, Edit.of(details_of(name), details_of(name, 3))))
   Customer {
@@ -115,4 +113,19 @@ fn set_up_users(name: Str) -> Customer {
     refused: [(signed_out, "/_calls/account/me"), (visitor, only_for_coordinators)],
     leavers: [(leaver, admin.new_call(Server.people.set_disabled(leaver_id, true)))],
   }
+}
+
+// A volunteer who has done one of everything, so that the tests have working requests to copy.
+fn busy_volunteer(name: Str, resident_id: Str) -> TestClient {
+  (visitor, visitor_id) = volunteer("visitor-{name}")
+  visitor.send(Server.door_calls.log(resident_id, march(1), :visited, "Had tea with {name}"))
+  for day in [2, 3] { visitor.send(Server.pledges.make(resident_id, march(day))) }
+  visitor.send(Server.pledges.back_out(visitor.send(Server.plans.mine())[0].id))
+  signed_in("admin").send(Server.pledges.ask(resident_id, visitor_id, march(4)))
+
+  for first in [10, 20] { visitor.send(away(march(first), march(first + 8))) }
+  trips = visitor.send(Server.time_away.mine())
+  visitor.send(Server.time_away.remove(Seen.of(trips[1])))
+  _ = visitor.send(Server.time_away.change(trips[0].id, Edit.of(trips[0].dates, trips[1].dates)))
+  visitor
 }
