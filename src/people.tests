@@ -5,6 +5,7 @@ import ./main { play }
 import ./people
 import ./reset
 import ./roles { Role }
+import ./board
 
 // Returns someone whom the coordinator has invited, and their account's id.
 pub fn invited(name: Str, role: Role = :resident) -> (TestClient, Text) {
@@ -87,5 +88,16 @@ test "a coordinator sees the name and phone that someone saves" with scenarios, 
     tab.click("Save")
     expect signed_in("admin").open_tab("/people").texts(css("tbody tr"))[1]
       == "Tom Reyes tom@example.com 555 0101 Resident"
+  })
+}
+
+test "an invitation that's withdrawn no longer works" with scenarios {
+  play(() => {
+    (admin, since) = (signed_in("admin"), checkpoint())
+    admin.send(Server.people.invite("tom", "tom@example.com", :volunteer))
+    code = mailed_code("tom", since)
+    admin.send(Server.people.withdraw(id_of(admin, "tom")))
+    expect anonymous().send(Server.reset.set_password(code, "a-password")) fails _
+    expect admin.send(Server.board.volunteers()).size == 1
   })
 }

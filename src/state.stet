@@ -115,6 +115,9 @@ pub State is saved_state.Stored {
 
   // These run after every change. Each `proved require` shows that no mutation can break its rule.
   fn rules(before: State, after: State, edit tx: Tx) {
+    // A new field won't compile until it's listed here, as a reminder to give it a rule.
+    State { profiles: _, residents: _, calls: _, time_away: _, pledges: _, time_zone } = after
+
     kept_profiles = tx.keeps_rule(
       "only a coordinator makes a volunteer, or changes another's profile",
       profiles_are_guarded(before, after, tx),
@@ -159,7 +162,7 @@ pub State is saved_state.Stored {
 
     kept_zone = tx.keeps_rule(
       "only a coordinator sets the time zone",
-      after.time_zone == before.time_zone or roles.is_coordinator(tx.role),
+      time_zone == before.time_zone or roles.is_coordinator(tx.role),
     )
     proved require kept_zone
 

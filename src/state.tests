@@ -115,3 +115,8 @@ test "nobody is pledged for a day when they're away" {
   expect not is_allowed("tom", :volunteer, db => db.pledges.put("new", pledge(each(110, 120))))
   expect not is_allowed("tom", :volunteer, db => db.time_away.put("new", trip("tom", 105, 105)))
 }
+
+test "only a coordinator sets the time zone" {
+  expect is_allowed("grace", :coordinator, db => { db.time_zone = "Asia/Tokyo" })
+  expect not is_allowed("tom", :volunteer, db => { db.time_zone = "Asia/Tokyo" })
+}

@@ -46,11 +46,13 @@ test "dates that have passed, or are over a year off, are refused" {
 
 test "only volunteers have time away, and nobody changes another's" {
   play(() => {
-    expect resident("Edith").0.send(away(march(2), march(3))) fails e and e.kind is :forbidden
+    (edith, _) = resident("Edith")
+    expect edith.send(away(march(2), march(3))) fails e and e.kind is :forbidden
     (tom, _) = volunteer("Tom")
     tom.send(away(march(2), march(3)))
     trip = copy tom.send(Server.time_away.mine())[0]
     change = Edit.of(trip.dates, Dates { first: march(5), last: march(6) })
+    expect edith.send(Server.time_away.remove(Seen.of(trip))) fails e and e.kind is :forbidden
     for other in [signed_in("admin"), volunteer("Priya").0] {
       expect other.send(Server.time_away.change(trip.id, change)) fails e and e.kind is :not_found
       expect other.send(Server.time_away.remove(Seen.of(trip))) fails e and e.kind is :not_found
