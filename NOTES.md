@@ -39,3 +39,12 @@ Each has the answer that the app gives today.
 ## Other rules that a user would notice
 - An interval is 1 to 30 days. At 7, seven days in a row without a visit are fine, and eight are too many.
 - Time away includes its first and its last day.
+- Time away and pledges can be up to a year ahead. A call can be logged up to 30 days late, and only its writer can remove it.
+- A volunteer can pledge a visit without being asked. A pledge shows as kept once they log a visit for that day, and stays listed for a week after it.
+- A pause calls off the resident's requests and pledges, and resuming doesn't bring them back. No call can be logged for a day after the pause began, until they resume.
+- Resuming doesn't restart the count of days since the last visit.
+- Entering time away takes back that volunteer's pledges on those days. Removing it doesn't bring them back.
+- A volunteer who is disabled or made a resident counts as away from that day on, and their pledges end.
+- Disabling a resident's account leaves them on the board, since they may still want visits.
+- A volunteer is mailed when they're asked, and when a visit is called off. The mail doesn't name the resident. Coordinators get no mail about gaps, so they have to look at the board.
+- Days are counted in UTC until a coordinator accepts the board's offer to use their device's time zone. The Accounts screen offers to change it later.
