@@ -133,9 +133,21 @@ test "the board's totals and lists add up" with test_tabs {
     expect tab.texts(css(".gap h3")) == ["Dot", "Edith", "Ada"]
     expect tab.texts(css(".gap .end")) == ["Under way", "in 9 days", "in 18 days"]
     expect gaps_in(tab) == ["From Mar 1 onward", whole_trip, "Mar 19 – Mar 21 · 3 days unseen"]
+    expect tab.texts(css(".who a")) == ["Dot", "Edith", "Ada", "Cal"]
     expect tab.is_visible("Priya and Tom are away at once. Happy to go 2 days.")
     expect tab.texts(css(".worrying li"))
       == ["Ada Last seen 3 days ago. Happy to go 2 days. Overdue"]
+  })
+}
+
+test "an unanswered knock is worth checking on, until someone visits" with test_tabs {
+  play(() => {
+    Street { grace, edith_id, priya, .. } = street()
+    priya.send(Server.door_calls.log(edith_id, march(1), :no_answer, ""))
+    tab = grace.open_tab("/")
+    expect tab.texts(css(".worrying .badges")) == ["No answer Mar 1 One visitor"]
+    priya.send(visit(edith_id, march(1)))
+    expect becomes_true(5s, () => not tab.is_visible("Worth checking on today"))
   })
 }
 
@@ -188,6 +200,7 @@ test "the timeline puts visits, time away, pledges and gaps on their days" with 
     grace.send(Server.pledges.ask(edith_id, priya_id, march(17)))
     tab = grace.open_tab("/")
     expect tab.texts(css(".day.today")) == ["Mon, Mar 1 1"]
+    expect tab.attribute(css(".now"), "style") == "grid-column: 8;"
     expect tab.texts(css(".who small")) == ["Only Tom · 7 days"]
     expect tab.count(css(".lane .mark")) == 5 and tab.texts(css(".lane .is-gap")) == ["10 days"]
     expect columns(tab, "Edith", "Tom visited: Feb 27") == "6 / span 1"
