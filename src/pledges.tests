@@ -115,10 +115,10 @@ test "going away takes back the pledges on those days, and no others" {
 
 test "when two coordinators ask as the volunteer pledges, there's one pledge" {
   play(() => {
+    ((_, id), (tom, tom_id)) = (resident("Edith"), volunteer("Tom"))
+    (grace, (hal, _)) = (signed_in("admin"), invited("Hal", :coordinator))
+    asking = Server.pledges.ask(id, tom_id, march(9))
     simulate(only: [], () => {
-      ((_, id), (tom, tom_id)) = (resident("Edith"), volunteer("Tom"))
-      (grace, (hal, _)) = (signed_in("admin"), invited("Hal", :coordinator))
-      asking = Server.pledges.ask(id, tom_id, march(9))
       _ = tasks.all(
         () => grace.post_call(asking),
         () => hal.post_call(asking),
@@ -131,10 +131,10 @@ test "when two coordinators ask as the volunteer pledges, there's one pledge" {
 
 test "when a resident pauses as a volunteer accepts, the pause wins" {
   play(() => {
+    ((edith, id), (tom, tom_id)) = (resident("Edith"), volunteer("Tom"))
+    signed_in("admin").send(Server.pledges.ask(id, tom_id, march(9)))
+    accepting = Server.pledges.accept(first_id(tom))
     simulate(only: [], () => {
-      ((edith, id), (tom, tom_id)) = (resident("Edith"), volunteer("Tom"))
-      signed_in("admin").send(Server.pledges.ask(id, tom_id, march(9)))
-      accepting = Server.pledges.accept(first_id(tom))
       _ = tasks.all(
         () => tom.post_call(accepting),
         () => edith.post_call(Server.residents.pause(id)),
