@@ -42,6 +42,8 @@ pub fn Outlook.visitor(edit self, id: Str) -> edit Visitor {
 }
 
 pub fn Outlook.regulars(self) -> List<Visitor> {
+  claim result == @visitors.filter(visitor => any day in visitor.visited { @today - day <= 30 })
+
   @visitors.filter(visitor => visitor.is_regular(@today))
 }
 
@@ -63,7 +65,16 @@ fn Outlook.first_day(self) -> Day { @last_seen().map(day => day + 1) else @since
 fn Outlook.horizon(self) -> Day { @today + max_days_ahead + max_interval + 1 }
 
 // Whether the resident has already gone too long without a visit, whoever is or isn't away.
-pub fn Outlook.is_overdue(self) -> Bool { not @is_paused and @today - @first_day() + 1 > @interval }
+pub fn Outlook.is_overdue(self) -> Bool {
+  // Today counts as a day without a visit. So does the day of joining, if nobody has been yet.
+  spec days_unseen = if @last_seen() is some(seen) { @today - seen } else { @today - @since + 1 }
+  claim result == (not @is_paused and days_unseen > @interval)
+
+  // Nobody goes a month unseen without a warning, whatever has been promised them.
+  claim if not @is_paused and @since <= @today - 30 and @regulars().is_empty() { result }
+
+  not @is_paused and @today - @first_day() + 1 > @interval
+}
 
 // Whether anyone can be counted on that day. Once a pledge's day has passed, only a visit counts.
 fn Outlook.is_covered(self, day: Day) -> Bool {

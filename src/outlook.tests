@@ -77,3 +77,16 @@ test "the page's forecast of whether a pledge closes a gap is what then happens"
     expect cover.closes(gap, 7, 100, day) == gaps_with_pledges(gap, [day]).is_empty()
   }
 }
+
+test "someone is overdue after their interval, though a regular is at home or has pledged" {
+  pledged: List<Day> = each([], [99], [100])
+  expect not outlook_with([Visitor { id: "tom", visited: [80, 93, 85], pledged }]).is_overdue()
+  late = outlook_with([Visitor { id: "tom", visited: [80, 92, 85], pledged }])
+  expect late.is_overdue() and late.gaps().is_empty()
+  expect not Outlook { ..late, is_paused: true }.is_overdue()
+}
+
+test "someone who has had no visit counts their days from when they joined" {
+  expect not Outlook { ..outlook_with([]), since: 94 }.is_overdue()
+  expect Outlook { ..outlook_with([]), since: 93 }.is_overdue()
+}
