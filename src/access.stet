@@ -112,13 +112,25 @@ pub fn own_time_away(db: State, user: User, id: Str) -> Span {
 
 // ## Pledges
 
+// Someone who has been made a resident no longer sees what they pledged to their neighbors.
 pub fn find_pledge(db: State, user: User, id: Str) -> Pledge? {
+  claim result is none or result == db.pledges.row(id)
+  claim if db.pledges.row(id) is some(saved) {
+    (result is not none) == (saved.resident_id == user.id
+      or (saved.volunteer_id == user.id and is_volunteer(user.role))
+      or is_coordinator(user.role))
+  }
+
   pledge = try db.pledges.get(id)
-  is_theirs = pledge.resident_id == user.id or pledge.volunteer_id == user.id
+  is_visitor = pledge.volunteer_id == user.id and is_volunteer(user.role)
+  is_theirs = pledge.resident_id == user.id or is_visitor
   if is_theirs or is_coordinator(user.role) { pledge } else { none }
 }
 
 pub fn own_pledge(db: State, user: User, id: Str) -> Pledge {
+  claim succeeds == (is_volunteer(user.role) and db.pledges.row(id)?.volunteer_id == user.id)
+  claim if succeeds { db.pledges.row(id) == result }
+
   check_is_volunteer(user)
   if db.pledges.get(id) is some(pledge) and pledge.volunteer_id == user.id { return pledge }
   fail calls.not_found("That visit is no longer needed.")

@@ -29,6 +29,8 @@ export query at_door(user: User, db: State, resident_id: Text) -> List<LoggedCal
 
 // The latest calls at one door, newest first.
 pub fn latest(db: State, user: User, resident_id: Str) -> List<LoggedCall> {
+  claim every call in result { db.calls.row(call.id)?.owner == resident_id }
+
   newest_first = db.calls.all_by(it => it.resident_and_day).under(resident_id).reversed()
   var listed = List<LoggedCall>()
   for row in newest_first.limit(most_listed) {

@@ -18,6 +18,15 @@ pub data MyVisits {
 
 // Gives none if they haven't asked for visits.
 export query get(user: User, now: Now, db: State) -> MyVisits? {
+  // Residents see only their own visits, whether those are pledged or made.
+  claim if succeeds and result is some(shown) {
+    every plan in shown.pledged { plan.is_saved_in(db) and plan.resident_id == user.id }
+  }
+
+  claim if succeeds and result is some(shown) {
+    every call in shown.visits { db.calls.row(call.id)?.owner == user.id }
+  }
+
   resident = try access.find_resident(db, user, user.id)
   today = db.today(now)
   MyVisits {

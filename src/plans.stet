@@ -3,6 +3,7 @@ import server/backend { Now, User }
 import ../share/days { Day }
 import ./access
 import ./door_calls
+import ./roles
 import ./state { Pledge, State, Status }
 
 pub type Standing = asked | pledged | kept | missed | unanswered | declined | called_off
@@ -31,10 +32,22 @@ pub data Plan {
   standing: Standing,
 }
 
+pub spec fn Plan.is_saved_in(self, db: State) -> Bool {
+  db.pledges.row(@id) is some(pledge)
+    and pledge.resident_id == @resident_id
+    and pledge.volunteer_id == @volunteer_id
+    and pledge.day == @day
+}
+
 // How long a pledge is still shown after its day.
 const days_shown_after = 7
 
 export query mine(user: User, now: Now, db: State) -> List<Plan> {
+  claim succeeds == roles.is_volunteer(user.role)
+  claim if succeeds {
+    every plan in result { plan.volunteer_id == user.id }
+  }
+
   access.check_is_volunteer(user)
   for_volunteer(db, user, user.id, db.today(now))
 }
@@ -48,8 +61,12 @@ pub fn for_resident(db: State, user: User, resident_id: Str, today: Day) -> List
 }
 
 fn described(db: State, user: User, ids: [Text], today: Day) -> List<Plan> {
+  claim every plan in result { ids.has(plan.id) and plan.is_saved_in(db) }
+
   var found = List<Plan>()
   for id in ids {
+    invariant every plan in found { ids.has(plan.id) and plan.is_saved_in(db) }
+
     Pledge { resident_id, volunteer_id, day, status } =
       access.find_pledge(db, user, id) else continue
     if day < today - days_shown_after { continue }

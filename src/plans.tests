@@ -3,6 +3,8 @@ import server/scenarios { becomes_true }
 import ./account { signed_in }
 import ./helpers { february, march, pass_days, resident, visit, volunteer }
 import ./main { play }
+import ./my_visits
+import ./people
 import ./pledges
 import ./residents
 
@@ -60,5 +62,24 @@ test "a volunteer's rounds have only their own doors, soonest due first" with te
     tom.send(visit(bea, february(28)))
     priya.send(visit(cal, february(28)))
     expect tom.open_tab("/").texts(css(".door h3")) == ["Bea", "Ada"]
+  })
+}
+
+test "a resident is shown the pledges made to them, and none that they made as a volunteer" {
+  play(() => {
+    ((edith, id), (_, walter), (tom, _)) = (resident("Edith"), resident("Walter"), volunteer("Tom"))
+    grace = signed_in("admin")
+    grace.send(Server.people.set_role(id, :volunteer))
+    edith.send(Server.pledges.make(walter, march(1)))
+    tom.send(Server.pledges.make(walter, march(8)))
+    tom.send(Server.pledges.make(id, march(9)))
+
+    for role in [roles.Role.coordinator, :volunteer, :resident] {
+      grace.send(Server.people.set_role(id, role))
+      hers = edith.send(Server.my_visits.get()) else panic("she's on the board")
+      expect hers.pledged.map(plan => plan.day) == [march(9).day_number()]
+    }
+
+    expect edith.send(Server.plans.mine()) fails e and e.kind is :forbidden
   })
 }

@@ -14,3 +14,12 @@ pub fn with_rank(rank: Int) -> Role {
 
 pub fn is_volunteer(rank: Int) -> Bool { rank >= Role.volunteer.rank }
 pub fn is_coordinator(rank: Int) -> Bool { rank >= Role.coordinator.rank }
+
+// The rules and the claims about who may do what all rest on those two.
+claim every role: Role {
+  is_volunteer(role.rank) == (role is not :resident)
+    and is_coordinator(role.rank) == (role is :coordinator)
+}
+
+// A new account has rank 0.
+claim not is_volunteer(0)
