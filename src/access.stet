@@ -5,7 +5,7 @@ import server/backend { User }
 import server/private_rows { Private }
 import ../share/days { Span }
 import ./roles { is_coordinator, is_volunteer }
-import ./state { Absence, Call, Pledge, Profile, Resident, State }
+import ./state { Absence, Call, Pledge, Profile, Resident, State, inside }
 
 // ## Accounts
 
@@ -85,14 +85,29 @@ pub fn check_is_own_call(db: State, user: User, id: Str) {
 
 pub fn read_time_away(user: User, row: Private<Absence>) -> Span? {
   claim (result is not none) == (row.owner == user.id or is_coordinator(user.role))
+  claim result is none or result == inside(row)?.span
 
   row.read(private_rows.read_as(if is_coordinator(user.role) { row.owner } else { user.id }))?.span
 }
 
 // One volunteer's time away, by id. It's empty if the user may not see it.
 pub fn time_away_of(db: State, user: User, volunteer_id: Str) -> Map<Text, Span> {
+  spec may_see = volunteer_id == user.id or is_coordinator(user.role)
+  claim every id: Text {
+    result.get(id) == if may_see { db.trip(volunteer_id, id) } else { none }
+  }
+
   var spans = Map<Text, Span>()
   for row in db.time_away.all_with_key(it => it.volunteer, volunteer_id) {
+    invariant every id: Text {
+      spans.get(id)
+        == if may_see and _rest.rows_left().get(id) is none {
+          db.trip(volunteer_id, id)
+        } else {
+          none
+        }
+    }
+
     if read_time_away(user, row.value()) is some(span) { spans[row.key()] = span }
   }
 
@@ -116,9 +131,10 @@ pub fn own_time_away(db: State, user: User, id: Str) -> Span {
 pub fn find_pledge(db: State, user: User, id: Str) -> Pledge? {
   claim result is none or result == db.pledges.row(id)
   claim if db.pledges.row(id) is some(saved) {
-    (result is not none) == (saved.resident_id == user.id
-      or (saved.volunteer_id == user.id and is_volunteer(user.role))
-      or is_coordinator(user.role))
+    (result is not none)
+      == (saved.resident_id == user.id
+        or (saved.volunteer_id == user.id and is_volunteer(user.role))
+        or is_coordinator(user.role))
   }
 
   pledge = try db.pledges.get(id)

@@ -16,10 +16,13 @@ pub fn excuse(edit db: State, volunteer_id: Str, away: Span, today: Day) {
 }
 
 fn close(edit rows: Pledges, ids: [Text], during: Span, status: Status) {
-  claim only_closed(ids, status, old rows, rows)
+  proved require status is :declined | :called_off
+  claim only_closed(ids, during, status, old rows, rows)
+  claim every id in ids { not is_open_during(rows.row(id), during) }
 
-  for id in ids {
-    invariant only_closed(ids, status, old rows, rows)
+  for done, id in ids {
+    invariant only_closed(ids, during, status, old rows, rows)
+    invariant every earlier in ids[..done] { not is_open_during(rows.row(earlier), during) }
 
     if rows.get(id) is some(pledge) and pledge.is_open() and during.has(pledge.day) {
       rows.put(id, Pledge { ..pledge, status })
@@ -27,8 +30,22 @@ fn close(edit rows: Pledges, ids: [Text], during: Span, status: Status) {
   }
 }
 
-spec fn only_closed(ids: [Text], status: Status, before: Pledges, after: Pledges) -> Bool {
+spec fn is_open_during(row: Pledge?, during: Span) -> Bool {
+  row is some(pledge) and pledge.is_open() and during.has(pledge.day)
+}
+
+spec fn only_closed(
+  ids: [Text],
+  during: Span,
+  status: Status,
+  before: Pledges,
+  after: Pledges,
+) -> Bool {
   every id: Text {
-    identical(after.row(id), before.row(id)) or (ids.has(id) and after.row(id)?.status == status)
+    identical(after.row(id), before.row(id))
+      or (ids.has(id)
+        and is_open_during(before.row(id), during)
+        and before.row(id) is some(was)
+        and after.row(id) == Pledge { ..was, status })
   }
 }

@@ -5,6 +5,7 @@ import server/backend { Now, Staff, Tx, User }
 import ../share/days { Day, max_days_ahead }
 import ./access
 import ./notices
+import ./roles
 import ./state { Pledge, State }
 
 export mutation ask(
@@ -68,6 +69,9 @@ fn check_is_open(pledge: Pledge) {
 }
 
 fn check_can_be_kept(db: State, user: User, pledge: Pledge, today: Day) {
+  // Anyone else isn't shown the volunteer's time away, so every day would seem free.
+  require pledge.volunteer_id == user.id or roles.is_coordinator(user.role)
+
   if access.resident(db, user, pledge.resident_id).is_paused() {
     fail calls.invalid("This resident has paused their visits.")
   }

@@ -36,6 +36,16 @@ export mutation change_details(
 }
 
 export mutation pause(user: User, edit db: State, edit tx: Tx, id: Text) {
+  // A resident can pause at any time, and that costs no neighbor a visit.
+  claim if id == user.id and (old db).residents.row(id)?.owner == id { succeeds }
+  claim if succeeds {
+    db.resident(id) is some(saved) and saved.paused_on is not none
+  }
+
+  claim every key: Text {
+    db.pledges.row(key) == (old db).pledges.row(key) or (old db).pledges.row(key)?.resident_id == id
+  }
+
   resident = access.resident_to_change(db, user, id)
   if resident.is_paused() { return }
   today = db.today(tx.now)
@@ -88,9 +98,12 @@ spec fn only_lost_calls_on(owner: Str, before: Calls, after: Calls) -> Bool {
 
 fn remove_pledges(edit rows: Pledges, resident_id: Str) {
   claim only_lost_pledges_to(resident_id, old rows, rows)
+  claim every id: Text { rows.row(id)?.resident_id != resident_id }
 
-  for key in rows.all_with_key(it => it.resident, resident_id).keys() {
+  keys = rows.all_with_key(it => it.resident, resident_id).keys()
+  for done, key in keys {
     invariant only_lost_pledges_to(resident_id, old rows, rows)
+    invariant every earlier in keys[..done] { rows.row(earlier) is none }
 
     rows.remove(key)
   }

@@ -1,5 +1,6 @@
 // What the server saves, and the rules that every change has to follow. rules.stet spells those
 // out, and access.stet says who may see what.
+part facts
 part rules
 
 import time
@@ -166,11 +167,14 @@ pub State is saved_state.Stored {
     )
     proved require kept_zone
 
-    // These two are checked at every change, but aren't proved.
-    tx.guard_rule("a pause calls off what was planned", pauses_call_off(before, after, tx))
-    tx.guard_rule(
+    kept_pause =
+      tx.keeps_rule("a pause calls off what was planned", pauses_call_off(before, after, tx))
+    proved require kept_pause
+
+    kept_trips = tx.keeps_rule(
       "nobody is pledged for a day when they're away",
       nobody_is_pledged_while_away(before, after, tx),
     )
+    proved require kept_trips
   }
 }

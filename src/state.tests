@@ -109,11 +109,16 @@ test "nothing is planned for a day gone by, or a resident who has paused" {
 test "a pause calls off what was planned" {
   paused = resident("edith", paused_on: today)
   expect not is_allowed("edith", :resident, db => db.residents.put("edith", paused))
+  expect is_allowed("edith", :resident, db => {
+    db.residents.put("edith", paused)
+    db.pledges.put("old", pledge(105, :called_off))
+  })
 }
 
 test "nobody is pledged for a day when they're away" {
   expect not is_allowed("tom", :volunteer, db => db.pledges.put("new", pledge(each(110, 120))))
   expect not is_allowed("tom", :volunteer, db => db.time_away.put("new", trip("tom", 105, 105)))
+  expect is_allowed("tom", :volunteer, db => db.pledges.put("new", pledge(each(109, 121))))
 }
 
 test "only a coordinator sets the time zone" {
