@@ -81,9 +81,12 @@ fn tell_those_expected(db: State, edit tx: Tx, user: User, resident_id: Str) {
 
 fn remove_calls(edit rows: Calls, resident_id: Str) {
   claim only_lost_calls_on(resident_id, old rows, rows)
+  claim every id: Text { rows.row(id)?.owner != resident_id }
 
-  for key in rows.all_with_key(it => it.resident, resident_id).keys() {
+  keys = rows.all_with_key(it => it.resident, resident_id).keys()
+  for done, key in keys {
     invariant only_lost_calls_on(resident_id, old rows, rows)
+    invariant every earlier in keys[..done] { rows.row(earlier) is none }
 
     rows.remove(key)
   }

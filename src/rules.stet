@@ -1,4 +1,5 @@
-// What each of `State.rules` means. Each compares the State before a change with the one after it.
+// What each of `State.rules` and `State.invariants` means. Each compares the State before a change
+// with the one after it.
 part of state
 
 // A rule looks inside every row, whoever owns it. main.stet keeps other code from calling this.
@@ -28,6 +29,49 @@ fn wishes_are_respected(before: State, after: State, tx: Tx) -> Bool {
   })
 }
 
+// A row that had another owner would be shown to them, and its resident couldn't pause.
+fn residents_own_rows(before: State, after: State) -> Bool {
+  after.residents.all_changes(before.residents, (id, _, now) => now is none or now?.owner == id)
+}
+
+// Nothing is saved about someone who isn't on the board, or left behind by someone who was.
+fn rows_have_residents(before: State, after: State) -> Bool {
+  after.calls.all_new_values(before.calls, row => row.owner, id => after.residents.has(id))
+    and after.pledges.all_new_values(
+      before.pledges,
+      pledge => pledge.resident_id,
+      id => after.residents.has(id),
+    )
+    and after.residents.all_changes(before.residents, (id, _, now) => {
+      now is not none or not has_rows_about(after, id)
+    })
+}
+
+fn has_rows_about(db: State, resident_id: Str) -> Bool {
+  claim result == any id: Text {
+    db.calls.row(id)?.owner == resident_id or db.pledges.row(id)?.resident_id == resident_id
+  }
+
+  call_ids = db.calls.all_with_key(it => it.resident, resident_id).keys()
+  pledge_ids = db.pledges.all_with_key(it => it.resident, resident_id).keys()
+  prove if call_ids.first() is some(id) { db.calls.row(id)?.owner == resident_id }
+  prove if pledge_ids.first() is some(id) { db.pledges.row(id)?.resident_id == resident_id }
+  not call_ids.is_empty() or not pledge_ids.is_empty()
+}
+
+// A pause keeps the date on which it was made, since the rule on calls goes by that.
+fn pauses_begin_today(before: State, after: State, tx: Tx) -> Bool {
+  today = before.today(tx.now)
+  after.residents.all_changes(before.residents, (_, was, now) => {
+    paused_on = opened(now else return true).paused_on else return true
+    if was is some(earlier) and opened(earlier).paused_on is some(began) {
+      return paused_on == began
+    }
+
+    paused_on == today
+  })
+}
+
 // ## Calls
 
 fn calls_are_honest(before: State, after: State, tx: Tx) -> Bool {
@@ -41,6 +85,15 @@ fn calls_are_honest(before: State, after: State, tx: Tx) -> Bool {
 fn calls_are_kept(before: State, after: State, tx: Tx) -> Bool {
   after.calls.all_old_rows(before.calls, row => {
     opened(row).volunteer_id == tx.user_id or not after.residents.has(row.owner)
+  })
+}
+
+fn calls_respect_pauses(before: State, after: State) -> Bool {
+  after.calls.all_changes(before.calls, (_, _, now) => {
+    row = now else return true
+    resident = after.residents.get(row.owner) else return false
+    paused_on = opened(resident).paused_on else return true
+    opened(row).day <= paused_on
   })
 }
 

@@ -141,6 +141,12 @@ pub State is saved_state.Stored {
     )
     proved require kept_record
 
+    kept_quiet = tx.keeps_rule(
+      "no call is logged for a day after a pause began",
+      calls_respect_pauses(before, after) and pauses_begin_today(before, after, tx),
+    )
+    proved require kept_quiet
+
     kept_time_away =
       tx.keeps_rule("only a volunteer says when they are away", time_away_is_own(before, after, tx))
     proved require kept_time_away
@@ -176,5 +182,17 @@ pub State is saved_state.Stored {
       nobody_is_pledged_while_away(before, after, tx),
     )
     proved require kept_trips
+  }
+
+  // These are true of all the rows, so a new release also tests them before it starts.
+  fn invariants(before: State, after: State, edit checks: saved_state.Checks) {
+    kept_owners = checks.keeps_rule("a resident owns their row", residents_own_rows(before, after))
+    proved require kept_owners
+
+    kept_links = checks.keeps_rule(
+      "a resident's calls and pledges go when they leave the board",
+      rows_have_residents(before, after),
+    )
+    proved require kept_links
   }
 }

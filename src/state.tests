@@ -82,6 +82,39 @@ test "only its writer removes a call, unless its resident leaves" {
   expect not is_allowed("priya", :volunteer, db => db.calls.put("old", call_on_edith("priya", 90)))
 }
 
+test "no call is logged for a day after a pause began" {
+  (day, outcome) = (each(94, 95, 96, today), each(Outcome.visited, Outcome.no_answer))
+  call = Private("walter", Call { day, volunteer_id: "tom", outcome, note: "" })
+  expect is_allowed("tom", :volunteer, db => db.calls.put("new", call)) == (day <= 95)
+}
+
+test "a pause begins on the day that it's made, and that day doesn't move" {
+  day = each(today - 1, today, today + 1)
+  paused = resident("ann", paused_on: day)
+  expect is_allowed("ann", :resident, db => db.residents.put("ann", paused)) == (day == today)
+  moved = resident("walter", has_account: false, paused_on: day)
+  expect not is_allowed("grace", :coordinator, db => db.residents.put("walter", moved))
+}
+
+test "a resident owns their row" {
+  expect is_allowed("ann", :resident, db => db.residents.put("ann", resident("ann")))
+  expect not is_allowed("ann", :resident, db => db.residents.put("ann", resident("bo")))
+}
+
+test "a resident's calls and pledges go when they leave the board" {
+  (removes_call, removes_pledge) = (each(true, false), each(true, false))
+  has_left = is_allowed("edith", :resident, db => {
+    db.residents.remove("edith")
+    db.pledges.put("old", pledge(105, :called_off))
+    if removes_call { db.calls.remove("old") }
+    if removes_pledge { db.pledges.remove("old") }
+  })
+
+  expect has_left == (removes_call and removes_pledge)
+  stray = pledge(101, :declined, to: "nobody")
+  expect not is_allowed("tom", :volunteer, db => db.pledges.put("new", stray))
+}
+
 test "only a volunteer says when they are away" {
   expect is_allowed("tom", :volunteer, db => db.time_away.put("new", trip("tom", 130, 131)))
   expect not is_allowed("hal", :coordinator, db => db.time_away.put("new", trip("tom", 130, 131)))
