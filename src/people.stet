@@ -79,7 +79,10 @@ Invitation is backend.Change {
   fn save(self, staff: Staff, edit db: State, edit tx: Tx) {
     member = password_reset.invite(edit tx, @email, members.as_staff(staff), database)
     members.set_role(edit tx, member.id, @role.rank, members.as_staff(staff), database)
-    db.profiles.put(member.id, Profile { contact: Contact { name: @name } })
+
+    // Someone who was first invited as a volunteer may already have been asked to visit.
+    service = db.profiles.get(member.id)?.service else :not_begun
+    db.profiles.put(member.id, Profile { contact: Contact { name: @name }, service })
     update_service(edit db, tx, member.id)
   }
 }

@@ -6,6 +6,8 @@ import ./people
 import ./reset
 import ./roles { Role }
 import ./board
+import ./helpers { march, resident }
+import ./pledges
 
 // Returns someone whom the coordinator has invited, and their account's id.
 pub fn invited(name: Str, role: Role = :resident) -> (TestClient, Text) {
@@ -99,5 +101,19 @@ test "an invitation that's withdrawn no longer works" with scenarios {
     admin.send(Server.people.withdraw(id_of(admin, "tom")))
     expect anonymous().send(Server.reset.set_password(code, "a-password")) fails _
     expect admin.send(Server.board.volunteers()).size == 1
+  })
+}
+
+test "a request ends if its volunteer is invited again as a resident" with scenarios {
+  play(() => {
+    (admin, (_, edith)) = (signed_in("admin"), resident("Edith"))
+    admin.send(Server.people.invite("tom", "tom@example.com", :volunteer))
+    admin.send(Server.pledges.ask(edith, id_of(admin, "tom"), march(9)))
+
+    role = each(Role.resident, Role.volunteer)
+    admin.send(Server.people.invite("Tom Reyes", "tom@example.com", role))
+    [plan] = admin.send(Server.board.one(edith)).plans else panic("there's one request")
+    expect plan.volunteer == "Tom Reyes"
+    expect plan.standing == if role is :resident { :declined } else { :asked }
   })
 }
