@@ -90,7 +90,8 @@ Invitation is backend.Change {
 // Removes someone who hasn't accepted, which ends their link and frees their address.
 export mutation withdraw(staff: Staff, edit db: State, edit tx: Tx, id: Text) {
   members.withdraw_invitation(edit tx, id, members.as_staff(staff), database)
-  update_service(edit db, tx, id)
+  today = db.today(tx.now)
+  broken_plans.excuse(edit db, id, days.onward_from(today), today)
   db.profiles.remove(id)
 }
 

@@ -98,7 +98,10 @@ test "an invitation that's withdrawn no longer works" with scenarios {
     (admin, since) = (signed_in("admin"), checkpoint())
     admin.send(Server.people.invite("tom", "tom@example.com", :volunteer))
     code = mailed_code("tom", since)
+    (_, edith) = resident("Edith")
+    admin.send(Server.pledges.ask(edith, id_of(admin, "tom"), march(9)))
     admin.send(Server.people.withdraw(id_of(admin, "tom")))
+    expect admin.send(Server.board.one(edith)).plans.map(plan => plan.standing) == [:declined]
     expect anonymous().send(Server.reset.set_password(code, "a-password")) fails _
     expect admin.send(Server.board.volunteers()).size == 1
   })

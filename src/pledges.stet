@@ -17,8 +17,6 @@ export mutation ask(
   date: time.Date,
 ) {
   asked = Pledge { resident_id, volunteer_id, day: date.day_number(), status: :asked }
-  if not db.is_volunteering(volunteer_id) { fail calls.invalid("They're no longer a volunteer.") }
-
   check_can_be_kept(db, User.of_staff(staff), asked, db.today(tx.now))
   if open_one_like(db, asked) is not none {
     fail calls.invalid("They've already been asked for that day, or have pledged it.")
@@ -71,6 +69,10 @@ fn check_is_open(pledge: Pledge) {
 fn check_can_be_kept(db: State, user: User, pledge: Pledge, today: Day) {
   // Anyone else isn't shown the volunteer's time away, so every day would seem free.
   require pledge.volunteer_id == user.id or roles.is_coordinator(user.role)
+
+  if not db.is_volunteering(pledge.volunteer_id) {
+    fail calls.invalid("They're no longer a volunteer.")
+  }
 
   if access.resident(db, user, pledge.resident_id).is_paused() {
     fail calls.invalid("This resident has paused their visits.")

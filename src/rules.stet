@@ -17,6 +17,23 @@ fn profiles_are_guarded(before: State, after: State, tx: Tx) -> Bool {
   })
 }
 
+fn service_ends_today(before: State, after: State, tx: Tx) -> Bool {
+  today = before.today(tx.now)
+  after.profiles.all_changes(before.profiles, (_, was, now) => {
+    service = now?.service else return true
+    earlier = was?.service else :not_begun
+    service is :active or service == if earlier is :active { Service.ended(today) } else { earlier }
+  })
+}
+
+// The library doesn't say which accounts a change has disabled, so this reads them all. Only a
+// coordinator manages accounts, so nobody else's change waits for that or can be refused by it.
+fn profiles_match_accounts(after: State, tx: Tx) -> Bool {
+  not roles.is_coordinator(tx.role) or tx.members.list().items.all(member => {
+    after.is_volunteering(member.id) == (roles.is_volunteer(member.role) and not member.disabled)
+  })
+}
+
 // ## Residents
 
 // A coordinator may take anyone off the board, but speaks only for those who have no account.
@@ -141,6 +158,22 @@ fn pauses_call_off(before: State, after: State, tx: Tx) -> Bool {
     planned = after.pledges.all_with_key(it => it.resident, id).values()
     not planned.any(pledge => pledge.is_open() and pledge.day >= today)
   })
+}
+
+fn only_volunteers_are_pledged(before: State, after: State, tx: Tx) -> Bool {
+  today = before.today(tx.now)
+  pledges_fit = after.pledges.all_changes(before.pledges, (_, _, now) => {
+    pledge = now else return true
+    not pledge.is_open() or after.is_volunteering(pledge.volunteer_id)
+  })
+
+  profiles_fit = after.profiles.all_changes(before.profiles, (id, was, now) => {
+    if was?.service != :active or now?.service == :active { return true }
+    planned = after.pledges.all_with_key(it => it.volunteer, id).values()
+    not planned.any(pledge => pledge.is_open() and pledge.day >= today)
+  })
+
+  pledges_fit and profiles_fit
 }
 
 // A change to either table can bring about a clash.

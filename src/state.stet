@@ -182,6 +182,24 @@ pub State is saved_state.Stored {
       nobody_is_pledged_while_away(before, after, tx),
     )
     proved require kept_trips
+
+    kept_service = tx.keeps_rule(
+      "a volunteer who stops is recorded as gone from that day",
+      service_ends_today(before, after, tx),
+    )
+    proved require kept_service
+
+    kept_leavers = tx.keeps_rule(
+      "nothing is planned for someone who isn't a volunteer",
+      only_volunteers_are_pledged(before, after, tx),
+    )
+    proved require kept_leavers
+
+    // This one is checked but isn't proved, since it rests on the library's table of accounts.
+    tx.guard_rule(
+      "someone who is disabled or made a resident stops being a volunteer",
+      profiles_match_accounts(after, tx),
+    )
   }
 
   // These are true of all the rows, so a new release also tests them before it starts.

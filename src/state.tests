@@ -21,8 +21,11 @@ fn trip(volunteer_id: Str, first: Day, last: Day) -> Private<Absence> {
 }
 
 // Edith has an account, and Tom has visited her. Walter has none, and has been paused since day 95.
+// Sam stopped volunteering on day 80.
 fn sample_state() -> State {
   var sample = State {}
+  sample.profiles.insert("tom", profile(:active))
+  sample.profiles.insert("sam", profile(:ended(80)))
   sample.residents.insert("edith", resident("edith"))
   sample.residents.insert("walter", resident("walter", has_account: false, paused_on: 95))
   sample.calls.insert("old", call_on_edith("tom", 90))
@@ -50,6 +53,45 @@ test "only a coordinator makes a volunteer, or changes another's profile" {
   expect not is_allowed("ann", :resident, db => db.profiles.put("ann", profile(:active)))
   expect not is_allowed("tom", :volunteer, db => db.profiles.put("ann", profile(:not_begun)))
   expect is_allowed("grace", :coordinator, db => db.profiles.put("ann", profile(:active)))
+}
+
+test "a volunteer who stops is recorded as gone from that day" {
+  service = each(
+    Service.not_begun,
+    Service.ended(today - 1),
+    Service.ended(today),
+    Service.ended(today + 1),
+  )
+  has_stopped = is_allowed("grace", :coordinator, db => {
+    db.profiles.put("tom", profile(service))
+    db.pledges.put("old", pledge(105, :declined))
+  })
+
+  expect has_stopped == (service == :ended(today))
+  expect not is_allowed("grace", :coordinator, db => db.profiles.put("sam", profile(service)))
+  expect is_allowed("grace", :coordinator, db => db.profiles.put("sam", profile(:active)))
+}
+
+test "nothing is planned for someone who isn't a volunteer" {
+  expect not is_allowed("grace", :coordinator, db => db.profiles.put("tom", profile(:ended(today))))
+  expect not is_allowed("grace", :coordinator, db => db.profiles.remove("tom"))
+  request = Pledge { ..pledge(101, :asked), volunteer_id: each("sam", "edith") }
+  expect not is_allowed("grace", :coordinator, db => db.pledges.put("new", request))
+}
+
+test "someone who is disabled or made a resident stops being a volunteer" {
+  (role, is_disabled) = (each(Role.resident, Role.volunteer), each(false, true))
+  var tx = saved_state.fake_tx("grace", days.date_of(today).start_of_day(), Role.coordinator.rank)
+  id = copy members.add_account(edit tx, "tom", members.no_password(), database).id
+  members.set_role(edit tx, id, role.rank, members.allowed_by_app(), database)
+  if is_disabled {
+    members.disable(edit tx, id, members.allowed_by_app(), database)
+  }
+
+  var db = State {}
+  db.profiles.insert(id, profile(:active))
+  saved_state.run_rules(db, db, edit tx)
+  expect (tx.broken_rule is none) == (role is :volunteer and not is_disabled)
 }
 
 test "nobody overrides a resident's wishes" {
