@@ -5,6 +5,7 @@ import ./main { play }
 import ./plans
 import ./pledges
 import ./residents
+import ./time_zone
 
 with scenarios
 
@@ -48,5 +49,16 @@ test "a pause sends no mail about a visit that has just been made" {
     tom.send(Server.pledges.make(id, march(1)))
     tom.send(visit(id, march(1)))
     expect mail_to_tom(() => edith.send(Server.residents.pause(id))) == ""
+  })
+}
+
+test "a volunteer is told of a pause if a new zone brings back the day that they pledged" {
+  play(() => {
+    ((edith, id), (tom, _), grace) = (resident("Edith"), volunteer("Tom"), signed_in("admin"))
+    tom.send(Server.pledges.make(id, march(1)))
+    helpers.pass_days(1)
+    expect mail_to_tom(() => edith.send(Server.residents.pause(id))) == ""
+    text = mail_to_tom(() => grace.send(Server.time_zone.set("Pacific/Honolulu")))
+    expect text.starts_with("You're no longer needed for a visit on Monday, March 1.")
   })
 }

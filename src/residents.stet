@@ -38,9 +38,7 @@ export mutation change_details(
 export mutation pause(user: User, edit db: State, edit tx: Tx, id: Text) {
   // A resident can pause at any time, and that costs no neighbor a visit.
   claim if id == user.id and (old db).residents.row(id)?.owner == id { succeeds }
-  claim if succeeds {
-    db.resident(id) is some(saved) and saved.paused_on is not none
-  }
+  claim if succeeds { db.has_paused(id) }
 
   claim every key: Text {
     db.pledges.row(key) == (old db).pledges.row(key) or (old db).pledges.row(key)?.resident_id == id
@@ -73,6 +71,12 @@ fn tell_those_expected(db: State, edit tx: Tx, user: User, resident_id: Str) {
     if plan.standing is :asked | :pledged {
       notices.tell(edit tx, :called_off, plan.volunteer_id, plan.day)
     }
+  }
+}
+
+pub fn tell_those_expected_at_paused_doors(db: State, edit tx: Tx, user: User) {
+  for id in access.resident_ids(db, user) {
+    if access.resident(db, user, id).is_paused() { tell_those_expected(db, edit tx, user, id) }
   }
 }
 

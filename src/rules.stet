@@ -197,3 +197,25 @@ fn nobody_is_pledged_while_away(before: State, after: State, tx: Tx) -> Bool {
 fn clashes(pledge: Pledge, trip: Private<Absence>, today: Day) -> Bool {
   pledge.is_open() and pledge.day >= today and opened(trip).span.has(pledge.day)
 }
+
+// The rules above let a pledge stay open once its day has passed, and a zone can bring that back.
+fn zone_revives_no_broken_pledge(before: State, after: State, tx: Tx) -> Bool {
+  after.time_zone == before.time_zone or has_no_broken_pledge(after, after.today(tx.now))
+}
+
+fn has_no_broken_pledge(db: State, today: Day) -> Bool {
+  claim result == db.can_keep_plans(today)
+
+  db.pledges.all().values().all(pledge => {
+    not pledge.is_open() or pledge.day < today or is_keepable(db, pledge)
+  })
+}
+
+fn is_keepable(db: State, pledge: Pledge) -> Bool {
+  claim result == db.can_keep(pledge)
+
+  if db.residents.get(pledge.resident_id) is some(row) and opened(row).is_paused() { return false }
+  trips = db.time_away.all_with_key(it => it.volunteer, pledge.volunteer_id).values()
+  db.is_volunteering(pledge.volunteer_id)
+    and not trips.any(trip => opened(trip).span.has(pledge.day))
+}

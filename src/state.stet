@@ -195,6 +195,12 @@ pub State is saved_state.Stored {
     )
     proved require kept_leavers
 
+    kept_revivals = tx.keeps_rule(
+      "a new time zone revives no pledge that can't be kept",
+      zone_revives_no_broken_pledge(before, after, tx),
+    )
+    proved require kept_revivals
+
     // This one is checked but isn't proved, since it rests on the library's table of accounts.
     tx.guard_rule(
       "someone who is disabled or made a resident stops being a volunteer",

@@ -200,3 +200,22 @@ test "only a coordinator sets the time zone" {
   expect is_allowed("grace", :coordinator, db => { db.time_zone = "Asia/Tokyo" })
   expect not is_allowed("tom", :volunteer, db => { db.time_zone = "Asia/Tokyo" })
 }
+
+test "a new time zone revives no pledge that can't be kept" {
+  (yesterdays, can_be_kept) = each(
+    (pledge(99), true),
+    (pledge(99, to: "walter"), false),
+    (Pledge { ..pledge(99), volunteer_id: "sam" }, false),
+    (Pledge { ..pledge(99), volunteer_id: "priya" }, false),
+  )
+
+  var before = sample_state()
+  before.profiles.insert("priya", profile(:active))
+  before.time_away.insert("hers", trip("priya", 99, 100))
+  before.pledges.insert("yesterday's", yesterdays)
+  var after = copy before
+  after.time_zone = "Pacific/Honolulu"
+  var tx = saved_state.fake_tx("grace", days.date_of(today).start_of_day(), Role.coordinator.rank)
+  saved_state.run_rules(before, after, edit tx)
+  expect (tx.broken_rule is none) == can_be_kept
+}

@@ -1,8 +1,11 @@
 import test_tabs
 import server/scenarios
 import ./account { sign_in_by_form, signed_in }
-import ./helpers { away, february, march, resident, visit }
+import ./board
+import ./helpers { away, february, march, resident, visit, volunteer }
 import ./main { play }
+import ./people
+import ./plans { Standing }
 import ./pledges
 import ./residents
 
@@ -39,5 +42,24 @@ test "changes still work after a new zone has turned the date back" {
     grace.send(away(march(8), march(9)))
     change = calls.Edit.of(helpers.details_of("Edith"), helpers.details_of("Edie"))
     _ = edith.send(Server.residents.change_details(id, change))
+  })
+}
+
+test "a zone that turns the date back only revives a pledge that can still be kept" {
+  play(() => {
+    (grace, (edith, id), (tom, tom_id)) = (signed_in("admin"), resident("Edith"), volunteer("Tom"))
+    tom.send(Server.pledges.make(id, march(1)))
+    helpers.pass_days(1)
+    (client, change, standing) = each(
+      (copy edith, Server.residents.pause(id), Standing.called_off),
+      (copy tom, away(march(1), march(2)), Standing.declined),
+      (copy grace, Server.people.set_disabled(tom_id, true), Standing.declined),
+      (copy tom, away(march(2), march(3)), Standing.pledged),
+    )
+
+    client.send(change)
+    expect grace.send(Server.board.one(id)).plans.map(plan => plan.standing) == [:missed]
+    grace.send(Server.time_zone.set("Pacific/Honolulu"))
+    expect grace.send(Server.board.one(id)).plans.map(plan => plan.standing) == [standing]
   })
 }
