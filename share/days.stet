@@ -23,7 +23,8 @@ pub fn Span.overlap(self, other: Span) -> Span? {
 // Whether it runs on past any date that someone could have entered.
 pub fn Span.is_endless(self, today: Day) -> Bool { @last > today + max_days_ahead }
 
-// The last day that a date can have.
+// The first and the last day that a date can have.
+pub const start_of_time: Day = -719_528
 const end_of_time: Day = 2_932_896
 
 pub fn onward_from(first: Day) -> Span { Span { first, last: end_of_time } }

@@ -21,6 +21,7 @@ pub fn check_is_volunteer(user: User) {
 
 pub fn read_resident(user: User, row: Private<Resident>) -> Resident? {
   claim (result is not none) == (row.owner == user.id or is_volunteer(user.role))
+  claim result is none or result == inside(row)
 
   row.read(private_rows.read_as(if is_volunteer(user.role) { row.owner } else { user.id }))
 }
@@ -62,6 +63,10 @@ pub fn read_call(user: User, row: Private<Call>) -> Call? {
   claim (result is not none) == (row.owner == user.id or is_volunteer(user.role))
   claim if result is some(shown) and not shown.note.is_empty() {
     shown.volunteer_id == user.id or is_coordinator(user.role)
+  }
+
+  claim if result is some(shown) {
+    inside(row) is some(saved) and shown == Call { ..saved, note: shown.note }
   }
 
   reader = private_rows.read_as(if is_volunteer(user.role) { row.owner } else { user.id })

@@ -3,11 +3,13 @@ import calls
 import time
 import server/backend { Tx, User }
 import server/private_rows { Private }
+import server/store
 import ../share/days { Day }
 import ../share/details { Note }
 import ./access
 import ./outlook { regular_days }
-import ./state { Call, State }
+import ./roles
+import ./state { Call, State, inside }
 
 pub type Outcome = state.Outcome
 
@@ -47,6 +49,47 @@ pub fn latest(db: State, user: User, resident_id: Str) -> List<LoggedCall> {
   }
 
   listed
+}
+
+// The calls at one door from a day onward, newest first.
+pub fn since(db: State, user: User, resident_id: Text, first: Day) -> List<Call> {
+  claim every call in result {
+    if call.outcome is :visited { db.was_visited(resident_id, call.volunteer_id, call.day) }
+  }
+
+  claim every id: Text {
+    if roles.is_volunteer(user.role)
+        and db.visit(resident_id, id) is some(saved)
+        and saved.day >= first {
+      any call in result { call == Call { ..saved, note: call.note } }
+    }
+  }
+
+  start: DoorAndDay = (resident_id, first)
+  prove every day: Day {
+    if day >= first { not start.follows((resident_id, day)) }
+  }
+
+  rows_from(db, resident_id, start).filter_map(row => access.read_call(user, row))
+}
+
+type DoorAndDay = store.Prefix<(Text, Day)>
+
+fn rows_from(db: State, resident_id: Text, start: DoorAndDay) -> List<Private<Call>> {
+  claim every row in result {
+    row.owner == resident_id and any id: Text { identical(db.calls.row(id), some(row)) }
+  }
+
+  claim every id: Text {
+    if db.calls.row(id) is some(saved)
+        and inside(saved) is some(call)
+        and saved.owner == resident_id
+        and not start.follows((saved.owner, call.day)) {
+      any row in result { identical(row, saved) }
+    }
+  }
+
+  db.calls.all_by(it => it.resident_and_day).under(resident_id).from(start).reversed().values()
 }
 
 // What came of one volunteer's calls at a door on one day.

@@ -4,7 +4,9 @@ import ../share/days { Day }
 import ../share/details { Details }
 import ./access
 import ./outlook { Outlook, regular_days }
+import ./roles
 import ./state { Call, State }
+import ./door_calls
 
 pub data Named { key id: Text, name: Text }
 
@@ -18,9 +20,29 @@ pub data Door {
   unanswered_on: Day?,  // the latest call that got no answer, if there's been no visit since
 }
 
+// Only the saved visits decide these. Nothing here looks at a pledge or an unanswered knock.
+pub spec fn Door.is_true(self, db: State, today: Day) -> Bool {
+  resident = db.resident(@id) else return false
+  days_unseen = if @last_seen is some(seen) { today - seen } else { today - resident.since + 1 }
+  @details == resident.details
+    and @is_paused == db.has_paused(@id)
+    and db.was_last_seen(@id, @last_seen)
+    and @is_overdue == (not @is_paused and days_unseen > resident.details.interval)
+    and @regulars.all_distinct(regular => regular.id)
+    and every id: Text {
+      (any regular in @regulars { regular.id == id })
+        == (db.is_regular(@id, id, today) and db.is_volunteering(id))
+    }
+}
+
 pub data DoorList { today: Day, doors: List<Door> }
 
 export query list(user: User, now: Now, db: State) -> DoorList {
+  claim succeeds == roles.is_volunteer(user.role)
+  claim if succeeds {
+    every shown in result.doors { shown.is_true(db, result.today) }
+  }
+
   today = db.today(now)
   DoorList { today, doors: access.resident_ids(db, user).map(id => door(db, user, id, today)) }
 }
@@ -28,6 +50,11 @@ export query list(user: User, now: Now, db: State) -> DoorList {
 pub data DoorPage { today: Day, door: Door, has_account: Bool, may_change: Bool }
 
 export query one(user: User, now: Now, db: State, id: Text) -> DoorPage {
+  claim succeeds == (roles.is_volunteer(user.role) and db.residents.has(id))
+  claim if succeeds {
+    result.door.id == id and result.door.is_true(db, result.today)
+  }
+
   access.check_is_volunteer(user)
   (today, resident) = (db.today(now), access.resident(db, user, id))
   may_change = access.speaks_for(user, id, resident)
@@ -35,14 +62,18 @@ export query one(user: User, now: Now, db: State, id: Text) -> DoorPage {
 }
 
 pub fn door(db: State, user: User, id: Str, today: Day) -> Door {
+  require roles.is_volunteer(user.role)
+  claim succeeds == db.residents.has(id)
+  claim if succeeds { result.id == id and result.is_true(db, today) }
+
   visits = visits_so_far(db, user, id, today)
-  regulars = visits.regulars().filter(visitor => db.is_volunteering(visitor.id))
+  proof regulars_are_as_saved(visits, db, id)
   latest = recent_calls(db, user, id, today).first()
   Door {
     id,
     details: access.resident(db, user, id).details,
     is_paused: visits.is_paused,
-    regulars: regulars.map(visitor => Named { id: visitor.id, name: db.name_of(visitor.id) }),
+    regulars: still_volunteering(db, visits),
     last_seen: visits.last_seen(),
     is_overdue: visits.is_overdue(),
     unanswered_on: if latest is some(call) and call.outcome is :no_answer {
@@ -53,8 +84,31 @@ pub fn door(db: State, user: User, id: Str, today: Day) -> Door {
   }
 }
 
+fn still_volunteering(db: State, visits: Outlook) -> List<Named> {
+  claim if visits.visitors.all_distinct(visitor => visitor.id) {
+    result.all_distinct(regular => regular.id)
+  }
+
+  claim every id: Text {
+    (any regular in result { regular.id == id })
+      == (visits.has_regular(id) and db.is_volunteering(id))
+  }
+
+  regulars = visits.regulars().filter(visitor => db.is_volunteering(visitor.id))
+  regulars.map(visitor => Named { id: visitor.id, name: db.name_of(visitor.id) })
+}
+
 // A resident's outlook, with their visits in it but nobody's plans.
 pub fn visits_so_far(db: State, user: User, id: Str, today: Day) -> Outlook {
+  require roles.is_volunteer(user.role)
+  claim succeeds == db.residents.has(id)
+  claim if succeeds { result.today == today and holds_saved_visits(result, db, id) }
+  claim if succeeds {
+    every visitor in result.visitors { visitor.pledged.is_empty() }
+  }
+
+  claim if succeeds { result.visitors.all_distinct(visitor => visitor.id) }
+
   resident = access.resident(db, user, id)
   var visits = Outlook {
     today,
@@ -64,22 +118,86 @@ pub fn visits_so_far(db: State, user: User, id: Str, today: Day) -> Outlook {
     visitors: [],
   }
 
-  for call in recent_calls(db, user, id, today) {
+  recent = recent_calls(db, user, id, today)
+  spec empty = visits
+  for done, call in recent {
+    invariant identical(visits, Outlook { ..empty, visitors: visits.visitors })
+    invariant visits.visitors.all_distinct(visitor => visitor.id)
+    invariant every visitor in visits.visitors {
+      visitor.pledged.is_empty()
+        and every day in visitor.visited { db.was_visited(id, visitor.id, day) }
+    }
+
+    invariant every earlier in recent[..done] {
+      if earlier.outcome is :visited { visits.has_visit(earlier.volunteer_id, earlier.day) }
+    }
+
     if call.outcome is :visited { visits.visitor(call.volunteer_id).visited.push(call.day) }
   }
 
   visits
 }
 
+// The outlook has this resident's wishes, only real visits, and every visit that matters.
+pub spec fn holds_saved_visits(outlook: Outlook, db: State, id: Str) -> Bool {
+  resident = db.resident(id) else return false
+  outlook.since == resident.since
+    and outlook.interval == resident.details.interval
+    and outlook.is_paused == db.has_paused(id)
+    and (every key: Text {
+      if db.visit(id, key) is some(call) {
+        any visitor in outlook.visitors {
+          any day in visitor.visited { day >= call.day }
+        }
+      }
+    })
+    and (every visitor in outlook.visitors {
+      every day in visitor.visited { db.was_visited(id, visitor.id, day) }
+    })
+    and every key: Text {
+      if db.visit(id, key) is some(call) and outlook.today - call.day <= 30 {
+        outlook.has_visit(call.volunteer_id, call.day)
+      }
+    }
+}
+
+pub proof fn regulars_are_as_saved(outlook: Outlook, db: State, id: Str) {
+  require holds_saved_visits(outlook, db, id)
+  claim every who: Text {
+    outlook.has_regular(who) == db.is_regular(id, who, outlook.today)
+  }
+}
+
 // The past month's calls, newest first, and any earlier ones as far back as the last visit.
 fn recent_calls(db: State, user: User, id: Str, today: Day) -> List<Call> {
-  var found = List<Call>(), has_visit = false
-  for row in db.calls.all_by(it => it.resident_and_day).under(id).reversed() {
-    call = access.read_call(user, row.value()) else continue
-    if has_visit and call.day < today - regular_days { break }
-    if call.outcome is :visited { has_visit = true }
-    found.push(call)
+  claim every call in result {
+    if call.outcome is :visited { db.was_visited(id, call.volunteer_id, call.day) }
   }
 
-  found
+  // A visit is only left out if it's over a month old, and a later one is in.
+  claim every key: Text {
+    if roles.is_volunteer(user.role) and db.visit(id, key) is some(saved) {
+      any call in result {
+        call.outcome is :visited
+          and call.day >= saved.day
+          and (today - saved.day > 30 or call.volunteer_id == saved.volunteer_id)
+      }
+    }
+  }
+
+  first = min(max(today - regular_days, days.start_of_time), last_visit_day(db, user, id))
+  door_calls.since(db, user, id, first)
+}
+
+// Any visit's day would give the right answers. The latest just leaves the fewest calls to read.
+fn last_visit_day(db: State, user: User, id: Str) -> Day {
+  claim result == days.start_of_time or any key: Text { db.visit(id, key)?.day == result }
+
+  for row in db.calls.all_by(it => it.resident_and_day).under(id).reversed() {
+    if access.read_call(user, row.value()) is some(call) and call.outcome is :visited {
+      return call.day
+    }
+  }
+
+  days.start_of_time
 }

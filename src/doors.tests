@@ -92,3 +92,18 @@ test "a resident relies on one visitor as soon as their other one leaves" with t
     expect tab.is_visible("1 of 1") and tab.is_visible("Only Priya · 7 days")
   })
 }
+
+test "a last visit is found behind months of unanswered knocks" {
+  play(() => {
+    ((_, id), _) = (resident("Edith"), volunteer("Tom"))
+    signed_in("Tom").send(visit(id, february(1)))
+    for day in [2, 28] {
+      signed_in("Tom").send(Server.door_calls.log(id, february(day), :no_answer, ""))
+    }
+
+    pass_days(60)
+    shown = signed_in("Tom").send(Server.doors.one(id)).door
+    expect shown.last_seen == february(1).day_number() and shown.is_overdue
+    expect shown.unanswered_on == february(28).day_number() and shown.regulars.is_empty()
+  })
+}

@@ -36,3 +36,34 @@ pub spec fn State.can_keep_plans(self, today: Day) -> Bool {
     }
   }
 }
+
+// ## Visits
+
+// The call that's saved under this id, if it's this resident's and they were seen. Nothing else is
+// a visit: not an unanswered knock, and not a pledge.
+pub spec fn State.visit(self, resident_id: Str, id: Str) -> Call? {
+  row = try @calls.row(id)
+  call = try inside(row)
+  if row.owner == resident_id and call.outcome is :visited { call } else { none }
+}
+
+pub spec fn State.was_visited(self, resident_id: Str, volunteer_id: Str, day: Day) -> Bool {
+  any id: Text {
+    @visit(resident_id, id) is some(call) and call.volunteer_id == volunteer_id and call.day == day
+  }
+}
+
+pub spec fn State.is_regular(self, resident_id: Str, volunteer_id: Str, today: Day) -> Bool {
+  any id: Text {
+    @visit(resident_id, id) is some(call)
+      and call.volunteer_id == volunteer_id
+      and today - call.day <= 30
+  }
+}
+
+// `last` is the day of their latest visit, or none if they've had none.
+pub spec fn State.was_last_seen(self, resident_id: Str, last: Day?) -> Bool {
+  (last is none or any id: Text { @visit(resident_id, id)?.day == last }) and every id: Text {
+    if @visit(resident_id, id) is some(call) { last is some(day) and call.day <= day }
+  }
+}

@@ -41,6 +41,14 @@ pub fn Outlook.visitor(edit self, id: Str) -> edit Visitor {
   @visitors[at]
 }
 
+pub spec fn Outlook.has_visit(self, id: Str, day: Day) -> Bool {
+  any visitor in @visitors { visitor.id == id and visitor.visited.has(day) }
+}
+
+pub spec fn Outlook.has_regular(self, id: Str) -> Bool {
+  any visitor in @visitors { visitor.id == id and visitor.is_regular(@today) }
+}
+
 pub fn Outlook.regulars(self) -> List<Visitor> {
   claim result == @visitors.filter(visitor => any day in visitor.visited { @today - day <= 30 })
 
