@@ -4,21 +4,52 @@ import ../share/days { Day, Span }
 import ../share/details { Contact }
 import ./access
 import ./doors { Door }
+import ./outlook { Outlook, Visitor }
 import ./plans { Plan }
+import ./roles
 import ./state { State }
 
 pub data Regular { key id: Text, name: Text, has_left: Bool, visited: List<Day>, away: List<Span> }
 
 pub data Forecast { door: Door, regulars: List<Regular>, plans: List<Plan>, gaps: List<Span> }
 
+// No gap is a false alarm, and none in the coming year is missed.
+spec fn Forecast.is_true(self, db: State, today: Day) -> Bool {
+  @door.is_true(db, today)
+    and (every id: Text {
+      (any regular in @regulars { regular.id == id }) == db.is_regular(@door.id, id, today)
+    })
+    and (every gap in @gaps { db.is_gap(@door.id, gap, today) })
+    and every span: Span {
+      if span.last <= today + 365 and db.is_gap(@door.id, span, today) {
+        any gap in @gaps { gap.first <= span.first and span.last <= gap.last }
+      }
+    }
+}
+
 pub data Board { today: Day, forecasts: List<Forecast> }
 
 export query get(staff: Staff, now: Now, db: State) -> Board {
+  require roles.is_coordinator(staff.role)  // The server has seen to that, but a proof isn't told.
+  claim succeeds and result.today == db.today(now)
+  claim succeeds and every shown in result.forecasts { shown.is_true(db, result.today) }
+
+  // Nobody is left off the board.
+  claim succeeds and every id: Text {
+    if db.residents.row(id) is not none {
+      any shown in result.forecasts { shown.door.id == id }
+    }
+  }
+
   (user, today) = (User.of_staff(staff), db.today(now))
   Board { today, forecasts: access.resident_ids(db, user).map(id => forecast(db, user, id, today)) }
 }
 
 export query one(staff: Staff, now: Now, db: State, id: Text) -> Forecast {
+  require roles.is_coordinator(staff.role)
+  claim succeeds == db.residents.has(id)
+  claim if succeeds { result.door.id == id and result.is_true(db, db.today(now)) }
+
   forecast(db, User.of_staff(staff), id, db.today(now))
 }
 
@@ -45,13 +76,23 @@ export query volunteers(staff: Staff, now: Now, db: State) -> List<Volunteer> {
 }
 
 fn forecast(db: State, user: User, id: Str, today: Day) -> Forecast {
-  planned = plans.for_resident(db, user, id, today)
-  var outlook = doors.visits_so_far(db, user, id, today)
-  for plan in planned {
-    if plan.standing is :pledged { outlook.visitor(plan.volunteer_id).pledged.push(plan.day) }
+  require roles.is_coordinator(user.role)
+  claim succeeds == db.residents.has(id)
+  claim if succeeds { result.door.id == id and result.is_true(db, today) }
+
+  // However many have knocked or been asked, someone with no visitor and no promise is flagged.
+  claim if succeeds and db.is_forgotten(id, today) {
+    any gap in result.gaps { gap.has(today) }
   }
 
-  for edit visitor in outlook.visitors { visitor.away = days_away(db, user, visitor.id) }
+  planned = plans.for_resident(db, user, id, today)
+  var outlook = doors.visits_so_far(db, user, id, today)
+  add_pledges(edit outlook, planned)
+  prove doors.holds_saved_visits(outlook, db, id)
+  prove holds_saved_pledges(outlook, db, id)
+  add_time_away(edit outlook, db, user)
+  proof doors.regulars_are_as_saved(outlook, db, id)
+  proof flags_are_as_saved(outlook, db, id)
 
   regulars = outlook.regulars().map(visitor => Regular {
     id: visitor.id,
@@ -64,12 +105,102 @@ fn forecast(db: State, user: User, id: Str, today: Day) -> Forecast {
   Forecast { door: doors.door(db, user, id, today), regulars, plans: planned, gaps: outlook.gaps() }
 }
 
+fn add_pledges(edit outlook: Outlook, planned: [Plan]) {
+  claim outlook.has_visits_of(old outlook)
+  claim every who: Text {
+    every day: Day {
+      outlook.has_pledge(who, day)
+        == ((old outlook).has_pledge(who, day) or is_pledged_in(planned, who, day))
+    }
+  }
+
+  for done, plan in planned {
+    invariant outlook.has_visits_of(old outlook)
+    invariant every who: Text {
+      every day: Day {
+        outlook.has_pledge(who, day)
+          == ((old outlook).has_pledge(who, day) or is_pledged_in(planned[..done], who, day))
+      }
+    }
+
+    if plan.standing is :pledged { outlook.visitor(plan.volunteer_id).pledged.push(plan.day) }
+  }
+}
+
+fn add_time_away(edit outlook: Outlook, db: State, user: User) {
+  require roles.is_coordinator(user.role)
+  claim outlook.has_visits_of(old outlook)
+  claim every who: Text {
+    every day: Day {
+      outlook.has_pledge(who, day) == (old outlook).has_pledge(who, day)
+    }
+  }
+
+  claim holds_saved_time_away(outlook, db)
+
+  for edit visitor in outlook.visitors { visitor.away = days_away(db, user, visitor.id) }
+}
+
 // Someone who has stopped volunteering is away for good.
 fn days_away(db: State, user: User, volunteer_id: Str) -> List<Span> {
+  require roles.is_coordinator(user.role)
+  claim every day: Day {
+    (any span in result { span.has(day) }) == db.is_away(volunteer_id, day)
+  }
+
   var away = access.time_away_of(db, user, volunteer_id).values()
-  if db.profiles.get(volunteer_id)?.service is some(:ended(day)) {
-    away.push(days.onward_from(day))
+  match db.profiles.get(volunteer_id)?.service {
+    some(:active) => {}
+    some(:ended(day)) => away.push(days.onward_from(day))
+    some(:not_begun) | none => away.push(days.onward_from(days.start_of_time))
   }
 
   away
+}
+
+// ## From the saved rows to an outlook
+
+spec fn is_pledged_in(planned: [Plan], who: Str, day: Day) -> Bool {
+  any plan in planned {
+    plan.standing is :pledged and plan.volunteer_id == who and plan.day == day
+  }
+}
+
+// It has only real pledges, and all of those that are to come and haven't been kept already.
+spec fn holds_saved_pledges(outlook: Outlook, db: State, id: Str) -> Bool {
+  every who: Text {
+    every day: Day {
+      outlook.has_pledge(who, day)
+        == (db.has_pledged(id, who, day)
+          and day >= outlook.today
+          and not db.was_visited(id, who, day))
+    }
+  }
+}
+
+spec fn holds_saved_time_away(outlook: Outlook, db: State) -> Bool {
+  every visitor in outlook.visitors {
+    every day: Day { visitor.is_away(day) == db.is_away(visitor.id, day) }
+  }
+}
+
+proof fn flags_are_as_saved(outlook: Outlook, db: State, id: Str) {
+  require doors.holds_saved_visits(outlook, db, id)
+  require holds_saved_pledges(outlook, db, id) and holds_saved_time_away(outlook, db)
+  claim if db.is_forgotten(id, outlook.today) { outlook.is_forgotten() }
+  claim every span: Span {
+    (not outlook.is_paused and outlook.deserves_flag(span)) == db.is_gap(id, span, outlook.today)
+  }
+
+  doors.regulars_are_as_saved(outlook, db, id)
+  prove every visitor in outlook.visitors {
+    every day in visitor.pledged { outlook.has_pledge(visitor.id, day) }
+  }
+
+  prove every day: Day { outlook.is_waiting_on(day) == db.is_waiting_on(id, day) }
+  prove every day: Day {
+    if db.is_waiting_on(id, day) {
+      outlook.is_left_alone(day) == db.is_left_alone(id, day, outlook.today)
+    }
+  }
 }

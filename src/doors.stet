@@ -39,6 +39,7 @@ pub data DoorList { today: Day, doors: List<Door> }
 
 export query list(user: User, now: Now, db: State) -> DoorList {
   claim succeeds == roles.is_volunteer(user.role)
+  claim if succeeds { result.today == db.today(now) }
   claim if succeeds {
     every shown in result.doors { shown.is_true(db, result.today) }
   }
@@ -52,7 +53,7 @@ pub data DoorPage { today: Day, door: Door, has_account: Bool, may_change: Bool 
 export query one(user: User, now: Now, db: State, id: Text) -> DoorPage {
   claim succeeds == (roles.is_volunteer(user.role) and db.residents.has(id))
   claim if succeeds {
-    result.door.id == id and result.door.is_true(db, result.today)
+    result.door.id == id and result.door.is_true(db, db.today(now))
   }
 
   access.check_is_volunteer(user)

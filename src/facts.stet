@@ -67,3 +67,69 @@ pub spec fn State.was_last_seen(self, resident_id: Str, last: Day?) -> Bool {
     if @visit(resident_id, id) is some(call) { last is some(day) and call.day <= day }
   }
 }
+
+// ## Gaps
+
+// Someone who has stopped volunteering is away from that day on.
+pub spec fn State.is_away(self, volunteer_id: Str, day: Int) -> Bool {
+  @has_trip(volunteer_id, day) or match @profiles.row(volunteer_id)?.service {
+    some(:active) => false
+    some(:ended(last)) => day >= last
+    some(:not_begun) | none => true
+  }
+}
+
+// They've pledged that day themselves. Being asked isn't enough.
+pub spec fn State.has_pledged(self, resident_id: Str, volunteer_id: Str, day: Int) -> Bool {
+  any id: Text {
+    @pledges.row(id) is some(pledge)
+      and pledge.status is :pledged
+      and pledge.resident_id == resident_id
+      and pledge.volunteer_id == volunteer_id
+      and pledge.day == day
+  }
+}
+
+// All the regulars are away, and so is anyone who has a pledge for that day which is still to come.
+pub spec fn State.is_left_alone(self, resident_id: Str, day: Int, today: Day) -> Bool {
+  every who: Text {
+    if @is_regular(resident_id, who, today)
+        or (day >= today and @has_pledged(resident_id, who, day)) {
+      @is_away(who, day)
+    }
+  }
+}
+
+// This day comes after their last visit, or if they've had none, after they joined.
+pub spec fn State.is_waiting_on(self, resident_id: Str, day: Int) -> Bool {
+  resident = @resident(resident_id) else return false
+  (day >= resident.since or any id: Text { @visit(resident_id, id) is not none })
+    and every id: Text {
+      if @visit(resident_id, id) is some(call) { call.day < day }
+    }
+}
+
+// The resident would be left alone for longer than they chose, in a stretch that isn't over.
+pub spec fn State.is_gap(self, resident_id: Str, span: Span, today: Day) -> Bool {
+  resident = @resident(resident_id) else return false
+  resident.paused_on is none
+    and span.last - span.first + 1 > resident.details.interval
+    and span.last >= today
+    and @is_waiting_on(resident_id, span.first)
+    and every day in span.first..=span.last { @is_left_alone(resident_id, day, today) }
+}
+
+// They want visits, have had none for a month, and nobody has pledged one.
+pub spec fn State.is_forgotten(self, resident_id: Str, today: Day) -> Bool {
+  resident = @resident(resident_id) else return false
+  resident.paused_on is none
+    and resident.since <= today
+    and (every id: Text {
+      if @visit(resident_id, id) is some(call) { call.day < today - 30 }
+    })
+    and every id: Text {
+      if @pledges.row(id) is some(pledge) and pledge.resident_id == resident_id {
+        pledge.status is not :pledged or pledge.day < today
+      }
+    }
+}

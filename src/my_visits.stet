@@ -20,7 +20,9 @@ pub data MyVisits {
 export query get(user: User, now: Now, db: State) -> MyVisits? {
   // Residents see only their own visits, whether those are pledged or made.
   claim if succeeds and result is some(shown) {
-    every plan in shown.pledged { plan.is_saved_in(db) and plan.resident_id == user.id }
+    every plan in shown.pledged {
+      plan.is_true(db, shown.today) and plan.resident_id == user.id
+    }
   }
 
   claim if succeeds and result is some(shown) {

@@ -41,14 +41,6 @@ pub fn Outlook.visitor(edit self, id: Str) -> edit Visitor {
   @visitors[at]
 }
 
-pub spec fn Outlook.has_visit(self, id: Str, day: Day) -> Bool {
-  any visitor in @visitors { visitor.id == id and visitor.visited.has(day) }
-}
-
-pub spec fn Outlook.has_regular(self, id: Str) -> Bool {
-  any visitor in @visitors { visitor.id == id and visitor.is_regular(@today) }
-}
-
 pub fn Outlook.regulars(self) -> List<Visitor> {
   claim result == @visitors.filter(visitor => any day in visitor.visited { @today - day <= 30 })
 
@@ -138,15 +130,25 @@ pub fn Outlook.gaps(self) -> List<Span> {
 
 // ## The rule, in the spec's words
 
-spec fn Outlook.deserves_flag(self, span: Span) -> Bool {
+pub spec fn Outlook.deserves_flag(self, span: Span) -> Bool {
   span.last - span.first + 1 > @interval
     and span.last >= @today
-    and (if @last_seen() is some(seen) { span.first > seen } else { span.first >= @since })
+    and @is_waiting_on(span.first)
     and every day in span.first..=span.last { @is_left_alone(day) }
 }
 
+// This day comes after the last visit, or if there's been none, isn't before they joined.
+pub spec fn Outlook.is_waiting_on(self, day: Day) -> Bool {
+  (day >= @since or any visitor in @visitors {
+    any seen in visitor.visited { seen < day }
+  })
+    and every visitor in @visitors {
+      every seen in visitor.visited { seen < day }
+    }
+}
+
 // All the regulars are away, and there's no pledge for that day which could still be kept.
-spec fn Outlook.is_left_alone(self, day: Day) -> Bool {
+pub spec fn Outlook.is_left_alone(self, day: Day) -> Bool {
   (every visitor in @visitors {
     if visitor.is_regular(@today) { visitor.is_away(day) }
   })
@@ -155,7 +157,7 @@ spec fn Outlook.is_left_alone(self, day: Day) -> Bool {
     })
 }
 
-spec fn Outlook.is_forgotten(self) -> Bool {
+pub spec fn Outlook.is_forgotten(self) -> Bool {
   @since <= @today
     and (every visitor in @visitors {
       every day in visitor.visited { day < @today - 30 }
@@ -167,4 +169,29 @@ spec fn Outlook.is_forgotten(self) -> Bool {
 
 spec fn includes(gaps: [Span], span: Span) -> Bool {
   any gap in gaps { gap.first <= span.first and span.last <= gap.last }
+}
+
+// ## What an outlook holds, for the claims of those who fill one in
+
+pub spec fn Outlook.has_visit(self, id: Str, day: Day) -> Bool {
+  any visitor in @visitors { visitor.id == id and visitor.visited.has(day) }
+}
+
+pub spec fn Outlook.has_regular(self, id: Str) -> Bool {
+  any visitor in @visitors { visitor.id == id and visitor.is_regular(@today) }
+}
+
+pub spec fn Outlook.has_pledge(self, id: Str, day: Day) -> Bool {
+  any visitor in @visitors { visitor.id == id and visitor.pledged.has(day) }
+}
+
+// The two differ only in their pledges and time away.
+pub spec fn Outlook.has_visits_of(self, other: Outlook) -> Bool {
+  identical(self, Outlook { ..other, visitors: @visitors })
+    and (every visitor in @visitors {
+      every day in visitor.visited { other.has_visit(visitor.id, day) }
+    })
+    and (every visitor in other.visitors {
+      every day in visitor.visited { @has_visit(visitor.id, day) }
+    })
 }

@@ -32,11 +32,15 @@ pub data Plan {
   standing: Standing,
 }
 
-pub spec fn Plan.is_saved_in(self, db: State) -> Bool {
-  db.pledges.row(@id) is some(pledge)
-    and pledge.resident_id == @resident_id
+// Only a saved visit makes it kept, and it's only shown as pledged while that promise stands.
+pub spec fn Plan.is_true(self, db: State, today: Day) -> Bool {
+  pledge = db.pledges.row(@id) else return false
+  is_kept = db.was_visited(@resident_id, @volunteer_id, @day)
+  pledge.resident_id == @resident_id
     and pledge.volunteer_id == @volunteer_id
     and pledge.day == @day
+    and (@standing is :kept) == is_kept
+    and (@standing is :pledged) == (pledge.status is :pledged and @day >= today and not is_kept)
 }
 
 // How long a pledge is still shown after its day.
@@ -57,15 +61,33 @@ pub fn for_volunteer(db: State, user: User, volunteer_id: Str, today: Day) -> Li
 }
 
 pub fn for_resident(db: State, user: User, resident_id: Str, today: Day) -> List<Plan> {
+  claim every plan in result { plan.resident_id == resident_id and plan.is_true(db, today) }
+  claim every id: Text {
+    if must_be_listed(db, user, id, today) and db.pledges.row(id)?.resident_id == resident_id {
+      any plan in result { plan.id == id }
+    }
+  }
+
   described(db, user, db.pledges.all_with_key(it => it.resident, resident_id).keys(), today)
 }
 
 fn described(db: State, user: User, ids: [Text], today: Day) -> List<Plan> {
-  claim every plan in result { ids.has(plan.id) and plan.is_saved_in(db) }
+  claim every plan in result { ids.has(plan.id) and plan.is_true(db, today) }
+  claim every id in ids {
+    if must_be_listed(db, user, id, today) {
+      any plan in result { plan.id == id }
+    }
+  }
 
   var found = List<Plan>()
-  for id in ids {
-    invariant every plan in found { ids.has(plan.id) and plan.is_saved_in(db) }
+  for done, id in ids {
+    invariant every earlier in ids[..done] {
+      if must_be_listed(db, user, earlier, today) {
+        any plan in found { plan.id == earlier }
+      }
+    }
+
+    invariant every plan in found { ids.has(plan.id) and plan.is_true(db, today) }
 
     Pledge { resident_id, volunteer_id, day, status } =
       access.find_pledge(db, user, id) else continue
@@ -83,4 +105,8 @@ fn described(db: State, user: User, ids: [Text], today: Day) -> List<Plan> {
   }
 
   found.sorted_by(plan => plan.day)
+}
+
+spec fn must_be_listed(db: State, user: User, id: Str, today: Day) -> Bool {
+  roles.is_coordinator(user.role) and db.pledges.row(id) is some(pledge) and pledge.day >= today
 }
