@@ -135,6 +135,27 @@ export mutation log(
   outcome: Outcome,
   note: Note,
 ) {
+  // A visit is accepted if it's recent, wanted and new, and is then saved for the day that's given.
+  spec on_day = date.day_number()
+  spec days_ago = (old db).today(old tx.now) - on_day
+  claim if outcome is :visited {
+    succeeds
+      == (roles.is_volunteer(user.role)
+        and 0 <= days_ago <= 30
+        and (old db).resident(resident_id) is some(saved)
+        and on_day <= (saved.paused_on else on_day)
+        and not (old db).was_visited(resident_id, user.id, on_day))
+  }
+
+  claim if succeeds and outcome is :visited { db.was_visited(resident_id, user.id, on_day) }
+
+  // An unanswered knock is never saved as a visit.
+  claim every id: Text {
+    if outcome is :no_answer and db.visit(resident_id, id) is some(call) {
+      (old db).visit(resident_id, id) == call
+    }
+  }
+
   access.check_is_volunteer(user)
   resident = access.resident(db, user, resident_id)
   (day, today) = (date.day_number(), db.today(tx.now))

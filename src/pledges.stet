@@ -16,6 +16,8 @@ export mutation ask(
   volunteer_id: Text,
   date: time.Date,
 ) {
+  claim identical(db.calls, old db.calls)
+
   asked = Pledge { resident_id, volunteer_id, day: date.day_number(), status: :asked }
   check_can_be_kept(db, User.of_staff(staff), asked, db.today(tx.now))
   if open_one_like(db, asked) is not none {
@@ -28,6 +30,22 @@ export mutation ask(
 
 // A pledge on a day of the volunteer's own choosing. If they were asked for it, this answers that.
 export mutation make(user: User, edit db: State, edit tx: Tx, resident_id: Text, date: time.Date) {
+  spec wanted = Pledge {
+    resident_id,
+    volunteer_id: user.id,
+    day: date.day_number(),
+    status: :pledged,
+  }
+
+  spec days_ahead = wanted.day - (old db).today(old tx.now)
+  claim succeeds
+    == (roles.is_volunteer(user.role)
+      and (old db).residents.has(resident_id)
+      and 0 <= days_ahead <= 365
+      and (old db).can_keep(wanted))
+  claim if succeeds { db.has_pledged(resident_id, user.id, wanted.day) }
+  claim identical(db.calls, old db.calls)
+
   access.check_is_volunteer(user)
   pledge = Pledge { resident_id, volunteer_id: user.id, day: date.day_number(), status: :pledged }
   check_can_be_kept(db, user, pledge, db.today(tx.now))
@@ -38,6 +56,9 @@ export mutation make(user: User, edit db: State, edit tx: Tx, resident_id: Text,
 }
 
 export mutation accept(user: User, now: Now, edit db: State, id: Text) {
+  claim if succeeds { db.pledges.row(id)?.status == :pledged }
+  claim identical(db.calls, old db.calls)
+
   asked = access.own_pledge(db, user, id)
   check_is_open(asked)
   check_can_be_kept(db, user, asked, db.today(now))
@@ -46,6 +67,9 @@ export mutation accept(user: User, now: Now, edit db: State, id: Text) {
 
 // Turns down a request, or takes back a pledge.
 export mutation back_out(user: User, edit db: State, id: Text) {
+  claim if succeeds { db.pledges.row(id)?.status == :declined }
+  claim identical(db.calls, old db.calls)
+
   pledge = access.own_pledge(db, user, id)
   check_is_open(pledge)
   db.pledges.put(id, Pledge { ..pledge, status: :declined })

@@ -41,6 +41,10 @@ export query mine(user: User, now: Now, db: State) -> List<Trip> {
 }
 
 export mutation add(user: User, edit db: State, edit tx: Tx, dates: Dates) {
+  claim if succeeds {
+    every day in dates.first.day_number()..=dates.last.day_number() { db.has_trip(user.id, day) }
+  }
+
   access.check_is_volunteer(user)
   today = db.today(tx.now)
   span = checked_span(dates, today)
