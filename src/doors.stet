@@ -69,7 +69,7 @@ pub fn door(db: State, user: User, id: Str, today: Day) -> Door {
 
   visits = visits_so_far(db, user, id, today)
   proof regulars_are_as_saved(visits, db, id)
-  latest = recent_calls(db, user, id, today).first()
+  latest = door_calls.latest(db, user, id, count: 1).first()
   Door {
     id,
     details: access.resident(db, user, id).details,
