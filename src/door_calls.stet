@@ -30,7 +30,12 @@ export query at_door(user: User, db: State, resident_id: Text) -> List<LoggedCal
 }
 
 // The latest calls at one door, newest first.
-pub fn latest(db: State, user: User, resident_id: Str, count: Int = most_listed) -> List<LoggedCall> {
+pub fn latest(
+  db: State,
+  user: User,
+  resident_id: Str,
+  count: Int = most_listed,
+) -> List<LoggedCall> {
   claim every call in result { db.calls.row(call.id)?.owner == resident_id }
 
   newest_first = db.calls.all_by(it => it.resident_and_day).under(resident_id).reversed()

@@ -44,8 +44,12 @@ export mutation pause(user: User, edit db: State, edit tx: Tx, id: Text) {
     db.pledges.row(key) == (old db).pledges.row(key) or (old db).pledges.row(key)?.resident_id == id
   }
 
+  // Otherwise a server that's short of memory would refuse it.
+  claim if succeeds and not (old db).has_paused(id) { Tx.allow_when_full called }
+
   resident = access.resident_to_change(db, user, id)
   if resident.is_paused() { return }
+  tx.allow_when_full()
   today = db.today(tx.now)
   tell_those_expected(db, edit tx, user, id)
   db.residents.put(id, Private(id, Resident { ..resident, paused_on: today }))
