@@ -70,6 +70,19 @@ test "only a coordinator can tell when a volunteer is away, or what they noted" 
   })
 }
 
+// The scene above has a trip in both of its worlds, so it would miss a count of trips.
+test "only a coordinator can tell whether a volunteer is away at all" with scenarios {
+  set_time_limit(5m)
+  two_worlds.run(play, worlds => {
+    ((edith, id), (tom, _), (priya, _)) =
+      (helpers.resident("Edith"), volunteer("Tom"), volunteer("Priya"))
+    tom.send(helpers.visit(id, march(1)))
+    _ = worlds.secretly(owner: tom, outsiders: [edith, priya, anonymous()], () => {
+      tom.post_call(away(march(1), march(20)))
+    })
+  })
+}
+
 test "only a coordinator can tell what someone's email address is" with scenarios {
   set_time_limit(5m)
   two_worlds.run(play, worlds => {
