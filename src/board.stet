@@ -4,7 +4,7 @@ import ../share/days { Day, Span }
 import ../share/details { Contact }
 import ./access
 import ./doors { Door }
-import ./outlook { Outlook, Visitor }
+import ./outlook { Outlook }
 import ./plans { Plan }
 import ./roles
 import ./state { State }

@@ -143,22 +143,22 @@ export mutation log(
   // A visit is accepted if it's recent, wanted and new, and is then saved for the day that's given.
   spec on_day = date.day_number()
   spec days_ago = (old db).today(old tx.now) - on_day
+  spec is_wanted =
+    (old db).resident(resident_id) is some(saved) and on_day <= (saved.paused_on else on_day)
+  spec is_valid = roles.is_volunteer(user.role) and 0 <= days_ago <= 30 and is_wanted
+  claim if succeeds { is_valid }
   claim if outcome is :visited {
-    succeeds
-      == (roles.is_volunteer(user.role)
-        and 0 <= days_ago <= 30
-        and (old db).resident(resident_id) is some(saved)
-        and on_day <= (saved.paused_on else on_day)
-        and not (old db).was_visited(resident_id, user.id, on_day))
+    succeeds == (is_valid and not (old db).was_visited(resident_id, user.id, on_day))
   }
 
   claim if succeeds and outcome is :visited { db.was_visited(resident_id, user.id, on_day) }
 
-  // An unanswered knock is never saved as a visit.
+  // Nothing else is saved, so an unanswered knock never becomes a visit.
   claim every id: Text {
-    if outcome is :no_answer and db.visit(resident_id, id) is some(call) {
-      (old db).visit(resident_id, id) == call
-    }
+    identical(db.calls.row(id), (old db).calls.row(id))
+      or (db.calls.row(id) is some(row)
+        and row.owner == resident_id
+        and inside(row) == Call { day: on_day, volunteer_id: user.id, outcome, note })
   }
 
   access.check_is_volunteer(user)

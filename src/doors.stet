@@ -3,10 +3,10 @@ import server/backend { Now, User }
 import ../share/days { Day }
 import ../share/details { Details }
 import ./access
+import ./door_calls
 import ./outlook { Outlook, regular_days }
 import ./roles
 import ./state { Call, State }
-import ./door_calls
 
 pub data Named { key id: Text, name: Text }
 

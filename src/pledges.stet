@@ -44,6 +44,10 @@ export mutation make(user: User, edit db: State, edit tx: Tx, resident_id: Text,
       and 0 <= days_ahead <= 365
       and (old db).can_keep(wanted))
   claim if succeeds { db.has_pledged(resident_id, user.id, wanted.day) }
+  claim every id: Text {
+    db.pledges.row(id) == (old db).pledges.row(id) or db.pledges.row(id) == wanted
+  }
+
   claim identical(db.calls, old db.calls)
 
   access.check_is_volunteer(user)

@@ -181,8 +181,7 @@ fn nobody_is_pledged_while_away(before: State, after: State, tx: Tx) -> Bool {
   today = before.today(tx.now)
   pledges_fit = after.pledges.all_changes(before.pledges, (_, _, now) => {
     pledge = now else return true
-    trips = after.time_away.all_with_key(it => it.volunteer, pledge.volunteer_id).values()
-    not trips.any(trip => clashes(pledge, trip, today))
+    not pledge.is_open() or pledge.day < today or not is_on_trip(after, pledge)
   })
 
   trips_fit = after.time_away.all_changes(before.time_away, (_, _, now) => {
@@ -215,7 +214,12 @@ fn is_keepable(db: State, pledge: Pledge) -> Bool {
   claim result == db.can_keep(pledge)
 
   if db.residents.get(pledge.resident_id) is some(row) and opened(row).is_paused() { return false }
+  db.is_volunteering(pledge.volunteer_id) and not is_on_trip(db, pledge)
+}
+
+fn is_on_trip(db: State, pledge: Pledge) -> Bool {
+  claim result == db.has_trip(pledge.volunteer_id, pledge.day)
+
   trips = db.time_away.all_with_key(it => it.volunteer, pledge.volunteer_id).values()
-  db.is_volunteering(pledge.volunteer_id)
-    and not trips.any(trip => opened(trip).span.has(pledge.day))
+  trips.any(trip => opened(trip).span.has(pledge.day))
 }

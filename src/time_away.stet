@@ -45,6 +45,13 @@ export mutation add(user: User, edit db: State, edit tx: Tx, dates: Dates) {
     every day in dates.first.day_number()..=dates.last.day_number() { db.has_trip(user.id, day) }
   }
 
+  claim every id: Text {
+    identical(db.time_away.row(id), (old db).time_away.row(id))
+      or (db.trip(user.id, id) is some(saved)
+        and saved.first == dates.first.day_number()
+        and saved.last == dates.last.day_number())
+  }
+
   access.check_is_volunteer(user)
   today = db.today(tx.now)
   span = checked_span(dates, today)
