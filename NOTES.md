@@ -26,6 +26,7 @@ Each has the answer that the app gives today.
 
 ### Visits
 - Nobody logs a call in someone else's name, or for a day that hasn't come.
+- While a resident is paused, no call is logged for a day after the pause began.
 - A regular is anyone who visited in the past 30 days.
 - A pledge never counts as a visit. It makes nobody a regular, and doesn't change when a resident was last seen.
 
@@ -35,16 +36,18 @@ Each has the answer that the app gives today.
 - Only the volunteer can make their pledge. Being asked isn't a pledge, and breaks up no gap.
 - A pledge whose day has passed breaks up no gap.
 - Nobody is asked or pledged for a day that has passed, or on which they're away.
+- A volunteer who is disabled or made a resident counts as away from that day on, and their requests and pledges end.
 
 ## Other rules that a user would notice
 - An interval is 1 to 30 days. At 7, seven days in a row without a visit are fine, and eight are too many.
 - Time away includes its first and its last day.
 - Time away and pledges can be up to a year ahead. A call can be logged up to 30 days late, and only its writer can remove it.
 - A volunteer can pledge a visit without being asked. A pledge shows as kept once they log a visit for that day, and stays listed for a week after it.
-- A pause calls off the resident's requests and pledges, and resuming doesn't bring them back. No call can be logged for a day after the pause began, until they resume.
+- A pause calls off the resident's requests and pledges, and resuming doesn't bring them back. Once they resume, a call can be logged for a day on which they were paused.
 - Resuming doesn't restart the count of days since the last visit.
 - Entering time away takes back that volunteer's pledges on those days. Removing it doesn't bring them back.
-- A volunteer who is disabled or made a resident counts as away from that day on, and their pledges end.
+- A volunteer can be asked before they've accepted their invitation. Withdrawing it, or inviting them again as a resident, ends those requests.
 - Disabling a resident's account leaves them on the board, since they may still want visits.
 - A volunteer is mailed when they're asked, and when a visit is called off. The mail doesn't name the resident. Coordinators get no mail about gaps, so they have to look at the board.
 - Days are counted in UTC until a coordinator accepts the board's offer to use their device's time zone. The Accounts screen offers to change it later.
+- If a new time zone turns the date back, that day's requests and pledges count again, unless their resident has paused or their volunteer is away or has left. Those are ended.
