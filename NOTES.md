@@ -41,7 +41,7 @@ Each has the answer that the app gives today.
 ## Other rules that a user would notice
 - An interval is 1 to 30 days. At 7, seven days in a row without a visit are fine, and eight are too many.
 - Time away includes its first and its last day.
-- Time away and pledges can be up to a year ahead. A call can be logged up to 30 days late, and only its writer can remove it.
+- Time away and pledges can be up to a year ahead. A call can be logged up to 30 days late, and only its writer can remove it. A volunteer can log one visit and one unanswered knock at a door each day.
 - A volunteer can pledge a visit without being asked. A pledge shows as kept once they log a visit for that day, and stays listed for a week after it.
 - A pause calls off the resident's requests and pledges, and resuming doesn't bring them back. Once they resume, a call can be logged for a day on which they were paused.
 - Resuming doesn't restart the count of days since the last visit.
