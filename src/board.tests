@@ -105,6 +105,37 @@ test "nobody counts on a volunteer who has left, or on their pledges" with test_
   })
 }
 
+test "a resident who also volunteers can't close their own gap" with test_tabs {
+  play(() => {
+    Street { grace, edith, edith_id, .. } = street()
+    grace.send(Server.people.set_role(edith_id, :volunteer))
+    (client, attempt) = each(
+      (copy edith, visit(edith_id, march(1))),
+      (copy edith, Server.pledges.make(edith_id, march(15))),
+      (copy grace, Server.pledges.ask(edith_id, edith_id, march(15))),
+    )
+
+    reply = client.post_call(attempt)
+    expect shown_gaps() == [whole_trip]
+    expect reply.text_at("message") == "Nobody can be their own visitor."
+  })
+}
+
+test "a resident who also volunteers isn't offered as their own visitor" with test_tabs {
+  play(() => {
+    Street { grace, edith, edith_id, .. } = street()
+    grace.send(Server.people.set_role(edith_id, :volunteer))
+    tab = grace.open_tab("/")
+    tab.click("Ask a volunteer")
+    expect tab.texts(css(".choices label > span")) == ["Coordinator", "Priya", "Tom"]
+
+    hers = edith.open_tab("/residents/{edith_id}")
+    expect hers.texts(css("main > header button")).is_empty()
+    hers.visit("/residents/{resident("Walter").1}")
+    expect hers.texts(css("main > header button")) == ["Pledge a visit", "Log a call"]
+  })
+}
+
 test "an open board follows a resident's pause" with test_tabs {
   play(() => {
     Street { grace, edith, edith_id, .. } = street()
