@@ -89,6 +89,21 @@ fn pauses_begin_today(before: State, after: State, tx: Tx) -> Bool {
   })
 }
 
+// A resident may volunteer too. As their own regular or stand-in, they'd hide their own gaps.
+fn visitors_are_other_people(before: State, after: State) -> Bool {
+  calls_fit = after.calls.all_changes(before.calls, (_, _, now) => {
+    row = now else return true
+    opened(row).volunteer_id != row.owner
+  })
+
+  pledges_fit = after.pledges.all_changes(before.pledges, (_, _, now) => {
+    pledge = now else return true
+    not pledge.is_open() or pledge.volunteer_id != pledge.resident_id
+  })
+
+  calls_fit and pledges_fit
+}
+
 // ## Calls
 
 fn calls_are_honest(before: State, after: State, tx: Tx) -> Bool {

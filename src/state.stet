@@ -147,6 +147,10 @@ pub State is saved_state.Stored {
     )
     proved require kept_quiet
 
+    kept_company =
+      tx.keeps_rule("nobody is their own visitor", visitors_are_other_people(before, after))
+    proved require kept_company
+
     kept_time_away =
       tx.keeps_rule("only a volunteer says when they are away", time_away_is_own(before, after, tx))
     proved require kept_time_away

@@ -130,6 +130,17 @@ test "no call is logged for a day after a pause began" {
   expect is_allowed("tom", :volunteer, db => db.calls.put("new", call)) == (day <= 95)
 }
 
+test "nobody is their own visitor" {
+  expect not is_allowed("edith", :volunteer, db => db.calls.put("new", call_on_edith("edith", 99)))
+  (to, status) = (each("edith", "tom"), each(Status.asked, Status.pledged))
+  is_planned = is_allowed("tom", :coordinator, db => {
+    db.residents.put("tom", resident("tom"))
+    db.pledges.put("new", pledge(101, status, to))
+  })
+
+  expect is_planned == (to == "edith")
+}
+
 test "a pause begins on the day that it's made, and that day doesn't move" {
   day = each(today - 1, today, today + 1)
   paused = resident("ann", paused_on: day)
