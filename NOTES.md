@@ -26,6 +26,7 @@ Each has the answer that the app gives today.
 
 ### Visits
 - Nobody logs a call in someone else's name, or for a day that hasn't come.
+- Nobody is their own visitor. A resident who also volunteers can't log a call at their own door, pledge a visit there or be asked for one.
 - While a resident is paused, no call is logged for a day after the pause began.
 - A regular is anyone who visited in the past 30 days.
 - A pledge never counts as a visit. It makes nobody a regular, and doesn't change when a resident was last seen.

@@ -57,6 +57,14 @@ pub fn check_may_remove_resident(db: State, user: User, id: Str) {
   }
 }
 
+pub fn may_visit(volunteer_id: Str, resident_id: Str) -> Bool { volunteer_id != resident_id }
+
+pub fn check_may_visit(volunteer_id: Str, resident_id: Str) {
+  if not may_visit(volunteer_id, resident_id) {
+    fail calls.invalid("Nobody can be their own visitor.")
+  }
+}
+
 // ## Calls
 
 pub fn read_call(user: User, row: Private<Call>) -> Call? {

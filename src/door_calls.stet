@@ -145,7 +145,8 @@ export mutation log(
   spec days_ago = (old db).today(old tx.now) - on_day
   spec is_wanted =
     (old db).resident(resident_id) is some(saved) and on_day <= (saved.paused_on else on_day)
-  spec is_valid = roles.is_volunteer(user.role) and 0 <= days_ago <= 30 and is_wanted
+  spec is_visitor = roles.is_volunteer(user.role) and user.id != resident_id
+  spec is_valid = is_visitor and 0 <= days_ago <= 30 and is_wanted
   claim if succeeds { is_valid }
   claim if outcome is :visited {
     succeeds == (is_valid and not (old db).was_visited(resident_id, user.id, on_day))
@@ -162,6 +163,7 @@ export mutation log(
   }
 
   access.check_is_volunteer(user)
+  access.check_may_visit(user.id, resident_id)
   resident = access.resident(db, user, resident_id)
   (day, today) = (date.day_number(), db.today(tx.now))
   if day > today {

@@ -48,7 +48,7 @@ export query list(user: User, now: Now, db: State) -> DoorList {
   DoorList { today, doors: access.resident_ids(db, user).map(id => door(db, user, id, today)) }
 }
 
-pub data DoorPage { today: Day, door: Door, has_account: Bool, may_change: Bool }
+pub data DoorPage { today: Day, door: Door, has_account: Bool, may_change: Bool, may_visit: Bool }
 
 export query one(user: User, now: Now, db: State, id: Text) -> DoorPage {
   claim succeeds == (roles.is_volunteer(user.role) and db.residents.has(id))
@@ -58,8 +58,13 @@ export query one(user: User, now: Now, db: State, id: Text) -> DoorPage {
 
   access.check_is_volunteer(user)
   (today, resident) = (db.today(now), access.resident(db, user, id))
-  may_change = access.speaks_for(user, id, resident)
-  DoorPage { today, door: door(db, user, id, today), has_account: resident.has_account, may_change }
+  DoorPage {
+    today,
+    door: door(db, user, id, today),
+    has_account: resident.has_account,
+    may_change: access.speaks_for(user, id, resident),
+    may_visit: access.may_visit(user.id, id),
+  }
 }
 
 pub fn door(db: State, user: User, id: Str, today: Day) -> Door {

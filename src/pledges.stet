@@ -41,6 +41,7 @@ export mutation make(user: User, edit db: State, edit tx: Tx, resident_id: Text,
   claim succeeds
     == (roles.is_volunteer(user.role)
       and (old db).residents.has(resident_id)
+      and resident_id != user.id
       and 0 <= days_ahead <= 365
       and (old db).can_keep(wanted))
   claim if succeeds { db.has_pledged(resident_id, user.id, wanted.day) }
@@ -102,6 +103,7 @@ fn check_can_be_kept(db: State, user: User, pledge: Pledge, today: Day) {
     fail calls.invalid("They're no longer a volunteer.")
   }
 
+  access.check_may_visit(pledge.volunteer_id, pledge.resident_id)
   if access.resident(db, user, pledge.resident_id).is_paused() {
     fail calls.invalid("This resident has paused their visits.")
   }

@@ -38,7 +38,7 @@ pub view AskDialog(forecast: Forecast, gap: Span, today: Day, on.close) {
       </div>
       <fieldset class="choices" name="volunteer_id">
         <legend>"Volunteer"</legend>
-        for volunteer in @in_order {
+        for volunteer in @in_order if volunteer.id != forecast.door.id {
           earlier = forecast.plans.last_where(
             plan => plan.volunteer_id == volunteer.id and plan.day == @day
           )

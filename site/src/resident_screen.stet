@@ -27,15 +27,17 @@ view ResidentScreen(id: Text) at "/residents/{id}" in Shell {
           "{words.last_seen(@page.door.last_seen, @page.today)} " <DoorBadges door={@page.door}/>
         </p>
       </hgroup>
-      <div class="row">
-        if not @page.door.is_paused { <PledgeButton resident_id={id} name={@name}/> }
-        <LogCallButton
-          class.primary={not @page.door.is_paused}
-          resident_id={id}
-          name={@name}
-          day={@page.today}
-        />
-      </div>
+      if @page.may_visit {
+        <div class="row">
+          if not @page.door.is_paused { <PledgeButton resident_id={id} name={@name}/> }
+          <LogCallButton
+            class.primary={not @page.door.is_paused}
+            resident_id={id}
+            name={@name}
+            day={@page.today}
+          />
+        </div>
+      }
     </header>
     if @page.door.is_paused {
       <p class="alert warning">"{@name} has paused their visits. Please don't call for now."</p>
