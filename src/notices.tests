@@ -1,4 +1,4 @@
-import server/scenarios { checkpoint, last_as_reply, wait }
+import server/scenarios { checkpoint, last_as_reply, set_peer, wait }
 import ./account { signed_in }
 import ./helpers { march, resident, visit, volunteer }
 import ./main { play }
@@ -60,5 +60,47 @@ test "a volunteer is told of a pause if a new zone brings back the day that they
     expect mail_to_tom(() => edith.send(Server.residents.pause(id))) == ""
     text = mail_to_tom(() => grace.send(Server.time_zone.set("Pacific/Honolulu")))
     expect text.starts_with("You're no longer needed for a visit on Monday, March 1.")
+  })
+}
+
+// ## Mail that's held up
+
+// The kinds of mail that Tom gets, once a relay that was down during these steps is back.
+fn late_mail_to_tom(steps: fn()) -> List<Kind> {
+  set_peer("smtp", :down, optional: true)
+  steps()
+  wait(5s)
+  since = checkpoint()
+  set_peer("smtp", :ok)
+  wait(2m)
+  since.outgoing_calls("MAIL tom@example.com").map(sent => {
+    Kind.all.first_where(kind => sent.body.starts_with(kind.opening)) else panic("not a notice")
+  })
+}
+
+test "a request that's held up isn't sent once the resident has paused" {
+  play(() => {
+    ((edith, id), (_, tom_id), grace) = (resident("Edith"), volunteer("Tom"), signed_in("admin"))
+    sent = late_mail_to_tom(() => {
+      grace.send(Server.pledges.ask(id, tom_id, march(9)))
+      edith.send(Server.residents.pause(id))
+    })
+
+    expect sent == [:called_off]
+  })
+}
+
+test "a calling off that's held up isn't sent once that same visit is on again" {
+  play(() => {
+    ((edith, id), (_, walter), (tom, _)) = (resident("Edith"), resident("Walter"), volunteer("Tom"))
+    tom.send(Server.pledges.make(id, march(9)))
+    door = each(copy id, walter)
+    sent = late_mail_to_tom(() => {
+      edith.send(Server.residents.pause(id))
+      edith.send(Server.residents.resume(id))
+      tom.send(Server.pledges.make(door, march(9)))
+    })
+
+    expect sent.has(:called_off) == (door != id)
   })
 }
