@@ -104,3 +104,37 @@ test "a calling off that's held up isn't sent once that same visit is on again" 
     expect sent.has(:called_off) == (door != id)
   })
 }
+
+type Step = ask | pledge | back_out | call_off | pause_and_resume | go_away | pass_a_day
+type Steps = List<Step> where it.size <= 5
+
+test "mail that's held up agrees with the volunteer's rounds when it's sent" (steps: Steps) {
+  set_time_limit(3m)
+  play(() => {
+    ((edith, id), (tom, tom_id), grace) = (resident("Edith"), volunteer("Tom"), signed_in("admin"))
+    sent = late_mail_to_tom(() => {
+      grace.send(Server.pledges.ask(id, tom_id, march(2)))
+      for step in steps {
+        latest = tom.send(Server.plans.mine()).last()?.id else panic("he has been asked")
+        match step {
+          :ask => _ = grace.post_call(Server.pledges.ask(id, tom_id, march(2)))
+          :pledge => _ = tom.post_call(Server.pledges.make(id, march(2)))
+          :back_out => _ = tom.post_call(Server.pledges.back_out(latest))
+          :call_off => _ = grace.post_call(Server.pledges.call_off(latest))
+          :pause_and_resume => {
+            edith.send(Server.residents.pause(id))
+            edith.send(Server.residents.resume(id))
+          }
+          :go_away => _ = tom.post_call(helpers.away(march(2), march(3)))
+          :pass_a_day => helpers.pass_days(1)
+        }
+      }
+    })
+
+    standings = tom.send(Server.plans.mine()).map(plan => plan.standing)
+    is_expected = standings.any(standing => standing is :asked | :pledged)
+    is_to_come = steps.count(step => step is :pass_a_day) <= 1
+    expect sent.has(:asked) == standings.has(:asked)
+    expect sent.has(:called_off) == (standings.has(:called_off) and is_to_come and not is_expected)
+  })
+}
