@@ -49,6 +49,6 @@ Each has the answer that the app gives today.
 - Entering time away takes back that volunteer's pledges on those days. Removing it doesn't bring them back.
 - A volunteer can be asked before they've accepted their invitation. Withdrawing it, or inviting them again as a resident, ends those requests.
 - Disabling a resident's account leaves them on the board, since they may still want visits.
-- A volunteer is mailed when they're asked, and when a visit is called off. The mail doesn't name the resident. Coordinators get no mail about gaps, so they have to look at the board.
+- A volunteer is mailed when they're asked, and when a visit is called off. The mail doesn't name the resident, and isn't sent if it's held up until it's no longer true or its day has passed. Coordinators get no mail about gaps, so they have to look at the board.
 - Days are counted in UTC until a coordinator accepts the board's offer to use their device's time zone. The Accounts screen offers to change it later.
 - If a new time zone turns the date back, that day's requests and pledges count again, unless their resident has paused or their volunteer is away or has left. Those are ended.

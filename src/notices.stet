@@ -9,7 +9,7 @@ import server/mail
 import server/saved_state { Tx }
 import ../share/days { Day, date_of }
 import ./mail_settings { Mailer }
-import ./state { database }
+import ./state { database, State }
 
 pub table Kind | subject: Str                  | opening: Str {
   asked        | "Could you visit a neighbor?" | "A coordinator asks if you could visit a neighbor on"
@@ -18,9 +18,21 @@ pub table Kind | subject: Str                  | opening: Str {
 
 pub Kind is Json
 
-data Notice { kind: Kind, volunteer_id: Text, day: Day }
+// A notice that an earlier version queued has no `resident_id`.
+data Notice { kind: Kind, resident_id: Text? = none, volunteer_id: Text, day: Day }
 
 Notice is Json { is_saved = true }
+
+// Mail can be held up for days, and is then sent in any order.
+fn Notice.is_still_true(self, db: State, now: Moment) -> Bool {
+  if @day < db.today(now) { return false }
+  resident_id = @resident_id else return true
+  open_id = db.open_pledge_id(resident_id, @volunteer_id, @day)
+  match @kind {
+    :asked => open_id is some(id) and db.pledges.get(id)?.status == :asked
+    :called_off => open_id is none
+  }
+}
 
 data Notices {}
 
@@ -30,8 +42,8 @@ Notices is jobs.Queue {
 }
 
 // The mail goes once this change has been saved.
-pub fn tell(edit tx: Tx, kind: Kind, volunteer_id: Str, day: Day) {
-  Notices {}.add(edit tx, volunteer_id, Notice { kind, volunteer_id, day })
+pub fn tell(edit tx: Tx, kind: Kind, resident_id: Str, volunteer_id: Str, day: Day) {
+  Notices {}.add(edit tx, volunteer_id, Notice { kind, resident_id, volunteer_id, day })
 }
 
 // Sends the mail until the server stops. account_mail logs what's wrong with the settings.
@@ -41,7 +53,8 @@ pub fn send_all() {
 }
 
 fn send(mailer: Mailer, site_url: Href, job: jobs.Job<Notice>) {
-  Notice { kind, volunteer_id, day } = job.value
+  if not job.value.is_still_true(database.state().value, Clock.now()) { return }
+  Notice { kind, volunteer_id, day, .. } = job.value
   member = database.members().get(volunteer_id) else return
   if member.disabled { return }
 

@@ -20,11 +20,11 @@ export mutation ask(
 
   asked = Pledge { resident_id, volunteer_id, day: date.day_number(), status: :asked }
   check_can_be_kept(db, User.of_staff(staff), asked, db.today(tx.now))
-  if open_one_like(db, asked) is not none {
+  if db.open_pledge_id(resident_id, volunteer_id, asked.day) is not none {
     fail calls.invalid("They've already been asked for that day, or have pledged it.")
   }
 
-  notices.tell(edit tx, :asked, volunteer_id, asked.day)
+  notices.tell(edit tx, :asked, resident_id, volunteer_id, asked.day)
   db.pledges.insert(tx.new_id(), asked)
 }
 
@@ -54,7 +54,7 @@ export mutation make(user: User, edit db: State, edit tx: Tx, resident_id: Text,
   access.check_is_volunteer(user)
   pledge = Pledge { resident_id, volunteer_id: user.id, day: date.day_number(), status: :pledged }
   check_can_be_kept(db, user, pledge, db.today(tx.now))
-  match open_one_like(db, pledge) {
+  match db.open_pledge_id(resident_id, user.id, pledge.day) {
     some(id) => db.pledges.put(id, pledge)
     none => db.pledges.insert(tx.new_id(), pledge)
   }
@@ -83,7 +83,7 @@ export mutation back_out(user: User, edit db: State, id: Text) {
 export mutation call_off(_: Staff, edit db: State, edit tx: Tx, id: Text) {
   pledge = db.pledges.get(id) else fail calls.not_found("That visit is no longer needed.")
   check_is_open(pledge)
-  notices.tell(edit tx, :called_off, pledge.volunteer_id, pledge.day)
+  notices.tell(edit tx, :called_off, pledge.resident_id, pledge.volunteer_id, pledge.day)
   db.pledges.put(id, Pledge { ..pledge, status: :called_off })
 }
 
@@ -114,16 +114,4 @@ fn check_can_be_kept(db: State, user: User, pledge: Pledge, today: Day) {
     is_own = pledge.volunteer_id == user.id
     fail calls.invalid(if is_own { "You're away that day." } else { "They're away that day." })
   }
-}
-
-// The id of an open pledge for the same volunteer, resident and day.
-fn open_one_like(db: State, wanted: Pledge) -> Text? {
-  for row in db.pledges.all_with_key(it => it.resident, wanted.resident_id) {
-    other = row.value()
-    if other.is_open() and other.day == wanted.day and other.volunteer_id == wanted.volunteer_id {
-      return row.key()
-    }
-  }
-
-  none
 }

@@ -73,7 +73,7 @@ export mutation remove(user: User, edit db: State, edit tx: Tx, id: Text) {
 fn tell_those_expected(db: State, edit tx: Tx, user: User, resident_id: Str) {
   for plan in plans.for_resident(db, user, resident_id, db.today(tx.now)) {
     if plan.standing is :asked | :pledged {
-      notices.tell(edit tx, :called_off, plan.volunteer_id, plan.day)
+      notices.tell(edit tx, :called_off, plan.resident_id, plan.volunteer_id, plan.day)
     }
   }
 }

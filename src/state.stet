@@ -98,6 +98,17 @@ pub fn State.is_volunteering(self, account_id: Str) -> Bool {
   @profiles.get(account_id)?.service == :active
 }
 
+pub fn State.open_pledge_id(self, resident_id: Str, volunteer_id: Str, day: Day) -> Text? {
+  for row in @pledges.all_with_key(it => it.resident, resident_id) {
+    pledge = row.value()
+    if pledge.is_open() and pledge.day == day and pledge.volunteer_id == volunteer_id {
+      return row.key()
+    }
+  }
+
+  none
+}
+
 pub const database = saved_state.Database<State>.new()
 
 // Users sign in with an email address that they've shown is theirs. Their session is in a cookie.
