@@ -51,6 +51,15 @@ test "a note is only shown to its writer and the coordinators" {
   })
 }
 
+test "a resident isn't given the knocks that they didn't answer" {
+  play(() => {
+    ((edith, id), (tom, _)) = (resident("Edith"), volunteer("Tom"))
+    tom.send(visit(id, february(27)))
+    tom.send(Server.door_calls.log(id, march(1), :no_answer, ""))
+    expect edith.send(Server.door_calls.at_door(id)).map(call => call.outcome) == [:visited]
+  })
+}
+
 test "a resident can't log a call, or list a neighbor's" {
   play(() => {
     ((_, edith), (walter, walter_id)) = (resident("Edith"), resident("Walter"))
