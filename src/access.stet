@@ -68,7 +68,8 @@ pub fn check_may_visit(volunteer_id: Str, resident_id: Str) {
 // ## Calls
 
 pub fn read_call(user: User, row: Private<Call>) -> Call? {
-  claim (result is not none) == (row.owner == user.id or is_volunteer(user.role))
+  spec is_own_visit = row.owner == user.id and inside(row)?.outcome == :visited
+  claim (result is not none) == (is_own_visit or is_volunteer(user.role))
   claim if result is some(shown) and not shown.note.is_empty() {
     shown.volunteer_id == user.id or is_coordinator(user.role)
   }
