@@ -80,6 +80,7 @@ pub fn read_call(user: User, row: Private<Call>) -> Call? {
 
   reader = private_rows.read_as(if is_volunteer(user.role) { row.owner } else { user.id })
   call = try row.read(reader)
+  if call.outcome is not :visited and not is_volunteer(user.role) { return none }
   if call.volunteer_id == user.id or is_coordinator(user.role) {
     call
   } else {
