@@ -2,6 +2,7 @@ import server/scenarios { kill, start }
 import ./account { signed_in }
 import ./helpers { february, march, pass_days, resident, visit, volunteer }
 import ./main { play }
+import ./my_visits
 import ./residents
 
 with scenarios
@@ -57,6 +58,23 @@ test "a resident isn't given the knocks that they didn't answer" {
     tom.send(visit(id, february(27)))
     tom.send(Server.door_calls.log(id, march(1), :no_answer, ""))
     expect edith.send(Server.door_calls.at_door(id)).map(call => call.outcome) == [:visited]
+  })
+}
+
+test "a resident is shown their latest 30 visits, however many knocks came after" {
+  play(() => {
+    ((edith, id), (tom, _), (priya, _)) = (resident("Edith"), volunteer("Tom"), volunteer("Priya"))
+    tom.send(visit(id, february(1)))
+    outcome = each(Outcome.no_answer, Outcome.visited)
+    for day in 2..=16 {
+      call = Server.door_calls.log(id, february(day), outcome, "")
+      tom.send(call)
+      priya.send(call)
+    }
+
+    hers = edith.send(Server.my_visits.get()) else panic("she's on the board")
+    expect hers.visits.map(call => Int(days.date_of(call.day).day))
+      == if outcome is :visited { List.filled_by(30, at => 16 - at / 2) } else { [1] }
   })
 }
 
