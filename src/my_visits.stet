@@ -26,7 +26,16 @@ export query get(user: User, now: Now, db: State) -> MyVisits? {
   }
 
   claim if succeeds and result is some(shown) {
-    every call in shown.visits { db.calls.row(call.id)?.owner == user.id }
+    every call in shown.visits { db.visit(user.id, call.id)?.day == call.day }
+  }
+
+  // A visit is only left out of a full list.
+  claim if succeeds and result is some(shown) and shown.visits.size != 30 {
+    every id: Text {
+      if db.visit(user.id, id) is not none {
+        any call in shown.visits { call.id == id }
+      }
+    }
   }
 
   resident = try access.find_resident(db, user, user.id)
