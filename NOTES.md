@@ -44,6 +44,7 @@ Each has the answer that the app gives today.
 - Time away includes its first and its last day.
 - Time away and pledges can be up to a year ahead. A call can be logged up to 30 days late, and only its writer can remove it. A volunteer can log one visit and one unanswered knock at a door each day.
 - A volunteer can pledge a visit without being asked. A pledge shows as kept once they log a visit for that day, and stays listed for a week after it.
+- A resident is shown their latest 30 visits, and a volunteer the latest 30 calls at a door.
 - A pause calls off the resident's requests and pledges, and resuming doesn't bring them back. Once they resume, a call can be logged for a day on which they were paused.
 - Resuming doesn't restart the count of days since the last visit.
 - Entering time away takes back that volunteer's pledges on those days. Removing it doesn't bring them back.

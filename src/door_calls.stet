@@ -39,21 +39,39 @@ pub fn latest(
   claim every call in result { db.calls.row(call.id)?.owner == resident_id }
 
   newest_first = db.calls.all_by(it => it.resident_and_day).under(resident_id).reversed()
-  var listed = List<LoggedCall>()
-  for row in newest_first.limit(count) {
-    Call { day, volunteer_id, outcome, note } = access.read_call(user, row.value()) else continue
-    by = db.name_of(volunteer_id)
-    listed.push(LoggedCall {
-      id: row.key(),
-      day,
-      by,
-      outcome,
-      note,
-      is_mine: volunteer_id == user.id,
-    })
+  newest_first.limit(count).keys().filter_map(id => logged_call(db, user, id))
+}
+
+// The latest visits to the user's own door, newest first.
+pub fn latest_visits(db: State, user: User) -> List<LoggedCall> {
+  claim every call in result { db.visit(user.id, call.id)?.day == call.day }
+  claim result.size == most_listed or every id: Text {
+    if db.visit(user.id, id) is not none {
+      any call in result { call.id == id }
+    }
   }
 
-  listed
+  ids = db.calls.all_by(it => it.resident_and_day).under(user.id).reversed().keys()
+  var visits = List<LoggedCall>()
+  for done, id in ids {
+    invariant every call in visits { db.visit(user.id, call.id)?.day == call.day }
+    invariant every earlier in ids[..done] {
+      if db.visit(user.id, earlier) is not none {
+        any call in visits { call.id == earlier }
+      }
+    }
+
+    if visits.size == most_listed { break }
+    if logged_call(db, user, id) is some(call) and call.outcome is :visited { visits.push(call) }
+  }
+
+  visits
+}
+
+fn logged_call(db: State, user: User, id: Str) -> LoggedCall? {
+  Call { day, volunteer_id, outcome, note } = try access.read_call(user, try db.calls.get(id))
+  by = db.name_of(volunteer_id)
+  LoggedCall { id, day, by, outcome, note, is_mine: volunteer_id == user.id }
 }
 
 // The calls at one door from a day onward, newest first.

@@ -46,6 +46,6 @@ export query get(user: User, now: Now, db: State) -> MyVisits? {
     details: resident.details,
     is_paused: resident.is_paused(),
     pledged: plans.for_resident(db, user, user.id, today).filter(plan => plan.standing is :pledged),
-    visits: door_calls.latest(db, user, user.id).filter(call => call.outcome is :visited),
+    visits: door_calls.latest_visits(db, user),
   }
 }
