@@ -84,6 +84,23 @@ test "a request can't be accepted once its day has passed" {
   })
 }
 
+test "a pledge can be ended on its day, but a missed one stays missed" {
+  play(() => {
+    ((_, id), (tom, _)) = (resident("Edith"), volunteer("Tom"))
+    tom.send(Server.pledges.make(id, march(1)))
+    (client, ending, ended) = each(
+      (copy tom, Server.pledges.back_out(first_id(tom)), Standing.declined),
+      (signed_in("admin"), Server.pledges.call_off(first_id(tom)), Standing.called_off),
+    )
+
+    has_passed = each(false, true)
+    if has_passed { pass_days(1) }
+    reply = client.post_call(ending)
+    expect standings(tom) == [if has_passed { :missed } else { ended }]
+    expect reply.contains("That day has already passed.") == has_passed
+  })
+}
+
 test "pausing calls off what's planned, and resuming doesn't bring it back" {
   play(() => {
     ((edith, id), (_, walter), (tom, tom_id)) =
