@@ -165,6 +165,14 @@ fn pledges_are_wanted(before: State, after: State, tx: Tx) -> Bool {
   })
 }
 
+// This goes by the date after the change, since a new zone can bring a day back.
+fn past_pledges_are_fixed(before: State, after: State, tx: Tx) -> Bool {
+  today = after.today(tx.now)
+  after.pledges.all_old_rows(before.pledges, pledge => {
+    pledge.day >= today or not after.residents.has(pledge.resident_id)
+  })
+}
+
 fn pauses_call_off(before: State, after: State, tx: Tx) -> Bool {
   today = before.today(tx.now)
   after.residents.all_changes(before.residents, (id, was, now) => {

@@ -182,6 +182,12 @@ pub State is saved_state.Stored {
     )
     proved require kept_timing
 
+    kept_past = tx.keeps_rule(
+      "a pledge whose day has passed keeps its record",
+      past_pledges_are_fixed(before, after, tx),
+    )
+    proved require kept_past
+
     kept_zone = tx.keeps_rule(
       "only a coordinator sets the time zone",
       time_zone == before.time_zone or roles.is_coordinator(tx.role),

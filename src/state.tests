@@ -30,6 +30,7 @@ fn sample_state() -> State {
   sample.residents.insert("walter", resident("walter", has_account: false, paused_on: 95))
   sample.calls.insert("old", call_on_edith("tom", 90))
   sample.pledges.insert("old", pledge(105))
+  sample.pledges.insert("missed", pledge(94, to: "walter"))
   sample.time_away.insert("old", trip("tom", 110, 120))
   sample
 }
@@ -42,6 +43,11 @@ fn is_allowed(user_id: Str, role: Role, make_edit: fn(edit State)) -> Bool {
   make_edit(edit after)
   saved_state.run_rules(before, after, edit tx)
   tx.broken_rule is none
+}
+
+fn remove_walter(edit db: State) {
+  db.residents.remove("walter")
+  db.pledges.remove("missed")
 }
 
 fn profile(service: Service) -> Profile {
@@ -108,7 +114,7 @@ test "nobody overrides a resident's wishes" {
   resumed = resident("walter", has_account: false)
   expect is_allowed("grace", :coordinator, db => db.residents.put("walter", resumed))
   expect not is_allowed("tom", :volunteer, db => db.residents.put("walter", resumed))
-  expect not is_allowed("tom", :volunteer, db => db.residents.remove("walter"))
+  expect not is_allowed("tom", :volunteer, db => remove_walter(edit db))
 }
 
 test "a volunteer logs only their own calls, for days that have come" {
@@ -190,6 +196,13 @@ test "nothing is planned for a day gone by, or a resident who has paused" {
   expect is_allowed("tom", :volunteer, db => db.pledges.put("new", pledge(today)))
   expect not is_allowed("tom", :volunteer, db => db.pledges.put("new", pledge(today - 1)))
   expect not is_allowed("tom", :volunteer, db => db.pledges.put("new", pledge(101, to: "walter")))
+}
+
+test "a pledge whose day has passed keeps its record" {
+  ended = pledge(94, each(Status.declined, Status.called_off), to: "walter")
+  expect not is_allowed("tom", :coordinator, db => db.pledges.put("missed", ended))
+  expect not is_allowed("tom", :coordinator, db => db.pledges.remove("missed"))
+  expect is_allowed("tom", :coordinator, db => remove_walter(edit db))
 }
 
 test "a pause calls off what was planned" {
