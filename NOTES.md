@@ -35,7 +35,7 @@ Each has the answer that the app gives today.
 - A gap is flagged only when all of a resident's regulars are away for more days in a row than the resident's interval, with no visit or pledge among those days.
 - Every such stretch that isn't over is flagged. One that has begun is counted from its first day, and not from today.
 - Only the volunteer can make their pledge. Being asked isn't a pledge, and breaks up no gap.
-- A pledge whose day has passed breaks up no gap.
+- A pledge whose day has passed breaks up no gap, and can't be taken back or called off.
 - Nobody is asked or pledged for a day that has passed, or on which they're away.
 - A volunteer who is disabled or made a resident counts as away from that day on, and their requests and pledges end.
 

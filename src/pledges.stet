@@ -71,18 +71,20 @@ export mutation accept(user: User, now: Now, edit db: State, id: Text) {
 }
 
 // Turns down a request, or takes back a pledge.
-export mutation back_out(user: User, edit db: State, id: Text) {
+export mutation back_out(user: User, now: Now, edit db: State, id: Text) {
   claim if succeeds { db.pledges.row(id)?.status == :declined }
   claim identical(db.calls, old db.calls)
 
   pledge = access.own_pledge(db, user, id)
   check_is_open(pledge)
+  check_has_not_passed(pledge, db.today(now))
   db.pledges.put(id, Pledge { ..pledge, status: :declined })
 }
 
 export mutation call_off(_: Staff, edit db: State, edit tx: Tx, id: Text) {
   pledge = db.pledges.get(id) else fail calls.not_found("That visit is no longer needed.")
   check_is_open(pledge)
+  check_has_not_passed(pledge, db.today(tx.now))
   notices.tell(edit tx, :called_off, pledge.resident_id, pledge.volunteer_id, pledge.day)
   db.pledges.put(id, Pledge { ..pledge, status: :called_off })
 }
@@ -93,6 +95,10 @@ fn check_is_open(pledge: Pledge) {
     :declined => fail calls.invalid("That visit has already been turned down.")
     :called_off => fail calls.invalid("That visit has been called off.")
   }
+}
+
+fn check_has_not_passed(pledge: Pledge, today: Day) {
+  if pledge.day < today { fail calls.invalid("That day has already passed.") }
 }
 
 fn check_can_be_kept(db: State, user: User, pledge: Pledge, today: Day) {
@@ -108,7 +114,7 @@ fn check_can_be_kept(db: State, user: User, pledge: Pledge, today: Day) {
     fail calls.invalid("This resident has paused their visits.")
   }
 
-  if pledge.day < today { fail calls.invalid("That day has already passed.") }
+  check_has_not_passed(pledge, today)
   if pledge.day > today + max_days_ahead { fail calls.invalid("Choose a day within a year.") }
   if access.time_away_of(db, user, pledge.volunteer_id).any((_, span) => span.has(pledge.day)) {
     is_own = pledge.volunteer_id == user.id
