@@ -60,6 +60,23 @@ test "an offer to volunteer gives nothing until a coordinator approves it"
   })
 }
 
+test "when two coordinators answer an offer, the first stands and the second is told"
+    with scenarios, test_tabs {
+  play(() => {
+    (tom, (hal, _)) = (joined("tom"), invited("hal", :coordinator))
+    tom.send(Server.account.offer_to_volunteer())
+    (first, second, role) =
+      each(("Decline", "Approve", Role.resident), ("Approve", "Decline", Role.volunteer))
+    (quick, slow) = (signed_in("admin").open_tab("/people"), hal.open_tab("/people"))
+    slow.set_network(:late_request(2s))
+    slow.click(second)
+    quick.click(first)
+    test_tabs.wait(10s)
+    expect tom.send(Server.account.me()).role == role
+    expect slow.has_text(css("body"), "That offer has been answered or changed.")
+  })
+}
+
 test "a volunteer can't invite anyone, give a role or disable an account" with scenarios {
   play(() => {
     (tom, _) = invited("tom", :volunteer)
