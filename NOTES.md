@@ -48,6 +48,7 @@ Each has the answer that the app gives today.
 - A pause calls off the resident's requests and pledges, and resuming doesn't bring them back. Once they resume, a call can be logged for a day on which they were paused.
 - Resuming doesn't restart the count of days since the last visit.
 - Entering time away takes back that volunteer's pledges on those days. Removing it doesn't bring them back.
+- If two coordinators answer an offer to volunteer, the first answer stands and the second is refused.
 - A volunteer can be asked before they've accepted their invitation. Withdrawing it, or inviting them again as a resident, ends those requests.
 - Disabling a resident's account leaves them on the board, since they may still want visits.
 - A volunteer is mailed when they're asked, and when a visit is called off. The mail doesn't name the resident, and isn't sent if it's held up until it's no longer true or its day has passed. Coordinators get no mail about gaps, so they have to look at the board.

@@ -3,7 +3,7 @@
 //
 // Nothing here sets a password or an address, since whoever can do that can sign in as anyone.
 // People choose their own passwords, by a link that's mailed to them.
-import calls
+import calls { Seen }
 import fields
 import server/backend { After, Staff, Tx }
 import server/members
@@ -49,20 +49,24 @@ pub data Person {
 pub Person is fields.Fields
 
 export query list(staff: Staff) -> List<Person> {
-  database.members().list().items.filter_map(member => {
-    profile = try database.state().profiles.get(member.id)
-    some(Person {
-      id: member.id,
-      name: profile.contact.name,
-      email: member.name,
-      phone: profile.contact.phone,
-      role: roles.with_rank(member.role),
-      has_offered: profile.has_offered,
-      is_invited: member.invited,
-      is_disabled: member.disabled,
-      may_change: member.id != staff.id,
-    })
-  })
+  database.members()
+    .list().items
+    .filter_map(member => person_of(database.state().value, staff, member))
+}
+
+fn person_of(db: State, staff: Staff, member: members.Member) -> Person? {
+  profile = try db.profiles.get(member.id)
+  Person {
+    id: member.id,
+    name: profile.contact.name,
+    email: member.name,
+    phone: profile.contact.phone,
+    role: roles.with_rank(member.role),
+    has_offered: profile.has_offered,
+    is_invited: member.invited,
+    is_disabled: member.disabled,
+    may_change: member.id != staff.id,
+  }
 }
 
 // Adds an account, and mails them a link. Until they've used it, inviting them again sends a new
@@ -100,10 +104,22 @@ export mutation set_role(staff: Staff, edit db: State, edit tx: Tx, id: Text, ro
   update_service(edit db, tx, id)
 }
 
-export mutation decline_offer(_: Staff, edit db: State, id: Text) {
-  if not db.profiles.update(id, profile => { profile.has_offered = false }) {
-    fail calls.not_found()
+export mutation answer_offer(
+  staff: Staff,
+  edit db: State,
+  edit tx: Tx,
+  seen: Seen<Person>,
+  is_approved: Bool,
+) {
+  id = seen.value.id
+  member = tx.members.get(id) else fail calls.not_found()
+  current = person_of(db, staff, member) else panic("every account is made with a profile")
+  seen.check_unchanged(current, message: "That offer has been answered or changed.")
+  if is_approved {
+    members.set_role(edit tx, id, Role.volunteer.rank, members.as_staff(staff), database)
   }
+
+  update_service(edit db, tx, id)
 }
 
 // For someone who has left. They're signed out and can't sign in, and the calls they logged stay.

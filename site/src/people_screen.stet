@@ -1,4 +1,5 @@
 // The coordinators' list of accounts, where they approve and invite volunteers.
+import calls
 import icons { Icon }
 import extra/data_table { DataTable }
 import widgets/menus
@@ -31,13 +32,15 @@ view PeopleScreen() at "/people" in Shell {
 }
 
 view Offer(person: Person) {
+  live decision = calls.deciding_on(person)
+
   <article class="card row">
     <p><b>{person.name}</b>" ({person.email}) has offered to volunteer."</p>
     <div class="row end">
-      <button class="ghost" on.click={await Server.people.decline_offer(person.id)}>
+      <button class="ghost" on.click={await Server.people.answer_offer(@decision.seen, is_approved: false)}>
         "Decline"
       </button>
-      <button on.click={await Server.people.set_role(person.id, :volunteer)}>"Approve"</button>
+      <button on.click={await Server.people.answer_offer(@decision.seen, is_approved: true)}>"Approve"</button>
     </div>
   </article>
 }
