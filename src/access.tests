@@ -27,7 +27,7 @@ test "each route keeps users apart" with scenarios {
 test "no generated request breaks a rule or makes the server fail" (seed: request_search.Seed)
     with scenarios {
   set_time_limit(10m)
-  request_search.run(play, seed, set_up_users)
+  request_search.run(play, seed, set_up_for_search)
 }
 
 // ## Secrets
@@ -114,6 +114,7 @@ fn set_up_users(name: Str) -> Customer {
   signed_out = joined("old-{name}")
   expect signed_out.post("/_calls/sign_out", "").status() == 204
   (leaver, leaver_id) = invited("left-{name}", :coordinator)
+  visitor.send(Server.time_away.remove(Seen.of(visitor.send(Server.time_away.mine())[1])))
   _ = user.send(Server.residents.change_details(id, Edit.of(details_of(name), details_of(name, 3))))
   Customer {
     people: [user],
@@ -128,6 +129,15 @@ fn set_up_users(name: Str) -> Customer {
   }
 }
 
+// The search needs an example of an answer, which the access test makes up for itself.
+fn set_up_for_search(name: Str) -> Customer {
+  (customer, admin) = (set_up_users(name), signed_in("admin"))
+  customer.people[0].send(Server.account.offer_to_volunteer())
+  offer = admin.send(Server.people.list()).first_where(it => it.has_offered) else panic("no offer")
+  admin.send(Server.people.answer_offer(Seen.of(offer), is_approved: false))
+  customer
+}
+
 // A volunteer who has done one of everything, so that the tests have working requests to copy.
 fn busy_volunteer(name: Str, resident_id: Str) -> TestClient {
   (visitor, visitor_id) = volunteer("visitor-{name}")
@@ -138,7 +148,6 @@ fn busy_volunteer(name: Str, resident_id: Str) -> TestClient {
 
   for first in [10, 20] { visitor.send(away(march(first), march(first + 8))) }
   trips = visitor.send(Server.time_away.mine())
-  visitor.send(Server.time_away.remove(Seen.of(trips[1])))
   _ = visitor.send(Server.time_away.change(trips[0].id, Edit.of(trips[0].dates, trips[1].dates)))
   visitor
 }
