@@ -265,6 +265,22 @@ test "a resident's timeline shows where their regulars' trips overlap" with test
   })
 }
 
+test "trips that overlap are drawn as one bar" with test_tabs {
+  play(() => {
+    (_, id) = resident("Edith")
+    for name in ["Tom", "Priya", "Sam"] {
+      (visitor, _) = volunteer(name)
+      visitor.send(visit(id, march(1)))
+      for last in [8, 9, 10] { visitor.send(away(march(5), march(last))) }
+    }
+
+    tab = signed_in("admin").open_tab("/")
+    expect tab.count(css(".lane .is-away")) == 1
+    expect tab.attribute(css(".lane .is-away"), "data-tip")
+      == "Every regular is away: Mar 5 – Mar 10"
+  })
+}
+
 test "a coordinator calls off a pledge, and its gap returns" with test_tabs {
   play(() => {
     Street { grace, edith_id, priya, .. } = street()
