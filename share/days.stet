@@ -20,6 +20,20 @@ pub fn Span.overlap(self, other: Span) -> Span? {
   if first <= last { Span { first, last } } else { none }
 }
 
+// The same days, earliest first, with spans that overlap or touch joined into one.
+pub fn merged(spans: [Span]) -> List<Span> {
+  var joined = List<Span>()
+  for span in spans.sorted_by(it => it.first) {
+    if joined.last() is some(latest) and span.first <= latest.last + 1 {
+      joined[joined.size - 1] = Span { first: latest.first, last: max(latest.last, span.last) }
+    } else {
+      joined.push(span)
+    }
+  }
+
+  joined
+}
+
 // Whether it runs on past any date that someone could have entered.
 pub fn Span.is_endless(self, today: Day) -> Bool { @last > today + max_days_ahead }
 

@@ -27,7 +27,8 @@ pub fn of_regular(regular: Regular, today: Day) -> Lane {
     id: regular.id,
     name: regular.name,
     detail: if regular.has_left { "Has stopped volunteering" } else { "Regular" },
-    marks: regular.away.map(span => away_mark(regular.name, span, today)) + visit_marks(regular),
+    marks: days.merged(regular.away).map(span => away_mark(regular.name, span, today))
+      + visit_marks(regular),
   }
 }
 
@@ -39,14 +40,15 @@ pub fn of_volunteer(volunteer: Volunteer, forecasts: [Forecast], today: Day) -> 
     id: volunteer.id,
     name,
     detail: if relying.is_empty() { "Nobody's only visitor" } else { "Only visitor to {names}" },
-    marks: volunteer.away.map(span => away_mark(name, span, today)),
+    marks: days.merged(volunteer.away).map(span => away_mark(name, span, today)),
   }
 }
 
 fn days_all_away(regulars: [Regular]) -> List<Span> {
-  var common = regulars.first()?.away else return []
+  var common = days.merged(regulars.first()?.away else return [])
   for regular in regulars[1..] {
-    common = common.flat_map(span => regular.away.filter_map(other => span.overlap(other)))
+    away = days.merged(regular.away)
+    common = common.flat_map(span => away.filter_map(other => span.overlap(other)))
   }
 
   common
