@@ -57,6 +57,22 @@ test "a volunteer logs calls, and the resident is shown only the visits" with te
   })
 }
 
+test "a stray click beside a form doesn't throw away what was typed" with test_tabs {
+  play(() => {
+    tab = volunteer("Tom").0.open_tab("/residents/{resident("Edith").1}")
+    tab.click("Log a call on Edith")
+    tab.type("Note for the coordinators (optional)", "She had a fall")
+    tab.point_at(css("dialog"), -20.0, 20.0)
+    tab.pointer_down()
+    tab.pointer_up()
+    expect tab.count(css("dialog")) == 1
+    expect tab.value("Note for the coordinators (optional)") == "She had a fall"
+
+    tab.press("escape")
+    expect tab.count(css("dialog")) == 0
+  })
+}
+
 test "a coordinator adds a resident, pauses their visits, and takes them off" with test_tabs {
   play(() => {
     tab = signed_in("admin").open_tab("/residents")
