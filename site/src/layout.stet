@@ -50,12 +50,13 @@ pub view Shell(children: view()) in Layout {
 // the div.
 pub view Field(label: Str, ...input) {<div><label>{label} <input .../></label></div>}
 
-// A dialog for a form, which ends with DialogButtons.
+// A dialog for a form, which ends with DialogButtons. A plain Dialog would close at a click outside
+// it, and lose the typing.
 pub view FormDialog(title: Str, on.close, children: view()) {
-  <dialog.Dialog aria-label={title} class="form-dialog" on.close={on.close()}>
+  <dialog.AlertDialog aria-label={title} class="form-dialog" on.close={on.close()}>
     <h2>{title}</h2>
     children()
-  </dialog.Dialog>
+  </dialog.AlertDialog>
 }
 
 pub view DialogButtons(submit: Str, on.close) {
