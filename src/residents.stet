@@ -29,6 +29,11 @@ export mutation change_details(
   id: Text,
   change: Edit<Details>,
 ) -> Details {
+  // Only the details change, so this never ends a pause or restarts the count of days unseen.
+  claim if succeeds {
+    (old db).resident(id) is some(was) and db.resident(id) == Resident { ..was, details: result }
+  }
+
   resident = access.resident_to_change(db, user, id)
   details = change.over(resident.details)
   db.residents.put(id, Private(id, Resident { ..resident, details }))
@@ -57,6 +62,10 @@ export mutation pause(user: User, edit db: State, edit tx: Tx, id: Text) {
 }
 
 export mutation resume(user: User, edit db: State, id: Text) {
+  claim if succeeds {
+    (old db).resident(id) is some(was) and db.resident(id) == Resident { ..was, paused_on: none }
+  }
+
   resident = access.resident_to_change(db, user, id)
   db.residents.put(id, Private(id, Resident { ..resident, paused_on: none }))
 }
