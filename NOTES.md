@@ -3,10 +3,16 @@
 ## Open questions about the spec
 Each has the answer that the app gives today.
 
+- **Who speaks for a resident whose account is disabled?** Nobody. They stay on the board but can't sign in, so their visits can't be paused, and if they were paused they're never flagged again. A coordinator can only enable them, or take them off and add them afresh without their history. Letting coordinators speak for them would let one override any resident's pause by disabling them.
 - **Is a resident with no regulars in a gap?** Yes, since nobody is there to look in. Otherwise someone whose only visitor went away for six weeks would drop off the board after a month, when they most need to be on it.
-- **Do the days before the regulars leave count toward a gap?** No. The spec says that they must be *away* for longer than the interval. So someone last seen five days before a six-day trip isn't in a gap at an interval of seven. They show as *overdue* once the seven days have passed.
+- **Do the days before the regulars leave count toward a gap?** No. The spec says that they must be *away* for longer than the interval. So someone last seen five days before a six-day trip isn't in a gap at an interval of seven. They show as *overdue* once the seven days have passed, but can go twice their interval with no gap flagged.
 - **Does a stand-in become a regular?** Yes, as the spec says of anyone who visited. So one kept pledge ends the rest of a gap, for as long as that volunteer is at home.
-- **Does a knock that nobody answers count as a visit?** No. It's logged, and the coordinator is shown it.
+- **Does a pledge for today close a gap that's already too long?** Yes, if the days that are left are few enough. The resident still shows as overdue, and the gap is back tomorrow unless a visit is logged.
+- **Does a knock that nobody answers count as a visit?** No. It's logged, and volunteers and coordinators are shown it.
+- **If a day has both a visit and an unanswered knock, which came last?** The one that was logged last, since calls have no time of day. So a morning's visit that's logged at night clears the afternoon's "No answer". The alternative is to keep the warning until a later day's visit.
+- **Can a call be logged for a day on which a resident was paused?** Yes, once they've resumed, since past pauses aren't kept. Refusing it would mean keeping them.
+- **Who corrects a false visit?** Only its writer, while they're a volunteer. After that it stays, and still counts as when the resident was last seen.
+- **Should a coordinator approve new residents?** They don't. Anyone with an email address can put any name and address on the board, and can do so again after being taken off, unless they're disabled.
 - **What about residents who don't use a computer?** A coordinator adds them and speaks for them. Such an entry can't be handed over to an account later.
 
 ## Rules that must always hold
@@ -21,7 +27,7 @@ Each has the answer that the app gives today.
 
 ### Residents
 - Nobody else changes a resident's interval or details, or pauses or resumes their visits. A coordinator does so only for a resident who has no account.
-- A resident can pause at any time. While they're paused, no gap is flagged for them, and nobody is asked or pledged to visit.
+- A resident who can sign in can pause at any time. While they're paused, no gap is flagged for them, and nobody is asked or pledged to visit.
 - Only the resident or a coordinator takes a resident off the board. Their calls and pledges go with them.
 
 ### Visits
@@ -50,7 +56,6 @@ Each has the answer that the app gives today.
 - Entering time away takes back that volunteer's pledges on those days. Removing it doesn't bring them back.
 - If two coordinators answer an offer to volunteer, the first answer stands and the second is refused.
 - A volunteer can be asked before they've accepted their invitation. Withdrawing it, or inviting them again as a resident, ends those requests.
-- Disabling a resident's account leaves them on the board, since they may still want visits.
 - A volunteer is mailed when they're asked, and when a visit is called off. The mail doesn't name the resident, and isn't sent if it's held up until it's no longer true or its day has passed. Coordinators get no mail about gaps, so they have to look at the board.
 - Days are counted in UTC until a coordinator accepts the board's offer to use their device's time zone. The Accounts screen offers to change it later.
 - If a new time zone turns the date back, that day's requests and pledges count again, unless their resident has paused or their volunteer is away or has left. Those are ended.
