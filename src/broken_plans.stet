@@ -13,6 +13,15 @@ pub fn call_off_visits_to(edit db: State, resident_id: Str, today: Day) {
 
 // For a volunteer who will be away, or has left. A day that has passed keeps its record.
 pub fn excuse(edit db: State, volunteer_id: Str, away: Span, today: Day) {
+  claim every id: Text {
+    if db.pledges.row(id) is some(pledge) and pledge.is_open() {
+      identical(db.pledges.row(id), (old db).pledges.row(id))
+        and not (pledge.volunteer_id == volunteer_id
+          and pledge.day >= today
+          and away.has(pledge.day))
+    }
+  }
+
   if away.last < today { return }
   ids = db.pledges.all_with_key(it => it.volunteer, volunteer_id).keys()
   close(edit db.pledges, ids, Span { first: max(away.first, today), last: away.last }, :declined)

@@ -69,6 +69,8 @@ pub fn latest_visits(db: State, user: User) -> List<LoggedCall> {
 }
 
 fn logged_call(db: State, user: User, id: Str) -> LoggedCall? {
+  claim if result is some(call) { call.id == id }
+
   Call { day, volunteer_id, outcome, note } = try access.read_call(user, try db.calls.get(id))
   by = db.name_of(volunteer_id)
   LoggedCall { id, day, by, outcome, note, is_mine: volunteer_id == user.id }

@@ -37,10 +37,15 @@ view Offer(person: Person) {
   <article class="card row">
     <p><b>{person.name}</b>" ({person.email}) has offered to volunteer."</p>
     <div class="row end">
-      <button class="ghost" on.click={await Server.people.answer_offer(@decision.seen, is_approved: false)}>
+      <button
+        class="ghost"
+        on.click={await Server.people.answer_offer(@decision.seen, is_approved: false)}
+      >
         "Decline"
       </button>
-      <button on.click={await Server.people.answer_offer(@decision.seen, is_approved: true)}>"Approve"</button>
+      <button on.click={await Server.people.answer_offer(@decision.seen, is_approved: true)}>
+        "Approve"
+      </button>
     </div>
   </article>
 }
