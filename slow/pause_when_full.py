@@ -1,9 +1,11 @@
 #!/usr/bin/env python3
 # Fills the built server's memory, which a scene can't do, and checks that residents can still sign in,
-# pause and leave.
-import contextlib, datetime, http.cookiejar, json, os, random, re, secrets, subprocess, time, urllib.request
+# pause and leave. Run it after `stet build`.
+import contextlib, datetime, http.cookiejar, json, os, random, re, secrets, subprocess, tempfile, time, urllib.request
 
-URL, PASSWORD = os.environ["URL"], secrets.token_hex(12)
+PROGRAM = os.path.abspath(os.path.join(os.path.dirname(__file__), "../tmp/main"))
+PORT = os.environ.get("PORT", "8099")
+URL, PASSWORD = f"http://127.0.0.1:{PORT}", secrets.token_hex(12)
 DETAILS = {"name": "Someone", "address": "Here"}
 
 
@@ -80,12 +82,15 @@ def check():
 
 
 # With much less memory than this, the server warns that it can't keep a reserve.
-settings = {"STET_MEMORY": "128M", "DATA": "data", "SMTP": "log"}
+settings = {"STET_MEMORY": "128M", "PORT": PORT, "DATA": "data", "SMTP": "log"}
 settings |= {"ADMIN_EMAIL": "admin@example.com", "ADMIN_PASSWORD": PASSWORD}
-with open("log", "w") as log:
-    server = subprocess.Popen([os.environ["PROGRAM"]], env=os.environ | settings, stdout=log, stderr=log)
-try:
-    check()
-finally:
-    server.terminate()
-    server.wait()
+with tempfile.TemporaryDirectory() as folder:
+    os.chdir(folder)
+    with open("log", "w") as log:
+        server = subprocess.Popen([PROGRAM], env=os.environ | settings, stdout=log, stderr=log)
+    try:
+        check()
+    finally:
+        server.terminate()
+        server.wait()
+print("passed")
