@@ -4,16 +4,8 @@
 Each has the answer that the app gives today.
 
 - **Who speaks for a resident whose account is disabled?** Nobody. They stay on the board but can't sign in, so their visits can't be paused, and if they were paused they're never flagged again. A coordinator can only enable them, or take them off and add them afresh without their history. Letting coordinators speak for them would let one override any resident's pause by disabling them.
-- **Is a resident with no regulars in a gap?** Yes, since nobody is there to look in. Otherwise someone whose only visitor went away for six weeks would drop off the board after a month, when they most need to be on it.
-- **Do the days before the regulars leave count toward a gap?** No. The spec says that they must be *away* for longer than the interval. So someone last seen five days before a six-day trip isn't in a gap at an interval of seven. They show as *overdue* once the seven days have passed, but can go twice their interval with no gap flagged.
-- **Does a stand-in become a regular?** Yes, as the spec says of anyone who visited. So one kept pledge ends the rest of a gap, for as long as that volunteer is at home.
-- **Does a pledge for today close a gap that's already too long?** Yes, if the days that are left are few enough. The resident still shows as overdue, and the gap is back tomorrow unless a visit is logged.
-- **Does a knock that nobody answers count as a visit?** No. It's logged, and volunteers and coordinators are shown it.
 - **If a day has both a visit and an unanswered knock, which came last?** The one that was logged last, since calls have no time of day. So a morning's visit that's logged at night clears the afternoon's "No answer". The alternative is to keep the warning until a later day's visit.
-- **Can a call be logged for a day on which a resident was paused?** Yes, once they've resumed, since past pauses aren't kept. Refusing it would mean keeping them.
 - **Who corrects a false visit?** Only its writer, while they're a volunteer. After that it stays, and still counts as when the resident was last seen.
-- **Should a coordinator approve new residents?** They don't. Anyone with an email address can put any name and address on the board, and can do so again after being taken off, unless they're disabled.
-- **What about residents who don't use a computer?** A coordinator adds them and speaks for them. Such an entry can't be handed over to an account later.
 
 ## Rules that must always hold
 
@@ -34,12 +26,15 @@ Each has the answer that the app gives today.
 - Nobody logs a call in someone else's name, or for a day that hasn't come.
 - Nobody is their own visitor. A resident who also volunteers can't log a call at their own door, pledge a visit there or be asked for one.
 - While a resident is paused, no call is logged for a day after the pause began.
-- A regular is anyone who visited in the past 30 days.
+- A regular is anyone who visited in the past 30 days. That includes a stand-in, so one kept pledge ends the rest of a gap for as long as that volunteer is at home.
+- A knock that nobody answers isn't a visit. It's logged, and volunteers and coordinators are shown it.
 - A pledge never counts as a visit. It makes nobody a regular, and doesn't change when a resident was last seen.
 
 ### Gaps and pledges
 - A gap is flagged only when all of a resident's regulars are away for more days in a row than the resident's interval, with no visit or pledge among those days.
 - Every such stretch that isn't over is flagged. One that has begun is counted from its first day, and not from today.
+- A resident with no regulars is in a gap, since nobody is there to look in.
+- The days before the regulars leave don't count toward a gap. So someone can go twice their interval with no gap flagged, though they show as overdue once the interval has passed.
 - Only the volunteer can make their pledge. Being asked isn't a pledge, and breaks up no gap.
 - A pledge whose day has passed breaks up no gap, and can't be taken back or called off.
 - Nobody is asked or pledged for a day that has passed, or on which they're away.
@@ -47,11 +42,14 @@ Each has the answer that the app gives today.
 
 ## Other rules that a user would notice
 - An interval is 1 to 30 days. At 7, seven days in a row without a visit are fine, and eight are too many.
+- Nobody approves a new resident. Anyone with an email address can put any name and address on the board, and can do so again after being taken off, unless they're disabled.
+- A coordinator adds a resident who doesn't use a computer, and speaks for them. Such an entry can't be handed over to an account later.
 - Time away includes its first and its last day.
 - Time away and pledges can be up to a year ahead. A call can be logged up to 30 days late, and only its writer can remove it. A volunteer can log one visit and one unanswered knock at a door each day.
 - A volunteer can pledge a visit without being asked. A pledge shows as kept once they log a visit for that day, and stays listed for a week after it.
+- A pledge for today closes a gap that's already too long, if the days that are left are few enough. The resident still shows as overdue, and the gap is back tomorrow unless a visit is logged.
 - A resident is shown their latest 30 visits, and a volunteer the latest 30 calls at a door.
-- A pause calls off the resident's requests and pledges, and resuming doesn't bring them back. Once they resume, a call can be logged for a day on which they were paused.
+- A pause calls off the resident's requests and pledges, and resuming doesn't bring them back. Once they resume, a call can be logged for a day on which they were paused, since past pauses aren't kept.
 - Resuming doesn't restart the count of days since the last visit.
 - Entering time away takes back that volunteer's pledges on those days. Removing it doesn't bring them back.
 - If two coordinators answer an offer to volunteer, the first answer stands and the second is refused.
