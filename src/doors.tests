@@ -1,8 +1,8 @@
 import test_tabs { css }
-import server/scenarios
+import server/scenarios { becomes_true }
 import ./account { signed_in }
 import ./door_calls
-import ./helpers { details_of, february, march, pass_days, resident, visit, volunteer }
+import ./helpers { details_of, february, knock, march, pass_days, resident, visit, volunteer }
 import ./main { play }
 import ./residents
 import ./people
@@ -121,5 +121,29 @@ test "a last visit is found behind months of unanswered knocks" {
     shown = signed_in("Tom").send(Server.doors.one(id)).door
     expect shown.last_seen == february(1).day_number() and shown.is_overdue
     expect shown.unanswered_on == february(28).day_number() and shown.regulars.is_empty()
+  })
+}
+
+// ## "No answer"
+
+test "a visit on the day of an unanswered knock leaves the warning, whichever was logged first"
+    with test_tabs {
+  play(() => {
+    ((_, id), (tom, _), (priya, _)) = (resident("Edith"), volunteer("Tom"), volunteer("Priya"))
+    var logs = [(priya, knock(id, february(28))), (copy tom, visit(id, february(28)))]
+    if each(false, true) { logs.reverse() }
+    for (client, call) in logs { client.send(call) }
+
+    tab = signed_in("admin").open_tab("/")
+    warning = "Edith Last seen yesterday. Happy to go 7 days. No answer Feb 28, also seen that day One visitor"
+    expect tab.texts(css(".worrying li")) == [warning]
+    door = tom.send(Server.doors.one(id)).door
+    expect door.last_seen == february(28).day_number() and not door.is_overdue
+    expect door.regulars.map(regular => copy regular.name) == ["Tom"]
+
+    tom.send(visit(id, march(1)))
+    expect becomes_true(5s, () => not tab.is_visible("Worth checking on today"))
+    tom.send(Server.door_calls.remove(tom.send(Server.door_calls.at_door(id))[0].id))
+    expect becomes_true(5s, () => tab.texts(css(".worrying li")) == [warning])
   })
 }

@@ -30,6 +30,10 @@ pub fn visit(resident_id: Str, date: time.Date) -> ExportCall<()> {
   Server.door_calls.log(resident_id, date, :visited, "")
 }
 
+pub fn knock(resident_id: Str, date: time.Date) -> ExportCall<()> {
+  Server.door_calls.log(resident_id, date, :no_answer, "")
+}
+
 pub fn away(first: time.Date, last: time.Date) -> ExportCall<()> {
   Server.time_away.add(Dates { first, last })
 }
