@@ -17,16 +17,17 @@ pub data Door {
   regulars: List<Named>,  // those who are still volunteers
   last_seen: Day?,
   is_overdue: Bool,
-  unanswered_on: Day?,  // the latest call that got no answer, if there's been no visit since
+  unanswered_on: Day?,  // the latest call that got no answer, unless a later day has a visit
 }
 
-// Only the saved visits decide these. Nothing here looks at a pledge or an unanswered knock.
+// Only the saved calls decide these, and a knock only the warning. Nothing here looks at a pledge.
 pub spec fn Door.is_true(self, db: State, today: Day) -> Bool {
   resident = db.resident(@id) else return false
   days_unseen = if @last_seen is some(seen) { today - seen } else { today - resident.since + 1 }
   @details == resident.details
     and @is_paused == db.has_paused(@id)
     and db.was_last_seen(@id, @last_seen)
+    and db.was_last_unanswered(@id, @unanswered_on)
     and @is_overdue == (not @is_paused and days_unseen > resident.details.interval)
     and @regulars.all_distinct(regular => regular.id)
     and every id: Text {

@@ -68,6 +68,36 @@ pub spec fn State.was_last_seen(self, resident_id: Str, last: Day?) -> Bool {
   }
 }
 
+// ## Unanswered knocks
+
+// The call that's saved under this id, if it's this resident's and they didn't answer.
+pub spec fn State.knock(self, resident_id: Str, id: Str) -> Call? {
+  row = try @calls.row(id)
+  call = try inside(row)
+  if row.owner == resident_id and call.outcome is :no_answer { call } else { none }
+}
+
+pub spec fn State.was_visited_after(self, resident_id: Str, day: Day) -> Bool {
+  any id: Text { @visit(resident_id, id) is some(call) and call.day > day }
+}
+
+// `warning` is the latest day with an unanswered knock, or none if there's a visit on a later day.
+// Only the calls' days come into this, so the order in which they were logged can't.
+pub spec fn State.was_last_unanswered(self, resident_id: Str, warning: Day?) -> Bool {
+  is_real = if warning is some(day) {
+    not @was_visited_after(resident_id, day)
+      and any id: Text { @knock(resident_id, id)?.day == day }
+  } else {
+    true
+  }
+
+  is_real and every id: Text {
+    if @knock(resident_id, id) is some(call) and not @was_visited_after(resident_id, call.day) {
+      warning is some(day) and call.day <= day
+    }
+  }
+}
+
 // ## Gaps
 
 // Someone who has stopped volunteering is away from that day on.
