@@ -4,7 +4,6 @@
 Each has the answer that the app gives today.
 
 - **Who speaks for a resident whose account is disabled?** Nobody. They stay on the board but can't sign in, so their visits can't be paused, and if they were paused they're never flagged again. A coordinator can only enable them, or take them off and add them afresh without their history. Letting coordinators speak for them would let one override any resident's pause by disabling them.
-- **If a day has both a visit and an unanswered knock, which came last?** The one that was logged last, since calls have no time of day. So a morning's visit that's logged at night clears the afternoon's "No answer". The alternative is to keep the warning until a later day's visit.
 - **Who corrects a false visit?** Only its writer, while they're a volunteer. After that it stays, and still counts as when the resident was last seen.
 
 ## Rules that must always hold
@@ -28,6 +27,7 @@ Each has the answer that the app gives today.
 - While a resident is paused, no call is logged for a day after the pause began.
 - A regular is anyone who visited in the past 30 days. That includes a stand-in, so one kept pledge ends the rest of a gap for as long as that volunteer is at home.
 - A knock that nobody answers isn't a visit. It's logged, and volunteers and coordinators are shown it.
+- A "No answer" warning names the latest day with an unanswered knock, unless there's a visit on a later day. The order in which calls were logged never changes it.
 - A pledge never counts as a visit. It makes nobody a regular, and doesn't change when a resident was last seen.
 
 ### Gaps and pledges

@@ -171,13 +171,19 @@ test "the board's totals and lists add up" with test_tabs {
   })
 }
 
-test "an unanswered knock is worth checking on, until someone visits" with test_tabs {
+test "an unanswered knock is worth checking on, until a later day's visit" with test_tabs {
   play(() => {
     Street { grace, edith_id, priya, .. } = street()
     priya.send(Server.door_calls.log(edith_id, march(1), :no_answer, ""))
     tab = grace.open_tab("/")
     expect tab.texts(css(".worrying .badges")) == ["No answer Mar 1 One visitor"]
     priya.send(visit(edith_id, march(1)))
+    expect becomes_true(5s, () => {
+      tab.texts(css(".worrying .badges")) == ["No answer Mar 1, also seen that day"]
+    })
+
+    pass_days(1)
+    priya.send(visit(edith_id, march(2)))
     expect becomes_true(5s, () => not tab.is_visible("Worth checking on today"))
   })
 }

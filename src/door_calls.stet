@@ -30,16 +30,13 @@ export query at_door(user: User, db: State, resident_id: Text) -> List<LoggedCal
 }
 
 // The latest calls at one door, newest first.
-pub fn latest(
-  db: State,
-  user: User,
-  resident_id: Str,
-  count: Int = most_listed,
-) -> List<LoggedCall> {
+fn latest(db: State, user: User, resident_id: Str) -> List<LoggedCall> {
   claim every call in result { db.calls.row(call.id)?.owner == resident_id }
 
   newest_first = db.calls.all_by(it => it.resident_and_day).under(resident_id).reversed()
-  newest_first.limit(count).keys().filter_map(id => logged_call(db, user, id))
+  ids = newest_first.limit(most_listed).keys()
+  prove every id in ids { db.calls.row(id)?.owner == resident_id }
+  ids.filter_map(id => logged_call(db, user, id))
 }
 
 // The latest visits to the user's own door, newest first.
@@ -85,6 +82,20 @@ pub fn since(db: State, user: User, resident_id: Text, first: Day) -> List<Call>
   claim every id: Text {
     if roles.is_volunteer(user.role)
         and db.visit(resident_id, id) is some(saved)
+        and saved.day >= first {
+      any call in result { call == Call { ..saved, note: call.note } }
+    }
+  }
+
+  claim every call in result {
+    if call.outcome is :no_answer {
+      any id: Text { db.knock(resident_id, id)?.day == call.day }
+    }
+  }
+
+  claim every id: Text {
+    if roles.is_volunteer(user.role)
+        and db.knock(resident_id, id) is some(saved)
         and saved.day >= first {
       any call in result { call == Call { ..saved, note: call.note } }
     }

@@ -75,20 +75,29 @@ pub fn door(db: State, user: User, id: Str, today: Day) -> Door {
 
   visits = visits_so_far(db, user, id, today)
   proof regulars_are_as_saved(visits, db, id)
-  latest = door_calls.latest(db, user, id, count: 1).first()
+  last_seen = visits.last_seen()
   Door {
     id,
     details: access.resident(db, user, id).details,
     is_paused: visits.is_paused,
     regulars: still_volunteering(db, visits),
-    last_seen: visits.last_seen(),
+    last_seen,
     is_overdue: visits.is_overdue(),
-    unanswered_on: if latest is some(call) and call.outcome is :no_answer {
-      call.day
-    } else {
-      none
-    },
+    unanswered_on: last_unanswered(db, user, id, last_seen),
   }
+}
+
+// Calls have no time of day, so a knock on the day of the last visit may have come after it.
+fn last_unanswered(db: State, user: User, id: Str, last_seen: Day?) -> Day? {
+  claim if roles.is_volunteer(user.role) and db.was_last_seen(id, last_seen) {
+    db.was_last_unanswered(id, result)
+  }
+
+  first = last_seen else days.start_of_time
+  door_calls.since(db, user, id, first)
+    .filter(call => call.outcome is :no_answer and call.day >= first)
+    .map(call => call.day)
+    .max()
 }
 
 fn still_volunteering(db: State, visits: Outlook) -> List<Named> {
