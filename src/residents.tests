@@ -1,10 +1,13 @@
-import test_tabs { open_tab }
-import server/scenarios
+import test_tabs { css, open_tab }
+import server/scenarios { becomes_true, checkpoint, kill, start, wait }
 import ./account { join_by_form, joined, signed_in }
-import ./helpers { details_of, resident, volunteer }
+import ./board
+import ./doors
+import ./helpers { details_of, february, march, resident, visit, volunteer }
 import ./main { play }
 import ./my_visits
-import ./people
+import ./people { invited }
+import ./pledges
 
 with scenarios
 
@@ -97,5 +100,92 @@ test "a resident who becomes a volunteer can still pause their own visits" with 
     tab.click("My door")
     tab.click("Pause visits")
     expect edith.send(Server.my_visits.get())?.is_paused == true
+  })
+}
+
+// ## A resident whose account is disabled
+
+test "coordinators pause and resume for a disabled resident, but change nothing else"
+    with test_tabs {
+  play(() => {
+    ((_, id), (tom, _)) = (resident("Edith"), volunteer("Tom"))
+    (grace, (hal, _)) = (signed_in("admin"), invited("Hal", :coordinator))
+    tom.send(helpers.knock(id, february(28)))
+    tom.send(Server.pledges.make(id, march(3)))
+    grace.send(Server.people.set_disabled(id, true))
+    expect tom.send(Server.residents.pause(id)) fails e and e.kind is :forbidden
+    change = Edit.of(details_of("Edith"), details_of("Edith", interval: 30))
+    expect grace.send(Server.residents.change_details(id, change)) fails e and e.kind is :forbidden
+
+    (tab, since) = (grace.open_tab("/residents/{id}"), checkpoint())
+    expect not tab.is_visible("Change details")
+    tab.click("Pause visits")
+    wait(20s)
+    expect tom.send(Server.plans.mine()).map(plan => plan.standing) == [:called_off]
+    [mail] = since.outgoing_calls("MAIL tom@example.com") else panic("Tom gets one mail")
+    expect mail.body.starts_with("You're no longer needed for a visit on Wednesday, March 3.")
+    tab.visit("/board")
+    expect tab.is_visible("There are no gaps ahead.")
+    expect not tab.is_visible("Worth checking on today")
+
+    hal.open_tab("/residents/{id}").click("Resume visits")
+    expect not tom.send(Server.doors.one(id)).door.is_paused
+    expect tom.send(Server.plans.mine()).map(plan => plan.standing) == [:called_off]
+  })
+}
+
+test "a disabled resident's own pause stands, and the board says that they can't sign in"
+    with test_tabs {
+  play(() => {
+    ((walter, id), (tom, _), grace) = (resident("Walter"), volunteer("Tom"), signed_in("admin"))
+    walter.send(Server.residents.pause(id))
+    tab = grace.open_tab("/board")
+    grace.send(Server.people.set_disabled(id, true))
+    expect becomes_true(5s, () => {
+      tab.texts(css(".worrying :is(a, .badges)")) == ["Walter", "Paused, and can't sign in"]
+    })
+
+    his = tom.open_tab("/residents/{id}")
+    expect his.texts(css(".badges")) == ["Paused"] and not his.screen().contains("disabled")
+    expect not grace.open_tab("/residents/{id}").is_visible("Resume visits")
+
+    resuming = Server.residents.resume(id)
+    expect grace.send(resuming) fails e and e.kind is :forbidden
+    grace.send(Server.residents.pause(id))
+    expect grace.send(resuming) fails e and e.kind is :forbidden
+    kill()
+    start([])
+    expect grace.send(resuming) fails e and e.kind is :forbidden
+
+    grace.send(Server.people.set_disabled(id, false))
+    tab.reload()
+    expect not tab.is_visible("Worth checking on today")
+    expect tom.send(Server.doors.one(id)).door.is_paused
+    signed_in("Walter").send(resuming)
+    expect not tom.send(Server.doors.one(id)).door.is_paused
+  })
+}
+
+test "once enabled, a resident is told who paused their visits, and alone decides again"
+    with test_tabs {
+  play(() => {
+    ((_, id), grace) = (resident("Edith"), signed_in("admin"))
+    grace.send(Server.people.set_disabled(id, true))
+    grace.send(Server.residents.pause(id))
+    grace.send(Server.people.set_disabled(id, false))
+    expect grace.send(Server.residents.resume(id)) fails e and e.kind is :forbidden
+    expect not grace.open_tab("/residents/{id}").is_visible("Resume visits")
+
+    tab = signed_in("Edith").open_tab("/")
+    expect tab.texts(css(".alert")) == [
+      "A coordinator paused your visits. Volunteers are asked not to call until you resume them.",
+    ]
+    tab.click("Resume visits")
+    tab.click("Pause visits")
+    expect tab.texts(css(".alert"))
+      == ["Your visits are paused. Volunteers are asked not to call until you resume them."]
+
+    grace.send(Server.people.set_disabled(id, true))
+    expect grace.send(Server.residents.resume(id)) fails e and e.kind is :forbidden
   })
 }
