@@ -7,6 +7,7 @@ import ./access
 import ./broken_plans
 import ./notices
 import ./plans
+import ./roles
 import ./state { Calls, Pledges, Resident, State }
 
 export mutation ask_for_visits(user: User, now: Now, edit db: State, details: Details) {
@@ -44,6 +45,11 @@ export mutation pause(user: User, edit db: State, edit tx: Tx, id: Text) {
   // A resident can pause at any time, and that costs no neighbor a visit.
   claim if id == user.id and (old db).residents.row(id)?.owner == id { succeeds }
   claim if succeeds { db.has_paused(id) }
+
+  // If they can't sign in, a coordinator can do it for them.
+  claim if roles.is_coordinator(user.role) and (old db).resident(id) is some(was) {
+    if not was.has_account or (old tx.members).get(id)?.disabled == true { succeeds }
+  }
 
   claim every key: Text {
     db.pledges.row(key) == (old db).pledges.row(key) or (old db).pledges.row(key)?.resident_id == id

@@ -1,9 +1,8 @@
 import test_tabs { css, open_tab }
-import server/scenarios { becomes_true, checkpoint, kill, start, wait }
+import server/scenarios { TestClient, becomes_true, checkpoint, kill, start, wait }
 import ./account { join_by_form, joined, signed_in }
-import ./board
 import ./doors
-import ./helpers { details_of, february, march, resident, visit, volunteer }
+import ./helpers { details_of, february, march, resident, volunteer }
 import ./main { play }
 import ./my_visits
 import ./people { invited }
@@ -188,4 +187,71 @@ test "once enabled, a resident is told who paused their visits, and alone decide
     grace.send(Server.people.set_disabled(id, true))
     expect grace.send(Server.residents.resume(id)) fails e and e.kind is :forbidden
   })
+}
+
+type Who = edith | grace | tom
+type Step = pause(Who) | resume(Who) | disable_or_enable | promote_or_demote | pass_a_day | restart
+type Steps = List<Step> where it.size <= 12
+
+test "whatever is done to an account, each pause is decided by whom the rules say" (steps: Steps)
+    with test_tabs {
+  set_time_limit(5m)
+  play(() => {
+    ((_, id), (tom, _), grace) = (resident("Edith"), volunteer("Tom"), signed_in("admin"))
+    var is_disabled = false, is_promoted = false, paused_by: Who? = none
+
+    // These last steps show whose pause it is, whatever the drawn ones have left.
+    probes: List<Step> = [:resume(:grace), :disable_or_enable, :resume(:grace), :pause(:grace)]
+    for step in steps + probes {
+      match step {
+        :pause(:edith) | :resume(:edith) if is_disabled => {}
+        :pause(:edith) => {
+          signed_in("Edith").send(Server.residents.pause(id))
+          paused_by = :edith
+        }
+        :resume(:edith) => {
+          signed_in("Edith").send(Server.residents.resume(id))
+          paused_by = none
+        }
+        :pause(:grace) => {
+          expect is_refused(grace, Server.residents.pause(id)) == not is_disabled
+          if is_disabled and paused_by is none { paused_by = :grace }
+        }
+        :resume(:grace) => {
+          may_resume = is_disabled and paused_by != :edith
+          expect is_refused(grace, Server.residents.resume(id)) == not may_resume
+          if may_resume { paused_by = none }
+        }
+        :pause(:tom) => expect is_refused(tom, Server.residents.pause(id))
+        :resume(:tom) => expect is_refused(tom, Server.residents.resume(id))
+        :disable_or_enable => {
+          is_disabled = not is_disabled
+          grace.send(Server.people.set_disabled(id, is_disabled))
+        }
+        :promote_or_demote => {
+          is_promoted = not is_promoted
+          grace.send(Server.people.set_role(id, if is_promoted { :coordinator } else { :resident }))
+        }
+        :pass_a_day => helpers.pass_days(1)
+        :restart => {
+          kill()
+          start([])
+        }
+      }
+
+      expect tom.send(Server.doors.one(id)).door.is_paused == (paused_by is not none)
+    }
+
+    is_listed = grace.open_tab("/board").is_visible("Paused, and can't sign in")
+    expect is_listed == (is_disabled and paused_by == :edith)
+  })
+}
+
+fn is_refused(client: TestClient, call: calls.ExportCall<()>) -> Bool {
+  client.send(call) catch e {
+    expect e.kind is :forbidden
+    return true
+  }
+
+  false
 }
