@@ -3,7 +3,6 @@
 ## Open questions about the spec
 Each has the answer that the app gives today.
 
-- **Who speaks for a resident whose account is disabled?** Nobody. They stay on the board but can't sign in, so their visits can't be paused, and if they were paused they're never flagged again. A coordinator can only enable them, or take them off and add them afresh without their history. Letting coordinators speak for them would let one override any resident's pause by disabling them.
 - **Who corrects a false visit?** Only its writer, while they're a volunteer. After that it stays, and still counts as when the resident was last seen.
 
 ## Rules that must always hold
@@ -15,9 +14,13 @@ Each has the answer that the app gives today.
 - **Coordinators** are volunteers too. Only they see the gaps, ask others to pledge, and manage accounts.
 - Only a volunteer and the coordinators see when that volunteer is away.
 - Only its writer and the coordinators see the note on a call.
+- Only coordinators learn that an account is disabled. Volunteers see every pause alike.
 
 ### Residents
-- Nobody else changes a resident's interval or details, or pauses or resumes their visits. A coordinator does so only for a resident who has no account.
+- Nobody else changes a resident's interval or details. A coordinator does so only for a resident who has no account.
+- Nobody else pauses or resumes their visits, except a coordinator while they have no account or it's disabled.
+- A pause that a resident made is ended by nobody else while they're on the board, whatever is done to their account. It stays theirs if a coordinator pauses again.
+- A resident who can sign in can end either kind of pause.
 - A resident who can sign in can pause at any time. While they're paused, no gap is flagged for them, and nobody is asked or pledged to visit.
 - Only the resident or a coordinator takes a resident off the board. Their calls and pledges go with them.
 
@@ -50,6 +53,9 @@ Each has the answer that the app gives today.
 - A pledge for today closes a gap that's already too long, if the days that are left are few enough. The resident still shows as overdue, and the gap is back tomorrow unless a visit is logged.
 - A resident is shown their latest 30 visits, and a volunteer the latest 30 calls at a door.
 - A pause calls off the resident's requests and pledges, and resuming doesn't bring them back. Once they resume, a call can be logged for a day on which they were paused, since past pauses aren't kept.
+- A resident's screen says so if a coordinator paused their visits. If they then send a pause themselves, as from a screen that's out of date, it becomes their own and keeps its date.
+- An account holder's pause that an earlier version saved is their own.
+- A disabled resident whose own pause stands is listed under "Worth checking on today" as "Paused, and can't sign in", until a coordinator enables them or takes them off.
 - Resuming doesn't restart the count of days since the last visit.
 - Entering time away takes back that volunteer's pledges on those days. Removing it doesn't bring them back.
 - If two coordinators answer an offer to volunteer, the first answer stands and the second is refused.

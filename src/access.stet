@@ -2,10 +2,11 @@
 // test the user themselves. Only the `read_` functions can look inside a private row.
 import calls
 import server/backend { User }
+import server/members { Members }
 import server/private_rows { Private }
 import ../share/days { Span }
 import ./roles { is_coordinator, is_volunteer }
-import ./state { Absence, Call, Pledge, Profile, Resident, State, inside }
+import ./state { Absence, Call, Pledge, Profile, Resident, State, inside, is_disabled }
 
 // ## Accounts
 
@@ -46,7 +47,21 @@ pub fn speaks_for(user: User, id: Str, saved: Resident) -> Bool {
 
 pub fn resident_to_change(db: State, user: User, id: Str) -> Resident {
   saved = resident(db, user, id)
-  if not speaks_for(user, id, saved) { fail calls.forbidden("That's for the resident to decide.") }
+  if not speaks_for(user, id, saved) { fail calls.forbidden(for_the_resident) }
+  saved
+}
+
+// Each refusal is the same, so that none tells a volunteer whether an account is disabled.
+const for_the_resident = "That's for the resident to decide."
+
+pub fn resident_to_pause(db: State, accounts: Members, user: User, id: Str) -> Resident {
+  if is_coordinator(user.role) and is_disabled(accounts, id) { return resident(db, user, id) }
+  resident_to_change(db, user, id)
+}
+
+pub fn resident_to_resume(db: State, accounts: Members, user: User, id: Str) -> Resident {
+  saved = resident_to_pause(db, accounts, user, id)
+  if saved.has_own_pause() and id != user.id { fail calls.forbidden(for_the_resident) }
   saved
 }
 

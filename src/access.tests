@@ -83,6 +83,29 @@ test "only a coordinator can tell whether a volunteer is away at all" with scena
   })
 }
 
+// The search knows Edith's password and would sign in as her, so the scene tries that route itself.
+test "only a coordinator can tell that a resident's account is disabled, or who paused for them"
+    with scenarios {
+  set_time_limit(5m)
+  two_worlds.run(play, except: ["POST /_calls/account/sign_in"], worlds => {
+    ((edith, id), (walter, _), (tom, _)) =
+      (helpers.resident("Edith"), helpers.resident("Walter"), volunteer("Tom"))
+    (grace, pausing) = (signed_in("admin"), Server.residents.pause(id))
+    _ = worlds.secretly_either(
+      owner: grace,
+      outsiders: [tom, walter, anonymous()],
+      () => edith.post_call(pausing),
+      () => {
+        grace.send(Server.people.set_disabled(id, true))
+        grace.post_call(pausing)
+      },
+    )
+
+    for attempt in [pausing, Server.residents.resume(id)] { _ = tom.post_call(attempt) }
+    _ = tom.post_call(Server.account.sign_in("edith@example.com", "a-wrong-guess"))
+  })
+}
+
 test "only a coordinator can tell what someone's email address is" with scenarios {
   set_time_limit(5m)
   two_worlds.run(play, worlds => {

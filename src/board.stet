@@ -1,5 +1,6 @@
 // What coordinators see: each resident's gaps, and the time away and the pledges behind them.
 import server/backend { Now, Staff, User }
+import server/members { Members }
 import ../share/days { Day, Span }
 import ../share/details { Contact }
 import ./access
@@ -7,7 +8,7 @@ import ./doors { Door }
 import ./outlook { Outlook }
 import ./plans { Plan }
 import ./roles
-import ./state { State }
+import ./state { database, State, is_disabled }
 
 pub data Regular { key id: Text, name: Text, has_left: Bool, visited: List<Day>, away: List<Span> }
 
@@ -73,6 +74,28 @@ export query volunteers(staff: Staff, now: Now, db: State) -> List<Volunteer> {
   }
 
   found.sorted_by(volunteer => volunteer.contact.name[..])
+}
+
+pub data LockedOut { key id: Text, has_own_pause: Bool }
+
+// The residents whose accounts are disabled. A Door doesn't say that, since volunteers get those.
+export query locked_out(staff: Staff) -> List<LockedOut> {
+  find_locked_out(database.state().value, database.members().value, User.of_staff(staff))
+}
+
+fn find_locked_out(db: State, accounts: Members, user: User) -> List<LockedOut> {
+  require roles.is_coordinator(user.role)
+  claim succeeds and every id: Text {
+    (any found in result { found.id == id }) == (db.residents.has(id) and is_disabled(accounts, id))
+  }
+
+  claim succeeds and every found in result {
+    db.resident(found.id) is some(saved) and found.has_own_pause == saved.has_own_pause()
+  }
+
+  access.resident_ids(db, user)
+    .filter(id => is_disabled(accounts, id))
+    .map(id => LockedOut { id, has_own_pause: access.resident(db, user, id).has_own_pause() })
 }
 
 fn forecast(db: State, user: User, id: Str, today: Day) -> Forecast {

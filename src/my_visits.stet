@@ -12,6 +12,7 @@ pub data MyVisits {
   today: Day,
   details: Details,
   is_paused: Bool,
+  is_paused_by_coordinator: Bool,
   pledged: List<Plan>,
   visits: List<LoggedCall>,
 }
@@ -45,6 +46,7 @@ export query get(user: User, now: Now, db: State) -> MyVisits? {
     today,
     details: resident.details,
     is_paused: resident.is_paused(),
+    is_paused_by_coordinator: resident.is_paused_by_coordinator,
     pledged: plans.for_resident(db, user, user.id, today).filter(plan => plan.standing is :pledged),
     visits: door_calls.latest_visits(db, user),
   }

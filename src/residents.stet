@@ -46,6 +46,9 @@ export mutation pause(user: User, edit db: State, edit tx: Tx, id: Text) {
   claim if id == user.id and (old db).residents.row(id)?.owner == id { succeeds }
   claim if succeeds { db.has_paused(id) }
 
+  // Their pause is their own, even if a coordinator's was there first.
+  claim if succeeds and id == user.id { db.resident(id)?.is_paused_by_coordinator == false }
+
   // If they can't sign in, a coordinator can do it for them.
   claim if roles.is_coordinator(user.role) and (old db).resident(id) is some(was) {
     if not was.has_account or (old tx.members).get(id)?.disabled == true { succeeds }
@@ -58,22 +61,35 @@ export mutation pause(user: User, edit db: State, edit tx: Tx, id: Text) {
   // Otherwise a server that's short of memory would refuse it.
   claim if succeeds and not (old db).has_paused(id) { Tx.allow_when_full called }
 
-  resident = access.resident_to_change(db, user, id)
-  if resident.is_paused() { return }
+  resident = access.resident_to_pause(db, tx.members, user, id)
+  if resident.is_paused() {
+    if id == user.id and resident.is_paused_by_coordinator {
+      tx.allow_when_full()
+      db.residents.put(id, Private(id, Resident { ..resident, is_paused_by_coordinator: false }))
+    }
+
+    return
+  }
+
   tx.allow_when_full()
   today = db.today(tx.now)
   tell_those_expected(db, edit tx, user, id)
-  db.residents.put(id, Private(id, Resident { ..resident, paused_on: today }))
+  paused = Resident { ..resident, paused_on: today, is_paused_by_coordinator: id != user.id }
+  db.residents.put(id, Private(id, paused))
   broken_plans.call_off_visits_to(edit db, id, today)
 }
 
-export mutation resume(user: User, edit db: State, id: Text) {
+export mutation resume(user: User, edit db: State, edit tx: Tx, id: Text) {
+  // A resident can end either kind of pause.
+  claim if id == user.id and (old db).residents.row(id)?.owner == id { succeeds }
   claim if succeeds {
-    (old db).resident(id) is some(was) and db.resident(id) == Resident { ..was, paused_on: none }
+    (old db).resident(id) is some(was)
+      and db.resident(id) == Resident { ..was, paused_on: none, is_paused_by_coordinator: false }
   }
 
-  resident = access.resident_to_change(db, user, id)
-  db.residents.put(id, Private(id, Resident { ..resident, paused_on: none }))
+  resident = access.resident_to_resume(db, tx.members, user, id)
+  resumed = Resident { ..resident, paused_on: none, is_paused_by_coordinator: false }
+  db.residents.put(id, Private(id, resumed))
 }
 
 export mutation remove(user: User, edit db: State, edit tx: Tx, id: Text) {

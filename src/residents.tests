@@ -1,3 +1,4 @@
+import tasks
 import test_tabs { css, open_tab }
 import server/scenarios { TestClient, becomes_true, checkpoint, kill, start, wait }
 import ./account { join_by_form, joined, signed_in }
@@ -53,7 +54,7 @@ test "a resident changes their interval, pauses, resumes and leaves" with test_t
   })
 }
 
-test "nobody else can change, pause or resume the visits of a resident who has an account" {
+test "nobody else can change, pause or resume the visits of a resident who can sign in" {
   play(() => {
     (_, edith_id) = resident("Edith")
     change = Edit.of(details_of("Edith"), details_of("Edith", interval: 30))
@@ -186,6 +187,37 @@ test "once enabled, a resident is told who paused their visits, and alone decide
 
     grace.send(Server.people.set_disabled(id, true))
     expect grace.send(Server.residents.resume(id)) fails e and e.kind is :forbidden
+  })
+}
+
+test "a resident who pauses on top of a coordinator's pause makes it their own" {
+  play(() => {
+    ((_, id), grace) = (resident("Edith"), signed_in("admin"))
+    grace.send(Server.people.set_disabled(id, true))
+    grace.send(Server.residents.pause(id))
+    grace.send(Server.people.set_disabled(id, false))
+    helpers.pass_days(1)
+    signed_in("Edith").send(Server.residents.pause(id))
+    grace.send(Server.people.set_disabled(id, true))
+    expect is_refused(grace, Server.residents.resume(id))
+  })
+}
+
+test "a resident's pause stands if it's accepted as a coordinator disables, pauses and resumes" {
+  play(() => {
+    ((edith, id), grace) = (resident("Edith"), signed_in("admin"))
+    simulate(only: [], () => {
+      (hers, _) = tasks.all(
+        () => edith.post_call(Server.residents.pause(id)),
+        () => {
+          grace.send(Server.people.set_disabled(id, true))
+          grace.send(Server.residents.pause(id))
+          grace.post_call(Server.residents.resume(id))
+        },
+      )
+
+      expect grace.send(Server.doors.one(id)).door.is_paused == (hers.status() < 300)
+    })
   })
 }
 

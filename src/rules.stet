@@ -36,13 +36,33 @@ fn profiles_match_accounts(after: State, tx: Tx) -> Bool {
 
 // ## Residents
 
-// A coordinator may take anyone off the board, but speaks only for those who have no account.
+// A coordinator may take anyone off the board, but speaks only for those who have no account. For
+// someone whose account is disabled, they may change the pause and nothing else.
 fn wishes_are_respected(before: State, after: State, tx: Tx) -> Bool {
   after.residents.all_changes(before.residents, (id, was, now) => {
     if id == tx.user_id { return true }
     if not roles.is_coordinator(tx.role) { return false }
-    saved = now else return true
-    not opened(saved).has_account and not (was is some(earlier) and opened(earlier).has_account)
+    saved = opened(now else return true)
+    earlier = opened(was else return not saved.has_account)
+    if not earlier.has_account { return not saved.has_account }
+    is_disabled(tx.members, id)
+      and saved.has_account
+      and saved.details == earlier.details
+      and saved.since == earlier.since
+  })
+}
+
+// This doesn't look at the account, so nothing that's done to that lets anyone else in. It also
+// keeps a pause from being saved as someone else's.
+fn own_pauses_stand(before: State, after: State, tx: Tx) -> Bool {
+  after.residents.all_changes(before.residents, (id, was, now) => {
+    saved = opened(now else return true)
+    if id != tx.user_id {
+      return saved.has_own_pause() == (was is some(earlier) and opened(earlier).has_own_pause())
+    }
+
+    not saved.is_paused_by_coordinator
+      or (was is some(earlier) and opened(earlier).is_paused_by_coordinator)
   })
 }
 

@@ -20,9 +20,24 @@ pub type Service = not_begun | active | ended(Day)
 pub data Profile { contact: Contact, service: Service = :not_begun, has_offered: Bool = false }
 
 // Someone who has asked for visits, on the day `since`.
-pub data Resident { details: Details, has_account: Bool, since: Day, paused_on: Day? = none }
+pub data Resident {
+  details: Details,
+  has_account: Bool,
+  since: Day,
+  paused_on: Day? = none,
+  is_paused_by_coordinator: Bool = false,
+}
 
 pub fn Resident.is_paused(self) -> Bool { @paused_on is not none }
+
+// Only someone who has an account can have paused for themselves.
+pub fn Resident.has_own_pause(self) -> Bool {
+  @has_account and @is_paused() and not @is_paused_by_coordinator
+}
+
+pub fn is_disabled(accounts: members.Members, id: Str) -> Bool {
+  accounts.get(id)?.disabled == true
+}
 
 // Only a call at which the resident was seen is a visit.
 pub type Outcome = visited | no_answer
@@ -139,6 +154,12 @@ pub State is saved_state.Stored {
     kept_wishes =
       tx.keeps_rule("nobody overrides a resident's wishes", wishes_are_respected(before, after, tx))
     proved require kept_wishes
+
+    kept_own_pause = tx.keeps_rule(
+      "a resident's own pause is ended by nobody else",
+      own_pauses_stand(before, after, tx),
+    )
+    proved require kept_own_pause
 
     kept_calls = tx.keeps_rule(
       "a volunteer logs only their own calls, for days that have come",

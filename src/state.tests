@@ -117,6 +117,54 @@ test "nobody overrides a resident's wishes" {
   expect not is_allowed("tom", :volunteer, db => remove_walter(edit db))
 }
 
+const active = Resident {
+  details: Details { name: "Ann", address: "Here" },
+  has_account: true,
+  since: 0,
+}
+
+// This is also how a pause reads if it was saved before anyone recorded whose it was.
+const own_pause = Resident { ..active, paused_on: today }
+const coordinators_pause = Resident { ..own_pause, is_paused_by_coordinator: true }
+
+// Returns whether the rules let someone else make this change to the row of an account's holder.
+fn may_rewrite(role: Role, is_disabled: Bool, was: Resident, now: Resident) -> Bool {
+  var tx = saved_state.fake_tx("grace", days.date_of(today).start_of_day(), role.rank)
+  id = copy members.add_account(edit tx, "ann", members.no_password(), database).id
+  if is_disabled {
+    members.disable(edit tx, id, members.allowed_by_app(), database)
+  }
+
+  var before = State {}, after = State {}
+  before.residents.insert(id, Private(id, was))
+  after.residents.insert(id, Private(id, now))
+  saved_state.run_rules(before, after, edit tx)
+  tx.broken_rule is none
+}
+
+test "while an account is disabled, a coordinator may pause and end that pause, and no more" {
+  (role, is_disabled) = (each(Role.volunteer, Role.coordinator), each(false, true))
+  may_pause = role is :coordinator and is_disabled
+  expect may_rewrite(role, is_disabled, active, coordinators_pause) == may_pause
+  expect may_rewrite(role, is_disabled, coordinators_pause, active) == may_pause
+
+  changed = each(
+    Resident { ..active, details: Details { ..active.details, interval: 30 } },
+    Resident { ..active, since: 1 },
+    Resident { ..active, has_account: false },
+  )
+  expect not may_rewrite(role, is_disabled, active, changed)
+}
+
+test "a resident's own pause is ended by nobody else" {
+  (was, now) = each((own_pause, active), (own_pause, coordinators_pause), (active, own_pause))
+  expect not may_rewrite(:coordinator, is_disabled: true, was: was, now: now)
+
+  paused = each(own_pause, coordinators_pause)
+  is_paused = is_allowed("ann", :resident, db => db.residents.put("ann", Private("ann", paused)))
+  expect is_paused == (paused == own_pause)
+}
+
 test "a volunteer logs only their own calls, for days that have come" {
   expect is_allowed("tom", :volunteer, db => db.calls.put("new", call_on_edith("tom", today)))
   expect not is_allowed("tom", :resident, db => db.calls.put("new", call_on_edith("tom", today)))

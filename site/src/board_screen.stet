@@ -1,7 +1,7 @@
 // The coordinators' first screen: who would go unseen, and when.
 import icons { Icon }
 import ../../share/days { Span }
-import ../../src/board { Board, Forecast }
+import ../../src/board { Board, Forecast, LockedOut }
 import ../../src/doors { Door }
 import ../../src/people
 import ../../src/time_zone
@@ -17,6 +17,7 @@ data Flag { forecast: Forecast, gap: Span }
 view BoardScreen() at "/board" in Shell {
   live whole = await Server.board.get()
   live accounts = await Server.people.list()
+  live locked_out = await Server.board.locked_out()
   live zone = await Server.time_zone.get()
   live offers = @accounts.count(person => person.has_offered)
   live flags = @whole.forecasts
@@ -53,7 +54,7 @@ view BoardScreen() at "/board" in Shell {
         }
       </div>
     </section>
-    <WorthChecking whole={@whole}/>
+    <WorthChecking whole={@whole} locked_out={@locked_out}/>
     <EveryoneAhead whole={@whole}/>
   </main>
 }
@@ -81,10 +82,16 @@ view Totals(whole: Board, gap_count: Int) {
   </dl>
 }
 
-// These may not be gaps, since a regular can be at home and still not have been.
-view WorthChecking(whole: Board) {
-  live worrying = active_doors(whole)
-    .filter(door => door.is_overdue or door.unanswered_on is not none)
+// These may not be gaps, since a regular can be at home and still not have been. Someone whose own
+// pause stands while they can't sign in is here too, as nobody can end it.
+view WorthChecking(whole: Board, locked_out: List<LockedOut>) {
+  live worrying = whole.forecasts
+    .map(forecast => copy forecast.door)
+    .filter(door => if door.is_paused {
+      locked_out.any(it => it.id == door.id and it.has_own_pause)
+    } else {
+      door.is_overdue or door.unanswered_on is not none
+    })
     .sorted_by(door => door.last_seen else 0)
 
   if @worrying.is_empty() { return }
@@ -99,7 +106,11 @@ view WorthChecking(whole: Board) {
               "{words.last_seen(door.last_seen, whole.today)}. Happy to go {words.day_count(door.details.interval)}."
             </small>
           </div>
-          <DoorBadges door={door}/>
+          if door.is_paused {
+            <span class="badges"><span class="badge danger">"Paused, and can't sign in"</span></span>
+          } else {
+            <DoorBadges door={door}/>
+          }
         </li>
       }
     </ul>

@@ -36,7 +36,12 @@ view Visits(mine: MyVisits) {
   </header>
   if mine.is_paused {
     <p class="alert warning" role="status">
-      "Your visits are paused. Volunteers are asked not to call until you resume them."
+      if mine.is_paused_by_coordinator {
+        "A coordinator paused your visits."
+      } else {
+        "Your visits are paused."
+      }
+      " Volunteers are asked not to call until you resume them."
     </p>
   }
   if not mine.pledged.is_empty() {

@@ -1,5 +1,5 @@
 // What residents can do about their visits. A coordinator has the same buttons for a resident who
-// has no account.
+// has no account, and the pause for one whose account is disabled.
 import editing { Draft }
 import icons { Icon }
 import widgets/dialog

@@ -1,8 +1,9 @@
 // One resident, as volunteers and coordinators see them.
 import router
 import ../../src/account
+import ../../src/board
 import ../../src/door_calls
-import ../../src/doors { DoorPage }
+import ../../src/doors { Door, DoorPage }
 import ./call_log { CallLog, LogCallButton }
 import ./details_views { DetailsList }
 import ./door_badges { DoorBadges }
@@ -44,13 +45,13 @@ view ResidentScreen(id: Text) at "/residents/{id}" in Shell {
     }
     if @me.role is :coordinator { <ResidentAhead id={id} today={@page.today}/> }
     <div class="columns">
-      <About page={@page} may_remove={@me.role is :coordinator}/>
+      <About page={@page} is_coordinator={@me.role is :coordinator}/>
       <CallLog logged={@logged}/>
     </div>
   </main>
 }
 
-view About(page: DoorPage, may_remove: Bool) {
+view About(page: DoorPage, is_coordinator: Bool) {
   live details = page.door.details
 
   <section>
@@ -59,12 +60,13 @@ view About(page: DoorPage, may_remove: Bool) {
     if not page.has_account {
       <p class="muted">"They have no account, so a coordinator speaks for them."</p>
     }
+    if is_coordinator { <WhileLockedOut door={page.door}/> }
     <div class="row">
       if page.may_change {
         <PauseButton id={page.door.id} is_paused={page.door.is_paused}/>
         <ChangeDetailsButton id={page.door.id} details={@details}/>
       }
-      if may_remove {
+      if is_coordinator {
         <RemoveButton
           id={page.door.id}
           label="Take off the board"
@@ -73,4 +75,20 @@ view About(page: DoorPage, may_remove: Bool) {
       }
     </div>
   </section>
+}
+
+// For coordinators. It draws nothing unless this resident's account is disabled.
+view WhileLockedOut(door: Door) {
+  live locked_out = Server.board.locked_out()
+
+  found = (@locked_out else return).first_where(it => it.id == door.id) else return
+  if found.has_own_pause {
+    <p class="muted">
+      "Their account is disabled, and only they can end their own pause. You can "
+      <a href="/people">"enable their account"</a>", or take them off the board."
+    </p>
+  } else {
+    <p class="muted">"Their account is disabled, so a coordinator can pause or resume for them."</p>
+    <p><PauseButton id={door.id} is_paused={door.is_paused}/></p>
+  }
 }
