@@ -1,8 +1,11 @@
+import test_tabs { css }
 import server/scenarios { kill, start }
 import ./account { signed_in }
+import ./doors
 import ./helpers { february, march, pass_days, resident, visit, volunteer }
 import ./main { play }
 import ./my_visits
+import ./people
 import ./residents
 
 with scenarios
@@ -96,6 +99,54 @@ test "only the volunteer who logged a call can remove it" {
     }
 
     tom.send(removing)
+    expect tom.send(Server.door_calls.at_door(id)).is_empty()
+  })
+}
+
+// ## A call whose writer has left
+
+test "a coordinator removes a false visit once its writer has left" with test_tabs {
+  play(() => {
+    ((mei, id), (tom, tom_id), (priya, _)) = (resident("Mei"), volunteer("Tom"), volunteer("Priya"))
+    priya.send(visit(id, february(15)))
+    tom.send(visit(id, february(28)))
+    (grace, page) = (signed_in("admin"), "/residents/{id}")
+    removing = Server.door_calls.remove(grace.send(Server.door_calls.at_door(id))[0].id)
+    expect grace.send(removing) fails e and e.kind is :forbidden
+    expect grace.open_tab(page).count(css(".calls button")) == 0
+
+    grace.send(Server.people.set_disabled(tom_id, true))
+    expect priya.send(removing) fails e and e.kind is :forbidden
+    expect priya.open_tab(page).texts(css(".calls li"))
+      == ["Tom visited Sun, Feb 28", "Priya visited Mon, Feb 15 Remove"]
+
+    tab = grace.open_tab(page)
+    tab.click("Remove")
+    expect tab.is_visible("Remove Tom's call of Sun, Feb 28?")
+    expect grace.send(Server.door_calls.at_door(id)).size == 2
+    tab.click("Remove it")
+    door = grace.send(Server.doors.one(id)).door
+    expect door.last_seen == february(15).day_number() and door.is_overdue
+    expect mei.open_tab("/").texts(css(".visits li > div")) == ["Priya Mon, Feb 15 · 14 days ago"]
+  })
+}
+
+test "a call is its writer's alone again once they're back, even from a screen that's behind"
+    with test_tabs {
+  play(() => {
+    ((_, id), (tom, tom_id), grace) = (resident("Mei"), volunteer("Tom"), signed_in("admin"))
+    tom.send(visit(id, february(28)))
+    grace.send(Server.people.set_role(tom_id, :resident))
+    tab = grace.open_tab("/residents/{id}")
+    tab.click("Remove")
+    tab.set_network(:late_request(2s))
+    tab.click("Remove it")
+    grace.send(Server.people.set_role(tom_id, :volunteer))
+    test_tabs.wait(10s)
+    expect tab.has_text(css("body"), "Only the volunteer who logged a call can remove it")
+
+    [call] = tom.send(Server.door_calls.at_door(id)) else panic("his call is still there")
+    tom.send(Server.door_calls.remove(call.id))
     expect tom.send(Server.door_calls.at_door(id)).is_empty()
   })
 }
