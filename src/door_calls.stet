@@ -221,6 +221,17 @@ export mutation log(
 
 // For a call that was logged by mistake.
 export mutation remove(user: User, edit db: State, id: Text) {
+  // Someone can always remove a call: its writer while they're a volunteer, and then a coordinator.
+  claim succeeds
+    == ((old db).calls.row(id) is some(row)
+      and inside(row)?.volunteer_id is some(writer)
+      and ((roles.is_volunteer(user.role) and writer == user.id)
+        or (roles.is_coordinator(user.role) and not (old db).is_volunteering(writer))))
+  claim if succeeds { db.calls.row(id) is none }
+  claim every other: Text {
+    other == id or identical(db.calls.row(other), (old db).calls.row(other))
+  }
+
   access.check_is_own_call(db, user, id)
   db.calls.remove(id)
 }
