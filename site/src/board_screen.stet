@@ -107,7 +107,9 @@ view WorthChecking(whole: Board, locked_out: List<LockedOut>) {
             </small>
           </div>
           if door.is_paused {
-            <span class="badges"><span class="badge danger">"Paused, and can't sign in"</span></span>
+            <span class="badges">
+              <span class="badge danger">"Paused, and can't sign in"</span>
+            </span>
           } else {
             <DoorBadges door={door}/>
           }

@@ -82,6 +82,7 @@ view WhileLockedOut(door: Door) {
   live locked_out = Server.board.locked_out()
 
   found = (@locked_out else return).first_where(it => it.id == door.id) else return
+
   if found.has_own_pause {
     <p class="muted">
       "Their account is disabled, and only they can end their own pause. You can "
