@@ -1,10 +1,5 @@
 # Notes
 
-## Open questions about the spec
-Each has the answer that the app gives today.
-
-- **Who corrects a false visit?** Only its writer, while they're a volunteer. After that it stays, and still counts as when the resident was last seen.
-
 ## Rules that must always hold
 
 ### Who may see and do what
@@ -26,6 +21,7 @@ Each has the answer that the app gives today.
 
 ### Visits
 - Nobody logs a call in someone else's name, or for a day that hasn't come.
+- While someone is a volunteer, nobody else removes their calls, unless the resident leaves the board. While they aren't one, any coordinator can remove them.
 - Nobody is their own visitor. A resident who also volunteers can't log a call at their own door, pledge a visit there or be asked for one.
 - While a resident is paused, no call is logged for a day after the pause began.
 - A regular is anyone who visited in the past 30 days. That includes a stand-in, so one kept pledge ends the rest of a gap for as long as that volunteer is at home.
@@ -48,7 +44,7 @@ Each has the answer that the app gives today.
 - Nobody approves a new resident. Anyone with an email address can put any name and address on the board, and can do so again after being taken off, unless they're disabled.
 - A coordinator adds a resident who doesn't use a computer, and speaks for them. Such an entry can't be handed over to an account later.
 - Time away includes its first and its last day.
-- Time away and pledges can be up to a year ahead. A call can be logged up to 30 days late, and only its writer can remove it. A volunteer can log one visit and one unanswered knock at a door each day.
+- Time away and pledges can be up to a year ahead. A call can be logged up to 30 days late. A volunteer can log one visit and one unanswered knock at a door each day.
 - A volunteer can pledge a visit without being asked. A pledge shows as kept once they log a visit for that day, and stays listed for a week after it.
 - A pledge for today closes a gap that's already too long, if the days that are left are few enough. The resident still shows as overdue, and the gap is back tomorrow unless a visit is logged.
 - A resident is shown their latest 30 visits, and a volunteer the latest 30 calls at a door.

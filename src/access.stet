@@ -103,12 +103,18 @@ pub fn read_call(user: User, row: Private<Call>) -> Call? {
   }
 }
 
-pub fn check_is_own_call(db: State, user: User, id: Str) {
+pub fn may_remove_call(db: State, user: User, call: Call) -> Bool {
+  (is_volunteer(user.role) and call.volunteer_id == user.id)
+    or (is_coordinator(user.role) and not db.is_volunteering(call.volunteer_id))
+}
+
+pub fn check_may_remove_call(db: State, user: User, id: Str) {
   check_is_volunteer(user)
   row = db.calls.get(id) else fail calls.not_found("That call has already been removed.")
-  if read_call(user, row)?.volunteer_id != user.id {
-    fail calls.forbidden("Only the volunteer who logged a call can remove it.")
-  }
+  if read_call(user, row) is some(call) and may_remove_call(db, user, call) { return }
+  fail calls.forbidden(
+    "Only the volunteer who logged a call can remove it, or a coordinator once they've left."
+  )
 }
 
 // ## Time away

@@ -20,6 +20,7 @@ pub data LoggedCall {
   outcome: Outcome,
   note: Text,
   is_mine: Bool,
+  may_remove: Bool,
 }
 
 const most_listed = 30
@@ -68,9 +69,11 @@ pub fn latest_visits(db: State, user: User) -> List<LoggedCall> {
 fn logged_call(db: State, user: User, id: Str) -> LoggedCall? {
   claim if result is some(call) { call.id == id }
 
-  Call { day, volunteer_id, outcome, note } = try access.read_call(user, try db.calls.get(id))
+  saved = try access.read_call(user, try db.calls.get(id))
+  may_remove = access.may_remove_call(db, user, saved)
+  Call { day, volunteer_id, outcome, note } = saved
   by = db.name_of(volunteer_id)
-  LoggedCall { id, day, by, outcome, note, is_mine: volunteer_id == user.id }
+  LoggedCall { id, day, by, outcome, note, is_mine: volunteer_id == user.id, may_remove }
 }
 
 // The calls at one door from a day onward, newest first.
@@ -219,7 +222,7 @@ export mutation log(
   )
 }
 
-// For a call that was logged by mistake.
+// For a call that was logged by mistake, or never made.
 export mutation remove(user: User, edit db: State, id: Text) {
   // Someone can always remove a call: its writer while they're a volunteer, and then a coordinator.
   claim succeeds
@@ -232,6 +235,6 @@ export mutation remove(user: User, edit db: State, id: Text) {
     other == id or identical(db.calls.row(other), (old db).calls.row(other))
   }
 
-  access.check_is_own_call(db, user, id)
+  access.check_may_remove_call(db, user, id)
   db.calls.remove(id)
 }

@@ -1,3 +1,4 @@
+import tasks
 import test_tabs { css }
 import server/scenarios { kill, start }
 import ./account { signed_in }
@@ -89,7 +90,7 @@ test "a resident can't log a call, or list a neighbor's" {
   })
 }
 
-test "only the volunteer who logged a call can remove it" {
+test "while they're a volunteer, only the one who logged a call can remove it" {
   play(() => {
     ((edith, id), (tom, _)) = (resident("Edith"), volunteer("Tom"))
     tom.send(visit(id, march(1)))
@@ -148,5 +149,29 @@ test "a call is its writer's alone again once they're back, even from a screen t
     [call] = tom.send(Server.door_calls.at_door(id)) else panic("his call is still there")
     tom.send(Server.door_calls.remove(call.id))
     expect tom.send(Server.door_calls.at_door(id)).is_empty()
+  })
+}
+
+test "when two coordinators remove a call as its writer comes back, at most one succeeds" {
+  play(() => {
+    ((_, id), (tom, tom_id)) = (resident("Mei"), volunteer("Tom"))
+    (grace, (hal, _)) = (signed_in("admin"), people.invited("Hal", :coordinator))
+    tom.send(visit(id, february(28)))
+    removing = Server.door_calls.remove(tom.send(Server.door_calls.at_door(id))[0].id)
+    grace.send(Server.people.set_role(tom_id, :resident))
+    simulate(only: [], () => {
+      (hers, his, seen_once_back) = tasks.all(
+        () => grace.post_call(removing),
+        () => hal.post_call(removing),
+        () => {
+          grace.send(Server.people.set_role(tom_id, :volunteer))
+          tom.send(Server.door_calls.at_door(id)).size
+        },
+      )
+
+      left = tom.send(Server.door_calls.at_door(id)).size
+      expect left == seen_once_back
+      expect left == 1 - [hers, his].count(reply => reply.status() < 300)
+    })
   })
 }

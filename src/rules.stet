@@ -135,8 +135,13 @@ fn calls_are_honest(before: State, after: State, tx: Tx) -> Bool {
 }
 
 fn calls_are_kept(before: State, after: State, tx: Tx) -> Bool {
-  after.calls.all_old_rows(before.calls, row => {
-    opened(row).volunteer_id == tx.user_id or not after.residents.has(row.owner)
+  after.calls.all_changes(before.calls, (_, was, now) => {
+    row = was else return true
+    writer = opened(row).volunteer_id
+    has_left = not before.is_volunteering(writer) and not after.is_volunteering(writer)
+    writer == tx.user_id
+      or not after.residents.has(row.owner)
+      or (now is none and has_left and roles.is_coordinator(tx.role))
   })
 }
 

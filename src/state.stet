@@ -168,7 +168,7 @@ pub State is saved_state.Stored {
     proved require kept_calls
 
     kept_record = tx.keeps_rule(
-      "only its writer removes a call, unless its resident leaves",
+      "only its writer removes a call, unless they or its resident have left",
       calls_are_kept(before, after, tx),
     )
     proved require kept_record

@@ -21,7 +21,7 @@ fn trip(volunteer_id: Str, first: Day, last: Day) -> Private<Absence> {
 }
 
 // Edith has an account, and Tom has visited her. Walter has none, and has been paused since day 95.
-// Sam stopped volunteering on day 80.
+// Sam visited Edith too, and stopped volunteering on day 80.
 fn sample_state() -> State {
   var sample = State {}
   sample.profiles.insert("tom", profile(:active))
@@ -29,6 +29,7 @@ fn sample_state() -> State {
   sample.residents.insert("edith", resident("edith"))
   sample.residents.insert("walter", resident("walter", has_account: false, paused_on: 95))
   sample.calls.insert("old", call_on_edith("tom", 90))
+  sample.calls.insert("sam's", call_on_edith("sam", 70))
   sample.pledges.insert("old", pledge(105))
   sample.pledges.insert("missed", pledge(94, to: "walter"))
   sample.time_away.insert("old", trip("tom", 110, 120))
@@ -172,10 +173,14 @@ test "a volunteer logs only their own calls, for days that have come" {
   expect not is_allowed("tom", :volunteer, db => db.calls.put("new", call_on_edith("tom", 101)))
 }
 
-test "only its writer removes a call, unless its resident leaves" {
+test "only its writer removes a call, unless they or its resident have left" {
   expect is_allowed("tom", :volunteer, db => db.calls.remove("old"))
   expect not is_allowed("grace", :coordinator, db => db.calls.remove("old"))
   expect not is_allowed("priya", :volunteer, db => db.calls.put("old", call_on_edith("priya", 90)))
+
+  expect is_allowed("grace", :coordinator, db => db.calls.remove("sam's"))
+  expect not is_allowed("priya", :volunteer, db => db.calls.remove("sam's"))
+  expect not is_allowed("hal", :coordinator, db => db.calls.put("sam's", call_on_edith("hal", 70)))
 }
 
 test "no call is logged for a day after a pause began" {
@@ -213,6 +218,7 @@ test "a resident's calls and pledges go when they leave the board" {
   has_left = is_allowed("edith", :resident, db => {
     db.residents.remove("edith")
     db.pledges.put("old", pledge(105, :called_off))
+    db.calls.remove("sam's")
     if removes_call { db.calls.remove("old") }
     if removes_pledge { db.pledges.remove("old") }
   })

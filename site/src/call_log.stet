@@ -63,12 +63,13 @@ view CallRow(call: LoggedCall) {
         if not call.note.is_blank() { " · “{call.note}”" }
       </small>
     </div>
-    if call.is_mine {
+    if call.may_remove {
       <button
         class="ghost small"
         on.click={
+          whose = if call.is_mine { "your" } else { "{call.by}'s" }
           if await dialog.confirm(
-            "Remove your call of {words.date(call.day)}?",
+            "Remove {whose} call of {words.date(call.day)}?",
             accept: "Remove it",
             is_destructive: true,
           ) {
