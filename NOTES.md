@@ -47,7 +47,7 @@
 - Time away and pledges can be up to a year ahead. A call can be logged up to 30 days late. A volunteer can log one visit and one unanswered knock at a door each day.
 - A volunteer can pledge a visit without being asked. A pledge shows as kept once they log a visit for that day, and stays listed for a week after it.
 - A pledge for today closes a gap that's already too long, if the days that are left are few enough. The resident still shows as overdue, and the gap is back tomorrow unless a visit is logged.
-- A resident is shown their latest 30 visits, and a volunteer the latest 30 calls at a door.
+- A resident is shown their latest 30 visits, and a volunteer the latest 30 calls at a door. A coordinator is also shown any earlier ones by former volunteers, so that they can be removed.
 - A pause calls off the resident's requests and pledges, and resuming doesn't bring them back. Once they resume, a call can be logged for a day on which they were paused, since past pauses aren't kept.
 - A resident's screen says so if a coordinator paused their visits. If they then send a pause themselves, as from a screen that's out of date, it becomes their own and keeps its date.
 - An account holder's pause that an earlier version saved is their own.

@@ -122,7 +122,8 @@ test "only a coordinator can tell what someone's email address is" with scenario
 // What a volunteer may use comes after `except`, so that a route that's added later is refused too.
 const only_for_coordinators = """
   /_calls/* except /_calls/session /_calls/sign_out /_calls/account/* /_calls/reset/*
-  /_calls/my_visits/* /_calls/doors/* /_calls/door_calls/* /_calls/time_away/* /_calls/plans/*
+  /_calls/my_visits/* /_calls/doors/* /_calls/time_away/* /_calls/plans/*
+  /_calls/door_calls/at_door /_calls/door_calls/log /_calls/door_calls/remove
   /_calls/pledges/make /_calls/pledges/accept /_calls/pledges/back_out
   /_calls/residents/ask_for_visits
   """
@@ -146,6 +147,7 @@ fn set_up_users(name: Str) -> Customer {
       "/_calls/people/*", "/_calls/residents/add", "/_calls/board/*", "/_calls/time_zone/*",
       "/_calls/doors/*", "/_calls/plans/*", "/_calls/pledges/*", "/_calls/time_away/*",
       "/_calls/door_calls/log", "/_calls/door_calls/remove",
+      "/_calls/door_calls/by_former_volunteers",
     ],
     refused: [(signed_out, "/_calls/account/me"), (visitor, only_for_coordinators)],
     leavers: [(leaver, admin.new_call(Server.people.set_disabled(leaver_id, true)))],

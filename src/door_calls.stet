@@ -1,7 +1,7 @@
 // The calls that volunteers log at a resident's door.
 import calls
 import time
-import server/backend { Tx, User }
+import server/backend { Staff, Tx, User }
 import server/private_rows { Private }
 import server/store
 import ../share/days { Day }
@@ -38,6 +38,16 @@ fn latest(db: State, user: User, resident_id: Str) -> List<LoggedCall> {
   ids = newest_first.limit(most_listed).keys()
   prove every id in ids { db.calls.row(id)?.owner == resident_id }
   ids.filter_map(id => logged_call(db, user, id))
+}
+
+// Every call at one door whose writer is no longer a volunteer, newest first. A false one may lie
+// behind the latest calls, and still be when the resident was last seen.
+export query by_former_volunteers(staff: Staff, db: State, resident_id: Text) -> List<LoggedCall> {
+  user = User.of_staff(staff)
+  ids = db.calls.all_by(it => it.resident_and_day).under(resident_id).reversed().keys()
+  ids
+    .filter_map(id => logged_call(db, user, id))
+    .filter(call => call.may_remove and not call.is_mine)
 }
 
 // The latest visits to the user's own door, newest first.

@@ -3,7 +3,7 @@ import test_tabs { css }
 import server/scenarios { kill, start }
 import ./account { signed_in }
 import ./doors
-import ./helpers { february, march, pass_days, resident, visit, volunteer }
+import ./helpers { february, knock, march, pass_days, resident, visit, volunteer }
 import ./main { play }
 import ./my_visits
 import ./people
@@ -149,6 +149,31 @@ test "a call is its writer's alone again once they're back, even from a screen t
     [call] = tom.send(Server.door_calls.at_door(id)) else panic("his call is still there")
     tom.send(Server.door_calls.remove(call.id))
     expect tom.send(Server.door_calls.at_door(id)).is_empty()
+  })
+}
+
+test "a coordinator can remove a false visit that lies behind the latest 30 calls" with test_tabs {
+  play(() => {
+    ((_, id), (tom, tom_id), (priya, _)) = (resident("Mei"), volunteer("Tom"), volunteer("Priya"))
+    grace = signed_in("admin")
+    for client in [priya, grace] {
+      client.send(visit(id, february(1)))
+      for day in 3..=17 { client.send(knock(id, february(day))) }
+    }
+
+    tom.send(visit(id, february(2)))
+    tom.send(knock(id, february(28)))
+    tom.send(visit(resident("Edith").1, february(3)))
+    grace.send(Server.people.set_disabled(tom_id, true))
+    expect priya.open_tab("/residents/{id}").count(css("details")) == 0
+
+    tab = grace.open_tab("/residents/{id}")
+    tab.click("Earlier calls by former volunteers")
+    expect tab.texts(css(".earlier-calls li > div")) == ["Tom visited Tue, Feb 2"]
+    tab.click(css(".earlier-calls button"))
+    tab.click("Remove it")
+    expect grace.send(Server.doors.one(id)).door.last_seen == february(1).day_number()
+    expect tab.count(css("details")) == 0
   })
 }
 

@@ -40,14 +40,29 @@ view LogCallDialog(resident_id: Text, name: Text, day: Day, on.close) {
   </FormDialog>
 }
 
-pub view CallLog(logged: List<LoggedCall>) {
+pub view CallLog(logged: List<LoggedCall>, children: view()) {
   <section>
     <h2>"Latest calls"</h2>
     if logged.is_empty() { <p class="empty">"Nobody has logged a call yet."</p> }
     <ul class="list calls">
       for call in logged { <CallRow call={call}/> }
     </ul>
+    children()
   </section>
+}
+
+// For coordinators, so that they can remove a call that's too old to be among the latest.
+pub view EarlierCalls(resident_id: Text, latest: List<LoggedCall>) {
+  live by_former = Server.door_calls.by_former_volunteers(resident_id)
+  live earlier = (@by_former else []).filter(call => not latest.any(it => it.id == call.id))
+
+  if @earlier.is_empty() { return }
+  <details>
+    <summary>"Earlier calls by former volunteers"</summary>
+    <ul class="list earlier-calls">
+      for call in @earlier { <CallRow call={call}/> }
+    </ul>
+  </details>
 }
 
 view CallRow(call: LoggedCall) {

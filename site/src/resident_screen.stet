@@ -4,7 +4,7 @@ import ../../src/account
 import ../../src/board
 import ../../src/door_calls
 import ../../src/doors { Door, DoorPage }
-import ./call_log { CallLog, LogCallButton }
+import ./call_log { CallLog, EarlierCalls, LogCallButton }
 import ./details_views { DetailsList }
 import ./door_badges { DoorBadges }
 import ./layout { Shell }
@@ -46,7 +46,9 @@ view ResidentScreen(id: Text) at "/residents/{id}" in Shell {
     if @me.role is :coordinator { <ResidentAhead id={id} today={@page.today}/> }
     <div class="columns">
       <About page={@page} is_coordinator={@me.role is :coordinator}/>
-      <CallLog logged={@logged}/>
+      <CallLog logged={@logged}>
+        if @me.role is :coordinator { <EarlierCalls resident_id={id} latest={@logged}/> }
+      </CallLog>
     </div>
   </main>
 }
