@@ -53,7 +53,7 @@
 - An account holder's pause that an earlier version saved is their own.
 - A disabled resident whose own pause stands is listed under "Worth checking on today" as "Paused, and can't sign in", until a coordinator enables them or takes them off.
 - Resuming doesn't restart the count of days since the last visit.
-- Entering time away takes back that volunteer's pledges on those days. Removing it doesn't bring them back.
+- Entering or changing time away takes back that volunteer's requests and pledges on those days, and no others. Removing it doesn't bring them back.
 - If two coordinators answer an offer to volunteer, the first answer stands and the second is refused.
 - A volunteer can be asked before they've accepted their invitation. Withdrawing it, or inviting them again as a resident, ends those requests.
 - A volunteer is mailed when they're asked, and when a visit is called off. The mail doesn't name the resident, and isn't sent if it's held up until it's no longer true or its day has passed. Coordinators get no mail about gaps, so they have to look at the board.

@@ -13,14 +13,8 @@ pub fn call_off_visits_to(edit db: State, resident_id: Str, today: Day) {
 
 // For a volunteer who will be away, or has left. A day that has passed keeps its record.
 pub fn excuse(edit db: State, volunteer_id: Str, away: Span, today: Day) {
-  claim every id: Text {
-    if db.pledges.row(id) is some(pledge) and pledge.is_open() {
-      identical(db.pledges.row(id), (old db).pledges.row(id))
-        and not (pledge.volunteer_id == volunteer_id
-          and pledge.day >= today
-          and away.has(pledge.day))
-    }
-  }
+  claim db.has_excused(old db, volunteer_id, away, today)
+  claim db.has_only_excused(old db, volunteer_id, away.first, away.last)
 
   if away.last < today { return }
   ids = db.pledges.all_with_key(it => it.volunteer, volunteer_id).keys()
@@ -31,6 +25,7 @@ pub fn excuse(edit db: State, volunteer_id: Str, away: Span, today: Day) {
 pub fn end_all(edit db: State, user: User, today: Day) {
   require roles.is_coordinator(user.role)
   claim db.can_keep_plans(today)
+  claim db.has_spared_plans(old db)
 
   (ids, to_come) = (db.pledges.all().keys(), days.onward_from(today))
   unwanted = ids.filter(id => is_unwanted(db, user, id))

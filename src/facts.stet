@@ -37,6 +37,48 @@ pub spec fn State.can_keep_plans(self, today: Day) -> Bool {
   }
 }
 
+// Whatever is open is as it was `before`, and isn't this volunteer's for a day to come in `away`.
+pub spec fn State.has_excused(
+  self,
+  before: State,
+  volunteer_id: Str,
+  away: Span,
+  today: Day,
+) -> Bool {
+  every id: Text {
+    if @pledges.row(id) is some(pledge) and pledge.is_open() {
+      identical(@pledges.row(id), before.pledges.row(id))
+        and not (pledge.volunteer_id == volunteer_id
+          and pledge.day >= today
+          and away.has(pledge.day))
+    }
+  }
+}
+
+// No request or pledge has changed since `before`, except this volunteer's on these days.
+pub spec fn State.has_only_excused(
+  self,
+  before: State,
+  volunteer_id: Str,
+  first: Day,
+  last: Day,
+) -> Bool {
+  every id: Text {
+    @pledges.row(id) == before.pledges.row(id)
+      or (before.pledges.row(id) is some(was)
+        and was.volunteer_id == volunteer_id
+        and first <= was.day <= last)
+  }
+}
+
+// No request or pledge has changed since `before`, except those that can no longer be kept.
+pub spec fn State.has_spared_plans(self, before: State) -> Bool {
+  every id: Text {
+    @pledges.row(id) == before.pledges.row(id)
+      or (before.pledges.row(id) is some(was) and not @can_keep(was))
+  }
+}
+
 // ## Visits
 
 // The call that's saved under this id, if it's this resident's and they were seen. Nothing else is

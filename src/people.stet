@@ -81,6 +81,8 @@ data Invitation { name: Name, email: Text, role: Role }
 
 Invitation is backend.Change {
   fn save(self, staff: Staff, edit db: State, edit tx: Tx) {
+    claim if succeeds { db.has_spared_plans(old db) }
+
     member = password_reset.invite(edit tx, @email, members.as_staff(staff), database)
     members.set_role(edit tx, member.id, @role.rank, members.as_staff(staff), database)
 
@@ -93,6 +95,8 @@ Invitation is backend.Change {
 
 // Removes someone who hasn't accepted, which ends their link and frees their address.
 export mutation withdraw(staff: Staff, edit db: State, edit tx: Tx, id: Text) {
+  claim if succeeds { db.has_spared_plans(old db) }
+
   members.withdraw_invitation(edit tx, id, members.as_staff(staff), database)
   today = db.today(tx.now)
   broken_plans.excuse(edit db, id, days.onward_from(today), today)
@@ -100,6 +104,8 @@ export mutation withdraw(staff: Staff, edit db: State, edit tx: Tx, id: Text) {
 }
 
 export mutation set_role(staff: Staff, edit db: State, edit tx: Tx, id: Text, role: Role) {
+  claim if succeeds { db.has_spared_plans(old db) }
+
   members.set_role(edit tx, id, role.rank, members.as_staff(staff), database)
   update_service(edit db, tx, id)
 }
@@ -111,6 +117,8 @@ export mutation answer_offer(
   seen: Seen<Person>,
   is_approved: Bool,
 ) {
+  claim if succeeds { db.has_spared_plans(old db) }
+
   id = seen.value.id
   member = tx.members.get(id) else fail calls.not_found()
   current = person_of(db, staff, member) else panic("every account is made with a profile")
@@ -130,6 +138,8 @@ export mutation set_disabled(
   id: Text,
   is_disabled: Bool,
 ) {
+  claim if succeeds { db.has_spared_plans(old db) }
+
   if is_disabled {
     members.disable(edit tx, id, members.as_staff(staff), database)
   } else {
@@ -142,6 +152,15 @@ export mutation set_disabled(
 // Brings a profile into line with its account, so that the board never counts on someone who can no
 // longer visit. A change to their account also answers any offer to volunteer.
 fn update_service(edit db: State, tx: Tx, id: Str) {
+  claim db.has_spared_plans(old db)
+  claim db.profiles.differs_only_at(old db.profiles, id)
+  spec first_day = (old db).today(tx.now)
+  claim if (old db).is_volunteering(id) and not db.is_volunteering(id) {
+    db.has_excused(old db, id, days.onward_from(first_day), first_day)
+  } else {
+    identical(db.pledges, old db.pledges)
+  }
+
   var profile = db.profiles.get(id) else return
   profile.has_offered = false
   if tx.members.get(id) is some(member)

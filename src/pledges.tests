@@ -130,6 +130,22 @@ test "going away takes back the pledges on those days, and no others" {
   })
 }
 
+test "changing a trip takes back only the requests and pledges on its days" {
+  play(() => {
+    ((_, id), (tom, tom_id), (priya, _)) = (resident("Edith"), volunteer("Tom"), volunteer("Priya"))
+    tom.send(away(march(8), march(10)))
+    for day in [5, 12, 13] { tom.send(Server.pledges.make(id, march(day))) }
+    signed_in("admin").send(Server.pledges.ask(id, tom_id, march(20)))
+    priya.send(Server.pledges.make(id, march(12)))
+
+    trip = copy tom.send(Server.time_away.mine())[0]
+    longer = Dates { first: march(8), last: march(12) }
+    _ = tom.send(Server.time_away.change(trip.id, calls.Edit.of(trip.dates, longer)))
+    expect standings(tom) == [:pledged, :declined, :pledged, :asked]
+    expect standings(priya) == [:pledged]
+  })
+}
+
 test "when two coordinators ask as the volunteer pledges, there's one pledge" {
   play(() => {
     ((_, id), (tom, tom_id)) = (resident("Edith"), volunteer("Tom"))

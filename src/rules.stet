@@ -234,15 +234,25 @@ fn nobody_is_pledged_while_away(before: State, after: State, tx: Tx) -> Bool {
 
   trips_fit = after.time_away.all_changes(before.time_away, (_, _, now) => {
     trip = now else return true
-    planned = after.pledges.all_with_key(it => it.volunteer, trip.owner).values()
-    not planned.any(pledge => clashes(pledge, trip, today))
+    not is_planned_during(after, trip.owner, opened(trip).span, today)
   })
 
   pledges_fit and trips_fit
 }
 
-fn clashes(pledge: Pledge, trip: Private<Absence>, today: Day) -> Bool {
-  pledge.is_open() and pledge.day >= today and opened(trip).span.has(pledge.day)
+fn is_planned_during(db: State, volunteer_id: Str, away: Span, today: Day) -> Bool {
+  claim result == any id: Text {
+    db.pledges.row(id) is some(pledge)
+      and pledge.volunteer_id == volunteer_id
+      and clashes(pledge, away, today)
+  }
+
+  planned = db.pledges.all_with_key(it => it.volunteer, volunteer_id).values()
+  planned.any(pledge => clashes(pledge, away, today))
+}
+
+fn clashes(pledge: Pledge, away: Span, today: Day) -> Bool {
+  pledge.is_open() and pledge.day >= today and away.has(pledge.day)
 }
 
 // The rules above let a pledge stay open once its day has passed, and a zone can bring that back.

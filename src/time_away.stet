@@ -16,6 +16,10 @@ fn dates_of(span: Span) -> Dates {
 }
 
 fn checked_span(dates: Dates, today: Day) -> Span {
+  claim if succeeds {
+    result.first == dates.first.day_number() and result.last == dates.last.day_number()
+  }
+
   (first, last) = (dates.first.day_number(), dates.last.day_number())
   if last < first {
     fail calls.invalid("The last day can't be before the first.")
@@ -52,6 +56,8 @@ export mutation add(user: User, edit db: State, edit tx: Tx, dates: Dates) {
         and saved.last == dates.last.day_number())
   }
 
+  claim db.has_only_excused(old db, user.id, dates.first.day_number(), dates.last.day_number())
+
   access.check_is_volunteer(user)
   today = db.today(tx.now)
   span = checked_span(dates, today)
@@ -68,6 +74,20 @@ export mutation change(
   id: Text,
   change: Edit<Dates>,
 ) -> Dates {
+  // The trip is saved as it's returned, and takes back just the requests and pledges on its days.
+  claim if succeeds {
+    db.trip(user.id, id) is some(saved)
+      and saved.first == result.first.day_number()
+      and saved.last == result.last.day_number()
+      and db.has_excused(old db, user.id, saved, (old db).today(now))
+  }
+
+  claim db.time_away.differs_only_at(old db.time_away, id)
+
+  claim if succeeds {
+    db.has_only_excused(old db, user.id, result.first.day_number(), result.last.day_number())
+  }
+
   dates = change.over(dates_of(access.own_time_away(db, user, id)))
   today = db.today(now)
   span = checked_span(dates, today)
@@ -77,6 +97,8 @@ export mutation change(
 }
 
 export mutation remove(user: User, edit db: State, seen: Seen<Trip>) {
+  claim identical(db.pledges, old db.pledges)
+
   id = seen.value.id
   seen.check_unchanged(Trip { id, dates: dates_of(access.own_time_away(db, user, id)) })
   db.time_away.remove(id)

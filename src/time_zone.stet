@@ -10,6 +10,7 @@ export query get(_: Staff, db: State) -> Text? { db.time_zone }
 
 export mutation set(staff: Staff, edit db: State, edit tx: Tx, name: Text) {
   claim if succeeds { db.can_keep_plans(db.today(tx.now)) }
+  claim if succeeds { db.has_spared_plans(old db) }
 
   if tzdata.load(name) is none {
     fail calls.invalid("This server doesn't know that time zone.")
