@@ -56,6 +56,6 @@
 - Entering or changing time away takes back that volunteer's requests and pledges on those days, and no others. Removing it doesn't bring them back.
 - If two coordinators answer an offer to volunteer, the first answer stands and the second is refused.
 - A volunteer can be asked before they've accepted their invitation. Withdrawing it, or inviting them again as a resident, ends those requests.
-- A volunteer is mailed when they're asked, and when a visit is called off. The mail doesn't name the resident, and isn't sent if it's held up until it's no longer true or its day has passed. Coordinators get no mail about gaps, so they have to look at the board.
+- A volunteer is mailed when they're asked, and when a visit is called off, whoever paused the resident or took them off the board. The mail doesn't name the resident, and isn't sent if it's held up until it's no longer true or its day has passed. Coordinators get no mail about gaps, so they have to look at the board.
 - Days are counted in UTC until a coordinator accepts the board's offer to use their device's time zone. The Accounts screen offers to change it later.
 - If a new time zone turns the date back, that day's requests and pledges count again, unless their resident has paused or their volunteer is away or has left. Those are ended.

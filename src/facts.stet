@@ -110,6 +110,14 @@ pub spec fn State.was_last_seen(self, resident_id: Str, last: Day?) -> Bool {
   }
 }
 
+// The request or pledge that's saved under this id, if it's still to be kept at this door.
+pub spec fn State.expected(self, resident_id: Str, id: Str, today: Day) -> Pledge? {
+  pledge = try @pledges.row(id)
+  is_to_come = pledge.is_open() and pledge.day >= today
+  is_kept = @was_visited(resident_id, pledge.volunteer_id, pledge.day)
+  if pledge.resident_id == resident_id and is_to_come and not is_kept { pledge } else { none }
+}
+
 // ## Unanswered knocks
 
 // The call that's saved under this id, if it's this resident's and they didn't answer.

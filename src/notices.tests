@@ -1,7 +1,8 @@
 import server/scenarios { checkpoint, last_as_reply, set_peer, wait }
 import ./account { signed_in }
-import ./helpers { march, resident, visit, volunteer }
+import ./helpers { details_of, march, resident, visit, volunteer }
 import ./main { play }
+import ./people
 import ./plans
 import ./pledges
 import ./residents
@@ -40,6 +41,46 @@ test "a volunteer is told when a pledge is called off, however that comes about"
     })
 
     expect text.starts_with("You're no longer needed for a visit on Monday, March 1.")
+  })
+}
+
+type Account = enabled | disabled | missing
+
+test "whoever ends a resident's visits, each volunteer who was expected gets one mail" {
+  play(() => {
+    ((tom, _), (priya, priya_id), grace) =
+      (volunteer("Tom"), volunteer("Priya"), signed_in("admin"))
+    (is_herself, account, is_pause) = each(
+      (true, Account.enabled, true),
+      (true, Account.enabled, false),
+      (false, Account.enabled, false),
+      (false, Account.disabled, true),
+      (false, Account.disabled, false),
+      (false, Account.missing, true),
+      (false, Account.missing, false),
+    )
+
+    id = if account is :missing {
+      grace.send(Server.residents.add(details_of("Edith")))
+    } else {
+      resident("Edith").1
+    }
+
+    if account is :disabled { grace.send(Server.people.set_disabled(id, true)) }
+    tom.send(Server.pledges.make(id, march(3)))
+    grace.send(Server.pledges.ask(id, priya_id, march(6)))
+    priya.send(Server.pledges.make(resident("Walter").1, march(7)))
+    wait(20s)
+
+    (ender, since) = (if is_herself { signed_in("Edith") } else { grace }, checkpoint())
+    ender.send(if is_pause { Server.residents.pause(id) } else { Server.residents.remove(id) })
+    wait(20s)
+    for (name, day) in [("tom", "Wednesday, March 3"), ("priya", "Saturday, March 6")] {
+      sent = since.outgoing_calls("MAIL {name}@example.com")
+      expect sent.size == 1
+      expect sent[0].body.starts_with("You're no longer needed for a visit on {day}.")
+      expect not sent[0].body.contains("Edith")
+    }
   })
 }
 

@@ -40,6 +40,7 @@ pub spec fn Plan.is_true(self, db: State, today: Day) -> Bool {
     and pledge.volunteer_id == @volunteer_id
     and pledge.day == @day
     and (@standing is :kept) == is_kept
+    and (@standing is :asked) == (pledge.status is :asked and @day >= today and not is_kept)
     and (@standing is :pledged) == (pledge.status is :pledged and @day >= today and not is_kept)
 }
 
@@ -108,5 +109,6 @@ fn described(db: State, user: User, ids: [Text], today: Day) -> List<Plan> {
 }
 
 spec fn must_be_listed(db: State, user: User, id: Str, today: Day) -> Bool {
-  roles.is_coordinator(user.role) and db.pledges.row(id) is some(pledge) and pledge.day >= today
+  pledge = db.pledges.row(id) else return false
+  (roles.is_coordinator(user.role) or pledge.resident_id == user.id) and pledge.day >= today
 }

@@ -82,6 +82,11 @@ export mutation back_out(user: User, now: Now, edit db: State, id: Text) {
 }
 
 export mutation call_off(_: Staff, edit db: State, edit tx: Tx, id: Text) {
+  claim if succeeds {
+    (old db).pledges.row(id) is some(was)
+      and notices.tell(_, :called_off, was.resident_id, was.volunteer_id, was.day) called
+  }
+
   pledge = db.pledges.get(id) else fail calls.not_found("That visit is no longer needed.")
   check_is_open(pledge)
   check_has_not_passed(pledge, db.today(tx.now))

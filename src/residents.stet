@@ -58,6 +58,15 @@ export mutation pause(user: User, edit db: State, edit tx: Tx, id: Text) {
     db.pledges.row(key) == (old db).pledges.row(key) or (old db).pledges.row(key)?.resident_id == id
   }
 
+  // Whoever pauses, a mail is queued for each volunteer who was expected.
+  claim every key: Text {
+    if succeeds
+        and not (old db).has_paused(id)
+        and (old db).expected(id, key, (old db).today(old tx.now)) is some(pledge) {
+      notices.tell(_, :called_off, pledge.resident_id, pledge.volunteer_id, pledge.day) called
+    }
+  }
+
   // Otherwise a server that's short of memory would refuse it.
   claim if succeeds and not (old db).has_paused(id) { Tx.allow_when_full called }
 
@@ -93,6 +102,13 @@ export mutation resume(user: User, edit db: State, edit tx: Tx, id: Text) {
 }
 
 export mutation remove(user: User, edit db: State, edit tx: Tx, id: Text) {
+  // Whoever takes them off, a mail is queued for each volunteer who was expected.
+  claim every key: Text {
+    if succeeds and (old db).expected(id, key, (old db).today(old tx.now)) is some(pledge) {
+      notices.tell(_, :called_off, pledge.resident_id, pledge.volunteer_id, pledge.day) called
+    }
+  }
+
   access.check_may_remove_resident(db, user, id)
   tell_those_expected(db, edit tx, user, id)
   db.residents.remove(id)
@@ -102,7 +118,21 @@ export mutation remove(user: User, edit db: State, edit tx: Tx, id: Text) {
 
 // So that nobody turns up at a door where they're no longer wanted.
 fn tell_those_expected(db: State, edit tx: Tx, user: User, resident_id: Str) {
-  for plan in plans.for_resident(db, user, resident_id, db.today(tx.now)) {
+  claim every key: Text {
+    if (roles.is_coordinator(user.role) or user.id == resident_id)
+        and db.expected(resident_id, key, db.today(old tx.now)) is some(pledge) {
+      notices.tell(_, :called_off, pledge.resident_id, pledge.volunteer_id, pledge.day) called
+    }
+  }
+
+  planned = plans.for_resident(db, user, resident_id, db.today(tx.now))
+  for done, plan in planned {
+    invariant every earlier in planned[..done] {
+      if earlier.standing is :asked | :pledged {
+        notices.tell(_, :called_off, earlier.resident_id, earlier.volunteer_id, earlier.day) called
+      }
+    }
+
     if plan.standing is :asked | :pledged {
       notices.tell(edit tx, :called_off, plan.resident_id, plan.volunteer_id, plan.day)
     }
