@@ -15,8 +15,7 @@
 - Nobody else changes a resident's interval or details. A coordinator does so only for a resident who has no account.
 - Nobody else pauses or resumes their visits, except a coordinator while they have no account or it's disabled.
 - A pause that a resident made is ended by nobody else while they're on the board, whatever is done to their account. It stays theirs if a coordinator pauses again.
-- A resident who can sign in can end either kind of pause.
-- A resident who can sign in can pause at any time. While they're paused, no gap is flagged for them, and nobody is asked or pledged to visit.
+- A resident who can sign in can pause at any time, and can end a pause whoever made it. While they're paused, no gap is flagged for them, and nobody is asked or pledged to visit.
 - Only the resident or a coordinator takes a resident off the board. Their calls and pledges go with them.
 
 ### Visits

@@ -11,6 +11,9 @@ import ./roles
 import ./state { Calls, Pledges, Resident, State }
 
 export mutation ask_for_visits(user: User, now: Now, edit db: State, details: Details) {
+  // Otherwise a coordinator would speak for them, and could end their pause.
+  claim if succeeds { db.resident(user.id)?.has_account == true }
+
   if db.residents.has(user.id) { fail calls.invalid("You've already asked for visits.") }
   resident = Resident { details, has_account: true, since: db.today(now) }
   db.residents.insert(user.id, Private(user.id, resident))
@@ -48,6 +51,9 @@ export mutation pause(user: User, edit db: State, edit tx: Tx, id: Text) {
 
   // Their pause is their own, even if a coordinator's was there first.
   claim if succeeds and id == user.id { db.resident(id)?.is_paused_by_coordinator == false }
+
+  // Nobody else's changes a pause that's there already.
+  claim if id != user.id and (old db).has_paused(id) { db.resident(id) == (old db).resident(id) }
 
   // If they can't sign in, a coordinator can do it for them.
   claim if roles.is_coordinator(user.role) and (old db).resident(id) is some(was) {
@@ -91,6 +97,15 @@ export mutation pause(user: User, edit db: State, edit tx: Tx, id: Text) {
 export mutation resume(user: User, edit db: State, edit tx: Tx, id: Text) {
   // A resident can end either kind of pause.
   claim if id == user.id and (old db).residents.row(id)?.owner == id { succeeds }
+
+  // If they have an account, a coordinator can while it's disabled, unless the pause is their own.
+  claim if id != user.id and (old db).resident(id) is some(was) and was.has_account {
+    succeeds
+      == (roles.is_coordinator(user.role)
+        and (old tx.members).get(id)?.disabled == true
+        and (was.paused_on is none or was.is_paused_by_coordinator))
+  }
+
   claim if succeeds {
     (old db).resident(id) is some(was)
       and db.resident(id) == Resident { ..was, paused_on: none, is_paused_by_coordinator: false }
