@@ -4,7 +4,7 @@ import server/scenarios { TestClient }
 import ../share/details { Contact, Details }
 import ./account { signed_in }
 import ./door_calls
-import ./helpers { away, february, march, visit }
+import ./helpers { away, february, knock, march, visit }
 import ./people { invited }
 import ./pledges
 import ./residents
@@ -47,7 +47,12 @@ pub fn neighborhood() -> Neighborhood {
   _ = added(grace, "Ibrahim Saleh", "2 Station Approach", 7)
   grace.send(Server.residents.pause(added(grace, "Dorothy Price", "27 Orchard Road", 14)))
 
+  (wilf, wilf_id) = helpers.resident("Wilf")
+  wilf.send(Server.residents.pause(wilf_id))
+  grace.send(Server.people.set_disabled(wilf_id, true))
+
   for day in [19, 23, 27] { tom.send(visit(edith_id, february(day))) }
+  priya.send(knock(edith_id, february(27)))
   tom.send(visit(mei, february(24)))
   for id in [mei, copy rosa] { priya.send(visit(id, february(28))) }
   priya.send(visit(walter, february(20)))
