@@ -5,11 +5,15 @@ import ../share/details { Interval, max_interval }
 // "The past month", in which a visit makes someone a regular.
 pub const regular_days = 30
 
+// How many days late a visit can be, and still be taken for the one that was asked or pledged.
+pub const days_of_grace = 2
+
 // What's known of one volunteer, at one resident's door.
 pub data Visitor {
   id: Text,
   visited: List<Day> = [],
   pledged: List<Day> = [],
+  booked: List<Day> = [],  // the days for which they were asked or pledged, whatever became of that
   away: List<Span> = [],
 }
 
@@ -19,13 +23,27 @@ pub fn Visitor.is_regular(self, today: Day) -> Bool {
   @visited.any(day => day >= today - regular_days)
 }
 
+// A regular who seems to come only when it's been arranged.
+pub fn Visitor.is_stand_in(self, today: Day) -> Bool {
+  claim result
+    == (@is_regular(today) and every day in @visited {
+      if today - day <= 30 {
+        any booked in @booked { booked <= day <= booked + 2 }
+      }
+    })
+
+  @is_regular(today) and @visited.all(day => {
+    day < today - regular_days or @booked.any(booked => 0 <= day - booked <= days_of_grace)
+  })
+}
+
 pub fn Visitor.is_away(self, day: Int) -> Bool {
   claim result == any span in @away { span.first <= day <= span.last }
 
   @away.any(span => span.has(day))
 }
 
-// All that one resident's gaps depend on. `since` is the day that they asked for visits.
+// All that a resident's warnings depend on. `since` is the day that they asked for visits.
 pub data Outlook {
   today: Day,
   since: Day,
@@ -103,32 +121,52 @@ pub fn Outlook.gaps(self) -> List<Span> {
     any gap in result { gap.has(@today) }
   }
 
-  var gaps = List<Span>()
-  if @is_paused { return gaps }
+  if @is_paused { return [] }
+  prove if @is_forgotten() { @deserves_flag(Span { first: @today, last: @today + 30 }) }
+  @long_runs(day => @is_covered(day))
+}
 
+// The uncovered stretches, earliest first. Each gap lies within one.
+pub fn Outlook.stretches(self) -> List<Span> {
+  claim if @is_paused { result.is_empty() }
+  claim every stretch in result { @is_too_thin(stretch) and @is_whole(stretch) }
+  claim every span: Span {
+    if not @is_paused and span.last <= @today + 396 and @is_too_thin(span) {
+      includes(result, span)
+    }
+  }
+
+  if @is_paused { return [] }
+  relied_on = @visitors.filter(it => it.is_regular(@today) and not it.is_stand_in(@today))
+  @long_runs(day => {
+    day >= @today
+      and (relied_on.any(visitor => not visitor.is_away(day))
+        or @visitors.any(visitor => visitor.pledged.has(day) and not visitor.is_away(day)))
+  })
+}
+
+// The stretches that need a warning of their own, since no gap has all that's left of them.
+pub fn thin_cover(stretches: [Span], gaps: [Span], today: Day) -> List<Span> {
+  stretches.filter(stretch => {
+    not gaps.any(gap => gap.first <= max(stretch.first, today) and stretch.last <= gap.last)
+  })
+}
+
+// The whole runs of days with no cover that are longer than the interval, and aren't over.
+fn Outlook.long_runs(self, is_covered: fn(Day) -> Bool) -> List<Span> {
+  var runs = List<Span>()
   (first_day, horizon) = (@first_day(), @horizon())
   var start: Int = first_day
   for day in first_day..=horizon + 1 {
-    // The days from `start` up to this one are uncovered, and every earlier gap has been found.
-    invariant first_day <= start <= day and every earlier in start..day { not @is_covered(earlier) }
-    invariant every gap in gaps { @deserves_flag(gap) }
-    invariant start == first_day or start > horizon or @is_covered(start - 1)
-    invariant every span: Span {
-      if span.first < start and span.last <= horizon and @deserves_flag(span) {
-        includes(gaps, span)
-      }
-    }
-
-    if day <= horizon and not @is_covered(day) { continue }
-    if day - start > @interval and day > @today { gaps.push(Span { first: start, last: day - 1 }) }
+    if day <= horizon and not is_covered(day) { continue }
+    if day - start > @interval and day > @today { runs.push(Span { first: start, last: day - 1 }) }
     start = day + 1
   }
 
-  prove if @is_forgotten() { @deserves_flag(Span { first: @today, last: @today + 30 }) }
-  gaps
+  runs
 }
 
-// ## The rule, in the spec's words
+// ## The rules, in the spec's words
 
 pub spec fn Outlook.deserves_flag(self, span: Span) -> Bool {
   span.last - span.first + 1 > @interval
@@ -138,7 +176,7 @@ pub spec fn Outlook.deserves_flag(self, span: Span) -> Bool {
 }
 
 // This day comes after the last visit, or if there's been none, isn't before they joined.
-pub spec fn Outlook.is_waiting_on(self, day: Day) -> Bool {
+pub spec fn Outlook.is_waiting_on(self, day: Int) -> Bool {
   (day >= @since or any visitor in @visitors {
     any seen in visitor.visited { seen < day }
   })
@@ -157,6 +195,30 @@ pub spec fn Outlook.is_left_alone(self, day: Day) -> Bool {
     })
 }
 
+// It's an uncovered stretch, or enough of one to be too long by itself.
+pub spec fn Outlook.is_too_thin(self, span: Span) -> Bool {
+  span.last - span.first + 1 > @interval
+    and span.last >= @today
+    and @is_waiting_on(span.first)
+    and every day in span.first..=span.last { @is_uncovered(day) }
+}
+
+// It can't be made longer at either end, within the 396 days that are looked at.
+pub spec fn Outlook.is_whole(self, span: Span) -> Bool {
+  not (@is_waiting_on(span.first - 1) and @is_uncovered(span.first - 1))
+    and (span.last == @today + 396 or not @is_uncovered(span.last + 1))
+}
+
+// It has passed, or it has no pledge and no regular at home but stand-ins.
+pub spec fn Outlook.is_uncovered(self, day: Int) -> Bool {
+  day < @today or every visitor in @visitors {
+    if (visitor.is_regular(@today) and not visitor.is_stand_in(@today))
+        or any pledged in visitor.pledged { pledged == day } {
+      visitor.is_away(day)
+    }
+  }
+}
+
 pub spec fn Outlook.is_forgotten(self) -> Bool {
   @since <= @today
     and (every visitor in @visitors {
@@ -167,8 +229,8 @@ pub spec fn Outlook.is_forgotten(self) -> Bool {
     })
 }
 
-spec fn includes(gaps: [Span], span: Span) -> Bool {
-  any gap in gaps { gap.first <= span.first and span.last <= gap.last }
+pub spec fn includes(runs: [Span], span: Span) -> Bool {
+  any run in runs { run.first <= span.first and span.last <= run.last }
 }
 
 // ## What an outlook holds, for the claims of those who fill one in

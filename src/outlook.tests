@@ -90,3 +90,93 @@ test "someone who has had no visit counts their days from when they joined" {
   expect not Outlook { ..outlook_with([]), since: 94 }.is_overdue()
   expect Outlook { ..outlook_with([]), since: 93 }.is_overdue()
 }
+
+// ## Uncovered stretches
+
+fn thin_in(outlook: Outlook) -> List<Span> { thin_cover(outlook.stretches(), outlook.gaps(), 100) }
+
+test "a stand-in came on a day that was arranged, or up to two days after it" {
+  for day in 88..=94 {
+    expect Visitor { id: "priya", visited: [day], booked: [90] }.is_stand_in(100)
+      == (day is 90..=92)
+  }
+}
+
+test "one visit of their own accord in the past 30 days makes someone more than a stand-in" {
+  expect not Visitor { id: "priya", visited: [90, 70], booked: [90] }.is_stand_in(100)
+  expect Visitor { id: "priya", visited: [90, 69], booked: [90] }.is_stand_in(100)
+  expect not Visitor { id: "priya", visited: [69], booked: [69] }.is_stand_in(100)
+}
+
+test "a stand-in at home ends a gap, but not an uncovered stretch" {
+  priya = Visitor { id: "priya", visited: [99], booked: [99] }
+  outlook = outlook_with([tom_away([span(95, 120)]), priya])
+  expect outlook.gaps().is_empty() and thin_in(outlook) == [span(100, 120)]
+  expect Outlook { ..outlook, is_paused: true }.stretches().is_empty()
+  expect thin_in(outlook_with([priya])) == [span(100, 496)]
+}
+
+test "days that have passed are uncovered, whoever was home" {
+  expect thin_in(outlook_with([tom_away([span(100, 100)])])) == [span(91, 100)]
+  expect outlook_with([tom_away([span(101, 107)])]).stretches().is_empty()
+}
+
+test "a stretch isn't thin cover if one gap has all of its days from today on" {
+  outlook = outlook_with([tom_away([span(100, 110)])])
+  expect outlook.stretches() == [span(91, 110)] and thin_in(outlook).is_empty()
+}
+
+type Recent = Int where 66 <= it <= 100
+type Soon = Int where 95 <= it <= 125
+type Short = Int where 1 <= it <= 6
+
+data Habits {
+  visits: List<(Recent, Short)>,  // The second is at most 4 if that visit was booked.
+  pledged: List<Soon>,
+  trips: List<(Soon, Soon)>,
+} where visits.size <= 2 and pledged.size <= 2 and trips.size <= 3
+
+data Street { since: Recent, interval: Short, habits: List<Habits> } where habits.size <= 3
+
+fn Street.outlook(self) -> Outlook {
+  visitors = @habits.map(it => Visitor {
+    id: "",
+    visited: it.visits.map(visit => Day(visit.0)),
+    booked: it.visits.filter(visit => visit.1 <= 4).map(((day, late)) => Day(day - late + 1)),
+    pledged: it.pledged.map(day => Day(day)),
+    away: it.trips.map(((one, other)) => span(min(one, other), max(one, other))),
+  })
+
+  Outlook { today: 100, since: @since, interval: @interval, visitors }
+}
+
+// The ticket's words, a day at a time.
+fn slow_stretches(outlook: Outlook) -> List<Span> {
+  var uncovered = List<Span>()
+  seen = outlook.visitors.flat_map(visitor => visitor.visited).max()
+  for day in (seen else outlook.since - 1) + 1..=496 {
+    is_looked_after = outlook.visitors.any(visitor => {
+      unarranged = visitor.visited.filter(visit => {
+        visit >= 70 and not [0, 1, 2].any(late => visitor.booked.has(visit - late))
+      })
+
+      (visitor.pledged.has(day) or not unarranged.is_empty()) and not visitor.is_away(day)
+    })
+
+    if day < 100 or not is_looked_after { uncovered.push(span(day, day)) }
+  }
+
+  days.merged(uncovered).filter(run => run.length() > outlook.interval and run.last >= 100)
+}
+
+test "the stretches match a slow model, and each day to come in one is under a warning" (
+  street: Street,
+) {
+  outlook = street.outlook()
+  expect outlook.stretches() == slow_stretches(outlook)
+
+  warnings = outlook.gaps() + thin_in(outlook)
+  for day in 100..=130 {
+    expect warnings.any(it => it.has(day)) == outlook.stretches().any(it => it.has(day))
+  }
+}
