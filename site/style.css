@@ -8,6 +8,7 @@
   --font-heading: "Iowan Old Style", "Palatino Linotype", Charter, Georgia, serif;
   --radius: 10px;
   --unseen: light-dark(#b5401d, #f79a78);
+  --thin: light-dark(#8a5a00, #edc266);
   --pledge: light-dark(#1d5ba6, #8dbbf2);
 }
 
@@ -54,10 +55,12 @@ a.name:hover { text-decoration: underline }
 .cards > .card > button:last-of-type { width: 100%; margin-top: auto }
 .request { border-color: var(--primary); background: color-mix(in srgb, var(--primary) 7%, var(--card)) }
 
-.gap { border-color: color-mix(in srgb, var(--unseen) 40%, var(--border)) }
-.gap.begun { background: color-mix(in srgb, var(--unseen) 6%, var(--card)) }
-.gap .when { color: var(--unseen); font-weight: 600 }
-.gap .end { flex: none }
+.gap { --tone: var(--unseen) }
+.thin { --tone: var(--thin); border-style: dashed }
+.gap, .thin { border-color: color-mix(in srgb, var(--tone) 40%, var(--border)) }
+:is(.gap, .thin).begun { background: color-mix(in srgb, var(--tone) 6%, var(--card)) }
+:is(.gap, .thin) .when { color: var(--tone); font-weight: 600 }
+:is(.gap, .thin) .end { flex: none }
 
 .facts { display: grid; gap: 0.6rem; padding: 0; list-style: none }
 .facts li { display: flex; gap: 0.6rem }

@@ -83,6 +83,19 @@ test "only a coordinator can tell whether a volunteer is away at all" with scena
   })
 }
 
+test "neither a resident nor her stand-in can tell that cover is thin" with scenarios {
+  set_time_limit(5m)
+  two_worlds.run(play, worlds => {
+    ((edith, id), (tom, _), (priya, _)) =
+      (helpers.resident("Edith"), volunteer("Tom"), volunteer("Priya"))
+    priya.send(Server.pledges.make(id, march(1)))
+    for visitor in [copy tom, copy priya] { visitor.send(helpers.visit(id, march(1))) }
+    _ = worlds.secretly(owner: tom, outsiders: [edith, priya, anonymous()], () => {
+      tom.post_call(away(march(4), march(27)))
+    })
+  })
+}
+
 // The search knows Edith's password and would sign in as her, so the scene tries that route itself.
 test "only a coordinator can tell that a resident's account is disabled, or who paused for them"
     with scenarios {

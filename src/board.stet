@@ -1,22 +1,37 @@
-// What coordinators see: each resident's gaps, and the time away and the pledges behind them.
+// What coordinators see: each resident's warnings, and the time away and pledges behind them.
 import server/backend { Now, Staff, User }
 import server/members { Members }
 import ../share/days { Day, Span }
 import ../share/details { Contact }
 import ./access
 import ./doors { Door }
-import ./outlook { Outlook }
+import ./outlook { Outlook, days_of_grace, includes, regular_days, thin_cover }
 import ./plans { Plan }
 import ./roles
 import ./state { database, State, is_disabled }
 
-pub data Regular { key id: Text, name: Text, has_left: Bool, visited: List<Day>, away: List<Span> }
+pub data Regular {
+  key id: Text,
+  name: Text,
+  has_left: Bool,
+  is_stand_in: Bool,
+  visited: List<Day>,
+  away: List<Span>,
+}
 
-pub data Forecast { door: Door, regulars: List<Regular>, plans: List<Plan>, gaps: List<Span> }
+pub data Forecast {
+  door: Door,
+  regulars: List<Regular>,
+  plans: List<Plan>,
+  gaps: List<Span>,
+  stretches: List<Span>,  // all that are uncovered
+  thin: List<Span>,       // those of them that are shown as thin cover
+}
 
-// No gap is a false alarm, and none in the coming year is missed.
+// No warning is a false alarm, and none in the coming year is missed.
 spec fn Forecast.is_true(self, db: State, today: Day) -> Bool {
   @door.is_true(db, today)
+    and @shows_stretches(db, today)
     and (every id: Text {
       (any regular in @regulars { regular.id == id }) == db.is_regular(@door.id, id, today)
     })
@@ -25,6 +40,26 @@ spec fn Forecast.is_true(self, db: State, today: Day) -> Bool {
       if span.last <= today + 365 and db.is_gap(@door.id, span, today) {
         any gap in @gaps { gap.first <= span.first and span.last <= gap.last }
       }
+    }
+}
+
+spec fn Forecast.shows_stretches(self, db: State, today: Day) -> Bool {
+  (every regular in @regulars {
+    regular.is_stand_in == db.is_stand_in(@door.id, regular.id, today)
+  })
+    and (every stretch in @stretches {
+      db.is_too_thin(@door.id, stretch, today) and db.is_whole(@door.id, stretch, today)
+    })
+    and (every span: Span {
+      if span.last <= today + 396 and db.is_too_thin(@door.id, span, today) {
+        includes(@stretches, span)
+      }
+    })
+    and every span: Span {
+      @thin.has(span)
+        == (@stretches.has(span) and not any gap in @gaps {
+          gap.first <= max(span.first, today) and span.last <= gap.last
+        })
     }
 }
 
@@ -108,11 +143,21 @@ fn forecast(db: State, user: User, id: Str, today: Day) -> Forecast {
     any gap in result.gaps { gap.has(today) }
   }
 
+  // However many have been asked, each day to come of an uncovered stretch is under a warning.
+  claim every span: Span {
+    if succeeds and span.last <= today + 396 and db.is_too_thin(id, span, today) {
+      includes(result.thin, span) or any gap in result.gaps {
+        gap.first <= max(span.first, today) and span.last <= gap.last
+      }
+    }
+  }
+
   planned = plans.for_resident(db, user, id, today)
   var outlook = doors.visits_so_far(db, user, id, today)
   add_pledges(edit outlook, planned)
   prove doors.holds_saved_visits(outlook, db, id)
   prove holds_saved_pledges(outlook, db, id)
+  add_bookings(edit outlook, db, user, id)
   add_time_away(edit outlook, db, user)
   proof doors.regulars_are_as_saved(outlook, db, id)
   proof flags_are_as_saved(outlook, db, id)
@@ -121,11 +166,21 @@ fn forecast(db: State, user: User, id: Str, today: Day) -> Forecast {
     id: visitor.id,
     name: db.name_of(visitor.id),
     has_left: not db.is_volunteering(visitor.id),
+    is_stand_in: visitor.is_stand_in(today),
     visited: visitor.visited,
     away: visitor.away,
   })
 
-  Forecast { door: doors.door(db, user, id, today), regulars, plans: planned, gaps: outlook.gaps() }
+  (gaps, stretches) = (outlook.gaps(), outlook.stretches())
+  thin = thin_cover(stretches, gaps, today)
+  Forecast {
+    door: doors.door(db, user, id, today),
+    regulars,
+    plans: planned,
+    gaps,
+    stretches,
+    thin,
+  }
 }
 
 fn add_pledges(edit outlook: Outlook, planned: [Plan]) {
@@ -147,6 +202,14 @@ fn add_pledges(edit outlook: Outlook, planned: [Plan]) {
     }
 
     if plan.standing is :pledged { outlook.visitor(plan.volunteer_id).pledged.push(plan.day) }
+  }
+}
+
+// These go back further than the plans that are shown, to any that a regular's visit could answer.
+fn add_bookings(edit outlook: Outlook, db: State, user: User, id: Str) {
+  recent = plans.since(db, user, id, outlook.today - regular_days - days_of_grace)
+  for edit visitor in outlook.visitors {
+    visitor.booked = recent.filter(it => it.volunteer_id == visitor.id).map(it => it.day)
   }
 }
 

@@ -2,7 +2,7 @@ import test_tabs { BrowserTab, css }
 import server/scenarios { TestClient, becomes_true, kill, start }
 import ./account { signed_in }
 import ./door_calls
-import ./helpers { away, february, march, pass_days, resident, visit, volunteer }
+import ./helpers { Trip, away, february, march, pass_days, resident, the_trip, visit, volunteer }
 import ./main { play }
 import ./people
 import ./pledges
@@ -160,7 +160,7 @@ test "the board's totals and lists add up" with test_tabs {
     grace.send(Server.pledges.ask(edith_id, priya_id, march(15)))
 
     tab = grace.open_tab("/")
-    expect tab.texts(css(".stats dd")) == ["3", "2 of 4", "1", "2"]
+    expect tab.texts(css(".stats dd")) == ["3", "0", "2 of 4", "1", "2"]
     expect tab.texts(css(".gap h3")) == ["Dot", "Edith", "Ada"]
     expect tab.texts(css(".gap .end")) == ["Under way", "in 9 days", "in 18 days"]
     expect gaps_in(tab) == ["From Mar 1 onward", whole_trip, "Mar 19 – Mar 21 · 3 days unseen"]
@@ -218,6 +218,102 @@ test "a coordinator asks for the suggested day, and the gap closes when it's ple
 
     priya.open_tab("/").click("Yes, I'll visit")
     expect becomes_true(5s, () => gaps_in(tab).is_empty())
+  })
+}
+
+// ## Thin cover
+
+// Both kinds of card, as a coordinator reads them on the board.
+fn shown_warnings() -> List<Text> {
+  tab = signed_in("admin").open_tab("/")
+  thin = tab.texts(css(".thin .when"))
+  expect thin.is_empty() != tab.is_visible("Cover is thin")
+  warnings = gaps_in(tab) + thin
+  tab.close()
+  warnings
+}
+
+// Priya pledges March 7, and visits on the day that's given, which is then today.
+fn trip_with_one_visit(day: Int) -> Trip {
+  trip = the_trip()
+  trip.priya.send(Server.pledges.make(trip.edith_id, march(7)))
+  pass_days(day - 1)
+  trip.priya.send(visit(trip.edith_id, march(day)))
+  trip
+}
+
+const rest_of_trip = "Mar 8 – Mar 27 · 20 days uncovered"
+
+test "once a stand-in has been, the rest of a trip is thin cover until the resident pauses"
+    with test_tabs {
+  play(() => {
+    Trip { grace, edith, edith_id, .. } = trip_with_one_visit(7)
+    tab = grace.open_tab(each("/", "/residents/{edith_id}"))
+    expect tab.is_visible("There are no gaps ahead.")
+    expect tab.texts(css(".thin p"))
+      == [rest_of_trip, "Last visited Mar 7. Priya is a stand-in. Happy to go 3 days."]
+    expect tab.attribute(css(".lane .is-thin"), "data-tip") == "Thin cover: Mar 8 – Mar 27"
+    tab.close()
+
+    pass_days(18)
+    expect shown_warnings() == [rest_of_trip]
+    expect signed_in("admin").send(Server.board.one(edith_id)).door.is_overdue
+    signed_in("Edith").send(Server.residents.pause(edith_id))
+    expect shown_warnings().is_empty()
+  })
+}
+
+test "a visit two days after a pledge is a stand-in's, and one three days after isn't"
+    with test_tabs {
+  play(() => {
+    day = each(9, 10)
+    _ = trip_with_one_visit(day)
+    expect shown_warnings() == if day == 9 { ["Mar 10 – Mar 27 · 18 days uncovered"] } else { [] }
+  })
+}
+
+test "a gap within a longer stretch has a card of each kind" with test_tabs {
+  play(() => {
+    Trip { grace, priya, .. } = trip_with_one_visit(7)
+    priya.send(away(march(15), march(20)))
+    expect shown_warnings() == ["Mar 15 – Mar 20 · 6 days unseen", rest_of_trip]
+    expect grace.open_tab("/").texts(css(".stats dd"))[..2] == ["1", "1"]
+  })
+}
+
+test "days that have passed count toward thin cover, though the regular was home" with test_tabs {
+  play(() => {
+    ((_, id), (tom, _)) = (resident("Walter"), volunteer("Tom"))
+    tom.send(visit(id, february(23)))
+    (first, last) = each((1, 7), (2, 7), (1, 10))
+    tom.send(away(march(first), march(last)))
+    if first == 2 {
+      expect shown_warnings().is_empty()
+      pass_days(1)
+    }
+
+    expect shown_warnings() == [
+      if last == 7 {
+        "Feb 24 – Mar 7 · 12 days uncovered"
+      } else {
+        "Mar 1 – Mar 10 · 10 days unseen"
+      },
+    ]
+  })
+}
+
+test "a pledge that was taken back 32 days ago still makes a stand-in, at that door alone" {
+  play(() => {
+    ((_, edith), (_, walter), (priya, _)) =
+      (resident("Edith"), resident("Walter"), volunteer("Priya"))
+    priya.send(Server.pledges.make(edith, march(1)))
+    priya.send(Server.pledges.back_out(priya.send(Server.plans.mine())[0].id))
+    pass_days(2)
+    for id in [copy edith, copy walter] { priya.send(visit(id, march(3))) }
+    pass_days(30)
+    grace = signed_in("admin")
+    expect grace.send(Server.board.one(edith)).regulars.map(it => it.is_stand_in) == [true]
+    expect grace.send(Server.board.one(walter)).regulars.map(it => it.is_stand_in) == [false]
   })
 }
 

@@ -213,3 +213,50 @@ pub spec fn State.is_forgotten(self, resident_id: Str, today: Day) -> Bool {
       }
     }
 }
+
+// ## Thin cover
+
+// They were asked or pledged for that day or one of the two before it, whatever became of that.
+pub spec fn State.was_arranged(self, resident_id: Str, volunteer_id: Str, day: Day) -> Bool {
+  any id: Text {
+    @pledges.row(id) is some(pledge)
+      and pledge.resident_id == resident_id
+      and pledge.volunteer_id == volunteer_id
+      and pledge.day <= day <= pledge.day + 2
+  }
+}
+
+pub spec fn State.is_stand_in(self, resident_id: Str, volunteer_id: Str, today: Day) -> Bool {
+  @is_regular(resident_id, volunteer_id, today) and every day: Day {
+    if today - day <= 30 and @was_visited(resident_id, volunteer_id, day) {
+      @was_arranged(resident_id, volunteer_id, day)
+    }
+  }
+}
+
+// It has passed, or it has no pledge and no regular at home but stand-ins.
+pub spec fn State.is_uncovered(self, resident_id: Str, day: Int, today: Day) -> Bool {
+  day < today or every who: Text {
+    if (@is_regular(resident_id, who, today) and not @is_stand_in(resident_id, who, today))
+        or @has_pledged(resident_id, who, day) {
+      @is_away(who, day)
+    }
+  }
+}
+
+// It's an uncovered stretch, or enough of one to be too long by itself.
+pub spec fn State.is_too_thin(self, resident_id: Str, span: Span, today: Day) -> Bool {
+  resident = @resident(resident_id) else return false
+  resident.paused_on is none
+    and span.last - span.first + 1 > resident.details.interval
+    and span.last >= today
+    and @is_waiting_on(resident_id, span.first)
+    and every day in span.first..=span.last { @is_uncovered(resident_id, day, today) }
+}
+
+// It can't be made longer at either end, within the 396 days that are looked at.
+pub spec fn State.is_whole(self, resident_id: Str, span: Span, today: Day) -> Bool {
+  (before, after) = (span.first - 1, span.last + 1)
+  not (@is_waiting_on(resident_id, before) and @is_uncovered(resident_id, before, today))
+    and (span.last == today + 396 or not @is_uncovered(resident_id, after, today))
+}

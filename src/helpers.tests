@@ -3,6 +3,7 @@ import calls { ExportCall }
 import time
 import server/scenarios { TestClient, move_clock }
 import ../share/details { Details }
+import ./account { signed_in }
 import ./door_calls
 import ./people { invited }
 import ./residents
@@ -36,4 +37,25 @@ pub fn knock(resident_id: Str, date: time.Date) -> ExportCall<()> {
 
 pub fn away(first: time.Date, last: time.Date) -> ExportCall<()> {
   Server.time_away.add(Dates { first, last })
+}
+
+pub data Trip {
+  grace: TestClient,
+  edith: TestClient,
+  edith_id: Text,
+  tom: TestClient,
+  tom_id: Text,
+  priya: TestClient,
+  priya_id: Text,
+  sam: TestClient,
+  sam_id: Text,
+}
+
+// Edith is happy to go 3 days. Tom visited her on March 1, unasked, and is away from March 4 to 27.
+pub fn the_trip() -> Trip {
+  ((edith, edith_id), (tom, tom_id)) = (resident("Edith", 3), volunteer("Tom"))
+  ((priya, priya_id), (sam, sam_id)) = (volunteer("Priya"), volunteer("Sam"))
+  tom.send(visit(edith_id, march(1)))
+  tom.send(away(march(4), march(27)))
+  Trip { grace: signed_in("admin"), edith, edith_id, tom, tom_id, priya, priya_id, sam, sam_id }
 }

@@ -72,6 +72,12 @@ pub fn for_resident(db: State, user: User, resident_id: Str, today: Day) -> List
   described(db, user, db.pledges.all_with_key(it => it.resident, resident_id).keys(), today)
 }
 
+// Every request and pledge at one door from a day onward, whatever became of it.
+pub fn since(db: State, user: User, resident_id: Str, first: Int) -> List<Pledge> {
+  ids = db.pledges.all_with_key(it => it.resident, resident_id).keys()
+  ids.filter_map(id => access.find_pledge(db, user, id)).filter(pledge => pledge.day >= first)
+}
+
 fn described(db: State, user: User, ids: [Text], today: Day) -> List<Plan> {
   claim every plan in result { ids.has(plan.id) and plan.is_true(db, today) }
   claim every id in ids {

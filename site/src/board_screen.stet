@@ -1,18 +1,15 @@
 // The coordinators' first screen: who would go unseen, and when.
 import icons { Icon }
-import ../../share/days { Span }
-import ../../src/board { Board, Forecast, LockedOut }
+import ../../src/board { Board, LockedOut }
 import ../../src/doors { Door }
 import ../../src/people
 import ../../src/time_zone
 import ./door_badges { DoorBadges }
-import ./gap_card { GapCard }
 import ./layout { Shell }
 import ./looking_ahead { EveryoneAhead }
 import ./time_zone_notice { TimeZoneNotice }
+import ./warning_cards { Warning, WarningCards }
 import ./words
-
-data Flag { forecast: Forecast, gap: Span }
 
 view BoardScreen() at "/board" in Shell {
   live whole = await Server.board.get()
@@ -20,9 +17,6 @@ view BoardScreen() at "/board" in Shell {
   live locked_out = await Server.board.locked_out()
   live zone = await Server.time_zone.get()
   live offers = @accounts.count(person => person.has_offered)
-  live flags = @whole.forecasts
-    .flat_map(forecast => forecast.gaps.map(gap => Flag { forecast, gap }))
-    .sorted_by(flag => flag.gap.first)
 
   <title>"Board"</title>
   <main class="flow">
@@ -44,16 +38,10 @@ view BoardScreen() at "/board" in Shell {
       </div>
       return
     }
-    <Totals whole={@whole} gap_count={@flags.size}/>
-    <section>
-      <h2>"Gaps to cover"</h2>
-      if @flags.is_empty() { <p class="empty">"There are no gaps ahead."</p> }
-      <div class="cards">
-        for flag in @flags key (flag.forecast.door.id, flag.gap.first) {
-          <GapCard forecast={flag.forecast} gap={flag.gap} today={@whole.today}/>
-        }
-      </div>
-    </section>
+    <Totals whole={@whole}/>
+    for kind in Warning.all {
+      <WarningCards kind={kind} forecasts={@whole.forecasts} today={@whole.today}/>
+    }
     <WorthChecking whole={@whole} locked_out={@locked_out}/>
     <EveryoneAhead whole={@whole}/>
   </main>
@@ -63,12 +51,13 @@ fn active_doors(whole: Board) -> List<Door> {
   whole.forecasts.map(forecast => copy forecast.door).filter(door => not door.is_paused)
 }
 
-view Totals(whole: Board, gap_count: Int) {
+view Totals(whole: Board) {
   live active = active_doors(whole)
   live planned = whole.forecasts.flat_map(forecast => copy forecast.plans)
 
   <dl class="stats">
-    <div><dt>"Gaps"</dt><dd>"{gap_count}"</dd></div>
+    <div><dt>"Gaps"</dt><dd>"{whole.forecasts.sum(it => it.gaps.size)}"</dd></div>
+    <div><dt>"Thin cover"</dt><dd>"{whole.forecasts.sum(it => it.thin.size)}"</dd></div>
     <div>
       <dt>"Rely on one visitor"</dt>
       <dd>"{@active.count(door => door.regulars.size == 1)} of {@active.size}"</dd>

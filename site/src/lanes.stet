@@ -8,7 +8,8 @@ import ./words
 pub fn of_resident(forecast: Forecast, today: Day) -> Lane {
   door = forecast.door
   marks = days_all_away(forecast.regulars).map(span => away_mark("Every regular", span, today))
-    + forecast.gaps.map(gap => gap_mark(gap, today))
+    + forecast.thin.map(span => warning_mark(:thin, span, today))
+    + forecast.gaps.map(gap => warning_mark(:gap, gap, today))
     + plan_marks(forecast)
     + forecast.regulars.flat_map(visit_marks)
 
@@ -58,9 +59,9 @@ fn away_mark(who: Str, span: Span, today: Day) -> Mark {
   Mark { kind: :away, span, tip: "{who} is away: {words.stretch(span, today)}" }
 }
 
-fn gap_mark(gap: Span, today: Day) -> Mark {
-  caption: Text = if gap.is_endless(today) { "No end yet" } else { words.day_count(gap.length()) }
-  Mark { kind: :gap, span: gap, tip: "Gap: {words.stretch(gap, today)}", caption }
+fn warning_mark(kind: Kind, span: Span, today: Day) -> Mark {
+  caption: Text = if span.is_endless(today) { "No end yet" } else { words.day_count(span.length()) }
+  Mark { kind, span, tip: "{kind.label}: {words.stretch(span, today)}", caption }
 }
 
 fn plan_marks(forecast: Forecast) -> List<Mark> {

@@ -5,7 +5,7 @@ type Everyone = List<Trips> where it.size <= 4
 test "a day is under one bar if every regular is away, and otherwise none" (everyone: Everyone) {
   regulars = everyone.map(trips => {
     away = trips.map(((one, other)) => Span { first: min(one, other), last: max(one, other) })
-    Regular { id: "", name: "", has_left: false, visited: [], away }
+    Regular { id: "", name: "", has_left: false, is_stand_in: false, visited: [], away }
   })
 
   bars = days_all_away(regulars)

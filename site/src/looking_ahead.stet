@@ -5,10 +5,10 @@ import ../../share/days { Day }
 import ../../src/board { Board, Forecast }
 import ../../src/plans { Plan }
 import ../../src/pledges
-import ./gap_card { GapCard }
 import ./lanes
 import ./pledge_parts { StandingBadge }
 import ./timeline { Timeline }
+import ./warning_cards { Warning, WarningCards }
 import ./words
 
 table Side   | label: Str {
@@ -67,15 +67,7 @@ pub view ResidentAhead(id: Text, today: Day) {
     />
   </section>
   <div class="columns">
-    <section>
-      <h2>"Gaps to cover"</h2>
-      if forecast.gaps.is_empty() { <p class="muted">"There are no gaps ahead."</p> }
-      <div class="cards">
-        for gap in forecast.gaps key gap.first {
-          <GapCard forecast={forecast} gap={gap} today={today}/>
-        }
-      </div>
-    </section>
+    for kind in Warning.all { <WarningCards kind={kind} forecasts={[forecast]} today={today}/> }
     <section>
       <h2>"Requests and pledges"</h2>
       if forecast.plans.is_empty() {

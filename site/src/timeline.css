@@ -38,8 +38,9 @@
 
 /* Each kind has its own shape, so that none is told by color alone. */
 .mark { display: block; box-sizing: border-box; print-color-adjust: exact }
-.is-away, .is-gap { height: 1.5rem; padding-inline: 0.45rem; overflow: hidden; border-radius: 6px; font-size: 0.75rem; font-weight: 600; line-height: 1.5rem; white-space: nowrap }
+.is-away, .is-thin, .is-gap { height: 1.5rem; padding-inline: 0.45rem; overflow: hidden; border-radius: 6px; font-size: 0.75rem; font-weight: 600; line-height: 1.5rem; white-space: nowrap }
 .is-away { background: repeating-linear-gradient(135deg, light-dark(#cfc7ba, #5b554c) 0 2px, light-dark(#ece7de, #35312c) 2px 6px) }
+.is-thin { border: 2px dashed var(--thin); background: color-mix(in srgb, var(--thin) 16%, var(--card)); line-height: calc(1.5rem - 4px) }
 .is-gap { background: var(--unseen); color: var(--card) }
 .cut-start { border-start-start-radius: 0; border-end-start-radius: 0 }
 .cut-end { border-start-end-radius: 0; border-end-end-radius: 0 }

@@ -8,6 +8,7 @@ const weeks_shown = 6
 // Marks that come later here are drawn over the earlier ones.
 pub table Kind | label: Str {
   away         | "Away"
+  thin         | "Thin cover"
   gap          | "Gap"
   asked        | "Asked"
   pledged      | "Pledged"

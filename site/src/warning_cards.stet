@@ -1,0 +1,98 @@
+// A card for each gap and each stretch of thin cover: when it is, why, and what has been tried.
+import avatar { Avatar }
+import locale
+import ../../share/days { Day, Span }
+import ../../src/board { Forecast, Regular }
+import ./ask_dialog { AskDialog }
+import ./pledge_parts { StandingBadge }
+import ./words
+
+pub table Warning | heading: Str    | length_means: Str {
+  gap             | "Gaps to cover" | "unseen"
+  thin            | "Cover is thin" | "uncovered"
+}
+
+data Flag { forecast: Forecast, span: Span }
+
+// These residents' warnings of one kind, earliest first.
+pub view WarningCards(kind: Warning, forecasts: List<Forecast>, today: Day) {
+  live flags = forecasts
+    .flat_map(forecast => spans_of(kind, forecast).map(span => Flag { forecast, span }))
+    .sorted_by(flag => flag.span.first)
+
+  if @flags.is_empty() and kind is :thin { return }
+  <section>
+    <h2>{kind.heading}</h2>
+    if @flags.is_empty() { <p class="empty">"There are no gaps ahead."</p> }
+    <div class="cards">
+      for flag in @flags key (flag.forecast.door.id, flag.span.first) {
+        <Card kind={kind} forecast={flag.forecast} span={flag.span} today={today}/>
+      }
+    </div>
+  </section>
+}
+
+fn spans_of(kind: Warning, forecast: Forecast) -> List<Span> {
+  if kind is :gap { forecast.gaps } else { forecast.thin }
+}
+
+view Card(kind: Warning, forecast: Forecast, span: Span, today: Day) {
+  live details = forecast.door.details
+  live has_begun = span.first <= today
+  live reason = if kind is :gap { gap_reason(forecast.regulars) } else { thin_reason(forecast) }
+  var is_asking = false
+
+  <article class="card {kind.name}" class.begun={@has_begun}>
+    <div class="person">
+      <Avatar name={@details.name}/>
+      <h3><a class="name" href="/residents/{forecast.door.id}">{@details.name}</a></h3>
+      if @has_begun {
+        <span class="badge end" class.danger={kind is :gap} class.warning={kind is :thin}>
+          "Under way"
+        </span>
+      } else {
+        <span class="badge end">{words.from_today(span.first, today)}</span>
+      }
+    </div>
+    <p class="when">
+      {words.stretch(span, today)}
+      if not span.is_endless(today) { " · {words.day_count(span.length())} {kind.length_means}" }
+    </p>
+    <p class="muted">"{@reason} Happy to go {words.day_count(@details.interval)}."</p>
+    for plan in forecast.plans if span.has(plan.day) {
+      <small>
+        <StandingBadge standing={plan.standing}/>" {plan.volunteer}, {words.short_date(plan.day)}"
+      </small>
+    }
+    <button on.click={@is_asking = true}>"Ask a volunteer"</button>
+    if @is_asking {
+      <AskDialog forecast={forecast} gap={span} today={today} on.close={@is_asking = false}/>
+    }
+  </article>
+}
+
+fn gap_reason(regulars: [Regular]) -> Text {
+  match regulars {
+    [] => "Nobody has visited in the past month."
+    [only] if only.has_left => "{only.name}, the only regular, has stopped volunteering."
+    [only] => "{only.name}, the only regular, is away."
+    else => "{locale.list(regulars.map(regular => copy regular.name))} are away at once."
+  }
+}
+
+fn thin_reason(forecast: Forecast) -> Text {
+  seen: Text = match forecast.door.last_seen {
+    some(day) => "Last visited {words.short_date(day)}."
+    none => "Not visited yet."
+  }
+
+  stand_ins = forecast.regulars.filter(regular => regular.is_stand_in).map(regular => {
+    if regular.has_left { "{regular.name} (no longer a volunteer)" } else { copy regular.name }
+  })
+
+  match stand_ins {
+    [] => seen
+    [only] => "{seen} {only} is a stand-in."
+    else => "{seen} {locale.list(stand_ins)} are stand-ins."
+  }
+}
