@@ -2,7 +2,9 @@ import test_tabs { BrowserTab, css }
 import server/scenarios { TestClient, becomes_true, kill, start }
 import ./account { signed_in }
 import ./door_calls
-import ./helpers { Trip, away, february, march, pass_days, resident, the_trip, visit, volunteer }
+import ./helpers {
+  Trip, april, away, february, march, may, pass_days, resident, the_trip, visit, volunteer,
+}
 import ./main { play }
 import ./people
 import ./pledges
@@ -314,6 +316,47 @@ test "a pledge that was taken back 32 days ago still makes a stand-in, at that d
     grace = signed_in("admin")
     expect grace.send(Server.board.one(edith)).regulars.map(it => it.is_stand_in) == [true]
     expect grace.send(Server.board.one(walter)).regulars.map(it => it.is_stand_in) == [false]
+  })
+}
+
+// ## Folding
+
+test "a gap that begins more than 60 days ahead is folded, and still counted" with test_tabs {
+  play(() => {
+    ((_, ada), (_, bea), (_, cal)) = (resident("Ada"), resident("Bea"), resident("Cal"))
+    ((tom, _), (priya, _), (sam, _)) = (volunteer("Tom"), volunteer("Priya"), volunteer("Sam"))
+    _ = resident("Mei")
+    tom.send(visit(ada, march(1)))
+    tom.send(away(april(30), may(20)))
+    priya.send(visit(bea, march(1)))
+    priya.send(away(may(1), may(20)))
+    sam.send(visit(cal, february(15)))
+
+    tab = signed_in("admin").open_tab("/")
+    expect tab.texts(css("main h2"))
+      == ["Worth checking on today", "Gaps to cover", "The weeks ahead"]
+    expect tab.texts(css(".worrying .name")) == ["Cal"]
+    expect tab.texts(css(".stats dd"))[..2] == ["3", "0"]
+    expect tab.texts(css(".cards h3")) == ["Mei", "Ada"]
+    tab.click("Show 1 later gap")
+    expect tab.texts(css(".cards h3")) == ["Mei", "Ada", "Bea"]
+    tab.click("Hide 1 later gap")
+    expect tab.texts(css(".cards h3")) == ["Mei", "Ada"]
+
+    tab.visit("/residents/{bea}")
+    expect gaps_in(tab) == ["May 1 – May 20 · 20 days unseen"]
+  })
+}
+
+test "thin cover is folded in the same way" with test_tabs {
+  play(() => {
+    Trip { grace, tom, .. } = trip_with_one_visit(7)
+    for first in [7, 20] { tom.send(away(may(first), may(first + 5))) }
+    tab = grace.open_tab("/")
+    expect tab.texts(css(".stats dd"))[..2] == ["0", "3"]
+    expect tab.texts(css(".thin .when")) == [rest_of_trip]
+    tab.click("Show 2 later stretches")
+    expect tab.texts(css(".thin .end")) == ["tomorrow", "in 61 days", "in 74 days"]
   })
 }
 

@@ -11,6 +11,9 @@ import ./time_zone_notice { TimeZoneNotice }
 import ./warning_cards { Warning, WarningCards }
 import ./words
 
+// A card that begins further ahead than this is folded away.
+const days_unfolded = 60
+
 view BoardScreen() at "/board" in Shell {
   live whole = await Server.board.get()
   live accounts = await Server.people.list()
@@ -39,10 +42,10 @@ view BoardScreen() at "/board" in Shell {
       return
     }
     <Totals whole={@whole}/>
-    for kind in Warning.all {
-      <WarningCards kind={kind} forecasts={@whole.forecasts} today={@whole.today}/>
-    }
     <WorthChecking whole={@whole} locked_out={@locked_out}/>
+    for kind in Warning.all {
+      <WarningCards kind={kind} forecasts={@whole.forecasts} today={@whole.today} fold_after={@whole.today + days_unfolded}/>
+    }
     <EveryoneAhead whole={@whole}/>
   </main>
 }

@@ -7,28 +7,40 @@ import ./ask_dialog { AskDialog }
 import ./pledge_parts { StandingBadge }
 import ./words
 
-pub table Warning | heading: Str    | length_means: Str {
-  gap             | "Gaps to cover" | "unseen"
-  thin            | "Cover is thin" | "uncovered"
+pub table Warning | heading: Str | noun: Str | plural: Str | length_means: Str {
+  gap | "Gaps to cover" | "gap" | "gaps" | "unseen"
+  thin | "Cover is thin" | "stretch" | "stretches" | "uncovered"
 }
 
 data Flag { forecast: Forecast, span: Span }
 
-// These residents' warnings of one kind, earliest first.
-pub view WarningCards(kind: Warning, forecasts: List<Forecast>, today: Day) {
+// These residents' warnings of one kind, earliest first. Any that begin after the day `fold_after`
+// are behind a button.
+pub view WarningCards(kind: Warning, forecasts: List<Forecast>, today: Day, fold_after: Int? = none) {
+  var is_unfolded = false
   live flags = forecasts
     .flat_map(forecast => spans_of(kind, forecast).map(span => Flag { forecast, span }))
     .sorted_by(flag => flag.span.first)
+  live later_count = @flags.count(flag => fold_after is some(day) and flag.span.first > day)
+  live shown_count = if @is_unfolded { @flags.size } else { @flags.size - @later_count }
 
   if @flags.is_empty() and kind is :thin { return }
   <section>
     <h2>{kind.heading}</h2>
     if @flags.is_empty() { <p class="empty">"There are no gaps ahead."</p> }
     <div class="cards">
-      for flag in @flags key (flag.forecast.door.id, flag.span.first) {
+      for flag in @flags[..@shown_count] key (flag.forecast.door.id, flag.span.first) {
         <Card kind={kind} forecast={flag.forecast} span={flag.span} today={today}/>
       }
     </div>
+    if @later_count > 0 {
+      <p>
+        <button aria-expanded={@is_unfolded} on.click={@is_unfolded = not @is_unfolded}>
+          if @is_unfolded { "Hide " } else { "Show " }
+          {@later_count.with_noun("later {kind.noun}", "later {kind.plural}")}
+        </button>
+      </p>
+    }
   </section>
 }
 
