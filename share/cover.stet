@@ -2,6 +2,9 @@
 import ./days { Day, Span }
 import ./details { Interval }
 
+// The most requests that one send can make.
+pub const max_requests = 30
+
 // Whether a pledge on this day would leave none of the gap flagged. Days gone by can't be helped.
 pub fn closes(gap: Span, interval: Interval, today: Day, day: Day) -> Bool {
   day >= today

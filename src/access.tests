@@ -4,7 +4,7 @@ import server/request_search
 import server/scenarios { TestClient, anonymous }
 import server/two_worlds
 import ./account { joined, signed_in }
-import ./helpers { away, details_of, march, volunteer }
+import ./helpers { away, details_of, march, request, volunteer }
 import ./main { play }
 import ./people { invited }
 import ./residents
@@ -182,7 +182,7 @@ fn busy_volunteer(name: Str, resident_id: Str) -> TestClient {
   visitor.send(Server.door_calls.log(resident_id, march(1), :visited, "Had tea with {name}"))
   for day in [2, 3] { visitor.send(Server.pledges.make(resident_id, march(day))) }
   visitor.send(Server.pledges.back_out(visitor.send(Server.plans.mine())[0].id))
-  signed_in("admin").send(Server.pledges.ask(resident_id, visitor_id, march(4)))
+  signed_in("admin").send(request(resident_id, visitor_id, march(4)))
 
   for first in [10, 20] { visitor.send(away(march(first), march(first + 8))) }
   trips = visitor.send(Server.time_away.mine())

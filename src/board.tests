@@ -3,7 +3,7 @@ import server/scenarios { TestClient, becomes_true, kill, start }
 import ./account { signed_in }
 import ./door_calls
 import ./helpers {
-  Trip, april, away, february, march, may, pass_days, resident, the_trip, visit, volunteer,
+  Trip, april, away, february, march, may, pass_days, request, resident, the_trip, visit, volunteer,
 }
 import ./main { play }
 import ./people
@@ -48,7 +48,7 @@ test "a gap stays until a pledge breaks it up enough, and returns if that's take
     with test_tabs {
   play(() => {
     Street { grace, edith_id, priya, priya_id, .. } = street()
-    grace.send(Server.pledges.ask(edith_id, priya_id, march(16)))
+    grace.send(request(edith_id, priya_id, march(16)))
     expect shown_gaps() == [whole_trip]
 
     priya.send(Server.pledges.make(edith_id, march(13)))
@@ -111,15 +111,15 @@ test "a resident who also volunteers can't close their own gap" with test_tabs {
   play(() => {
     Street { grace, edith, edith_id, .. } = street()
     grace.send(Server.people.set_role(edith_id, :volunteer))
-    (client, attempt) = each(
-      (copy edith, visit(edith_id, march(1))),
-      (copy edith, Server.pledges.make(edith_id, march(15))),
-      (copy grace, Server.pledges.ask(edith_id, edith_id, march(15))),
+    (client, attempt, opening) = each(
+      (copy edith, visit(edith_id, march(1)), ""),
+      (copy edith, Server.pledges.make(edith_id, march(15)), ""),
+      (copy grace, request(edith_id, edith_id, march(15)), "Nobody was asked. Edith, March 15: "),
     )
 
     reply = client.post_call(attempt)
     expect shown_gaps() == [whole_trip]
-    expect reply.text_at("message") == "Nobody can be their own visitor."
+    expect reply.text_at("message") == "{opening}Nobody can be their own visitor."
   })
 }
 
@@ -159,7 +159,7 @@ test "the board's totals and lists add up" with test_tabs {
     bea.send(Server.residents.pause(bea_id))
     _ = resident("Dot")
     for day in [2, 3] { priya.send(Server.pledges.make(ada, march(day))) }
-    grace.send(Server.pledges.ask(edith_id, priya_id, march(15)))
+    grace.send(request(edith_id, priya_id, march(15)))
 
     tab = grace.open_tab("/")
     expect tab.texts(css(".stats dd")) == ["3", "0", "2 of 4", "1", "2"]
@@ -373,7 +373,7 @@ test "the timeline puts visits, time away, pledges and gaps on their days" with 
   play(() => {
     Street { grace, edith_id, priya, priya_id, .. } = street()
     priya.send(Server.pledges.make(edith_id, march(11)))
-    grace.send(Server.pledges.ask(edith_id, priya_id, march(17)))
+    grace.send(request(edith_id, priya_id, march(17)))
     tab = grace.open_tab("/")
     expect tab.texts(css(".day.today")) == ["Mon, Mar 1 1"]
     expect tab.attribute(css(".now"), "style") == "grid-column: 8;"

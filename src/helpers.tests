@@ -6,6 +6,7 @@ import ../share/details { Details }
 import ./account { signed_in }
 import ./door_calls
 import ./people { invited }
+import ./pledges { Request }
 import ./residents
 import ./time_away { Dates }
 
@@ -35,6 +36,15 @@ pub fn visit(resident_id: Str, date: time.Date) -> ExportCall<()> {
 
 pub fn knock(resident_id: Str, date: time.Date) -> ExportCall<()> {
   Server.door_calls.log(resident_id, date, :no_answer, "")
+}
+
+// A send of one request.
+pub fn request(resident_id: Str, volunteer_id: Str, date: time.Date) -> ExportCall<()> {
+  Server.pledges.ask(resident_id, [Request { volunteer_id, date }])
+}
+
+pub fn in_march(volunteer_id: Str, days: [Int]) -> List<Request> {
+  days.map(day => Request { volunteer_id, date: march(day) })
 }
 
 pub fn away(first: time.Date, last: time.Date) -> ExportCall<()> {

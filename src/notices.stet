@@ -9,7 +9,7 @@ import server/mail
 import server/saved_state { Tx }
 import ../share/days { Day, date_of }
 import ./mail_settings { Mailer }
-import ./state { database, State }
+import ./state { database, Pledge, State }
 
 pub table Kind | subject: Str                  | opening: Str {
   asked        | "Could you visit a neighbor?" | "A coordinator asks if you could visit a neighbor on"
@@ -18,20 +18,31 @@ pub table Kind | subject: Str                  | opening: Str {
 
 pub Kind is Json
 
-// A notice that an earlier version queued has no `resident_id`.
-data Notice { kind: Kind, resident_id: Text? = none, volunteer_id: Text, day: Day }
+// A notice that an earlier version queued has no `resident_id`, and only one day.
+data Notice {
+  kind: Kind,
+  resident_id: Text? = none,
+  volunteer_id: Text,
+  day: Day,
+  more_days: List<Day> = [],
+}
 
 Notice is Json { is_saved = true }
 
 // Mail can be held up for days, and is then sent in any order.
-fn Notice.is_still_true(self, db: State, now: Moment) -> Bool {
-  if @day < db.today(now) { return false }
+fn Notice.is_still_true(self, day: Day, db: State, today: Day) -> Bool {
+  if day < today { return false }
   resident_id = @resident_id else return true
-  open_id = db.open_pledge_id(resident_id, @volunteer_id, @day)
+  open_id = db.open_pledge_id(resident_id, @volunteer_id, day)
   match @kind {
     :asked => open_id is some(id) and db.pledges.get(id)?.status == :asked
     :called_off => open_id is none
   }
+}
+
+fn Notice.days_to_list(self, db: State, now: Moment) -> List<Day> {
+  today = db.today(now)
+  ([@day] + @more_days).filter(day => @is_still_true(day, db, today)).sorted()
 }
 
 data Notices {}
@@ -46,6 +57,20 @@ pub fn tell(edit tx: Tx, kind: Kind, resident_id: Str, volunteer_id: Str, day: D
   Notices {}.add(edit tx, volunteer_id, Notice { kind, resident_id, volunteer_id, day })
 }
 
+// One mail for each volunteer who is asked in a send.
+pub fn tell_of_requests(edit tx: Tx, resident_id: Str, asked: [Pledge]) {
+  for volunteer_id in Set.of(asked.map(pledge => copy pledge.volunteer_id)) {
+    theirs = asked.filter(pledge => pledge.volunteer_id == volunteer_id).map(pledge => pledge.day)
+    Notices {}.add(edit tx, volunteer_id, Notice {
+      kind: :asked,
+      resident_id,
+      volunteer_id,
+      day: theirs[0],
+      more_days: theirs[1..],
+    })
+  }
+}
+
 // Sends the mail until the server stops. account_mail logs what's wrong with the settings.
 pub fn send_all() {
   (mailer, site_url) = (mail_settings.mailer(), mail_settings.site_url()) catch _ { return }
@@ -53,21 +78,27 @@ pub fn send_all() {
 }
 
 fn send(mailer: Mailer, site_url: Href, job: jobs.Job<Notice>) {
-  if not job.value.is_still_true(database.state().value, Clock.now()) { return }
-  Notice { kind, volunteer_id, day, .. } = job.value
+  Notice { kind, volunteer_id, .. } = job.value
+  listed = job.value.days_to_list(database.state().value, Clock.now())
+  if listed.is_empty() { return }
   member = database.members().get(volunteer_id) else return
   if member.disabled { return }
 
   address =
     smtp.Address.parse_international(member.name) else fail jobs.give_up(error.other("bad address"))
-  date = zone.format("%A, %B %-d", date_of(day).start_of_day())
   link: Href = "{site_url}/rounds"
   message = smtp.Mail {
     sender: smtp.Mailbox { name: "Looking In Next Door", address: mailer.sender },
     to: [smtp.Mailbox { name: "", address }],
     subject: kind.subject,
-    text: "{kind.opening} {date}.\n\nYour rounds have the rest: {link}\n",
+    text: "{kind.opening} {in_words(listed)}\n\nYour rounds have the rest: {link}\n",
   }
 
+  // A later try may list fewer days. It keeps the key, since nobody needs it on top of the first.
   jobs.require_sent(mail.try_send_smtp(mailer.relay, job.idempotency_key, message))
+}
+
+fn in_words(listed: [Day]) -> Text {
+  dates = listed.map(day => zone.format("%A, %B %-d", date_of(day).start_of_day()))
+  if dates is [only] { "{only}." } else { "these days:\n\n{dates.join("\n")}" }
 }

@@ -1,6 +1,8 @@
 import server/scenarios { checkpoint, last_as_reply, set_peer, wait }
 import ./account { signed_in }
-import ./helpers { details_of, march, resident, visit, volunteer }
+import ./helpers {
+  Trip, details_of, in_march, march, request, resident, the_trip, visit, volunteer,
+}
 import ./main { play }
 import ./people
 import ./plans
@@ -23,9 +25,33 @@ fn mail_to_tom(steps: fn()) -> Text {
 test "a volunteer is mailed a request, which doesn't name the resident" {
   play(() => {
     ((_, id), (_, tom_id), grace) = (resident("Edith"), volunteer("Tom"), signed_in("admin"))
-    text = mail_to_tom(() => grace.send(Server.pledges.ask(id, tom_id, march(9))))
+    text = mail_to_tom(() => grace.send(request(id, tom_id, march(9))))
     expect text.contains("could visit a neighbor on Tuesday, March 9.")
     expect text.contains("https://app.example/rounds") and not text.contains("Edith")
+  })
+}
+
+// What a mail says before its link.
+fn request_for(dates: [Str]) -> Text {
+  "A coordinator asks if you could visit a neighbor on these days:\n\n{dates.join("\n")}"
+}
+
+fn before_link(body: Str) -> Text { body.replace("\r", "").cut_text("\n\nYour rounds").0 }
+
+test "each volunteer gets one mail for a send, with their own days in order" {
+  play(() => {
+    Trip { grace, edith_id, priya_id, sam_id, .. } = the_trip()
+    since = checkpoint()
+    requests =
+      in_march(priya_id, [11, 7]) + in_march(sam_id, [19, 23, 25]) + in_march(priya_id, [15])
+    grace.send(Server.pledges.ask(edith_id, requests))
+    wait(20s)
+    expect since.outgoing_calls("MAIL").size == 2
+    expect not since.outgoing_calls("MAIL").any(sent => sent.body.contains("Edith"))
+    expect since.outgoing_calls("MAIL priya@example.com").map(sent => before_link(sent.body))
+      == [request_for(["Sunday, March 7", "Thursday, March 11", "Monday, March 15"])]
+    expect since.outgoing_calls("MAIL sam@example.com").map(sent => before_link(sent.body))
+      == [request_for(["Friday, March 19", "Tuesday, March 23", "Thursday, March 25"])]
   })
 }
 
@@ -68,7 +94,7 @@ test "whoever ends a resident's visits, each volunteer who was expected gets one
 
     if account is :disabled { grace.send(Server.people.set_disabled(id, true)) }
     tom.send(Server.pledges.make(id, march(3)))
-    grace.send(Server.pledges.ask(id, priya_id, march(6)))
+    grace.send(request(id, priya_id, march(6)))
     priya.send(Server.pledges.make(resident("Walter").1, march(7)))
     wait(20s)
 
@@ -106,24 +132,52 @@ test "a volunteer is told of a pause if a new zone brings back the day that they
 
 // ## Mail that's held up
 
-// The kinds of mail that Tom gets, once a relay that was down during these steps is back.
-fn late_mail_to_tom(steps: fn()) -> List<Kind> {
+// The mail that Tom gets, once a relay that was down during these steps is back.
+fn late_texts_to_tom(steps: fn()) -> List<Text> {
   set_peer("smtp", :down, optional: true)
   steps()
   wait(5s)
   since = checkpoint()
   set_peer("smtp", :ok)
   wait(2m)
-  since.outgoing_calls("MAIL tom@example.com").map(sent => {
-    Kind.all.first_where(kind => sent.body.starts_with(kind.opening)) else panic("not a notice")
+  since.outgoing_calls("MAIL tom@example.com").map(sent => before_link(sent.body))
+}
+
+fn late_mail_to_tom(steps: fn()) -> List<Kind> {
+  late_texts_to_tom(steps).map(text => {
+    Kind.all.first_where(kind => text.starts_with(kind.opening)) else panic("not a notice")
   })
+}
+
+test "a send that's held up lists only the days that are still asked and haven't passed" {
+  play(() => {
+    ((_, id), (tom, tom_id), grace) = (resident("Edith"), volunteer("Tom"), signed_in("admin"))
+    sent = late_texts_to_tom(() => {
+      grace.send(Server.pledges.ask(id, in_march(tom_id, [1, 7, 11, 13, 14, 15])))
+      planned = tom.send(Server.plans.mine())
+      grace.send(Server.pledges.call_off(planned[2].id))
+      tom.send(Server.pledges.accept(planned[3].id))
+      tom.send(Server.pledges.back_out(planned[4].id))
+      helpers.pass_days(1)
+    })
+
+    expect sent.sorted() == [
+      request_for(["Sunday, March 7", "Monday, March 15"]),
+      "You're no longer needed for a visit on Thursday, March 11.",
+    ]
+  })
+}
+
+test "a notice that an earlier version queued is still sent for its day" {
+  notice = json.decode<Notice>(`{"kind": "asked", "volunteer_id": "tom", "day": 20885}`)
+  expect notice.days_to_list(State {}, march(1).start_of_day()) == [march(8).day_number()]
 }
 
 test "a request that's held up isn't sent once the resident has paused" {
   play(() => {
     ((edith, id), (_, tom_id), grace) = (resident("Edith"), volunteer("Tom"), signed_in("admin"))
     sent = late_mail_to_tom(() => {
-      grace.send(Server.pledges.ask(id, tom_id, march(9)))
+      grace.send(request(id, tom_id, march(9)))
       edith.send(Server.residents.pause(id))
     })
 
@@ -154,11 +208,11 @@ test "mail that's held up agrees with the volunteer's rounds when it's sent" (st
   play(() => {
     ((edith, id), (tom, tom_id), grace) = (resident("Edith"), volunteer("Tom"), signed_in("admin"))
     sent = late_mail_to_tom(() => {
-      grace.send(Server.pledges.ask(id, tom_id, march(2)))
+      grace.send(request(id, tom_id, march(2)))
       for step in steps {
         latest = tom.send(Server.plans.mine()).last()?.id else panic("he has been asked")
         match step {
-          :ask => _ = grace.post_call(Server.pledges.ask(id, tom_id, march(2)))
+          :ask => _ = grace.post_call(request(id, tom_id, march(2)))
           :pledge => _ = tom.post_call(Server.pledges.make(id, march(2)))
           :back_out => _ = tom.post_call(Server.pledges.back_out(latest))
           :call_off => _ = grace.post_call(Server.pledges.call_off(latest))

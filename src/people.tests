@@ -6,8 +6,7 @@ import ./people
 import ./reset
 import ./roles { Role }
 import ./board
-import ./helpers { march, resident }
-import ./pledges
+import ./helpers { march, request, resident }
 
 // Returns someone whom the coordinator has invited, and their account's id.
 pub fn invited(name: Str, role: Role = :resident) -> (TestClient, Text) {
@@ -116,7 +115,7 @@ test "an invitation that's withdrawn no longer works" with scenarios {
     admin.send(Server.people.invite("tom", "tom@example.com", :volunteer))
     code = mailed_code("tom", since)
     (_, edith) = resident("Edith")
-    admin.send(Server.pledges.ask(edith, id_of(admin, "tom"), march(9)))
+    admin.send(request(edith, id_of(admin, "tom"), march(9)))
     admin.send(Server.people.withdraw(id_of(admin, "tom")))
     expect admin.send(Server.board.one(edith)).plans.map(plan => plan.standing) == [:declined]
     expect anonymous().send(Server.reset.set_password(code, "a-password")) fails _
@@ -128,7 +127,7 @@ test "a request ends if its volunteer is invited again as a resident" with scena
   play(() => {
     (admin, (_, edith)) = (signed_in("admin"), resident("Edith"))
     admin.send(Server.people.invite("tom", "tom@example.com", :volunteer))
-    admin.send(Server.pledges.ask(edith, id_of(admin, "tom"), march(9)))
+    admin.send(request(edith, id_of(admin, "tom"), march(9)))
 
     role = each(Role.resident, Role.volunteer)
     admin.send(Server.people.invite("Tom Reyes", "tom@example.com", role))

@@ -1,7 +1,7 @@
 import test_tabs { css, in_row }
 import server/scenarios { becomes_true }
 import ./account { signed_in }
-import ./helpers { february, march, pass_days, resident, visit, volunteer }
+import ./helpers { february, march, pass_days, request, resident, visit, volunteer }
 import ./main { play }
 import ./my_visits
 import ./people
@@ -13,7 +13,7 @@ with scenarios
 test "a resident is told of a visit once it's pledged, and until it's taken back" with test_tabs {
   play(() => {
     ((edith, id), (tom, tom_id)) = (resident("Edith"), volunteer("Tom"))
-    signed_in("admin").send(Server.pledges.ask(id, tom_id, march(9)))
+    signed_in("admin").send(request(id, tom_id, march(9)))
     (hers, his) = (edith.open_tab("/"), tom.open_tab("/"))
     coming = css(".coming li > div")
     expect his.is_visible("Could you visit Edith on Tue, Mar 9?") and hers.count(coming) == 0
@@ -32,7 +32,7 @@ test "a resident is told of a visit once it's pledged, and until it's taken back
 test "a volunteer who accepts just after a pause is told that it's off" with test_tabs {
   play(() => {
     ((edith, id), (tom, tom_id)) = (resident("Edith"), volunteer("Tom"))
-    signed_in("admin").send(Server.pledges.ask(id, tom_id, march(9)))
+    signed_in("admin").send(request(id, tom_id, march(9)))
     tab = tom.open_tab("/")
     tab.set_network(:late_request(2s))
     tab.click("Yes, I'll visit")

@@ -1,31 +1,66 @@
 // Asking a volunteer to visit, and their answer. Nothing here logs a visit.
 import calls
 import time
+import zone
 import server/backend { Now, Staff, Tx, User }
-import ../share/days { Day, max_days_ahead }
+import ../share/cover { max_requests }
+import ../share/days { Day, date_of, max_days_ahead }
 import ./access
 import ./notices
 import ./roles
 import ./state { Pledge, State }
 
+pub data Request { volunteer_id: Text, date: time.Date }
+
+fn Request.to_pledge(self, resident_id: Str) -> Pledge {
+  Pledge { resident_id, volunteer_id: @volunteer_id, day: @date.day_number(), status: :asked }
+}
+
+// One send, which makes all of its requests or none.
 export mutation ask(
   staff: Staff,
   edit db: State,
   edit tx: Tx,
   resident_id: Text,
-  volunteer_id: Text,
-  date: time.Date,
+  requests: List<Request>,
 ) {
   claim identical(db.calls, old db.calls)
 
-  asked = Pledge { resident_id, volunteer_id, day: date.day_number(), status: :asked }
-  check_can_be_kept(db, User.of_staff(staff), asked, db.today(tx.now))
-  if db.open_pledge_id(resident_id, volunteer_id, asked.day) is not none {
-    fail calls.invalid("They've already been asked for that day, or have pledged it.")
+  if not 1 <= requests.size <= max_requests {
+    fail calls.invalid("Choose from 1 to {max_requests} days.")
   }
 
-  notices.tell(edit tx, :asked, resident_id, volunteer_id, asked.day)
-  db.pledges.insert(tx.new_id(), asked)
+  (user, today) = (User.of_staff(staff), db.today(tx.now))
+  check_wants_visits(db, user, resident_id)
+  asked = requests.map(request => request.to_pledge(resident_id))
+  check_can_ask_all(db, user, asked, today)
+  for pledge in asked { db.pledges.insert(tx.new_id(), pledge) }
+  notices.tell_of_requests(edit tx, resident_id, asked)
+}
+
+// Its refusal names every request that's at fault, so that they can all be mended at once.
+fn check_can_ask_all(db: State, user: User, asked: [Pledge], today: Day) {
+  require roles.is_coordinator(user.role)
+
+  var refusals = List<Text>()
+  for at, pledge in asked {
+    _ = check_can_ask(db, user, pledge, asked[..at], today) catch refusal {
+      date = zone.format("%B %-d", date_of(pledge.day).start_of_day())
+      refusals.push("{db.name_of(pledge.volunteer_id)}, {date}: {refusal.message}")
+    }
+  }
+
+  if not refusals.is_empty() { fail calls.invalid("Nobody was asked. {refusals.join(" ")}") }
+}
+
+fn check_can_ask(db: State, user: User, pledge: Pledge, earlier: [Pledge], today: Day) {
+  require roles.is_coordinator(user.role)
+
+  if earlier.has(pledge) { fail calls.invalid("They're listed twice for that day.") }
+  check_can_be_kept(db, user, pledge, today)
+  if db.open_pledge_id(pledge.resident_id, pledge.volunteer_id, pledge.day) is not none {
+    fail calls.invalid("They've already been asked for that day, or have pledged it.")
+  }
 }
 
 // A pledge on a day of the volunteer's own choosing. If they were asked for it, this answers that.
@@ -106,6 +141,12 @@ fn check_has_not_passed(pledge: Pledge, today: Day) {
   if pledge.day < today { fail calls.invalid("That day has already passed.") }
 }
 
+fn check_wants_visits(db: State, user: User, resident_id: Str) {
+  if access.resident(db, user, resident_id).is_paused() {
+    fail calls.invalid("This resident has paused their visits.")
+  }
+}
+
 fn check_can_be_kept(db: State, user: User, pledge: Pledge, today: Day) {
   // Anyone else isn't shown the volunteer's time away, so every day would seem free.
   require pledge.volunteer_id == user.id or roles.is_coordinator(user.role)
@@ -115,10 +156,7 @@ fn check_can_be_kept(db: State, user: User, pledge: Pledge, today: Day) {
   }
 
   access.check_may_visit(pledge.volunteer_id, pledge.resident_id)
-  if access.resident(db, user, pledge.resident_id).is_paused() {
-    fail calls.invalid("This resident has paused their visits.")
-  }
-
+  check_wants_visits(db, user, pledge.resident_id)
   check_has_not_passed(pledge, today)
   if pledge.day > today + max_days_ahead { fail calls.invalid("Choose a day within a year.") }
   if access.time_away_of(db, user, pledge.volunteer_id).any((_, span) => span.has(pledge.day)) {

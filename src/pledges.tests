@@ -1,8 +1,10 @@
 import tasks
-import server/scenarios { TestClient }
+import server/scenarios { TestClient, checkpoint, wait }
 import ./account { signed_in }
 import ./doors
-import ./helpers { away, february, march, pass_days, resident, visit, volunteer }
+import ./helpers {
+  Trip, away, february, in_march, march, pass_days, request, resident, the_trip, visit, volunteer,
+}
 import ./main { play }
 import ./people { invited }
 import ./plans { Standing }
@@ -22,7 +24,7 @@ test "only a coordinator asks, and only the volunteer who was asked can answer" 
   play(() => {
     (grace, (edith, id)) = (signed_in("admin"), resident("Edith"))
     ((tom, tom_id), (priya, _)) = (volunteer("Tom"), volunteer("Priya"))
-    asking = Server.pledges.ask(id, tom_id, march(9))
+    asking = request(id, tom_id, march(9))
     expect priya.send(asking) fails e and e.kind is :forbidden
     grace.send(asking)
     for other in [grace, priya, edith] {
@@ -60,16 +62,16 @@ test "nobody is asked for a day that can't be kept" {
   play(() => {
     (grace, (edith, id), (tom, tom_id)) = (signed_in("admin"), resident("Edith"), volunteer("Tom"))
     tom.send(away(march(5), march(6)))
-    expect grace.send(Server.pledges.ask(id, tom_id, february(28))) fails e
-      and e.message == "That day has already passed."
-    expect grace.send(Server.pledges.ask(id, tom_id, march(6))) fails e
-      and e.message == "They're away that day."
+    expect grace.send(request(id, tom_id, february(28))) fails e
+      and e.message == "Nobody was asked. Tom, February 28: That day has already passed."
+    expect grace.send(request(id, tom_id, march(6))) fails e
+      and e.message == "Nobody was asked. Tom, March 6: They're away that day."
     expect tom.send(Server.pledges.make(id, march(5))) fails e
       and e.message == "You're away that day."
-    expect grace.send(Server.pledges.ask(id, id, march(7))) fails e
-      and e.message == "They're no longer a volunteer."
+    expect grace.send(request(id, id, march(7))) fails e
+      and e.message == "Nobody was asked. Edith, March 7: They're no longer a volunteer."
     edith.send(Server.residents.pause(id))
-    expect grace.send(Server.pledges.ask(id, tom_id, march(7))) fails e
+    expect grace.send(request(id, tom_id, march(7))) fails e
       and e.message == "This resident has paused their visits."
   })
 }
@@ -77,7 +79,7 @@ test "nobody is asked for a day that can't be kept" {
 test "a request can't be accepted once its day has passed" {
   play(() => {
     ((_, id), (tom, tom_id)) = (resident("Edith"), volunteer("Tom"))
-    signed_in("admin").send(Server.pledges.ask(id, tom_id, march(1)))
+    signed_in("admin").send(request(id, tom_id, march(1)))
     pass_days(1)
     expect tom.send(Server.pledges.accept(first_id(tom))) fails e and e.message.contains("passed")
     expect standings(tom) == [:unanswered]
@@ -106,7 +108,7 @@ test "pausing calls off what's planned, and resuming doesn't bring it back" {
     ((edith, id), (_, walter), (tom, tom_id)) =
       (resident("Edith"), resident("Walter"), volunteer("Tom"))
     tom.send(Server.pledges.make(id, march(1)))
-    signed_in("admin").send(Server.pledges.ask(id, tom_id, march(8)))
+    signed_in("admin").send(request(id, tom_id, march(8)))
     tom.send(Server.pledges.make(walter, march(9)))
     edith.send(Server.residents.pause(id))
     edith.send(Server.residents.resume(id))
@@ -135,7 +137,7 @@ test "changing a trip takes back only the requests and pledges on its days" {
     ((_, id), (tom, tom_id), (priya, _)) = (resident("Edith"), volunteer("Tom"), volunteer("Priya"))
     tom.send(away(march(8), march(10)))
     for day in [5, 12, 13] { tom.send(Server.pledges.make(id, march(day))) }
-    signed_in("admin").send(Server.pledges.ask(id, tom_id, march(20)))
+    signed_in("admin").send(request(id, tom_id, march(20)))
     priya.send(Server.pledges.make(id, march(12)))
 
     trip = copy tom.send(Server.time_away.mine())[0]
@@ -150,7 +152,7 @@ test "when two coordinators ask as the volunteer pledges, there's one pledge" {
   play(() => {
     ((_, id), (tom, tom_id)) = (resident("Edith"), volunteer("Tom"))
     (grace, (hal, _)) = (signed_in("admin"), invited("Hal", :coordinator))
-    asking = Server.pledges.ask(id, tom_id, march(9))
+    asking = request(id, tom_id, march(9))
     simulate(only: [], () => {
       _ = tasks.all(
         () => grace.post_call(asking),
@@ -165,7 +167,7 @@ test "when two coordinators ask as the volunteer pledges, there's one pledge" {
 test "when a resident pauses as a volunteer accepts, the pause wins" {
   play(() => {
     ((edith, id), (tom, tom_id)) = (resident("Edith"), volunteer("Tom"))
-    signed_in("admin").send(Server.pledges.ask(id, tom_id, march(9)))
+    signed_in("admin").send(request(id, tom_id, march(9)))
     accepting = Server.pledges.accept(first_id(tom))
     simulate(only: [], () => {
       _ = tasks.all(
@@ -173,6 +175,73 @@ test "when a resident pauses as a volunteer accepts, the pause wins" {
         () => edith.post_call(Server.residents.pause(id)),
       )
       expect standings(tom) == [:called_off]
+    })
+  })
+}
+
+// ## Sends of several requests
+
+test "a send that's refused says which requests and why, and asks and mails nobody" {
+  play(() => {
+    Trip { grace, edith_id, tom_id, priya, priya_id, sam, sam_id, .. } = the_trip()
+    priya.send(away(march(15), march(15)))
+    sam.send(Server.pledges.make(edith_id, march(2)))
+    (requests, message) = each(
+      (List<Request>(), "Choose from 1 to 30 days."),
+      (
+        in_march(sam_id, List.filled_by(29, i => i + 3)) + in_march(priya_id, [1, 2]),
+        "Choose from 1 to 30 days.",
+      ),
+      (
+        in_march(priya_id, [7, 11, 7]),
+        "Nobody was asked. Priya, March 7: They're listed twice for that day.",
+      ),
+      (
+        in_march(priya_id, [7, 11, 15, 19, 23, 25]),
+        "Nobody was asked. Priya, March 15: They're away that day.",
+      ),
+      (
+        in_march(sam_id, [2, 7]) + in_march(tom_id, [11]),
+        "Nobody was asked. Sam, March 2: They've already been asked for that day, or have pledged it. Tom, March 11: They're away that day.",
+      ),
+    )
+
+    since = checkpoint()
+    expect grace.send(Server.pledges.ask(edith_id, requests)) fails e and e.message == message
+    wait(20s)
+    expect since.outgoing_calls("MAIL").is_empty()
+    expect standings(priya).is_empty() and standings(sam) == [:pledged]
+  })
+}
+
+test "a coordinator can send 30 requests, and ask two people for one day, but a volunteer can't" {
+  play(() => {
+    Trip { grace, edith_id, tom, priya, priya_id, sam, sam_id, .. } = the_trip()
+    asking = Server.pledges.ask(
+      edith_id,
+      in_march(priya_id, List.filled_by(29, i => i + 1)) + in_march(sam_id, [7]),
+    )
+    expect tom.send(asking) fails e and e.kind is :forbidden
+    expect standings(priya).is_empty()
+    grace.send(asking)
+    expect standings(priya) == List.filled(29, Standing.asked) and standings(sam) == [:asked]
+  })
+}
+
+test "when two coordinators' sends share a request, one is made whole and the other not at all" {
+  play(() => {
+    Trip { grace, edith_id, priya, priya_id, .. } = the_trip()
+    (hal, _) = invited("Hal", :coordinator)
+    simulate(only: [], () => {
+      since = checkpoint()
+      _ = tasks.all(
+        () => grace.post_call(Server.pledges.ask(edith_id, in_march(priya_id, [7, 11]))),
+        () => hal.post_call(Server.pledges.ask(edith_id, in_march(priya_id, [9, 11, 13]))),
+      )
+      asked = priya.send(Server.plans.mine()).map(plan => date_of(plan.day).day)
+      expect asked == [7, 11] or asked == [9, 11, 13]
+      wait(20s)
+      expect since.outgoing_calls("MAIL").size == 1
     })
   })
 }

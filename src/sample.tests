@@ -4,7 +4,7 @@ import server/scenarios { TestClient }
 import ../share/details { Contact, Details }
 import ./account { signed_in }
 import ./door_calls
-import ./helpers { away, february, knock, march, visit }
+import ./helpers { away, february, knock, march, request, visit }
 import ./people { invited }
 import ./pledges
 import ./residents
@@ -64,7 +64,7 @@ pub fn neighborhood() -> Neighborhood {
   sam.send(away(march(27), march(31)))
   sam.send(Server.pledges.make(edith_id, march(12)))
   priya.send(Server.pledges.make(walter, march(1)))
-  grace.send(Server.pledges.ask(edith_id, priya_id, march(17)))
+  grace.send(request(edith_id, priya_id, march(17)))
   Neighborhood { grace, priya, edith, edith_id }
 }
 

@@ -5,7 +5,7 @@ import ../../share/days { Day, Span, date_of }
 import ../../share/details { Interval }
 import ../../src/board { Forecast, Volunteer }
 import ../../src/plans { Plan }
-import ../../src/pledges
+import ../../src/pledges { Request }
 import ./layout { DialogButtons, Field, FormDialog }
 import ./pledge_parts { StandingBadge }
 import ./words
@@ -24,7 +24,7 @@ pub view AskDialog(forecast: Forecast, gap: Span, today: Day, on.close) {
     <form
       on.submit={
         // allow(unchecked-edit): this adds a request, and only suggests its day.
-        await Server.pledges.ask(forecast.door.id, form)
+        await send(forecast.door.id, form)
         toasts.show("Asked. The gap stays flagged until they pledge.", kind: :success)
         on.close()
       }
@@ -49,6 +49,8 @@ pub view AskDialog(forecast: Forecast, gap: Span, today: Day, on.close) {
     </form>
   </FormDialog>
 }
+
+fn send(resident_id: Text, request: Request) { await Server.pledges.ask(resident_id, [request]) }
 
 view Choice(volunteer: Volunteer, day: Day, earlier: Plan?) {
   <label>

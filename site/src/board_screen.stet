@@ -44,7 +44,12 @@ view BoardScreen() at "/board" in Shell {
     <Totals whole={@whole}/>
     <WorthChecking whole={@whole} locked_out={@locked_out}/>
     for kind in Warning.all {
-      <WarningCards kind={kind} forecasts={@whole.forecasts} today={@whole.today} fold_after={@whole.today + days_unfolded}/>
+      <WarningCards
+        kind={kind}
+        forecasts={@whole.forecasts}
+        today={@whole.today}
+        fold_after={@whole.today + days_unfolded}
+      />
     }
     <EveryoneAhead whole={@whole}/>
   </main>

@@ -67,7 +67,9 @@ pub view ResidentAhead(id: Text, today: Day) {
     />
   </section>
   <div class="columns">
-    for kind in Warning.all { <WarningCards kind={kind} forecasts={[forecast]} today={today}/> }
+    for kind in Warning.all {
+      <WarningCards kind={kind} forecasts={[forecast]} today={today}/>
+    }
     <section>
       <h2>"Requests and pledges"</h2>
       if forecast.plans.is_empty() {

@@ -7,16 +7,21 @@ import ./ask_dialog { AskDialog }
 import ./pledge_parts { StandingBadge }
 import ./words
 
-pub table Warning | heading: Str | noun: Str | plural: Str | length_means: Str {
-  gap | "Gaps to cover" | "gap" | "gaps" | "unseen"
-  thin | "Cover is thin" | "stretch" | "stretches" | "uncovered"
+pub table Warning | heading: Str    | noun: Str | plural: Str | length_means: Str {
+  gap             | "Gaps to cover" | "gap"     | "gaps"      | "unseen"
+  thin            | "Cover is thin" | "stretch" | "stretches" | "uncovered"
 }
 
 data Flag { forecast: Forecast, span: Span }
 
 // These residents' warnings of one kind, earliest first. Any that begin after the day `fold_after`
 // are behind a button.
-pub view WarningCards(kind: Warning, forecasts: List<Forecast>, today: Day, fold_after: Int? = none) {
+pub view WarningCards(
+  kind: Warning,
+  forecasts: List<Forecast>,
+  today: Day,
+  fold_after: Int? = none,
+) {
   var is_unfolded = false
   live flags = forecasts
     .flat_map(forecast => spans_of(kind, forecast).map(span => Flag { forecast, span }))
