@@ -1,4 +1,4 @@
-import ../share/cover
+import ../share/cover { Need }
 
 // In these tests today is day 100, and the resident is happy to go 7 days.
 
@@ -74,7 +74,8 @@ test "someone who has paused has no gaps" {
 test "the page's forecast of whether a pledge closes a gap is what then happens" {
   gap = each(span(91, 105), span(96, 108), span(110, 117), span(110, 124), span(110, 125))
   for day in 90..=130 {
-    expect cover.closes(gap, 7, 100, day) == gaps_with_pledges(gap, [day]).is_empty()
+    expect Need { stretch: gap, interval: 7, today: 100 }.is_met_by([day])
+      == gaps_with_pledges(gap, [day]).is_empty()
   }
 }
 
@@ -178,5 +179,27 @@ test "the stretches match a slow model, and each day to come in one is under a w
   warnings = outlook.gaps() + thin_in(outlook)
   for day in 100..=130 {
     expect warnings.any(it => it.has(day)) == outlook.stretches().any(it => it.has(day))
+  }
+}
+
+// Whether either kind of warning would be left in the stretch, if Sam pledged these days.
+fn is_left(outlook: Outlook, stretch: Span, pledged: [Day]) -> Bool {
+  after = Outlook { ..outlook, visitors: outlook.visitors + [Visitor { id: "sam", pledged }] }
+  (after.gaps() + after.stretches()).any(warning => warning.overlap(stretch) is not none)
+}
+
+test "pledging a plan's days ends its stretch's warnings, and each of them is needed" (
+  street: Street,
+  requests: List<Soon>,
+) {
+  (outlook, asked) = (street.outlook(), requests.map(day => Day(day)))
+  for stretch in outlook.stretches() {
+    need = Need { stretch, interval: outlook.interval, today: 100 }
+    plan = need.suggestion(asked)
+    expect is_left(outlook, stretch, asked + plan.days) == plan.is_cut_short
+    expect need.is_met_by(asked) != is_left(outlook, stretch, asked)
+    for dropped in plan.days {
+      expect is_left(outlook, stretch, asked + plan.days.filter(day => day != dropped))
+    }
   }
 }

@@ -1,6 +1,6 @@
 // Where a coordinator picks a day in a gap, and a volunteer to ask.
 import widgets/toasts
-import ../../share/cover
+import ../../share/cover { Need }
 import ../../share/days { Day, Span, date_of }
 import ../../share/details { Interval }
 import ../../src/board { Forecast, Volunteer }
@@ -13,7 +13,7 @@ import ./words
 pub view AskDialog(forecast: Forecast, gap: Span, today: Day, on.close) {
   live details = forecast.door.details
   live volunteers = Server.board.volunteers()
-  var date = date_of(cover.best_day(gap, forecast.door.details.interval, today))
+  var date = date_of(Need { stretch: gap, interval: forecast.door.details.interval, today }.suggestion([]).days.first() else today)
   live day = @date.day_number()
 
   // Those who are free come first, and of them the least busy.
@@ -79,7 +79,7 @@ fn is_away(volunteer: Volunteer, day: Day) -> Bool { volunteer.away.any(span => 
 fn effect(gap: Span, interval: Interval, today: Day, day: Day) -> Text {
   if day < today { return "That day has passed." }
   if not gap.has(day) { return "That day is outside the gap." }
-  if cover.closes(gap, interval, today, day) {
+  if Need { stretch: gap, interval, today }.is_met_by([day]) {
     return "A pledge on {words.date(day)} would close the gap."
   }
 
