@@ -79,6 +79,19 @@ a.name:hover { text-decoration: underline }
 }
 .choices label:has(:checked) { border-color: var(--primary); background: var(--accent) }
 
+/* The days of a plan */
+.planned { display: grid; gap: 0.4rem; min-width: 0; padding: 0; border: 0 }
+.planned-day { display: grid; grid-template-columns: 2.2rem minmax(0, 1fr) minmax(0, 1fr) auto; gap: 0.4rem; align-items: baseline }
+.planned-day :is(input, select) { width: 100% }
+.planned-day > button { align-self: start }
+.planned .link { white-space: normal; text-align: start }
+
+@media (width < 32rem) {
+  .planned { gap: 0.9rem }
+  .planned-day { grid-template-columns: 2.2rem minmax(0, 1fr) auto }
+  .planned-day > .visitor { grid-area: 2 / 2 }
+}
+
 /* Signing in */
 .welcome {
   display: grid;

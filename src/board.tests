@@ -3,7 +3,8 @@ import server/scenarios { TestClient, becomes_true, kill, start }
 import ./account { signed_in }
 import ./door_calls
 import ./helpers {
-  Trip, april, away, february, march, may, pass_days, request, resident, the_trip, visit, volunteer,
+  Trip, april, away, february, march, may, pass_days, request, resident, trip_with_one_visit, visit,
+  volunteer,
 }
 import ./main { play }
 import ./people
@@ -206,13 +207,13 @@ test "a coordinator asks for the suggested day, and the gap closes when it's ple
     grace.send(Server.pledges.make(edith_id, march(2)))
     tab = grace.open_tab("/")
     tab.click("Ask a volunteer")
-    expect tab.value("Day") == "2027-03-15"
+    expect tab.value("Day 1") == "2027-03-15"
     expect tab.texts(css(".choices label"))
       == ["Priya 0 pledges", "Coordinator 1 pledge", "Tom Away that day"]
-    tab.type("Day", "2027-03-18")
-    expect tab.is_visible("A pledge on Thu, Mar 18 would still leave a gap.")
-    tab.type("Day", "2027-03-17")
-    expect tab.is_visible("A pledge on Wed, Mar 17 would close the gap.")
+    tab.type("Day 1", "2027-03-18")
+    expect tab.is_visible("These days wouldn't be enough.")
+    tab.type("Day 1", "2027-03-17")
+    expect tab.is_visible("These days would be enough, once they're pledged.")
     tab.click(css(".choices label", showing: "Priya"))
     tab.click("Ask")
     expect gaps_in(tab) == [whole_trip]
@@ -233,15 +234,6 @@ fn shown_warnings() -> List<Text> {
   warnings = gaps_in(tab) + thin
   tab.close()
   warnings
-}
-
-// Priya pledges March 7, and visits on the day that's given, which is then today.
-fn trip_with_one_visit(day: Int) -> Trip {
-  trip = the_trip()
-  trip.priya.send(Server.pledges.make(trip.edith_id, march(7)))
-  pass_days(day - 1)
-  trip.priya.send(visit(trip.edith_id, march(day)))
-  trip
 }
 
 const rest_of_trip = "Mar 8 – Mar 27 · 20 days uncovered"

@@ -71,3 +71,12 @@ pub fn the_trip() -> Trip {
   tom.send(away(march(4), march(27)))
   Trip { grace: signed_in("admin"), edith, edith_id, tom, tom_id, priya, priya_id, sam, sam_id }
 }
+
+// Priya pledges March 7, and visits on the day that's given, which is then today.
+pub fn trip_with_one_visit(day: Int) -> Trip {
+  trip = the_trip()
+  trip.priya.send(Server.pledges.make(trip.edith_id, march(7)))
+  pass_days(day - 1)
+  trip.priya.send(visit(trip.edith_id, march(day)))
+  trip
+}

@@ -1,71 +1,235 @@
-// Where a coordinator picks a day in a gap, and a volunteer to ask.
+// Where a coordinator plans the visits for a stretch, and chooses who to ask for each.
+import editing { Draft }
+import icons { Icon }
+import time
 import widgets/toasts
-import ../../share/cover { Need }
+import ../../share/cover { Need, days_planned, max_requests }
 import ../../share/days { Day, Span, date_of }
-import ../../share/details { Interval }
 import ../../src/board { Forecast, Volunteer }
 import ../../src/plans { Plan }
 import ../../src/pledges { Request }
-import ./layout { DialogButtons, Field, FormDialog }
+import ./layout { DialogButtons, FormDialog }
 import ./pledge_parts { StandingBadge }
 import ./words
 
-pub view AskDialog(forecast: Forecast, gap: Span, today: Day, on.close) {
+// A screen keeps this, and not a card, so that the choices outlast a card that changes or goes.
+pub data Asking { resident_id: Text, stretch: Span }
+
+data Row { key id: Int, date: time.Date, volunteer_id: Text = "" }
+
+pub view AskDialog(forecast: Forecast, stretch: Span, today: Day, on.close) {
   live details = forecast.door.details
   live volunteers = Server.board.volunteers()
-  var date = date_of(Need { stretch: gap, interval: forecast.door.details.interval, today }.suggestion([]).days.first() else today)
-  live day = @date.day_number()
+
+  // Since this was opened, a pledge may have split the stretch, or a trip made it longer.
+  live needs = forecast.stretches
+    .filter(it => it.overlap(stretch) is not none)
+    .map(it => Need { stretch: it, interval: @details.interval, today })
+  live asked = forecast.plans.filter(plan => {
+    plan.standing is :asked and @needs.any(need => need.stretch.has(plan.day))
+  })
+
+  live asked_days = @asked.map(plan => plan.day)
+  live suggestions = @needs.map(need => need.suggestion(@asked_days))
+  live suggested = @suggestions.flat_map(it => copy it.days)
+
+  var draft = Draft<List<Row>>.blank().preset((edit rows) => rows.set(rows_for(@suggested, "")))
+  live chosen = @draft.filter_map(row => row.date.value()?.day_number())
+  live chosen_ids = @draft.map(row => Text(row.volunteer_id.text()))
+  live for_all = if @chosen_ids.all(id => id == @chosen_ids[0]) {
+    @chosen_ids.first() else ""
+  } else {
+    ""
+  }
 
   // Those who are free come first, and of them the least busy.
-  live in_order =
-    (@volunteers else []).sorted_by(it => (is_away(it, @day), it.pledge_count, it.contact.name[..]))
+  live in_order = (@volunteers else [])
+    .filter(it => it.id != forecast.door.id)
+    .sorted_by(it => (days_away(it, @chosen).size, it.pledge_count, it.contact.name[..]))
+
+  fn send(rows: List<Row>) {
+    requests = rows.map(row => Request { volunteer_id: row.volunteer_id, date: row.date })
+    await Server.pledges.ask(forecast.door.id, requests)
+  }
 
   <FormDialog title="Who could visit {@details.name}?" on.close={on.close()}>
     <form
+      edits={edit @draft}
+      key={forecast.door.id}
       on.submit={
-        // allow(unchecked-edit): this adds a request, and only suggests its day.
-        await send(forecast.door.id, form)
-        toasts.show("Asked. The gap stays flagged until they pledge.", kind: :success)
+        await send(form)
+        toasts.show("Asked. Any warning stays until they pledge.", kind: :success)
         on.close()
       }
     >
       <p class="muted">
-        "{words.stretch(gap, today)}. Happy to go {words.day_count(@details.interval)}."
+        for need in @needs key need.stretch.first { "{words.stretch(need.stretch, today)}. " }
+        "Happy to go {words.day_count(@details.interval)}."
       </p>
-      <div>
-        <Field label="Day" name="date" type="date" value={edit @date} required/>
-        <small role="status">{effect(gap, @details.interval, today, @day)}</small>
-      </div>
-      <fieldset class="choices" name="volunteer_id">
-        <legend>"Volunteer"</legend>
-        for volunteer in @in_order if volunteer.id != forecast.door.id {
-          earlier = forecast.plans.last_where(
-            plan => plan.volunteer_id == volunteer.id and plan.day == @day
-          )
-          <Choice volunteer={volunteer} day={@day} earlier={earlier}/>
+      <AlreadyAsked asked={@asked}/>
+      <fieldset class="planned">
+        <legend>"Days to ask for"</legend>
+        for i, row in @draft {
+          <RowFields
+            row={edit @draft[i]}
+            number={i + 1}
+            volunteers={@in_order}
+            plans={forecast.plans}
+            today={today}
+            on.drop={_ = @draft.remove(i)}
+          />
         }
+        <div class="row">
+          <button
+            type="button"
+            class="small"
+            disabled={@draft.size >= max_requests}
+            on.click={
+              volunteer_id = @for_all
+              edit row = @draft.add()
+              row.id.set(Random.below(1 << 50))
+              row.volunteer_id.set(volunteer_id)
+            }
+          >
+            <Icon name={icons.plus}/>"Add a day"
+          </button>
+          if @chosen != @suggested and not @suggested.is_empty() {
+            <button
+              type="button"
+              class="link"
+              on.click={@draft.set(rows_for(@suggested, @for_all))}
+            >
+              "Use the suggested days: {words.short_dates(@suggested)}"
+            </button>
+          }
+        </div>
       </fieldset>
+      <Verdict needs={@needs} asked={@asked_days} chosen={@chosen}/>
+      if @suggestions.any(it => it.is_cut_short) {
+        <p class="muted cut-short">
+          "This plan is cut short. It only suggests among the first {days_planned} days that haven't passed, and within a year."
+        </p>
+      }
+      if not @draft.is_empty() {
+        <fieldset class="choices">
+          <legend>
+            if @draft.size == 1 { "Volunteer" } else { "One volunteer for all the days" }
+          </legend>
+          for volunteer in @in_order {
+            <Choice
+              volunteer={volunteer}
+              chosen={@chosen}
+              plans={forecast.plans}
+              is_for_all={volunteer.id == @for_all}
+              on.choose={for edit row in @draft { row.volunteer_id.set(volunteer.id) }}
+            />
+          }
+        </fieldset>
+      }
       <DialogButtons submit="Ask" on.close={on.close()}/>
     </form>
   </FormDialog>
 }
 
-fn send(resident_id: Text, request: Request) { await Server.pledges.ask(resident_id, [request]) }
+fn rows_for(chosen: [Day], volunteer_id: Str) -> List<Row> {
+  chosen.map(day => Row { id: day, date: date_of(day), volunteer_id })
+}
 
-view Choice(volunteer: Volunteer, day: Day, earlier: Plan?) {
+view AlreadyAsked(asked: List<Plan>) {
+  if asked.is_empty() { return }
+  <p class="already-asked">
+    <StandingBadge standing={:asked}/>" "
+    {asked.map(plan => "{plan.volunteer}, {words.short_date(plan.day)}").join(" · ")}
+  </p>
+}
+
+view RowFields(
+  edit row: Draft<Row>,
+  number: Int,
+  volunteers: List<Volunteer>,
+  plans: List<Plan>,
+  today: Day,
+  on.drop,
+) {
+  live day = @row.date.value()?.day_number()
+  live volunteer_id = @row.volunteer_id.text()
+
+  <div class="planned-day">
+    <span class="muted">
+      if @day is some(day) { {words.weekday(day)} }
+    </span>
+    <div><input type="date" aria-label="Day {number}" value={edit @row.date} required/></div>
+    <div class="visitor">
+      <select aria-label="Volunteer for day {number}" value={edit @row.volunteer_id} required>
+        <option value="">"Choose…"</option>
+        for volunteer in volunteers {
+          is_away = @day is some(day) and is_away_on(volunteer, day)
+          <option value={volunteer.id} disabled={is_away and volunteer.id != @volunteer_id}>
+            {volunteer.contact.name}
+            if is_away { " (away)" }
+          </option>
+        }
+      </select>
+      if @day is some(day) {
+        if day < today {
+          <span class="badge danger">"That day has passed"</span>
+        } else if volunteers.any(it => it.id == @volunteer_id and is_away_on(it, day)) {
+          <span class="badge danger">"Away that day"</span>
+        } else if latest(plans, @volunteer_id, day) is some(plan) {
+          <StandingBadge standing={plan.standing}/>
+        }
+      }
+    </div>
+    <button type="button" class="ghost icon" aria-label="Drop day {number}" on.click={on.drop()}>
+      <Icon name={icons.x}/>
+    </button>
+  </div>
+}
+
+view Verdict(needs: List<Need>, asked: List<Day>, chosen: List<Day>) {
+  live is_enough = needs.all(need => need.is_met_by(asked + chosen))
+  live subject = if asked.is_empty() { "These days" } else { "These days and those already asked" }
+
+  <p role="status" class="alert" class.success={@is_enough} class.warning={not @is_enough}>
+    if needs.is_empty() {
+      "There's no uncovered stretch here."
+    } else if not @is_enough {
+      "{@subject} wouldn't be enough."
+    } else if chosen.is_empty() {
+      "The days already asked would be enough, once they're pledged."
+    } else {
+      "{@subject} would be enough, once they're pledged."
+    }
+  </p>
+}
+
+// Its radio button only fills in the rows, so it's kept out of what the form sends.
+view Choice(
+  volunteer: Volunteer,
+  chosen: List<Day>,
+  plans: List<Plan>,
+  is_for_all: Bool,
+  on.choose,
+) {
+  live away = days_away(volunteer, chosen)
+  live is_never_free = not chosen.is_empty() and @away == chosen
+
   <label>
     <input
       type="radio"
-      name="volunteer_id"
-      value={volunteer.id}
-      disabled={is_away(volunteer, day)}
-      required
+      name="for_all"
+      form=""
+      checked={is_for_all}
+      disabled={@is_never_free}
+      on.change={on.choose()}
     />
     <span>"{volunteer.contact.name} "<small class="muted">{volunteer.contact.phone}</small></span>
     <small class="end muted">
-      if is_away(volunteer, day) {
-        "Away that day"
-      } else if earlier is some(plan) {
+      if @is_never_free {
+        if chosen.size == 1 { "Away that day" } else { "Away on all of them" }
+      } else if not @away.is_empty() {
+        "Away {words.short_dates(@away)}"
+      } else if chosen is [day] and latest(plans, volunteer.id, day) is some(plan) {
         <StandingBadge standing={plan.standing}/>
       } else {
         {volunteer.pledge_count.with_noun("pledge", "pledges")}
@@ -74,18 +238,12 @@ view Choice(volunteer: Volunteer, day: Day, earlier: Plan?) {
   </label>
 }
 
-fn is_away(volunteer: Volunteer, day: Day) -> Bool { volunteer.away.any(span => span.has(day)) }
+fn is_away_on(volunteer: Volunteer, day: Day) -> Bool { volunteer.away.any(span => span.has(day)) }
 
-fn effect(gap: Span, interval: Interval, today: Day, day: Day) -> Text {
-  if day < today { return "That day has passed." }
-  if not gap.has(day) { return "That day is outside the gap." }
-  if Need { stretch: gap, interval, today }.is_met_by([day]) {
-    return "A pledge on {words.date(day)} would close the gap."
-  }
+fn days_away(volunteer: Volunteer, chosen: [Day]) -> List<Day> {
+  chosen.filter(day => is_away_on(volunteer, day))
+}
 
-  if gap.is_endless(today) {
-    return "Once they've visited, they'll be a regular, and the gap will close."
-  }
-
-  "A pledge on {words.date(day)} would still leave a gap."
+fn latest(plans: [Plan], volunteer_id: Str, day: Day) -> Plan? {
+  plans.last_where(plan => plan.volunteer_id == volunteer_id and plan.day == day)
 }

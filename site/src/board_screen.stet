@@ -4,6 +4,7 @@ import ../../src/board { Board, LockedOut }
 import ../../src/doors { Door }
 import ../../src/people
 import ../../src/time_zone
+import ./ask_dialog { AskDialog, Asking }
 import ./door_badges { DoorBadges }
 import ./layout { Shell }
 import ./looking_ahead { EveryoneAhead }
@@ -20,6 +21,7 @@ view BoardScreen() at "/board" in Shell {
   live locked_out = await Server.board.locked_out()
   live zone = await Server.time_zone.get()
   live offers = @accounts.count(person => person.has_offered)
+  var asking: Asking? = none
 
   <title>"Board"</title>
   <main class="flow">
@@ -49,9 +51,19 @@ view BoardScreen() at "/board" in Shell {
         forecasts={@whole.forecasts}
         today={@whole.today}
         fold_after={@whole.today + days_unfolded}
+        on.ask={@asking = value}
       />
     }
     <EveryoneAhead whole={@whole}/>
+    if @asking is some(asking)
+        and @whole.forecasts.first_where(it => it.door.id == asking.resident_id) is some(forecast) {
+      <AskDialog
+        forecast={forecast}
+        stretch={asking.stretch}
+        today={@whole.today}
+        on.close={@asking = none}
+      />
+    }
   </main>
 }
 

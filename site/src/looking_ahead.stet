@@ -5,6 +5,7 @@ import ../../share/days { Day }
 import ../../src/board { Board, Forecast }
 import ../../src/plans { Plan }
 import ../../src/pledges
+import ./ask_dialog { AskDialog, Asking }
 import ./lanes
 import ./pledge_parts { StandingBadge }
 import ./timeline { Timeline }
@@ -53,6 +54,7 @@ pub view EveryoneAhead(whole: Board) {
 
 pub view ResidentAhead(id: Text, today: Day) {
   live found = Server.board.one(id)
+  var asking: Asking? = none
 
   forecast = @found else return
 
@@ -68,7 +70,7 @@ pub view ResidentAhead(id: Text, today: Day) {
   </section>
   <div class="columns">
     for kind in Warning.all {
-      <WarningCards kind={kind} forecasts={[forecast]} today={today}/>
+      <WarningCards kind={kind} forecasts={[forecast]} today={today} on.ask={@asking = value}/>
     }
     <section>
       <h2>"Requests and pledges"</h2>
@@ -80,6 +82,14 @@ pub view ResidentAhead(id: Text, today: Day) {
       </ul>
     </section>
   </div>
+  if @asking is some(asking) {
+    <AskDialog
+      forecast={forecast}
+      stretch={asking.stretch}
+      today={today}
+      on.close={@asking = none}
+    />
+  }
 }
 
 view PlanRow(plan: Plan) {

@@ -3,7 +3,7 @@ import avatar { Avatar }
 import locale
 import ../../share/days { Day, Span }
 import ../../src/board { Forecast, Regular }
-import ./ask_dialog { AskDialog }
+import ./ask_dialog { Asking }
 import ./pledge_parts { StandingBadge }
 import ./words
 
@@ -21,6 +21,7 @@ pub view WarningCards(
   forecasts: List<Forecast>,
   today: Day,
   fold_after: Int? = none,
+  on.ask: Asking,
 ) {
   var is_unfolded = false
   live flags = forecasts
@@ -35,7 +36,13 @@ pub view WarningCards(
     if @flags.is_empty() { <p class="empty">"There are no gaps ahead."</p> }
     <div class="cards">
       for flag in @flags[..@shown_count] key (flag.forecast.door.id, flag.span.first) {
-        <Card kind={kind} forecast={flag.forecast} span={flag.span} today={today}/>
+        <Card
+          kind={kind}
+          forecast={flag.forecast}
+          span={flag.span}
+          today={today}
+          on.ask={on.ask(value)}
+        />
       }
     </div>
     if @later_count > 0 {
@@ -53,11 +60,12 @@ fn spans_of(kind: Warning, forecast: Forecast) -> List<Span> {
   if kind is :gap { forecast.gaps } else { forecast.thin }
 }
 
-view Card(kind: Warning, forecast: Forecast, span: Span, today: Day) {
+view Card(kind: Warning, forecast: Forecast, span: Span, today: Day, on.ask: Asking) {
   live details = forecast.door.details
   live has_begun = span.first <= today
   live reason = if kind is :gap { gap_reason(forecast.regulars) } else { thin_reason(forecast) }
-  var is_asking = false
+  live stretch = forecast.stretches.first_where(it => it.has(span.first))
+    else panic("a gap lies within a stretch")
 
   <article class="card {kind.name}" class.begun={@has_begun}>
     <div class="person">
@@ -81,10 +89,9 @@ view Card(kind: Warning, forecast: Forecast, span: Span, today: Day) {
         <StandingBadge standing={plan.standing}/>" {plan.volunteer}, {words.short_date(plan.day)}"
       </small>
     }
-    <button on.click={@is_asking = true}>"Ask a volunteer"</button>
-    if @is_asking {
-      <AskDialog forecast={forecast} gap={span} today={today} on.close={@is_asking = false}/>
-    }
+    <button on.click={on.ask(Asking { resident_id: forecast.door.id, stretch: @stretch })}>
+      "Ask a volunteer"
+    </button>
   </article>
 }
 

@@ -7,10 +7,13 @@ pub fn day_count(count: Int) -> Text { count.with_noun("day", "days") }
 // Such as "Mar 4".
 pub fn short_date(day: Day) -> Text { locale.date(date_of(day), :month_and_day) }
 
+// Such as "Mar 4 and Mar 8".
+pub fn short_dates(listed: [Day]) -> Text { locale.list(listed.map(short_date)) }
+
+pub fn weekday(day: Day) -> Text { locale.date(date_of(day), :short_weekday) }
+
 // Such as "Thu, Mar 4".
-pub fn date(day: Day) -> Text {
-  "{locale.date(date_of(day), :short_weekday)}, {short_date(day)}"
-}
+pub fn date(day: Day) -> Text { "{weekday(day)}, {short_date(day)}" }
 
 pub fn full_date(day: Day) -> Text { locale.date(date_of(day), :full) }
 
