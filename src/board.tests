@@ -170,7 +170,7 @@ test "the board's totals and lists add up" with test_tabs {
     expect tab.texts(css(".who a")) == ["Dot", "Edith", "Ada", "Cal"]
     expect tab.is_visible("Priya and Tom are away at once. Happy to go 2 days.")
     expect tab.texts(css(".worrying li"))
-      == ["Ada Last seen 3 days ago. Happy to go 2 days. Overdue"]
+      == ["Ada Last seen 3 days ago. Happy to go 2 days. Overdue Ask a volunteer"]
   })
 }
 

@@ -135,7 +135,7 @@ test "a visit on the day of an unanswered knock leaves the warning, whichever wa
     for (client, call) in logs { client.send(call) }
 
     tab = signed_in("admin").open_tab("/")
-    warning = "Edith Last seen yesterday. Happy to go 7 days. No answer Feb 28, also seen that day One visitor"
+    warning = "Edith Last seen yesterday. Happy to go 7 days. No answer Feb 28, also seen that day One visitor Ask a volunteer"
     expect tab.texts(css(".worrying li")) == [warning]
     door = tom.send(Server.doors.one(id)).door
     expect door.last_seen == february(28).day_number() and not door.is_overdue

@@ -10,6 +10,7 @@ import ./helpers {
 }
 import ./main { play }
 import ./my_visits
+import ./people
 import ./plans
 import ./pledges
 import ./residents
@@ -211,5 +212,43 @@ test "the choices outlast the card that they began from" {
     wait(1s)
     tab.click("Ask")
     expect tab.is_visible("This resident has paused their visits.") and days_in(tab) == six_days
+  })
+}
+
+// ## Without a card
+
+test "a coordinator asks for today from the list of worries, or from the resident's page" {
+  play(() => {
+    ((_, id), (sam, _), (priya, _)) = (resident("Cal"), volunteer("Sam"), volunteer("Priya"))
+    sam.send(visit(id, february(15)))
+    tab = signed_in("admin").open_tab(each("/", "/residents/{id}"))
+    expect tab.count(css(".gap, .thin")) == 0
+    tab.click("Ask a volunteer to visit Cal")
+    expect days_in(tab) == [1] and verdict(tab) == "There's no gap or thin cover on these days."
+    give_all_to(tab, "Priya")
+    tab.click("Ask")
+    expect days_asked(priya) == [1]
+  })
+}
+
+test "that button starts with today alone, and judges the stretch that a chosen day is in" {
+  play(() => {
+    Trip { grace, edith_id, .. } = the_trip()
+    tab = grace.open_tab("/residents/{edith_id}")
+    tab.click("Ask a volunteer to visit Edith")
+    expect days_in(tab) == [1]
+    tab.type("Day 1", "2027-03-07")
+    expect verdict(tab) == "These days wouldn't be enough."
+  })
+}
+
+test "only a coordinator has that button, and not for a resident who has paused" {
+  play(() => {
+    Trip { grace, edith, edith_id, priya, .. } = the_trip()
+    expect not priya.open_tab("/residents/{edith_id}").screen().contains("Ask a volunteer")
+    edith.send(Server.residents.pause(edith_id))
+    grace.send(Server.people.set_disabled(edith_id, true))
+    tab = grace.open_tab(each("/", "/residents/{edith_id}"))
+    expect tab.is_visible("Edith") and not tab.screen().contains("Ask a volunteer")
   })
 }

@@ -6,6 +6,7 @@ import widgets/toasts
 import ../../share/cover { Need, days_planned, max_requests }
 import ../../share/days { Day, Span, date_of }
 import ../../src/board { Forecast, Volunteer }
+import ../../src/doors { Door }
 import ../../src/plans { Plan }
 import ../../src/pledges { Request }
 import ./layout { DialogButtons, FormDialog }
@@ -13,28 +14,44 @@ import ./pledge_parts { StandingBadge }
 import ./words
 
 // A screen keeps this, and not a card, so that the choices outlast a card that changes or goes.
-pub data Asking { resident_id: Text, stretch: Span }
+// With no stretch to plan, the dialog starts with today alone.
+pub data Asking { resident_id: Text, stretch: Span? = none }
+
+pub view AskTodayButton(door: Door, on.ask: Asking) {
+  if door.is_paused { return }
+  <button
+    class="small"
+    aria-label="Ask a volunteer to visit {door.details.name}"
+    on.click={on.ask(Asking { resident_id: door.id })}
+  >
+    "Ask a volunteer"
+  </button>
+}
 
 data Row { key id: Int, date: time.Date, volunteer_id: Text = "" }
 
-pub view AskDialog(forecast: Forecast, stretch: Span, today: Day, on.close) {
+pub view AskDialog(forecast: Forecast, stretch: Span?, today: Day, on.close) {
   live details = forecast.door.details
   live volunteers = Server.board.volunteers()
 
-  // Since this was opened, a pledge may have split the stretch, or a trip made it longer.
-  live needs = forecast.stretches
-    .filter(it => it.overlap(stretch) is not none)
-    .map(it => Need { stretch: it, interval: @details.interval, today })
-  live asked = forecast.plans.filter(plan => {
-    plan.standing is :asked and @needs.any(need => need.stretch.has(plan.day))
-  })
-
+  live asked = forecast.plans.filter(plan => plan.standing is :asked)
   live asked_days = @asked.map(plan => plan.day)
-  live suggestions = @needs.map(need => need.suggestion(@asked_days))
-  live suggested = @suggestions.flat_map(it => copy it.days)
 
-  var draft = Draft<List<Row>>.blank().preset((edit rows) => rows.set(rows_for(@suggested, "")))
+  // Since this was opened, a pledge may have split the stretch, or a trip made it longer.
+  live planned = needs(forecast, today).filter(need => stretch?.overlap(need.stretch) is not none)
+  live suggestions = @planned.map(need => need.suggestion(@asked_days))
+  live suggested = @suggestions.flat_map(it => copy it.days)
+  live first_days: List<Day> = if stretch is none { [today] } else { @suggested }
+
+  var draft = Draft<List<Row>>.blank().preset((edit rows) => rows.set(rows_for(@first_days, "")))
   live chosen = @draft.filter_map(row => row.date.value()?.day_number())
+  live judged = if stretch is none {
+    needs(forecast, today).filter(need => @chosen.any(day => need.stretch.has(day)))
+  } else {
+    @planned
+  }
+  live asked_here =
+    @asked.filter(plan => stretch is none or @planned.any(need => need.stretch.has(plan.day)))
   live chosen_ids = @draft.map(row => Text(row.volunteer_id.text()))
   live for_all = if @chosen_ids.all(id => id == @chosen_ids[0]) {
     @chosen_ids.first() else ""
@@ -63,10 +80,10 @@ pub view AskDialog(forecast: Forecast, stretch: Span, today: Day, on.close) {
       }
     >
       <p class="muted">
-        for need in @needs key need.stretch.first { "{words.stretch(need.stretch, today)}. " }
+        for need in @judged key need.stretch.first { "{words.stretch(need.stretch, today)}. " }
         "Happy to go {words.day_count(@details.interval)}."
       </p>
-      <AlreadyAsked asked={@asked}/>
+      <AlreadyAsked asked={@asked_here}/>
       <fieldset class="planned">
         <legend>"Days to ask for"</legend>
         for i, row in @draft {
@@ -104,7 +121,7 @@ pub view AskDialog(forecast: Forecast, stretch: Span, today: Day, on.close) {
           }
         </div>
       </fieldset>
-      <Verdict needs={@needs} asked={@asked_days} chosen={@chosen}/>
+      <Verdict judged={@judged} asked={@asked_here.map(plan => plan.day)} chosen={@chosen}/>
       if @suggestions.any(it => it.is_cut_short) {
         <p class="muted cut-short">
           "This plan is cut short. It only suggests among the first {days_planned} days that haven't passed, and within a year."
@@ -129,6 +146,10 @@ pub view AskDialog(forecast: Forecast, stretch: Span, today: Day, on.close) {
       <DialogButtons submit="Ask" on.close={on.close()}/>
     </form>
   </FormDialog>
+}
+
+fn needs(forecast: Forecast, today: Day) -> List<Need> {
+  forecast.stretches.map(stretch => Need { stretch, interval: forecast.door.details.interval, today })
 }
 
 fn rows_for(chosen: [Day], volunteer_id: Str) -> List<Row> {
@@ -186,13 +207,13 @@ view RowFields(
   </div>
 }
 
-view Verdict(needs: List<Need>, asked: List<Day>, chosen: List<Day>) {
-  live is_enough = needs.all(need => need.is_met_by(asked + chosen))
+view Verdict(judged: List<Need>, asked: List<Day>, chosen: List<Day>) {
+  live is_enough = judged.all(need => need.is_met_by(asked + chosen))
   live subject = if asked.is_empty() { "These days" } else { "These days and those already asked" }
 
-  <p role="status" class="alert" class.success={@is_enough} class.warning={not @is_enough}>
-    if needs.is_empty() {
-      "There's no uncovered stretch here."
+  <p role="status" class="alert" class.success={@is_enough and not judged.is_empty()} class.warning={not @is_enough}>
+    if judged.is_empty() {
+      "There's no gap or thin cover on these days."
     } else if not @is_enough {
       "{@subject} wouldn't be enough."
     } else if chosen.is_empty() {

@@ -4,7 +4,7 @@ import ../../src/board { Board, LockedOut }
 import ../../src/doors { Door }
 import ../../src/people
 import ../../src/time_zone
-import ./ask_dialog { AskDialog, Asking }
+import ./ask_dialog { AskDialog, AskTodayButton, Asking }
 import ./door_badges { DoorBadges }
 import ./layout { Shell }
 import ./looking_ahead { EveryoneAhead }
@@ -44,7 +44,7 @@ view BoardScreen() at "/board" in Shell {
       return
     }
     <Totals whole={@whole}/>
-    <WorthChecking whole={@whole} locked_out={@locked_out}/>
+    <WorthChecking whole={@whole} locked_out={@locked_out} on.ask={@asking = value}/>
     for kind in Warning.all {
       <WarningCards
         kind={kind}
@@ -93,7 +93,7 @@ view Totals(whole: Board) {
 
 // These may not be gaps, since a regular can be at home and still not have been. Someone whose own
 // pause stands while they can't sign in is here too, as nobody can end it.
-view WorthChecking(whole: Board, locked_out: List<LockedOut>) {
+view WorthChecking(whole: Board, locked_out: List<LockedOut>, on.ask: Asking) {
   live worrying = whole.forecasts
     .map(forecast => copy forecast.door)
     .filter(door => if door.is_paused {
@@ -122,6 +122,7 @@ view WorthChecking(whole: Board, locked_out: List<LockedOut>) {
           } else {
             <DoorBadges door={door}/>
           }
+          <AskTodayButton door={door} on.ask={on.ask(value)}/>
         </li>
       }
     </ul>

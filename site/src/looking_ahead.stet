@@ -5,7 +5,7 @@ import ../../share/days { Day }
 import ../../src/board { Board, Forecast }
 import ../../src/plans { Plan }
 import ../../src/pledges
-import ./ask_dialog { AskDialog, Asking }
+import ./ask_dialog { AskDialog, AskTodayButton, Asking }
 import ./lanes
 import ./pledge_parts { StandingBadge }
 import ./timeline { Timeline }
@@ -80,6 +80,7 @@ pub view ResidentAhead(id: Text, today: Day) {
       <ul class="list pledges">
         for plan in forecast.plans { <PlanRow plan={plan}/> }
       </ul>
+      <p><AskTodayButton door={forecast.door} on.ask={@asking = value}/></p>
     </section>
   </div>
   if @asking is some(asking) {
