@@ -54,6 +54,7 @@ a.name:hover { text-decoration: underline }
 .cards > .card > :not(dialog), .person h3 { margin: 0 }
 .cards > .card > button:last-of-type { width: 100%; margin-top: auto }
 .request { border-color: var(--primary); background: color-mix(in srgb, var(--primary) 7%, var(--card)) }
+.request > .list { flex-basis: 100% }
 
 .gap { --tone: var(--unseen) }
 .thin { --tone: var(--thin); border-style: dashed }

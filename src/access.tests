@@ -137,7 +137,7 @@ const only_for_coordinators = """
   /_calls/* except /_calls/session /_calls/sign_out /_calls/account/* /_calls/reset/*
   /_calls/my_visits/* /_calls/doors/* /_calls/time_away/* /_calls/plans/*
   /_calls/door_calls/at_door /_calls/door_calls/log /_calls/door_calls/remove
-  /_calls/pledges/make /_calls/pledges/accept /_calls/pledges/back_out
+  /_calls/pledges/make /_calls/pledges/accept /_calls/pledges/accept_all /_calls/pledges/back_out
   /_calls/residents/ask_for_visits
   """
 
@@ -182,7 +182,11 @@ fn busy_volunteer(name: Str, resident_id: Str) -> TestClient {
   visitor.send(Server.door_calls.log(resident_id, march(1), :visited, "Had tea with {name}"))
   for day in [2, 3] { visitor.send(Server.pledges.make(resident_id, march(day))) }
   visitor.send(Server.pledges.back_out(visitor.send(Server.plans.mine())[0].id))
-  signed_in("admin").send(request(resident_id, visitor_id, march(4)))
+  for day in [4, 5] {
+    signed_in("admin").send(request(resident_id, visitor_id, march(day)))
+  }
+
+  _ = visitor.send(Server.pledges.accept_all(resident_id, [march(5).day_number()]))
 
   for first in [10, 20] { visitor.send(away(march(first), march(first + 8))) }
   trips = visitor.send(Server.time_away.mine())

@@ -64,10 +64,7 @@ test "one send covers a whole trip, until the days before it go by unvisited" {
     expect verdict(tab) == "The days already asked would be enough, once they're pledged."
     tab.click("Cancel")
 
-    for visitor in [priya, sam] {
-      for plan in visitor.send(Server.plans.mine()) { visitor.send(Server.pledges.accept(plan.id)) }
-    }
-
+    for visitor in [priya, sam] { visitor.open_tab("/").click("Yes to all") }
     expect becomes_true(5s, () => tab.count(css(".when")) == 0)
     hers = edith.send(Server.my_visits.get()) else panic("she's on the board")
     expect hers.pledged.size == 6 and hers.visits.size == 1

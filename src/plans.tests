@@ -1,7 +1,9 @@
 import test_tabs { css, in_row }
-import server/scenarios { becomes_true }
+import server/scenarios { becomes_true, wait }
 import ./account { signed_in }
-import ./helpers { february, march, pass_days, request, resident, visit, volunteer }
+import ./helpers {
+  Trip, february, in_march, march, pass_days, request, resident, the_trip, visit, volunteer,
+}
 import ./main { play }
 import ./my_visits
 import ./people
@@ -81,5 +83,50 @@ test "a resident is shown the pledges made to them, and none that they made as a
     }
 
     expect edith.send(Server.plans.mine()) fails e and e.kind is :forbidden
+  })
+}
+
+// ## Several requests
+
+test "a volunteer's requests have a card for each resident, and can be answered a day at a time"
+    with test_tabs {
+  play(() => {
+    Trip { grace, edith_id, priya, priya_id, .. } = the_trip()
+    grace.send(Server.pledges.ask(edith_id, in_march(priya_id, [7, 15, 19])))
+    grace.send(request(resident("Walter").1, priya_id, march(11)))
+    grace.send(request(edith_id, priya_id, march(11)))
+    tab = priya.open_tab("/")
+    expect tab.texts(css(".request h2"))
+      == ["Could you visit Edith on these 4 days?", "Could you visit Walter on Thu, Mar 11?"]
+    expect tab.texts(css(".request li > div"))
+      == ["Sun, Mar 7", "Thu, Mar 11", "Mon, Mar 15", "Fri, Mar 19"]
+
+    tab.click("I can't on Mon, Mar 15")
+    tab.click("Yes to Sun, Mar 7")
+    tab.click("Yes to all")
+    expect tab.texts(css(".request h2")) == ["Could you visit Walter on Thu, Mar 11?"]
+    expect tab.texts(css(".pledges .badge")) == ["Pledged", "Pledged", "Can't make it", "Pledged"]
+    expect tab.count(css(".toast")) == 0
+  })
+}
+
+test "yes to all, from a screen that's out of date, pledges what it showed and still can"
+    with test_tabs {
+  play(() => {
+    Trip { grace, edith_id, priya, priya_id, .. } = the_trip()
+    grace.send(Server.pledges.ask(edith_id, in_march(priya_id, [7, 11, 15])))
+    tab = priya.open_tab("/")
+    tab.set_network(:offline)
+    grace.send(Server.pledges.call_off(priya.send(Server.plans.mine())[1].id))
+    grace.send(request(edith_id, priya_id, march(19)))
+    expect tab.texts(css(".request li > div")) == ["Sun, Mar 7", "Thu, Mar 11", "Mon, Mar 15"]
+
+    tab.click("Yes to all")
+    tab.set_network(:ok)
+    wait(1m)
+    expect tab.is_visible("Mar 11 couldn't be pledged. The rest are in your pledges.")
+    expect priya.send(Server.plans.mine()).map(plan => plan.standing)
+      == [:pledged, :called_off, :pledged, :asked]
+    expect tab.texts(css(".request h2")) == ["Could you visit Edith on Fri, Mar 19?"]
   })
 }

@@ -100,9 +100,40 @@ export mutation accept(user: User, now: Now, edit db: State, id: Text) {
   claim identical(db.calls, old db.calls)
 
   asked = access.own_pledge(db, user, id)
-  check_is_open(asked)
-  check_can_be_kept(db, user, asked, db.today(now))
+  check_can_accept(db, user, asked, db.today(now))
   db.pledges.put(id, Pledge { ..asked, status: :pledged })
+}
+
+// "Yes to all", for the days that the volunteer's screen showed. It returns those that it couldn't
+// pledge. A day that's pledged already, as from another screen, isn't one of them.
+export mutation accept_all(
+  user: User,
+  now: Now,
+  edit db: State,
+  resident_id: Text,
+  shown: List<Day>,
+) -> List<Day> {
+  claim identical(db.calls, old db.calls)
+
+  access.check_is_volunteer(user)
+  (today, wanted) = (db.today(now), Set.of(shown))
+  var pledged = Set<Day>()
+  for id in db.pledges.all_with_key(it => it.volunteer, user.id).keys() {
+    asked = access.own_pledge(db, user, id)
+    if asked.resident_id != resident_id or not wanted.has(asked.day) { continue }
+    check_can_accept(db, user, asked, today) catch _ { continue }
+    db.pledges.put(id, Pledge { ..asked, status: :pledged })
+    pledged.add(asked.day)
+  }
+
+  shown.filter(day => not pledged.has(day))
+}
+
+fn check_can_accept(db: State, user: User, asked: Pledge, today: Day) {
+  require asked.volunteer_id == user.id
+
+  check_is_open(asked)
+  check_can_be_kept(db, user, asked, today)
 }
 
 // Turns down a request, or takes back a pledge.

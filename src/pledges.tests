@@ -245,3 +245,53 @@ test "when two coordinators' sends share a request, one is made whole and the ot
     })
   })
 }
+
+// ## Yes to all
+
+fn yes_to_all(resident_id: Str, days: [Int]) -> calls.ExportCall<List<Day>> {
+  Server.pledges.accept_all(resident_id, days.map(day => march(day).day_number()))
+}
+
+test "yes to all pledges no day that has passed, wasn't asked or is someone else's" {
+  play(() => {
+    Trip { grace, edith, edith_id, priya, priya_id, sam, sam_id, .. } = the_trip()
+    grace.send(
+      Server.pledges.ask(edith_id, in_march(priya_id, [1, 2, 3]) + in_march(sam_id, [3, 4]))
+    )
+    priya.send(Server.pledges.make(edith_id, march(2)))
+    pass_days(1)
+    expect edith.send(yes_to_all(edith_id, [3])) fails e and e.kind is :forbidden
+    expect priya.send(yes_to_all(edith_id, [1, 2, 3, 4, 5])).map(day => date_of(day).day)
+      == [1, 4, 5]
+    expect standings(priya) == [:unanswered, :pledged, :pledged]
+    expect standings(sam) == [:asked, :asked]
+  })
+}
+
+test "yes to all accepts a day that was called off and then asked for again" {
+  play(() => {
+    Trip { grace, edith_id, priya, priya_id, .. } = the_trip()
+    grace.send(request(edith_id, priya_id, march(7)))
+    grace.send(Server.pledges.call_off(first_id(priya)))
+    grace.send(request(edith_id, priya_id, march(7)))
+    expect priya.send(yes_to_all(edith_id, [7])).is_empty()
+    expect standings(priya) == [:called_off, :pledged]
+  })
+}
+
+test "when a resident pauses or leaves as a volunteer says yes to all, nothing stays pledged" {
+  play(() => {
+    Trip { grace, edith, edith_id, priya, priya_id, .. } = the_trip()
+    grace.send(Server.pledges.ask(edith_id, in_march(priya_id, [7, 11])))
+    (ending, left) = each(
+      (Server.residents.pause(edith_id), List.filled(2, Standing.called_off)),
+      (Server.residents.remove(edith_id), List<Standing>()),
+    )
+
+    simulate(only: [], () => {
+      (refused, _) =
+        tasks.all(() => priya.send(yes_to_all(edith_id, [7, 11])), () => edith.post_call(ending))
+      expect refused.size is 0 | 2 and standings(priya) == left
+    })
+  })
+}

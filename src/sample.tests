@@ -4,7 +4,7 @@ import server/scenarios { TestClient }
 import ../share/details { Contact, Details }
 import ./account { signed_in }
 import ./door_calls
-import ./helpers { away, february, knock, march, request, visit }
+import ./helpers { away, february, in_march, knock, march, visit }
 import ./people { invited }
 import ./pledges
 import ./residents
@@ -64,7 +64,13 @@ pub fn neighborhood() -> Neighborhood {
   sam.send(away(march(27), march(31)))
   sam.send(Server.pledges.make(edith_id, march(12)))
   priya.send(Server.pledges.make(walter, march(1)))
-  grace.send(request(edith_id, priya_id, march(17)))
+  grace.send(Server.pledges.ask(edith_id, in_march(priya_id, [14, 17])))
+
+  // Sam has only been to Hugh as a stand-in, so Hugh's cover is thin.
+  hugh = added(grace, "Hugh Pritchard", "6 Chapel Street", 6)
+  tom.send(visit(hugh, february(22)))
+  sam.send(Server.pledges.make(hugh, march(1)))
+  sam.send(visit(hugh, march(1)))
   Neighborhood { grace, priya, edith, edith_id }
 }
 

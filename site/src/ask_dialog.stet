@@ -50,6 +50,7 @@ pub view AskDialog(forecast: Forecast, stretch: Span?, today: Day, on.close) {
   } else {
     @planned
   }
+
   live asked_here =
     @asked.filter(plan => stretch is none or @planned.any(need => need.stretch.has(plan.day)))
   live chosen_ids = @draft.map(row => Text(row.volunteer_id.text()))
@@ -149,7 +150,11 @@ pub view AskDialog(forecast: Forecast, stretch: Span?, today: Day, on.close) {
 }
 
 fn needs(forecast: Forecast, today: Day) -> List<Need> {
-  forecast.stretches.map(stretch => Need { stretch, interval: forecast.door.details.interval, today })
+  forecast.stretches.map(stretch => Need {
+    stretch,
+    interval: forecast.door.details.interval,
+    today,
+  })
 }
 
 fn rows_for(chosen: [Day], volunteer_id: Str) -> List<Row> {
@@ -211,7 +216,12 @@ view Verdict(judged: List<Need>, asked: List<Day>, chosen: List<Day>) {
   live is_enough = judged.all(need => need.is_met_by(asked + chosen))
   live subject = if asked.is_empty() { "These days" } else { "These days and those already asked" }
 
-  <p role="status" class="alert" class.success={@is_enough and not judged.is_empty()} class.warning={not @is_enough}>
+  <p
+    role="status"
+    class="alert"
+    class.success={@is_enough and not judged.is_empty()}
+    class.warning={not @is_enough}
+  >
     if judged.is_empty() {
       "There's no gap or thin cover on these days."
     } else if not @is_enough {

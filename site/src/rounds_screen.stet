@@ -1,6 +1,7 @@
 // A volunteer's first screen: what they've been asked, what they've pledged, and whom they visit.
 import avatar { Avatar }
 import widgets/dialog
+import widgets/toasts
 import ../../share/days { Day }
 import ../../src/account
 import ../../src/doors { Door }
@@ -16,6 +17,7 @@ view RoundsScreen() at "/rounds" in Shell {
   live me = await Server.account.me()
   live list = await Server.doors.list()
   live my_plans = await Server.plans.mine()
+  live asked = @my_plans.filter(plan => plan.standing is :asked)
   live answered = @my_plans.filter(plan => plan.standing is not :asked)
   live my_doors = @list.doors
     .filter(door => door.regulars.any(regular => regular.id == @me.id))
@@ -27,9 +29,9 @@ view RoundsScreen() at "/rounds" in Shell {
       <hgroup><h1>"Your rounds"</h1><p>{words.full_date(@list.today)}</p></hgroup>
       <a class="button" href="/residents">"Call on someone else"</a>
     </header>
-    for plan in @my_plans if plan.standing is :asked {
-      door = @list.doors.first_where(it => it.id == plan.resident_id) else continue
-      <Request plan={plan} door={door}/>
+    for resident_id in Set.of(@asked.map(plan => copy plan.resident_id)) {
+      door = @list.doors.first_where(it => it.id == resident_id) else continue
+      <Requests asked={@asked.filter(plan => plan.resident_id == resident_id)} door={door}/>
     }
     if not @answered.is_empty() {
       <section>
@@ -56,22 +58,68 @@ view RoundsScreen() at "/rounds" in Shell {
 
 fn next_due(door: Door) -> Int { (door.last_seen else 0) + door.details.interval }
 
-view Request(plan: Plan, door: Door) {
+// All that a volunteer has been asked at one door.
+view Requests(asked: List<Plan>, door: Door) {
+  live which_days = if asked is [only] { words.date(only.day) } else { "these {asked.size} days" }
+
   <article class="card row request">
     <div>
-      <h2>"Could you visit {door.details.name} on {words.date(plan.day)}?"</h2>
+      <h2>"Could you visit {door.details.name} on {@which_days}?"</h2>
       <p class="muted">
         "{door.details.address} · "
         <a href="/residents/{door.id}">"See more, or pledge another day"</a>
       </p>
     </div>
-    <div class="row end">
-      <button on.click={await Server.pledges.back_out(plan.id)}>"I can't"</button>
-      <button class="primary" on.click={await Server.pledges.accept(plan.id)}>
-        "Yes, I'll visit"
+    if asked is [only] {
+      <div class="row end">
+        <button on.click={await Server.pledges.back_out(only.id)}>"I can't"</button>
+        <button class="primary" on.click={await Server.pledges.accept(only.id)}>
+          "Yes, I'll visit"
+        </button>
+      </div>
+    } else {
+      <button class="primary end" on.click={await accept_all(door.id, asked.map(plan => plan.day))}>
+        "Yes to all"
       </button>
-    </div>
+      <ul class="list">
+        for plan in asked { <RequestRow plan={plan}/> }
+      </ul>
+    }
   </article>
+}
+
+// The card may be gone by the time of the answer, so a toast gives it, and stays until it's closed.
+fn accept_all(resident_id: Text, shown: List<Day>) {
+  left_out = await Server.pledges.accept_all(resident_id, shown)
+  if left_out.is_empty() { return }
+  others = if left_out.size < shown.size { " The rest are in your pledges." } else { "" }
+  toasts.show(
+    "{words.short_dates(left_out)} couldn't be pledged.{others}",
+    kind: :warning,
+    duration: 0s,
+  )
+}
+
+view RequestRow(plan: Plan) {
+  live date = words.date(plan.day)
+
+  <li>
+    <div>{@date}</div>
+    <button
+      class="ghost small"
+      aria-label="I can't on {@date}"
+      on.click={await Server.pledges.back_out(plan.id)}
+    >
+      "I can't"
+    </button>
+    <button
+      class="small"
+      aria-label="Yes to {@date}"
+      on.click={await Server.pledges.accept(plan.id)}
+    >
+      "Yes"
+    </button>
+  </li>
 }
 
 view PledgeRow(plan: Plan, door: Door, today: Day) {
