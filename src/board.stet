@@ -152,6 +152,11 @@ fn forecast(db: State, user: User, id: Str, today: Day) -> Forecast {
     }
   }
 
+  // So a gap's card has a stretch to plan.
+  claim if succeeds {
+    every gap in result.gaps { includes(result.stretches, gap) }
+  }
+
   planned = plans.for_resident(db, user, id, today)
   var outlook = doors.visits_so_far(db, user, id, today)
   add_pledges(edit outlook, planned)
@@ -161,6 +166,7 @@ fn forecast(db: State, user: User, id: Str, today: Day) -> Forecast {
   add_time_away(edit outlook, db, user)
   proof doors.regulars_are_as_saved(outlook, db, id)
   proof flags_are_as_saved(outlook, db, id)
+  proof stretches_are_as_saved(outlook, db, id)
 
   regulars = outlook.regulars().map(visitor => Regular {
     id: visitor.id,
@@ -173,14 +179,20 @@ fn forecast(db: State, user: User, id: Str, today: Day) -> Forecast {
 
   (gaps, stretches) = (outlook.gaps(), outlook.stretches())
   thin = thin_cover(stretches, gaps, today)
-  Forecast {
-    door: doors.door(db, user, id, today),
-    regulars,
-    plans: planned,
-    gaps,
-    stretches,
-    thin,
+  door = doors.door(db, user, id, today)
+  prove every who: Text {
+    (any regular in regulars { regular.id == who }) == outlook.has_regular(who)
   }
+
+  prove every regular in regulars { regular.is_stand_in == db.is_stand_in(id, regular.id, today) }
+  prove every stretch in stretches {
+    db.is_too_thin(id, stretch, today) and db.is_whole(id, stretch, today)
+  }
+
+  prove every gap in gaps { outlook.is_too_thin(gap) }
+  shown = Forecast { door, regulars, plans: planned, gaps, stretches, thin }
+  prove shown.shows_stretches(db, today)
+  shown
 }
 
 fn add_pledges(edit outlook: Outlook, planned: [Plan]) {
@@ -207,6 +219,16 @@ fn add_pledges(edit outlook: Outlook, planned: [Plan]) {
 
 // These go back further than the plans that are shown, to any that a regular's visit could answer.
 fn add_bookings(edit outlook: Outlook, db: State, user: User, id: Str) {
+  require roles.is_coordinator(user.role)
+  claim outlook.has_visits_of(old outlook)
+  claim every who: Text {
+    every day: Day {
+      outlook.has_pledge(who, day) == (old outlook).has_pledge(who, day)
+    }
+  }
+
+  claim holds_saved_bookings(outlook, db, id)
+
   recent = plans.since(db, user, id, outlook.today - regular_days - days_of_grace)
   for edit visitor in outlook.visitors {
     visitor.booked = recent.filter(it => it.volunteer_id == visitor.id).map(it => it.day)
@@ -223,6 +245,9 @@ fn add_time_away(edit outlook: Outlook, db: State, user: User) {
   }
 
   claim holds_saved_time_away(outlook, db)
+  claim every id: Text {
+    if holds_saved_bookings(old outlook, db, id) { holds_saved_bookings(outlook, db, id) }
+  }
 
   for edit visitor in outlook.visitors { visitor.away = days_away(db, user, visitor.id) }
 }
@@ -270,6 +295,17 @@ spec fn holds_saved_time_away(outlook: Outlook, db: State) -> Bool {
   }
 }
 
+spec fn holds_saved_bookings(outlook: Outlook, db: State, id: Str) -> Bool {
+  every visitor in outlook.visitors {
+    every day: Day {
+      if outlook.today - day <= 30 {
+        (any booked in visitor.booked { booked <= day <= booked + 2 })
+          == db.was_arranged(id, visitor.id, day)
+      }
+    }
+  }
+}
+
 proof fn flags_are_as_saved(outlook: Outlook, db: State, id: Str) {
   require doors.holds_saved_visits(outlook, db, id)
   require holds_saved_pledges(outlook, db, id) and holds_saved_time_away(outlook, db)
@@ -287,6 +323,61 @@ proof fn flags_are_as_saved(outlook: Outlook, db: State, id: Str) {
   prove every day: Day {
     if db.is_waiting_on(id, day) {
       outlook.is_left_alone(day) == db.is_left_alone(id, day, outlook.today)
+    }
+  }
+}
+
+proof fn stretches_are_as_saved(outlook: Outlook, db: State, id: Str) {
+  require doors.holds_saved_visits(outlook, db, id) and outlook.visitors.all_distinct(it => it.id)
+  require holds_saved_pledges(outlook, db, id) and holds_saved_time_away(outlook, db)
+  require holds_saved_bookings(outlook, db, id)
+  claim every visitor in outlook.visitors {
+    visitor.is_stand_in(outlook.today) == db.is_stand_in(id, visitor.id, outlook.today)
+  }
+
+  claim every span: Span {
+    (not outlook.is_paused and outlook.is_too_thin(span)) == db.is_too_thin(id, span, outlook.today)
+  }
+
+  claim every span: Span {
+    if outlook.is_too_thin(span) and outlook.is_whole(span) { db.is_whole(id, span, outlook.today) }
+  }
+
+  doors.regulars_are_as_saved(outlook, db, id)
+  prove every visitor in outlook.visitors {
+    every day in visitor.pledged { outlook.has_pledge(visitor.id, day) }
+  }
+
+  prove every visitor in outlook.visitors {
+    every day: Day {
+      if outlook.today - day <= 30 {
+        visitor.visited.has(day) == db.was_visited(id, visitor.id, day)
+      }
+    }
+  }
+
+  prove every visitor in outlook.visitors {
+    visitor.is_regular(outlook.today) == db.is_regular(id, visitor.id, outlook.today)
+  }
+
+  prove every visitor in outlook.visitors {
+    visitor.is_stand_in(outlook.today) == db.is_stand_in(id, visitor.id, outlook.today)
+  }
+
+  prove every day: Int { outlook.is_waiting_on(day) == db.is_waiting_on(id, day) }
+  prove every visitor in outlook.visitors {
+    every day in visitor.pledged { db.has_pledged(id, visitor.id, day) }
+  }
+
+  prove every day: Day {
+    if day >= outlook.today and db.is_uncovered(id, day, outlook.today) {
+      outlook.is_uncovered(day)
+    }
+  }
+
+  prove every day: Day {
+    if db.is_waiting_on(id, day) {
+      outlook.is_uncovered(day) == db.is_uncovered(id, day, outlook.today)
     }
   }
 }

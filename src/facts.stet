@@ -37,6 +37,27 @@ pub spec fn State.can_keep_plans(self, today: Day) -> Bool {
   }
 }
 
+// It's for a day in the coming year, and can be kept at a neighbor's door.
+pub spec fn State.allows(self, pledge: Pledge, today: Day) -> Bool {
+  @resident(pledge.resident_id) is not none
+    and pledge.resident_id != pledge.volunteer_id
+    and today <= pledge.day <= today + 365
+    and @can_keep(pledge)
+}
+
+// What's saved under this id is an open request or pledge for the same door, volunteer and day.
+pub spec fn State.is_open_for(self, id: Str, wanted: Pledge) -> Bool {
+  @pledges.row(id) is some(saved)
+    and saved.is_open()
+    and saved.resident_id == wanted.resident_id
+    and saved.volunteer_id == wanted.volunteer_id
+    and saved.day == wanted.day
+}
+
+pub spec fn State.can_ask(self, asked: Pledge, today: Day) -> Bool {
+  @allows(asked, today) and every id: Text { not @is_open_for(id, asked) }
+}
+
 // Whatever is open is as it was `before`, and isn't this volunteer's for a day to come in `away`.
 pub spec fn State.has_excused(
   self,

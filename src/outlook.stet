@@ -107,7 +107,7 @@ pub fn Outlook.gaps(self) -> List<Span> {
   claim if @is_paused { result.is_empty() }
 
   // No false alarms.
-  claim every gap in result { @deserves_flag(gap) }
+  claim every gap in result { @deserves_flag(gap) and gap.last <= @today + 396 }
 
   // Nobody is left unseen for too long in the coming year without a flag on all of that time.
   claim every span: Span {
@@ -122,8 +122,9 @@ pub fn Outlook.gaps(self) -> List<Span> {
   }
 
   if @is_paused { return [] }
+  gaps = @long_runs(day => @is_covered(day))
   prove if @is_forgotten() { @deserves_flag(Span { first: @today, last: @today + 30 }) }
-  @long_runs(day => @is_covered(day))
+  gaps
 }
 
 // The uncovered stretches, earliest first. Each gap lies within one.
@@ -154,16 +155,47 @@ pub fn thin_cover(stretches: [Span], gaps: [Span], today: Day) -> List<Span> {
 
 // The whole runs of days with no cover that are longer than the interval, and aren't over.
 fn Outlook.long_runs(self, is_covered: fn(Day) -> Bool) -> List<Span> {
+  claim every run in result {
+    @is_long_run(run, is_covered) and @is_whole_run(run, is_covered)
+  }
+
+  claim every span: Span {
+    if @is_long_run(span, is_covered) { includes(result, span) }
+  }
+
   var runs = List<Span>()
   (first_day, horizon) = (@first_day(), @horizon())
   var start: Int = first_day
   for day in first_day..=horizon + 1 {
+    // The days from `start` up to this one are uncovered, and every earlier run has been found.
+    invariant first_day <= start <= day and every earlier in start..day { not is_covered(earlier) }
+    invariant every run in runs {
+      @is_long_run(run, is_covered) and @is_whole_run(run, is_covered)
+    }
+
+    invariant start == first_day or start > horizon or is_covered(start - 1)
+    invariant every span: Span {
+      if span.first < start and @is_long_run(span, is_covered) { includes(runs, span) }
+    }
+
     if day <= horizon and not is_covered(day) { continue }
     if day - start > @interval and day > @today { runs.push(Span { first: start, last: day - 1 }) }
     start = day + 1
   }
 
   runs
+}
+
+spec fn Outlook.is_long_run(self, span: Span, is_covered: fn(Day) -> Bool) -> Bool {
+  @first_day() <= span.first
+    and @today <= span.last <= @today + 396
+    and span.last - span.first + 1 > @interval
+    and every day in span.first..=span.last { not is_covered(day) }
+}
+
+spec fn Outlook.is_whole_run(self, span: Span, is_covered: fn(Day) -> Bool) -> Bool {
+  (span.first == @first_day() or is_covered(span.first - 1))
+    and (span.last == @today + 396 or is_covered(span.last + 1))
 }
 
 // ## The rules, in the spec's words
@@ -206,7 +238,8 @@ pub spec fn Outlook.is_too_thin(self, span: Span) -> Bool {
 // It can't be made longer at either end, within the 396 days that are looked at.
 pub spec fn Outlook.is_whole(self, span: Span) -> Bool {
   not (@is_waiting_on(span.first - 1) and @is_uncovered(span.first - 1))
-    and (span.last == @today + 396 or not @is_uncovered(span.last + 1))
+    and (span.last == @today + 396
+      or any next: Day { next == span.last + 1 and not @is_uncovered(next) })
 }
 
 // It has passed, or it has no pledge and no regular at home but stand-ins.
@@ -247,9 +280,10 @@ pub spec fn Outlook.has_pledge(self, id: Str, day: Day) -> Bool {
   any visitor in @visitors { visitor.id == id and visitor.pledged.has(day) }
 }
 
-// The two differ only in their pledges and time away.
+// The two differ only in their pledges, bookings and time away.
 pub spec fn Outlook.has_visits_of(self, other: Outlook) -> Bool {
   identical(self, Outlook { ..other, visitors: @visitors })
+    and (if other.visitors.all_distinct(it => it.id) { @visitors.all_distinct(it => it.id) })
     and (every visitor in @visitors {
       every day in visitor.visited { other.has_visit(visitor.id, day) }
     })

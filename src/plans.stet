@@ -74,6 +74,19 @@ pub fn for_resident(db: State, user: User, resident_id: Str, today: Day) -> List
 
 // Every request and pledge at one door from a day onward, whatever became of it.
 pub fn since(db: State, user: User, resident_id: Str, first: Int) -> List<Pledge> {
+  require roles.is_coordinator(user.role)
+  claim every pledge in result {
+    pledge.resident_id == resident_id and any id: Text { db.pledges.row(id) == pledge }
+  }
+
+  claim every id: Text {
+    if db.pledges.row(id) is some(saved)
+        and saved.resident_id == resident_id
+        and saved.day >= first {
+      result.has(saved)
+    }
+  }
+
   ids = db.pledges.all_with_key(it => it.resident, resident_id).keys()
   ids.filter_map(id => access.find_pledge(db, user, id)).filter(pledge => pledge.day >= first)
 }

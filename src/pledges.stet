@@ -4,17 +4,13 @@ import time
 import zone
 import server/backend { Now, Staff, Tx, User }
 import ../share/cover { max_requests }
-import ../share/days { Day, date_of, max_days_ahead }
+import ../share/days { Day, Span, date_of, max_days_ahead }
 import ./access
 import ./notices
 import ./roles
-import ./state { Pledge, State }
+import ./state { Pledge, Pledges, State }
 
 pub data Request { volunteer_id: Text, date: time.Date }
-
-fn Request.to_pledge(self, resident_id: Str) -> Pledge {
-  Pledge { resident_id, volunteer_id: @volunteer_id, day: @date.day_number(), status: :asked }
-}
 
 // One send, which makes all of its requests or none.
 export mutation ask(
@@ -24,7 +20,44 @@ export mutation ask(
   resident_id: Text,
   requests: List<Request>,
 ) {
+  spec wanted = requests.map(it => Pledge {
+    resident_id,
+    volunteer_id: it.volunteer_id,
+    day: it.date.day_number(),
+    status: :asked,
+  })
+
+  require roles.is_coordinator(staff.role)  // The server has seen to that, but a proof isn't told.
+  claim succeeds
+    == (1 <= wanted.size <= 30
+      and are_distinct(wanted)
+      and every pledge in wanted { (old db).can_ask(pledge, (old db).today(old tx.now)) })
+  claim if succeeds {
+    has_added(wanted, old db.pledges, db.pledges)
+      and notices.tell_of_requests(_, resident_id, wanted) called
+  } else {
+    identical(db, old db) and notices.tell_of_requests never called
+  }
+
   claim identical(db.calls, old db.calls)
+
+  // This lets `State.rules` be proved.
+  claim every id: Text {
+    identical(db.pledges.row(id), (old db).pledges.row(id))
+      or (db.pledges.row(id) is some(added)
+        and added.day >= (old db).today(tx.now)
+        and db.resident(added.resident_id) is some(saved)
+        and not saved.is_paused())
+  }
+
+  // A request never hides an uncovered stretch, on any day.
+  claim every id: Text {
+    every span: Span {
+      every day: Day {
+        if (old db).is_too_thin(id, span, day) { db.is_too_thin(id, span, day) }
+      }
+    }
+  }
 
   if not 1 <= requests.size <= max_requests {
     fail calls.invalid("Choose from 1 to {max_requests} days.")
@@ -32,18 +65,28 @@ export mutation ask(
 
   (user, today) = (User.of_staff(staff), db.today(tx.now))
   check_wants_visits(db, user, resident_id)
-  asked = requests.map(request => request.to_pledge(resident_id))
+  asked = requests.map(it => Pledge {
+    resident_id,
+    volunteer_id: it.volunteer_id,
+    day: it.date.day_number(),
+    status: :asked,
+  })
+
   check_can_ask_all(db, user, asked, today)
-  for pledge in asked { db.pledges.insert(tx.new_id(), pledge) }
+  add_all(edit db.pledges, edit tx, asked)
   notices.tell_of_requests(edit tx, resident_id, asked)
 }
 
 // Its refusal names every request that's at fault, so that they can all be mended at once.
 fn check_can_ask_all(db: State, user: User, asked: [Pledge], today: Day) {
   require roles.is_coordinator(user.role)
+  claim succeeds == (are_distinct(asked) and every pledge in asked { db.can_ask(pledge, today) })
 
   var refusals = List<Text>()
   for at, pledge in asked {
+    invariant refusals.is_empty()
+      == (are_distinct(asked[..at]) and every earlier in asked[..at] { db.can_ask(earlier, today) })
+
     _ = check_can_ask(db, user, pledge, asked[..at], today) catch refusal {
       date = zone.format("%B %-d", date_of(pledge.day).start_of_day())
       refusals.push("{db.name_of(pledge.volunteer_id)}, {date}: {refusal.message}")
@@ -55,12 +98,48 @@ fn check_can_ask_all(db: State, user: User, asked: [Pledge], today: Day) {
 
 fn check_can_ask(db: State, user: User, pledge: Pledge, earlier: [Pledge], today: Day) {
   require roles.is_coordinator(user.role)
+  claim succeeds == (not earlier.has(pledge) and db.can_ask(pledge, today))
 
   if earlier.has(pledge) { fail calls.invalid("They're listed twice for that day.") }
   check_can_be_kept(db, user, pledge, today)
   if db.open_pledge_id(pledge.resident_id, pledge.volunteer_id, pledge.day) is not none {
     fail calls.invalid("They've already been asked for that day, or have pledged it.")
   }
+}
+
+fn add_all(edit rows: Pledges, edit tx: Tx, asked: [Pledge]) {
+  proved require are_distinct(asked)
+  claim has_added(asked, old rows, rows)
+
+  for done, pledge in asked {
+    invariant has_added(asked[..done], old rows, rows)
+
+    rows.insert(tx.new_id(), pledge)
+  }
+}
+
+spec fn are_distinct(asked: [Pledge]) -> Bool {
+  every i in 0..asked.size {
+    every j in 0..i { asked[i] != asked[j] }
+  }
+}
+
+// Each of these has exactly one new row, and nothing else has changed.
+spec fn has_added(asked: [Pledge], before: Pledges, after: Pledges) -> Bool {
+  (every pledge in asked {
+    any id: Text { before.row(id) is none and after.row(id) == pledge }
+  })
+    and (every id: Text {
+      identical(after.row(id), before.row(id))
+        or (before.row(id) is none and after.row(id) is some(pledge) and asked.has(pledge))
+    })
+    and every id: Text {
+      every other: Text {
+        if before.row(id) is none and before.row(other) is none and after.row(id) is not none {
+          id == other or after.row(id) != after.row(other)
+        }
+      }
+    }
 }
 
 // A pledge on a day of the volunteer's own choosing. If they were asked for it, this answers that.
@@ -113,20 +192,98 @@ export mutation accept_all(
   resident_id: Text,
   shown: List<Day>,
 ) -> List<Day> {
+  claim succeeds == roles.is_volunteer(user.role)
+
+  // It pledges each of their own that was shown and can still be accepted, and touches no other.
+  claim every id: Text {
+    if succeeds and is_acceptable(old db, id, user.id, resident_id, shown, (old db).today(now)) {
+      (old db).pledges.row(id) is some(was)
+        and db.pledges.row(id) == Pledge { ..was, status: :pledged }
+    } else {
+      identical(db.pledges.row(id), (old db).pledges.row(id))
+    }
+  }
+
+  claim every day: Day {
+    if succeeds {
+      result.has(day)
+        == (shown.has(day) and not any id: Text {
+          is_acceptable(old db, id, user.id, resident_id, shown, (old db).today(now))
+            and (old db).pledges.row(id)?.day == day
+        })
+    }
+  }
+
   claim identical(db.calls, old db.calls)
 
   access.check_is_volunteer(user)
   (today, wanted) = (db.today(now), Set.of(shown))
-  var pledged = Set<Day>()
-  for id in db.pledges.all_with_key(it => it.volunteer, user.id).keys() {
-    asked = access.own_pledge(db, user, id)
-    if asked.resident_id != resident_id or not wanted.has(asked.day) { continue }
-    check_can_accept(db, user, asked, today) catch _ { continue }
-    db.pledges.put(id, Pledge { ..asked, status: :pledged })
-    pledged.add(asked.day)
+  own_ids = db.pledges.all_with_key(it => it.volunteer, user.id).keys()
+  ids = own_ids.filter(id => can_accept(db, user, id, resident_id, wanted, today))
+  pledged = pledge_all(edit db.pledges, ids)
+  shown.filter(day => not pledged.has(day))
+}
+
+spec fn is_acceptable(
+  db: State,
+  id: Str,
+  volunteer_id: Str,
+  resident_id: Str,
+  shown: [Day],
+  today: Day,
+) -> Bool {
+  db.pledges.row(id) is some(saved)
+    and saved.volunteer_id == volunteer_id
+    and saved.resident_id == resident_id
+    and shown.has(saved.day)
+    and saved.is_open()
+    and db.allows(saved, today)
+}
+
+fn can_accept(
+  db: State,
+  user: User,
+  id: Str,
+  resident_id: Str,
+  wanted: Set<Day>,
+  today: Day,
+) -> Bool {
+  asked = access.own_pledge(db, user, id) catch _ { return false }
+  if asked.resident_id != resident_id or not wanted.has(asked.day) { return false }
+  check_can_accept(db, user, asked, today) catch _ { return false }
+  true
+}
+
+// Returns their days.
+fn pledge_all(edit rows: Pledges, ids: [Text]) -> Set<Day> {
+  claim has_pledged(ids, old rows, rows)
+  claim every day: Day {
+    result.has(day) == any id in ids { (old rows).row(id)?.day == day }
   }
 
-  shown.filter(day => not pledged.has(day))
+  var days = Set<Day>()
+  for done, id in ids {
+    invariant has_pledged(ids[..done], old rows, rows)
+    invariant every day: Day {
+      days.has(day) == any earlier in ids[..done] { (old rows).row(earlier)?.day == day }
+    }
+
+    asked = rows.get(id) else panic("it was just found")
+    rows.put(id, Pledge { ..asked, status: :pledged })
+    days.add(asked.day)
+  }
+
+  days
+}
+
+spec fn has_pledged(ids: [Text], before: Pledges, after: Pledges) -> Bool {
+  every id: Text {
+    if ids.has(id) {
+      before.row(id) is some(was) and after.row(id) == Pledge { ..was, status: :pledged }
+    } else {
+      identical(after.row(id), before.row(id))
+    }
+  }
 }
 
 fn check_can_accept(db: State, user: User, asked: Pledge, today: Day) {
@@ -181,6 +338,7 @@ fn check_wants_visits(db: State, user: User, resident_id: Str) {
 fn check_can_be_kept(db: State, user: User, pledge: Pledge, today: Day) {
   // Anyone else isn't shown the volunteer's time away, so every day would seem free.
   require pledge.volunteer_id == user.id or roles.is_coordinator(user.role)
+  claim if roles.is_volunteer(user.role) { succeeds == db.allows(pledge, today) }
 
   if not db.is_volunteering(pledge.volunteer_id) {
     fail calls.invalid("They're no longer a volunteer.")

@@ -114,6 +114,13 @@ pub fn State.is_volunteering(self, account_id: Str) -> Bool {
 }
 
 pub fn State.open_pledge_id(self, resident_id: Str, volunteer_id: Str, day: Day) -> Text? {
+  spec wanted = Pledge { resident_id, volunteer_id, day, status: :asked }
+  claim if result is some(id) {
+    @is_open_for(id, wanted)
+  } else {
+    every id: Text { not @is_open_for(id, wanted) }
+  }
+
   for row in @pledges.all_with_key(it => it.resident, resident_id) {
     pledge = row.value()
     if pledge.is_open() and pledge.day == day and pledge.volunteer_id == volunteer_id {
