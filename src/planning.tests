@@ -199,6 +199,19 @@ test "a refused send keeps the choices, and one whose reply is lost is made once
   })
 }
 
+test "a send names a volunteer who has left since they were chosen" {
+  play(() => {
+    Trip { grace, sam_id, .. } = the_trip()
+    tab = open_plan()
+    give_all_to(tab, "Priya")
+    tab.type("Volunteer for day 2", "Sam")
+    grace.send(Server.people.set_disabled(sam_id, true))
+    wait(5s)
+    tab.click("Ask")
+    expect tab.is_visible("Nobody was asked. Sam, March 11: They're no longer a volunteer.")
+  })
+}
+
 test "the choices outlast the card that they began from" {
   play(() => {
     Trip { edith, edith_id, .. } = the_trip()

@@ -188,6 +188,9 @@ view RowFields(
     <div class="visitor">
       <select aria-label="Volunteer for day {number}" value={edit @row.volunteer_id} required>
         <option value="">"Choose…"</option>
+        if @volunteer_id != "" and not volunteers.any(it => it.id == @volunteer_id) {
+          <option value={@volunteer_id}>"No longer a volunteer"</option>
+        }
         for volunteer in volunteers {
           is_away = @day is some(day) and is_away_on(volunteer, day)
           <option value={volunteer.id} disabled={is_away and volunteer.id != @volunteer_id}>
