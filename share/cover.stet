@@ -31,6 +31,10 @@ pub fn Need.suggestion(self, asked: [Day]) -> Suggestion {
       and not asked.has(day)
   }
 
+  claim if result.is_cut_short {
+    @stretch.last >= first_to_come + 30 or @stretch.last > @today + 365
+  }
+
   // It's enough unless it says otherwise, and nothing with fewer days would be.
   claim result.is_cut_short != @is_enough(asked + result.days)
   claim every others: List<Day> {
@@ -63,6 +67,8 @@ pub fn Need.suggestion(self, asked: [Day]) -> Suggestion {
 
     day = best_day(part, @interval, @today)
     if day > last_planned { return Suggestion { days, is_cut_short: true } }
+
+    // Any plan needs a day in the shortest run that's too long, and no two such runs overlap.
     spec too_long = Span { first: part.first, last: max(part.first + @interval, @today) }
     prove @is_left_by(asked, too_long) and too_long.first >= reached
     prove every others: List<Day> {
@@ -145,6 +151,7 @@ spec fn Need.is_left_by(self, pledged: [Day], span: Span) -> Bool {
     and every day in pledged { day < @today or not span.has(day) }
 }
 
+// Moving the limit past one of the days adds it to the count.
 proof fn counts_one_more(days: [Day], from: Int, to: Int) {
   require from <= to
   claim days.count(it => it < to) >= days.count(it => it < from)

@@ -47,6 +47,7 @@ spec fn Forecast.shows_stretches(self, db: State, today: Day) -> Bool {
   (every regular in @regulars {
     regular.is_stand_in == db.is_stand_in(@door.id, regular.id, today)
   })
+    and (every gap in @gaps { includes(@stretches, gap) })
     and (every stretch in @stretches {
       db.is_too_thin(@door.id, stretch, today) and db.is_whole(@door.id, stretch, today)
     })
@@ -150,11 +151,6 @@ fn forecast(db: State, user: User, id: Str, today: Day) -> Forecast {
         gap.first <= max(span.first, today) and span.last <= gap.last
       }
     }
-  }
-
-  // So a gap's card has a stretch to plan.
-  claim if succeeds {
-    every gap in result.gaps { includes(result.stretches, gap) }
   }
 
   planned = plans.for_resident(db, user, id, today)
