@@ -182,11 +182,12 @@ fn busy_volunteer(name: Str, resident_id: Str) -> TestClient {
   visitor.send(Server.door_calls.log(resident_id, march(1), :visited, "Had tea with {name}"))
   for day in [2, 3] { visitor.send(Server.pledges.make(resident_id, march(day))) }
   visitor.send(Server.pledges.back_out(visitor.send(Server.plans.mine())[0].id))
-  for day in [4, 5] {
+  for day in [4, 5, 6] {
     signed_in("admin").send(request(resident_id, visitor_id, march(day)))
   }
 
   _ = visitor.send(Server.pledges.accept_all(resident_id, [march(5).day_number()]))
+  visitor.send(Server.pledges.accept(visitor.send(Server.plans.mine())[4].id))
 
   for first in [10, 20] { visitor.send(away(march(first), march(first + 8))) }
   trips = visitor.send(Server.time_away.mine())

@@ -296,6 +296,21 @@ test "days that have passed count toward thin cover, though the regular was home
   })
 }
 
+test "cover is thin with no end if every regular is a stand-in" with test_tabs {
+  play(() => {
+    ((_, id), (priya, _), (sam, sam_id)) = (resident("Edith"), volunteer("Priya"), volunteer("Sam"))
+    grace = signed_in("admin")
+    priya.send(Server.pledges.make(id, march(1)))
+    grace.send(request(id, sam_id, march(1)))
+    for visitor in [sam, priya] { visitor.send(visit(id, march(1))) }
+    grace.send(Server.people.set_disabled(sam_id, true))
+    expect grace.open_tab("/").texts(css(".cards p")) == [
+      "From Mar 2 onward",
+      "Last visited Mar 1. Priya and Sam (no longer a volunteer) are stand-ins. Happy to go 7 days.",
+    ]
+  })
+}
+
 test "a pledge that was taken back 32 days ago still makes a stand-in, at that door alone" {
   play(() => {
     ((_, edith), (_, walter), (priya, _)) =
