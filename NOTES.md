@@ -62,6 +62,7 @@
 - A coordinator can send days that wouldn't be enough. A refused send names each request that was refused, and why.
 - "Ask a volunteer" is also on the page of anyone who isn't paused, and under "Worth checking on today". There it starts with today alone, and says whether the days are enough for the stretches that they fall in.
 - A volunteer's requests for one resident share a card. "Yes to all" goes by the day, so it accepts one that was called off and then asked for again.
+- A stretch with no end, as when every regular is a stand-in, is shown as "onward" and has no length. A stand-in who has stopped volunteering is still named, and marked.
 - The board folds gaps and thin cover that begin more than 60 days ahead, each behind its own button, and its totals include them. A resident's page folds nothing.
 - A resident is shown their latest 30 visits, and a volunteer the latest 30 calls at a door. A coordinator is also shown any earlier ones by former volunteers, so that they can be removed.
 - A pause calls off the resident's requests and pledges, and resuming doesn't bring them back. Once they resume, a call can be logged for a day on which they were paused, since past pauses aren't kept.
