@@ -1,5 +1,8 @@
 # Notes
 
+## Open questions
+- Should a pledge stay pledged when a coordinator moves it? The ticket doesn't say, and only the volunteer can make their pledge. So it becomes a request for the new day. Until they say yes, it breaks up no gap and isn't on the resident's screen.
+
 ## Rules that must always hold
 
 ### Who may see and do what
@@ -39,7 +42,7 @@
 - A volunteer who is disabled or made a resident counts as away from that day on, and their requests and pledges end.
 
 ### Thin cover
-- A **stand-in** is a regular each of whose visits there in the past 30 days was on, or up to two days after, a day for which they were asked or pledged there, whatever became of that.
+- A **stand-in** is a regular each of whose visits there in the past 30 days was on, or up to two days after, a day for which they were asked or pledged there, whatever became of that. So a day that a visit was moved from still counts.
 - An **uncovered stretch** is a whole run of days since the last visit (or from joining) that's longer than the interval and isn't over. Each of its days has either passed, whoever was home, or has no pledge and no regular at home but stand-ins. It looks as far ahead as gaps do.
 - Every uncovered stretch is shown to coordinators. It's thin cover, unless one gap includes all of its days from today on. A request never hides one.
 
@@ -47,6 +50,13 @@
 - Unless a plan was cut short, pledging its suggested and already asked days leaves nothing of its stretch to warn of that day, and fewer suggestions wouldn't do.
 - A send has 1 to 30 requests. It makes all of them, once each, or makes none and mails nobody.
 - "Yes to all" pledges just the days that the volunteer's screen showed and that can still be accepted, and says which couldn't be.
+
+### Moving a visit
+- Only a coordinator or its own volunteer moves a visit. It keeps its resident and its volunteer.
+- A move changes just that one visit, once, or changes nothing and mails nobody. It never leaves both days open, or neither.
+- The new day is one for which that volunteer could be asked, so not one on which they're already asked or pledged there.
+- A visit isn't moved once it's kept, called off or turned down, or its day has passed.
+- A screen that shows a visit on a day that it has been moved from can't move, accept or end it.
 
 ## Other rules that a user would notice
 - An interval is 1 to 30 days. At 7, seven days in a row without a visit are fine, and eight are too many.
@@ -62,6 +72,9 @@
 - A coordinator can send days that wouldn't be enough. A refused send names each request that was refused, and why.
 - "Ask a volunteer" is also on the page of anyone who isn't paused, and under "Worth checking on today". There it starts with today alone, and says whether the days are enough for the stretches that they fall in.
 - A volunteer's requests for one resident share a card. "Yes to all" goes by the day, so it accepts one that was called off and then asked for again.
+- "Move" is beside each "Call off" and "Take back". A move is allowed even if it opens a gap or thin cover. The visit is then listed once, on its new day, and nothing is listed for the old one.
+- A pledge that its own volunteer moves stays pledged. Any other visit that a coordinator moves is a request. If a volunteer who isn't a coordinator moves a request of theirs, which no screen offers, that pledges the new day.
+- A screen from before a move is out of date, even if the visit has since been moved back.
 - A stretch with no end, as when every regular is a stand-in, is shown as "onward" and has no length. A stand-in who has stopped volunteering is still named, and marked.
 - The board folds gaps and thin cover that begin more than 60 days ahead, each behind its own button, and its totals include them. A resident's page folds nothing.
 - A resident is shown their latest 30 visits, and a volunteer the latest 30 calls at a door. A coordinator is also shown any earlier ones by former volunteers, so that they can be removed.
@@ -74,5 +87,6 @@
 - If two coordinators answer an offer to volunteer, the first answer stands and the second is refused.
 - A volunteer can be asked before they've accepted their invitation. Withdrawing it, or inviting them again as a resident, ends those requests.
 - A volunteer gets one mail for a send, which lists their days, and one for each visit that's called off, whoever paused the resident or took them off the board. No mail names the resident. One that's held up leaves out the days that have passed or of which it's no longer true, and isn't sent if none is left. Coordinators get no mail about gaps or thin cover, so they have to look at the board.
+- When a coordinator moves someone else's visit, that volunteer gets one mail with the old day and the new. Moving your own mails nobody. If it's held up until only one of its days is left, it reads as a request for the new day, or as calling off the old one.
 - Days are counted in UTC until a coordinator accepts the board's offer to use their device's time zone. The Accounts screen offers to change it later.
 - If a new time zone turns the date back, that day's requests and pledges count again, unless their resident has paused or their volunteer is away or has left. Those are ended.
