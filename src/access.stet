@@ -6,7 +6,7 @@ import server/members { Members }
 import server/private_rows { Private }
 import ../share/days { Span }
 import ./roles { is_coordinator, is_volunteer }
-import ./state { Absence, Call, Pledge, Profile, Resident, State, inside, is_disabled }
+import ./state { Absence, Call, Pledge, Profile, Resident, State, Status, inside, is_disabled }
 
 // ## Accounts
 
@@ -186,4 +186,15 @@ pub fn own_pledge(db: State, user: User, id: Str) -> Pledge {
   check_is_volunteer(user)
   if db.pledges.get(id) is some(pledge) and pledge.volunteer_id == user.id { return pledge }
   fail calls.not_found("That visit is no longer needed.")
+}
+
+pub fn pledge_to_move(db: State, user: User, id: Str) -> Pledge {
+  if not is_coordinator(user.role) { return own_pledge(db, user, id) }
+  db.pledges.get(id) else fail calls.not_found("That visit is no longer needed.")
+}
+
+// Only a coordinator asks, and only the volunteer pledges, so neither does the other's part here.
+pub fn status_once_moved(user: User, visit: Pledge) -> Status {
+  if visit.volunteer_id != user.id { return :asked }
+  if is_coordinator(user.role) { visit.status } else { :pledged }
 }

@@ -138,7 +138,7 @@ const only_for_coordinators = """
   /_calls/my_visits/* /_calls/doors/* /_calls/time_away/* /_calls/plans/*
   /_calls/door_calls/at_door /_calls/door_calls/log /_calls/door_calls/remove
   /_calls/pledges/make /_calls/pledges/accept /_calls/pledges/accept_all /_calls/pledges/back_out
-  /_calls/residents/ask_for_visits
+  /_calls/pledges/move /_calls/residents/ask_for_visits
   """
 
 // This is called for each of two users, on one server. If the test can't make an export work, it

@@ -6,6 +6,7 @@ import ../share/details { Details }
 import ./account { signed_in }
 import ./door_calls
 import ./people { invited }
+import ./plans
 import ./pledges { Request }
 import ./residents
 import ./time_away { Dates }
@@ -45,6 +46,12 @@ pub fn request(resident_id: Str, volunteer_id: Str, date: time.Date) -> ExportCa
 
 pub fn in_march(volunteer_id: Str, days: [Int]) -> List<Request> {
   days.map(day => Request { volunteer_id, date: march(day) })
+}
+
+// The id of this volunteer's latest request or pledge for a day in March.
+pub fn id_on(visitor: TestClient, day: Int) -> Text {
+  listed = visitor.send(Server.plans.mine())
+  listed.last_where(plan => plan.day == march(day).day_number())?.id else panic("none that day")
 }
 
 pub fn away(first: time.Date, last: time.Date) -> ExportCall<()> {

@@ -8,8 +8,10 @@ import ./state { Pledge, State, Status }
 
 pub type Standing = asked | pledged | kept | missed | unanswered | declined | called_off
 
-// Only a logged visit makes a pledge kept. Its day going by doesn't.
-table standing_of(status: Status, is_past: Bool, was_visited: Bool) -> Standing {
+// Only a logged visit makes a pledge kept. Its day going by doesn't. The day that a visit was moved
+// from isn't shown.
+table standing_of(status: Status, is_past: Bool, was_visited: Bool) -> Standing? {
+  :moved      | _     | _     => none
   _           | _     | true  => :kept
   :asked      | false | false => :asked
   :asked      | true  | false => :unanswered
@@ -20,7 +22,7 @@ table standing_of(status: Status, is_past: Bool, was_visited: Bool) -> Standing 
 }
 
 claim every status: Status {
-  every is_past: Bool { standing_of(status, is_past, false) is not :kept }
+  every is_past: Bool { standing_of(status, is_past, false) != :kept }
 }
 
 pub data Plan {
@@ -39,6 +41,7 @@ pub spec fn Plan.is_true(self, db: State, today: Day) -> Bool {
   pledge.resident_id == @resident_id
     and pledge.volunteer_id == @volunteer_id
     and pledge.day == @day
+    and pledge.status is not :moved
     and (@standing is :kept) == is_kept
     and (@standing is :asked) == (pledge.status is :asked and @day >= today and not is_kept)
     and (@standing is :pledged) == (pledge.status is :pledged and @day >= today and not is_kept)
@@ -113,7 +116,7 @@ fn described(db: State, user: User, ids: [Text], today: Day) -> List<Plan> {
       access.find_pledge(db, user, id) else continue
     if day < today - days_shown_after { continue }
     was_visited = door_calls.outcomes_of(db, user, resident_id, volunteer_id, day).has(:visited)
-    standing = standing_of(status, is_past: day < today, was_visited: was_visited)
+    standing = standing_of(status, is_past: day < today, was_visited: was_visited) else continue
     found.push(Plan {
       id,
       resident_id,
@@ -129,5 +132,7 @@ fn described(db: State, user: User, ids: [Text], today: Day) -> List<Plan> {
 
 spec fn must_be_listed(db: State, user: User, id: Str, today: Day) -> Bool {
   pledge = db.pledges.row(id) else return false
-  (roles.is_coordinator(user.role) or pledge.resident_id == user.id) and pledge.day >= today
+  (roles.is_coordinator(user.role) or pledge.resident_id == user.id)
+    and pledge.day >= today
+    and pledge.status is not :moved
 }

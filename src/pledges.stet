@@ -6,6 +6,7 @@ import server/backend { Now, Staff, Tx, User }
 import ../share/cover { max_requests }
 import ../share/days { Day, Span, date_of, max_days_ahead }
 import ./access
+import ./door_calls
 import ./notices
 import ./roles
 import ./state { Pledge, Pledges, State }
@@ -317,11 +318,37 @@ export mutation call_off(_: Staff, edit db: State, edit tx: Tx, id: Text) {
   db.pledges.put(id, Pledge { ..pledge, status: :called_off })
 }
 
+// A row's day never changes, so `id` also says which day the screen showed.
+export mutation move(user: User, edit db: State, edit tx: Tx, id: Text, date: time.Date) {
+  (visit, today) = (access.pledge_to_move(db, user, id), db.today(tx.now))
+  check_can_move_from(db, user, visit, today)
+  moved = Pledge { ..visit, day: date.day_number(), status: access.status_once_moved(user, visit) }
+  check_can_move_to(db, user, id, moved, today)
+  db.pledges.put(id, Pledge { ..visit, status: :moved })
+  db.pledges.insert(tx.new_id(), moved)
+}
+
+fn check_can_move_from(db: State, user: User, visit: Pledge, today: Day) {
+  check_is_open(visit)
+  outcomes = door_calls.outcomes_of(db, user, visit.resident_id, visit.volunteer_id, visit.day)
+  if outcomes.has(:visited) { fail calls.invalid("That visit has already been made.") }
+  if visit.day < today { fail calls.invalid("That visit's day has already passed.") }
+}
+
+fn check_can_move_to(db: State, user: User, id: Str, moved: Pledge, today: Day) {
+  check_can_be_kept(db, user, moved, today)
+  there = db.open_pledge_id(moved.resident_id, moved.volunteer_id, moved.day) else return
+  if there == id { fail calls.invalid("The visit is already on that day.") }
+  who = if moved.volunteer_id == user.id { "You've" } else { "They've" }
+  fail calls.invalid("{who} already been asked for that day, or have pledged it.")
+}
+
 fn check_is_open(pledge: Pledge) {
   match pledge.status {
     :asked | :pledged => {}
     :declined => fail calls.invalid("That visit has already been turned down.")
     :called_off => fail calls.invalid("That visit has been called off.")
+    :moved => fail calls.invalid("That visit has been moved since this screen showed it.")
   }
 }
 

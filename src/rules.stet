@@ -169,7 +169,7 @@ fn pledges_are_voluntary(before: State, after: State, tx: Tx) -> Bool {
     match pledge.status {
       :asked => roles.is_coordinator(tx.role)
       :pledged => roles.is_volunteer(tx.role) and pledge.volunteer_id == tx.user_id
-      :declined | :called_off => true
+      :declined | :called_off | :moved => true
     }
   })
 }

@@ -64,7 +64,9 @@ pub AwayIndexes is store.Indexes<Text, Private<Absence>> {
 }
 
 // A volunteer declines, before or after pledging. A coordinator or a pause calls a visit off.
-pub type Status = asked | pledged | declined | called_off
+// A visit that's moved gets a new row. Its old one is listed nowhere, but the stand-in guess still
+// counts that day, and a screen that's out of date can't answer for a day that it never showed.
+pub type Status = asked | pledged | declined | called_off | moved
 
 // A visit that has been asked for or promised. No status says that it happened, as only a Call can.
 pub data Pledge { resident_id: Text, volunteer_id: Text, day: Day, status: Status }

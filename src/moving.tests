@@ -1,0 +1,191 @@
+// Moving a visit to another day.
+import calls { ExportCall }
+import tasks
+import time
+import server/scenarios { TestClient, anonymous, checkpoint, wait }
+import ../share/days { Span, date_of }
+import ./account
+import ./board
+import ./door_calls
+import ./helpers {
+  Trip, away, february, id_on, in_march, knock, march, pass_days, request, the_trip, visit,
+}
+import ./main { play }
+import ./plans { Standing }
+import ./pledges
+import ./residents
+
+with scenarios
+
+// A volunteer's rounds, as in "7 asked".
+fn listed(visitor: TestClient) -> List<Text> {
+  visitor.send(Server.plans.mine()).map(plan => "{date_of(plan.day).day} {plan.standing.name}")
+}
+
+fn move(visitor: TestClient, from: Int, to: Int) -> ExportCall<()> {
+  Server.pledges.move(id_on(visitor, from), march(to))
+}
+
+fn date(text: Str) -> time.Date { time.Date.parse(text) else panic("no such day") }
+
+test "a visit is only moved to a day for which its volunteer could be asked" {
+  play(() => {
+    Trip { grace, edith_id, priya, priya_id, .. } = the_trip()
+    grace.send(Server.pledges.ask(edith_id, in_march(priya_id, [7, 11])))
+    priya.send(away(march(13), march(13)))
+    wait(20s)
+    (id, since) = (id_on(priya, 11), checkpoint())
+    refusals: List<(time.Date, Text)> = [
+      (march(13), "They're away that day."),
+      (march(7), "They've already been asked for that day, or have pledged it."),
+      (march(11), "The visit is already on that day."),
+      (february(28), "That day has already passed."),
+      (date("2028-03-01"), "Choose a day within a year."),
+    ]
+    for (day, reason) in refusals {
+      expect grace.send(Server.pledges.move(id, day)) fails e and e.message == reason
+    }
+
+    wait(20s)
+    expect listed(priya) == ["7 asked", "11 asked"] and since.outgoing_calls("MAIL").is_empty()
+    grace.send(Server.pledges.move(id, date("2028-02-29")))
+    expect priya.send(Server.plans.mine()).map(plan => date_of(plan.day))
+      == [march(7), date("2028-02-29")]
+  })
+}
+
+test "a volunteer can move to today, or to a day that they took back or that's someone else's" {
+  play(() => {
+    Trip { edith_id, priya, sam, .. } = the_trip()
+    for day in [7, 9, 11] { priya.send(Server.pledges.make(edith_id, march(day))) }
+    priya.send(Server.pledges.back_out(id_on(priya, 9)))
+    sam.send(Server.pledges.make(edith_id, march(12)))
+    expect priya.send(move(priya, 11, 7)) fails e
+      and e.message == "You've already been asked for that day, or have pledged it."
+
+    for (from, to) in [(11, 12), (12, 9), (7, 1)] { priya.send(move(priya, from, to)) }
+    expect listed(priya) == ["1 pledged", "9 declined", "9 pledged"]
+      and listed(sam) == ["12 pledged"]
+  })
+}
+
+test "only a coordinator or its own volunteer moves a visit, and not once it's taken back or past" {
+  play(() => {
+    Trip { edith, edith_id, priya, sam, .. } = the_trip()
+    for day in [7, 11] { priya.send(Server.pledges.make(edith_id, march(day))) }
+    for day in [7, 11] {
+      expect sam.send(move(priya, day, 12)) fails e and e.kind is :not_found
+      expect edith.send(move(priya, day, 12)) fails e and e.kind is :forbidden
+      expect anonymous().post_call(move(priya, day, 12)).status() == 401
+    }
+
+    priya.send(Server.pledges.back_out(id_on(priya, 11)))
+    expect priya.send(move(priya, 11, 12)) fails e
+      and e.message == "That visit has already been turned down."
+    pass_days(7)
+    expect priya.send(move(priya, 7, 12)) fails e
+      and e.message == "That visit's day has already passed."
+    expect listed(priya) == ["7 missed", "11 declined"]
+  })
+}
+
+test "today's visit can be moved after a knock or another's visit, but not once it's kept or called off" {
+  play(() => {
+    Trip { grace, edith_id, priya, .. } = the_trip()
+    priya.send(Server.pledges.make(edith_id, march(1)))
+    (client, step, refusal) = each(
+      (copy priya, knock(edith_id, march(1)), ""),
+      (copy priya, visit(edith_id, march(1)), "That visit has already been made."),
+      (copy grace, Server.pledges.call_off(id_on(priya, 1)), "That visit has been called off."),
+    )
+
+    client.send(step)
+    reply = each(grace, copy priya).post_call(move(priya, 1, 2))
+    expect reply.contains(refusal)
+    expect priya.send(Server.plans.mine()).map(plan => date_of(plan.day).day)
+      == [if refusal == "" { 2 } else { 1 }]
+  })
+}
+
+test "a move never pledges for someone else, and only a coordinator's asks" {
+  play(() => {
+    Trip { grace, edith_id, priya, priya_id, .. } = the_trip()
+    grace_id = grace.send(Server.account.me()).id
+    (owner, owner_id, mover, was, now) = each(
+      (copy priya, copy priya_id, copy grace, Standing.asked, "12 asked"),
+      (copy priya, copy priya_id, copy grace, Standing.pledged, "12 asked"),
+      (copy priya, copy priya_id, copy priya, Standing.asked, "12 pledged"),
+      (copy priya, copy priya_id, copy priya, Standing.pledged, "12 pledged"),
+      (copy grace, copy grace_id, copy grace, Standing.asked, "12 asked"),
+      (copy grace, copy grace_id, copy grace, Standing.pledged, "12 pledged"),
+    )
+
+    grace.send(request(edith_id, owner_id, march(11)))
+    if was is :pledged { owner.send(Server.pledges.accept(id_on(owner, 11))) }
+    mover.send(move(owner, 11, 12))
+    expect listed(owner) == [now]
+  })
+}
+
+test "a screen that still shows the old day can't move, accept or end the visit" {
+  play(() => {
+    Trip { grace, edith_id, priya, priya_id, .. } = the_trip()
+    grace.send(request(edith_id, priya_id, march(11)))
+    shown = id_on(priya, 11)
+    grace.send(move(priya, 11, 12))
+    for (client, late) in [
+      (copy grace, Server.pledges.move(shown, march(13))),
+      (copy grace, Server.pledges.call_off(shown)),
+      (copy priya, Server.pledges.accept(shown)),
+      (copy priya, Server.pledges.back_out(shown)),
+    ] {
+      expect client.send(late) fails e
+        and e.message == "That visit has been moved since this screen showed it."
+    }
+
+    eleventh = march(11).day_number()
+    expect priya.send(Server.pledges.accept_all(edith_id, [eleventh])) == [eleventh]
+    expect listed(priya) == ["12 asked"]
+  })
+}
+
+test "a volunteer who comes on the day that a visit was moved from is still a stand-in" {
+  play(() => {
+    Trip { grace, edith_id, priya, priya_id, .. } = the_trip()
+    grace.send(request(edith_id, priya_id, march(7)))
+    grace.send(move(priya, 7, 20))
+    (day, is_stand_in) = each((7, true), (9, true), (10, false))
+    pass_days(day - 1)
+    priya.send(visit(edith_id, march(day)))
+    forecast = grace.send(Server.board.one(edith_id))
+    expect forecast.regulars.first_where(it => it.id == priya_id)?.is_stand_in == is_stand_in
+    expect forecast.thin.is_empty() != is_stand_in and listed(priya) == ["20 asked"]
+  })
+}
+
+test "when two people move one visit at once, it ends up on one of their days" {
+  play(() => {
+    Trip { grace, edith_id, priya, .. } = the_trip()
+    priya.send(Server.pledges.make(edith_id, march(11)))
+    (earlier, later) = (move(priya, 11, 10), move(priya, 11, 12))
+    simulate(only: [], () => {
+      _ = tasks.all(() => grace.post_call(earlier), () => priya.post_call(later))
+      expect listed(priya) == ["10 asked"] or listed(priya) == ["12 pledged"]
+    })
+  })
+}
+
+test "when a resident pauses as a visit is moved, neither day stays open" {
+  play(() => {
+    Trip { edith, edith_id, priya, .. } = the_trip()
+    priya.send(Server.pledges.make(edith_id, march(11)))
+    moving = move(priya, 11, 12)
+    simulate(only: [], () => {
+      _ = tasks.all(
+        () => priya.post_call(moving),
+        () => edith.post_call(Server.residents.pause(edith_id)),
+      )
+      expect listed(priya) == ["11 called_off"] or listed(priya) == ["12 called_off"]
+    })
+  })
+}
