@@ -1,5 +1,5 @@
-// Mail to a volunteer who has been asked to visit, or who needn't go after all. It never says who
-// the resident is or where they live, since mail gets forwarded and kept.
+// Mail to a volunteer who has been asked to visit, needn't go after all, or has had a visit moved.
+// It never says who the resident is or where they live, since mail gets forwarded and kept.
 import error
 import json { Json }
 import smtp
@@ -14,6 +14,7 @@ import ./state { database, Pledge, State }
 pub table Kind | subject: Str                  | opening: Str {
   asked        | "Could you visit a neighbor?" | "A coordinator asks if you could visit a neighbor on"
   called_off   | "A visit has been called off" | "You're no longer needed for a visit on"
+  moved        | "A visit has been moved"      | "A coordinator has moved your visit from"
 }
 
 pub Kind is Json
@@ -25,6 +26,7 @@ data Notice {
   volunteer_id: Text,
   day: Day,
   more_days: List<Day> = [],
+  moved_from: Day? = none,
 }
 
 Notice is Json { is_saved = true }
@@ -37,12 +39,29 @@ fn Notice.is_still_true(self, day: Day, db: State, today: Day) -> Bool {
   match @kind {
     :asked => open_id is some(id) and db.pledges.get(id)?.status == :asked
     :called_off => open_id is none
+    :moved => open_id is not none
   }
+}
+
+// Once one of a move's two days has passed or is no longer true, its mail is about just the other.
+fn Notice.what_is_left(self, db: State, today: Day) -> Notice {
+  old_day = @moved_from else return self
+  leaving = Notice { ..self, kind: :called_off, day: old_day, moved_from: none }
+  if not leaving.is_still_true(old_day, db, today) {
+    return Notice { ..self, kind: :asked, moved_from: none }
+  }
+
+  if @is_still_true(@day, db, today) { self } else { leaving }
 }
 
 fn Notice.days_to_list(self, db: State, now: Moment) -> List<Day> {
   today = db.today(now)
   ([@day] + @more_days).filter(day => @is_still_true(day, db, today)).sorted()
+}
+
+fn Notice.to_send(self, db: State, now: Moment) -> (Notice, List<Day>) {
+  left = @what_is_left(db, db.today(now))
+  (left, left.days_to_list(db, now))
 }
 
 data Notices {}
@@ -71,6 +90,12 @@ pub fn tell_of_requests(edit tx: Tx, resident_id: Str, asked: [Pledge]) {
   }
 }
 
+pub fn tell_of_move(edit tx: Tx, visit: Pledge, new_day: Day) {
+  Pledge { resident_id, volunteer_id, day, .. } = visit
+  notice = Notice { kind: :moved, resident_id, volunteer_id, day: new_day, moved_from: day }
+  Notices {}.add(edit tx, volunteer_id, notice)
+}
+
 // Sends the mail until the server stops. account_mail logs what's wrong with the settings.
 pub fn send_all() {
   (mailer, site_url) = (mail_settings.mailer(), mail_settings.site_url()) catch _ { return }
@@ -78,10 +103,9 @@ pub fn send_all() {
 }
 
 fn send(mailer: Mailer, site_url: Href, job: jobs.Job<Notice>) {
-  Notice { kind, volunteer_id, .. } = job.value
-  listed = job.value.days_to_list(database.state().value, Clock.now())
+  (notice, listed) = job.value.to_send(database.state().value, Clock.now())
   if listed.is_empty() { return }
-  member = database.members().get(volunteer_id) else return
+  member = database.members().get(notice.volunteer_id) else return
   if member.disabled { return }
 
   address =
@@ -90,15 +114,21 @@ fn send(mailer: Mailer, site_url: Href, job: jobs.Job<Notice>) {
   message = smtp.Mail {
     sender: smtp.Mailbox { name: "Looking In Next Door", address: mailer.sender },
     to: [smtp.Mailbox { name: "", address }],
-    subject: kind.subject,
-    text: "{kind.opening} {in_words(listed)}\n\nYour rounds have the rest: {link}\n",
+    subject: notice.kind.subject,
+    text: "{notice.kind.opening} {in_words(listed, notice.moved_from)}\n\nYour rounds have the rest: {link}\n",
   }
 
   // A later try may list fewer days. It keeps the key, since nobody needs it on top of the first.
   jobs.require_sent(mail.try_send_smtp(mailer.relay, job.idempotency_key, message))
 }
 
-fn in_words(listed: [Day]) -> Text {
-  dates = listed.map(day => zone.format("%A, %B %-d", date_of(day).start_of_day()))
+fn in_words(listed: [Day], moved_from: Day?) -> Text {
+  dates = listed.map(long_date)
+  if moved_from is some(old_day) {
+    return "{long_date(old_day)} to {dates[0]}. The new day only counts as pledged once you say yes."
+  }
+
   if dates is [only] { "{only}." } else { "these days:\n\n{dates.join("\n")}" }
 }
+
+fn long_date(day: Day) -> Text { zone.format("%A, %B %-d", date_of(day).start_of_day()) }

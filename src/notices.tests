@@ -1,7 +1,7 @@
 import server/scenarios { checkpoint, last_as_reply, set_peer, wait }
 import ./account { signed_in }
 import ./helpers {
-  Trip, details_of, in_march, march, request, resident, the_trip, visit, volunteer,
+  Trip, details_of, id_on, in_march, march, request, resident, the_trip, visit, volunteer,
 }
 import ./main { play }
 import ./people
@@ -67,6 +67,39 @@ test "a volunteer is told when a pledge is called off, however that comes about"
     })
 
     expect text.starts_with("You're no longer needed for a visit on Monday, March 1.")
+  })
+}
+
+fn move_from(old_date: Str, new_date: Str) -> Text {
+  "A coordinator has moved your visit from {old_date} to {new_date}. The new day only counts as pledged once you say yes."
+}
+
+test "a coordinator's move mails that volunteer both days, and doesn't name the resident" {
+  play(() => {
+    Trip { grace, edith_id, priya, priya_id, sam_id, .. } = the_trip()
+    grace.send(
+      Server.pledges.ask(edith_id, in_march(priya_id, [7, 11, 15]) + in_march(sam_id, [19, 23, 25]))
+    )
+    if each(false, true) { priya.send(Server.pledges.accept(id_on(priya, 11))) }
+    wait(20s)
+    since = checkpoint()
+    grace.send(Server.pledges.move(id_on(priya, 11), march(10)))
+    wait(20s)
+    sent = since.outgoing_calls("MAIL")
+    expect sent.size == 1 and not sent[0].body.contains("Edith")
+    expect since.outgoing_calls("MAIL priya@example.com").map(it => before_link(it.body))
+      == [move_from("Thursday, March 11", "Wednesday, March 10")]
+  })
+}
+
+test "moving your own visit mails nobody" {
+  play(() => {
+    Trip { grace, edith_id, priya, .. } = the_trip()
+    (visitor, since) = (each(priya, grace), checkpoint())
+    visitor.send(Server.pledges.make(edith_id, march(11)))
+    visitor.send(Server.pledges.move(id_on(visitor, 11), march(12)))
+    wait(20s)
+    expect since.outgoing_calls("MAIL").is_empty()
   })
 }
 
@@ -200,6 +233,58 @@ test "a calling off that's held up isn't sent once that same visit is on again" 
   })
 }
 
+test "a move that's held up leaves out a day that has passed, and isn't sent if both have" {
+  play(() => {
+    ((_, id), (tom, tom_id), grace) = (resident("Edith"), volunteer("Tom"), signed_in("admin"))
+    grace.send(request(id, tom_id, march(11)))
+    wait(20s)
+    (new_day, sent_on, text) = each(
+      (12, 11, some(move_from("Thursday, March 11", "Friday, March 12"))),
+      (12, 12, some(Text("A coordinator asks if you could visit a neighbor on Friday, March 12."))),
+      (12, 13, none),
+      (10, 11, some(Text("You're no longer needed for a visit on Thursday, March 11."))),
+    )
+
+    helpers.pass_days(9)
+    sent = late_texts_to_tom(() => {
+      grace.send(Server.pledges.move(id_on(tom, 11), march(new_day)))
+      helpers.pass_days(sent_on - 10)
+    })
+
+    expect sent.size <= 1 and sent.first() == text
+  })
+}
+
+test "a move that's held up leaves out a day of which it's no longer true" {
+  play(() => {
+    ((_, id), (tom, tom_id), grace) = (resident("Edith"), volunteer("Tom"), signed_in("admin"))
+    grace.send(request(id, tom_id, march(11)))
+    wait(20s)
+    next = each("accept", "move on", "move back", "pledge the old day")
+    sent = late_texts_to_tom(() => {
+      grace.send(Server.pledges.move(id_on(tom, 11), march(12)))
+      match next {
+        "accept" => tom.send(Server.pledges.accept(id_on(tom, 12)))
+        "move on" => grace.send(Server.pledges.move(id_on(tom, 12), march(13)))
+        "move back" => grace.send(Server.pledges.move(id_on(tom, 12), march(11)))
+        else => tom.send(Server.pledges.make(id, march(11)))
+      }
+    })
+
+    expected: List<Text> = match next {
+      "accept" => [move_from("Thursday, March 11", "Friday, March 12")]
+      "move on" => [
+        move_from("Friday, March 12", "Saturday, March 13"),
+        "You're no longer needed for a visit on Thursday, March 11.",
+      ]
+      "move back" => [move_from("Friday, March 12", "Thursday, March 11")]
+      else => ["A coordinator asks if you could visit a neighbor on Friday, March 12."]
+    }
+
+    expect sent.sorted() == expected
+  })
+}
+
 type Step = ask | pledge | back_out | call_off | pause_and_resume | go_away | pass_a_day
 type Steps = List<Step> where it.size <= 5
 
@@ -231,5 +316,44 @@ test "mail that's held up agrees with the volunteer's rounds when it's sent" (st
     is_to_come = steps.count(step => step is :pass_a_day) <= 1
     expect sent.has(:asked) == standings.has(:asked)
     expect sent.has(:called_off) == (standings.has(:called_off) and is_to_come and not is_expected)
+  })
+}
+
+type Soon = Int where 1 <= it <= 3
+type Shift = by_grace(Soon) | by_tom(Soon) | accept | pass_a_day
+type Shifts = List<Shift> where it.size <= 5
+
+test "after any moves, one visit is listed, and mail that was held up agrees with it" (
+  shifts: Shifts,
+) {
+  set_time_limit(3m)
+  play(() => {
+    ((_, id), (tom, tom_id), grace) = (resident("Edith"), volunteer("Tom"), signed_in("admin"))
+    sent = late_texts_to_tom(() => {
+      grace.send(request(id, tom_id, march(2)))
+      for shift in shifts {
+        shown = copy tom.send(Server.plans.mine())[0].id
+        match shift {
+          :by_grace(day) => _ = grace.post_call(Server.pledges.move(shown, march(day)))
+          :by_tom(day) => _ = tom.post_call(Server.pledges.move(shown, march(day)))
+          :accept => _ = tom.post_call(Server.pledges.accept(shown))
+          :pass_a_day => helpers.pass_days(1)
+        }
+      }
+    })
+
+    [plan] = tom.send(Server.plans.mine()) else panic("it isn't listed once")
+    expect plan.standing is not :declined | :called_off
+    today = 1 + shifts.count(shift => shift is :pass_a_day)
+    for day in 1..=3 {
+      (date, is_its_day) = (long_date(march(day).day_number()), plan.day == march(day).day_number())
+      is_wanted =
+        sent.any(text => text.contains("neighbor on {date}") or text.contains("to {date}"))
+      is_dropped =
+        sent.any(text => text.contains("visit on {date}") or text.contains("from {date}"))
+      if is_wanted { expect is_its_day and day >= today }
+      if is_dropped { expect not is_its_day and day >= today }
+      if is_its_day and plan.standing is :asked { expect is_wanted }
+    }
   })
 }

@@ -326,6 +326,7 @@ export mutation move(user: User, edit db: State, edit tx: Tx, id: Text, date: ti
   check_can_move_to(db, user, id, moved, today)
   db.pledges.put(id, Pledge { ..visit, status: :moved })
   db.pledges.insert(tx.new_id(), moved)
+  if visit.volunteer_id != user.id { notices.tell_of_move(edit tx, visit, moved.day) }
 }
 
 fn check_can_move_from(db: State, user: User, visit: Pledge, today: Day) {
