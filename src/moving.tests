@@ -1,12 +1,13 @@
 // Moving a visit to another day.
 import calls { ExportCall }
 import tasks
+import test_server
+import test_tabs { BrowserTab, css, in_row }
 import time
-import server/scenarios { TestClient, anonymous, checkpoint, wait }
+import server/scenarios { TestClient, anonymous, becomes_true, checkpoint, wait }
 import ../share/days { Span, date_of }
 import ./account
 import ./board
-import ./door_calls
 import ./helpers {
   Trip, away, february, id_on, in_march, knock, march, pass_days, request, the_trip, visit,
 }
@@ -187,5 +188,161 @@ test "when a resident pauses as a visit is moved, neither day stays open" {
       )
       expect listed(priya) == ["11 called_off"] or listed(priya) == ["12 called_off"]
     })
+  })
+}
+
+// ## On the screens
+
+fn move_in(tab: BrowserTab, row: Str, new_day: Str) {
+  tab.click(in_row(row, "Move"))
+  tab.type("New day", new_day)
+  tab.click("Move it")
+}
+
+// The days that the plan on the screen's gap card suggests.
+fn suggested(tab: BrowserTab) -> List<Text> {
+  tab.click(css(".gap > button"))
+  found = List.filled_by(tab.count(css(".planned-day")), i => tab.value("Day {i + 1}"))
+  tab.click("Cancel")
+  found
+}
+
+test "a request that's moved is listed once, on its new day, and the plan works round it"
+    with test_tabs {
+  play(() => {
+    Trip { grace, edith_id, priya, priya_id, sam_id, .. } = the_trip()
+    grace.send(
+      Server.pledges.ask(edith_id, in_march(priya_id, [7, 11, 15]) + in_march(sam_id, [19, 23, 25]))
+    )
+    tab = grace.open_tab("/residents/{edith_id}")
+    move_in(tab, "Thu, Mar 11", "2027-03-10")
+    expect tab.count(css("dialog")) == 0
+    expect tab.texts(css(".pledges li > div"))[..3]
+      == ["Priya Asked Sun, Mar 7", "Priya Asked Wed, Mar 10", "Priya Asked Mon, Mar 15"]
+
+    hers = priya.open_tab("/")
+    expect hers.texts(css(".request li > div")) == ["Sun, Mar 7", "Wed, Mar 10", "Mon, Mar 15"]
+    expect hers.count(css(".pledges li")) == 0
+
+    tab.visit("/board")
+    expect tab.texts(css(".when")) == ["Mar 4 – Mar 27 · 24 days unseen"]
+    expect tab.texts(css(".gap > small")) == [
+      "Asked Priya, Mar 7", "Asked Priya, Mar 10", "Asked Priya, Mar 15",
+      "Asked Sam, Mar 19", "Asked Sam, Mar 23", "Asked Sam, Mar 25",
+    ]
+    expect tab.count(css(".lane .is-asked")) == 6 and suggested(tab) == ["2027-03-12"]
+  })
+}
+
+test "a volunteer's move can open a gap, and moving it back closes that" with test_tabs {
+  play(() => {
+    Trip { grace, edith, edith_id, priya, sam, .. } = the_trip()
+    for day in [7, 11, 15] { priya.send(Server.pledges.make(edith_id, march(day))) }
+    for day in [19, 23, 25] { sam.send(Server.pledges.make(edith_id, march(day))) }
+    (since, tab, overview) = (checkpoint(), priya.open_tab("/"), grace.open_tab("/"))
+    expect overview.count(css(".when")) == 0
+
+    move_in(tab, "Thu, Mar 11 · Edith's house", "2027-03-12")
+    expect tab.texts(css(".pledges li > div")) == [
+      "Edith Pledged Sun, Mar 7 · Edith's house",
+      "Edith Pledged Fri, Mar 12 · Edith's house",
+      "Edith Pledged Mon, Mar 15 · Edith's house",
+    ]
+    coming = edith.open_tab("/").texts(css(".coming li > div"))
+    expect coming.size == 6 and coming[1] == "Priya Fri, Mar 12 · in 11 days"
+    expect not coming.any(row => row.contains("Mar 11"))
+    wait(20s)
+    expect overview.texts(css(".when")) == ["Mar 8 – Mar 11 · 4 days unseen"]
+    expect suggested(overview) == ["2027-03-09"]
+
+    move_in(tab, "Fri, Mar 12 · Edith's house", "2027-03-11")
+    wait(20s)
+    expect overview.count(css(".when")) == 0 and since.outgoing_calls("MAIL").is_empty()
+  })
+}
+
+test "a coordinator is told that someone else's pledge will become a request" with test_tabs {
+  play(() => {
+    Trip { grace, edith, edith_id, priya, .. } = the_trip()
+    priya.send(Server.pledges.make(edith_id, march(7)))
+    grace.send(Server.pledges.make(edith_id, march(11)))
+    tab = grace.open_tab("/residents/{edith_id}")
+    tab.click(in_row("Thu, Mar 11", "Move"))
+    expect tab.texts(css("dialog :is(h2, p)")) == ["Move your visit to Edith", "From Thu, Mar 11."]
+    tab.type("New day", "2027-03-12")
+    tab.click("Cancel")
+
+    tab.click(in_row("Sun, Mar 7", "Move"))
+    expect tab.value("New day") == "2027-03-07"
+      and tab.texts(css("dialog :is(h2, p)")) == [
+        "Move Priya's visit to Edith",
+        "From Sun, Mar 7. Priya will get a mail, and the new day is a request until they say yes.",
+      ]
+    tab.type("New day", "2027-03-08")
+    tab.click("Move it")
+    expect priya.open_tab("/").is_visible("Could you visit Edith on Mon, Mar 8?")
+    expect edith.open_tab("/").texts(css(".coming small")) == ["Thu, Mar 11 · in 10 days"]
+  })
+}
+
+test "a refusal says why, and keeps the day that was entered" with test_tabs {
+  play(() => {
+    Trip { grace, edith_id, priya, .. } = the_trip()
+    priya.send(Server.pledges.make(edith_id, march(11)))
+    priya.send(away(march(13), march(13)))
+    tab = priya.open_tab("/")
+    move_in(tab, "Thu, Mar 11 · Edith's house", "2027-03-13")
+    expect tab.is_visible("You're away that day.") and tab.value("New day") == "2027-03-13"
+
+    // The dialog stays, though its row goes.
+    grace.send(move(priya, 11, 12))
+    expect becomes_true(5s, () => tab.count(css(".pledges li")) == 0)
+    tab.type("New day", "2027-03-14")
+    wait(1s)
+    tab.click("Move it")
+    expect tab.is_visible("That visit has been moved since this screen showed it.")
+    expect tab.value("New day") == "2027-03-14" and listed(priya) == ["12 asked"]
+  })
+}
+
+test "a move whose reply is lost is made once, and a screen that's out of date is refused"
+    with test_tabs {
+  play(() => {
+    Trip { grace, edith_id, priya, priya_id, .. } = the_trip()
+    grace.send(request(edith_id, priya_id, march(11)))
+    wait(20s)
+    (since, path) = (checkpoint(), "/residents/{edith_id}")
+    (first, second) = (grace.open_tab(path), grace.open_tab(path, browser: "phone"))
+    second.set_network(:offline)
+
+    is_pressed_again = each(false, true)
+    first.set_network(:lost_reply(if is_pressed_again { test_server.every_time } else { 1 }))
+    move_in(first, "Thu, Mar 11", "2027-03-12")
+    wait(1m)
+    first.set_network(:ok)
+    if is_pressed_again { first.click("Move it") }
+    wait(20s)
+    expect first.count(css("dialog")) == 0 and listed(priya) == ["12 asked"]
+
+    move_in(second, "Thu, Mar 11", "2027-03-13")
+    second.set_network(:ok)
+    wait(1m)
+    expect second.is_visible("That visit has been moved since this screen showed it.")
+    expect second.value("New day") == "2027-03-13"
+    expect listed(priya) == ["12 asked"] and since.outgoing_calls("MAIL").size == 1
+  })
+}
+
+test "a visit that's over has no button to move it" with test_tabs {
+  play(() => {
+    Trip { grace, edith_id, priya, .. } = the_trip()
+    for day in 1..=5 { priya.send(Server.pledges.make(edith_id, march(day))) }
+    pass_days(1)
+    priya.send(visit(edith_id, march(2)))
+    priya.send(Server.pledges.back_out(id_on(priya, 3)))
+    grace.send(Server.pledges.call_off(id_on(priya, 4)))
+    expect priya.open_tab("/").texts(css(".pledges button.ghost")) == ["Move", "Take back"]
+    expect grace.open_tab("/residents/{edith_id}").texts(css(".pledges button"))
+      == ["Move", "Call off"]
   })
 }

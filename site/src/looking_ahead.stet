@@ -7,7 +7,7 @@ import ../../src/plans { Plan }
 import ../../src/pledges
 import ./ask_dialog { AskDialog, AskTodayButton, Asking }
 import ./lanes
-import ./pledge_parts { StandingBadge }
+import ./pledge_parts { MoveDialog, StandingBadge }
 import ./timeline { Timeline }
 import ./warning_cards { Warning, WarningCards }
 import ./words
@@ -52,9 +52,10 @@ pub view EveryoneAhead(whole: Board) {
   </section>
 }
 
-pub view ResidentAhead(id: Text, today: Day) {
+pub view ResidentAhead(id: Text, my_id: Text, today: Day) {
   live found = Server.board.one(id)
   var asking: Asking? = none
+  var moving: Plan? = none
 
   forecast = @found else return
 
@@ -78,7 +79,7 @@ pub view ResidentAhead(id: Text, today: Day) {
         <p class="muted">"Nobody has been asked, or has pledged."</p>
       }
       <ul class="list pledges">
-        for plan in forecast.plans { <PlanRow plan={plan}/> }
+        for plan in forecast.plans { <PlanRow plan={plan} on.move={@moving = plan}/> }
       </ul>
       <p><AskTodayButton door={forecast.door} on.ask={@asking = value}/></p>
     </section>
@@ -91,15 +92,24 @@ pub view ResidentAhead(id: Text, today: Day) {
       on.close={@asking = none}
     />
   }
+  if @moving is some(plan) {
+    <MoveDialog
+      plan={plan}
+      name={forecast.door.details.name}
+      is_own={plan.volunteer_id == my_id}
+      on.close={@moving = none}
+    />
+  }
 }
 
-view PlanRow(plan: Plan) {
+view PlanRow(plan: Plan, on.move) {
   <li>
     <div>
       <span>"{plan.volunteer} "<StandingBadge standing={plan.standing}/></span>
       <small>{words.date(plan.day)}</small>
     </div>
     if plan.standing is :asked | :pledged {
+      <button class="ghost small" on.click={on.move()}>"Move"</button>
       <button
         class="ghost small"
         on.click={

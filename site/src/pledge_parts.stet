@@ -1,8 +1,10 @@
 // What the screens that show pledges share.
 import widgets/toasts
-import ../../src/plans { Standing }
+import ../../share/days { date_of }
+import ../../src/plans { Plan, Standing }
 import ../../src/pledges
 import ./layout { DialogButtons, Field, FormDialog }
+import ./words
 
 table look_of(standing: Standing) -> (Literal, Literal) {
   :asked      => ("Asked", "warning")
@@ -39,4 +41,30 @@ pub view PledgeButton(resident_id: Text, name: Text) {
       </form>
     </FormDialog>
   }
+}
+
+// A screen keeps `plan` as it was shown, so that this outlasts its row and can give a refusal.
+pub view MoveDialog(plan: Plan, name: Text, is_own: Bool, on.close) {
+  live whose = if is_own { "your" } else { "{plan.volunteer}'s" }
+
+  <FormDialog title="Move {@whose} visit to {name}" on.close={on.close()}>
+    <form
+      key={plan.id}
+      on.submit={
+        // allow(unchecked-edit): the server refuses this id once the visit has been moved.
+        await Server.pledges.move(plan.id, form)
+        toasts.show("The visit has been moved.", kind: :success)
+        on.close()
+      }
+    >
+      <p class="muted">
+        "From {words.date(plan.day)}."
+        if not is_own {
+          " {plan.volunteer} will get a mail, and the new day is a request until they say yes."
+        }
+      </p>
+      <Field label="New day" name="date" type="date" value={date_of(plan.day)} required/>
+      <DialogButtons submit="Move it" on.close={on.close()}/>
+    </form>
+  </FormDialog>
 }

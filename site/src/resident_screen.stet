@@ -43,7 +43,9 @@ view ResidentScreen(id: Text) at "/residents/{id}" in Shell {
     if @page.door.is_paused {
       <p class="alert warning">"{@name} has paused their visits. Please don't call for now."</p>
     }
-    if @me.role is :coordinator { <ResidentAhead id={id} today={@page.today}/> }
+    if @me.role is :coordinator {
+      <ResidentAhead id={id} my_id={@me.id} today={@page.today}/>
+    }
     <div class="columns">
       <About page={@page} is_coordinator={@me.role is :coordinator}/>
       <CallLog logged={@logged}>

@@ -10,7 +10,7 @@ import ../../src/pledges
 import ./call_log { LogCallButton }
 import ./door_badges { DoorBadges }
 import ./layout { Shell }
-import ./pledge_parts { StandingBadge }
+import ./pledge_parts { MoveDialog, StandingBadge }
 import ./words
 
 view RoundsScreen() at "/rounds" in Shell {
@@ -22,6 +22,7 @@ view RoundsScreen() at "/rounds" in Shell {
   live my_doors = @list.doors
     .filter(door => door.regulars.any(regular => regular.id == @me.id))
     .sorted_by(door => (door.is_paused, next_due(door)))
+  var moving: (Plan, Text)? = none  // with its resident's name
 
   <title>"Your rounds"</title>
   <main class="flow">
@@ -39,7 +40,12 @@ view RoundsScreen() at "/rounds" in Shell {
         <ul class="list pledges">
           for plan in @answered {
             door = @list.doors.first_where(it => it.id == plan.resident_id) else continue
-            <PledgeRow plan={plan} door={door} today={@list.today}/>
+            <PledgeRow
+              plan={plan}
+              door={door}
+              today={@list.today}
+              on.move={@moving = (plan, door.details.name)}
+            />
           }
         </ul>
       </section>
@@ -53,6 +59,9 @@ view RoundsScreen() at "/rounds" in Shell {
         for door in @my_doors { <DoorCard door={door} today={@list.today}/> }
       </div>
     </section>
+    if @moving is some((plan, name)) {
+      <MoveDialog plan={plan} name={name} is_own={true} on.close={@moving = none}/>
+    }
   </main>
 }
 
@@ -122,7 +131,7 @@ view RequestRow(plan: Plan) {
   </li>
 }
 
-view PledgeRow(plan: Plan, door: Door, today: Day) {
+view PledgeRow(plan: Plan, door: Door, today: Day, on.move) {
   live name = door.details.name
 
   <li>
@@ -134,6 +143,7 @@ view PledgeRow(plan: Plan, door: Door, today: Day) {
       <small>"{words.date(plan.day)} · {door.details.address}"</small>
     </div>
     if plan.standing is :pledged {
+      <button class="ghost small" on.click={on.move()}>"Move"</button>
       <button
         class="ghost small"
         on.click={
