@@ -402,6 +402,27 @@ test "the timeline puts visits, time away, pledges and gaps on their days" with 
   })
 }
 
+test "an Asked dot is on its day, and covers no bar's label nor another dot" with test_tabs {
+  play(() => {
+    Trip { grace, edith_id, priya_id, sam, .. } = helpers.the_trip()
+    for day in [2, 5] { grace.send(request(edith_id, priya_id, march(day))) }
+    sam.send(Server.pledges.make(edith_id, march(2)))
+    tab = grace.open_tab(each("/", "/residents/{edith_id}"))
+    tab.resize(each(360, 1280), 900)
+    expect tab.texts(css(".lane .is-gap")) == ["24 days"]
+    expect columns(tab, "Edith", "Priya was asked: Mar 5") == "12 / span 1"
+
+    lane = tab.bounding_box(css(".lane[aria-label='Edith']"))
+    others = tab.bounding_boxes(css(".lane .mark:not(.is-asked)"))
+    dots = tab.bounding_boxes(css(".lane .is-asked"))
+    expect dots.size == 2
+    for dot in dots {
+      expect not others.any(other => other.overlaps(dot))
+      expect lane.y <= dot.y and dot.y + dot.height <= lane.y + lane.height
+    }
+  })
+}
+
 test "a resident's timeline shows where their regulars' trips overlap" with test_tabs {
   play(() => {
     Street { grace, edith_id, priya, .. } = street()

@@ -24,12 +24,15 @@
 /* Six weeks, with the weekends shaded. */
 .days {
   display: grid;
-  grid-template-columns: repeat(42, minmax(0, 1fr));
+  grid-template: 1fr auto 1fr / repeat(42, minmax(0, 1fr));
   align-items: center;
   background: linear-gradient(to right, transparent calc(100% * 5 / 7), var(--muted) 0) 0 0 / calc(100% / 6);
 }
-.days > * { grid-row: 1 }
-.now { align-self: stretch; justify-self: center; width: 2px; background: var(--primary); }
+.days > * { grid-row: 2 }
+.now { grid-row: 1 / -1; align-self: stretch; justify-self: center; width: 2px; background: var(--primary); }
+
+/* A request doesn't break a bar up, so it goes underneath, where it can't cover the bar's label. */
+.days > .is-asked { grid-row: 3; align-self: start; margin-block: 2px }
 
 .heading .days { padding-block: 1.7rem 0.3rem }
 .day { position: relative; color: var(--muted-foreground); font-size: 0.7rem; text-align: center; white-space: nowrap }
