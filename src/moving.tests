@@ -268,14 +268,15 @@ test "a coordinator is told that someone else's pledge will become a request" wi
     grace.send(Server.pledges.make(edith_id, march(11)))
     tab = grace.open_tab("/residents/{edith_id}")
     tab.click(in_row("Thu, Mar 11", "Move"))
-    expect tab.texts(css("dialog :is(h2, p)")) == ["Move your visit to Edith", "From Thu, Mar 11."]
+    expect tab.texts(css("dialog :is(h2, p)"))
+      == ["Move your visit with Edith", "From Thu, Mar 11."]
     tab.type("New day", "2027-03-12")
     tab.click("Cancel")
 
     tab.click(in_row("Sun, Mar 7", "Move"))
     expect tab.value("New day") == "2027-03-07"
       and tab.texts(css("dialog :is(h2, p)")) == [
-        "Move Priya's visit to Edith",
+        "Move Priya's visit with Edith",
         "From Sun, Mar 7. Priya will get a mail, and the new day is a request until they say yes.",
       ]
     tab.type("New day", "2027-03-08")
@@ -344,5 +345,19 @@ test "a visit that's over has no button to move it" with test_tabs {
     expect priya.open_tab("/").texts(css(".pledges button.ghost")) == ["Move", "Take back"]
     expect grace.open_tab("/residents/{edith_id}").texts(css(".pledges button"))
       == ["Move", "Call off"]
+  })
+}
+
+test "on a phone, Move stays beside Take back and Call off" with test_tabs {
+  play(() => {
+    Trip { grace, edith_id, priya, .. } = the_trip()
+    priya.send(Server.pledges.make(edith_id, march(1)))
+    for (tab, other) in [
+      (priya.open_tab("/"), "Take back"),
+      (grace.open_tab("/residents/{edith_id}"), "Call off"),
+    ] {
+      tab.resize(each(360, 390), 740)
+      expect tab.bounding_box("Move").y == tab.bounding_box(other).y
+    }
   })
 }

@@ -109,20 +109,22 @@ view PlanRow(plan: Plan, on.move) {
       <small>{words.date(plan.day)}</small>
     </div>
     if plan.standing is :asked | :pledged {
-      <button class="ghost small" on.click={on.move()}>"Move"</button>
-      <button
-        class="ghost small"
-        on.click={
-          if await dialog.confirm(
-            "Call off {plan.volunteer}'s visit on {words.date(plan.day)}?",
-            accept: "Call it off",
-          ) {
-            await Server.pledges.call_off(plan.id)
+      <span class="row">
+        <button class="ghost small" on.click={on.move()}>"Move"</button>
+        <button
+          class="ghost small"
+          on.click={
+            if await dialog.confirm(
+              "Call off {plan.volunteer}'s visit on {words.date(plan.day)}?",
+              accept: "Call it off",
+            ) {
+              await Server.pledges.call_off(plan.id)
+            }
           }
-        }
-      >
-        "Call off"
-      </button>
+        >
+          "Call off"
+        </button>
+      </span>
     }
   </li>
 }

@@ -47,7 +47,7 @@ pub view PledgeButton(resident_id: Text, name: Text) {
 pub view MoveDialog(plan: Plan, name: Text, is_own: Bool, on.close) {
   live whose = if is_own { "your" } else { "{plan.volunteer}'s" }
 
-  <FormDialog title="Move {@whose} visit to {name}" on.close={on.close()}>
+  <FormDialog title="Move {@whose} visit with {name}" on.close={on.close()}>
     <form
       key={plan.id}
       on.submit={

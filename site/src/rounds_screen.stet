@@ -143,17 +143,19 @@ view PledgeRow(plan: Plan, door: Door, today: Day, on.move) {
       <small>"{words.date(plan.day)} · {door.details.address}"</small>
     </div>
     if plan.standing is :pledged {
-      <button class="ghost small" on.click={on.move()}>"Move"</button>
-      <button
-        class="ghost small"
-        on.click={
-          if await dialog.confirm("Take back your pledge to {@name}?", accept: "Take it back") {
-            await Server.pledges.back_out(plan.id)
+      <span class="row">
+        <button class="ghost small" on.click={on.move()}>"Move"</button>
+        <button
+          class="ghost small"
+          on.click={
+            if await dialog.confirm("Take back your pledge to {@name}?", accept: "Take it back") {
+              await Server.pledges.back_out(plan.id)
+            }
           }
-        }
-      >
-        "Take back"
-      </button>
+        >
+          "Take back"
+        </button>
+      </span>
     }
     if plan.standing is :pledged | :missed and plan.day <= today {
       <LogCallButton class="small" resident_id={door.id} name={@name} day={plan.day}/>
