@@ -320,6 +320,46 @@ export mutation call_off(_: Staff, edit db: State, edit tx: Tx, id: Text) {
 
 // A row's day never changes, so `id` also says which day the screen showed.
 export mutation move(user: User, edit db: State, edit tx: Tx, id: Text, date: time.Date) {
+  spec new_day = date.day_number()
+  spec day_now = (old db).today(old tx.now)
+  claim succeeds
+    == ((old db).pledges.row(id) is some(was)
+      and (roles.is_coordinator(user.role)
+        or (roles.is_volunteer(user.role) and was.volunteer_id == user.id))
+      and was.is_open()
+      and was.day >= day_now
+      and not (old db).was_visited(was.resident_id, was.volunteer_id, was.day)
+      and (old db).can_ask(Pledge { ..was, day: new_day }, day_now))
+  claim if succeeds {
+    any new_id: Text { has_moved(id, new_id, new_day, old db.pledges, db.pledges) }
+  } else {
+    identical(db, old db) and notices.tell_of_move never called
+  }
+
+  claim if succeeds and (old db).pledges.row(id) is some(was) {
+    if was.volunteer_id == user.id {
+      notices.tell_of_move never called
+    } else {
+      notices.tell_of_move(_, was, new_day) called and notices.tell_of_move.calls.size == 1
+    }
+  }
+
+  claim identical(db.calls, old db.calls)
+
+  // Nobody loses their own pledge by moving it.
+  claim if succeeds and (old db).pledges.row(id) is some(was) and was.status is :pledged {
+    was.volunteer_id != user.id or db.has_pledged(was.resident_id, user.id, new_day)
+  }
+
+  // A move never makes a stand-in look like someone to count on, whichever day they come.
+  claim every resident_id: Text {
+    every who: Text {
+      every day: Day {
+        if (old db).was_arranged(resident_id, who, day) { db.was_arranged(resident_id, who, day) }
+      }
+    }
+  }
+
   (visit, today) = (access.pledge_to_move(db, user, id), db.today(tx.now))
   check_can_move_from(db, user, visit, today)
   moved = Pledge { ..visit, day: date.day_number(), status: access.status_once_moved(user, visit) }
@@ -327,6 +367,20 @@ export mutation move(user: User, edit db: State, edit tx: Tx, id: Text, date: ti
   db.pledges.put(id, Pledge { ..visit, status: :moved })
   db.pledges.insert(tx.new_id(), moved)
   if visit.volunteer_id != user.id { notices.tell_of_move(edit tx, visit, moved.day) }
+}
+
+// The old row is closed, one new row is open on another day, and nothing else has changed.
+spec fn has_moved(id: Text, new_id: Text, day: Day, before: Pledges, after: Pledges) -> Bool {
+  was = before.row(id) else return false
+  added = after.row(new_id) else return false
+  after.row(id) == Pledge { ..was, status: :moved }
+    and before.row(new_id) is none
+    and added.is_open()
+    and added == Pledge { ..was, day, status: added.status }
+    and day != was.day
+    and every other: Text {
+      other == id or other == new_id or identical(after.row(other), before.row(other))
+    }
 }
 
 fn check_can_move_from(db: State, user: User, visit: Pledge, today: Day) {

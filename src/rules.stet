@@ -180,6 +180,18 @@ fn pledges_are_kept(before: State, after: State, tx: Tx) -> Bool {
   })
 }
 
+// A row never changes its day or its people, so the only way to move a visit is to mark it as
+// moved.
+fn moves_are_guarded(before: State, after: State, tx: Tx) -> Bool {
+  after.pledges.all_changes(before.pledges, (_, was, now) => {
+    earlier = was else return true
+    saved = now else return true
+    is_own = roles.is_volunteer(tx.role) and saved.volunteer_id == tx.user_id
+    saved == Pledge { ..earlier, status: saved.status }
+      and (saved.status is not :moved or is_own or roles.is_coordinator(tx.role))
+  })
+}
+
 fn pledges_are_wanted(before: State, after: State, tx: Tx) -> Bool {
   today = before.today(tx.now)
   after.pledges.all_changes(before.pledges, (_, _, now) => {

@@ -206,6 +206,12 @@ pub State is saved_state.Stored {
       tx.keeps_rule("only the people it concerns end a pledge", pledges_are_kept(before, after, tx))
     proved require kept_pledges
 
+    kept_moves = tx.keeps_rule(
+      "only a coordinator or its own volunteer moves a visit",
+      moves_are_guarded(before, after, tx),
+    )
+    proved require kept_moves
+
     kept_timing = tx.keeps_rule(
       "nothing is planned for a day gone by, or a resident who has paused",
       pledges_are_wanted(before, after, tx),

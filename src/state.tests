@@ -246,6 +246,18 @@ test "only the people it concerns end a pledge" {
   expect not is_allowed("priya", :volunteer, db => db.pledges.put("old", ended))
 }
 
+test "only a coordinator or its own volunteer moves a visit" {
+  (user_id, role, may_move) = each(
+    ("tom", Role.volunteer, true),
+    ("grace", Role.coordinator, true),
+    ("tom", Role.resident, false),
+    ("edith", Role.volunteer, false),
+    ("priya", Role.volunteer, false),
+  )
+  expect is_allowed(user_id, role, db => db.pledges.put("old", pledge(105, :moved))) == may_move
+  expect not is_allowed(user_id, role, db => db.pledges.put("old", pledge(106)))
+}
+
 test "nothing is planned for a day gone by, or a resident who has paused" {
   expect is_allowed("tom", :volunteer, db => db.pledges.put("new", pledge(today)))
   expect not is_allowed("tom", :volunteer, db => db.pledges.put("new", pledge(today - 1)))
