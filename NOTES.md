@@ -74,7 +74,7 @@
 - A volunteer's requests for one resident share a card. "Yes to all" goes by the day, so it accepts one that was called off and then asked for again.
 - "Move" is beside each "Call off" and "Take back". A move is allowed even if it opens a gap or thin cover. The visit is then listed once, on its new day, and nothing is listed for the old one.
 - A pledge that its own volunteer moves stays pledged. Any other visit that a coordinator moves is a request. If a volunteer who isn't a coordinator moves a request of theirs, which no screen offers, that pledges the new day.
-- A screen from before a move is out of date, even if the visit has since been moved back.
+- A screen from before a move is out of date, even if the visit has since been moved back. Only its "Yes to all" then works, since that goes by the day.
 - A stretch with no end, as when every regular is a stand-in, is shown as "onward" and has no length. A stand-in who has stopped volunteering is still named, and marked.
 - The board folds gaps and thin cover that begin more than 60 days ahead, each behind its own button, and its totals include them. A resident's page folds nothing.
 - A resident is shown their latest 30 visits, and a volunteer the latest 30 calls at a door. A coordinator is also shown any earlier ones by former volunteers, so that they can be removed.
