@@ -39,3 +39,35 @@ These follow the rules as they're written, but could hurt someone.
 - **A new resident whose interval is 30 gets a plan with no days.** It says only that it's cut short and wouldn't be enough. At 29 it suggests March 30.
 - **A gap's bar can cover thin cover's label on the timeline.** If Priya is a stand-in and away March 5 to 20, "24 days" is cut to "24", and on a phone is hidden. The cards give both lengths.
 - **A resident can tell that there were unanswered knocks,** though only by calling `door_calls/at_door` by hand. After 30 knocks it gave Edith none of her three earlier visits. Her own screen still has all three.
+
+## 2027-01-08, at 8662999
+
+One new bug, which is small and rare, and a second way to reach bug 3 above. The code hasn't changed since that review, so its four bugs stand.
+
+The cases start from `helpers.the_trip()`, as above. Those with dates in January were run on the built server on January 8, 2027.
+
+### What I tried
+I looked where the review above didn't. All of this was right, apart from what's listed below.
+- **Earlier releases:** data saved by 216a40c, b00464a and 38f6531, with mail still queued and a page left open across the upgrade.
+- **Mail, through a relay on this machine:** one volunteer's mail deferred or rejected among others', accented and odd addresses, and links with a path in SITE_URL.
+- **Accounts:** joining with an address that's invited or taken, restarting with ADMIN_EMAIL demoted, disabled or someone else's, losing a role with a form open, a session that expires, and signing in again as someone else.
+- **In Chromium:** double clicks, Back after signing out, a jump between residents with a dialog open, editing a plan's rows, sorting and searching, and devices in far-off zones. Names that are as long as allowed, invisible or right-to-left. With 300 residents, 100 volunteers and 1,800 gaps, the board loads in about 0.6 s.
+- **Failures:** slow/pause_when_full.py passes, and a move and its mail survive a simulated power cut. On a simulated disk that's full or failing, a pause is refused, says so, and changes nothing.
+- **Not tried:** backups, since this toolchain lacks the program for them. A relay with TLS or a login. A real full disk, so not whether the store's reserve lets a resident pause then.
+
+### Bugs, worst first
+5. **An open plan can grow past its 30 days, until it can't be sent.**
+   - Input: on January 8, Grace adds Dot with an interval of 1 and opens "Ask a volunteer" on her card. It suggests 15 days, up to February 6. While it's open and untouched, Sam pledges February 7 and March 9. Grace then chooses Priya for all the days, and presses "Ask".
+   - Right: a plan that keeps to the first 30 days and can be sent, as NOTES.md says. Opening it again gives one, with 15 days up to February 5.
+   - Seen: 30 days up to March 9 after the first pledge, and 44 up to April 8 after the second. The dialog still says "It only suggests among the first 30 days that haven't passed". "Ask" is refused with "Choose from 1 to 30 days."
+
+**Bug 3 needs no move.** Grace asks Sam for today, and he turns it down. He then pledges today after all, and logs his visit. His rounds should list it once, and have the same "Visited" row twice.
+
+### For the owner to decide
+These follow the rules as they're written, but could hurt someone.
+- **A "called off" mail can point at the wrong visit.** Priya has pledged Edith and Walter for the same day, and Edith leaves the board. The mail says only "You're no longer needed for a visit on" that day, so she may skip Walter too. Her rounds list Walter, and nothing about what was called off. Should the mail say that another visit that day still stands?
+- **One slip in the Accounts menu ends all of a volunteer's pledges.** "Disable" asks for no confirmation, and "Enable" doesn't bring them back. Priya gets no mail, and coordinators see her pledge as "Can't make it", though she never said so.
+- **A former volunteer can put their calls in another's name.** After Grace makes Tom a resident, he changes his name to "Priya". Edith's screen and Grace's then both say that Priya made his visit. A name is all that those lists give, and anyone can change theirs.
+- **One stand-in's visit takes a resident out of "Rely on one visitor".** Once Priya has kept one pledge, the total reads "0 of 1" and Edith has no "One visitor" badge, though Tom is still the only one who comes unasked.
+- **A plan that's being kept still shows "Overdue".** Plans put visits as far apart as they can be, which is 4 days at an interval of 3. With a visit on March 3 and a pledge for March 7, Edith is under "Worth checking on today" on March 7 until it's logged. That row offers "Ask a volunteer" and doesn't mention the pledge, so it looks like a real worry.
+- **Choosing a time zone can leave a visit in the future.** At 6 pm on March 1 in Los Angeles it's March 2 in UTC, so Priya logs her visit for March 2. Grace then chooses that zone. The door reads "Last seen tomorrow", and Edith's days are counted from a day too late.
