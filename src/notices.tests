@@ -1,7 +1,7 @@
-import server/scenarios { checkpoint, last_as_reply, set_peer, wait }
+import server/scenarios { Checkpoint, checkpoint, last_as_reply, set_peer, wait }
 import ./account { signed_in }
 import ./helpers {
-  Trip, details_of, id_on, in_march, march, request, resident, the_trip, visit, volunteer,
+  Trip, details_of, id_on, in_march, knock, march, request, resident, the_trip, visit, volunteer,
 }
 import ./main { play }
 import ./people
@@ -37,6 +37,10 @@ fn request_for(dates: [Str]) -> Text {
 }
 
 fn before_link(body: Str) -> Text { body.replace("\r", "").cut_text("\n\nYour rounds").0 }
+
+fn texts_to(name: Str, since: Checkpoint) -> List<Text> {
+  since.outgoing_calls("MAIL {name}@example.com").map(sent => before_link(sent.body))
+}
 
 test "each volunteer gets one mail for a send, with their own days in order" {
   play(() => {
@@ -165,19 +169,19 @@ test "a volunteer is told of a pause if a new zone brings back the day that they
 
 // ## Mail that's held up
 
-// The mail that Tom gets, once a relay that was down during these steps is back.
-fn late_texts_to_tom(steps: fn()) -> List<Text> {
+// The mail that someone gets, once a relay that was down during these steps is back.
+fn late_texts_to(name: Str, steps: fn()) -> List<Text> {
   set_peer("smtp", :down, optional: true)
   steps()
   wait(5s)
   since = checkpoint()
   set_peer("smtp", :ok)
   wait(2m)
-  since.outgoing_calls("MAIL tom@example.com").map(sent => before_link(sent.body))
+  texts_to(name, since)
 }
 
 fn late_mail_to_tom(steps: fn()) -> List<Kind> {
-  late_texts_to_tom(steps).map(text => {
+  late_texts_to("tom", steps).map(text => {
     Kind.all.first_where(kind => text.starts_with(kind.opening)) else panic("not a notice")
   })
 }
@@ -185,7 +189,7 @@ fn late_mail_to_tom(steps: fn()) -> List<Kind> {
 test "a send that's held up lists only the days that are still asked and haven't passed" {
   play(() => {
     ((_, id), (tom, tom_id), grace) = (resident("Edith"), volunteer("Tom"), signed_in("admin"))
-    sent = late_texts_to_tom(() => {
+    sent = late_texts_to("tom", () => {
       grace.send(Server.pledges.ask(id, in_march(tom_id, [1, 7, 11, 13, 14, 15])))
       planned = tom.send(Server.plans.mine())
       grace.send(Server.pledges.call_off(planned[2].id))
@@ -246,7 +250,7 @@ test "a move that's held up leaves out a day that has passed, and isn't sent if 
     )
 
     helpers.pass_days(9)
-    sent = late_texts_to_tom(() => {
+    sent = late_texts_to("tom", () => {
       grace.send(Server.pledges.move(id_on(tom, 11), march(new_day)))
       helpers.pass_days(sent_on - 10)
     })
@@ -261,7 +265,7 @@ test "a move that's held up leaves out a day of which it's no longer true" {
     grace.send(request(id, tom_id, march(11)))
     wait(20s)
     next = each("accept", "move on", "move back", "pledge the old day")
-    sent = late_texts_to_tom(() => {
+    sent = late_texts_to("tom", () => {
       grace.send(Server.pledges.move(id_on(tom, 11), march(12)))
       match next {
         "accept" => tom.send(Server.pledges.accept(id_on(tom, 12)))
@@ -329,7 +333,7 @@ test "after any moves, one visit is listed, and mail that was held up agrees wit
   set_time_limit(3m)
   play(() => {
     ((_, id), (tom, tom_id), grace) = (resident("Edith"), volunteer("Tom"), signed_in("admin"))
-    sent = late_texts_to_tom(() => {
+    sent = late_texts_to("tom", () => {
       grace.send(request(id, tom_id, march(2)))
       for shift in shifts {
         shown = copy tom.send(Server.plans.mine())[0].id
@@ -355,5 +359,90 @@ test "after any moves, one visit is listed, and mail that was held up agrees wit
       if is_dropped { expect not is_its_day and day >= today }
       if is_its_day and plan.standing is :asked { expect is_wanted }
     }
+  })
+}
+
+// ## Another visit on the same day
+
+const ninth_is_off = "You're no longer needed for a visit on Tuesday, March 9."
+const ninth_has_another = "You still have another visit or request on Tuesday, March 9."
+
+test "a mail that ends one of a day's two visits says that the other stands, and names neither" {
+  play(() => {
+    (Trip { grace, edith, edith_id, priya, .. }, (_, walter)) = (the_trip(), resident("Walter"))
+    priya.send(Server.pledges.make(edith_id, march(9)))
+    id = id_on(priya, 9)
+    priya.send(Server.pledges.make(walter, march(9)))
+    (client, change, news) = each(
+      (copy edith, Server.residents.remove(edith_id), Text(ninth_is_off)),
+      (copy edith, Server.residents.pause(edith_id), Text(ninth_is_off)),
+      (copy grace, Server.pledges.call_off(id), Text(ninth_is_off)),
+      (
+        copy grace,
+        Server.pledges.move(id, march(10)),
+        move_from("Tuesday, March 9", "Wednesday, March 10"),
+      ),
+    )
+
+    since = checkpoint()
+    client.send(change)
+    wait(20s)
+    expect texts_to("priya", since) == ["{news} {ninth_has_another}"]
+    [sent] = since.outgoing_calls("MAIL") else panic("someone else was mailed")
+    expect not sent.contains("Edith") and not sent.contains("Walter")
+  })
+}
+
+test "a request counts as another visit, but not one on another day or by someone else" {
+  play(() => {
+    Trip { grace, edith, edith_id, priya, priya_id, sam, .. } = the_trip()
+    (_, walter) = resident("Walter")
+    priya.send(Server.pledges.make(edith_id, march(9)))
+    (client, other, has_another) = each(
+      (grace, request(walter, priya_id, march(9)), true),
+      (priya, Server.pledges.make(walter, march(10)), false),
+      (sam, Server.pledges.make(walter, march(9)), false),
+    )
+
+    client.send(other)
+    wait(20s)
+    since = checkpoint()
+    edith.send(Server.residents.pause(edith_id))
+    wait(20s)
+    expect texts_to("priya", since)
+      == [if has_another { "{ninth_is_off} {ninth_has_another}" } else { Text(ninth_is_off) }]
+  })
+}
+
+test "a visit that has been logged by the time of the mail isn't still to be made" {
+  play(() => {
+    (Trip { edith, edith_id, priya, sam, .. }, (_, walter)) = (the_trip(), resident("Walter"))
+    for door in [copy edith_id, copy walter] { priya.send(Server.pledges.make(door, march(1))) }
+    (client, call, has_another) = each(
+      (copy priya, visit(walter, march(1)), false),
+      (copy priya, knock(walter, march(1)), true),
+      (copy priya, visit(edith_id, march(1)), true),
+      (sam, visit(walter, march(1)), true),
+    )
+
+    sent = late_texts_to("priya", () => {
+      edith.send(Server.residents.pause(edith_id))
+      client.send(call)
+    })
+
+    expect sent.map(text => text.contains("You still have another")) == [has_another]
+  })
+}
+
+test "when both of a day's visits are called off while the relay is down, neither stands" {
+  play(() => {
+    (Trip { edith, edith_id, priya, .. }, (walter, walter_id)) = (the_trip(), resident("Walter"))
+    for door in [copy edith_id, copy walter_id] { priya.send(Server.pledges.make(door, march(9))) }
+    sent = late_texts_to("priya", () => {
+      edith.send(Server.residents.pause(edith_id))
+      walter.send(Server.residents.pause(walter_id))
+    })
+
+    expect sent == [ninth_is_off, ninth_is_off]
   })
 }
