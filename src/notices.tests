@@ -1,4 +1,4 @@
-import server/scenarios { Checkpoint, checkpoint, last_as_reply, set_peer, wait }
+import server/scenarios { Checkpoint, TestClient, checkpoint, last_as_reply, set_peer, wait }
 import ./account { signed_in }
 import ./helpers {
   Trip, details_of, id_on, in_march, knock, march, request, resident, the_trip, visit, volunteer,
@@ -445,4 +445,73 @@ test "when both of a day's visits are called off while the relay is down, neithe
 
     expect sent == [ninth_is_off, ninth_is_off]
   })
+}
+
+type Door = Int where 0 <= it <= 1
+
+type Turn =
+  | ask(Door, Soon)
+  | call_off(Door, Soon)
+  | move(Door, Soon, Soon)
+  | back_out(Door, Soon)
+  | visit(Door)
+  | pause(Door)
+  | leave(Door)
+  | pass_a_day
+
+type Turns = List<Turn> where it.size <= 6
+
+test "a mail frees a day outright only if the volunteer's rounds have nothing left to do on it" (
+  turns: Turns,
+) {
+  set_time_limit(3m)
+  play(() => {
+    (doors, (tom, tom_id), grace) =
+      ([resident("Edith"), resident("Walter")], volunteer("Tom"), signed_in("admin"))
+    for (_, id) in doors {
+      for day in [1, 2] { tom.send(Server.pledges.make(id, march(day))) }
+    }
+
+    var today = 1
+    sent = late_texts_to("tom", () => {
+      for turn in turns {
+        (client, call) = match turn {
+          :ask(door, day) => (copy grace, request(doors[door].1, tom_id, march(day)))
+          :call_off(door, day) =>
+            (copy grace, Server.pledges.call_off(id_at(tom, doors[door].1, day) else continue))
+          :move(door, day, to) => (
+            copy grace,
+            Server.pledges.move(id_at(tom, doors[door].1, day) else continue, march(to)),
+          )
+          :back_out(door, day) =>
+            (copy tom, Server.pledges.back_out(id_at(tom, doors[door].1, day) else continue))
+          :visit(door) => (copy tom, visit(doors[door].1, march(today)))
+          :pause(door) => (copy doors[door].0, Server.residents.pause(doors[door].1))
+          :leave(door) => (copy doors[door].0, Server.residents.remove(doors[door].1))
+          :pass_a_day => {
+            helpers.pass_days(1)
+            today += 1
+            continue
+          }
+        }
+
+        expect client.post_call(call).status() < 500
+      }
+    })
+
+    to_do = tom.send(Server.plans.mine()).filter(plan => plan.standing is :asked | :pledged)
+    for text in sent {
+      for day in march(1).day_number()..=march(3).day_number() {
+        date = long_date(day)
+        is_freed = text.contains("visit on {date}") or text.contains("from {date}")
+        expect text.contains("You still have another visit or request on {date}.")
+          == (is_freed and to_do.any(plan => plan.day == day))
+      }
+    }
+  })
+}
+
+fn id_at(visitor: TestClient, resident_id: Str, day: Int) -> Text? {
+  listed = visitor.send(Server.plans.mine())
+  listed.last_where(it => it.resident_id == resident_id and it.day == march(day).day_number())?.id
 }
