@@ -1,7 +1,7 @@
 # Notes
 
 ## Open questions
-- Should a pledge stay pledged when a coordinator moves it? The ticket doesn't say, and only the volunteer can make their pledge. So it becomes a request for the new day. Until they say yes, it breaks up no gap and isn't on the resident's screen.
+None.
 
 ## Rules that must always hold
 
@@ -73,7 +73,7 @@
 - "Ask a volunteer" is also on the page of anyone who isn't paused, and under "Worth checking on today". There it starts with today alone, and says whether the days are enough for the stretches that they fall in.
 - A volunteer's requests for one resident share a card. "Yes to all" goes by the day, so it accepts one that was called off and then asked for again.
 - "Move" is beside each "Call off" and "Take back". A move is allowed even if it opens a gap or thin cover. The visit is then listed once, on its new day, and nothing is listed for the old one.
-- A pledge that its own volunteer moves stays pledged. Any other visit that a coordinator moves is a request. If a volunteer who isn't a coordinator moves a request of theirs, which no screen offers, that pledges the new day.
+- A pledge that its own volunteer moves stays pledged. Any other visit that a coordinator moves is a request, so until its volunteer says yes, it breaks up no gap and isn't on the resident's screen. If a volunteer who isn't a coordinator moves a request of theirs, which no screen offers, that pledges the new day.
 - A screen from before a move is out of date, even if the visit has since been moved back. Only its "Yes to all" then works, since that goes by the day.
 - A stretch with no end, as when every regular is a stand-in, is shown as "onward" and has no length. A stand-in who has stopped volunteering is still named, and marked.
 - The board folds gaps and thin cover that begin more than 60 days ahead, each behind its own button, and its totals include them. A resident's page folds nothing.
@@ -88,5 +88,6 @@
 - A volunteer can be asked before they've accepted their invitation. Withdrawing it, or inviting them again as a resident, ends those requests.
 - A volunteer gets one mail for a send, which lists their days, and one for each visit that's called off, whoever paused the resident or took them off the board. No mail names the resident. One that's held up leaves out the days that have passed or of which it's no longer true, and isn't sent if none is left. Coordinators get no mail about gaps or thin cover, so they have to look at the board.
 - When a coordinator moves someone else's visit, that volunteer gets one mail with the old day and the new. Moving your own mails nobody. If it's held up until only one of its days is left, it reads as a request for the new day, or as calling off the old one.
+- A mail that calls off a day, or moves a visit from one, adds "You still have another visit or request on" that day. It does so exactly when, as it's sent, that volunteer is asked or pledged at another door that day and hasn't logged that visit.
 - Days are counted in UTC until a coordinator accepts the board's offer to use their device's time zone. The Accounts screen offers to change it later.
 - If a new time zone turns the date back, that day's requests and pledges count again, unless their resident has paused or their volunteer is away or has left. Those are ended.

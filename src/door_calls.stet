@@ -153,26 +153,8 @@ pub fn outcomes_of(
     result.has(:visited) == db.was_visited(resident_id, volunteer_id, day)
   }
 
-  that_day = rows_on(db, resident_id, day).filter_map(row => access.read_call(user, row))
+  that_day = db.calls_on(resident_id, day).filter_map(row => access.read_call(user, row))
   that_day.filter(call => call.volunteer_id == volunteer_id).map(call => call.outcome)
-}
-
-fn rows_on(db: State, resident_id: Str, day: Day) -> List<Private<Call>> {
-  claim every row in result {
-    row.owner == resident_id
-      and inside(row)?.day == day
-      and any id: Text { identical(db.calls.row(id), some(row)) }
-  }
-
-  claim every id: Text {
-    if db.calls.row(id) is some(saved)
-        and saved.owner == resident_id
-        and inside(saved)?.day == day {
-      any row in result { identical(row, saved) }
-    }
-  }
-
-  db.calls.all_with_key(it => it.resident_and_day, (resident_id, day)).values()
 }
 
 export mutation log(

@@ -13,15 +13,18 @@ import server/http
 import server/private_rows
 import server/saved_state
 import ./access
+import ./notices
 import ./people
 import ./routes
 import ./state { database }
 
 // Only these can look inside a private row, and each in access.stet claims whom it does that for.
+// The one in notices.stet is private to the mail, and gives just a yes or a no.
 claim never uses private_rows.read_as except [
   access.read_resident,
   access.read_call,
   access.read_time_away,
+  notices.Notice.is_expected_elsewhere,
   state.State.rules,
 ]
 

@@ -59,9 +59,36 @@ fn Notice.days_to_list(self, db: State, now: Moment) -> List<Day> {
   ([@day] + @more_days).filter(day => @is_still_true(day, db, today)).sorted()
 }
 
-fn Notice.to_send(self, db: State, now: Moment) -> (Notice, List<Day>) {
+// A mail names no resident, so one that frees a day could be taken for any visit on that day.
+fn Notice.reminder(self, db: State) -> Text {
+  freed_day = if @kind is :called_off { @day } else { @moved_from else return "" }
+  if not @is_expected_elsewhere(freed_day, db) { return "" }
+  " You still have another visit or request on {long_date(freed_day)}."
+}
+
+// Mail has no user to read calls as, so main.stet lets this look at them.
+fn Notice.is_expected_elsewhere(self, day: Day, db: State) -> Bool {
+  claim result == any id: Text {
+    db.pledges.row(id) is some(other)
+      and other.resident_id != @resident_id
+      and other.volunteer_id == @volunteer_id
+      and other.day == day
+      and other.status is :asked | :pledged
+      and not db.was_visited(other.resident_id, @volunteer_id, day)
+  }
+
+  planned = db.pledges.all_with_key(it => it.volunteer, @volunteer_id).values()
+  planned.any(other => {
+    other.day == day
+      and other.is_open()
+      and other.resident_id != @resident_id
+      and not db.has_visit_for(other)
+  })
+}
+
+fn Notice.to_send(self, db: State, now: Moment) -> (Notice, List<Day>, Text) {
   left = @what_is_left(db, db.today(now))
-  (left, left.days_to_list(db, now))
+  (left, left.days_to_list(db, now), left.reminder(db))
 }
 
 data Notices {}
@@ -103,7 +130,7 @@ pub fn send_all() {
 }
 
 fn send(mailer: Mailer, site_url: Href, job: jobs.Job<Notice>) {
-  (notice, listed) = job.value.to_send(database.state().value, Clock.now())
+  (notice, listed, reminder) = job.value.to_send(database.state().value, Clock.now())
   if listed.is_empty() { return }
   member = database.members().get(notice.volunteer_id) else return
   if member.disabled { return }
@@ -115,10 +142,10 @@ fn send(mailer: Mailer, site_url: Href, job: jobs.Job<Notice>) {
     sender: smtp.Mailbox { name: "Looking In Next Door", address: mailer.sender },
     to: [smtp.Mailbox { name: "", address }],
     subject: notice.kind.subject,
-    text: "{notice.kind.opening} {in_words(listed, notice.moved_from)}\n\nYour rounds have the rest: {link}\n",
+    text: "{notice.kind.opening} {in_words(listed, notice.moved_from)}{reminder}\n\nYour rounds have the rest: {link}\n",
   }
 
-  // A later try may list fewer days. It keeps the key, since nobody needs it on top of the first.
+  // A later try's words may differ. It keeps the key, since nobody needs it on top of the first.
   jobs.require_sent(mail.try_send_smtp(mailer.relay, job.idempotency_key, message))
 }
 

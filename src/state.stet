@@ -133,6 +133,34 @@ pub fn State.open_pledge_id(self, resident_id: Str, volunteer_id: Str, day: Day)
   none
 }
 
+pub fn State.calls_on(self, resident_id: Str, day: Day) -> List<Private<Call>> {
+  claim every row in result {
+    row.owner == resident_id
+      and inside(row)?.day == day
+      and any id: Text { identical(@calls.row(id), some(row)) }
+  }
+
+  claim every id: Text {
+    if @calls.row(id) is some(saved)
+        and saved.owner == resident_id
+        and inside(saved)?.day == day {
+      any row in result { identical(row, saved) }
+    }
+  }
+
+  @calls.all_with_key(it => it.resident_and_day, (resident_id, day)).values()
+}
+
+// Whether its volunteer has logged a visit at that door on that day. This looks inside private rows,
+// so only what main.stet lists can call it.
+pub fn State.has_visit_for(self, pledge: Pledge) -> Bool {
+  claim result == @was_visited(pledge.resident_id, pledge.volunteer_id, pledge.day)
+
+  @calls_on(pledge.resident_id, pledge.day).any(row => {
+    opened(row).volunteer_id == pledge.volunteer_id and opened(row).outcome is :visited
+  })
+}
+
 pub const database = saved_state.Database<State>.new()
 
 // Users sign in with an email address that they've shown is theirs. Their session is in a cookie.
