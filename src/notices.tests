@@ -1,4 +1,6 @@
-import server/scenarios { Checkpoint, TestClient, checkpoint, last_as_reply, set_peer, wait }
+import server/scenarios {
+  Checkpoint, TestClient, checkpoint, kill, last_as_reply, set_peer, start, wait,
+}
 import ./account { signed_in }
 import ./helpers {
   Trip, details_of, id_on, in_march, knock, march, request, resident, the_trip, visit, volunteer,
@@ -170,13 +172,13 @@ test "a volunteer is told of a pause if a new zone brings back the day that they
 // ## Mail that's held up
 
 // The mail that someone gets, once a relay that was down during these steps is back.
-fn late_texts_to(name: Str, steps: fn()) -> List<Text> {
+fn late_texts_to(name: Str, within: Duration = 2m, steps: fn()) -> List<Text> {
   set_peer("smtp", :down, optional: true)
   steps()
   wait(5s)
   since = checkpoint()
   set_peer("smtp", :ok)
-  wait(2m)
+  wait(within)
   texts_to(name, since)
 }
 
@@ -514,4 +516,38 @@ test "a mail frees a day outright only if the volunteer's rounds have nothing le
 fn id_at(visitor: TestClient, resident_id: Str, day: Int) -> Text? {
   listed = visitor.send(Server.plans.mine())
   listed.last_where(it => it.resident_id == resident_id and it.day == march(day).day_number())?.id
+}
+
+// ## Long outages
+
+test "a calling off or a move is sent however late the relay is back, unless its day has passed" {
+  play(() => {
+    Trip { grace, edith, edith_id, priya, .. } = the_trip()
+    priya.send(Server.pledges.make(edith_id, march(20)))
+    (pausing, moving) =
+      (Server.residents.pause(edith_id), Server.pledges.move(id_on(priya, 20), march(18)))
+    is_off: List<Text> = ["You're no longer needed for a visit on Saturday, March 20."]
+    is_moved: List<Text> = [move_from("Saturday, March 20", "Thursday, March 18")]
+    (client, change, outage, has_restart, expected) = each(
+      (copy edith, copy pausing, 70h, false, copy is_off),
+      (copy edith, copy pausing, 74h, false, copy is_off),
+      (copy edith, copy pausing, 240h, true, is_off),
+      (edith, pausing, 480h, false, List<Text>()),
+      (grace, moving, 80h, false, is_moved),
+    )
+
+    sent = late_texts_to("priya", within: 1h, () => {
+      client.send(change)
+      wait(outage / 2)
+      if has_restart { restart() }
+      wait(outage / 2)
+    })
+
+    expect sent == expected
+  })
+}
+
+fn restart() {
+  kill()
+  start([])
 }
