@@ -1,5 +1,5 @@
 import server/scenarios {
-  Checkpoint, TestClient, checkpoint, kill, last_as_reply, set_peer, start, wait,
+  Checkpoint, PeerResponse, TestClient, checkpoint, kill, last_as_reply, set_peer, start, wait,
 }
 import ./account { signed_in }
 import ./helpers {
@@ -550,4 +550,46 @@ test "a calling off or a move is sent however late the relay is back, unless its
 fn restart() {
   kill()
   start([])
+}
+
+type Fault = down | stalled | busy
+type Length = Int where 2 <= it <= 120
+data Spell { fault: Fault, days: Length, ends_in_restart: Bool }
+type Outage = List<Spell> where 1 <= it.size <= 3
+type DaysLeft = Int where -1 <= it <= 1
+
+table response_in(fault: Fault) -> PeerResponse {
+  :down    => :down
+  :stalled => :stall
+  :busy    => :status(451)
+}
+
+test "after any outage, each kind of mail goes once if its day is still to come" (
+  kind: Kind,
+  outage: Outage,
+  days_left: DaysLeft,
+) {
+  set_time_limit(3m)
+  play(() => {
+    ((_, id), (tom, tom_id), grace) = (resident("Edith"), volunteer("Tom"), signed_in("admin"))
+    day = march(1).day_number() + outage.sum(spell => spell.days) + days_left
+    if kind is not :asked { tom.send(Server.pledges.make(id, date_of(day))) }
+    pledge_id = tom.send(Server.plans.mine()).first()?.id else ""
+    sent = late_texts_to("tom", within: 1h, () => {
+      grace.send(match kind {
+        :asked => request(id, tom_id, date_of(day))
+        :called_off => Server.pledges.call_off(pledge_id)
+        :moved => Server.pledges.move(pledge_id, date_of(day - 1))
+      })
+
+      for spell in outage {
+        set_peer("smtp", response_in(spell.fault), optional: true)
+        wait(24h * spell.days)
+        if spell.ends_in_restart { restart() }
+      }
+    })
+
+    expect sent.size == if days_left >= 0 { 1 } else { 0 }
+    expect sent.all(text => text.contains(long_date(day)))
+  })
 }
