@@ -58,6 +58,10 @@ None.
 - A visit isn't moved once it's kept, called off or turned down, or its day has passed.
 - A screen that shows a visit on a day that it has been moved from can't move, accept or end it.
 
+### Mail
+- An outage of the relay, however long, loses no mail about a visit that's still to come.
+- A mail that the relay rejects holds up nobody else's.
+
 ## Other rules that a user would notice
 - An interval is 1 to 30 days. At 7, seven days in a row without a visit are fine, and eight are too many.
 - Nobody approves a new resident. Anyone with an email address can put any name and address on the board, and can do so again after being taken off, unless they're disabled.
@@ -88,6 +92,7 @@ None.
 - A volunteer can be asked before they've accepted their invitation. Withdrawing it, or inviting them again as a resident, ends those requests.
 - A volunteer gets one mail for a send, which lists their days, and one for each visit that's called off, whoever paused the resident or took them off the board. No mail names the resident. One that's held up leaves out the days that have passed or of which it's no longer true, and isn't sent if none is left. Coordinators get no mail about gaps or thin cover, so they have to look at the board.
 - When a coordinator moves someone else's visit, that volunteer gets one mail with the old day and the new. Moving your own mails nobody. If it's held up until only one of its days is left, it reads as a request for the new day, or as calling off the old one.
+- Mail about a visit is tried again every ten minutes or sooner, until it's sent or none of its days is left. That includes one that the relay rejects, since a relay that's over its sending limit can answer in the same way.
 - A mail that calls off a day, or moves a visit from one, adds "You still have another visit or request on" that day. It does so exactly when, as it's sent, that volunteer is asked or pledged at another door that day and hasn't logged that visit.
 - Days are counted in UTC until a coordinator accepts the board's offer to use their device's time zone. The Accounts screen offers to change it later.
 - If a new time zone turns the date back, that day's requests and pledges count again, unless their resident has paused or their volunteer is away or has left. Those are ended.

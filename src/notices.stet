@@ -126,7 +126,10 @@ pub fn tell_of_move(edit tx: Tx, visit: Pledge, new_day: Day) {
 // Sends the mail until the server stops. account_mail logs what's wrong with the settings.
 pub fn send_all() {
   (mailer, site_url) = (mail_settings.mailer(), mail_settings.site_url()) catch _ { return }
-  Notices {}.run_calls(database, :one_peer, job => send(mailer, site_url, job))
+
+  // A mail that can't be sent still leaves the queue, once none of its days is left.
+  options = jobs.Options { give_up: :not_ever }
+  Notices {}.run_calls(database, :one_peer, job => send(mailer, site_url, job), options: options)
 }
 
 fn send(mailer: Mailer, site_url: Href, job: jobs.Job<Notice>) {

@@ -1,5 +1,6 @@
 import server/scenarios {
-  Checkpoint, PeerResponse, TestClient, checkpoint, kill, last_as_reply, set_peer, start, wait,
+  Checkpoint, PeerResponse, TestClient, checkpoint, kill, last_as_reply, set_peer, start,
+  stored_rows, wait,
 }
 import ./account { signed_in }
 import ./helpers {
@@ -591,5 +592,28 @@ test "after any outage, each kind of mail goes once if its day is still to come"
 
     expect sent.size == if days_left >= 0 { 1 } else { 0 }
     expect sent.all(text => text.contains(long_date(day)))
+  })
+}
+
+test "mail that the relay rejects holds up nobody else's, and ends with its day" {
+  play(() => {
+    Trip { grace, edith, edith_id, priya, sam_id, .. } = the_trip()
+    for day in 1..=20 { priya.send(Server.pledges.make(edith_id, march(day))) }
+    (_, walter) = resident("Walter")
+    set_peer("smtp", :status(550))
+    edith.send(Server.residents.pause(edith_id))
+    wait(each(5s, 1h))
+    set_peer("smtp", :ok)
+    since = checkpoint()
+    grace.send(request(walter, sam_id, march(9)))
+    wait(20s)
+    expect texts_to("sam", since).size == 1
+
+    set_peer("smtp", :status(550))
+    grace.send(request(walter, sam_id, march(20)))
+    wait(20s)
+    expect not stored_rows("kit_jobs").is_empty()
+    wait(480h)
+    expect stored_rows("kit_jobs").is_empty()
   })
 }
