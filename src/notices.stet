@@ -6,6 +6,7 @@ import smtp
 import zone
 import server/jobs
 import server/mail
+import server/rules
 import server/saved_state { Tx }
 import ../share/days { Day, date_of }
 import ./mail_settings { Mailer }
@@ -130,6 +131,11 @@ pub fn send_all() {
   // A mail that can't be sent still leaves the queue, once none of its days is left.
   options = jobs.Options { give_up: :not_ever }
   Notices {}.run_calls(database, :one_peer, job => send(mailer, site_url, job), options: options)
+}
+
+// An earlier version gave mail up after three days, and the store keeps that for a month.
+pub fn retry_given_up() {
+  database.change(rules.no_caller(), (_, tx) => Notices {}.retry_all_now(edit tx))
 }
 
 fn send(mailer: Mailer, site_url: Href, job: jobs.Job<Notice>) {

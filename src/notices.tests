@@ -1,5 +1,6 @@
+import tasks
 import server/scenarios {
-  Checkpoint, PeerResponse, TestClient, checkpoint, kill, last_as_reply, set_peer, start,
+  Checkpoint, PeerResponse, TestClient, checkpoint, kill, last_as_reply, main_host, set_peer, start,
   stored_rows, wait,
 }
 import ./account { signed_in }
@@ -616,4 +617,29 @@ test "mail that the relay rejects holds up nobody else's, and ends with its day"
     wait(480h)
     expect stored_rows("kit_jobs").is_empty()
   })
+}
+
+test "mail that an earlier version gave up is sent after the next start" {
+  play(() => {
+    Trip { edith, edith_id, priya, .. } = the_trip()
+    priya.send(Server.pledges.make(edith_id, march(9)))
+    sent = late_texts_to("priya", () => {
+      edith.send(Server.residents.pause(edith_id))
+      kill()
+      main_host().run_function(() => give_up_all())
+      start([])
+    })
+
+    expect sent == [ninth_is_off]
+  })
+}
+
+fn give_up_all() {
+  with saved_state.Store = database.open(state.store_options) {
+    _ = tasks.within(1m, () => {
+      Notices {}.run_calls(database, :one_peer, _ => fail jobs.give_up(error.other("too late")))
+    })
+
+    expect database.jobs().count_given_up(Notices {}) == 1
+  }
 }
