@@ -8,6 +8,7 @@ import server/scenarios { TestClient, anonymous, becomes_true, checkpoint, wait 
 import ../share/days { Span, date_of }
 import ./account
 import ./board
+import ./door_calls
 import ./helpers {
   Trip, away, february, id_on, in_march, knock, march, pass_days, request, the_trip, visit,
 }
@@ -187,6 +188,89 @@ test "when a resident pauses as a visit is moved, neither day stays open" {
         () => edith.post_call(Server.residents.pause(edith_id)),
       )
       expect listed(priya) == ["11 called_off"] or listed(priya) == ["12 called_off"]
+    })
+  })
+}
+
+// ## A day on which they've already been
+
+test "nobody is moved to, asked for or pledged for a day on which they've logged a visit there" {
+  play(() => {
+    Trip { grace, edith_id, tom, tom_id, priya, priya_id, .. } = the_trip()
+    tom.send(Server.pledges.make(edith_id, march(3)))
+    (since, pledging) = (checkpoint(), Server.pledges.make(edith_id, march(1)))
+    asking = Server.pledges.ask(edith_id, in_march(priya_id, [7]) + in_march(tom_id, [1]))
+    (client, call, reason) = each(
+      (copy grace, move(tom, 3, 1), "They've already logged a visit there that day."),
+      (copy tom, move(tom, 3, 1), "You've already logged a visit there that day."),
+      (copy tom, copy pledging, "You've already logged a visit there that day."),
+      (
+        copy grace,
+        asking,
+        "Nobody was asked. Tom, March 1: They've already logged a visit there that day.",
+      ),
+    )
+
+    expect client.send(call) fails e and e.message == reason
+    wait(20s)
+    expect listed(tom) == ["3 pledged"] and listed(priya).is_empty()
+    expect since.outgoing_calls("MAIL").is_empty()
+    forecast = grace.send(Server.board.one(edith_id))
+    expect forecast.gaps == [Span { first: march(4).day_number(), last: march(27).day_number() }]
+    expect forecast.thin.is_empty()
+
+    tom.send(Server.door_calls.remove(tom.send(Server.door_calls.at_door(edith_id))[0].id))
+    tom.send(pledging)
+    expect listed(tom) == ["1 pledged", "3 pledged"]
+  })
+}
+
+test "a knock, another's visit or a visit at another door doesn't stand in a move's way" {
+  play(() => {
+    Trip { grace, edith_id, priya, .. } = the_trip()
+    priya.send(Server.pledges.make(edith_id, march(3)))
+    priya.send(knock(edith_id, march(1)))
+    priya.send(visit(helpers.resident("Walter").1, march(1)))
+    grace.send(move(priya, 3, 1))
+    expect listed(priya) == ["1 asked"]
+    priya.send(visit(edith_id, march(1)))
+    expect listed(priya) == ["1 kept"]
+  })
+}
+
+test "a yes that comes after the visit was logged makes no new pledge, and undoes no old one" {
+  play(() => {
+    Trip { grace, edith_id, priya, priya_id, .. } = the_trip()
+    grace.send(Server.pledges.ask(edith_id, in_march(priya_id, [1, 7])))
+    (accepting, had_pledged) = (Server.pledges.accept(id_on(priya, 1)), each(false, true))
+    if had_pledged { priya.send(accepting) }
+    priya.send(visit(edith_id, march(1)))
+
+    reply = priya.post_call(accepting)
+    expect reply.contains("You've already logged a visit there that day.") != had_pledged
+    shown = [march(1).day_number(), march(7).day_number()]
+    expect priya.send(Server.pledges.accept_all(edith_id, shown)).size
+      == if had_pledged { 0 } else { 1 }
+    expect listed(priya) == ["1 kept", "7 pledged"]
+
+    priya.send(Server.door_calls.remove(priya.send(Server.door_calls.at_door(edith_id))[0].id))
+    expect listed(priya)[0] == if had_pledged { "1 pledged" } else { "1 asked" }
+  })
+}
+
+test "when a visit is logged as another is moved to its day, the move comes first or is refused" {
+  play(() => {
+    Trip { grace, edith_id, priya, .. } = the_trip()
+    priya.send(Server.pledges.make(edith_id, march(3)))
+    moving = move(priya, 3, 1)
+    simulate(only: [], () => {
+      _ = tasks.all(() => grace.post_call(moving), () => priya.send(visit(edith_id, march(1))))
+      calls_there = priya.send(Server.door_calls.at_door(edith_id))
+      call_id = calls_there.first_where(call => call.is_mine)?.id else panic("it was logged")
+
+      // Ids sort in the order that they were made.
+      expect listed(priya) == ["3 pledged"]
+        or (listed(priya) == ["1 kept"] and id_on(priya, 1) < call_id)
     })
   })
 }
