@@ -202,6 +202,14 @@ fn pledges_are_wanted(before: State, after: State, tx: Tx) -> Bool {
   })
 }
 
+// Otherwise it would count as kept at once, and make a regular look like a stand-in.
+fn pledges_come_before_visits(before: State, after: State) -> Bool {
+  after.pledges.all_changes(before.pledges, (_, was, now) => {
+    pledge = now else return true
+    not pledge.is_open() or was == now or not before.has_visit_for(pledge)
+  })
+}
+
 // This goes by the date after the change, since a new zone can bring a day back.
 fn past_pledges_are_fixed(before: State, after: State, tx: Tx) -> Bool {
   today = after.today(tx.now)

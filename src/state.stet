@@ -141,9 +141,7 @@ pub fn State.calls_on(self, resident_id: Str, day: Day) -> List<Private<Call>> {
   }
 
   claim every id: Text {
-    if @calls.row(id) is some(saved)
-        and saved.owner == resident_id
-        and inside(saved)?.day == day {
+    if @calls.row(id) is some(saved) and saved.owner == resident_id and inside(saved)?.day == day {
       any row in result { identical(row, saved) }
     }
   }
@@ -151,8 +149,8 @@ pub fn State.calls_on(self, resident_id: Str, day: Day) -> List<Private<Call>> {
   @calls.all_with_key(it => it.resident_and_day, (resident_id, day)).values()
 }
 
-// Whether its volunteer has logged a visit at that door on that day. This looks inside private rows,
-// so only what main.stet lists can call it.
+// Whether its volunteer has logged a visit at that door on that day. This looks inside private
+// rows, so only what main.stet lists can call it.
 pub fn State.has_visit_for(self, pledge: Pledge) -> Bool {
   claim result == @was_visited(pledge.resident_id, pledge.volunteer_id, pledge.day)
 
@@ -245,6 +243,12 @@ pub State is saved_state.Stored {
       pledges_are_wanted(before, after, tx),
     )
     proved require kept_timing
+
+    kept_visits = tx.keeps_rule(
+      "nobody is newly asked or pledged for a visit that they've already logged",
+      pledges_come_before_visits(before, after),
+    )
+    proved require kept_visits
 
     kept_past = tx.keeps_rule(
       "a pledge whose day has passed keeps its record",

@@ -264,6 +264,34 @@ test "nothing is planned for a day gone by, or a resident who has paused" {
   expect not is_allowed("tom", :volunteer, db => db.pledges.put("new", pledge(101, to: "walter")))
 }
 
+test "nobody is newly asked or pledged for a visit that they've already logged" {
+  (was, now, is_new) = each<(Status?, Status, Bool)>(
+    (none, :asked, true),
+    (none, :pledged, true),
+    (some(:asked), :pledged, true),
+    (some(:declined), :pledged, true),
+    (some(:pledged), :pledged, false),
+    (some(:pledged), :called_off, false),
+  )
+  visit = Call { day: today, volunteer_id: "tom", outcome: :visited, note: "" }
+  (door, call) = each(
+    ("edith", copy visit),
+    ("walter", copy visit),
+    ("edith", Call { ..visit, day: today - 1 }),
+    ("edith", Call { ..visit, volunteer_id: "sam" }),
+    ("edith", Call { ..visit, outcome: :no_answer }),
+  )
+
+  var before = sample_state()
+  before.calls.insert("new", Private(door, call))
+  if was is some(status) { before.pledges.insert("new", pledge(today, status)) }
+  var after = copy before
+  after.pledges.put("new", pledge(today, now))
+  var tx = saved_state.fake_tx("tom", days.date_of(today).start_of_day(), Role.coordinator.rank)
+  saved_state.run_rules(before, after, edit tx)
+  expect (tx.broken_rule is not none) == (is_new and door == "edith" and call == visit)
+}
+
 test "a pledge whose day has passed keeps its record" {
   ended = pledge(94, each(Status.declined, Status.called_off), to: "walter")
   expect not is_allowed("tom", :coordinator, db => db.pledges.put("missed", ended))
