@@ -39,6 +39,7 @@ None.
 - Only the volunteer can make their pledge. Being asked isn't a pledge, and breaks up no gap.
 - A pledge whose day has passed breaks up no gap, and can't be taken back or called off.
 - Nobody is asked or pledged for a day that has passed, or on which they're away.
+- Nobody is newly asked or pledged, by any route, for a day on which they've already logged a visit there. An unanswered knock, someone else's visit or a visit at another door doesn't stand in the way.
 - A volunteer who is disabled or made a resident counts as away from that day on, and their requests and pledges end.
 
 ### Thin cover
@@ -69,6 +70,7 @@ None.
 - Time away includes its first and its last day.
 - Time away and pledges can be up to a year ahead. A call can be logged up to 30 days late. A volunteer can log one visit and one unanswered knock at a door each day.
 - A volunteer can pledge a visit without being asked. A pledge shows as kept once they log a visit for that day, and stays listed for a week after it.
+- A request or pledge from before its visit was logged shows as "Visited". A yes to such a request, from a screen that's out of date, is refused as a new pledge, and "Yes to all" lists that day among those that couldn't be pledged.
 - A pledge for today closes a gap that's already too long, if the days that are left are few enough. The resident still shows as overdue, and the gap is back tomorrow unless a visit is logged.
 - "Ask a volunteer" on a card plans the whole uncovered stretch that the card is part of, and treats days already asked as if pledged. In each part that's still too long and isn't over, it suggests the middle day (the earlier of two), but no later than the first day that would exceed the interval, and no earlier than today. It repeats that for what follows.
 - A plan suggests only among its stretch's first 30 days that haven't passed, and within a year. It says so if that cuts it short.

@@ -55,7 +55,9 @@ pub spec fn State.is_open_for(self, id: Str, wanted: Pledge) -> Bool {
 }
 
 pub spec fn State.can_ask(self, asked: Pledge, today: Day) -> Bool {
-  @allows(asked, today) and every id: Text { not @is_open_for(id, asked) }
+  @allows(asked, today)
+    and not @was_visited(asked.resident_id, asked.volunteer_id, asked.day)
+    and every id: Text { not @is_open_for(id, asked) }
 }
 
 // Whatever is open is as it was `before`, and isn't this volunteer's for a day to come in `away`.

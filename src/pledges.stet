@@ -103,6 +103,7 @@ fn check_can_ask(db: State, user: User, pledge: Pledge, earlier: [Pledge], today
 
   if earlier.has(pledge) { fail calls.invalid("They're listed twice for that day.") }
   check_can_be_kept(db, user, pledge, today)
+  check_has_not_visited(db, user, pledge)
   if db.open_pledge_id(pledge.resident_id, pledge.volunteer_id, pledge.day) is not none {
     fail calls.invalid("They've already been asked for that day, or have pledged it.")
   }
@@ -158,7 +159,8 @@ export mutation make(user: User, edit db: State, edit tx: Tx, resident_id: Text,
       and (old db).residents.has(resident_id)
       and resident_id != user.id
       and 0 <= days_ahead <= 365
-      and (old db).can_keep(wanted))
+      and (old db).can_keep(wanted)
+      and not (old db).was_visited(resident_id, user.id, wanted.day))
   claim if succeeds { db.has_pledged(resident_id, user.id, wanted.day) }
   claim every id: Text {
     db.pledges.row(id) == (old db).pledges.row(id) or db.pledges.row(id) == wanted
@@ -169,6 +171,7 @@ export mutation make(user: User, edit db: State, edit tx: Tx, resident_id: Text,
   access.check_is_volunteer(user)
   pledge = Pledge { resident_id, volunteer_id: user.id, day: date.day_number(), status: :pledged }
   check_can_be_kept(db, user, pledge, db.today(tx.now))
+  check_has_not_visited(db, user, pledge)
   match db.open_pledge_id(resident_id, user.id, pledge.day) {
     some(id) => db.pledges.put(id, pledge)
     none => db.pledges.insert(tx.new_id(), pledge)
@@ -239,6 +242,7 @@ spec fn is_acceptable(
     and shown.has(saved.day)
     and saved.is_open()
     and db.allows(saved, today)
+    and (saved.status is :pledged or not db.was_visited(resident_id, volunteer_id, saved.day))
 }
 
 fn can_accept(
@@ -292,6 +296,7 @@ fn check_can_accept(db: State, user: User, asked: Pledge, today: Day) {
 
   check_is_open(asked)
   check_can_be_kept(db, user, asked, today)
+  if asked.status is :asked { check_has_not_visited(db, user, asked) }
 }
 
 // Turns down a request, or takes back a pledge.
@@ -392,6 +397,7 @@ fn check_can_move_from(db: State, user: User, visit: Pledge, today: Day) {
 
 fn check_can_move_to(db: State, user: User, id: Str, moved: Pledge, today: Day) {
   check_can_be_kept(db, user, moved, today)
+  check_has_not_visited(db, user, moved)
   there = db.open_pledge_id(moved.resident_id, moved.volunteer_id, moved.day) else return
   if there == id { fail calls.invalid("The visit is already on that day.") }
   who = if moved.volunteer_id == user.id { "You've" } else { "They've" }
@@ -409,6 +415,14 @@ fn check_is_open(pledge: Pledge) {
 
 fn check_has_not_passed(pledge: Pledge, today: Day) {
   if pledge.day < today { fail calls.invalid("That day has already passed.") }
+}
+
+fn check_has_not_visited(db: State, user: User, pledge: Pledge) {
+  Pledge { resident_id, volunteer_id, day, .. } = pledge
+  if door_calls.outcomes_of(db, user, resident_id, volunteer_id, day).has(:visited) {
+    who = if volunteer_id == user.id { "You've" } else { "They've" }
+    fail calls.invalid("{who} already logged a visit there that day.")
+  }
 }
 
 fn check_wants_visits(db: State, user: User, resident_id: Str) {
