@@ -1,11 +1,14 @@
 import test_tabs { css }
-import server/scenarios { becomes_true }
+import server/scenarios { TestClient, becomes_true, wait }
 import ./account { signed_in }
 import ./door_calls
-import ./helpers { details_of, february, knock, march, pass_days, resident, visit, volunteer }
+import ./helpers {
+  Trip, details_of, february, knock, march, pass_days, resident, the_trip, visit, volunteer,
+}
 import ./main { play }
 import ./residents
 import ./people
+import ./time_zone
 
 with scenarios
 
@@ -121,6 +124,42 @@ test "a last visit is found behind months of unanswered knocks" {
     shown = signed_in("Tom").send(Server.doors.one(id)).door
     expect shown.last_seen == february(1).day_number() and shown.is_overdue
     expect shown.unanswered_on == february(28).day_number() and shown.regulars.is_empty()
+  })
+}
+
+// ## A form that's open at midnight
+
+const note_field = "Note for the coordinators (optional)"
+
+// A scene starts at 01:00 there.
+fn go_to_two_minutes_to_midnight(grace: TestClient) {
+  grace.send(Server.time_zone.set("America/Los_Angeles"))
+  wait(23h - 2m)
+}
+
+test "a call that's begun before midnight is logged for that day" with test_tabs {
+  play(() => {
+    Trip { grace, edith_id, tom, priya, .. } = the_trip()
+    go_to_two_minutes_to_midnight(grace)
+    (hers, his) = (priya.open_tab("/residents/{edith_id}"), tom.open_tab("/rounds"))
+    for tab in [copy hers, copy his] { tab.click("Log a call on Edith") }
+    hers.type(note_field, "Had tea")
+    his.click("There was no answer")
+
+    wait(4m)
+    expect his.is_visible("Tuesday, March 2, 2027")
+    for tab in [copy hers, his] {
+      expect tab.value("Day") == "2027-03-01"
+      tab.click("Log it")
+    }
+
+    expect grace.open_tab("/residents/{edith_id}").texts(css(".calls li > div")) == [
+      "Tom got no answer Mon, Mar 1",
+      "Priya visited Mon, Mar 1 · “Had tea”",
+      "Tom visited Mon, Mar 1",
+    ]
+    hers.click("Log a call on Edith")
+    expect hers.value("Day") == "2027-03-02"
   })
 }
 
