@@ -3,11 +3,12 @@ import server/scenarios { TestClient, becomes_true, wait }
 import ./account { signed_in }
 import ./door_calls
 import ./helpers {
-  Trip, details_of, february, knock, march, pass_days, resident, the_trip, visit, volunteer,
+  Trip, details_of, february, id_on, knock, march, pass_days, resident, the_trip, visit, volunteer,
 }
 import ./main { play }
 import ./residents
 import ./people
+import ./pledges
 import ./time_zone
 
 with scenarios
@@ -160,6 +161,50 @@ test "a call that's begun before midnight is logged for that day" with test_tabs
     ]
     hers.click("Log a call on Edith")
     expect hers.value("Day") == "2027-03-02"
+  })
+}
+
+type Opener = door_page | door_card | pledge_row
+type Meanwhile = midnight | call_off | pause | choose_a_day
+type Meanwhiles = List<Meanwhile> where it.size <= 3
+
+test "whatever happens behind it, a call's form keeps its day until the volunteer changes that" (
+  opener: Opener,
+  events: Meanwhiles,
+) with test_tabs {
+  set_time_limit(3m)
+  play(() => {
+    ((edith, id), (tom, _), grace) = (resident("Edith"), volunteer("Tom"), signed_in("admin"))
+    tom.send(visit(id, march(1).plus_days(-30) else panic("it's a day")))  // his last as a regular
+    tom.send(Server.pledges.make(id, march(1)))
+    calling_off = Server.pledges.call_off(id_on(tom, 1))
+    tab = tom.open_tab(if opener is :door_page { "/residents/{id}" } else { "/rounds" })
+    tab.click(match opener {
+      :door_page => css("main button", text: "Log a call")
+      :door_card => css(".door button", text: "Log a call")
+      :pledge_row => css(".pledges button", text: "Log a call")
+    })
+
+    tab.type(note_field, "Had tea")
+    var day = march(1)
+    for event in events {
+      match event {
+        :midnight => wait(24h)
+        :call_off => _ = grace.post_call(calling_off)
+        :pause => edith.send(Server.residents.pause(id))
+        :choose_a_day => {
+          day = february(27)
+          tab.type("Day", "{day}")
+        }
+      }
+
+      wait(5s)
+      expect tab.value("Day") == "{day}"
+    }
+
+    tab.click("Log it")
+    saved = copy tom.send(Server.door_calls.at_door(id))[0]
+    expect saved.day == day.day_number() and saved.note == "Had tea"
   })
 }
 
