@@ -69,6 +69,7 @@ None.
 - A coordinator adds a resident who doesn't use a computer, and speaks for them. Such an entry can't be handed over to an account later.
 - Time away includes its first and its last day.
 - Time away and pledges can be up to a year ahead. A call can be logged up to 30 days late. A volunteer can log one visit and one unanswered knock at a door each day.
+- "Log a call" starts with today, or on a pledge's row with that pledge's day. It keeps that day until the volunteer changes it, even over midnight, and stays open if its card or row goes.
 - A volunteer can pledge a visit without being asked. A pledge shows as kept once they log a visit for that day, and stays listed for a week after it.
 - A request or pledge from before its visit was logged shows as "Visited". A yes to such a request, from a screen that's out of date, is refused as a new pledge, and "Yes to all" lists that day among those that couldn't be pledged.
 - A pledge for today closes a gap that's already too long, if the days that are left are few enough. The resident still shows as overdue, and the gap is back tomorrow unless a visit is logged.

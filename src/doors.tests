@@ -173,6 +173,16 @@ test "whatever happens behind it, a call's form keeps its day until the voluntee
   events: Meanwhiles,
 ) with test_tabs {
   set_time_limit(3m)
+  check_form_keeps_day(opener, events)
+}
+
+test "a call's form outlasts the card or the row that opened it" with test_tabs {
+  (opener, event) =
+    each((Opener.door_card, Meanwhile.midnight), (Opener.pledge_row, Meanwhile.call_off))
+  check_form_keeps_day(opener, [event])
+}
+
+fn check_form_keeps_day(opener: Opener, events: [Meanwhile]) {
   play(() => {
     ((edith, id), (tom, _), grace) = (resident("Edith"), volunteer("Tom"), signed_in("admin"))
     tom.send(visit(id, march(1).plus_days(-30) else panic("it's a day")))  // his last as a regular

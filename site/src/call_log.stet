@@ -6,22 +6,27 @@ import ../../src/door_calls { LoggedCall }
 import ./layout { DialogButtons, Field, FormDialog }
 import ./words
 
-// `day` is the one that the form starts with.
-pub view LogCallButton(resident_id: Text, name: Text, day: Day, ...button) {
-  var is_open = false
+// A screen keeps this as it was when the button was pressed. So the form's day doesn't change at
+// midnight, and the form outlasts a card or a row that goes.
+pub data Logging { resident_id: Text, name: Text, day: Day }
 
-  <button aria-label="Log a call on {name}" on.click={@is_open = true} ...>"Log a call"</button>
-  if @is_open {
-    <LogCallDialog resident_id={resident_id} name={name} day={day} on.close={@is_open = false}/>
-  }
+// `day` is the one that the form starts with.
+pub view LogCallButton(resident_id: Text, name: Text, day: Day, on.log: Logging, ...button) {
+  <button
+    aria-label="Log a call on {name}"
+    on.click={on.log(Logging { resident_id, name, day })}
+    ...
+  >
+    "Log a call"
+  </button>
 }
 
-view LogCallDialog(resident_id: Text, name: Text, day: Day, on.close) {
-  <FormDialog title="Your call on {name}" on.close={on.close()}>
+pub view LogCallDialog(logging: Logging, on.close) {
+  <FormDialog title="Your call on {logging.name}" on.close={on.close()}>
     <form
       on.submit={
         // allow(unchecked-edit): this adds a call, and only suggests its day.
-        await Server.door_calls.log(resident_id, form)
+        await Server.door_calls.log(logging.resident_id, form)
         toasts.show("Your call is logged. Thank you.", kind: :success)
         on.close()
       }
@@ -31,7 +36,7 @@ view LogCallDialog(resident_id: Text, name: Text, day: Day, on.close) {
         <label><input type="radio" name="outcome" value="visited" checked/>"I saw them"</label>
         <label><input type="radio" name="outcome" value="no_answer"/>"There was no answer"</label>
       </fieldset>
-      <Field label="Day" name="date" type="date" value={date_of(day)} required/>
+      <Field label="Day" name="date" type="date" value={date_of(logging.day)} required/>
       <div>
         <label>"Note for the coordinators (optional)" <textarea name="note"></textarea></label>
       </div>

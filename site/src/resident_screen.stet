@@ -4,7 +4,7 @@ import ../../src/account
 import ../../src/board
 import ../../src/door_calls
 import ../../src/doors { Door, DoorPage }
-import ./call_log { CallLog, EarlierCalls, LogCallButton }
+import ./call_log { CallLog, EarlierCalls, LogCallButton, LogCallDialog, Logging }
 import ./details_views { DetailsList }
 import ./door_badges { DoorBadges }
 import ./layout { Shell }
@@ -18,6 +18,7 @@ view ResidentScreen(id: Text) at "/residents/{id}" in Shell {
   live page = await Server.doors.one(id)
   live logged = await Server.door_calls.at_door(id)
   live name = @page.door.details.name
+  var logging: Logging? = none
 
   <title>{@name}</title>
   <main class="flow">
@@ -36,6 +37,7 @@ view ResidentScreen(id: Text) at "/residents/{id}" in Shell {
             resident_id={id}
             name={@name}
             day={@page.today}
+            on.log={@logging = value}
           />
         </div>
       }
@@ -52,6 +54,9 @@ view ResidentScreen(id: Text) at "/residents/{id}" in Shell {
         if @me.role is :coordinator { <EarlierCalls resident_id={id} latest={@logged}/> }
       </CallLog>
     </div>
+    if @logging is some(logging) {
+      <LogCallDialog logging={logging} on.close={@logging = none}/>
+    }
   </main>
 }
 

@@ -7,7 +7,7 @@ import ../../src/account
 import ../../src/doors { Door }
 import ../../src/plans { Plan }
 import ../../src/pledges
-import ./call_log { LogCallButton }
+import ./call_log { LogCallButton, LogCallDialog, Logging }
 import ./door_badges { DoorBadges }
 import ./layout { Shell }
 import ./pledge_parts { MoveDialog, StandingBadge }
@@ -23,6 +23,7 @@ view RoundsScreen() at "/rounds" in Shell {
     .filter(door => door.regulars.any(regular => regular.id == @me.id))
     .sorted_by(door => (door.is_paused, next_due(door)))
   var moving: (Plan, Text)? = none  // with its resident's name
+  var logging: Logging? = none
 
   <title>"Your rounds"</title>
   <main class="flow">
@@ -45,6 +46,7 @@ view RoundsScreen() at "/rounds" in Shell {
               door={door}
               today={@list.today}
               on.move={@moving = (plan, door.details.name)}
+              on.log={@logging = value}
             />
           }
         </ul>
@@ -56,11 +58,16 @@ view RoundsScreen() at "/rounds" in Shell {
         <p class="empty">"Once you've visited someone, they'll be here for a month."</p>
       }
       <div class="cards">
-        for door in @my_doors { <DoorCard door={door} today={@list.today}/> }
+        for door in @my_doors {
+          <DoorCard door={door} today={@list.today} on.log={@logging = value}/>
+        }
       </div>
     </section>
     if @moving is some((plan, name)) {
       <MoveDialog plan={plan} name={name} is_own={true} on.close={@moving = none}/>
+    }
+    if @logging is some(logging) {
+      <LogCallDialog logging={logging} on.close={@logging = none}/>
     }
   </main>
 }
@@ -131,7 +138,7 @@ view RequestRow(plan: Plan) {
   </li>
 }
 
-view PledgeRow(plan: Plan, door: Door, today: Day, on.move) {
+view PledgeRow(plan: Plan, door: Door, today: Day, on.move, on.log: Logging) {
   live name = door.details.name
 
   <li>
@@ -158,12 +165,18 @@ view PledgeRow(plan: Plan, door: Door, today: Day, on.move) {
       </span>
     }
     if plan.standing is :pledged | :missed and plan.day <= today {
-      <LogCallButton class="small" resident_id={door.id} name={@name} day={plan.day}/>
+      <LogCallButton
+        class="small"
+        resident_id={door.id}
+        name={@name}
+        day={plan.day}
+        on.log={on.log(value)}
+      />
     }
   </li>
 }
 
-view DoorCard(door: Door, today: Day) {
+view DoorCard(door: Door, today: Day, on.log: Logging) {
   live details = door.details
 
   <article class="card stack door">
@@ -182,7 +195,7 @@ view DoorCard(door: Door, today: Day) {
     if door.is_paused {
       <p class="muted">"Please don't call for now."</p>
     } else {
-      <LogCallButton resident_id={door.id} name={@details.name} day={today}/>
+      <LogCallButton resident_id={door.id} name={@details.name} day={today} on.log={on.log(value)}/>
     }
   </article>
 }
