@@ -2,7 +2,7 @@ import test_tabs { css, in_row }
 import server/scenarios { becomes_true, wait }
 import ./account { signed_in }
 import ./helpers {
-  Trip, february, in_march, march, pass_days, request, resident, the_trip, visit, volunteer,
+  Trip, february, id_on, in_march, march, pass_days, request, resident, the_trip, visit, volunteer,
 }
 import ./main { play }
 import ./my_visits
@@ -128,5 +128,56 @@ test "yes to all, from a screen that's out of date, pledges what it showed and s
     expect priya.send(Server.plans.mine()).map(plan => plan.standing)
       == [:pledged, :called_off, :pledged, :asked]
     expect tab.texts(css(".request h2")) == ["Could you visit Edith on Fri, Mar 19?"]
+  })
+}
+
+// ## One row for a visit
+
+test "a day that was turned down and then pledged is listed once when it's visited" with test_tabs {
+  play(() => {
+    Trip { grace, edith_id, priya, sam, sam_id, .. } = the_trip()
+    grace.send(request(edith_id, sam_id, march(1)))
+    sam.send(Server.pledges.back_out(id_on(sam, 1)))
+    for visitor in [priya, copy sam] {
+      visitor.send(Server.pledges.make(edith_id, march(1)))
+      visitor.send(visit(edith_id, march(1)))
+    }
+
+    (his, hers) = (sam.open_tab("/rounds"), grace.open_tab("/residents/{edith_id}"))
+    expect his.texts(css(".pledges li > div")) == ["Edith Visited Mon, Mar 1 · Edith's house"]
+    expect hers.texts(css(".pledges li > div"))
+      == ["Sam Visited Mon, Mar 1", "Priya Visited Mon, Mar 1"]
+
+    sam.send(Server.door_calls.remove(sam.send(Server.door_calls.at_door(edith_id))[0].id))
+    wait(5s)
+    expect his.texts(css(".pledges .badge")) == ["Can't make it", "Pledged"]
+    expect hers.texts(css(".pledges .badge")) == ["Can't make it", "Visited", "Pledged"]
+  })
+}
+
+test "a visit that was moved to a day that had been called off is listed once" with test_tabs {
+  play(() => {
+    Trip { grace, edith_id, priya, priya_id, .. } = the_trip()
+    grace.send(Server.pledges.ask(edith_id, in_march(priya_id, [7, 11])))
+    grace.send(Server.pledges.call_off(id_on(priya, 7)))
+    grace.send(Server.pledges.move(id_on(priya, 11), march(7)))
+    priya.send(Server.pledges.accept(id_on(priya, 7)))
+    pass_days(6)
+    priya.send(visit(edith_id, march(7)))
+    expect priya.open_tab("/rounds").texts(css(".pledges li > div"))
+      == ["Edith Visited Sun, Mar 7 · Edith's house"]
+    expect grace.open_tab("/residents/{edith_id}").texts(css(".pledges li > div"))
+      == ["Priya Visited Sun, Mar 7"]
+  })
+}
+
+test "visits at two doors, or on two days, each keep their row" {
+  play(() => {
+    ((_, edith), (_, walter), (tom, _)) = (resident("Edith"), resident("Walter"), volunteer("Tom"))
+    visits: List<(Text, Int)> = [(copy edith, 1), (walter, 1), (edith, 2)]
+    for (id, day) in visits { tom.send(Server.pledges.make(id, march(day))) }
+    pass_days(1)
+    for (id, day) in visits { tom.send(visit(id, march(day))) }
+    expect tom.send(Server.plans.mine()).map(plan => plan.standing) == [:kept, :kept, :kept]
   })
 }
