@@ -32,6 +32,7 @@ pub data Forecast {
 spec fn Forecast.is_true(self, db: State, today: Day) -> Bool {
   @door.is_true(db, today)
     and @shows_stretches(db, today)
+    and plans.has_each_visit_once(@plans)
     and (every id: Text {
       (any regular in @regulars { regular.id == id }) == db.is_regular(@door.id, id, today)
     })

@@ -47,6 +47,23 @@ pub spec fn Plan.is_true(self, db: State, today: Day) -> Bool {
     and (@standing is :pledged) == (pledge.status is :pledged and @day >= today and not is_kept)
 }
 
+spec fn Plan.is_visit(self, resident_id: Str, volunteer_id: Str, day: Day) -> Bool {
+  @standing is :kept
+    and @resident_id == resident_id
+    and @volunteer_id == volunteer_id
+    and @day == day
+}
+
+pub spec fn has_each_visit_once(listed: [Plan]) -> Bool {
+  every resident_id: Text {
+    every volunteer_id: Text {
+      every day: Day {
+        listed.count(plan => plan.is_visit(resident_id, volunteer_id, day)) <= 1
+      }
+    }
+  }
+}
+
 // How long a pledge is still shown after its day.
 const days_shown_after = 7
 
@@ -55,6 +72,8 @@ export query mine(user: User, now: Now, db: State) -> List<Plan> {
   claim if succeeds {
     every plan in result { plan.volunteer_id == user.id }
   }
+
+  claim if succeeds { has_each_visit_once(result) }
 
   access.check_is_volunteer(user)
   for_volunteer(db, user, user.id, db.today(now))
@@ -66,6 +85,7 @@ pub fn for_volunteer(db: State, user: User, volunteer_id: Str, today: Day) -> Li
 
 pub fn for_resident(db: State, user: User, resident_id: Str, today: Day) -> List<Plan> {
   claim every plan in result { plan.resident_id == resident_id and plan.is_true(db, today) }
+  claim has_each_visit_once(result)
   claim every id: Text {
     if must_be_listed(db, user, id, today) and db.pledges.row(id)?.resident_id == resident_id {
       any plan in result { plan.id == id }
