@@ -29,6 +29,7 @@ None.
 - A regular is anyone who visited in the past 30 days. That includes a stand-in, so one kept pledge ends the rest of a gap for as long as that volunteer is at home. Those days are then thin cover.
 - A knock that nobody answers isn't a visit. It's logged, and volunteers and coordinators are shown it.
 - A "No answer" warning names the latest day with an unanswered knock, unless there's a visit on a later day. The order in which calls were logged never changes it.
+- A logged visit is listed as "Visited" once at most, however many requests and pledges its volunteer has had for that door and day. A day with no visit keeps a row for each.
 - A pledge never counts as a visit. It makes nobody a regular, and doesn't change when a resident was last seen.
 
 ### Gaps and pledges

@@ -54,6 +54,13 @@ spec fn Plan.is_visit(self, resident_id: Str, volunteer_id: Str, day: Day) -> Bo
     and @day == day
 }
 
+// It's the row that's saved under this id, or shows the visit that kept that.
+pub spec fn Plan.stands_for(self, db: State, id: Str) -> Bool {
+  @id == id
+    or (db.pledges.row(id) is some(saved)
+      and @is_visit(saved.resident_id, saved.volunteer_id, saved.day))
+}
+
 pub spec fn has_each_visit_once(listed: [Plan]) -> Bool {
   every resident_id: Text {
     every volunteer_id: Text {
@@ -88,7 +95,7 @@ pub fn for_resident(db: State, user: User, resident_id: Str, today: Day) -> List
   claim has_each_visit_once(result)
   claim every id: Text {
     if must_be_listed(db, user, id, today) and db.pledges.row(id)?.resident_id == resident_id {
-      any plan in result { plan.id == id }
+      any plan in result { plan.stands_for(db, id) }
     }
   }
 
@@ -116,27 +123,43 @@ pub fn since(db: State, user: User, resident_id: Str, first: Int) -> List<Pledge
 
 fn described(db: State, user: User, ids: [Text], today: Day) -> List<Plan> {
   claim every plan in result { ids.has(plan.id) and plan.is_true(db, today) }
+  claim has_each_visit_once(result)
   claim every id in ids {
     if must_be_listed(db, user, id, today) {
-      any plan in result { plan.id == id }
+      any plan in result { plan.stands_for(db, id) }
     }
   }
 
-  var found = List<Plan>()
+  var found = List<Plan>(), visits = Set<(Text, Text, Day)>()
   for done, id in ids {
     invariant every earlier in ids[..done] {
       if must_be_listed(db, user, earlier, today) {
-        any plan in found { plan.id == earlier }
+        any plan in found { plan.stands_for(db, earlier) }
       }
     }
 
     invariant every plan in found { ids.has(plan.id) and plan.is_true(db, today) }
+    invariant every door: Text {
+      every who: Text {
+        every on_day: Day {
+          found.count(plan => plan.is_visit(door, who, on_day))
+            == Int(visits.has((door, who, on_day)))
+        }
+      }
+    }
 
     Pledge { resident_id, volunteer_id, day, status } =
       access.find_pledge(db, user, id) else continue
     if day < today - days_shown_after { continue }
     was_visited = door_calls.outcomes_of(db, user, resident_id, volunteer_id, day).has(:visited)
     standing = standing_of(status, is_past: day < today, was_visited: was_visited) else continue
+
+    // A day that was turned down or called off, and then arranged again, has several rows.
+    if standing is :kept and not visits.add((resident_id, volunteer_id, day)) {
+      prove any plan in found { plan.is_visit(resident_id, volunteer_id, day) }
+      continue
+    }
+
     found.push(Plan {
       id,
       resident_id,
