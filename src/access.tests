@@ -4,7 +4,7 @@ import server/request_search
 import server/scenarios { TestClient, anonymous }
 import server/two_worlds
 import ./account { joined, signed_in }
-import ./helpers { away, details_of, march, request, volunteer }
+import ./helpers { away, details_of, february, march, request, volunteer }
 import ./main { play }
 import ./people { invited }
 import ./residents
@@ -179,7 +179,13 @@ fn set_up_for_search(name: Str) -> Customer {
 // A volunteer who has done one of everything, so that the tests have working requests to copy.
 fn busy_volunteer(name: Str, resident_id: Str) -> TestClient {
   (visitor, visitor_id) = volunteer("visitor-{name}")
+
+  // A visit can only be logged once. The first is removed, so that the test can have a resident try
+  // a request that would otherwise work.
   visitor.send(Server.door_calls.log(resident_id, march(1), :visited, "Had tea with {name}"))
+  visitor.send(Server.door_calls.remove(visitor.send(Server.door_calls.at_door(resident_id))[0].id))
+  visitor.send(Server.door_calls.log(resident_id, february(28), :visited, "Had tea with {name}"))
+
   for day in [2, 3] { visitor.send(Server.pledges.make(resident_id, march(day))) }
   visitor.send(Server.pledges.back_out(visitor.send(Server.plans.mine())[0].id))
   for day in [4, 5, 6] {
