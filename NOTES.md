@@ -29,7 +29,7 @@ None.
 - A regular is anyone who visited in the past 30 days. That includes a stand-in, so one kept pledge ends the rest of a gap for as long as that volunteer is at home. Those days are then thin cover.
 - A knock that nobody answers isn't a visit. It's logged, and volunteers and coordinators are shown it.
 - A "No answer" warning names the latest day with an unanswered knock, unless there's a visit on a later day. The order in which calls were logged never changes it.
-- A logged visit is listed as "Visited" once at most, however many requests and pledges its volunteer has had for that door and day. A day with no visit keeps a row for each.
+- A logged visit is listed as "Visited" once at most, however many requests and pledges its volunteer has had for that door and day. A day with no visit keeps a row for each, except one that was moved.
 - A pledge never counts as a visit. It makes nobody a regular, and doesn't change when a resident was last seen.
 
 ### Gaps and pledges
@@ -96,7 +96,7 @@ None.
 - A volunteer can be asked before they've accepted their invitation. Withdrawing it, or inviting them again as a resident, ends those requests.
 - A volunteer gets one mail for a send, which lists their days, and one for each visit that's called off, whoever paused the resident or took them off the board. No mail names the resident. One that's held up leaves out the days that have passed or of which it's no longer true, and isn't sent if none is left. Coordinators get no mail about gaps or thin cover, so they have to look at the board.
 - When a coordinator moves someone else's visit, that volunteer gets one mail with the old day and the new. Moving your own mails nobody. If it's held up until only one of its days is left, it reads as a request for the new day, or as calling off the old one.
-- Mail about a visit is tried again every ten minutes or sooner, until it's sent or none of its days is left. That includes one that the relay rejects, since a relay that's over its sending limit can answer in the same way.
+- Mail about a visit is tried again every ten minutes or sooner, until it's sent or none of its days is left. That includes one that the relay rejects, since a relay that's over its sending limit can answer in the same way. Mail that an earlier version gave up in the past 30 days is tried again when the server starts.
 - A mail that calls off a day, or moves a visit from one, adds "You still have another visit or request on" that day. It does so exactly when, as it's sent, that volunteer is asked or pledged at another door that day and hasn't logged that visit.
 - Days are counted in UTC until a coordinator accepts the board's offer to use their device's time zone. The Accounts screen offers to change it later.
 - If a new time zone turns the date back, that day's requests and pledges count again, unless their resident has paused or their volunteer is away or has left. Those are ended.

@@ -1,5 +1,7 @@
 # Reviews
 
+Each review describes the app as it was then. Of the bugs below, only 4 and 5 are still open.
+
 ## 2027-01-08, at a7e4a52
 
 Four bugs, all small. None loses a saved visit or pledge, hides a gap, or shows anyone what isn't theirs.

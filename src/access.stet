@@ -1,5 +1,5 @@
 // Who may see and do what. Queries and mutations get their rows from these functions, and don't
-// test the user themselves. Only the `read_` functions can look inside a private row.
+// test the user themselves. Only the `read_` functions show them what's inside a private row.
 import calls
 import server/backend { User }
 import server/members { Members }

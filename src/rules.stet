@@ -2,7 +2,7 @@
 // with the one after it.
 part of state
 
-// A rule looks inside every row, whoever owns it. main.stet keeps other code from calling this.
+// A rule looks inside every row, whoever owns it. Only what main.stet lists can call this.
 fn opened<T>(row: Private<T>) -> read T {
   from row
 
