@@ -4,7 +4,7 @@ import server/request_search
 import server/scenarios { TestClient, anonymous }
 import server/two_worlds
 import ./account { joined, signed_in }
-import ./helpers { away, details_of, february, march, request, volunteer }
+import ./helpers { away, details_of, february, march, remove_latest_call, request, volunteer }
 import ./main { play }
 import ./people { invited }
 import ./residents
@@ -183,7 +183,7 @@ fn busy_volunteer(name: Str, resident_id: Str) -> TestClient {
   // A visit can only be logged once. The first is removed, so that the test can have a resident try
   // a request that would otherwise work.
   visitor.send(Server.door_calls.log(resident_id, march(1), :visited, "Had tea with {name}"))
-  visitor.send(Server.door_calls.remove(visitor.send(Server.door_calls.at_door(resident_id))[0].id))
+  visitor.send(remove_latest_call(visitor, resident_id))
   visitor.send(Server.door_calls.log(resident_id, february(28), :visited, "Had tea with {name}"))
 
   for day in [2, 3] { visitor.send(Server.pledges.make(resident_id, march(day))) }

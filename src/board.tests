@@ -1,10 +1,9 @@
 import test_tabs { BrowserTab, css }
 import server/scenarios { TestClient, becomes_true, kill, start }
 import ./account { signed_in }
-import ./door_calls
 import ./helpers {
-  Trip, april, away, february, march, may, pass_days, request, resident, trip_with_one_visit, visit,
-  volunteer,
+  Trip, april, away, february, knock, march, may, pass_days, request, resident, restart,
+  trip_with_one_visit, visit, volunteer,
 }
 import ./main { play }
 import ./people
@@ -57,8 +56,7 @@ test "a gap stays until a pledge breaks it up enough, and returns if that's take
 
     asked = copy priya.send(Server.plans.mine())[1].id
     priya.send(Server.pledges.accept(asked))
-    kill()
-    start([])
+    restart()
     expect shown_gaps().is_empty()
 
     priya.send(Server.pledges.back_out(asked))
@@ -75,7 +73,7 @@ test "a pledge that isn't kept opens the whole gap again, until a visit is logge
     expect shown_gaps().is_empty()
     pass_days(1)
     expect shown_gaps() == [whole_trip]
-    priya.send(Server.door_calls.log(edith_id, march(16), :no_answer, ""))
+    priya.send(knock(edith_id, march(16)))
     expect shown_gaps() == [whole_trip]
     priya.send(visit(edith_id, march(16)))
     expect shown_gaps().is_empty()
@@ -177,7 +175,7 @@ test "the board's totals and lists add up" with test_tabs {
 test "an unanswered knock is worth checking on, until a later day's visit" with test_tabs {
   play(() => {
     Street { grace, edith_id, priya, .. } = street()
-    priya.send(Server.door_calls.log(edith_id, march(1), :no_answer, ""))
+    priya.send(knock(edith_id, march(1)))
     tab = grace.open_tab("/")
     expect tab.texts(css(".worrying .badges")) == ["No answer Mar 1 One visitor"]
     priya.send(visit(edith_id, march(1)))

@@ -3,7 +3,9 @@ import test_tabs { css }
 import server/scenarios { kill, start }
 import ./account { signed_in }
 import ./doors
-import ./helpers { february, knock, march, pass_days, resident, visit, volunteer }
+import ./helpers {
+  february, knock, march, pass_days, remove_latest_call, resident, restart, visit, volunteer,
+}
 import ./main { play }
 import ./my_visits
 import ./people
@@ -29,8 +31,7 @@ test "a call is saved once, even if it's sent again after a restart" {
     ((_, edith), (tom, _)) = (resident("Edith"), volunteer("Tom"))
     same_call = tom.with_header("idempotency-key", "k1")
     same_call.send(visit(edith, march(1)))
-    kill()
-    start([])
+    restart()
     same_call.send(visit(edith, march(1)))
     expect tom.send(Server.door_calls.at_door(edith)).size == 1
   })
@@ -60,7 +61,7 @@ test "a resident isn't given the knocks that they didn't answer" {
   play(() => {
     ((edith, id), (tom, _)) = (resident("Edith"), volunteer("Tom"))
     tom.send(visit(id, february(27)))
-    tom.send(Server.door_calls.log(id, march(1), :no_answer, ""))
+    tom.send(knock(id, march(1)))
     expect edith.send(Server.door_calls.at_door(id)).map(call => call.outcome) == [:visited]
   })
 }
@@ -94,7 +95,7 @@ test "while they're a volunteer, only the one who logged a call can remove it" {
   play(() => {
     ((edith, id), (tom, _)) = (resident("Edith"), volunteer("Tom"))
     tom.send(visit(id, march(1)))
-    removing = Server.door_calls.remove(tom.send(Server.door_calls.at_door(id))[0].id)
+    removing = remove_latest_call(tom, id)
     for other in [signed_in("admin"), volunteer("Priya").0, edith] {
       expect other.send(removing) fails e and e.kind is :forbidden
     }
@@ -112,7 +113,7 @@ test "a coordinator removes a false visit once its writer has left" with test_ta
     priya.send(visit(id, february(15)))
     tom.send(visit(id, february(28)))
     (grace, page) = (signed_in("admin"), "/residents/{id}")
-    removing = Server.door_calls.remove(grace.send(Server.door_calls.at_door(id))[0].id)
+    removing = remove_latest_call(grace, id)
     expect grace.send(removing) fails e and e.kind is :forbidden
     expect grace.open_tab(page).count(css(".calls button")) == 0
 
@@ -182,7 +183,7 @@ test "when two coordinators remove a call as its writer comes back, at most one 
     ((_, id), (tom, tom_id)) = (resident("Mei"), volunteer("Tom"))
     (grace, (hal, _)) = (signed_in("admin"), people.invited("Hal", :coordinator))
     tom.send(visit(id, february(28)))
-    removing = Server.door_calls.remove(tom.send(Server.door_calls.at_door(id))[0].id)
+    removing = remove_latest_call(tom, id)
     grace.send(Server.people.set_role(tom_id, :resident))
     simulate(only: [], () => {
       (hers, his, seen_once_back) = tasks.all(

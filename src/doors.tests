@@ -3,7 +3,8 @@ import server/scenarios { TestClient, becomes_true, wait }
 import ./account { signed_in }
 import ./door_calls
 import ./helpers {
-  Trip, details_of, february, id_on, knock, march, pass_days, resident, the_trip, visit, volunteer,
+  Trip, details_of, february, id_on, knock, march, pass_days, remove_latest_call, resident,
+  the_trip, visit, volunteer,
 }
 import ./main { play }
 import ./residents
@@ -25,7 +26,7 @@ test "the list shows each resident's regulars, last visit and what needs noticin
     priya.send(visit(ada, february(2)))
     tom.send(visit(bea, february(24)))
     priya.send(visit(bea, february(1)))
-    priya.send(Server.door_calls.log(bea, march(1), :no_answer, ""))
+    priya.send(knock(bea, march(1)))
     tom.send(visit(cal, february(1)))
     pass_days(3)
 
@@ -117,9 +118,7 @@ test "a last visit is found behind months of unanswered knocks" {
   play(() => {
     ((_, id), _) = (resident("Edith"), volunteer("Tom"))
     signed_in("Tom").send(visit(id, february(1)))
-    for day in [2, 28] {
-      signed_in("Tom").send(Server.door_calls.log(id, february(day), :no_answer, ""))
-    }
+    for day in [2, 28] { signed_in("Tom").send(knock(id, february(day))) }
 
     pass_days(60)
     shown = signed_in("Tom").send(Server.doors.one(id)).door
@@ -237,7 +236,7 @@ test "a visit on the day of an unanswered knock leaves the warning, whichever wa
 
     tom.send(visit(id, march(1)))
     expect becomes_true(5s, () => not tab.is_visible("Worth checking on today"))
-    tom.send(Server.door_calls.remove(tom.send(Server.door_calls.at_door(id))[0].id))
+    tom.send(remove_latest_call(tom, id))
     expect becomes_true(5s, () => tab.texts(css(".worrying li")) == [warning])
   })
 }

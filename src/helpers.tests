@@ -1,7 +1,7 @@
 // The people whom the scenes are about. A scene starts on Monday, March 1, 2027.
 import calls { ExportCall }
 import time
-import server/scenarios { TestClient, move_clock }
+import server/scenarios { TestClient, kill, move_clock, start }
 import ../share/details { Details }
 import ./account { signed_in }
 import ./door_calls
@@ -31,12 +31,22 @@ pub fn may(day: Int) -> time.Date { time.Date.of(2027, 5, day) else panic("no su
 
 pub fn pass_days(count: Int) { move_clock(24h * count) }
 
+pub fn restart() {
+  kill()
+  start([])
+}
+
 pub fn visit(resident_id: Str, date: time.Date) -> ExportCall<()> {
   Server.door_calls.log(resident_id, date, :visited, "")
 }
 
 pub fn knock(resident_id: Str, date: time.Date) -> ExportCall<()> {
   Server.door_calls.log(resident_id, date, :no_answer, "")
+}
+
+// The removal of the latest call that `reader` is shown at this door. Anyone can then send it.
+pub fn remove_latest_call(reader: TestClient, resident_id: Str) -> ExportCall<()> {
+  Server.door_calls.remove(reader.send(Server.door_calls.at_door(resident_id))[0].id)
 }
 
 // A send of one request.

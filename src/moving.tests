@@ -10,7 +10,8 @@ import ./account
 import ./board
 import ./door_calls
 import ./helpers {
-  Trip, away, february, id_on, in_march, knock, march, pass_days, request, the_trip, visit,
+  Trip, away, february, id_on, in_march, knock, march, pass_days, remove_latest_call, request,
+  the_trip, visit,
 }
 import ./main { play }
 import ./plans { Standing }
@@ -219,7 +220,7 @@ test "nobody is moved to, asked for or pledged for a day on which they've logged
     expect forecast.gaps == [Span { first: march(4).day_number(), last: march(27).day_number() }]
     expect forecast.thin.is_empty()
 
-    tom.send(Server.door_calls.remove(tom.send(Server.door_calls.at_door(edith_id))[0].id))
+    tom.send(remove_latest_call(tom, edith_id))
     tom.send(pledging)
     expect listed(tom) == ["1 pledged", "3 pledged"]
   })
@@ -253,7 +254,7 @@ test "a yes that comes after the visit was logged makes no new pledge, and undoe
       == if had_pledged { 0 } else { 1 }
     expect listed(priya) == ["1 kept", "7 pledged"]
 
-    priya.send(Server.door_calls.remove(priya.send(Server.door_calls.at_door(edith_id))[0].id))
+    priya.send(remove_latest_call(priya, edith_id))
     expect listed(priya)[0] == if had_pledged { "1 pledged" } else { "1 asked" }
   })
 }

@@ -5,7 +5,8 @@ import server/scenarios {
 }
 import ./account { signed_in }
 import ./helpers {
-  Trip, details_of, id_on, in_march, knock, march, request, resident, the_trip, visit, volunteer,
+  Trip, details_of, id_on, in_march, knock, march, request, resident, restart, the_trip, visit,
+  volunteer,
 }
 import ./main { play }
 import ./people
@@ -547,11 +548,6 @@ test "a calling off or a move is sent however late the relay is back, unless its
 
     expect sent == expected
   })
-}
-
-fn restart() {
-  kill()
-  start([])
 }
 
 type Fault = down | stalled | busy

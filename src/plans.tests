@@ -2,7 +2,8 @@ import test_tabs { css, in_row }
 import server/scenarios { becomes_true, wait }
 import ./account { signed_in }
 import ./helpers {
-  Trip, february, id_on, in_march, march, pass_days, request, resident, the_trip, visit, volunteer,
+  Trip, february, id_on, in_march, march, pass_days, remove_latest_call, request, resident,
+  the_trip, visit, volunteer,
 }
 import ./main { play }
 import ./my_visits
@@ -148,7 +149,7 @@ test "a day that was turned down and then pledged is listed once when it's visit
     expect hers.texts(css(".pledges li > div"))
       == ["Sam Visited Mon, Mar 1", "Priya Visited Mon, Mar 1"]
 
-    sam.send(Server.door_calls.remove(sam.send(Server.door_calls.at_door(edith_id))[0].id))
+    sam.send(remove_latest_call(sam, edith_id))
     wait(5s)
     expect his.texts(css(".pledges .badge")) == ["Can't make it", "Pledged"]
     expect hers.texts(css(".pledges .badge")) == ["Can't make it", "Visited", "Pledged"]

@@ -3,14 +3,14 @@ import server/scenarios { TestClient, checkpoint, wait }
 import ./account { signed_in }
 import ./doors
 import ./helpers {
-  Trip, away, february, in_march, march, pass_days, request, resident, the_trip, visit, volunteer,
+  Trip, away, february, in_march, knock, march, pass_days, request, resident, the_trip, visit,
+  volunteer,
 }
 import ./main { play }
 import ./people { invited }
 import ./plans { Standing }
 import ./residents
 import ./time_away { Dates }
-import ./door_calls
 
 with scenarios
 
@@ -51,7 +51,7 @@ test "a pledge isn't a visit, even when its day has passed" {
     expect door.last_seen is none and door.regulars.is_empty()
 
     priya.send(visit(id, march(2)))
-    tom.send(Server.door_calls.log(id, march(2), :no_answer, ""))
+    tom.send(knock(id, march(2)))
     expect standings(tom) == [:missed]
     tom.send(visit(id, march(2)))
     expect standings(tom) == [:kept]

@@ -3,7 +3,7 @@ import test_tabs { css, open_tab }
 import server/scenarios { TestClient, becomes_true, checkpoint, kill, start, wait }
 import ./account { join_by_form, joined, signed_in }
 import ./doors
-import ./helpers { details_of, february, march, resident, volunteer }
+import ./helpers { details_of, february, march, resident, restart, volunteer }
 import ./main { play }
 import ./my_visits
 import ./people { invited }
@@ -153,8 +153,7 @@ test "a disabled resident's own pause stands, and the board says that they can't
     expect grace.send(resuming) fails e and e.kind is :forbidden
     grace.send(Server.residents.pause(id))
     expect grace.send(resuming) fails e and e.kind is :forbidden
-    kill()
-    start([])
+    restart()
     expect grace.send(resuming) fails e and e.kind is :forbidden
 
     grace.send(Server.people.set_disabled(id, false))
@@ -265,10 +264,7 @@ test "whatever is done to an account, each pause is decided by whom the rules sa
           grace.send(Server.people.set_role(id, if is_promoted { :coordinator } else { :resident }))
         }
         :pass_a_day => helpers.pass_days(1)
-        :restart => {
-          kill()
-          start([])
-        }
+        :restart => restart()
       }
 
       expect tom.send(Server.doors.one(id)).door.is_paused == (paused_by is not none)
