@@ -4,7 +4,9 @@ import server/request_search
 import server/scenarios { TestClient, anonymous }
 import server/two_worlds
 import ./account { joined, signed_in }
-import ./helpers { away, details_of, february, march, remove_latest_call, request, volunteer }
+import ./helpers {
+  away, details_of, february, id_on, march, remove_latest_call, request, volunteer,
+}
 import ./main { play }
 import ./people { invited }
 import ./residents
@@ -187,13 +189,13 @@ fn busy_volunteer(name: Str, resident_id: Str) -> TestClient {
   visitor.send(Server.door_calls.log(resident_id, february(28), :visited, "Had tea with {name}"))
 
   for day in [2, 3] { visitor.send(Server.pledges.make(resident_id, march(day))) }
-  visitor.send(Server.pledges.back_out(visitor.send(Server.plans.mine())[0].id))
+  visitor.send(Server.pledges.back_out(id_on(visitor, 2)))
   for day in [4, 5, 6] {
     signed_in("admin").send(request(resident_id, visitor_id, march(day)))
   }
 
   _ = visitor.send(Server.pledges.accept_all(resident_id, [march(5).day_number()]))
-  visitor.send(Server.pledges.accept(visitor.send(Server.plans.mine())[4].id))
+  visitor.send(Server.pledges.accept(id_on(visitor, 6)))
 
   for first in [10, 20] { visitor.send(away(march(first), march(first + 8))) }
   trips = visitor.send(Server.time_away.mine())

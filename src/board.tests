@@ -2,7 +2,7 @@ import test_tabs { BrowserTab, css }
 import server/scenarios { TestClient, becomes_true, kill, start }
 import ./account { signed_in }
 import ./helpers {
-  Trip, april, away, february, knock, march, may, pass_days, request, resident, restart,
+  Trip, april, away, february, id_on, knock, march, may, pass_days, request, resident, restart,
   trip_with_one_visit, visit, volunteer,
 }
 import ./main { play }
@@ -54,7 +54,7 @@ test "a gap stays until a pledge breaks it up enough, and returns if that's take
     priya.send(Server.pledges.make(edith_id, march(13)))
     expect shown_gaps() == ["Mar 14 – Mar 21 · 8 days unseen"]
 
-    asked = copy priya.send(Server.plans.mine())[1].id
+    asked = id_on(priya, 16)
     priya.send(Server.pledges.accept(asked))
     restart()
     expect shown_gaps().is_empty()
@@ -314,7 +314,7 @@ test "a pledge that was taken back 32 days ago still makes a stand-in, at that d
     ((_, edith), (_, walter), (priya, _)) =
       (resident("Edith"), resident("Walter"), volunteer("Priya"))
     priya.send(Server.pledges.make(edith, march(1)))
-    priya.send(Server.pledges.back_out(priya.send(Server.plans.mine())[0].id))
+    priya.send(Server.pledges.back_out(id_on(priya, 1)))
     pass_days(2)
     for id in [copy edith, copy walter] { priya.send(visit(id, march(3))) }
     pass_days(30)

@@ -2,6 +2,7 @@
 import calls { ExportCall }
 import time
 import server/scenarios { TestClient, kill, move_clock, start }
+import ../share/days { date_of }
 import ../share/details { Details }
 import ./account { signed_in }
 import ./door_calls
@@ -58,10 +59,19 @@ pub fn in_march(volunteer_id: Str, days: [Int]) -> List<Request> {
   days.map(day => Request { volunteer_id, date: march(day) })
 }
 
-// The id of this volunteer's latest request or pledge for a day in March.
+// A volunteer's requests and pledges, each as its day of the month and its standing: "7 asked".
+pub fn rounds(visitor: TestClient) -> List<Text> {
+  visitor.send(Server.plans.mine()).map(row => "{date_of(row.day).day} {row.standing.name}")
+}
+
+// The id of this volunteer's latest request or pledge for a day in March, at one door or at any.
+pub fn find_id(visitor: TestClient, day: Int, door: Text? = none) -> Text? {
+  listed = visitor.send(Server.plans.mine()).filter(row => door is none or row.resident_id == door)
+  listed.last_where(row => row.day == march(day).day_number())?.id
+}
+
 pub fn id_on(visitor: TestClient, day: Int) -> Text {
-  listed = visitor.send(Server.plans.mine())
-  listed.last_where(plan => plan.day == march(day).day_number())?.id else panic("none that day")
+  find_id(visitor, day) else panic("none that day")
 }
 
 pub fn away(first: time.Date, last: time.Date) -> ExportCall<()> {

@@ -11,7 +11,7 @@ import ./board
 import ./door_calls
 import ./helpers {
   Trip, away, february, id_on, in_march, knock, march, pass_days, remove_latest_call, request,
-  the_trip, visit,
+  rounds, the_trip, visit,
 }
 import ./main { play }
 import ./plans { Standing }
@@ -19,11 +19,6 @@ import ./pledges
 import ./residents
 
 with scenarios
-
-// A volunteer's rounds, as in "7 asked".
-fn listed(visitor: TestClient) -> List<Text> {
-  visitor.send(Server.plans.mine()).map(plan => "{date_of(plan.day).day} {plan.standing.name}")
-}
 
 fn move(visitor: TestClient, from: Int, to: Int) -> ExportCall<()> {
   Server.pledges.move(id_on(visitor, from), march(to))
@@ -50,7 +45,7 @@ test "a visit is only moved to a day for which its volunteer could be asked" {
     }
 
     wait(20s)
-    expect listed(priya) == ["7 asked", "11 asked"] and since.outgoing_calls("MAIL").is_empty()
+    expect rounds(priya) == ["7 asked", "11 asked"] and since.outgoing_calls("MAIL").is_empty()
     grace.send(Server.pledges.move(id, date("2028-02-29")))
     expect priya.send(Server.plans.mine()).map(plan => date_of(plan.day))
       == [march(7), date("2028-02-29")]
@@ -67,8 +62,8 @@ test "a volunteer can move to today, or to a day that they took back or that's s
       and e.message == "You've already been asked for that day, or have pledged it."
 
     for (from, to) in [(11, 12), (12, 9), (7, 1)] { priya.send(move(priya, from, to)) }
-    expect listed(priya) == ["1 pledged", "9 declined", "9 pledged"]
-      and listed(sam) == ["12 pledged"]
+    expect rounds(priya) == ["1 pledged", "9 declined", "9 pledged"]
+      and rounds(sam) == ["12 pledged"]
   })
 }
 
@@ -88,7 +83,7 @@ test "only a coordinator or its own volunteer moves a visit, and not once it's t
     pass_days(7)
     expect priya.send(move(priya, 7, 12)) fails e
       and e.message == "That visit's day has already passed."
-    expect listed(priya) == ["7 missed", "11 declined"]
+    expect rounds(priya) == ["7 missed", "11 declined"]
   })
 }
 
@@ -96,17 +91,18 @@ test "today's visit can be moved after a knock or another's visit, but not once 
   play(() => {
     Trip { grace, edith_id, priya, .. } = the_trip()
     priya.send(Server.pledges.make(edith_id, march(1)))
-    (client, step, refusal) = each(
-      (copy priya, knock(edith_id, march(1)), ""),
-      (copy priya, visit(edith_id, march(1)), "That visit has already been made."),
-      (copy grace, Server.pledges.call_off(id_on(priya, 1)), "That visit has been called off."),
+    calling_off = Server.pledges.call_off(id_on(priya, 1))
+    (client, step, refusal, standing) = each(
+      (copy priya, knock(edith_id, march(1)), "", ""),
+      (copy priya, visit(edith_id, march(1)), "That visit has already been made.", "kept"),
+      (copy grace, calling_off, "That visit has been called off.", "called_off"),
     )
 
     client.send(step)
-    reply = each(grace, copy priya).post_call(move(priya, 1, 2))
+    (mover, once_moved) = each((grace, "asked"), (copy priya, "pledged"))
+    reply = mover.post_call(move(priya, 1, 2))
     expect reply.contains(refusal)
-    expect priya.send(Server.plans.mine()).map(plan => date_of(plan.day).day)
-      == [if refusal == "" { 2 } else { 1 }]
+    expect rounds(priya) == [if refusal == "" { "2 {once_moved}" } else { "1 {standing}" }]
   })
 }
 
@@ -126,7 +122,7 @@ test "a move never pledges for someone else, and only a coordinator's asks" {
     grace.send(request(edith_id, owner_id, march(11)))
     if was is :pledged { owner.send(Server.pledges.accept(id_on(owner, 11))) }
     mover.send(move(owner, 11, 12))
-    expect listed(owner) == [now]
+    expect rounds(owner) == [now]
   })
 }
 
@@ -148,7 +144,7 @@ test "a screen that still shows the old day can't move, accept or end the visit"
 
     eleventh = march(11).day_number()
     expect priya.send(Server.pledges.accept_all(edith_id, [eleventh])) == [eleventh]
-    expect listed(priya) == ["12 asked"]
+    expect rounds(priya) == ["12 asked"]
   })
 }
 
@@ -162,7 +158,7 @@ test "a volunteer who comes on the day that a visit was moved from is still a st
     priya.send(visit(edith_id, march(day)))
     forecast = grace.send(Server.board.one(edith_id))
     expect forecast.regulars.first_where(it => it.id == priya_id)?.is_stand_in == is_stand_in
-    expect forecast.thin.is_empty() != is_stand_in and listed(priya) == ["20 asked"]
+    expect forecast.thin.is_empty() != is_stand_in and rounds(priya) == ["20 asked"]
   })
 }
 
@@ -173,7 +169,7 @@ test "when two people move one visit at once, it ends up on one of their days" {
     (earlier, later) = (move(priya, 11, 10), move(priya, 11, 12))
     simulate(only: [], () => {
       _ = tasks.all(() => grace.post_call(earlier), () => priya.post_call(later))
-      expect listed(priya) == ["10 asked"] or listed(priya) == ["12 pledged"]
+      expect rounds(priya) == ["10 asked"] or rounds(priya) == ["12 pledged"]
     })
   })
 }
@@ -188,7 +184,7 @@ test "when a resident pauses as a visit is moved, neither day stays open" {
         () => priya.post_call(moving),
         () => edith.post_call(Server.residents.pause(edith_id)),
       )
-      expect listed(priya) == ["11 called_off"] or listed(priya) == ["12 called_off"]
+      expect rounds(priya) == ["11 called_off"] or rounds(priya) == ["12 called_off"]
     })
   })
 }
@@ -214,7 +210,7 @@ test "nobody is moved to, asked for or pledged for a day on which they've logged
 
     expect client.send(call) fails e and e.message == reason
     wait(20s)
-    expect listed(tom) == ["3 pledged"] and listed(priya).is_empty()
+    expect rounds(tom) == ["3 pledged"] and rounds(priya).is_empty()
     expect since.outgoing_calls("MAIL").is_empty()
     forecast = grace.send(Server.board.one(edith_id))
     expect forecast.gaps == [Span { first: march(4).day_number(), last: march(27).day_number() }]
@@ -222,7 +218,7 @@ test "nobody is moved to, asked for or pledged for a day on which they've logged
 
     tom.send(remove_latest_call(tom, edith_id))
     tom.send(pledging)
-    expect listed(tom) == ["1 pledged", "3 pledged"]
+    expect rounds(tom) == ["1 pledged", "3 pledged"]
   })
 }
 
@@ -233,9 +229,9 @@ test "a knock, another's visit or a visit at another door doesn't stand in a mov
     priya.send(knock(edith_id, march(1)))
     priya.send(visit(helpers.resident("Walter").1, march(1)))
     grace.send(move(priya, 3, 1))
-    expect listed(priya) == ["1 asked"]
+    expect rounds(priya) == ["1 asked"]
     priya.send(visit(edith_id, march(1)))
-    expect listed(priya) == ["1 kept"]
+    expect rounds(priya) == ["1 kept"]
   })
 }
 
@@ -252,10 +248,10 @@ test "a yes that comes after the visit was logged makes no new pledge, and undoe
     shown = [march(1).day_number(), march(7).day_number()]
     expect priya.send(Server.pledges.accept_all(edith_id, shown)).size
       == if had_pledged { 0 } else { 1 }
-    expect listed(priya) == ["1 kept", "7 pledged"]
+    expect rounds(priya) == ["1 kept", "7 pledged"]
 
     priya.send(remove_latest_call(priya, edith_id))
-    expect listed(priya)[0] == if had_pledged { "1 pledged" } else { "1 asked" }
+    expect rounds(priya)[0] == if had_pledged { "1 pledged" } else { "1 asked" }
   })
 }
 
@@ -270,8 +266,8 @@ test "when a visit is logged as another is moved to its day, the move comes firs
       call_id = calls_there.first_where(call => call.is_mine)?.id else panic("it was logged")
 
       // Ids sort in the order that they were made.
-      expect listed(priya) == ["3 pledged"]
-        or (listed(priya) == ["1 kept"] and id_on(priya, 1) < call_id)
+      expect rounds(priya) == ["3 pledged"]
+        or (rounds(priya) == ["1 kept"] and id_on(priya, 1) < call_id)
     })
   })
 }
@@ -387,7 +383,7 @@ test "a refusal says why, and keeps the day that was entered" with test_tabs {
     wait(1s)
     tab.click("Move it")
     expect tab.is_visible("That visit has been moved since this screen showed it.")
-    expect tab.value("New day") == "2027-03-14" and listed(priya) == ["12 asked"]
+    expect tab.value("New day") == "2027-03-14" and rounds(priya) == ["12 asked"]
   })
 }
 
@@ -408,14 +404,14 @@ test "a move whose reply is lost is made once, and a screen that's out of date i
     first.set_network(:ok)
     if is_pressed_again { first.click("Move it") }
     wait(20s)
-    expect first.count(css("dialog")) == 0 and listed(priya) == ["12 asked"]
+    expect first.count(css("dialog")) == 0 and rounds(priya) == ["12 asked"]
 
     move_in(second, "Thu, Mar 11", "2027-03-13")
     second.set_network(:ok)
     wait(1m)
     expect second.is_visible("That visit has been moved since this screen showed it.")
     expect second.value("New day") == "2027-03-13"
-    expect listed(priya) == ["12 asked"] and since.outgoing_calls("MAIL").size == 1
+    expect rounds(priya) == ["12 asked"] and since.outgoing_calls("MAIL").size == 1
   })
 }
 

@@ -5,8 +5,8 @@ import server/scenarios {
 }
 import ./account { signed_in }
 import ./helpers {
-  Trip, details_of, id_on, in_march, knock, march, request, resident, restart, the_trip, visit,
-  volunteer,
+  Trip, details_of, find_id, id_on, in_march, knock, march, request, resident, restart, the_trip,
+  visit, volunteer,
 }
 import ./main { play }
 import ./people
@@ -68,7 +68,7 @@ test "a volunteer is told when a pledge is called off, however that comes about"
   play(() => {
     ((edith, id), (tom, _), grace) = (resident("Edith"), volunteer("Tom"), signed_in("admin"))
     tom.send(Server.pledges.make(id, march(1)))
-    pledge_id = copy tom.send(Server.plans.mine())[0].id
+    pledge_id = id_on(tom, 1)
     text = mail_to_tom(() => match each("pause", "leave", "call off") {
       "pause" => edith.send(Server.residents.pause(id))
       "leave" => edith.send(Server.residents.remove(id))
@@ -196,10 +196,9 @@ test "a send that's held up lists only the days that are still asked and haven't
     ((_, id), (tom, tom_id), grace) = (resident("Edith"), volunteer("Tom"), signed_in("admin"))
     sent = late_texts_to("tom", () => {
       grace.send(Server.pledges.ask(id, in_march(tom_id, [1, 7, 11, 13, 14, 15])))
-      planned = tom.send(Server.plans.mine())
-      grace.send(Server.pledges.call_off(planned[2].id))
-      tom.send(Server.pledges.accept(planned[3].id))
-      tom.send(Server.pledges.back_out(planned[4].id))
+      grace.send(Server.pledges.call_off(id_on(tom, 11)))
+      tom.send(Server.pledges.accept(id_on(tom, 13)))
+      tom.send(Server.pledges.back_out(id_on(tom, 14)))
       helpers.pass_days(1)
     })
 
@@ -304,7 +303,7 @@ test "mail that's held up agrees with the volunteer's rounds when it's sent" (st
     sent = late_mail_to_tom(() => {
       grace.send(request(id, tom_id, march(2)))
       for step in steps {
-        latest = tom.send(Server.plans.mine()).last()?.id else panic("he has been asked")
+        latest = id_on(tom, 2)
         match step {
           :ask => _ = grace.post_call(request(id, tom_id, march(2)))
           :pledge => _ = tom.post_call(Server.pledges.make(id, march(2)))
@@ -483,13 +482,13 @@ test "a mail frees a day outright only if the volunteer's rounds have nothing le
         (client, call) = match turn {
           :ask(door, day) => (copy grace, request(doors[door].1, tom_id, march(day)))
           :call_off(door, day) =>
-            (copy grace, Server.pledges.call_off(id_at(tom, doors[door].1, day) else continue))
+            (copy grace, Server.pledges.call_off(find_id(tom, day, doors[door].1) else continue))
           :move(door, day, to) => (
             copy grace,
-            Server.pledges.move(id_at(tom, doors[door].1, day) else continue, march(to)),
+            Server.pledges.move(find_id(tom, day, doors[door].1) else continue, march(to)),
           )
           :back_out(door, day) =>
-            (copy tom, Server.pledges.back_out(id_at(tom, doors[door].1, day) else continue))
+            (copy tom, Server.pledges.back_out(find_id(tom, day, doors[door].1) else continue))
           :visit(door) => (copy tom, visit(doors[door].1, march(today)))
           :pause(door) => (copy doors[door].0, Server.residents.pause(doors[door].1))
           :leave(door) => (copy doors[door].0, Server.residents.remove(doors[door].1))
@@ -514,11 +513,6 @@ test "a mail frees a day outright only if the volunteer's rounds have nothing le
       }
     }
   })
-}
-
-fn id_at(visitor: TestClient, resident_id: Str, day: Int) -> Text? {
-  listed = visitor.send(Server.plans.mine())
-  listed.last_where(it => it.resident_id == resident_id and it.day == march(day).day_number())?.id
 }
 
 // ## Long outages

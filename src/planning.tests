@@ -5,8 +5,8 @@ import server/scenarios { TestClient, becomes_true, checkpoint, wait }
 import ../share/days { date_of }
 import ./account { signed_in }
 import ./helpers {
-  Trip, away, february, march, pass_days, request, resident, the_trip, trip_with_one_visit, visit,
-  volunteer,
+  Trip, away, february, id_on, march, pass_days, request, resident, rounds, the_trip,
+  trip_with_one_visit, visit, volunteer,
 }
 import ./main { play }
 import ./my_visits
@@ -34,11 +34,6 @@ fn days_in(tab: BrowserTab) -> List<Int> {
 fn verdict(tab: BrowserTab) -> Text { tab.texts(css("dialog .alert")).join(" ") }
 fn give_all_to(tab: BrowserTab, name: Str) { tab.click(css(".choices label", showing: name)) }
 
-fn days_asked(client: TestClient) -> List<Int> {
-  asked = client.send(Server.plans.mine()).filter(plan => plan.standing is :asked)
-  asked.map(plan => date_of(plan.day).day)
-}
-
 const six_days: List<Int> = [7, 11, 15, 19, 23, 25]
 
 test "one send covers a whole trip, until the days before it go by unvisited" {
@@ -52,7 +47,8 @@ test "one send covers a whole trip, until the days before it go by unvisited" {
     for number in 4..=6 { tab.type("Volunteer for day {number}", "Sam") }
     tab.click("Ask")
     wait(20s)
-    expect days_asked(priya) == [7, 11, 15] and days_asked(sam) == [19, 23, 25]
+    expect rounds(priya) == ["7 asked", "11 asked", "15 asked"]
+    expect rounds(sam) == ["19 asked", "23 asked", "25 asked"]
     expect since.outgoing_calls("MAIL").size == 2
 
     expect tab.texts(css(".when")) == ["Mar 4 – Mar 27 · 24 days unseen"]
@@ -88,7 +84,7 @@ test "a plan works round a day that's been asked, and can be sent when it isn't 
     expect verdict(tab) == "These days and those already asked wouldn't be enough."
     give_all_to(tab, "Sam")
     tab.click("Ask")
-    expect days_asked(sam) == [6, 13, 21, 24]
+    expect rounds(sam) == ["6 asked", "13 asked", "21 asked", "24 asked"]
   })
 }
 
@@ -98,7 +94,7 @@ test "an open plan follows a request that's turned down, but never undoes a choi
     grace.send(request(edith_id, priya_id, march(9)))
     (tab, has_begun) = (open_plan(), each(false, true))
     if has_begun { tab.click("Drop day 3") }
-    priya.send(Server.pledges.back_out(priya.send(Server.plans.mine())[0].id))
+    priya.send(Server.pledges.back_out(id_on(priya, 9)))
     wait(5s)
     if has_begun {
       expect days_in(tab) == [6, 13, 21, 24]
@@ -132,7 +128,8 @@ test "a coordinator changes and adds days, and sees who's away on them" {
     tab.type("Day 7", "2027-03-05")
     expect verdict(tab) == "These days would be enough, once they're pledged."
     tab.click("Ask")
-    expect days_asked(priya) == [5, 8, 11, 15, 19, 23, 25]
+    expect rounds(priya)
+      == ["5 asked", "8 asked", "11 asked", "15 asked", "19 asked", "23 asked", "25 asked"]
   })
 }
 
@@ -183,7 +180,7 @@ test "a refused send keeps the choices, and one whose reply is lost is made once
     tab.click("Ask")
     expect tab.is_visible("Nobody was asked. Priya, March 15: They're away that day.")
     wait(20s)
-    expect days_asked(priya).is_empty() and since.outgoing_calls("MAIL").is_empty()
+    expect rounds(priya).is_empty() and since.outgoing_calls("MAIL").is_empty()
     expect days_in(tab) == six_days
 
     tab.type("Volunteer for day 3", "Sam")
@@ -194,7 +191,8 @@ test "a refused send keeps the choices, and one whose reply is lost is made once
     tab.set_network(:ok)
     if is_pressed_again { tab.click("Ask") }
     wait(20s)
-    expect days_asked(priya) == [7, 11, 19, 23, 25] and days_asked(sam) == [15]
+    expect rounds(priya) == ["7 asked", "11 asked", "19 asked", "23 asked", "25 asked"]
+    expect rounds(sam) == ["15 asked"]
     expect since.outgoing_calls("MAIL").size == 2 and tab.count(css("dialog")) == 0
   })
 }
@@ -237,7 +235,7 @@ test "a coordinator asks for today from the list of worries, or from the residen
     expect days_in(tab) == [1] and verdict(tab) == "There's no gap or thin cover on these days."
     give_all_to(tab, "Priya")
     tab.click("Ask")
-    expect days_asked(priya) == [1]
+    expect rounds(priya) == ["1 asked"]
   })
 }
 

@@ -2,7 +2,7 @@ import test_tabs { css, in_row }
 import server/scenarios { becomes_true, wait }
 import ./account { signed_in }
 import ./helpers {
-  Trip, february, id_on, in_march, march, pass_days, remove_latest_call, request, resident,
+  Trip, february, id_on, in_march, march, pass_days, remove_latest_call, request, resident, rounds,
   the_trip, visit, volunteer,
 }
 import ./main { play }
@@ -118,7 +118,7 @@ test "yes to all, from a screen that's out of date, pledges what it showed and s
     grace.send(Server.pledges.ask(edith_id, in_march(priya_id, [7, 11, 15])))
     tab = priya.open_tab("/")
     tab.set_network(:offline)
-    grace.send(Server.pledges.call_off(priya.send(Server.plans.mine())[1].id))
+    grace.send(Server.pledges.call_off(id_on(priya, 11)))
     grace.send(request(edith_id, priya_id, march(19)))
     expect tab.texts(css(".request li > div")) == ["Sun, Mar 7", "Thu, Mar 11", "Mon, Mar 15"]
 
@@ -126,8 +126,7 @@ test "yes to all, from a screen that's out of date, pledges what it showed and s
     tab.set_network(:ok)
     wait(1m)
     expect tab.is_visible("Mar 11 couldn't be pledged. The rest are in your pledges.")
-    expect priya.send(Server.plans.mine()).map(plan => plan.standing)
-      == [:pledged, :called_off, :pledged, :asked]
+    expect rounds(priya) == ["7 pledged", "11 called_off", "15 pledged", "19 asked"]
     expect tab.texts(css(".request h2")) == ["Could you visit Edith on Fri, Mar 19?"]
   })
 }
@@ -179,6 +178,6 @@ test "visits at two doors, or on two days, each keep their row" {
     for (id, day) in visits { tom.send(Server.pledges.make(id, march(day))) }
     pass_days(1)
     for (id, day) in visits { tom.send(visit(id, march(day))) }
-    expect tom.send(Server.plans.mine()).map(plan => plan.standing) == [:kept, :kept, :kept]
+    expect rounds(tom) == ["1 kept", "1 kept", "2 kept"]
   })
 }

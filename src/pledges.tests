@@ -3,8 +3,8 @@ import server/scenarios { TestClient, checkpoint, wait }
 import ./account { signed_in }
 import ./doors
 import ./helpers {
-  Trip, away, february, in_march, knock, march, pass_days, request, resident, the_trip, visit,
-  volunteer,
+  Trip, away, february, id_on, in_march, knock, march, pass_days, request, resident, rounds,
+  the_trip, visit, volunteer,
 }
 import ./main { play }
 import ./people { invited }
@@ -14,12 +14,6 @@ import ./time_away { Dates }
 
 with scenarios
 
-fn standings(client: TestClient) -> List<Standing> {
-  client.send(Server.plans.mine()).map(plan => plan.standing)
-}
-
-fn first_id(client: TestClient) -> Text { copy client.send(Server.plans.mine())[0].id }
-
 test "only a coordinator asks, and only the volunteer who was asked can answer" {
   play(() => {
     (grace, (edith, id)) = (signed_in("admin"), resident("Edith"))
@@ -28,15 +22,15 @@ test "only a coordinator asks, and only the volunteer who was asked can answer" 
     expect priya.send(asking) fails e and e.kind is :forbidden
     grace.send(asking)
     for other in [grace, priya, edith] {
-      expect other.send(Server.pledges.accept(first_id(tom))) fails e
+      expect other.send(Server.pledges.accept(id_on(tom, 9))) fails e
         and e.kind is :not_found | :forbidden
-      expect other.send(Server.pledges.back_out(first_id(tom))) fails e
+      expect other.send(Server.pledges.back_out(id_on(tom, 9))) fails e
         and e.kind is :not_found | :forbidden
     }
 
-    expect standings(tom) == [:asked]
-    tom.send(Server.pledges.accept(first_id(tom)))
-    expect standings(tom) == [:pledged]
+    expect rounds(tom) == ["9 asked"]
+    tom.send(Server.pledges.accept(id_on(tom, 9)))
+    expect rounds(tom) == ["9 pledged"]
   })
 }
 
@@ -45,16 +39,16 @@ test "a pledge isn't a visit, even when its day has passed" {
     ((_, id), (tom, _), (priya, _)) = (resident("Edith"), volunteer("Tom"), volunteer("Priya"))
     tom.send(Server.pledges.make(id, march(2)))
     pass_days(1)
-    expect standings(tom) == [:pledged]
+    expect rounds(tom) == ["2 pledged"]
     pass_days(1)
     door = tom.send(Server.doors.one(id)).door
     expect door.last_seen is none and door.regulars.is_empty()
 
     priya.send(visit(id, march(2)))
     tom.send(knock(id, march(2)))
-    expect standings(tom) == [:missed]
+    expect rounds(tom) == ["2 missed"]
     tom.send(visit(id, march(2)))
-    expect standings(tom) == [:kept]
+    expect rounds(tom) == ["2 kept"]
   })
 }
 
@@ -81,8 +75,8 @@ test "a request can't be accepted once its day has passed" {
     ((_, id), (tom, tom_id)) = (resident("Edith"), volunteer("Tom"))
     signed_in("admin").send(request(id, tom_id, march(1)))
     pass_days(1)
-    expect tom.send(Server.pledges.accept(first_id(tom))) fails e and e.message.contains("passed")
-    expect standings(tom) == [:unanswered]
+    expect tom.send(Server.pledges.accept(id_on(tom, 1))) fails e and e.message.contains("passed")
+    expect rounds(tom) == ["1 unanswered"]
   })
 }
 
@@ -91,14 +85,14 @@ test "a pledge can be ended on its day, but a missed one stays missed" {
     ((_, id), (tom, _)) = (resident("Edith"), volunteer("Tom"))
     tom.send(Server.pledges.make(id, march(1)))
     (client, ending, ended) = each(
-      (copy tom, Server.pledges.back_out(first_id(tom)), Standing.declined),
-      (signed_in("admin"), Server.pledges.call_off(first_id(tom)), Standing.called_off),
+      (copy tom, Server.pledges.back_out(id_on(tom, 1)), "1 declined"),
+      (signed_in("admin"), Server.pledges.call_off(id_on(tom, 1)), "1 called_off"),
     )
 
     has_passed = each(false, true)
     if has_passed { pass_days(1) }
     reply = client.post_call(ending)
-    expect standings(tom) == [if has_passed { :missed } else { ended }]
+    expect rounds(tom) == [if has_passed { "1 missed" } else { ended }]
     expect reply.contains("That day has already passed.") == has_passed
   })
 }
@@ -112,8 +106,8 @@ test "pausing calls off what's planned, and resuming doesn't bring it back" {
     tom.send(Server.pledges.make(walter, march(9)))
     edith.send(Server.residents.pause(id))
     edith.send(Server.residents.resume(id))
-    expect standings(tom) == [:called_off, :called_off, :pledged]
-    expect tom.send(Server.pledges.accept(first_id(tom))) fails e
+    expect rounds(tom) == ["1 called_off", "8 called_off", "9 pledged"]
+    expect tom.send(Server.pledges.accept(id_on(tom, 1))) fails e
       and e.message == "That visit has been called off."
   })
 }
@@ -123,12 +117,12 @@ test "going away takes back the pledges on those days, and no others" {
     ((_, id), (tom, _)) = (resident("Edith"), volunteer("Tom"))
     for day in 4..=7 { tom.send(Server.pledges.make(id, march(day))) }
     tom.send(away(march(5), march(6)))
-    expect standings(tom) == [:pledged, :declined, :declined, :pledged]
+    expect rounds(tom) == ["4 pledged", "5 declined", "6 declined", "7 pledged"]
 
     trip = copy tom.send(Server.time_away.mine())[0]
     longer = Dates { first: march(5), last: march(7) }
     _ = tom.send(Server.time_away.change(trip.id, calls.Edit.of(trip.dates, longer)))
-    expect standings(tom) == [:pledged, :declined, :declined, :declined]
+    expect rounds(tom) == ["4 pledged", "5 declined", "6 declined", "7 declined"]
   })
 }
 
@@ -143,8 +137,8 @@ test "changing a trip takes back only the requests and pledges on its days" {
     trip = copy tom.send(Server.time_away.mine())[0]
     longer = Dates { first: march(8), last: march(12) }
     _ = tom.send(Server.time_away.change(trip.id, calls.Edit.of(trip.dates, longer)))
-    expect standings(tom) == [:pledged, :declined, :pledged, :asked]
-    expect standings(priya) == [:pledged]
+    expect rounds(tom) == ["5 pledged", "12 declined", "13 pledged", "20 asked"]
+    expect rounds(priya) == ["12 pledged"]
   })
 }
 
@@ -159,7 +153,7 @@ test "when two coordinators ask as the volunteer pledges, there's one pledge" {
         () => hal.post_call(asking),
         () => tom.post_call(Server.pledges.make(id, march(9))),
       )
-      expect standings(tom) == [:pledged]
+      expect rounds(tom) == ["9 pledged"]
     })
   })
 }
@@ -168,13 +162,13 @@ test "when a resident pauses as a volunteer accepts, the pause wins" {
   play(() => {
     ((edith, id), (tom, tom_id)) = (resident("Edith"), volunteer("Tom"))
     signed_in("admin").send(request(id, tom_id, march(9)))
-    accepting = Server.pledges.accept(first_id(tom))
+    accepting = Server.pledges.accept(id_on(tom, 9))
     simulate(only: [], () => {
       _ = tasks.all(
         () => tom.post_call(accepting),
         () => edith.post_call(Server.residents.pause(id)),
       )
-      expect standings(tom) == [:called_off]
+      expect rounds(tom) == ["9 called_off"]
     })
   })
 }
@@ -210,7 +204,7 @@ test "a send that's refused says which requests and why, and asks and mails nobo
     expect grace.send(Server.pledges.ask(edith_id, requests)) fails e and e.message == message
     wait(20s)
     expect since.outgoing_calls("MAIL").is_empty()
-    expect standings(priya).is_empty() and standings(sam) == [:pledged]
+    expect rounds(priya).is_empty() and rounds(sam) == ["2 pledged"]
   })
 }
 
@@ -222,9 +216,9 @@ test "a coordinator can send 30 requests, and ask two people for one day, but a 
       in_march(priya_id, List.filled_by(29, i => i + 1)) + in_march(sam_id, [7]),
     )
     expect tom.send(asking) fails e and e.kind is :forbidden
-    expect standings(priya).is_empty()
+    expect rounds(priya).is_empty()
     grace.send(asking)
-    expect standings(priya) == List.filled(29, Standing.asked) and standings(sam) == [:asked]
+    expect rounds(priya) == List.filled_by(29, i => "{i + 1} asked") and rounds(sam) == ["7 asked"]
   })
 }
 
@@ -238,8 +232,8 @@ test "when two coordinators' sends share a request, one is made whole and the ot
         () => grace.post_call(Server.pledges.ask(edith_id, in_march(priya_id, [7, 11]))),
         () => hal.post_call(Server.pledges.ask(edith_id, in_march(priya_id, [9, 11, 13]))),
       )
-      asked = priya.send(Server.plans.mine()).map(plan => date_of(plan.day).day)
-      expect asked == [7, 11] or asked == [9, 11, 13]
+      asked = rounds(priya)
+      expect asked == ["7 asked", "11 asked"] or asked == ["9 asked", "11 asked", "13 asked"]
       wait(20s)
       expect since.outgoing_calls("MAIL").size == 1
     })
@@ -263,8 +257,8 @@ test "yes to all pledges no day that has passed, wasn't asked or is someone else
     expect edith.send(yes_to_all(edith_id, [3])) fails e and e.kind is :forbidden
     expect priya.send(yes_to_all(edith_id, [1, 2, 3, 4, 5])).map(day => date_of(day).day)
       == [1, 4, 5]
-    expect standings(priya) == [:unanswered, :pledged, :pledged]
-    expect standings(sam) == [:asked, :asked]
+    expect rounds(priya) == ["1 unanswered", "2 pledged", "3 pledged"]
+    expect rounds(sam) == ["3 asked", "4 asked"]
   })
 }
 
@@ -272,10 +266,10 @@ test "yes to all accepts a day that was called off and then asked for again" {
   play(() => {
     Trip { grace, edith_id, priya, priya_id, .. } = the_trip()
     grace.send(request(edith_id, priya_id, march(7)))
-    grace.send(Server.pledges.call_off(first_id(priya)))
+    grace.send(Server.pledges.call_off(id_on(priya, 7)))
     grace.send(request(edith_id, priya_id, march(7)))
     expect priya.send(yes_to_all(edith_id, [7])).is_empty()
-    expect standings(priya) == [:called_off, :pledged]
+    expect rounds(priya) == ["7 called_off", "7 pledged"]
   })
 }
 
@@ -283,15 +277,15 @@ test "when a resident pauses or leaves as a volunteer says yes to all, nothing s
   play(() => {
     Trip { grace, edith, edith_id, priya, priya_id, .. } = the_trip()
     grace.send(Server.pledges.ask(edith_id, in_march(priya_id, [7, 11])))
-    (ending, left) = each(
-      (Server.residents.pause(edith_id), List.filled(2, Standing.called_off)),
-      (Server.residents.remove(edith_id), List<Standing>()),
+    (ending, left) = each<(calls.ExportCall<()>, List<Text>)>(
+      (Server.residents.pause(edith_id), ["7 called_off", "11 called_off"]),
+      (Server.residents.remove(edith_id), []),
     )
 
     simulate(only: [], () => {
       (refused, _) =
         tasks.all(() => priya.send(yes_to_all(edith_id, [7, 11])), () => edith.post_call(ending))
-      expect refused.size is 0 | 2 and standings(priya) == left
+      expect refused.size is 0 | 2 and rounds(priya) == left
     })
   })
 }

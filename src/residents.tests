@@ -3,7 +3,7 @@ import test_tabs { css, open_tab }
 import server/scenarios { TestClient, becomes_true, checkpoint, kill, start, wait }
 import ./account { join_by_form, joined, signed_in }
 import ./doors
-import ./helpers { details_of, february, march, resident, restart, volunteer }
+import ./helpers { details_of, february, march, resident, restart, rounds, volunteer }
 import ./main { play }
 import ./my_visits
 import ./people { invited }
@@ -121,7 +121,7 @@ test "coordinators pause and resume for a disabled resident, but change nothing 
     expect not tab.is_visible("Change details")
     tab.click("Pause visits")
     wait(20s)
-    expect tom.send(Server.plans.mine()).map(plan => plan.standing) == [:called_off]
+    expect rounds(tom) == ["3 called_off"]
     [mail] = since.outgoing_calls("MAIL tom@example.com") else panic("Tom gets one mail")
     expect mail.body.starts_with("You're no longer needed for a visit on Wednesday, March 3.")
     tab.visit("/board")
@@ -130,7 +130,7 @@ test "coordinators pause and resume for a disabled resident, but change nothing 
 
     hal.open_tab("/residents/{id}").click("Resume visits")
     expect not tom.send(Server.doors.one(id)).door.is_paused
-    expect tom.send(Server.plans.mine()).map(plan => plan.standing) == [:called_off]
+    expect rounds(tom) == ["3 called_off"]
   })
 }
 
