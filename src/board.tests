@@ -2,8 +2,8 @@ import test_tabs { BrowserTab, css }
 import server/scenarios { TestClient, becomes_true, kill, start }
 import ./account { signed_in }
 import ./helpers {
-  Trip, april, away, february, id_on, knock, march, may, pass_days, request, resident, restart,
-  trip_with_one_visit, visit, volunteer,
+  Trip, april, away, days_in, february, id_on, knock, march, may, pass_days, request, resident,
+  restart, the_short_trip, the_trip, trip_with_one_visit, visit, volunteer,
 }
 import ./main { play }
 import ./people
@@ -12,34 +12,18 @@ import ./residents
 
 with scenarios
 
-data Street {
-  grace: TestClient,
-  edith: TestClient,
-  edith_id: Text,
-  tom: TestClient,
-  tom_id: Text,
-  priya: TestClient,
-  priya_id: Text,
-}
-
-// Edith is happy to go 7 days. Her only regular is Tom, who's away from March 10 to 21.
-fn street() -> Street {
-  ((edith, edith_id), (tom, tom_id), (priya, priya_id)) =
-    (resident("Edith"), volunteer("Tom"), volunteer("Priya"))
-  tom.send(visit(edith_id, february(27)))
-  tom.send(away(march(10), march(21)))
-  Street { grace: signed_in("admin"), edith, edith_id, tom, tom_id, priya, priya_id }
-}
-
 fn gaps_in(tab: BrowserTab) -> List<Text> { tab.texts(css(".gap .when")) }
 
-// The gaps as a coordinator reads them on the board.
-fn shown_gaps() -> List<Text> {
+data Warnings { gaps: List<Text> = [], thin: List<Text> = [] }
+
+// Both kinds of card, as a coordinator reads them on the board.
+fn shown_warnings() -> Warnings {
   tab = signed_in("admin").open_tab("/")
-  gaps = gaps_in(tab)
-  expect gaps.is_empty() == tab.is_visible("There are no gaps ahead.")
+  shown = Warnings { gaps: gaps_in(tab), thin: tab.texts(css(".thin .when")) }
+  expect shown.gaps.is_empty() == tab.is_visible("There are no gaps ahead.")
+  expect shown.thin.is_empty() != tab.is_visible("Cover is thin")
   tab.close()
-  gaps
+  shown
 }
 
 const whole_trip = "Mar 10 – Mar 21 · 12 days unseen"
@@ -47,52 +31,52 @@ const whole_trip = "Mar 10 – Mar 21 · 12 days unseen"
 test "a gap stays until a pledge breaks it up enough, and returns if that's taken back"
     with test_tabs {
   play(() => {
-    Street { grace, edith_id, priya, priya_id, .. } = street()
+    Trip { grace, edith_id, priya, priya_id, .. } = the_short_trip()
     grace.send(request(edith_id, priya_id, march(16)))
-    expect shown_gaps() == [whole_trip]
+    expect shown_warnings().gaps == [whole_trip]
 
     priya.send(Server.pledges.make(edith_id, march(13)))
-    expect shown_gaps() == ["Mar 14 – Mar 21 · 8 days unseen"]
+    expect shown_warnings().gaps == ["Mar 14 – Mar 21 · 8 days unseen"]
 
     asked = id_on(priya, 16)
     priya.send(Server.pledges.accept(asked))
     restart()
-    expect shown_gaps().is_empty()
+    expect shown_warnings().gaps.is_empty()
 
     priya.send(Server.pledges.back_out(asked))
     priya.send(away(march(13), march(13)))
-    expect shown_gaps() == [whole_trip]
+    expect shown_warnings().gaps == [whole_trip]
   })
 }
 
 test "a pledge that isn't kept opens the whole gap again, until a visit is logged" with test_tabs {
   play(() => {
-    Street { edith_id, priya, .. } = street()
+    Trip { edith_id, priya, .. } = the_short_trip()
     priya.send(Server.pledges.make(edith_id, march(15)))
     pass_days(14)
-    expect shown_gaps().is_empty()
+    expect shown_warnings().gaps.is_empty()
     pass_days(1)
-    expect shown_gaps() == [whole_trip]
+    expect shown_warnings().gaps == [whole_trip]
     priya.send(knock(edith_id, march(16)))
-    expect shown_gaps() == [whole_trip]
+    expect shown_warnings().gaps == [whole_trip]
     priya.send(visit(edith_id, march(16)))
-    expect shown_gaps().is_empty()
+    expect shown_warnings().gaps.is_empty()
   })
 }
 
 test "a resident stays flagged once their only regular has been gone for a month" with test_tabs {
   play(() => {
-    street().tom.send(away(march(22), march(31)))
+    the_short_trip().tom.send(away(march(22), march(31)))
     pass_days(28)
-    expect shown_gaps() == ["Mar 10 – Mar 31 · 22 days unseen"]
+    expect shown_warnings().gaps == ["Mar 10 – Mar 31 · 22 days unseen"]
     pass_days(1)
-    expect shown_gaps() == ["From Feb 28 onward"]
+    expect shown_warnings().gaps == ["From Feb 28 onward"]
   })
 }
 
 test "nobody counts on a volunteer who has left, or on their pledges" with test_tabs {
   play(() => {
-    Street { grace, edith_id, tom, tom_id, .. } = street()
+    Trip { grace, edith_id, tom, tom_id, .. } = the_short_trip()
     tom.send(Server.pledges.make(edith_id, march(5)))
     grace.send(
       each(Server.people.set_disabled(tom_id, true), Server.people.set_role(tom_id, :resident))
@@ -108,7 +92,7 @@ test "nobody counts on a volunteer who has left, or on their pledges" with test_
 
 test "a resident who also volunteers can't close their own gap" with test_tabs {
   play(() => {
-    Street { grace, edith, edith_id, .. } = street()
+    Trip { grace, edith, edith_id, .. } = the_short_trip()
     grace.send(Server.people.set_role(edith_id, :volunteer))
     (client, attempt, opening) = each(
       (copy edith, visit(edith_id, march(1)), ""),
@@ -117,18 +101,18 @@ test "a resident who also volunteers can't close their own gap" with test_tabs {
     )
 
     reply = client.post_call(attempt)
-    expect shown_gaps() == [whole_trip]
+    expect shown_warnings().gaps == [whole_trip]
     expect reply.text_at("message") == "{opening}Nobody can be their own visitor."
   })
 }
 
 test "a resident who also volunteers isn't offered as their own visitor" with test_tabs {
   play(() => {
-    Street { grace, edith, edith_id, .. } = street()
+    Trip { grace, edith, edith_id, .. } = the_short_trip()
     grace.send(Server.people.set_role(edith_id, :volunteer))
     tab = grace.open_tab("/")
     tab.click("Ask a volunteer")
-    expect tab.texts(css(".choices label > span")) == ["Coordinator", "Priya", "Tom"]
+    expect tab.texts(css(".choices label > span")) == ["Coordinator", "Priya", "Sam", "Tom"]
 
     hers = edith.open_tab("/residents/{edith_id}")
     expect hers.texts(css("main > header button")).is_empty()
@@ -139,7 +123,7 @@ test "a resident who also volunteers isn't offered as their own visitor" with te
 
 test "an open board follows a resident's pause" with test_tabs {
   play(() => {
-    Street { grace, edith, edith_id, .. } = street()
+    Trip { grace, edith, edith_id, .. } = the_short_trip()
     tab = grace.open_tab("/")
     edith.send(Server.residents.pause(edith_id))
     expect becomes_true(5s, () => gaps_in(tab).is_empty())
@@ -150,7 +134,7 @@ test "an open board follows a resident's pause" with test_tabs {
 
 test "the board's totals and lists add up" with test_tabs {
   play(() => {
-    Street { grace, edith_id, tom, priya, priya_id, .. } = street()
+    Trip { grace, edith_id, tom, priya, priya_id, .. } = the_short_trip()
     ((_, ada), (bea, bea_id), (_, cal)) = (resident("Ada", 2), resident("Bea"), resident("Cal", 30))
     for id in [copy ada, copy bea_id, cal] { tom.send(visit(id, february(20))) }
     priya.send(visit(ada, february(26)))
@@ -174,7 +158,7 @@ test "the board's totals and lists add up" with test_tabs {
 
 test "an unanswered knock is worth checking on, until a later day's visit" with test_tabs {
   play(() => {
-    Street { grace, edith_id, priya, .. } = street()
+    Trip { grace, edith_id, priya, .. } = the_short_trip()
     priya.send(knock(edith_id, march(1)))
     tab = grace.open_tab("/")
     expect tab.texts(css(".worrying .badges")) == ["No answer Mar 1 One visitor"]
@@ -191,7 +175,7 @@ test "an unanswered knock is worth checking on, until a later day's visit" with 
 
 test "only a coordinator sees the board" {
   play(() => {
-    Street { edith, tom, .. } = street()
+    Trip { edith, tom, .. } = the_short_trip()
     for other in [edith, tom] {
       expect other.send(Server.board.get()) fails e and e.kind is :forbidden
     }
@@ -201,13 +185,13 @@ test "only a coordinator sees the board" {
 test "a coordinator asks for the suggested day, and the gap closes when it's pledged"
     with test_tabs {
   play(() => {
-    Street { grace, edith_id, priya, .. } = street()
+    Trip { grace, edith_id, priya, .. } = the_short_trip()
     grace.send(Server.pledges.make(edith_id, march(2)))
     tab = grace.open_tab("/")
     tab.click("Ask a volunteer")
-    expect tab.value("Day 1") == "2027-03-15"
+    expect days_in(tab) == [15]
     expect tab.texts(css(".choices label"))
-      == ["Priya 0 pledges", "Coordinator 1 pledge", "Tom Away that day"]
+      == ["Priya 0 pledges", "Sam 0 pledges", "Coordinator 1 pledge", "Tom Away that day"]
     tab.type("Day 1", "2027-03-18")
     expect tab.is_visible("These days wouldn't be enough.")
     tab.type("Day 1", "2027-03-17")
@@ -224,16 +208,6 @@ test "a coordinator asks for the suggested day, and the gap closes when it's ple
 
 // ## Thin cover
 
-// Both kinds of card, as a coordinator reads them on the board.
-fn shown_warnings() -> List<Text> {
-  tab = signed_in("admin").open_tab("/")
-  thin = tab.texts(css(".thin .when"))
-  expect thin.is_empty() != tab.is_visible("Cover is thin")
-  warnings = gaps_in(tab) + thin
-  tab.close()
-  warnings
-}
-
 const rest_of_trip = "Mar 8 – Mar 27 · 20 days uncovered"
 
 test "once a stand-in has been, the rest of a trip is thin cover until the resident pauses"
@@ -248,10 +222,10 @@ test "once a stand-in has been, the rest of a trip is thin cover until the resid
     tab.close()
 
     pass_days(18)
-    expect shown_warnings() == [rest_of_trip]
+    expect shown_warnings() == Warnings { thin: [rest_of_trip] }
     expect signed_in("admin").send(Server.board.one(edith_id)).door.is_overdue
     signed_in("Edith").send(Server.residents.pause(edith_id))
-    expect shown_warnings().is_empty()
+    expect shown_warnings() == Warnings {}
   })
 }
 
@@ -260,7 +234,8 @@ test "a visit two days after a pledge is a stand-in's, and one three days after 
   play(() => {
     day = each(9, 10)
     _ = trip_with_one_visit(day)
-    expect shown_warnings() == if day == 9 { ["Mar 10 – Mar 27 · 18 days uncovered"] } else { [] }
+    expect shown_warnings()
+      == Warnings { thin: if day == 9 { ["Mar 10 – Mar 27 · 18 days uncovered"] } else { [] } }
   })
 }
 
@@ -268,7 +243,8 @@ test "a gap within a longer stretch has a card of each kind" with test_tabs {
   play(() => {
     Trip { grace, priya, .. } = trip_with_one_visit(7)
     priya.send(away(march(15), march(20)))
-    expect shown_warnings() == ["Mar 15 – Mar 20 · 6 days unseen", rest_of_trip]
+    expect shown_warnings()
+      == Warnings { gaps: ["Mar 15 – Mar 20 · 6 days unseen"], thin: [rest_of_trip] }
     expect grace.open_tab("/").texts(css(".stats dd"))[..2] == ["1", "1"]
   })
 }
@@ -280,17 +256,16 @@ test "days that have passed count toward thin cover, though the regular was home
     (first, last) = each((1, 7), (2, 7), (1, 10))
     tom.send(away(march(first), march(last)))
     if first == 2 {
-      expect shown_warnings().is_empty()
+      expect shown_warnings() == Warnings {}
       pass_days(1)
     }
 
-    expect shown_warnings() == [
-      if last == 7 {
-        "Feb 24 – Mar 7 · 12 days uncovered"
+    expect shown_warnings()
+      == if last == 7 {
+        Warnings { thin: ["Feb 24 – Mar 7 · 12 days uncovered"] }
       } else {
-        "Mar 1 – Mar 10 · 10 days unseen"
-      },
-    ]
+        Warnings { gaps: ["Mar 1 – Mar 10 · 10 days unseen"] }
+      }
   })
 }
 
@@ -376,7 +351,7 @@ fn columns(tab: BrowserTab, lane: Str, tip: Str) -> Text {
 
 test "the timeline puts visits, time away, pledges and gaps on their days" with test_tabs {
   play(() => {
-    Street { grace, edith_id, priya, priya_id, .. } = street()
+    Trip { grace, edith_id, priya, priya_id, .. } = the_short_trip()
     priya.send(Server.pledges.make(edith_id, march(11)))
     grace.send(request(edith_id, priya_id, march(17)))
     tab = grace.open_tab("/")
@@ -394,6 +369,7 @@ test "the timeline puts visits, time away, pledges and gaps on their days" with 
     expect tab.texts(css(".lane[aria-label] .who")) == [
       "Coordinator Nobody's only visitor",
       "Priya Nobody's only visitor",
+      "Sam Nobody's only visitor",
       "Tom Only visitor to Edith",
     ]
     expect columns(tab, "Tom", "Tom is away: Mar 10 – Mar 21") == "17 / span 12"
@@ -402,7 +378,7 @@ test "the timeline puts visits, time away, pledges and gaps on their days" with 
 
 test "an Asked dot is on its day, and covers no bar's label nor another dot" with test_tabs {
   play(() => {
-    Trip { grace, edith_id, priya_id, sam, .. } = helpers.the_trip()
+    Trip { grace, edith_id, priya_id, sam, .. } = the_trip()
     for day in [2, 5] { grace.send(request(edith_id, priya_id, march(day))) }
     sam.send(Server.pledges.make(edith_id, march(2)))
     tab = grace.open_tab(each("/", "/residents/{edith_id}"))
@@ -423,7 +399,7 @@ test "an Asked dot is on its day, and covers no bar's label nor another dot" wit
 
 test "a resident's timeline shows where their regulars' trips overlap" with test_tabs {
   play(() => {
-    Street { grace, edith_id, priya, .. } = street()
+    Trip { grace, edith_id, priya, .. } = the_short_trip()
     priya.send(visit(edith_id, march(1)))
     priya.send(away(march(19), march(25)))
     tab = grace.open_tab("/residents/{edith_id}")
@@ -454,7 +430,7 @@ test "trips that overlap are drawn as one bar" with test_tabs {
 
 test "a coordinator calls off a pledge, and its gap returns" with test_tabs {
   play(() => {
-    Street { grace, edith_id, priya, .. } = street()
+    Trip { grace, edith_id, priya, .. } = the_short_trip()
     hers = priya.open_tab("/residents/{edith_id}")
     hers.click("Pledge a visit")
     hers.type("Day", "2027-03-15")

@@ -1,5 +1,6 @@
 // The people whom the scenes are about. A scene starts on Monday, March 1, 2027.
 import calls { ExportCall }
+import test_tabs { BrowserTab, css }
 import time
 import server/scenarios { TestClient, kill, move_clock, start }
 import ../share/days { date_of }
@@ -78,6 +79,13 @@ pub fn away(first: time.Date, last: time.Date) -> ExportCall<()> {
   Server.time_away.add(Dates { first, last })
 }
 
+// The days in the fields of "Ask a volunteer", which all have to be in March.
+pub fn days_in(tab: BrowserTab) -> List<Int> {
+  List.filled_by(tab.count(css(".planned-day")), i => {
+    tab.value("Day {i + 1}").strip_prefix("2027-03-")?.to_int() else panic("it isn't in March")
+  })
+}
+
 pub data Trip {
   grace: TestClient,
   edith: TestClient,
@@ -90,16 +98,26 @@ pub data Trip {
   sam_id: Text,
 }
 
-// Edith is happy to go 3 days. Tom visited her on March 1, unasked, and is away from March 4 to 27.
-pub fn the_trip() -> Trip {
-  ((edith, edith_id), (tom, tom_id)) = (resident("Edith", 3), volunteer("Tom"))
+// Edith's only regular is Tom, who last visited her unasked and is going away.
+fn trip_with(interval: Int, last_visit: time.Date, leaves: time.Date, last_away: time.Date) -> Trip {
+  ((edith, edith_id), (tom, tom_id)) = (resident("Edith", interval), volunteer("Tom"))
   ((priya, priya_id), (sam, sam_id)) = (volunteer("Priya"), volunteer("Sam"))
-  tom.send(visit(edith_id, march(1)))
-  tom.send(away(march(4), march(27)))
+  tom.send(visit(edith_id, last_visit))
+  tom.send(away(leaves, last_away))
   Trip { grace: signed_in("admin"), edith, edith_id, tom, tom_id, priya, priya_id, sam, sam_id }
 }
 
-// Priya pledges March 7, and visits on the day that's given, which is then today.
+// Edith is happy to go 3 days, so this trip needs six visits.
+pub fn the_trip() -> Trip {
+  trip_with(interval: 3, last_visit: march(1), leaves: march(4), last_away: march(27))
+}
+
+// Edith is happy to go 7 days, so one visit is enough for this one.
+pub fn the_short_trip() -> Trip {
+  trip_with(interval: 7, last_visit: february(27), leaves: march(10), last_away: march(21))
+}
+
+// On the long trip, Priya pledges March 7, and visits on the day that's given, which is then today.
 pub fn trip_with_one_visit(day: Int) -> Trip {
   trip = the_trip()
   trip.priya.send(Server.pledges.make(trip.edith_id, march(7)))

@@ -10,8 +10,8 @@ import ./account
 import ./board
 import ./door_calls
 import ./helpers {
-  Trip, away, february, id_on, in_march, knock, march, pass_days, remove_latest_call, request,
-  rounds, the_trip, visit,
+  Trip, away, days_in, february, id_on, in_march, knock, march, pass_days, remove_latest_call,
+  request, rounds, the_trip, visit,
 }
 import ./main { play }
 import ./plans { Standing }
@@ -280,14 +280,6 @@ fn move_in(tab: BrowserTab, row: Str, new_day: Str) {
   tab.click("Move it")
 }
 
-// The days that the plan on the screen's gap card suggests.
-fn suggested(tab: BrowserTab) -> List<Text> {
-  tab.click(css(".gap > button"))
-  found = List.filled_by(tab.count(css(".planned-day")), i => tab.value("Day {i + 1}"))
-  tab.click("Cancel")
-  found
-}
-
 test "a request that's moved is listed once, on its new day, and the plan works round it"
     with test_tabs {
   play(() => {
@@ -311,7 +303,9 @@ test "a request that's moved is listed once, on its new day, and the plan works 
       "Asked Priya, Mar 7", "Asked Priya, Mar 10", "Asked Priya, Mar 15",
       "Asked Sam, Mar 19", "Asked Sam, Mar 23", "Asked Sam, Mar 25",
     ]
-    expect tab.count(css(".lane .is-asked")) == 6 and suggested(tab) == ["2027-03-12"]
+    expect tab.count(css(".lane .is-asked")) == 6
+    tab.click("Ask a volunteer")
+    expect days_in(tab) == [12]
   })
 }
 
@@ -334,7 +328,9 @@ test "a volunteer's move can open a gap, and moving it back closes that" with te
     expect not coming.any(row => row.contains("Mar 11"))
     wait(20s)
     expect overview.texts(css(".when")) == ["Mar 8 – Mar 11 · 4 days unseen"]
-    expect suggested(overview) == ["2027-03-09"]
+    overview.click("Ask a volunteer")
+    expect days_in(overview) == [9]
+    overview.click("Cancel")
 
     move_in(tab, "Fri, Mar 12 · Edith's house", "2027-03-11")
     wait(20s)

@@ -5,7 +5,7 @@ import server/scenarios { TestClient, becomes_true, checkpoint, wait }
 import ../share/days { date_of }
 import ./account { signed_in }
 import ./helpers {
-  Trip, away, february, id_on, march, pass_days, request, resident, rounds, the_trip,
+  Trip, away, days_in, february, id_on, march, pass_days, request, resident, rounds, the_trip,
   trip_with_one_visit, visit, volunteer,
 }
 import ./main { play }
@@ -22,13 +22,6 @@ fn open_plan(card: Str = ".gap") -> BrowserTab {
   tab = signed_in("admin").open_tab("/")
   tab.click(css("{card} > button"))
   tab
-}
-
-// The days in the dialog's fields, which all have to be in March.
-fn days_in(tab: BrowserTab) -> List<Int> {
-  List.filled_by(tab.count(css(".planned-day")), i => {
-    tab.value("Day {i + 1}").strip_prefix("2027-03-")?.to_int() else panic("it isn't in March")
-  })
 }
 
 fn verdict(tab: BrowserTab) -> Text { tab.texts(css("dialog .alert")).join(" ") }
