@@ -5,8 +5,8 @@ import server/scenarios {
 }
 import ./account { signed_in }
 import ./helpers {
-  Trip, details_of, find_id, id_on, in_march, knock, march, request, resident, restart, the_trip,
-  visit, volunteer,
+  Trip, away, details_of, find_id, id_on, in_march, knock, march, pass_days, request, resident,
+  restart, the_trip, visit, volunteer,
 }
 import ./main { play }
 import ./people
@@ -17,34 +17,34 @@ import ./time_zone
 
 with scenarios
 
-// The one mail that these steps bring Tom, or "" if there's none.
-fn mail_to_tom(steps: fn()) -> Text {
-  since = checkpoint()
-  steps()
-  wait(20s)
-  sent = since.outgoing_calls("MAIL tom@example.com")
-  expect sent.size <= 1
-  if sent.is_empty() { "" } else { last_as_reply(sent).body }
+// What each mail to someone says, apart from the link that it has to end with.
+fn texts_to(name: Str, since: Checkpoint) -> List<Text> {
+  since.outgoing_calls("MAIL {name}@example.com").map(sent => {
+    (text, link) = sent.body.replace("\r", "").cut_text("\n\nYour rounds have the rest: ")
+    expect link?.trim() == "https://app.example/rounds"
+    Text(text)
+  })
+}
+
+fn request_for(dates: [Str]) -> Text {
+  opening = "A coordinator asks if you could visit a neighbor on"
+  if dates is [only] { "{opening} {only}." } else { "{opening} these days:\n\n{dates.join("\n")}" }
+}
+
+fn calling_off(date: Str) -> Text { "You're no longer needed for a visit on {date}." }
+
+fn move_from(old_date: Str, new_date: Str) -> Text {
+  "A coordinator has moved your visit from {old_date} to {new_date}. The new day only counts as pledged once you say yes."
 }
 
 test "a volunteer is mailed a request, which doesn't name the resident" {
   play(() => {
     ((_, id), (_, tom_id), grace) = (resident("Edith"), volunteer("Tom"), signed_in("admin"))
-    text = mail_to_tom(() => grace.send(request(id, tom_id, march(9))))
-    expect text.contains("could visit a neighbor on Tuesday, March 9.")
-    expect text.contains("https://app.example/rounds") and not text.contains("Edith")
+    since = checkpoint()
+    grace.send(request(id, tom_id, march(9)))
+    wait(20s)
+    expect texts_to("tom", since) == [request_for(["Tuesday, March 9"])]
   })
-}
-
-// What a mail says before its link.
-fn request_for(dates: [Str]) -> Text {
-  "A coordinator asks if you could visit a neighbor on these days:\n\n{dates.join("\n")}"
-}
-
-fn before_link(body: Str) -> Text { body.replace("\r", "").cut_text("\n\nYour rounds").0 }
-
-fn texts_to(name: Str, since: Checkpoint) -> List<Text> {
-  since.outgoing_calls("MAIL {name}@example.com").map(sent => before_link(sent.body))
 }
 
 test "each volunteer gets one mail for a send, with their own days in order" {
@@ -57,9 +57,9 @@ test "each volunteer gets one mail for a send, with their own days in order" {
     wait(20s)
     expect since.outgoing_calls("MAIL").size == 2
     expect not since.outgoing_calls("MAIL").any(sent => sent.body.contains("Edith"))
-    expect since.outgoing_calls("MAIL priya@example.com").map(sent => before_link(sent.body))
+    expect texts_to("priya", since)
       == [request_for(["Sunday, March 7", "Thursday, March 11", "Monday, March 15"])]
-    expect since.outgoing_calls("MAIL sam@example.com").map(sent => before_link(sent.body))
+    expect texts_to("sam", since)
       == [request_for(["Friday, March 19", "Tuesday, March 23", "Thursday, March 25"])]
   })
 }
@@ -68,19 +68,16 @@ test "a volunteer is told when a pledge is called off, however that comes about"
   play(() => {
     ((edith, id), (tom, _), grace) = (resident("Edith"), volunteer("Tom"), signed_in("admin"))
     tom.send(Server.pledges.make(id, march(1)))
-    pledge_id = id_on(tom, 1)
-    text = mail_to_tom(() => match each("pause", "leave", "call off") {
+    since = checkpoint()
+    match each("pause", "leave", "call off") {
       "pause" => edith.send(Server.residents.pause(id))
       "leave" => edith.send(Server.residents.remove(id))
-      else => grace.send(Server.pledges.call_off(pledge_id))
-    })
+      else => grace.send(Server.pledges.call_off(id_on(tom, 1)))
+    }
 
-    expect text.starts_with("You're no longer needed for a visit on Monday, March 1.")
+    wait(20s)
+    expect texts_to("tom", since) == [calling_off("Monday, March 1")]
   })
-}
-
-fn move_from(old_date: Str, new_date: Str) -> Text {
-  "A coordinator has moved your visit from {old_date} to {new_date}. The new day only counts as pledged once you say yes."
 }
 
 test "a coordinator's move mails that volunteer both days, and doesn't name the resident" {
@@ -96,8 +93,7 @@ test "a coordinator's move mails that volunteer both days, and doesn't name the 
     wait(20s)
     sent = since.outgoing_calls("MAIL")
     expect sent.size == 1 and not sent[0].body.contains("Edith")
-    expect since.outgoing_calls("MAIL priya@example.com").map(it => before_link(it.body))
-      == [move_from("Thursday, March 11", "Wednesday, March 10")]
+    expect texts_to("priya", since) == [move_from("Thursday, March 11", "Wednesday, March 10")]
   })
 }
 
@@ -143,12 +139,8 @@ test "whoever ends a resident's visits, each volunteer who was expected gets one
     (ender, since) = (if is_herself { signed_in("Edith") } else { grace }, checkpoint())
     ender.send(if is_pause { Server.residents.pause(id) } else { Server.residents.remove(id) })
     wait(20s)
-    for (name, day) in [("tom", "Wednesday, March 3"), ("priya", "Saturday, March 6")] {
-      sent = since.outgoing_calls("MAIL {name}@example.com")
-      expect sent.size == 1
-      expect sent[0].body.starts_with("You're no longer needed for a visit on {day}.")
-      expect not sent[0].body.contains("Edith")
-    }
+    expect texts_to("tom", since) == [calling_off("Wednesday, March 3")]
+    expect texts_to("priya", since) == [calling_off("Saturday, March 6")]
   })
 }
 
@@ -157,7 +149,10 @@ test "a pause sends no mail about a visit that has just been made" {
     ((edith, id), (tom, _)) = (resident("Edith"), volunteer("Tom"))
     tom.send(Server.pledges.make(id, march(1)))
     tom.send(visit(id, march(1)))
-    expect mail_to_tom(() => edith.send(Server.residents.pause(id))) == ""
+    since = checkpoint()
+    edith.send(Server.residents.pause(id))
+    wait(20s)
+    expect texts_to("tom", since).is_empty()
   })
 }
 
@@ -165,10 +160,14 @@ test "a volunteer is told of a pause if a new zone brings back the day that they
   play(() => {
     ((edith, id), (tom, _), grace) = (resident("Edith"), volunteer("Tom"), signed_in("admin"))
     tom.send(Server.pledges.make(id, march(1)))
-    helpers.pass_days(1)
-    expect mail_to_tom(() => edith.send(Server.residents.pause(id))) == ""
-    text = mail_to_tom(() => grace.send(Server.time_zone.set("Pacific/Honolulu")))
-    expect text.starts_with("You're no longer needed for a visit on Monday, March 1.")
+    pass_days(1)
+    since = checkpoint()
+    edith.send(Server.residents.pause(id))
+    wait(20s)
+    expect texts_to("tom", since).is_empty()
+    grace.send(Server.time_zone.set("Pacific/Honolulu"))
+    wait(20s)
+    expect texts_to("tom", since) == [calling_off("Monday, March 1")]
   })
 }
 
@@ -185,12 +184,6 @@ fn late_texts_to(name: Str, within: Duration = 2m, steps: fn()) -> List<Text> {
   texts_to(name, since)
 }
 
-fn late_mail_to_tom(steps: fn()) -> List<Kind> {
-  late_texts_to("tom", steps).map(text => {
-    Kind.all.first_where(kind => text.starts_with(kind.opening)) else panic("not a notice")
-  })
-}
-
 test "a send that's held up lists only the days that are still asked and haven't passed" {
   play(() => {
     ((_, id), (tom, tom_id), grace) = (resident("Edith"), volunteer("Tom"), signed_in("admin"))
@@ -199,13 +192,11 @@ test "a send that's held up lists only the days that are still asked and haven't
       grace.send(Server.pledges.call_off(id_on(tom, 11)))
       tom.send(Server.pledges.accept(id_on(tom, 13)))
       tom.send(Server.pledges.back_out(id_on(tom, 14)))
-      helpers.pass_days(1)
+      pass_days(1)
     })
 
-    expect sent.sorted() == [
-      request_for(["Sunday, March 7", "Monday, March 15"]),
-      "You're no longer needed for a visit on Thursday, March 11.",
-    ]
+    expect sent.sorted()
+      == [request_for(["Sunday, March 7", "Monday, March 15"]), calling_off("Thursday, March 11")]
   })
 }
 
@@ -217,12 +208,12 @@ test "a notice that an earlier version queued is still sent for its day" {
 test "a request that's held up isn't sent once the resident has paused" {
   play(() => {
     ((edith, id), (_, tom_id), grace) = (resident("Edith"), volunteer("Tom"), signed_in("admin"))
-    sent = late_mail_to_tom(() => {
+    sent = late_texts_to("tom", () => {
       grace.send(request(id, tom_id, march(9)))
       edith.send(Server.residents.pause(id))
     })
 
-    expect sent == [:called_off]
+    expect sent == [calling_off("Tuesday, March 9")]
   })
 }
 
@@ -231,13 +222,13 @@ test "a calling off that's held up isn't sent once that same visit is on again" 
     ((edith, id), (_, walter), (tom, _)) = (resident("Edith"), resident("Walter"), volunteer("Tom"))
     tom.send(Server.pledges.make(id, march(9)))
     door = each(copy id, walter)
-    sent = late_mail_to_tom(() => {
+    sent = late_texts_to("tom", () => {
       edith.send(Server.residents.pause(id))
       edith.send(Server.residents.resume(id))
       tom.send(Server.pledges.make(door, march(9)))
     })
 
-    expect sent.has(:called_off) == (door != id)
+    expect sent == if door == id { [] } else { ["{ninth_is_off} {ninth_has_another}"] }
   })
 }
 
@@ -248,15 +239,15 @@ test "a move that's held up leaves out a day that has passed, and isn't sent if 
     wait(20s)
     (new_day, sent_on, text) = each(
       (12, 11, some(move_from("Thursday, March 11", "Friday, March 12"))),
-      (12, 12, some(Text("A coordinator asks if you could visit a neighbor on Friday, March 12."))),
+      (12, 12, some(request_for(["Friday, March 12"]))),
       (12, 13, none),
-      (10, 11, some(Text("You're no longer needed for a visit on Thursday, March 11."))),
+      (10, 11, some(calling_off("Thursday, March 11"))),
     )
 
-    helpers.pass_days(9)
+    pass_days(9)
     sent = late_texts_to("tom", () => {
       grace.send(Server.pledges.move(id_on(tom, 11), march(new_day)))
-      helpers.pass_days(sent_on - 10)
+      pass_days(sent_on - 10)
     })
 
     expect sent.size <= 1 and sent.first() == text
@@ -283,10 +274,10 @@ test "a move that's held up leaves out a day of which it's no longer true" {
       "accept" => [move_from("Thursday, March 11", "Friday, March 12")]
       "move on" => [
         move_from("Friday, March 12", "Saturday, March 13"),
-        "You're no longer needed for a visit on Thursday, March 11.",
+        calling_off("Thursday, March 11"),
       ]
       "move back" => [move_from("Friday, March 12", "Thursday, March 11")]
-      else => ["A coordinator asks if you could visit a neighbor on Friday, March 12."]
+      else => [request_for(["Friday, March 12"])]
     }
 
     expect sent.sorted() == expected
@@ -300,7 +291,7 @@ test "mail that's held up agrees with the volunteer's rounds when it's sent" (st
   set_time_limit(3m)
   play(() => {
     ((edith, id), (tom, tom_id), grace) = (resident("Edith"), volunteer("Tom"), signed_in("admin"))
-    sent = late_mail_to_tom(() => {
+    sent = late_texts_to("tom", () => {
       grace.send(request(id, tom_id, march(2)))
       for step in steps {
         latest = id_on(tom, 2)
@@ -313,8 +304,8 @@ test "mail that's held up agrees with the volunteer's rounds when it's sent" (st
             edith.send(Server.residents.pause(id))
             edith.send(Server.residents.resume(id))
           }
-          :go_away => _ = tom.post_call(helpers.away(march(2), march(3)))
-          :pass_a_day => helpers.pass_days(1)
+          :go_away => _ = tom.post_call(away(march(2), march(3)))
+          :pass_a_day => pass_days(1)
         }
       }
     })
@@ -322,8 +313,10 @@ test "mail that's held up agrees with the volunteer's rounds when it's sent" (st
     standings = tom.send(Server.plans.mine()).map(plan => plan.standing)
     is_expected = standings.any(standing => standing is :asked | :pledged)
     is_to_come = steps.count(step => step is :pass_a_day) <= 1
-    expect sent.has(:asked) == standings.has(:asked)
-    expect sent.has(:called_off) == (standings.has(:called_off) and is_to_come and not is_expected)
+    (is_wanted, is_off) = (request_for(["Tuesday, March 2"]), calling_off("Tuesday, March 2"))
+    expect sent.all(text => text == is_wanted or text == is_off)
+    expect sent.has(is_wanted) == standings.has(:asked)
+    expect sent.has(is_off) == (standings.has(:called_off) and is_to_come and not is_expected)
   })
 }
 
@@ -345,7 +338,7 @@ test "after any moves, one visit is listed, and mail that was held up agrees wit
           :by_grace(day) => _ = grace.post_call(Server.pledges.move(shown, march(day)))
           :by_tom(day) => _ = tom.post_call(Server.pledges.move(shown, march(day)))
           :accept => _ = tom.post_call(Server.pledges.accept(shown))
-          :pass_a_day => helpers.pass_days(1)
+          :pass_a_day => pass_days(1)
         }
       }
     })
@@ -493,7 +486,7 @@ test "a mail frees a day outright only if the volunteer's rounds have nothing le
           :pause(door) => (copy doors[door].0, Server.residents.pause(doors[door].1))
           :leave(door) => (copy doors[door].0, Server.residents.remove(doors[door].1))
           :pass_a_day => {
-            helpers.pass_days(1)
+            pass_days(1)
             today += 1
             continue
           }
@@ -523,7 +516,7 @@ test "a calling off or a move is sent however late the relay is back, unless its
     priya.send(Server.pledges.make(edith_id, march(20)))
     (pausing, moving) =
       (Server.residents.pause(edith_id), Server.pledges.move(id_on(priya, 20), march(18)))
-    is_off: List<Text> = ["You're no longer needed for a visit on Saturday, March 20."]
+    is_off: List<Text> = [calling_off("Saturday, March 20")]
     is_moved: List<Text> = [move_from("Saturday, March 20", "Thursday, March 18")]
     (client, change, outage, has_restart, expected) = each(
       (copy edith, copy pausing, 70h, false, copy is_off),
