@@ -75,6 +75,10 @@ pub fn id_on(visitor: TestClient, day: Int) -> Text {
   find_id(visitor, day) else panic("none that day")
 }
 
+pub fn move(visitor: TestClient, from: Int, to: Int) -> ExportCall<()> {
+  Server.pledges.move(id_on(visitor, from), march(to))
+}
+
 pub fn away(first: time.Date, last: time.Date) -> ExportCall<()> {
   Server.time_away.add(Dates { first, last })
 }

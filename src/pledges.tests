@@ -1,10 +1,11 @@
 import tasks
 import server/scenarios { TestClient, checkpoint, wait }
 import ./account { signed_in }
+import ./board
 import ./doors
 import ./helpers {
-  Trip, away, february, id_on, in_march, knock, march, pass_days, request, resident, rounds,
-  the_trip, visit, volunteer,
+  Trip, away, february, id_on, in_march, knock, march, move, pass_days, remove_latest_call, request,
+  resident, rounds, the_trip, visit, volunteer,
 }
 import ./main { play }
 import ./people { invited }
@@ -170,6 +171,59 @@ test "when a resident pauses as a volunteer accepts, the pause wins" {
       )
       expect rounds(tom) == ["9 called_off"]
     })
+  })
+}
+
+// ## A day on which they've already been
+
+test "nobody is moved to, asked for or pledged for a day on which they've logged a visit there" {
+  play(() => {
+    Trip { grace, edith_id, tom, tom_id, priya, priya_id, .. } = the_trip()
+    tom.send(Server.pledges.make(edith_id, march(3)))
+    (since, pledging) = (checkpoint(), Server.pledges.make(edith_id, march(1)))
+    asking = Server.pledges.ask(edith_id, in_march(priya_id, [7]) + in_march(tom_id, [1]))
+    (client, call, reason) = each(
+      (copy grace, move(tom, 3, 1), "They've already logged a visit there that day."),
+      (copy tom, move(tom, 3, 1), "You've already logged a visit there that day."),
+      (copy tom, copy pledging, "You've already logged a visit there that day."),
+      (
+        copy grace,
+        asking,
+        "Nobody was asked. Tom, March 1: They've already logged a visit there that day.",
+      ),
+    )
+
+    expect client.send(call) fails e and e.message == reason
+    wait(20s)
+    expect rounds(tom) == ["3 pledged"] and rounds(priya).is_empty()
+    expect since.outgoing_calls("MAIL").is_empty()
+    forecast = grace.send(Server.board.one(edith_id))
+    expect forecast.gaps == [Span { first: march(4).day_number(), last: march(27).day_number() }]
+    expect forecast.thin.is_empty()
+
+    tom.send(remove_latest_call(tom, edith_id))
+    tom.send(pledging)
+    expect rounds(tom) == ["1 pledged", "3 pledged"]
+  })
+}
+
+test "a yes that comes after the visit was logged makes no new pledge, and undoes no old one" {
+  play(() => {
+    Trip { grace, edith_id, priya, priya_id, .. } = the_trip()
+    grace.send(Server.pledges.ask(edith_id, in_march(priya_id, [1, 7])))
+    (accepting, had_pledged) = (Server.pledges.accept(id_on(priya, 1)), each(false, true))
+    if had_pledged { priya.send(accepting) }
+    priya.send(visit(edith_id, march(1)))
+
+    reply = priya.post_call(accepting)
+    expect reply.contains("You've already logged a visit there that day.") != had_pledged
+    shown = [march(1).day_number(), march(7).day_number()]
+    expect priya.send(Server.pledges.accept_all(edith_id, shown)).size
+      == if had_pledged { 0 } else { 1 }
+    expect rounds(priya) == ["1 kept", "7 pledged"]
+
+    priya.send(remove_latest_call(priya, edith_id))
+    expect rounds(priya)[0] == if had_pledged { "1 pledged" } else { "1 asked" }
   })
 }
 

@@ -2,8 +2,11 @@ import tasks
 import test_tabs { css, open_tab }
 import server/scenarios { TestClient, becomes_true, checkpoint, kill, start, wait }
 import ./account { join_by_form, joined, signed_in }
+import ./door_calls
 import ./doors
-import ./helpers { details_of, february, march, resident, restart, rounds, volunteer }
+import ./helpers {
+  details_of, february, knock, march, pass_days, resident, restart, rounds, visit, volunteer,
+}
 import ./main { play }
 import ./my_visits
 import ./people { invited }
@@ -103,6 +106,31 @@ test "a resident who becomes a volunteer can still pause their own visits" with 
   })
 }
 
+test "a coordinator adds a resident, pauses their visits, and takes them off" with test_tabs {
+  play(() => {
+    tab = signed_in("admin").open_tab("/residents")
+    tab.click("Add a resident")
+    tab.type(test_tabs.role(:field, "Name"), "Walter")
+    tab.type(test_tabs.role(:field, "Address"), "9 Elm Row")
+    tab.click("Add")
+    tab.click("Pause visits")
+    expect tab.is_visible("Walter has paused their visits. Please don't call for now.")
+    tab.click("Take off the board")
+    tab.click("Delete")
+    expect tab.is_visible("Nobody has asked for visits yet.")
+  })
+}
+
+test "a resident who leaves and comes back has no old calls" {
+  play(() => {
+    ((edith, id), (tom, _)) = (resident("Edith"), volunteer("Tom"))
+    tom.send(visit(id, march(1)))
+    edith.send(Server.residents.remove(id))
+    edith.send(Server.residents.ask_for_visits(details_of("Edith")))
+    expect tom.send(Server.door_calls.at_door(id)).is_empty()
+  })
+}
+
 // ## A resident whose account is disabled
 
 test "coordinators pause and resume for a disabled resident, but change nothing else"
@@ -110,7 +138,7 @@ test "coordinators pause and resume for a disabled resident, but change nothing 
   play(() => {
     ((_, id), (tom, _)) = (resident("Edith"), volunteer("Tom"))
     (grace, (hal, _)) = (signed_in("admin"), invited("Hal", :coordinator))
-    tom.send(helpers.knock(id, february(28)))
+    tom.send(knock(id, february(28)))
     tom.send(Server.pledges.make(id, march(3)))
     grace.send(Server.people.set_disabled(id, true))
     expect tom.send(Server.residents.pause(id)) fails e and e.kind is :forbidden
@@ -195,7 +223,7 @@ test "a resident who pauses on top of a coordinator's pause makes it their own" 
     grace.send(Server.people.set_disabled(id, true))
     grace.send(Server.residents.pause(id))
     grace.send(Server.people.set_disabled(id, false))
-    helpers.pass_days(1)
+    pass_days(1)
     signed_in("Edith").send(Server.residents.pause(id))
     grace.send(Server.people.set_disabled(id, true))
     expect is_refused(grace, Server.residents.resume(id))
@@ -263,7 +291,7 @@ test "whatever is done to an account, each pause is decided by whom the rules sa
           is_promoted = not is_promoted
           grace.send(Server.people.set_role(id, if is_promoted { :coordinator } else { :resident }))
         }
-        :pass_a_day => helpers.pass_days(1)
+        :pass_a_day => pass_days(1)
         :restart => restart()
       }
 
