@@ -30,6 +30,7 @@ pub fn february(day: Int) -> time.Date { time.Date.of(2027, 2, day) else panic("
 pub fn march(day: Int) -> time.Date { time.Date.of(2027, 3, day) else panic("no such day") }
 pub fn april(day: Int) -> time.Date { time.Date.of(2027, 4, day) else panic("no such day") }
 pub fn may(day: Int) -> time.Date { time.Date.of(2027, 5, day) else panic("no such day") }
+pub fn date(text: Str) -> time.Date { time.Date.parse(text) else panic("no such day") }
 
 pub fn pass_days(count: Int) { move_clock(24h * count) }
 

@@ -9,18 +9,13 @@ import ../share/days { Span, date_of }
 import ./account
 import ./board
 import ./door_calls
-import ./helpers {
-  Trip, away, days_in, february, id_on, in_march, knock, march, move, pass_days, remove_latest_call,
-  request, rounds, the_trip, visit,
-}
+import ./helpers { Trip, away, date, days_in, february, id_on, in_march, knock, march, move, pass_days, remove_latest_call, request, rounds, the_trip, visit }
 import ./main { play }
 import ./plans { Standing }
 import ./pledges
 import ./residents
 
 with scenarios
-
-fn date(text: Str) -> time.Date { time.Date.parse(text) else panic("no such day") }
 
 test "a visit is only moved to a day for which its volunteer could be asked" {
   play(() => {

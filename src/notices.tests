@@ -5,8 +5,8 @@ import server/scenarios {
 }
 import ./account { signed_in }
 import ./helpers {
-  Trip, away, details_of, find_id, id_on, in_march, knock, march, pass_days, request, resident,
-  restart, the_trip, visit, volunteer,
+  Trip, away, details_of, find_id, id_on, in_march, knock, march, move, pass_days, request,
+  resident, restart, the_trip, visit, volunteer,
 }
 import ./main { play }
 import ./people
@@ -24,6 +24,10 @@ fn texts_to(name: Str, since: Checkpoint) -> List<Text> {
     expect link?.trim() == "https://app.example/rounds"
     Text(text)
   })
+}
+
+fn subjects_to(name: Str, since: Checkpoint) -> List<Text> {
+  since.outgoing_calls("MAIL {name}@example.com").map(sent => sent.header("subject"))
 }
 
 fn request_for(dates: [Str]) -> Text {
@@ -89,11 +93,12 @@ test "a coordinator's move mails that volunteer both days, and doesn't name the 
     if each(false, true) { priya.send(Server.pledges.accept(id_on(priya, 11))) }
     wait(20s)
     since = checkpoint()
-    grace.send(Server.pledges.move(id_on(priya, 11), march(10)))
+    grace.send(move(priya, 11, 10))
     wait(20s)
     sent = since.outgoing_calls("MAIL")
     expect sent.size == 1 and not sent[0].body.contains("Edith")
     expect texts_to("priya", since) == [move_from("Thursday, March 11", "Wednesday, March 10")]
+    expect subjects_to("priya", since) == ["A visit has been moved"]
   })
 }
 
@@ -102,7 +107,7 @@ test "moving your own visit mails nobody" {
     Trip { grace, edith_id, priya, .. } = the_trip()
     (visitor, since) = (each(priya, grace), checkpoint())
     visitor.send(Server.pledges.make(edith_id, march(11)))
-    visitor.send(Server.pledges.move(id_on(visitor, 11), march(12)))
+    visitor.send(move(visitor, 11, 12))
     wait(20s)
     expect since.outgoing_calls("MAIL").is_empty()
   })
@@ -200,6 +205,32 @@ test "a send that's held up lists only the days that are still asked and haven't
   })
 }
 
+test "a send that's held up until one day is left reads as a request for that day" {
+  play(() => {
+    (Trip { grace, edith_id, priya, priya_id, .. }, since) = (the_trip(), checkpoint())
+    sent = late_texts_to("priya", () => {
+      grace.send(Server.pledges.ask(edith_id, in_march(priya_id, [7, 11])))
+      priya.send(Server.pledges.accept(id_on(priya, 7)))
+    })
+
+    expect sent == ["A coordinator asks if you could visit a neighbor on Thursday, March 11."]
+    expect subjects_to("priya", since) == ["Could you visit a neighbor?"]
+  })
+}
+
+test "mail that's held up isn't sent to a volunteer who has since been disabled" {
+  play(() => {
+    (Trip { grace, edith, edith_id, priya, priya_id, sam, .. }, since) = (the_trip(), checkpoint())
+    for visitor in [priya, sam] { visitor.send(Server.pledges.make(edith_id, march(9))) }
+    sent = late_texts_to("sam", () => {
+      edith.send(Server.residents.pause(edith_id))
+      grace.send(Server.people.set_disabled(priya_id, true))
+    })
+
+    expect sent == [ninth_is_off] and texts_to("priya", since).is_empty()
+  })
+}
+
 test "a notice that an earlier version queued is still sent for its day" {
   notice = json.decode<Notice>(`{"kind": "asked", "volunteer_id": "tom", "day": 20885}`)
   expect notice.days_to_list(State {}, march(1).start_of_day()) == [march(8).day_number()]
@@ -246,7 +277,7 @@ test "a move that's held up leaves out a day that has passed, and isn't sent if 
 
     pass_days(9)
     sent = late_texts_to("tom", () => {
-      grace.send(Server.pledges.move(id_on(tom, 11), march(new_day)))
+      grace.send(move(tom, 11, new_day))
       pass_days(sent_on - 10)
     })
 
@@ -261,11 +292,11 @@ test "a move that's held up leaves out a day of which it's no longer true" {
     wait(20s)
     next = each("accept", "move on", "move back", "pledge the old day")
     sent = late_texts_to("tom", () => {
-      grace.send(Server.pledges.move(id_on(tom, 11), march(12)))
+      grace.send(move(tom, 11, 12))
       match next {
         "accept" => tom.send(Server.pledges.accept(id_on(tom, 12)))
-        "move on" => grace.send(Server.pledges.move(id_on(tom, 12), march(13)))
-        "move back" => grace.send(Server.pledges.move(id_on(tom, 12), march(11)))
+        "move on" => grace.send(move(tom, 12, 13))
+        "move back" => grace.send(move(tom, 12, 11))
         else => tom.send(Server.pledges.make(id, march(11)))
       }
     })
@@ -444,6 +475,24 @@ test "when both of a day's visits are called off while the relay is down, neithe
   })
 }
 
+test "a visit that's moved and then called off while the relay is down frees each day by itself" {
+  play(() => {
+    (Trip { grace, edith_id, priya, .. }, (_, walter)) = (the_trip(), resident("Walter"))
+    priya.send(Server.pledges.make(edith_id, march(9)))
+    (moving, since) = (move(priya, 9, 10), checkpoint())
+    priya.send(Server.pledges.make(walter, march(9)))
+    sent = late_texts_to("priya", () => {
+      grace.send(moving)
+      grace.send(Server.pledges.call_off(id_on(priya, 10)))
+    })
+
+    expect sent.sorted()
+      == ["{ninth_is_off} {ninth_has_another}", calling_off("Wednesday, March 10")]
+    expect subjects_to("priya", since)
+      == ["A visit has been called off", "A visit has been called off"]
+  })
+}
+
 type Door = Int where 0 <= it <= 1
 
 type Turn =
@@ -514,8 +563,7 @@ test "a calling off or a move is sent however late the relay is back, unless its
   play(() => {
     Trip { grace, edith, edith_id, priya, .. } = the_trip()
     priya.send(Server.pledges.make(edith_id, march(20)))
-    (pausing, moving) =
-      (Server.residents.pause(edith_id), Server.pledges.move(id_on(priya, 20), march(18)))
+    (pausing, moving) = (Server.residents.pause(edith_id), move(priya, 20, 18))
     is_off: List<Text> = [calling_off("Saturday, March 20")]
     is_moved: List<Text> = [move_from("Saturday, March 20", "Thursday, March 18")]
     (client, change, outage, has_restart, expected) = each(

@@ -126,6 +126,28 @@ test "a coordinator changes and adds days, and sees who's away on them" {
   })
 }
 
+test "a plan marks a day that was turned down, and its new rows keep the volunteer for all" {
+  set_time_limit(2m)
+  play(() => {
+    Trip { grace, edith_id, priya, priya_id, .. } = the_trip()
+    grace.send(request(edith_id, priya_id, march(11)))
+    priya.send(Server.pledges.back_out(id_on(priya, 11)))
+    tab = open_plan()
+    give_all_to(tab, "Priya")
+    expect days_in(tab) == six_days and tab.count(css(".planned-day .badge")) == 1
+    expect tab.texts(css(".planned-day:has([aria-label='Day 2']) .badge")) == ["Can't make it"]
+
+    tab.click("Drop day 1")
+    tab.click("Use the suggested days: Mar 7, Mar 11, Mar 15, Mar 19, Mar 23, and Mar 25")
+    expect days_in(tab) == six_days
+    for number in 1..=6 { expect tab.value("Volunteer for day {number}") == priya_id }
+
+    for _ in 0..24 { tab.click("Add a day") }
+    expect tab.count(css(".planned-day")) == 30 and tab.is_disabled("Add a day")
+    expect tab.value("Volunteer for day 30") == priya_id and tab.value("Day 30") == ""
+  })
+}
+
 test "either card plans the whole stretch" {
   play(() => {
     trip_with_one_visit(7).priya.send(away(march(15), march(20)))

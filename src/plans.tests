@@ -57,6 +57,23 @@ test "a pledge whose day has passed waits for its call to be logged" with test_t
   })
 }
 
+test "a missed pledge is listed for a week after its day, and no longer" with test_tabs {
+  play(() => {
+    Trip { grace, edith_id, priya, .. } = the_trip()
+    priya.send(Server.pledges.make(edith_id, march(2)))
+    today = each(9, 10)
+    pass_days(today - 1)
+    hers = priya.open_tab("/rounds").texts(css(".pledges li"))
+    at_door = grace.open_tab("/residents/{edith_id}").texts(css(".pledges li"))
+    if today == 9 {
+      expect hers == ["Edith No visit logged Tue, Mar 2 · Edith's house Log a call"]
+      expect at_door == ["Priya No visit logged Tue, Mar 2"]
+    } else {
+      expect hers.is_empty() and at_door.is_empty()
+    }
+  })
+}
+
 test "a volunteer's rounds have only their own doors, soonest due first" with test_tabs {
   play(() => {
     ((_, ada), (_, bea), (_, cal)) = (resident("Ada", 14), resident("Bea", 3), resident("Cal"))
@@ -128,6 +145,22 @@ test "yes to all, from a screen that's out of date, pledges what it showed and s
     expect tab.is_visible("Mar 11 couldn't be pledged. The rest are in your pledges.")
     expect rounds(priya) == ["7 pledged", "11 called_off", "15 pledged", "19 asked"]
     expect tab.texts(css(".request h2")) == ["Could you visit Edith on Fri, Mar 19?"]
+  })
+}
+
+test "yes to all says nothing about the rest if no day could be pledged" with test_tabs {
+  play(() => {
+    Trip { grace, edith, edith_id, priya, priya_id, .. } = the_trip()
+    grace.send(Server.pledges.ask(edith_id, in_march(priya_id, [7, 11])))
+    tab = priya.open_tab("/")
+    tab.set_network(:offline)
+    edith.send(Server.residents.pause(edith_id))
+    tab.click("Yes to all")
+    tab.set_network(:ok)
+    wait(1m)
+    expect tab.is_visible("Mar 7 and Mar 11 couldn't be pledged.")
+    expect not tab.screen().contains("The rest")
+    expect rounds(priya) == ["7 called_off", "11 called_off"]
   })
 }
 

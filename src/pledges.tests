@@ -4,8 +4,8 @@ import ./account { signed_in }
 import ./board
 import ./doors
 import ./helpers {
-  Trip, away, february, id_on, in_march, knock, march, move, pass_days, remove_latest_call, request,
-  resident, rounds, the_trip, visit, volunteer,
+  Trip, away, date, february, id_on, in_march, knock, march, move, pass_days, remove_latest_call,
+  request, resident, rounds, the_trip, visit, volunteer,
 }
 import ./main { play }
 import ./people { invited }
@@ -224,6 +224,62 @@ test "a yes that comes after the visit was logged makes no new pledge, and undoe
 
     priya.send(remove_latest_call(priya, edith_id))
     expect rounds(priya)[0] == if had_pledged { "1 pledged" } else { "1 asked" }
+  })
+}
+
+// ## The words of a refusal
+
+test "a day that's refused for two reasons gives the first: passed, away, visited, already asked" {
+  play(() => {
+    Trip { grace, edith_id, tom, priya, priya_id, .. } = the_trip()
+    for day in [1, 3] { priya.send(Server.pledges.make(edith_id, march(day))) }
+    priya.send(visit(edith_id, march(1)))
+    expect grace.send(request(edith_id, priya_id, march(1))) fails e
+      and e.message
+        == "Nobody was asked. Priya, March 1: They've already logged a visit there that day."
+    expect grace.send(move(priya, 3, 1)) fails e
+      and e.message == "They've already logged a visit there that day."
+
+    tom.send(away(march(1), march(1)))
+    pledging = Server.pledges.make(edith_id, march(1))
+    expect tom.send(pledging) fails e and e.message == "You're away that day."
+    pass_days(1)
+    expect tom.send(pledging) fails e and e.message == "That day has already passed."
+  })
+}
+
+test "a coordinator's own refusals say You, except that a send's day is already theirs" {
+  play(() => {
+    Trip { grace, edith_id, .. } = the_trip()
+    for day in [9, 11] { grace.send(Server.pledges.make(edith_id, march(day))) }
+    grace.send(away(march(13), march(13)))
+    grace.send(visit(edith_id, march(1)))
+    reasons = [
+      "Coordinator, March 1: You've already logged a visit there that day.",
+      "Coordinator, March 9: They've already been asked for that day, or have pledged it.",
+      "Coordinator, March 13: You're away that day.",
+    ]
+
+    requests = in_march(grace.send(Server.account.me()).id, [1, 9, 13])
+    expect grace.send(Server.pledges.ask(edith_id, requests)) fails e
+      and e.message == "Nobody was asked. {reasons.join(" ")}"
+    expect grace.send(move(grace, 11, 9)) fails e
+      and e.message == "You've already been asked for that day, or have pledged it."
+  })
+}
+
+test "a pledge or a request can be 365 days ahead, and no more" {
+  play(() => {
+    Trip { grace, edith_id, priya, sam, sam_id, .. } = the_trip()
+    (last, too_late) = (date("2028-02-29"), date("2028-03-01"))
+    expect priya.send(Server.pledges.make(edith_id, too_late)) fails e
+      and e.message == "Choose a day within a year."
+    expect grace.send(request(edith_id, sam_id, too_late)) fails e
+      and e.message == "Nobody was asked. Sam, March 1: Choose a day within a year."
+
+    priya.send(Server.pledges.make(edith_id, last))
+    grace.send(request(edith_id, sam_id, last))
+    expect rounds(priya) == ["29 pledged"] and rounds(sam) == ["29 asked"]
   })
 }
 
