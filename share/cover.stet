@@ -11,8 +11,8 @@ pub const days_planned = 30
 // A stretch in which a resident needs visits, as it stands today.
 pub data Need { stretch: Span, interval: Interval, today: Day }
 
-// If it's cut short, the stretch needs more visits after these.
-pub data Suggestion { days: List<Day>, is_cut_short: Bool }
+// The days suggested for a stretch. If it's cut short, the stretch needs more visits after these.
+pub data Plan { days: List<Day>, is_cut_short: Bool }
 
 // Whether pledges on these days would leave nothing of the stretch to warn of today.
 pub fn Need.is_met_by(self, pledged: [Day]) -> Bool {
@@ -22,7 +22,7 @@ pub fn Need.is_met_by(self, pledged: [Day]) -> Bool {
 }
 
 // The days to ask for, earliest first, besides those that have been `asked` already.
-pub fn Need.suggestion(self, asked: [Day]) -> Suggestion {
+pub fn Need.plan(self, asked: [Day]) -> Plan {
   spec first_to_come = max(@stretch.first, @today)
   claim every day in result.days {
     @stretch.has(day)
@@ -66,7 +66,7 @@ pub fn Need.suggestion(self, asked: [Day]) -> Suggestion {
     }
 
     day = best_day(part, @interval, @today)
-    if day > last_planned { return Suggestion { days, is_cut_short: true } }
+    if day > last_planned { return Plan { days, is_cut_short: true } }
 
     // Any plan needs a day in the shortest run that's too long, and no two such runs overlap.
     spec too_long = Span { first: part.first, last: max(part.first + @interval, @today) }
@@ -86,7 +86,7 @@ pub fn Need.suggestion(self, asked: [Day]) -> Suggestion {
     start = day + 1
   }
 
-  Suggestion { days, is_cut_short: false }
+  Plan { days, is_cut_short: false }
 }
 
 // The first run of days from `from` on that's still too long and isn't over.

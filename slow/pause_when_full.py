@@ -78,7 +78,7 @@ def check():
     signed_in("edith").send("residents/pause", id=ids[edith])
     walter.send("residents/remove", id=ids[walter])
     assert edith.send("my_visits/get")["is_paused"] and walter.send("my_visits/get") is None
-    assert [plan["standing"] for plan in tom.send("plans/mine")] == ["called_off"]
+    assert [row["standing"] for row in tom.send("plans/mine")] == ["called_off"]
 
 
 # With much less memory than this, the server warns that it can't keep a reserve.

@@ -13,7 +13,6 @@ import ./residents
 import ./door_calls
 import ./pledges
 import ./time_zone
-import ./plans
 import ./time_away
 
 // This fails if a resident can see or change what's another's, or if anyone can use what's only for

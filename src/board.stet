@@ -6,7 +6,7 @@ import ../share/details { Contact }
 import ./access
 import ./doors { Door }
 import ./outlook { Outlook, days_of_grace, includes, regular_days, thin_cover }
-import ./plans { Plan }
+import ./listed_pledges { ListedPledge }
 import ./roles
 import ./state { database, State, is_disabled }
 
@@ -22,7 +22,8 @@ pub data Regular {
 pub data Forecast {
   door: Door,
   regulars: List<Regular>,
-  plans: List<Plan>,
+  // Its requests and pledges. The name is part of a reply, so it stays.
+  plans: List<ListedPledge>,
   gaps: List<Span>,
   stretches: List<Span>,  // all that are uncovered
   thin: List<Span>,       // those of them that are shown as thin cover
@@ -32,7 +33,7 @@ pub data Forecast {
 spec fn Forecast.is_true(self, db: State, today: Day) -> Bool {
   @door.is_true(db, today)
     and @shows_stretches(db, today)
-    and plans.has_each_visit_once(@plans)
+    and listed_pledges.has_each_visit_once(@plans)
     and (every id: Text {
       (any regular in @regulars { regular.id == id }) == db.is_regular(@door.id, id, today)
     })
@@ -100,8 +101,8 @@ export query volunteers(staff: Staff, now: Now, db: State) -> List<Volunteer> {
   for row in db.profiles.all() {
     (id, profile) = (row.key(), row.value())
     if profile.service is not :active { continue }
-    planned = plans.for_volunteer(db, user, id, db.today(now))
-    pledge_count = planned.count(plan => plan.standing is :pledged)
+    listed = listed_pledges.for_volunteer(db, user, id, db.today(now))
+    pledge_count = listed.count(pledge => pledge.standing is :pledged)
     found.push(Volunteer {
       id,
       contact: profile.contact,
@@ -154,12 +155,12 @@ fn forecast(db: State, user: User, id: Str, today: Day) -> Forecast {
     }
   }
 
-  planned = plans.for_resident(db, user, id, today)
+  listed = listed_pledges.for_resident(db, user, id, today)
   var outlook = doors.visits_so_far(db, user, id, today)
-  add_pledges(edit outlook, planned)
+  add_pledges(edit outlook, listed)
   prove doors.holds_saved_visits(outlook, db, id)
   prove holds_saved_pledges(outlook, db, id)
-  add_bookings(edit outlook, db, user, id)
+  add_arranged_days(edit outlook, db, user, id)
   add_time_away(edit outlook, db, user)
   proof doors.regulars_are_as_saved(outlook, db, id)
   proof flags_are_as_saved(outlook, db, id)
@@ -187,35 +188,38 @@ fn forecast(db: State, user: User, id: Str, today: Day) -> Forecast {
   }
 
   prove every gap in gaps { outlook.is_too_thin(gap) }
-  shown = Forecast { door, regulars, plans: planned, gaps, stretches, thin }
+  shown = Forecast { door, regulars, plans: listed, gaps, stretches, thin }
   prove shown.shows_stretches(db, today)
   shown
 }
 
-fn add_pledges(edit outlook: Outlook, planned: [Plan]) {
+fn add_pledges(edit outlook: Outlook, listed: [ListedPledge]) {
   claim outlook.has_visits_of(old outlook)
   claim every who: Text {
     every day: Day {
       outlook.has_pledge(who, day)
-        == ((old outlook).has_pledge(who, day) or is_pledged_in(planned, who, day))
+        == ((old outlook).has_pledge(who, day) or is_pledged_in(listed, who, day))
     }
   }
 
-  for done, plan in planned {
+  for done, pledge in listed {
     invariant outlook.has_visits_of(old outlook)
     invariant every who: Text {
       every day: Day {
         outlook.has_pledge(who, day)
-          == ((old outlook).has_pledge(who, day) or is_pledged_in(planned[..done], who, day))
+          == ((old outlook).has_pledge(who, day) or is_pledged_in(listed[..done], who, day))
       }
     }
 
-    if plan.standing is :pledged { outlook.visitor(plan.volunteer_id).pledged.push(plan.day) }
+    if pledge.standing is :pledged {
+      outlook.visitor(pledge.volunteer_id).pledged.push(pledge.day)
+    }
   }
 }
 
-// These go back further than the plans that are shown, to any that a regular's visit could answer.
-fn add_bookings(edit outlook: Outlook, db: State, user: User, id: Str) {
+// These go back further than the pledges that are listed, to any that a regular's visit could
+// answer.
+fn add_arranged_days(edit outlook: Outlook, db: State, user: User, id: Str) {
   require roles.is_coordinator(user.role)
   claim outlook.has_visits_of(old outlook)
   claim every who: Text {
@@ -224,11 +228,11 @@ fn add_bookings(edit outlook: Outlook, db: State, user: User, id: Str) {
     }
   }
 
-  claim holds_saved_bookings(outlook, db, id)
+  claim holds_saved_arranged_days(outlook, db, id)
 
-  recent = plans.since(db, user, id, outlook.today - regular_days - days_of_grace)
+  recent = listed_pledges.since(db, user, id, outlook.today - regular_days - days_of_grace)
   for edit visitor in outlook.visitors {
-    visitor.booked = recent.filter(it => it.volunteer_id == visitor.id).map(it => it.day)
+    visitor.arranged = recent.filter(it => it.volunteer_id == visitor.id).map(it => it.day)
   }
 }
 
@@ -243,7 +247,7 @@ fn add_time_away(edit outlook: Outlook, db: State, user: User) {
 
   claim holds_saved_time_away(outlook, db)
   claim every id: Text {
-    if holds_saved_bookings(old outlook, db, id) { holds_saved_bookings(outlook, db, id) }
+    if holds_saved_arranged_days(old outlook, db, id) { holds_saved_arranged_days(outlook, db, id) }
   }
 
   for edit visitor in outlook.visitors { visitor.away = days_away(db, user, visitor.id) }
@@ -268,9 +272,9 @@ fn days_away(db: State, user: User, volunteer_id: Str) -> List<Span> {
 
 // ## From the saved rows to an outlook
 
-spec fn is_pledged_in(planned: [Plan], who: Str, day: Day) -> Bool {
-  any plan in planned {
-    plan.standing is :pledged and plan.volunteer_id == who and plan.day == day
+spec fn is_pledged_in(listed: [ListedPledge], who: Str, day: Day) -> Bool {
+  any pledge in listed {
+    pledge.standing is :pledged and pledge.volunteer_id == who and pledge.day == day
   }
 }
 
@@ -292,11 +296,11 @@ spec fn holds_saved_time_away(outlook: Outlook, db: State) -> Bool {
   }
 }
 
-spec fn holds_saved_bookings(outlook: Outlook, db: State, id: Str) -> Bool {
+spec fn holds_saved_arranged_days(outlook: Outlook, db: State, id: Str) -> Bool {
   every visitor in outlook.visitors {
     every day: Day {
       if outlook.today - day <= 30 {
-        (any booked in visitor.booked { booked <= day <= booked + 2 })
+        (any due in visitor.arranged { due <= day <= due + 2 })
           == db.was_arranged(id, visitor.id, day)
       }
     }
@@ -327,7 +331,7 @@ proof fn flags_are_as_saved(outlook: Outlook, db: State, id: Str) {
 proof fn stretches_are_as_saved(outlook: Outlook, db: State, id: Str) {
   require doors.holds_saved_visits(outlook, db, id) and outlook.visitors.all_distinct(it => it.id)
   require holds_saved_pledges(outlook, db, id) and holds_saved_time_away(outlook, db)
-  require holds_saved_bookings(outlook, db, id)
+  require holds_saved_arranged_days(outlook, db, id)
   claim every visitor in outlook.visitors {
     visitor.is_stand_in(outlook.today) == db.is_stand_in(id, visitor.id, outlook.today)
   }

@@ -114,7 +114,7 @@ fn still_volunteering(db: State, visits: Outlook) -> List<Named> {
   regulars.map(visitor => Named { id: visitor.id, name: db.name_of(visitor.id) })
 }
 
-// A resident's outlook, with their visits in it but nobody's plans.
+// A resident's outlook, with their visits in it but no pledges or time away.
 pub fn visits_so_far(db: State, user: User, id: Str, today: Day) -> Outlook {
   require roles.is_volunteer(user.role)
   claim succeeds == db.residents.has(id)

@@ -1,7 +1,6 @@
 import test_tabs { css }
 import server/scenarios { TestClient, becomes_true, wait }
 import ./account { signed_in }
-import ./door_calls
 import ./helpers {
   Trip, details_of, february, id_on, knock, march, pass_days, remove_latest_call, resident,
   the_trip, visit, volunteer,
@@ -9,8 +8,6 @@ import ./helpers {
 import ./main { play }
 import ./residents
 import ./people
-import ./pledges
-import ./time_zone
 
 with scenarios
 

@@ -29,7 +29,7 @@ pub spec fn State.can_keep(self, pledge: Pledge) -> Bool {
     and not @has_trip(pledge.volunteer_id, pledge.day)
 }
 
-pub spec fn State.can_keep_plans(self, today: Day) -> Bool {
+pub spec fn State.can_keep_pledges(self, today: Day) -> Bool {
   every id: Text {
     if @pledges.row(id) is some(pledge) and pledge.is_open() and pledge.day >= today {
       @can_keep(pledge)
@@ -95,7 +95,7 @@ pub spec fn State.has_only_excused(
 }
 
 // No request or pledge has changed since `before`, except those that can no longer be kept.
-pub spec fn State.has_spared_plans(self, before: State) -> Bool {
+pub spec fn State.has_spared_pledges(self, before: State) -> Bool {
   every id: Text {
     @pledges.row(id) == before.pledges.row(id)
       or (before.pledges.row(id) is some(was) and not @can_keep(was))

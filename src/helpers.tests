@@ -104,7 +104,12 @@ pub data Trip {
 }
 
 // Edith's only regular is Tom, who last visited her unasked and is going away.
-fn trip_with(interval: Int, last_visit: time.Date, leaves: time.Date, last_away: time.Date) -> Trip {
+fn trip_with(
+  interval: Int,
+  last_visit: time.Date,
+  leaves: time.Date,
+  last_away: time.Date,
+) -> Trip {
   ((edith, edith_id), (tom, tom_id)) = (resident("Edith", interval), volunteer("Tom"))
   ((priya, priya_id), (sam, sam_id)) = (volunteer("Priya"), volunteer("Sam"))
   tom.send(visit(edith_id, last_visit))

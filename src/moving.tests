@@ -9,9 +9,13 @@ import ../share/days { Span, date_of }
 import ./account
 import ./board
 import ./door_calls
-import ./helpers { Trip, away, date, days_in, february, id_on, in_march, knock, march, move, pass_days, remove_latest_call, request, rounds, the_trip, visit }
+import ./helpers {
+  Trip, away, date, days_in, february, id_on, in_march, knock, march, move, pass_days,
+  remove_latest_call, request, rounds, the_trip, visit,
+}
 import ./main { play }
-import ./plans { Standing }
+import ./listed_pledges { Standing }
+import ./plans
 import ./pledges
 import ./residents
 
@@ -38,7 +42,7 @@ test "a visit is only moved to a day for which its volunteer could be asked" {
     wait(20s)
     expect rounds(priya) == ["7 asked", "11 asked"] and since.outgoing_calls("MAIL").is_empty()
     grace.send(Server.pledges.move(id, date("2028-02-29")))
-    expect priya.send(Server.plans.mine()).map(plan => date_of(plan.day))
+    expect priya.send(Server.plans.mine()).map(row => date_of(row.day))
       == [march(7), date("2028-02-29")]
   })
 }

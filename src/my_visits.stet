@@ -4,7 +4,7 @@ import ../share/days { Day }
 import ../share/details { Details }
 import ./access
 import ./door_calls { LoggedCall }
-import ./plans { Plan }
+import ./listed_pledges { ListedPledge }
 import ./state { State }
 
 pub data MyVisits {
@@ -13,7 +13,7 @@ pub data MyVisits {
   details: Details,
   is_paused: Bool,
   is_paused_by_coordinator: Bool,
-  pledged: List<Plan>,
+  pledged: List<ListedPledge>,
   visits: List<LoggedCall>,
 }
 
@@ -21,8 +21,8 @@ pub data MyVisits {
 export query get(user: User, now: Now, db: State) -> MyVisits? {
   // Residents see only their own visits, whether those are pledged or made.
   claim if succeeds and result is some(shown) {
-    every plan in shown.pledged {
-      plan.is_true(db, shown.today) and plan.resident_id == user.id
+    every pledge in shown.pledged {
+      pledge.is_true(db, shown.today) and pledge.resident_id == user.id
     }
   }
 
@@ -47,7 +47,8 @@ export query get(user: User, now: Now, db: State) -> MyVisits? {
     details: resident.details,
     is_paused: resident.is_paused(),
     is_paused_by_coordinator: resident.is_paused_by_coordinator,
-    pledged: plans.for_resident(db, user, user.id, today).filter(plan => plan.standing is :pledged),
+    pledged: listed_pledges.for_resident(db, user, user.id, today)
+      .filter(pledge => pledge.standing is :pledged),
     visits: door_calls.latest_visits(db, user),
   }
 }

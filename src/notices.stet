@@ -78,8 +78,8 @@ fn Notice.is_expected_elsewhere(self, day: Day, db: State) -> Bool {
       and not db.was_visited(other.resident_id, @volunteer_id, day)
   }
 
-  planned = db.pledges.all_with_key(it => it.volunteer, @volunteer_id).values()
-  planned.any(other => {
+  theirs = db.pledges.all_with_key(it => it.volunteer, @volunteer_id).values()
+  theirs.any(other => {
     other.day == day
       and other.is_open()
       and other.resident_id != @resident_id

@@ -341,7 +341,7 @@ test "mail that's held up agrees with the volunteer's rounds when it's sent" (st
       }
     })
 
-    standings = tom.send(Server.plans.mine()).map(plan => plan.standing)
+    standings = tom.send(Server.plans.mine()).map(row => row.standing)
     is_expected = standings.any(standing => standing is :asked | :pledged)
     is_to_come = steps.count(step => step is :pass_a_day) <= 1
     (is_wanted, is_off) = (request_for(["Tuesday, March 2"]), calling_off("Tuesday, March 2"))
@@ -374,18 +374,18 @@ test "after any moves, one visit is listed, and mail that was held up agrees wit
       }
     })
 
-    [plan] = tom.send(Server.plans.mine()) else panic("it isn't listed once")
-    expect plan.standing is not :declined | :called_off
+    [row] = tom.send(Server.plans.mine()) else panic("it isn't listed once")
+    expect row.standing is not :declined | :called_off
     today = 1 + shifts.count(shift => shift is :pass_a_day)
     for day in 1..=3 {
-      (date, is_its_day) = (long_date(march(day).day_number()), plan.day == march(day).day_number())
+      (date, is_its_day) = (long_date(march(day).day_number()), row.day == march(day).day_number())
       is_wanted =
         sent.any(text => text.contains("neighbor on {date}") or text.contains("to {date}"))
       is_dropped =
         sent.any(text => text.contains("visit on {date}") or text.contains("from {date}"))
       if is_wanted { expect is_its_day and day >= today }
       if is_dropped { expect not is_its_day and day >= today }
-      if is_its_day and plan.standing is :asked { expect is_wanted }
+      if is_its_day and row.standing is :asked { expect is_wanted }
     }
   })
 }
@@ -545,13 +545,13 @@ test "a mail frees a day outright only if the volunteer's rounds have nothing le
       }
     })
 
-    to_do = tom.send(Server.plans.mine()).filter(plan => plan.standing is :asked | :pledged)
+    to_do = tom.send(Server.plans.mine()).filter(row => row.standing is :asked | :pledged)
     for text in sent {
       for day in march(1).day_number()..=march(3).day_number() {
         date = long_date(day)
         is_freed = text.contains("visit on {date}") or text.contains("from {date}")
         expect text.contains("You still have another visit or request on {date}.")
-          == (is_freed and to_do.any(plan => plan.day == day))
+          == (is_freed and to_do.any(row => row.day == day))
       }
     }
   })

@@ -13,7 +13,8 @@ pub data Visitor {
   id: Text,
   visited: List<Day> = [],
   pledged: List<Day> = [],
-  booked: List<Day> = [],  // the days for which they were asked or pledged, whatever became of that
+  // the days they were asked or pledged for, whatever came of that
+  arranged: List<Day> = [],
   away: List<Span> = [],
 }
 
@@ -28,12 +29,12 @@ pub fn Visitor.is_stand_in(self, today: Day) -> Bool {
   claim result
     == (@is_regular(today) and every day in @visited {
       if today - day <= 30 {
-        any booked in @booked { booked <= day <= booked + 2 }
+        any due in @arranged { due <= day <= due + 2 }
       }
     })
 
   @is_regular(today) and @visited.all(day => {
-    day < today - regular_days or @booked.any(booked => 0 <= day - booked <= days_of_grace)
+    day < today - regular_days or @arranged.any(due => 0 <= day - due <= days_of_grace)
   })
 }
 
@@ -280,7 +281,7 @@ pub spec fn Outlook.has_pledge(self, id: Str, day: Day) -> Bool {
   any visitor in @visitors { visitor.id == id and visitor.pledged.has(day) }
 }
 
-// The two differ only in their pledges, bookings and time away.
+// The two differ only in their pledges, arranged days and time away.
 pub spec fn Outlook.has_visits_of(self, other: Outlook) -> Bool {
   identical(self, Outlook { ..other, visitors: @visitors })
     and (if other.visitors.all_distinct(it => it.id) { @visitors.all_distinct(it => it.id) })

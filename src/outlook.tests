@@ -98,19 +98,19 @@ fn thin_in(outlook: Outlook) -> List<Span> { thin_cover(outlook.stretches(), out
 
 test "a stand-in came on a day that was arranged, or up to two days after it" {
   for day in 88..=94 {
-    expect Visitor { id: "priya", visited: [day], booked: [90] }.is_stand_in(100)
+    expect Visitor { id: "priya", visited: [day], arranged: [90] }.is_stand_in(100)
       == (day is 90..=92)
   }
 }
 
 test "one visit of their own accord in the past 30 days makes someone more than a stand-in" {
-  expect not Visitor { id: "priya", visited: [90, 70], booked: [90] }.is_stand_in(100)
-  expect Visitor { id: "priya", visited: [90, 69], booked: [90] }.is_stand_in(100)
-  expect not Visitor { id: "priya", visited: [69], booked: [69] }.is_stand_in(100)
+  expect not Visitor { id: "priya", visited: [90, 70], arranged: [90] }.is_stand_in(100)
+  expect Visitor { id: "priya", visited: [90, 69], arranged: [90] }.is_stand_in(100)
+  expect not Visitor { id: "priya", visited: [69], arranged: [69] }.is_stand_in(100)
 }
 
 test "a stand-in at home ends a gap, but not an uncovered stretch" {
-  priya = Visitor { id: "priya", visited: [99], booked: [99] }
+  priya = Visitor { id: "priya", visited: [99], arranged: [99] }
   outlook = outlook_with([tom_away([span(95, 120)]), priya])
   expect outlook.gaps().is_empty() and thin_in(outlook) == [span(100, 120)]
   expect Outlook { ..outlook, is_paused: true }.stretches().is_empty()
@@ -132,7 +132,7 @@ type Soon = Int where 95 <= it <= 125
 type Short = Int where 1 <= it <= 6
 
 data Habits {
-  visits: List<(Recent, Short)>,  // The second is at most 4 if that visit was booked.
+  visits: List<(Recent, Short)>,  // The second is at most 4 if that visit was arranged.
   pledged: List<Soon>,
   trips: List<(Soon, Soon)>,
 } where visits.size <= 2 and pledged.size <= 2 and trips.size <= 3
@@ -143,7 +143,7 @@ fn Street.outlook(self) -> Outlook {
   visitors = @habits.map(it => Visitor {
     id: "",
     visited: it.visits.map(visit => Day(visit.0)),
-    booked: it.visits.filter(visit => visit.1 <= 4).map(((day, late)) => Day(day - late + 1)),
+    arranged: it.visits.filter(visit => visit.1 <= 4).map(((day, late)) => Day(day - late + 1)),
     pledged: it.pledged.map(day => Day(day)),
     away: it.trips.map(((one, other)) => span(min(one, other), max(one, other))),
   })
@@ -158,7 +158,7 @@ fn slow_stretches(outlook: Outlook) -> List<Span> {
   for day in (seen else outlook.since - 1) + 1..=496 {
     is_looked_after = outlook.visitors.any(visitor => {
       unarranged = visitor.visited.filter(visit => {
-        visit >= 70 and not [0, 1, 2].any(late => visitor.booked.has(visit - late))
+        visit >= 70 and not [0, 1, 2].any(late => visitor.arranged.has(visit - late))
       })
 
       (visitor.pledged.has(day) or not unarranged.is_empty()) and not visitor.is_away(day)
@@ -195,7 +195,7 @@ test "pledging a plan's days ends its stretch's warnings, and each of them is ne
   (outlook, asked) = (street.outlook(), requests.map(day => Day(day)))
   for stretch in outlook.stretches() {
     need = Need { stretch, interval: outlook.interval, today: 100 }
-    plan = need.suggestion(asked)
+    plan = need.plan(asked)
     expect is_left(outlook, stretch, asked + plan.days) == plan.is_cut_short
     expect need.is_met_by(asked) != is_left(outlook, stretch, asked)
     for dropped in plan.days {

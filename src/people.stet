@@ -11,7 +11,7 @@ import server/password_reset
 import ../share/days
 import ../share/details { Contact, Name }
 import ./account_mail
-import ./broken_plans
+import ./broken_pledges
 import ./roles { Role }
 import ./state { database, Profile, State }
 
@@ -81,7 +81,7 @@ data Invitation { name: Name, email: Text, role: Role }
 
 Invitation is backend.Change {
   fn save(self, staff: Staff, edit db: State, edit tx: Tx) {
-    claim if succeeds { db.has_spared_plans(old db) }
+    claim if succeeds { db.has_spared_pledges(old db) }
 
     member = password_reset.invite(edit tx, @email, members.as_staff(staff), database)
     members.set_role(edit tx, member.id, @role.rank, members.as_staff(staff), database)
@@ -95,16 +95,16 @@ Invitation is backend.Change {
 
 // Removes someone who hasn't accepted, which ends their link and frees their address.
 export mutation withdraw(staff: Staff, edit db: State, edit tx: Tx, id: Text) {
-  claim if succeeds { db.has_spared_plans(old db) }
+  claim if succeeds { db.has_spared_pledges(old db) }
 
   members.withdraw_invitation(edit tx, id, members.as_staff(staff), database)
   today = db.today(tx.now)
-  broken_plans.excuse(edit db, id, days.onward_from(today), today)
+  broken_pledges.excuse(edit db, id, days.onward_from(today), today)
   db.profiles.remove(id)
 }
 
 export mutation set_role(staff: Staff, edit db: State, edit tx: Tx, id: Text, role: Role) {
-  claim if succeeds { db.has_spared_plans(old db) }
+  claim if succeeds { db.has_spared_pledges(old db) }
 
   members.set_role(edit tx, id, role.rank, members.as_staff(staff), database)
   update_service(edit db, tx, id)
@@ -117,7 +117,7 @@ export mutation answer_offer(
   seen: Seen<Person>,
   is_approved: Bool,
 ) {
-  claim if succeeds { db.has_spared_plans(old db) }
+  claim if succeeds { db.has_spared_pledges(old db) }
 
   id = seen.value.id
   member = tx.members.get(id) else fail calls.not_found()
@@ -138,7 +138,7 @@ export mutation set_disabled(
   id: Text,
   is_disabled: Bool,
 ) {
-  claim if succeeds { db.has_spared_plans(old db) }
+  claim if succeeds { db.has_spared_pledges(old db) }
 
   if is_disabled {
     members.disable(edit tx, id, members.as_staff(staff), database)
@@ -152,7 +152,7 @@ export mutation set_disabled(
 // Brings a profile into line with its account, so that the board never counts on someone who can no
 // longer visit. A change to their account also answers any offer to volunteer.
 fn update_service(edit db: State, tx: Tx, id: Str) {
-  claim db.has_spared_plans(old db)
+  claim db.has_spared_pledges(old db)
   claim db.profiles.differs_only_at(old db.profiles, id)
   spec first_day = (old db).today(tx.now)
   claim if (old db).is_volunteering(id) and not db.is_volunteering(id) {
@@ -170,7 +170,7 @@ fn update_service(edit db: State, tx: Tx, id: Str) {
   } else if profile.service is :active {
     today = db.today(tx.now)
     profile.service = :ended(today)
-    broken_plans.excuse(edit db, id, days.onward_from(today), today)
+    broken_pledges.excuse(edit db, id, days.onward_from(today), today)
   }
 
   db.profiles.put(id, profile)

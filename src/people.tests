@@ -117,7 +117,7 @@ test "an invitation that's withdrawn no longer works" with scenarios {
     (_, edith) = resident("Edith")
     admin.send(request(edith, id_of(admin, "tom"), march(9)))
     admin.send(Server.people.withdraw(id_of(admin, "tom")))
-    expect admin.send(Server.board.one(edith)).plans.map(plan => plan.standing) == [:declined]
+    expect admin.send(Server.board.one(edith)).plans.map(row => row.standing) == [:declined]
     expect anonymous().send(Server.reset.set_password(code, "a-password")) fails _
     expect admin.send(Server.board.volunteers()).size == 1
   })
@@ -131,8 +131,8 @@ test "a request ends if its volunteer is invited again as a resident" with scena
 
     role = each(Role.resident, Role.volunteer)
     admin.send(Server.people.invite("Tom Reyes", "tom@example.com", role))
-    [plan] = admin.send(Server.board.one(edith)).plans else panic("there's one request")
-    expect plan.volunteer == "Tom Reyes"
-    expect plan.standing == if role is :resident { :declined } else { :asked }
+    [row] = admin.send(Server.board.one(edith)).plans else panic("there's one request")
+    expect row.volunteer == "Tom Reyes"
+    expect row.standing == if role is :resident { :declined } else { :asked }
   })
 }

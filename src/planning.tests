@@ -2,7 +2,6 @@
 import test_server
 import test_tabs { BrowserTab, css }
 import server/scenarios { TestClient, becomes_true, checkpoint, wait }
-import ../share/days { date_of }
 import ./account { signed_in }
 import ./helpers {
   Trip, away, days_in, february, id_on, march, pass_days, request, resident, rounds, the_trip,
@@ -11,7 +10,6 @@ import ./helpers {
 import ./main { play }
 import ./my_visits
 import ./people
-import ./plans
 import ./pledges
 import ./residents
 

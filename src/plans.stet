@@ -1,181 +1,19 @@
-// Pledges as they're shown, each with what has become of it.
+// The route to a volunteer's own requests and pledges. This file's name is only kept because it's
+// part of that route's address. Elsewhere, a plan is what share/cover.stet suggests.
 import server/backend { Now, User }
-import ../share/days { Day }
 import ./access
-import ./door_calls
+import ./listed_pledges { ListedPledge }
 import ./roles
-import ./state { Pledge, State, Status }
+import ./state { State }
 
-pub type Standing = asked | pledged | kept | missed | unanswered | declined | called_off
-
-// Only a logged visit makes a pledge kept. Its day going by doesn't. The day that a visit was moved
-// from isn't shown.
-table standing_of(status: Status, is_past: Bool, was_visited: Bool) -> Standing? {
-  :moved      | _     | _     => none
-  _           | _     | true  => :kept
-  :asked      | false | false => :asked
-  :asked      | true  | false => :unanswered
-  :pledged    | false | false => :pledged
-  :pledged    | true  | false => :missed
-  :declined   | _     | false => :declined
-  :called_off | _     | false => :called_off
-}
-
-claim every status: Status {
-  every is_past: Bool { standing_of(status, is_past, false) != :kept }
-}
-
-pub data Plan {
-  key id: Text,
-  resident_id: Text,
-  volunteer_id: Text,
-  volunteer: Text,
-  day: Day,
-  standing: Standing,
-}
-
-// Only a saved visit makes it kept, and it's only shown as pledged while that promise stands.
-pub spec fn Plan.is_true(self, db: State, today: Day) -> Bool {
-  pledge = db.pledges.row(@id) else return false
-  is_kept = db.was_visited(@resident_id, @volunteer_id, @day)
-  pledge.resident_id == @resident_id
-    and pledge.volunteer_id == @volunteer_id
-    and pledge.day == @day
-    and pledge.status is not :moved
-    and (@standing is :kept) == is_kept
-    and (@standing is :asked) == (pledge.status is :asked and @day >= today and not is_kept)
-    and (@standing is :pledged) == (pledge.status is :pledged and @day >= today and not is_kept)
-}
-
-spec fn Plan.is_visit(self, resident_id: Str, volunteer_id: Str, day: Day) -> Bool {
-  @standing is :kept
-    and @resident_id == resident_id
-    and @volunteer_id == volunteer_id
-    and @day == day
-}
-
-// It's the row that's saved under this id, or shows the visit that kept that.
-pub spec fn Plan.stands_for(self, db: State, id: Str) -> Bool {
-  @id == id
-    or (db.pledges.row(id) is some(saved)
-      and @is_visit(saved.resident_id, saved.volunteer_id, saved.day))
-}
-
-pub spec fn has_each_visit_once(listed: [Plan]) -> Bool {
-  every resident_id: Text {
-    every volunteer_id: Text {
-      every day: Day {
-        listed.count(plan => plan.is_visit(resident_id, volunteer_id, day)) <= 1
-      }
-    }
-  }
-}
-
-// How long a pledge is still shown after its day.
-const days_shown_after = 7
-
-export query mine(user: User, now: Now, db: State) -> List<Plan> {
+export query mine(user: User, now: Now, db: State) -> List<ListedPledge> {
   claim succeeds == roles.is_volunteer(user.role)
   claim if succeeds {
-    every plan in result { plan.volunteer_id == user.id }
+    every shown in result { shown.volunteer_id == user.id }
   }
 
-  claim if succeeds { has_each_visit_once(result) }
+  claim if succeeds { listed_pledges.has_each_visit_once(result) }
 
   access.check_is_volunteer(user)
-  for_volunteer(db, user, user.id, db.today(now))
-}
-
-pub fn for_volunteer(db: State, user: User, volunteer_id: Str, today: Day) -> List<Plan> {
-  described(db, user, db.pledges.all_with_key(it => it.volunteer, volunteer_id).keys(), today)
-}
-
-pub fn for_resident(db: State, user: User, resident_id: Str, today: Day) -> List<Plan> {
-  claim every plan in result { plan.resident_id == resident_id and plan.is_true(db, today) }
-  claim has_each_visit_once(result)
-  claim every id: Text {
-    if must_be_listed(db, user, id, today) and db.pledges.row(id)?.resident_id == resident_id {
-      any plan in result { plan.stands_for(db, id) }
-    }
-  }
-
-  described(db, user, db.pledges.all_with_key(it => it.resident, resident_id).keys(), today)
-}
-
-// Every request and pledge at one door from a day onward, whatever became of it.
-pub fn since(db: State, user: User, resident_id: Str, first: Int) -> List<Pledge> {
-  require roles.is_coordinator(user.role)
-  claim every pledge in result {
-    pledge.resident_id == resident_id and any id: Text { db.pledges.row(id) == pledge }
-  }
-
-  claim every id: Text {
-    if db.pledges.row(id) is some(saved)
-        and saved.resident_id == resident_id
-        and saved.day >= first {
-      result.has(saved)
-    }
-  }
-
-  ids = db.pledges.all_with_key(it => it.resident, resident_id).keys()
-  ids.filter_map(id => access.find_pledge(db, user, id)).filter(pledge => pledge.day >= first)
-}
-
-fn described(db: State, user: User, ids: [Text], today: Day) -> List<Plan> {
-  claim every plan in result { ids.has(plan.id) and plan.is_true(db, today) }
-  claim has_each_visit_once(result)
-  claim every id in ids {
-    if must_be_listed(db, user, id, today) {
-      any plan in result { plan.stands_for(db, id) }
-    }
-  }
-
-  var found = List<Plan>(), visits = Set<(Text, Text, Day)>()
-  for done, id in ids {
-    invariant every earlier in ids[..done] {
-      if must_be_listed(db, user, earlier, today) {
-        any plan in found { plan.stands_for(db, earlier) }
-      }
-    }
-
-    invariant every plan in found { ids.has(plan.id) and plan.is_true(db, today) }
-    invariant every door: Text {
-      every who: Text {
-        every on_day: Day {
-          found.count(plan => plan.is_visit(door, who, on_day))
-            == Int(visits.has((door, who, on_day)))
-        }
-      }
-    }
-
-    Pledge { resident_id, volunteer_id, day, status } =
-      access.find_pledge(db, user, id) else continue
-    if day < today - days_shown_after { continue }
-    was_visited = door_calls.outcomes_of(db, user, resident_id, volunteer_id, day).has(:visited)
-    standing = standing_of(status, is_past: day < today, was_visited: was_visited) else continue
-
-    // A day that was turned down or called off, and then arranged again, has several rows.
-    if standing is :kept and not visits.add((resident_id, volunteer_id, day)) {
-      prove any plan in found { plan.is_visit(resident_id, volunteer_id, day) }
-      continue
-    }
-
-    found.push(Plan {
-      id,
-      resident_id,
-      volunteer_id,
-      volunteer: db.name_of(volunteer_id),
-      day,
-      standing,
-    })
-  }
-
-  found.sorted_by(plan => plan.day)
-}
-
-spec fn must_be_listed(db: State, user: User, id: Str, today: Day) -> Bool {
-  pledge = db.pledges.row(id) else return false
-  (roles.is_coordinator(user.role) or pledge.resident_id == user.id)
-    and pledge.day >= today
-    and pledge.status is not :moved
+  listed_pledges.for_volunteer(db, user, user.id, db.today(now))
 }

@@ -9,7 +9,6 @@ import ./helpers {
 }
 import ./main { play }
 import ./people { invited }
-import ./plans { Standing }
 import ./residents
 import ./time_away { Dates }
 
@@ -98,7 +97,7 @@ test "a pledge can be ended on its day, but a missed one stays missed" {
   })
 }
 
-test "pausing calls off what's planned, and resuming doesn't bring it back" {
+test "pausing calls off requests and pledges, and resuming doesn't bring them back" {
   play(() => {
     ((edith, id), (_, walter), (tom, tom_id)) =
       (resident("Edith"), resident("Walter"), volunteer("Tom"))

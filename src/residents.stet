@@ -4,9 +4,9 @@ import server/backend { Now, Staff, Tx, User }
 import server/private_rows { Private }
 import ../share/details { Details }
 import ./access
-import ./broken_plans
+import ./broken_pledges
 import ./notices
-import ./plans
+import ./listed_pledges
 import ./roles
 import ./state { Calls, Pledges, Resident, State }
 
@@ -91,7 +91,7 @@ export mutation pause(user: User, edit db: State, edit tx: Tx, id: Text) {
   tell_those_expected(db, edit tx, user, id)
   paused = Resident { ..resident, paused_on: today, is_paused_by_coordinator: id != user.id }
   db.residents.put(id, Private(id, paused))
-  broken_plans.call_off_visits_to(edit db, id, today)
+  broken_pledges.call_off_visits_to(edit db, id, today)
 }
 
 export mutation resume(user: User, edit db: State, edit tx: Tx, id: Text) {
@@ -140,16 +140,16 @@ fn tell_those_expected(db: State, edit tx: Tx, user: User, resident_id: Str) {
     }
   }
 
-  planned = plans.for_resident(db, user, resident_id, db.today(tx.now))
-  for done, plan in planned {
-    invariant every earlier in planned[..done] {
+  listed = listed_pledges.for_resident(db, user, resident_id, db.today(tx.now))
+  for done, pledge in listed {
+    invariant every earlier in listed[..done] {
       if earlier.standing is :asked | :pledged {
         notices.tell(_, :called_off, earlier.resident_id, earlier.volunteer_id, earlier.day) called
       }
     }
 
-    if plan.standing is :asked | :pledged {
-      notices.tell(edit tx, :called_off, plan.resident_id, plan.volunteer_id, plan.day)
+    if pledge.standing is :asked | :pledged {
+      notices.tell(edit tx, :called_off, pledge.resident_id, pledge.volunteer_id, pledge.day)
     }
   }
 }

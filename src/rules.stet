@@ -223,8 +223,8 @@ fn pauses_call_off(before: State, after: State, tx: Tx) -> Bool {
   after.residents.all_changes(before.residents, (id, was, now) => {
     if was is some(earlier) and opened(earlier).is_paused() { return true }
     if now is some(row) and not opened(row).is_paused() { return true }
-    planned = after.pledges.all_with_key(it => it.resident, id).values()
-    not planned.any(pledge => pledge.is_open() and pledge.day >= today)
+    pledges = after.pledges.all_with_key(it => it.resident, id).values()
+    not pledges.any(pledge => pledge.is_open() and pledge.day >= today)
   })
 }
 
@@ -237,8 +237,8 @@ fn only_volunteers_are_pledged(before: State, after: State, tx: Tx) -> Bool {
 
   profiles_fit = after.profiles.all_changes(before.profiles, (id, was, now) => {
     if was?.service != :active or now?.service == :active { return true }
-    planned = after.pledges.all_with_key(it => it.volunteer, id).values()
-    not planned.any(pledge => pledge.is_open() and pledge.day >= today)
+    pledges = after.pledges.all_with_key(it => it.volunteer, id).values()
+    not pledges.any(pledge => pledge.is_open() and pledge.day >= today)
   })
 
   pledges_fit and profiles_fit
@@ -254,21 +254,21 @@ fn nobody_is_pledged_while_away(before: State, after: State, tx: Tx) -> Bool {
 
   trips_fit = after.time_away.all_changes(before.time_away, (_, _, now) => {
     trip = now else return true
-    not is_planned_during(after, trip.owner, opened(trip).span, today)
+    not has_open_pledge_during(after, trip.owner, opened(trip).span, today)
   })
 
   pledges_fit and trips_fit
 }
 
-fn is_planned_during(db: State, volunteer_id: Str, away: Span, today: Day) -> Bool {
+fn has_open_pledge_during(db: State, volunteer_id: Str, away: Span, today: Day) -> Bool {
   claim result == any id: Text {
     db.pledges.row(id) is some(pledge)
       and pledge.volunteer_id == volunteer_id
       and clashes(pledge, away, today)
   }
 
-  planned = db.pledges.all_with_key(it => it.volunteer, volunteer_id).values()
-  planned.any(pledge => clashes(pledge, away, today))
+  pledges = db.pledges.all_with_key(it => it.volunteer, volunteer_id).values()
+  pledges.any(pledge => clashes(pledge, away, today))
 }
 
 fn clashes(pledge: Pledge, away: Span, today: Day) -> Bool {
@@ -281,7 +281,7 @@ fn zone_revives_no_broken_pledge(before: State, after: State, tx: Tx) -> Bool {
 }
 
 fn has_no_broken_pledge(db: State, today: Day) -> Bool {
-  claim result == db.can_keep_plans(today)
+  claim result == db.can_keep_pledges(today)
 
   db.pledges.all().values().all(pledge => {
     not pledge.is_open() or pledge.day < today or is_keepable(db, pledge)

@@ -239,7 +239,7 @@ pub State is saved_state.Stored {
     proved require kept_moves
 
     kept_timing = tx.keeps_rule(
-      "nothing is planned for a day gone by, or a resident who has paused",
+      "nobody is asked or pledged for a day gone by, or a resident who has paused",
       pledges_are_wanted(before, after, tx),
     )
     proved require kept_timing
@@ -262,8 +262,10 @@ pub State is saved_state.Stored {
     )
     proved require kept_zone
 
-    kept_pause =
-      tx.keeps_rule("a pause calls off what was planned", pauses_call_off(before, after, tx))
+    kept_pause = tx.keeps_rule(
+      "a pause calls off the requests and pledges to come",
+      pauses_call_off(before, after, tx),
+    )
     proved require kept_pause
 
     kept_trips = tx.keeps_rule(
@@ -279,7 +281,7 @@ pub State is saved_state.Stored {
     proved require kept_service
 
     kept_leavers = tx.keeps_rule(
-      "nothing is planned for someone who isn't a volunteer",
+      "only a volunteer is asked or pledged",
       only_volunteers_are_pledged(before, after, tx),
     )
     proved require kept_leavers

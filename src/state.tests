@@ -79,7 +79,7 @@ test "a volunteer who stops is recorded as gone from that day" {
   expect is_allowed("grace", :coordinator, db => db.profiles.put("sam", profile(:active)))
 }
 
-test "nothing is planned for someone who isn't a volunteer" {
+test "only a volunteer is asked or pledged" {
   expect not is_allowed("grace", :coordinator, db => db.profiles.put("tom", profile(:ended(today))))
   expect not is_allowed("grace", :coordinator, db => db.profiles.remove("tom"))
   request = Pledge { ..pledge(101, :asked), volunteer_id: each("sam", "edith") }
@@ -192,12 +192,12 @@ test "no call is logged for a day after a pause began" {
 test "nobody is their own visitor" {
   expect not is_allowed("edith", :volunteer, db => db.calls.put("new", call_on_edith("edith", 99)))
   (to, status) = (each("edith", "tom"), each(Status.asked, Status.pledged))
-  is_planned = is_allowed("tom", :coordinator, db => {
+  is_saved = is_allowed("tom", :coordinator, db => {
     db.residents.put("tom", resident("tom"))
     db.pledges.put("new", pledge(101, status, to))
   })
 
-  expect is_planned == (to == "edith")
+  expect is_saved == (to == "edith")
 }
 
 test "a pause begins on the day that it's made, and that day doesn't move" {
@@ -258,7 +258,7 @@ test "only a coordinator or its own volunteer moves a visit" {
   expect not is_allowed(user_id, role, db => db.pledges.put("old", pledge(106)))
 }
 
-test "nothing is planned for a day gone by, or a resident who has paused" {
+test "nobody is asked or pledged for a day gone by, or a resident who has paused" {
   expect is_allowed("tom", :volunteer, db => db.pledges.put("new", pledge(today)))
   expect not is_allowed("tom", :volunteer, db => db.pledges.put("new", pledge(today - 1)))
   expect not is_allowed("tom", :volunteer, db => db.pledges.put("new", pledge(101, to: "walter")))
@@ -299,7 +299,7 @@ test "a pledge whose day has passed keeps its record" {
   expect is_allowed("tom", :coordinator, db => remove_walter(edit db))
 }
 
-test "a pause calls off what was planned" {
+test "a pause calls off the requests and pledges to come" {
   paused = resident("edith", paused_on: today)
   expect not is_allowed("edith", :resident, db => db.residents.put("edith", paused))
   expect is_allowed("edith", :resident, db => {

@@ -5,7 +5,7 @@ import server/backend { Now, Tx, User }
 import server/private_rows { Private }
 import ../share/days { Day, Span, date_of, max_days_ahead }
 import ./access
-import ./broken_plans
+import ./broken_pledges
 import ./state { Absence, State }
 
 pub data Dates { first: time.Date, last: time.Date }
@@ -63,7 +63,7 @@ export mutation add(user: User, edit db: State, edit tx: Tx, dates: Dates) {
   span = checked_span(dates, today)
   if span.last < today { fail calls.invalid("Those days have already passed.") }
   db.time_away.insert(tx.new_id(), Private(user.id, Absence { span }))
-  broken_plans.excuse(edit db, user.id, span, today)
+  broken_pledges.excuse(edit db, user.id, span, today)
 }
 
 // This may move a trip into the past, for someone who came home early.
@@ -92,7 +92,7 @@ export mutation change(
   today = db.today(now)
   span = checked_span(dates, today)
   db.time_away.put(id, Private(user.id, Absence { span }))
-  broken_plans.excuse(edit db, user.id, span, today)
+  broken_pledges.excuse(edit db, user.id, span, today)
   dates
 }
 

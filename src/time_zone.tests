@@ -5,7 +5,7 @@ import ./board
 import ./helpers { away, february, march, resident, visit, volunteer }
 import ./main { play }
 import ./people
-import ./plans { Standing }
+import ./listed_pledges { Standing }
 import ./pledges
 import ./residents
 
@@ -58,8 +58,8 @@ test "a zone that turns the date back only revives a pledge that can still be ke
     )
 
     client.send(change)
-    expect grace.send(Server.board.one(id)).plans.map(plan => plan.standing) == [:missed]
+    expect grace.send(Server.board.one(id)).plans.map(row => row.standing) == [:missed]
     grace.send(Server.time_zone.set("Pacific/Honolulu"))
-    expect grace.send(Server.board.one(id)).plans.map(plan => plan.standing) == [standing]
+    expect grace.send(Server.board.one(id)).plans.map(row => row.standing) == [standing]
   })
 }

@@ -1,4 +1,4 @@
-// Where a coordinator plans the visits for a stretch, and chooses who to ask for each.
+// Where a coordinator pledges the visits for a stretch, and chooses who to ask for each.
 import editing { Draft }
 import icons { Icon }
 import time
@@ -7,7 +7,7 @@ import ../../share/cover { Need, days_planned, max_requests }
 import ../../share/days { Day, Span, date_of }
 import ../../src/board { Forecast, Volunteer }
 import ../../src/doors { Door }
-import ../../src/plans { Plan }
+import ../../src/listed_pledges { ListedPledge }
 import ../../src/pledges { Request }
 import ./layout { DialogButtons, FormDialog }
 import ./pledge_parts { StandingBadge }
@@ -34,13 +34,13 @@ pub view AskDialog(forecast: Forecast, stretch: Span?, today: Day, on.close) {
   live details = forecast.door.details
   live volunteers = Server.board.volunteers()
 
-  live asked = forecast.plans.filter(plan => plan.standing is :asked)
-  live asked_days = @asked.map(plan => plan.day)
+  live asked = forecast.plans.filter(pledge => pledge.standing is :asked)
+  live asked_days = @asked.map(pledge => pledge.day)
 
   // Since this was opened, a pledge may have split the stretch, or a trip made it longer.
   live planned = needs(forecast, today).filter(need => stretch?.overlap(need.stretch) is not none)
-  live suggestions = @planned.map(need => need.suggestion(@asked_days))
-  live suggested = @suggestions.flat_map(it => copy it.days)
+  live plans = @planned.map(need => need.plan(@asked_days))
+  live suggested = @plans.flat_map(it => copy it.days)
   live first_days: List<Day> = if stretch is none { [today] } else { @suggested }
 
   var draft = Draft<List<Row>>.blank().preset((edit rows) => rows.set(rows_for(@first_days, "")))
@@ -52,7 +52,7 @@ pub view AskDialog(forecast: Forecast, stretch: Span?, today: Day, on.close) {
   }
 
   live asked_here =
-    @asked.filter(plan => stretch is none or @planned.any(need => need.stretch.has(plan.day)))
+    @asked.filter(pledge => stretch is none or @planned.any(need => need.stretch.has(pledge.day)))
   live chosen_ids = @draft.map(row => Text(row.volunteer_id.text()))
   live for_all = if @chosen_ids.all(id => id == @chosen_ids[0]) {
     @chosen_ids.first() else ""
@@ -92,7 +92,7 @@ pub view AskDialog(forecast: Forecast, stretch: Span?, today: Day, on.close) {
             row={edit @draft[i]}
             number={i + 1}
             volunteers={@in_order}
-            plans={forecast.plans}
+            pledges={forecast.plans}
             today={today}
             on.drop={_ = @draft.remove(i)}
           />
@@ -122,8 +122,8 @@ pub view AskDialog(forecast: Forecast, stretch: Span?, today: Day, on.close) {
           }
         </div>
       </fieldset>
-      <Verdict judged={@judged} asked={@asked_here.map(plan => plan.day)} chosen={@chosen}/>
-      if @suggestions.any(it => it.is_cut_short) {
+      <Verdict judged={@judged} asked={@asked_here.map(pledge => pledge.day)} chosen={@chosen}/>
+      if @plans.any(it => it.is_cut_short) {
         <p class="muted cut-short">
           "This plan is cut short. It only suggests among the first {days_planned} days that haven't passed, and within a year."
         </p>
@@ -137,7 +137,7 @@ pub view AskDialog(forecast: Forecast, stretch: Span?, today: Day, on.close) {
             <Choice
               volunteer={volunteer}
               chosen={@chosen}
-              plans={forecast.plans}
+              pledges={forecast.plans}
               is_for_all={volunteer.id == @for_all}
               on.choose={for edit row in @draft { row.volunteer_id.set(volunteer.id) }}
             />
@@ -161,11 +161,11 @@ fn rows_for(chosen: [Day], volunteer_id: Str) -> List<Row> {
   chosen.map(day => Row { id: day, date: date_of(day), volunteer_id })
 }
 
-view AlreadyAsked(asked: List<Plan>) {
+view AlreadyAsked(asked: List<ListedPledge>) {
   if asked.is_empty() { return }
   <p class="already-asked">
     <StandingBadge standing={:asked}/>" "
-    {asked.map(plan => "{plan.volunteer}, {words.short_date(plan.day)}").join(" · ")}
+    {asked.map(pledge => "{pledge.volunteer}, {words.short_date(pledge.day)}").join(" · ")}
   </p>
 }
 
@@ -173,7 +173,7 @@ view RowFields(
   edit row: Draft<Row>,
   number: Int,
   volunteers: List<Volunteer>,
-  plans: List<Plan>,
+  pledges: List<ListedPledge>,
   today: Day,
   on.drop,
 ) {
@@ -204,8 +204,8 @@ view RowFields(
           <span class="badge danger">"That day has passed"</span>
         } else if volunteers.any(it => it.id == @volunteer_id and is_away_on(it, day)) {
           <span class="badge danger">"Away that day"</span>
-        } else if latest(plans, @volunteer_id, day) is some(plan) {
-          <StandingBadge standing={plan.standing}/>
+        } else if latest(pledges, @volunteer_id, day) is some(pledge) {
+          <StandingBadge standing={pledge.standing}/>
         }
       }
     </div>
@@ -241,7 +241,7 @@ view Verdict(judged: List<Need>, asked: List<Day>, chosen: List<Day>) {
 view Choice(
   volunteer: Volunteer,
   chosen: List<Day>,
-  plans: List<Plan>,
+  pledges: List<ListedPledge>,
   is_for_all: Bool,
   on.choose,
 ) {
@@ -263,8 +263,8 @@ view Choice(
         if chosen.size == 1 { "Away that day" } else { "Away on all of them" }
       } else if not @away.is_empty() {
         "Away {words.short_dates(@away)}"
-      } else if chosen is [day] and latest(plans, volunteer.id, day) is some(plan) {
-        <StandingBadge standing={plan.standing}/>
+      } else if chosen is [day] and latest(pledges, volunteer.id, day) is some(pledge) {
+        <StandingBadge standing={pledge.standing}/>
       } else {
         {volunteer.pledge_count.with_noun("pledge", "pledges")}
       }
@@ -278,6 +278,6 @@ fn days_away(volunteer: Volunteer, chosen: [Day]) -> List<Day> {
   chosen.filter(day => is_away_on(volunteer, day))
 }
 
-fn latest(plans: [Plan], volunteer_id: Str, day: Day) -> Plan? {
-  plans.last_where(plan => plan.volunteer_id == volunteer_id and plan.day == day)
+fn latest(pledges: [ListedPledge], volunteer_id: Str, day: Day) -> ListedPledge? {
+  pledges.last_where(pledge => pledge.volunteer_id == volunteer_id and pledge.day == day)
 }

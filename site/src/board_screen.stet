@@ -73,7 +73,7 @@ fn active_doors(whole: Board) -> List<Door> {
 
 view Totals(whole: Board) {
   live active = active_doors(whole)
-  live planned = whole.forecasts.flat_map(forecast => copy forecast.plans)
+  live listed = whole.forecasts.flat_map(forecast => copy forecast.plans)
 
   <dl class="stats">
     <div><dt>"Gaps"</dt><dd>"{whole.forecasts.sum(it => it.gaps.size)}"</dd></div>
@@ -83,10 +83,10 @@ view Totals(whole: Board) {
       <dd>"{@active.count(door => door.regulars.size == 1)} of {@active.size}"</dd>
     </div>
     <div>
-      <dt>"Awaiting an answer"</dt><dd>"{@planned.count(plan => plan.standing is :asked)}"</dd>
+      <dt>"Awaiting an answer"</dt><dd>"{@listed.count(pledge => pledge.standing is :asked)}"</dd>
     </div>
     <div>
-      <dt>"Visits pledged"</dt><dd>"{@planned.count(plan => plan.standing is :pledged)}"</dd>
+      <dt>"Visits pledged"</dt><dd>"{@listed.count(pledge => pledge.standing is :pledged)}"</dd>
     </div>
   </dl>
 }

@@ -10,7 +10,7 @@ pub fn of_resident(forecast: Forecast, today: Day) -> Lane {
   marks = days_all_away(forecast.regulars).map(span => away_mark("Every regular", span, today))
     + forecast.thin.map(span => warning_mark(:thin, span, today))
     + forecast.gaps.map(gap => warning_mark(:gap, gap, today))
-    + plan_marks(forecast)
+    + pledge_marks(forecast)
     + forecast.regulars.flat_map(visit_marks)
 
   visitors: Text = match door.regulars {
@@ -64,10 +64,10 @@ fn warning_mark(kind: Kind, span: Span, today: Day) -> Mark {
   Mark { kind, span, tip: "{kind.label}: {words.stretch(span, today)}", caption }
 }
 
-fn plan_marks(forecast: Forecast) -> List<Mark> {
-  forecast.plans.filter_map(plan => match plan.standing {
-    :asked => some(day_mark(:asked, plan.day, "{plan.volunteer} was asked"))
-    :pledged => some(day_mark(:pledged, plan.day, "{plan.volunteer} has pledged"))
+fn pledge_marks(forecast: Forecast) -> List<Mark> {
+  forecast.plans.filter_map(pledge => match pledge.standing {
+    :asked => some(day_mark(:asked, pledge.day, "{pledge.volunteer} was asked"))
+    :pledged => some(day_mark(:pledged, pledge.day, "{pledge.volunteer} has pledged"))
     else => none
   })
 }

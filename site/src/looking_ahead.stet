@@ -3,7 +3,7 @@ import widgets/dialog
 import widgets/tabs
 import ../../share/days { Day }
 import ../../src/board { Board, Forecast }
-import ../../src/plans { Plan }
+import ../../src/listed_pledges { ListedPledge }
 import ../../src/pledges
 import ./ask_dialog { AskDialog, AskTodayButton, Asking }
 import ./lanes
@@ -55,7 +55,7 @@ pub view EveryoneAhead(whole: Board) {
 pub view ResidentAhead(id: Text, my_id: Text, today: Day) {
   live found = Server.board.one(id)
   var asking: Asking? = none
-  var moving: Plan? = none
+  var moving: ListedPledge? = none
 
   forecast = @found else return
 
@@ -79,7 +79,7 @@ pub view ResidentAhead(id: Text, my_id: Text, today: Day) {
         <p class="muted">"Nobody has been asked, or has pledged."</p>
       }
       <ul class="list pledges">
-        for plan in forecast.plans { <PlanRow plan={plan} on.move={@moving = plan}/> }
+        for pledge in forecast.plans { <PledgeRow pledge={pledge} on.move={@moving = pledge}/> }
       </ul>
       <p><AskTodayButton door={forecast.door} on.ask={@asking = value}/></p>
     </section>
@@ -92,33 +92,33 @@ pub view ResidentAhead(id: Text, my_id: Text, today: Day) {
       on.close={@asking = none}
     />
   }
-  if @moving is some(plan) {
+  if @moving is some(pledge) {
     <MoveDialog
-      plan={plan}
+      pledge={pledge}
       name={forecast.door.details.name}
-      is_own={plan.volunteer_id == my_id}
+      is_own={pledge.volunteer_id == my_id}
       on.close={@moving = none}
     />
   }
 }
 
-view PlanRow(plan: Plan, on.move) {
+view PledgeRow(pledge: ListedPledge, on.move) {
   <li>
     <div>
-      <span>"{plan.volunteer} "<StandingBadge standing={plan.standing}/></span>
-      <small>{words.date(plan.day)}</small>
+      <span>"{pledge.volunteer} "<StandingBadge standing={pledge.standing}/></span>
+      <small>{words.date(pledge.day)}</small>
     </div>
-    if plan.standing is :asked | :pledged {
+    if pledge.standing is :asked | :pledged {
       <span class="row">
         <button class="ghost small" on.click={on.move()}>"Move"</button>
         <button
           class="ghost small"
           on.click={
             if await dialog.confirm(
-              "Call off {plan.volunteer}'s visit on {words.date(plan.day)}?",
+              "Call off {pledge.volunteer}'s visit on {words.date(pledge.day)}?",
               accept: "Call it off",
             ) {
-              await Server.pledges.call_off(plan.id)
+              await Server.pledges.call_off(pledge.id)
             }
           }
         >

@@ -48,8 +48,8 @@ view Visits(mine: MyVisits) {
     <section>
       <h2>"Who has promised to come"</h2>
       <ul class="list coming">
-        for plan in mine.pledged {
-          <VisitRow name={plan.volunteer} day={plan.day} today={mine.today}/>
+        for pledge in mine.pledged {
+          <VisitRow name={pledge.volunteer} day={pledge.day} today={mine.today}/>
         }
       </ul>
     </section>

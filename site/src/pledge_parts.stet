@@ -1,7 +1,7 @@
 // What the screens that show pledges share.
 import widgets/toasts
 import ../../share/days { date_of }
-import ../../src/plans { Plan, Standing }
+import ../../src/listed_pledges { ListedPledge, Standing }
 import ../../src/pledges
 import ./layout { DialogButtons, Field, FormDialog }
 import ./words
@@ -43,27 +43,27 @@ pub view PledgeButton(resident_id: Text, name: Text) {
   }
 }
 
-// A screen keeps `plan` as it was shown, so that this outlasts its row and can give a refusal.
-pub view MoveDialog(plan: Plan, name: Text, is_own: Bool, on.close) {
-  live whose = if is_own { "your" } else { "{plan.volunteer}'s" }
+// A screen keeps `pledge` as it was shown, so that this outlasts its row and can give a refusal.
+pub view MoveDialog(pledge: ListedPledge, name: Text, is_own: Bool, on.close) {
+  live whose = if is_own { "your" } else { "{pledge.volunteer}'s" }
 
   <FormDialog title="Move {@whose} visit with {name}" on.close={on.close()}>
     <form
-      key={plan.id}
+      key={pledge.id}
       on.submit={
         // allow(unchecked-edit): the server refuses this id once the visit has been moved.
-        await Server.pledges.move(plan.id, form)
+        await Server.pledges.move(pledge.id, form)
         toasts.show("The visit has been moved.", kind: :success)
         on.close()
       }
     >
       <p class="muted">
-        "From {words.date(plan.day)}."
+        "From {words.date(pledge.day)}."
         if not is_own {
-          " {plan.volunteer} will get a mail, and the new day is a request until they say yes."
+          " {pledge.volunteer} will get a mail, and the new day is a request until they say yes."
         }
       </p>
-      <Field label="New day" name="date" type="date" value={date_of(plan.day)} required/>
+      <Field label="New day" name="date" type="date" value={date_of(pledge.day)} required/>
       <DialogButtons submit="Move it" on.close={on.close()}/>
     </form>
   </FormDialog>

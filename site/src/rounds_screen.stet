@@ -5,7 +5,8 @@ import widgets/toasts
 import ../../share/days { Day }
 import ../../src/account
 import ../../src/doors { Door }
-import ../../src/plans { Plan }
+import ../../src/listed_pledges { ListedPledge }
+import ../../src/plans
 import ../../src/pledges
 import ./call_log { LogCallButton, LogCallDialog, Logging }
 import ./door_badges { DoorBadges }
@@ -16,13 +17,13 @@ import ./words
 view RoundsScreen() at "/rounds" in Shell {
   live me = await Server.account.me()
   live list = await Server.doors.list()
-  live my_plans = await Server.plans.mine()
-  live asked = @my_plans.filter(plan => plan.standing is :asked)
-  live answered = @my_plans.filter(plan => plan.standing is not :asked)
+  live mine = await Server.plans.mine()
+  live asked = @mine.filter(pledge => pledge.standing is :asked)
+  live answered = @mine.filter(pledge => pledge.standing is not :asked)
   live my_doors = @list.doors
     .filter(door => door.regulars.any(regular => regular.id == @me.id))
     .sorted_by(door => (door.is_paused, next_due(door)))
-  var moving: (Plan, Text)? = none  // with its resident's name
+  var moving: (ListedPledge, Text)? = none  // with its resident's name
   var logging: Logging? = none
 
   <title>"Your rounds"</title>
@@ -31,21 +32,21 @@ view RoundsScreen() at "/rounds" in Shell {
       <hgroup><h1>"Your rounds"</h1><p>{words.full_date(@list.today)}</p></hgroup>
       <a class="button" href="/residents">"Call on someone else"</a>
     </header>
-    for resident_id in Set.of(@asked.map(plan => copy plan.resident_id)) {
+    for resident_id in Set.of(@asked.map(pledge => copy pledge.resident_id)) {
       door = @list.doors.first_where(it => it.id == resident_id) else continue
-      <Requests asked={@asked.filter(plan => plan.resident_id == resident_id)} door={door}/>
+      <Requests asked={@asked.filter(pledge => pledge.resident_id == resident_id)} door={door}/>
     }
     if not @answered.is_empty() {
       <section>
         <h2>"Your pledges"</h2>
         <ul class="list pledges">
-          for plan in @answered {
-            door = @list.doors.first_where(it => it.id == plan.resident_id) else continue
+          for pledge in @answered {
+            door = @list.doors.first_where(it => it.id == pledge.resident_id) else continue
             <PledgeRow
-              plan={plan}
+              pledge={pledge}
               door={door}
               today={@list.today}
-              on.move={@moving = (plan, door.details.name)}
+              on.move={@moving = (pledge, door.details.name)}
               on.log={@logging = value}
             />
           }
@@ -63,8 +64,8 @@ view RoundsScreen() at "/rounds" in Shell {
         }
       </div>
     </section>
-    if @moving is some((plan, name)) {
-      <MoveDialog plan={plan} name={name} is_own={true} on.close={@moving = none}/>
+    if @moving is some((pledge, name)) {
+      <MoveDialog pledge={pledge} name={name} is_own={true} on.close={@moving = none}/>
     }
     if @logging is some(logging) {
       <LogCallDialog logging={logging} on.close={@logging = none}/>
@@ -75,7 +76,7 @@ view RoundsScreen() at "/rounds" in Shell {
 fn next_due(door: Door) -> Int { (door.last_seen else 0) + door.details.interval }
 
 // All that a volunteer has been asked at one door.
-view Requests(asked: List<Plan>, door: Door) {
+view Requests(asked: List<ListedPledge>, door: Door) {
   live which_days = if asked is [only] { words.date(only.day) } else { "these {asked.size} days" }
 
   <article class="card row request">
@@ -94,11 +95,14 @@ view Requests(asked: List<Plan>, door: Door) {
         </button>
       </div>
     } else {
-      <button class="primary end" on.click={await accept_all(door.id, asked.map(plan => plan.day))}>
+      <button
+        class="primary end"
+        on.click={await accept_all(door.id, asked.map(pledge => pledge.day))}
+      >
         "Yes to all"
       </button>
       <ul class="list">
-        for plan in asked { <RequestRow plan={plan}/> }
+        for pledge in asked { <RequestRow pledge={pledge}/> }
       </ul>
     }
   </article>
@@ -116,47 +120,47 @@ fn accept_all(resident_id: Text, shown: List<Day>) {
   )
 }
 
-view RequestRow(plan: Plan) {
-  live date = words.date(plan.day)
+view RequestRow(pledge: ListedPledge) {
+  live date = words.date(pledge.day)
 
   <li>
     <div>{@date}</div>
     <button
       class="ghost small"
       aria-label="I can't on {@date}"
-      on.click={await Server.pledges.back_out(plan.id)}
+      on.click={await Server.pledges.back_out(pledge.id)}
     >
       "I can't"
     </button>
     <button
       class="small"
       aria-label="Yes to {@date}"
-      on.click={await Server.pledges.accept(plan.id)}
+      on.click={await Server.pledges.accept(pledge.id)}
     >
       "Yes"
     </button>
   </li>
 }
 
-view PledgeRow(plan: Plan, door: Door, today: Day, on.move, on.log: Logging) {
+view PledgeRow(pledge: ListedPledge, door: Door, today: Day, on.move, on.log: Logging) {
   live name = door.details.name
 
   <li>
     <div>
       <span>
         <a class="name" href="/residents/{door.id}">{@name}</a>" "
-        <StandingBadge standing={plan.standing}/>
+        <StandingBadge standing={pledge.standing}/>
       </span>
-      <small>"{words.date(plan.day)} · {door.details.address}"</small>
+      <small>"{words.date(pledge.day)} · {door.details.address}"</small>
     </div>
-    if plan.standing is :pledged {
+    if pledge.standing is :pledged {
       <span class="row">
         <button class="ghost small" on.click={on.move()}>"Move"</button>
         <button
           class="ghost small"
           on.click={
             if await dialog.confirm("Take back your pledge to {@name}?", accept: "Take it back") {
-              await Server.pledges.back_out(plan.id)
+              await Server.pledges.back_out(pledge.id)
             }
           }
         >
@@ -164,12 +168,12 @@ view PledgeRow(plan: Plan, door: Door, today: Day, on.move, on.log: Logging) {
         </button>
       </span>
     }
-    if plan.standing is :pledged | :missed and plan.day <= today {
+    if pledge.standing is :pledged | :missed and pledge.day <= today {
       <LogCallButton
         class="small"
         resident_id={door.id}
         name={@name}
-        day={plan.day}
+        day={pledge.day}
         on.log={on.log(value)}
       />
     }

@@ -84,9 +84,10 @@ view Card(kind: Warning, forecast: Forecast, span: Span, today: Day, on.ask: Ask
       if not span.is_endless(today) { " · {words.day_count(span.length())} {kind.length_means}" }
     </p>
     <p class="muted">"{@reason} Happy to go {words.day_count(@details.interval)}."</p>
-    for plan in forecast.plans if span.has(plan.day) {
+    for pledge in forecast.plans if span.has(pledge.day) {
       <small>
-        <StandingBadge standing={plan.standing}/>" {plan.volunteer}, {words.short_date(plan.day)}"
+        <StandingBadge standing={pledge.standing}/>
+        " {pledge.volunteer}, {words.short_date(pledge.day)}"
       </small>
     }
     <button on.click={on.ask(Asking { resident_id: forecast.door.id, stretch: @stretch })}>

@@ -24,8 +24,8 @@ pub fn excuse(edit db: State, volunteer_id: Str, away: Span, today: Day) {
 // Looks at every pledge that's to come, whatever may have broken it.
 pub fn end_all(edit db: State, user: User, today: Day) {
   require roles.is_coordinator(user.role)
-  claim db.can_keep_plans(today)
-  claim db.has_spared_plans(old db)
+  claim db.can_keep_pledges(today)
+  claim db.has_spared_pledges(old db)
 
   (ids, to_come) = (db.pledges.all().keys(), days.onward_from(today))
   unwanted = ids.filter(id => is_unwanted(db, user, id))

@@ -8,6 +8,7 @@ import ./helpers {
 import ./main { play }
 import ./my_visits
 import ./people
+import ./plans
 import ./pledges
 import ./residents
 
@@ -97,7 +98,7 @@ test "a resident is shown the pledges made to them, and none that they made as a
     for role in [roles.Role.coordinator, :volunteer, :resident] {
       grace.send(Server.people.set_role(id, role))
       hers = edith.send(Server.my_visits.get()) else panic("she's on the board")
-      expect hers.pledged.map(plan => plan.day) == [march(9).day_number()]
+      expect hers.pledged.map(row => row.day) == [march(9).day_number()]
     }
 
     expect edith.send(Server.plans.mine()) fails e and e.kind is :forbidden
