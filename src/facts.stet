@@ -60,6 +60,24 @@ pub spec fn State.can_ask(self, asked: Pledge, today: Day) -> Bool {
     and every id: Text { not @is_open_for(id, asked) }
 }
 
+// "Yes to all" can accept what's saved under this id.
+pub spec fn State.is_acceptable(
+  self,
+  id: Str,
+  volunteer_id: Str,
+  resident_id: Str,
+  shown: [Day],
+  today: Day,
+) -> Bool {
+  @pledges.row(id) is some(saved)
+    and saved.volunteer_id == volunteer_id
+    and saved.resident_id == resident_id
+    and shown.has(saved.day)
+    and saved.is_open()
+    and @allows(saved, today)
+    and (saved.status is :pledged or not @was_visited(resident_id, volunteer_id, saved.day))
+}
+
 // Whatever is open is as it was `before`, and isn't this volunteer's for a day to come in `away`.
 pub spec fn State.has_excused(
   self,

@@ -1,5 +1,6 @@
 import tasks
 import server/scenarios { TestClient, checkpoint, wait }
+import ../share/days { date_of }
 import ./account { signed_in }
 import ./board
 import ./doors
