@@ -231,9 +231,30 @@ test "mail that's held up isn't sent to a volunteer who has since been disabled"
   })
 }
 
+// Day 20885 is Monday, March 8.
 test "a notice that an earlier version queued is still sent for its day" {
-  notice = json.decode<Notice>(`{"kind": "asked", "volunteer_id": "tom", "day": 20885}`)
-  expect notice.days_to_list(State {}, march(1).start_of_day()) == [march(8).day_number()]
+  (queued, text) = each(
+    (`{"kind": "asked", "volunteer_id": "tom", "day": 20885}`, request_for(["Monday, March 8"])),
+    (`{"kind": "called_off", "volunteer_id": "tom", "day": 20885}`, calling_off("Monday, March 8")),
+  )
+
+  notice = json.decode<SavedNotice>(queued).to_notice()
+  expect notice.letter_at(State {}, march(1).start_of_day())?.text == text
+  expect notice.letter_at(State {}, march(9).start_of_day()) is none
+}
+
+test "each kind of notice is read and saved in the form that earlier versions used" {
+  (fields, news) = each<(Str, News)>(
+    (`"kind": "asked", "day": 3`, :asked([3])),
+    (`"kind": "asked", "day": 3, "more_days": [9, 5]`, :asked([3, 9, 5])),
+    (`"kind": "called_off", "day": 3`, :called_off(3)),
+    (`"kind": "moved", "day": 3, "moved_from": 5`, :moved(from: 5, to: 3)),
+  )
+
+  saved =
+    json.decode<SavedNotice>("\{" + fields + `, "resident_id": "edith", "volunteer_id": "tom"}`)
+  notice = Notice { resident_id: "edith", volunteer_id: "tom", news }
+  expect saved.to_notice() == notice and notice.to_saved() == saved
 }
 
 test "a request that's held up isn't sent once the resident has paused" {

@@ -189,12 +189,12 @@ export mutation back_out(user: User, now: Now, edit db: State, id: Text) {
 export mutation call_off(_: Staff, edit db: State, edit tx: Tx, id: Text) {
   claim if succeeds {
     (old db).pledges.row(id) is some(was)
-      and notices.tell(_, :called_off, was.resident_id, was.volunteer_id, was.day) called
+      and notices.tell_of_calling_off(_, was.resident_id, was.volunteer_id, was.day) called
   }
 
   pledge = db.pledges.get(id) else fail calls.not_found("That visit is no longer needed.")
   pledge_checks.check_can_end(pledge, db.today(tx.now))
-  notices.tell(edit tx, :called_off, pledge.resident_id, pledge.volunteer_id, pledge.day)
+  notices.tell_of_calling_off(edit tx, pledge.resident_id, pledge.volunteer_id, pledge.day)
   db.pledges.put(id, Pledge { ..pledge, status: :called_off })
 }
 

@@ -69,7 +69,7 @@ export mutation pause(user: User, edit db: State, edit tx: Tx, id: Text) {
     if succeeds
         and not (old db).has_paused(id)
         and (old db).expected(id, key, (old db).today(old tx.now)) is some(pledge) {
-      notices.tell(_, :called_off, pledge.resident_id, pledge.volunteer_id, pledge.day) called
+      notices.tell_of_calling_off(_, pledge.resident_id, pledge.volunteer_id, pledge.day) called
     }
   }
 
@@ -120,7 +120,7 @@ export mutation remove(user: User, edit db: State, edit tx: Tx, id: Text) {
   // Whoever takes them off, a mail is queued for each volunteer who was expected.
   claim every key: Text {
     if succeeds and (old db).expected(id, key, (old db).today(old tx.now)) is some(pledge) {
-      notices.tell(_, :called_off, pledge.resident_id, pledge.volunteer_id, pledge.day) called
+      notices.tell_of_calling_off(_, pledge.resident_id, pledge.volunteer_id, pledge.day) called
     }
   }
 
@@ -136,7 +136,7 @@ fn tell_those_expected(db: State, edit tx: Tx, user: User, resident_id: Str) {
   claim every key: Text {
     if (roles.is_coordinator(user.role) or user.id == resident_id)
         and db.expected(resident_id, key, db.today(old tx.now)) is some(pledge) {
-      notices.tell(_, :called_off, pledge.resident_id, pledge.volunteer_id, pledge.day) called
+      notices.tell_of_calling_off(_, pledge.resident_id, pledge.volunteer_id, pledge.day) called
     }
   }
 
@@ -144,12 +144,14 @@ fn tell_those_expected(db: State, edit tx: Tx, user: User, resident_id: Str) {
   for done, pledge in listed {
     invariant every earlier in listed[..done] {
       if earlier.standing is :asked | :pledged {
-        notices.tell(_, :called_off, earlier.resident_id, earlier.volunteer_id, earlier.day) called
+        notices.tell_of_calling_off(
+          _, earlier.resident_id, earlier.volunteer_id, earlier.day,
+        ) called
       }
     }
 
     if pledge.standing is :asked | :pledged {
-      notices.tell(edit tx, :called_off, pledge.resident_id, pledge.volunteer_id, pledge.day)
+      notices.tell_of_calling_off(edit tx, pledge.resident_id, pledge.volunteer_id, pledge.day)
     }
   }
 }
