@@ -5,7 +5,8 @@ import ../share/days { Day, Span }
 import ../share/details { Contact }
 import ./access
 import ./doors { Door }
-import ./outlook { Outlook, days_of_grace, includes, regular_days, thin_cover }
+import ./gather
+import ./outlook { includes, thin_cover }
 import ./listed_pledges { ListedPledge }
 import ./roles
 import ./state { database, State, is_disabled }
@@ -106,7 +107,7 @@ export query volunteers(staff: Staff, now: Now, db: State) -> List<Volunteer> {
     found.push(Volunteer {
       id,
       contact: profile.contact,
-      away: days_away(db, user, id),
+      away: gather.days_away(db, user, id),
       pledge_count,
     })
   }
@@ -156,15 +157,12 @@ fn forecast(db: State, user: User, id: Str, today: Day) -> Forecast {
   }
 
   listed = listed_pledges.for_resident(db, user, id, today)
-  var outlook = doors.visits_so_far(db, user, id, today)
-  add_pledges(edit outlook, listed)
-  prove doors.holds_saved_visits(outlook, db, id)
-  prove holds_saved_pledges(outlook, db, id)
-  add_arranged_days(edit outlook, db, user, id)
-  add_time_away(edit outlook, db, user)
-  proof doors.regulars_are_as_saved(outlook, db, id)
-  proof flags_are_as_saved(outlook, db, id)
-  proof stretches_are_as_saved(outlook, db, id)
+  outlook = gather.whole_outlook(db, user, id, listed, today)
+
+  // The outlook's claims are about its visitors. These lemmas restate them about the saved rows.
+  proof gather.regulars_are_as_saved(outlook, db, id)
+  proof gather.flags_are_as_saved(outlook, db, id)
+  proof gather.stretches_are_as_saved(outlook, db, id)
 
   regulars = outlook.regulars().map(visitor => Regular {
     id: visitor.id,
@@ -178,11 +176,16 @@ fn forecast(db: State, user: User, id: Str, today: Day) -> Forecast {
   (gaps, stretches) = (outlook.gaps(), outlook.stretches())
   thin = thin_cover(stretches, gaps, today)
   door = doors.door(db, user, id, today)
+
+  // `Forecast.is_true` is too much to prove in one go, so these steps take its harder parts in
+  // turn. First, the regulars and stand-ins that are shown are the outlook's.
   prove every who: Text {
     (any regular in regulars { regular.id == who }) == outlook.has_regular(who)
   }
 
   prove every regular in regulars { regular.is_stand_in == db.is_stand_in(id, regular.id, today) }
+
+  // Then each stretch is real and whole, and each gap is uncovered, which puts it within a stretch.
   prove every stretch in stretches {
     db.is_too_thin(id, stretch, today) and db.is_whole(id, stretch, today)
   }
@@ -191,194 +194,4 @@ fn forecast(db: State, user: User, id: Str, today: Day) -> Forecast {
   shown = Forecast { door, regulars, plans: listed, gaps, stretches, thin }
   prove shown.shows_stretches(db, today)
   shown
-}
-
-fn add_pledges(edit outlook: Outlook, listed: [ListedPledge]) {
-  claim outlook.has_visits_of(old outlook)
-  claim every who: Text {
-    every day: Day {
-      outlook.has_pledge(who, day)
-        == ((old outlook).has_pledge(who, day) or is_pledged_in(listed, who, day))
-    }
-  }
-
-  for done, pledge in listed {
-    invariant outlook.has_visits_of(old outlook)
-    invariant every who: Text {
-      every day: Day {
-        outlook.has_pledge(who, day)
-          == ((old outlook).has_pledge(who, day) or is_pledged_in(listed[..done], who, day))
-      }
-    }
-
-    if pledge.standing is :pledged {
-      outlook.visitor(pledge.volunteer_id).pledged.push(pledge.day)
-    }
-  }
-}
-
-// These go back further than the pledges that are listed, to any that a regular's visit could
-// answer.
-fn add_arranged_days(edit outlook: Outlook, db: State, user: User, id: Str) {
-  require roles.is_coordinator(user.role)
-  claim outlook.has_visits_of(old outlook)
-  claim every who: Text {
-    every day: Day {
-      outlook.has_pledge(who, day) == (old outlook).has_pledge(who, day)
-    }
-  }
-
-  claim holds_saved_arranged_days(outlook, db, id)
-
-  recent = listed_pledges.since(db, user, id, outlook.today - regular_days - days_of_grace)
-  for edit visitor in outlook.visitors {
-    visitor.arranged = recent.filter(it => it.volunteer_id == visitor.id).map(it => it.day)
-  }
-}
-
-fn add_time_away(edit outlook: Outlook, db: State, user: User) {
-  require roles.is_coordinator(user.role)
-  claim outlook.has_visits_of(old outlook)
-  claim every who: Text {
-    every day: Day {
-      outlook.has_pledge(who, day) == (old outlook).has_pledge(who, day)
-    }
-  }
-
-  claim holds_saved_time_away(outlook, db)
-  claim every id: Text {
-    if holds_saved_arranged_days(old outlook, db, id) { holds_saved_arranged_days(outlook, db, id) }
-  }
-
-  for edit visitor in outlook.visitors { visitor.away = days_away(db, user, visitor.id) }
-}
-
-// Someone who has stopped volunteering is away for good.
-fn days_away(db: State, user: User, volunteer_id: Str) -> List<Span> {
-  require roles.is_coordinator(user.role)
-  claim every day: Day {
-    (any span in result { span.has(day) }) == db.is_away(volunteer_id, day)
-  }
-
-  var away = access.time_away_of(db, user, volunteer_id).values()
-  match db.profiles.get(volunteer_id)?.service {
-    some(:active) => {}
-    some(:ended(day)) => away.push(days.onward_from(day))
-    some(:not_begun) | none => away.push(days.onward_from(days.start_of_time))
-  }
-
-  away
-}
-
-// ## From the saved rows to an outlook
-
-spec fn is_pledged_in(listed: [ListedPledge], who: Str, day: Day) -> Bool {
-  any pledge in listed {
-    pledge.standing is :pledged and pledge.volunteer_id == who and pledge.day == day
-  }
-}
-
-// It has only real pledges, and all of those that are to come and haven't been kept already.
-spec fn holds_saved_pledges(outlook: Outlook, db: State, id: Str) -> Bool {
-  every who: Text {
-    every day: Day {
-      outlook.has_pledge(who, day)
-        == (db.has_pledged(id, who, day)
-          and day >= outlook.today
-          and not db.was_visited(id, who, day))
-    }
-  }
-}
-
-spec fn holds_saved_time_away(outlook: Outlook, db: State) -> Bool {
-  every visitor in outlook.visitors {
-    every day: Day { visitor.is_away(day) == db.is_away(visitor.id, day) }
-  }
-}
-
-spec fn holds_saved_arranged_days(outlook: Outlook, db: State, id: Str) -> Bool {
-  every visitor in outlook.visitors {
-    every day: Day {
-      if outlook.today - day <= 30 {
-        (any due in visitor.arranged { due <= day <= due + 2 })
-          == db.was_arranged(id, visitor.id, day)
-      }
-    }
-  }
-}
-
-proof fn flags_are_as_saved(outlook: Outlook, db: State, id: Str) {
-  require doors.holds_saved_visits(outlook, db, id)
-  require holds_saved_pledges(outlook, db, id) and holds_saved_time_away(outlook, db)
-  claim if db.is_forgotten(id, outlook.today) { outlook.is_forgotten() }
-  claim every span: Span {
-    (not outlook.is_paused and outlook.deserves_flag(span)) == db.is_gap(id, span, outlook.today)
-  }
-
-  doors.regulars_are_as_saved(outlook, db, id)
-  prove every visitor in outlook.visitors {
-    every day in visitor.pledged { outlook.has_pledge(visitor.id, day) }
-  }
-
-  prove every day: Day { outlook.is_waiting_on(day) == db.is_waiting_on(id, day) }
-  prove every day: Day {
-    if db.is_waiting_on(id, day) {
-      outlook.is_left_alone(day) == db.is_left_alone(id, day, outlook.today)
-    }
-  }
-}
-
-proof fn stretches_are_as_saved(outlook: Outlook, db: State, id: Str) {
-  require doors.holds_saved_visits(outlook, db, id) and outlook.visitors.all_distinct(it => it.id)
-  require holds_saved_pledges(outlook, db, id) and holds_saved_time_away(outlook, db)
-  require holds_saved_arranged_days(outlook, db, id)
-  claim every visitor in outlook.visitors {
-    visitor.is_stand_in(outlook.today) == db.is_stand_in(id, visitor.id, outlook.today)
-  }
-
-  claim every span: Span {
-    (not outlook.is_paused and outlook.is_too_thin(span)) == db.is_too_thin(id, span, outlook.today)
-  }
-
-  claim every span: Span {
-    if outlook.is_too_thin(span) and outlook.is_whole(span) { db.is_whole(id, span, outlook.today) }
-  }
-
-  doors.regulars_are_as_saved(outlook, db, id)
-  prove every visitor in outlook.visitors {
-    every day in visitor.pledged { outlook.has_pledge(visitor.id, day) }
-  }
-
-  prove every visitor in outlook.visitors {
-    every day: Day {
-      if outlook.today - day <= 30 {
-        visitor.visited.has(day) == db.was_visited(id, visitor.id, day)
-      }
-    }
-  }
-
-  prove every visitor in outlook.visitors {
-    visitor.is_regular(outlook.today) == db.is_regular(id, visitor.id, outlook.today)
-  }
-
-  prove every visitor in outlook.visitors {
-    visitor.is_stand_in(outlook.today) == db.is_stand_in(id, visitor.id, outlook.today)
-  }
-
-  prove every day: Int { outlook.is_waiting_on(day) == db.is_waiting_on(id, day) }
-  prove every visitor in outlook.visitors {
-    every day in visitor.pledged { db.has_pledged(id, visitor.id, day) }
-  }
-
-  prove every day: Day {
-    if day >= outlook.today and db.is_uncovered(id, day, outlook.today) {
-      outlook.is_uncovered(day)
-    }
-  }
-
-  prove every day: Day {
-    if db.is_waiting_on(id, day) {
-      outlook.is_uncovered(day) == db.is_uncovered(id, day, outlook.today)
-    }
-  }
 }

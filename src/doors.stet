@@ -4,9 +4,10 @@ import ../share/days { Day }
 import ../share/details { Details }
 import ./access
 import ./door_calls
-import ./outlook { Outlook, regular_days }
+import ./gather
+import ./outlook { Outlook }
 import ./roles
-import ./state { Call, State }
+import ./state { State }
 
 pub data Named { key id: Text, name: Text }
 
@@ -73,8 +74,8 @@ pub fn door(db: State, user: User, id: Str, today: Day) -> Door {
   claim succeeds == db.residents.has(id)
   claim if succeeds { result.id == id and result.is_true(db, today) }
 
-  visits = visits_so_far(db, user, id, today)
-  proof regulars_are_as_saved(visits, db, id)
+  visits = gather.visits_so_far(db, user, id, today)
+  proof gather.regulars_are_as_saved(visits, db, id)
   last_seen = visits.last_seen()
   Door {
     id,
@@ -112,108 +113,4 @@ fn still_volunteering(db: State, visits: Outlook) -> List<Named> {
 
   regulars = visits.regulars().filter(visitor => db.is_volunteering(visitor.id))
   regulars.map(visitor => Named { id: visitor.id, name: db.name_of(visitor.id) })
-}
-
-// A resident's outlook, with their visits in it but no pledges or time away.
-pub fn visits_so_far(db: State, user: User, id: Str, today: Day) -> Outlook {
-  require roles.is_volunteer(user.role)
-  claim succeeds == db.residents.has(id)
-  claim if succeeds { result.today == today and holds_saved_visits(result, db, id) }
-  claim if succeeds {
-    every visitor in result.visitors { visitor.pledged.is_empty() }
-  }
-
-  claim if succeeds { result.visitors.all_distinct(visitor => visitor.id) }
-
-  resident = access.resident(db, user, id)
-  var visits = Outlook {
-    today,
-    since: resident.since,
-    interval: resident.details.interval,
-    is_paused: resident.is_paused(),
-    visitors: [],
-  }
-
-  recent = recent_calls(db, user, id, today)
-  spec empty = visits
-  for done, call in recent {
-    invariant identical(visits, Outlook { ..empty, visitors: visits.visitors })
-    invariant visits.visitors.all_distinct(visitor => visitor.id)
-    invariant every visitor in visits.visitors {
-      visitor.pledged.is_empty()
-        and every day in visitor.visited { db.was_visited(id, visitor.id, day) }
-    }
-
-    invariant every earlier in recent[..done] {
-      if earlier.outcome is :visited { visits.has_visit(earlier.volunteer_id, earlier.day) }
-    }
-
-    if call.outcome is :visited { visits.visitor(call.volunteer_id).visited.push(call.day) }
-  }
-
-  visits
-}
-
-// The outlook has this resident's wishes, only real visits, and every visit that matters.
-pub spec fn holds_saved_visits(outlook: Outlook, db: State, id: Str) -> Bool {
-  resident = db.resident(id) else return false
-  outlook.since == resident.since
-    and outlook.interval == resident.details.interval
-    and outlook.is_paused == db.has_paused(id)
-    and (every key: Text {
-      if db.visit(id, key) is some(call) {
-        any visitor in outlook.visitors {
-          any day in visitor.visited { day >= call.day }
-        }
-      }
-    })
-    and (every visitor in outlook.visitors {
-      every day in visitor.visited { db.was_visited(id, visitor.id, day) }
-    })
-    and every key: Text {
-      if db.visit(id, key) is some(call) and outlook.today - call.day <= 30 {
-        outlook.has_visit(call.volunteer_id, call.day)
-      }
-    }
-}
-
-pub proof fn regulars_are_as_saved(outlook: Outlook, db: State, id: Str) {
-  require holds_saved_visits(outlook, db, id)
-  claim every who: Text {
-    outlook.has_regular(who) == db.is_regular(id, who, outlook.today)
-  }
-}
-
-// The past month's calls, newest first, and any earlier ones as far back as the last visit.
-fn recent_calls(db: State, user: User, id: Str, today: Day) -> List<Call> {
-  claim every call in result {
-    if call.outcome is :visited { db.was_visited(id, call.volunteer_id, call.day) }
-  }
-
-  // A visit is only left out if it's over a month old, and a later one is in.
-  claim every key: Text {
-    if roles.is_volunteer(user.role) and db.visit(id, key) is some(saved) {
-      any call in result {
-        call.outcome is :visited
-          and call.day >= saved.day
-          and (today - saved.day > 30 or call.volunteer_id == saved.volunteer_id)
-      }
-    }
-  }
-
-  first = min(max(today - regular_days, days.start_of_time), last_visit_day(db, user, id))
-  door_calls.since(db, user, id, first)
-}
-
-// Any visit's day would give the right answers. The latest just leaves the fewest calls to read.
-fn last_visit_day(db: State, user: User, id: Str) -> Day {
-  claim result == days.start_of_time or any key: Text { db.visit(id, key)?.day == result }
-
-  for row in db.calls.all_by(it => it.resident_and_day).under(id).reversed() {
-    if access.read_call(user, row.value()) is some(call) and call.outcome is :visited {
-      return call.day
-    }
-  }
-
-  days.start_of_time
 }

@@ -267,7 +267,7 @@ pub spec fn includes(runs: [Span], span: Span) -> Bool {
   any run in runs { run.first <= span.first and span.last <= run.last }
 }
 
-// ## What an outlook holds, for the claims of those who fill one in
+// ## What an outlook holds, for the claims in gather.stet
 
 pub spec fn Outlook.has_visit(self, id: Str, day: Day) -> Bool {
   any visitor in @visitors { visitor.id == id and visitor.visited.has(day) }
