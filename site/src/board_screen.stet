@@ -4,7 +4,8 @@ import ../../src/board { Board, LockedOut }
 import ../../src/doors { Door }
 import ../../src/people
 import ../../src/time_zone
-import ./ask_dialog { AskDialog, AskTodayButton, Asking }
+import ./ask_dialog { AskDialog, AskTodayButton }
+import ./asking { Asking }
 import ./door_badges { DoorBadges }
 import ./layout { Shell }
 import ./looking_ahead { EveryoneAhead }
@@ -59,7 +60,7 @@ view BoardScreen() at "/board" in Shell {
         and @whole.forecasts.first_where(it => it.door.id == asking.resident_id) is some(forecast) {
       <AskDialog
         forecast={forecast}
-        stretch={asking.stretch}
+        aim={asking.aim}
         today={@whole.today}
         on.close={@asking = none}
       />

@@ -5,7 +5,8 @@ import ../../share/days { Day }
 import ../../src/board { Board, Forecast }
 import ../../src/listed_pledges { ListedPledge }
 import ../../src/pledges
-import ./ask_dialog { AskDialog, AskTodayButton, Asking }
+import ./ask_dialog { AskDialog, AskTodayButton }
+import ./asking { Asking }
 import ./lanes
 import ./pledge_parts { MoveDialog, StandingBadge }
 import ./timeline { Timeline }
@@ -85,12 +86,7 @@ pub view ResidentAhead(id: Text, my_id: Text, today: Day) {
     </section>
   </div>
   if @asking is some(asking) {
-    <AskDialog
-      forecast={forecast}
-      stretch={asking.stretch}
-      today={today}
-      on.close={@asking = none}
-    />
+    <AskDialog forecast={forecast} aim={asking.aim} today={today} on.close={@asking = none}/>
   }
   if @moving is some(pledge) {
     <MoveDialog

@@ -3,7 +3,7 @@ import avatar { Avatar }
 import locale
 import ../../share/days { Day, Span }
 import ../../src/board { Forecast, Regular }
-import ./ask_dialog { Asking }
+import ./asking { Asking }
 import ./pledge_parts { StandingBadge }
 import ./words
 
@@ -90,7 +90,7 @@ view Card(kind: Warning, forecast: Forecast, span: Span, today: Day, on.ask: Ask
         " {pledge.volunteer}, {words.short_date(pledge.day)}"
       </small>
     }
-    <button on.click={on.ask(Asking { resident_id: forecast.door.id, stretch: @stretch })}>
+    <button on.click={on.ask(Asking { resident_id: forecast.door.id, aim: :stretch(@stretch) })}>
       "Ask a volunteer"
     </button>
   </article>
