@@ -6,8 +6,8 @@ import ../share/details { Contact }
 import ./access
 import ./doors { Door }
 import ./gather
-import ./outlook { includes, thin_cover }
 import ./listed_pledges { ListedPledge }
+import ./outlook { includes, thin_cover }
 import ./roles
 import ./state { database, State, is_disabled }
 

@@ -1,5 +1,5 @@
 import test_tabs { BrowserTab, css }
-import server/scenarios { TestClient, becomes_true, kill, start }
+import server/scenarios { becomes_true }
 import ./account { signed_in }
 import ./helpers {
   Trip, april, away, days_in, february, id_on, knock, march, may, pass_days, request, resident,

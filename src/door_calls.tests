@@ -1,6 +1,6 @@
 import tasks
 import test_tabs { css }
-import server/scenarios { kill, start }
+import server/scenarios
 import ./account { signed_in }
 import ./doors
 import ./helpers {

@@ -1,9 +1,8 @@
 import test_tabs { css }
-import server/scenarios { TestClient, becomes_true, wait }
+import server/scenarios { becomes_true }
 import ./account { signed_in }
 import ./helpers {
-  Trip, details_of, february, id_on, knock, march, pass_days, remove_latest_call, resident,
-  the_trip, visit, volunteer,
+  details_of, february, knock, march, pass_days, remove_latest_call, resident, visit, volunteer,
 }
 import ./main { play }
 import ./residents

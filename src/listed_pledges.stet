@@ -1,5 +1,5 @@
 // Requests and pledges as the screens list them, each with what has become of it.
-import server/backend { Now, User }
+import server/backend { User }
 import ../share/days { Day }
 import ./access
 import ./door_calls

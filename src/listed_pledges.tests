@@ -1,4 +1,4 @@
-import test_tabs { css, in_row }
+import test_tabs { css }
 import server/scenarios { becomes_true, wait }
 import ./account { signed_in }
 import ./helpers {

@@ -1,20 +1,19 @@
 // Moving a visit to another day.
-import calls { ExportCall }
 import tasks
 import test_server
 import test_tabs { BrowserTab, css, in_row }
 import time
-import server/scenarios { TestClient, anonymous, becomes_true, checkpoint, wait }
-import ../share/days { Span, date_of }
+import server/scenarios { anonymous, becomes_true, checkpoint, wait }
+import ../share/days { date_of }
 import ./account
 import ./board
 import ./door_calls
 import ./helpers {
-  Trip, away, date, days_in, february, id_on, in_march, knock, march, move, pass_days,
-  remove_latest_call, request, rounds, the_trip, visit,
+  Trip, away, date, days_in, february, id_on, in_march, knock, march, move, pass_days, request,
+  rounds, the_trip, visit,
 }
-import ./main { play }
 import ./listed_pledges { Standing }
+import ./main { play }
 import ./plans
 import ./pledges
 import ./residents

@@ -14,7 +14,7 @@ import ./state { database, Pledge, State }
 
 type News = asked(days: List<Day>) | called_off(day: Day) | moved(from: Day, to: Day)
 
-// One that the first version queued has no `resident_id`.
+// A notice that the first version queued has no `resident_id`.
 data Notice { resident_id: Text?, volunteer_id: Text, news: News }
 
 // ## Telling a volunteer

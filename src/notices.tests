@@ -1,7 +1,6 @@
 import tasks
 import server/scenarios {
-  Checkpoint, PeerResponse, TestClient, checkpoint, kill, last_as_reply, main_host, set_peer, start,
-  stored_rows, wait,
+  Checkpoint, PeerResponse, checkpoint, kill, main_host, set_peer, start, stored_rows, wait,
 }
 import ./account { signed_in }
 import ./helpers {

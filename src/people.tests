@@ -1,4 +1,4 @@
-import test_tabs { becomes_true, css }
+import test_tabs { css }
 import server/scenarios { TestClient, anonymous, checkpoint }
 import ./account { joined, mailed_code, signed_in }
 import ./main { play }

@@ -1,7 +1,7 @@
 // "Ask a volunteer", from the card to the send.
 import test_server
 import test_tabs { BrowserTab, css }
-import server/scenarios { TestClient, becomes_true, checkpoint, wait }
+import server/scenarios { becomes_true, checkpoint, wait }
 import ./account { signed_in }
 import ./helpers {
   Trip, away, days_in, february, id_on, march, pass_days, request, resident, rounds, the_trip,

@@ -1,5 +1,5 @@
 // Why a request, a pledge, an answer or a move is refused. The first reason that's found is the one
-// that's given, so the order of the checks shows.
+// that's given, so their order matters.
 import calls { CallError }
 import zone
 import server/backend { User }

@@ -1,5 +1,5 @@
 import tasks
-import server/scenarios { TestClient, checkpoint, wait }
+import server/scenarios { checkpoint, wait }
 import ../share/days { date_of }
 import ./account { signed_in }
 import ./board

@@ -5,8 +5,8 @@ import server/private_rows { Private }
 import ../share/details { Details }
 import ./access
 import ./broken_pledges
-import ./notices
 import ./listed_pledges
+import ./notices
 import ./roles
 import ./state { Calls, Pledges, Resident, State }
 

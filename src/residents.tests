@@ -1,6 +1,6 @@
 import tasks
 import test_tabs { css, open_tab }
-import server/scenarios { TestClient, becomes_true, checkpoint, kill, start, wait }
+import server/scenarios { TestClient, becomes_true, checkpoint, wait }
 import ./account { join_by_form, joined, signed_in }
 import ./door_calls
 import ./doors

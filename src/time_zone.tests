@@ -3,9 +3,9 @@ import server/scenarios
 import ./account { sign_in_by_form, signed_in }
 import ./board
 import ./helpers { away, february, march, resident, visit, volunteer }
+import ./listed_pledges { Standing }
 import ./main { play }
 import ./people
-import ./listed_pledges { Standing }
 import ./pledges
 import ./residents
 
